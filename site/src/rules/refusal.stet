@@ -1,0 +1,16 @@
+// Why the book turned a change down. A change that's refused leaves the book as it was.
+
+pub type Refusal =
+  | missing  // Something that the change names isn't in the book.
+  | same_ends
+  | no_lanes
+  | junction_has_road(road: Text)
+
+pub fn Refusal.explain(self) -> Text {
+  match self {
+    :missing => "That's no longer in the book."
+    :same_ends => "A segment has to join two different junctions."
+    :no_lanes => "A segment needs at least one lane."
+    :junction_has_road(road) => "{road} still meets this junction."
+  }
+}

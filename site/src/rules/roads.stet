@@ -1,0 +1,110 @@
+// The county's junctions, and the road segments between them.
+import ./refusal { Refusal }
+import ./units { Length, Weight }
+
+pub type JunctionId = distinct Int
+pub type SegmentId = distinct Int
+
+pub type Coordinate = Int where -100_000 <= it <= 100_000
+
+// A place on the map, in hundredths of a mile to the east and to the south. It only decides how
+// things are drawn, since a segment has a length of its own.
+pub data Place { x: Coordinate, y: Coordinate }
+
+pub data Junction { name: Text, place: Place, has_salt_shed: Bool = false }
+
+// The rows are in order of urgency.
+pub table Priority | label: Str {
+  emergency        | "Emergency"
+  arterial         | "Arterial"
+  collector        | "Collector"
+  local            | "Local"
+}
+
+// Forward runs from a segment's `from` to its `to`.
+pub type Direction = forward | backward
+
+pub type LaneCount = Int where 0 <= it <= 8, "Give from 0 to 8 lanes."
+
+pub data Segment {
+  name: Text,
+  from: JunctionId,
+  to: JunctionId,
+  length: Length,
+  forward_lanes: LaneCount = 1,
+  backward_lanes: LaneCount = 1,
+  priority: Priority = :local,
+  bridge_limit: Weight? = none,
+}
+
+pub fn Segment.lane_count(self, direction: Direction) -> LaneCount {
+  if direction == :forward { @forward_lanes } else { @backward_lanes }
+}
+
+pub fn Segment.start(self, direction: Direction) -> JunctionId {
+  if direction == :forward { @from } else { @to }
+}
+
+pub fn Segment.end(self, direction: Direction) -> JunctionId {
+  if direction == :forward { @to } else { @from }
+}
+
+pub fn Segment.meets(self, junction: JunctionId) -> Bool { @from == junction or @to == junction }
+
+pub type Roads {
+  pub readonly junctions: Map<JunctionId, Junction> = Map(),
+  pub readonly segments: Map<SegmentId, Segment> = Map(),
+  next_id: Int = 1,
+}
+  // Every segment joins two different junctions that exist, and has a lane.
+  claim every _, segment in @segments {
+    @junctions.has(segment.from) and @junctions.has(segment.to) and segment.from != segment.to
+  }
+  claim every _, segment in @segments { segment.forward_lanes + segment.backward_lanes > 0 }
+  // A new id never replaces something that's there.
+  claim every id, _ in @junctions { Int(id) < @next_id }
+  claim every id, _ in @segments { Int(id) < @next_id }
+
+pub fn Roads.new() -> Roads { Roads {} }
+
+pub fn Roads.add_junction(edit self, take junction: Junction) -> JunctionId {
+  id = JunctionId(@next_id)
+  @next_id += 1
+  @junctions[id] = junction
+  id
+}
+
+pub fn Roads.update_junction(edit self, id: JunctionId, take junction: Junction) {
+  if not @junctions.has(id) { fail Refusal.missing }
+  @junctions[id] = junction
+}
+
+pub fn Roads.remove_junction(edit self, id: JunctionId) {
+  for _, segment in @segments {
+    if segment.meets(id) { fail Refusal.junction_has_road(segment.name) }
+  }
+
+  @junctions.swap_remove(id)
+}
+
+fn Roads.check_segment(self, segment: Segment) {
+  if not (@junctions.has(segment.from) and @junctions.has(segment.to)) { fail Refusal.missing }
+  if segment.from == segment.to { fail Refusal.same_ends }
+  if segment.forward_lanes + segment.backward_lanes == 0 { fail Refusal.no_lanes }
+}
+
+pub fn Roads.add_segment(edit self, take segment: Segment) -> SegmentId {
+  @check_segment(segment)
+  id = SegmentId(@next_id)
+  @next_id += 1
+  @segments[id] = segment
+  id
+}
+
+pub fn Roads.update_segment(edit self, id: SegmentId, take segment: Segment) {
+  if not @segments.has(id) { fail Refusal.missing }
+  @check_segment(segment)
+  @segments[id] = segment
+}
+
+pub fn Roads.remove_segment(edit self, id: SegmentId) { @segments.swap_remove(id) }

@@ -5,6 +5,11 @@ pub type Refusal =
   | same_ends
   | no_lanes
   | junction_has_road(road: Text)
+  | route_starts_here(route: Text)
+  | segment_in_use(route: Text)
+  | retired(truck: Text)
+  | busy(truck: Text, route: Text)
+  | too_heavy(truck: Text, road: Text)
 
 pub fn Refusal.explain(self) -> Text {
   match self {
@@ -12,5 +17,10 @@ pub fn Refusal.explain(self) -> Text {
     :same_ends => "A segment has to join two different junctions."
     :no_lanes => "A segment needs at least one lane."
     :junction_has_road(road) => "{road} still meets this junction."
+    :route_starts_here(route) => "{route} still starts at this junction."
+    :segment_in_use(route) => "{route} still follows this segment."
+    :retired(truck) => "{truck} is retired."
+    :busy(truck, route) => "{truck} already runs {route}."
+    :too_heavy(truck, road) => "{truck} is too heavy for the bridge on {road}."
   }
 }

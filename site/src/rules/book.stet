@@ -1,0 +1,148 @@
+// The route book, and every way to change it. Other files can read a Book but can't write its
+// fields, so the claims below hold for every book that the page ever has.
+import ./refusal { Refusal }
+import ./roads { Junction, JunctionId, Roads, Segment, SegmentId }
+import ./route { Route, RouteId }
+import ./truck { Truck, TruckId }
+
+pub type Book {
+  pub readonly roads: Roads,
+  pub readonly trucks: Map<TruckId, Truck>,
+  pub readonly routes: Map<RouteId, Route>,
+  next_id: Int,
+}
+  // A route only names junctions and segments that exist, and a truck that's in service.
+  claim every _, route in @routes { @roads.junctions.has(route.start) }
+  claim every _, route in @routes {
+    every step in route.steps { @roads.segments.has(step.segment) }
+  }
+  claim every _, route in @routes {
+    if route.truck is some(id) { @trucks.get(id) is some(truck) and not truck.is_retired }
+  }
+  // A truck is never assigned a route with a bridge that it's too heavy for.
+  claim every _, route in @routes {
+    if route.truck is some(id) and @trucks.get(id) is some(truck) {
+      every step in route.steps {
+        if @roads.segments.get(step.segment) is some(segment)
+            and segment.bridge_limit is some(limit) {
+          truck.empty_weight + truck.hopper <= limit
+        }
+      }
+    }
+  }
+  // All the routes go out at once, so no truck has two.
+  claim every id, route in @routes {
+    every other_id, other in @routes {
+      id == other_id or route.truck is none or route.truck != other.truck
+    }
+  }
+  // A new id never replaces something that's there.
+  claim every id, _ in @trucks { Int(id) < @next_id }
+  claim every id, _ in @routes { Int(id) < @next_id }
+  // A change that's refused leaves the book as it was.
+  claim every pub method {
+    if fails { self == old self }
+  }
+
+pub fn Book.new() -> Book {
+  Book { roads: Roads(), trucks: Map(), routes: Map(), next_id: 1 }
+}
+
+pub fn Book.route_of(self, truck: TruckId) -> RouteId? {
+  for id, route in @routes {
+    if route.truck == truck { return id }
+  }
+
+  none
+}
+
+pub fn Book.add_junction(edit self, take junction: Junction) -> JunctionId {
+  @roads.add_junction(junction)
+}
+
+pub fn Book.update_junction(edit self, id: JunctionId, take junction: Junction) {
+  @roads.update_junction(id, junction)
+}
+
+pub fn Book.remove_junction(edit self, id: JunctionId) {
+  for _, route in @routes {
+    if route.start == id { fail Refusal.route_starts_here(route.name) }
+  }
+
+  @roads.remove_junction(id)
+}
+
+pub fn Book.add_segment(edit self, take segment: Segment) -> SegmentId {
+  @roads.add_segment(segment)
+}
+
+pub fn Book.remove_segment(edit self, id: SegmentId) {
+  for _, route in @routes {
+    if route.follows(id) { fail Refusal.segment_in_use(route.name) }
+  }
+
+  @roads.remove_segment(id)
+}
+
+pub fn Book.add_truck(edit self, take truck: Truck) -> TruckId {
+  id = TruckId(@next_id)
+  @next_id += 1
+  @trucks[id] = truck
+  id
+}
+
+pub fn Book.add_route(edit self, take route: Route) -> RouteId {
+  id = RouteId(@next_id)
+  @check_route(id, route)
+  @next_id += 1
+  @routes[id] = route
+  id
+}
+
+// This is also how a route gets its truck and its steps.
+pub fn Book.update_route(edit self, id: RouteId, route: Route) {
+  claim succeeds == ((old @routes).has(id) and is_allowed(old self, id, route))
+  claim if succeeds { @routes.get(id) == route }
+
+  if not @routes.has(id) { fail Refusal.missing }
+  @check_route(id, route)
+  @routes[id] = route
+}
+
+pub fn Book.remove_route(edit self, id: RouteId) { @routes.swap_remove(id) }
+
+fn Book.check_route(self, id: RouteId, route: Route) {
+  claim succeeds == is_allowed(self, id, route)
+
+  if not @roads.junctions.has(route.start) { fail Refusal.missing }
+  if not route.steps.all(step => @roads.segments.has(step.segment)) { fail Refusal.missing }
+
+  truck = @trucks.get(route.truck else return) else fail Refusal.missing
+  if truck.is_retired { fail Refusal.retired(truck.name) }
+  for other_id, other in @routes {
+    if other_id != id and other.truck == route.truck { fail Refusal.busy(truck.name, other.name) }
+  }
+
+  if route.weak_bridge(@roads, truck) is some(bridge) {
+    fail Refusal.too_heavy(truck.name, @roads.segments[bridge].name)
+  }
+}
+
+spec fn is_allowed(book: Book, id: RouteId, route: Route) -> Bool {
+  if not book.roads.junctions.has(route.start) { return false }
+  if not route.steps.all(step => book.roads.segments.has(step.segment)) { return false }
+
+  truck_id = route.truck else return true
+  truck = book.trucks.get(truck_id) else return false
+  is_free = every other_id, other in book.routes { other_id == id or other.truck != route.truck }
+  is_free and not truck.is_retired and bears(book.roads, route, truck)
+}
+
+// Whether every bridge on the route bears the truck with a full load of salt.
+pub spec fn bears(roads: Roads, route: Route, truck: Truck) -> Bool {
+  every step in route.steps {
+    if roads.segments.get(step.segment) is some(segment) and segment.bridge_limit is some(limit) {
+      truck.empty_weight + truck.hopper <= limit
+    }
+  }
+}

@@ -1,0 +1,35 @@
+import ./village {
+  drive, heavy, hill_road, light, main_street, medium, plow, river_road, village_with, yard,
+}
+
+test "a loaded truck may weigh just what a bridge allows, and no more" {
+  steps = [plow(main_street, :forward), drive(river_road, :forward)]
+  _ = village_with(steps, medium)
+  expect village_with(steps, heavy) fails Refusal.too_heavy("Heavy", "River Road")
+}
+
+test "a weak bridge can't be added to a heavy truck's route" {
+  var (book, north) = village_with([plow(main_street, :forward)], heavy)
+  var longer = copy book.routes[north]
+  longer.steps.push(drive(river_road, :forward))
+  expect book.update_route(north, longer) fails Refusal.too_heavy("Heavy", "River Road")
+}
+
+test "a truck runs one route at most" {
+  var (book, north) = village_with([], light)
+  south = Route { name: "South", start: yard, truck: light }
+  expect book.add_route(south) fails Refusal.busy("Light", "North")
+
+  book.remove_route(north)
+  id = book.add_route(south)
+  expect book.route_of(light) == id
+}
+
+test "what a route relies on can't be removed" {
+  var (book, _) = village_with([drive(main_street, :forward)], none)
+  expect book.remove_segment(main_street) fails Refusal.segment_in_use("North")
+  expect book.remove_junction(yard) fails Refusal.route_starts_here("North")
+
+  book.remove_segment(hill_road)
+  expect book.roads.segments.keys() == [main_street, river_road]
+}

@@ -1,0 +1,60 @@
+// A plow route is the ordered list of roads that one truck follows.
+import ./roads { Direction, JunctionId, Roads, SegmentId }
+import ./truck { Truck, TruckId }
+import ./units { Miles }
+
+pub type RouteId = distinct Int
+
+// Lanes are numbered from the shoulder toward the center line.
+pub type LaneNumber = Int where 1 <= it <= 8
+
+// A truck plows and salts one lane at a time. With the blade up, it's only driving.
+pub type Blade = up | down(lane: LaneNumber)
+
+// One trip along one segment.
+pub data Step { segment: SegmentId, direction: Direction, blade: Blade }
+
+// Pounds of salt for each mile of one lane.
+pub type SaltRate = Int where 0 <= it <= 2000, "Give a rate from 0 to 2,000 pounds."
+
+pub type Color = blue | green | purple | teal | brown | pink | olive | navy
+
+pub data Route {
+  name: Text,
+  start: JunctionId,
+  color: Color = :blue,
+  salt_rate: SaltRate = 400,
+  truck: TruckId? = none,
+  steps: List<Step> = [],
+}
+
+pub fn Step.start(self, roads: Roads) -> JunctionId { roads.segments[@segment].start(@direction) }
+
+pub fn Step.end(self, roads: Roads) -> JunctionId { roads.segments[@segment].end(@direction) }
+
+pub fn Step.length(self, roads: Roads) -> Miles { roads.segments[@segment].length }
+
+pub fn Step.plowed_length(self, roads: Roads) -> Miles {
+  if @blade is :up { 0 } else { @length(roads) }
+}
+
+pub fn Route.length(self, roads: Roads) -> Miles {
+  Miles.units(@steps.sum(step => step.length(roads).units))
+}
+
+pub fn Route.plowed_length(self, roads: Roads) -> Miles {
+  Miles.units(@steps.sum(step => step.plowed_length(roads).units))
+}
+
+pub fn Route.follows(self, segment: SegmentId) -> Bool {
+  @steps.any(step => step.segment == segment)
+}
+
+// The first bridge on the route that the truck is too heavy for, whether it's plowed or driven.
+pub fn Route.weak_bridge(self, roads: Roads, truck: Truck) -> SegmentId? {
+  for step in @steps {
+    if not truck.can_cross(roads.segments[step.segment]) { return step.segment }
+  }
+
+  none
+}

@@ -2,8 +2,9 @@
 // fields, so the claims below hold for every book that the page ever has.
 import ./refusal { Refusal }
 import ./roads { Junction, JunctionId, Roads, Segment, SegmentId }
-import ./route { Route, RouteId }
+import ./route { Route, RouteId, bears }
 import ./truck { Truck, TruckId }
+import ./units { Weight }
 
 pub type Book {
   pub readonly roads: Roads,
@@ -76,6 +77,17 @@ pub fn Book.add_segment(edit self, take segment: Segment) -> SegmentId {
   @roads.add_segment(segment)
 }
 
+// A bridge's new limit is a fact that the book has to accept, so it's the trucks that give way.
+pub fn Book.update_segment(edit self, id: SegmentId, segment: Segment) {
+  claim if succeeds { @roads.segments.get(id) == segment }
+  claim if succeeds {
+    every key, route in old @routes { @routes.get(key) == released(route, @roads, @trucks) }
+  }
+
+  @roads.update_segment(id, segment)
+  release_overweight_trucks(edit @routes, @roads, @trucks)
+}
+
 pub fn Book.remove_segment(edit self, id: SegmentId) {
   for _, route in @routes {
     if route.follows(id) { fail Refusal.segment_in_use(route.name) }
@@ -89,6 +101,48 @@ pub fn Book.add_truck(edit self, take truck: Truck) -> TruckId {
   @next_id += 1
   @trucks[id] = truck
   id
+}
+
+// A truck that has become too heavy for its route comes off it.
+pub fn Book.update_truck(edit self, id: TruckId, name: Str, empty_weight: Weight, hopper: Weight) {
+  claim if succeeds {
+    every key, route in old @routes { @routes.get(key) == released(route, @roads, @trucks) }
+  }
+
+  truck = @trucks.get(id) else fail Refusal.missing
+  @trucks[id] = Truck { name, empty_weight, hopper, is_retired: truck.is_retired }
+  release_overweight_trucks(edit @routes, @roads, @trucks)
+}
+
+// The truck's route, if it has one, goes to `successor`, or else is left with no truck.
+pub fn Book.retire(edit self, id: TruckId, successor: TruckId?) {
+  claim if succeeds { @trucks.get(id) is some(retired) and retired.is_retired }
+  claim if succeeds {
+    every route_id, route in old @routes {
+      @routes.get(route_id)
+        == if route.truck == id { Route { ..route, truck: successor } } else { route }
+    }
+  }
+
+  truck = @trucks.get(id) else fail Refusal.missing
+  if successor == id { fail Refusal.retired(truck.name) }
+  if @route_of(id) is some(route_id) {
+    handed_over = Route { ..copy @routes[route_id], truck: successor }
+    @check_route(route_id, handed_over)
+    @routes[route_id] = handed_over
+  }
+
+  @trucks[id].is_retired = true
+}
+
+pub fn Book.return_to_service(edit self, id: TruckId) {
+  if not @trucks.has(id) { fail Refusal.missing }
+  @trucks[id].is_retired = false
+}
+
+pub fn Book.remove_truck(edit self, id: TruckId) {
+  if @route_of(id) is some(route_id) { fail Refusal.busy(@trucks[id].name, @routes[route_id].name) }
+  @trucks.swap_remove(id)
 }
 
 pub fn Book.add_route(edit self, take route: Route) -> RouteId {
@@ -128,6 +182,32 @@ fn Book.check_route(self, id: RouteId, route: Route) {
   }
 }
 
+fn release_overweight_trucks(
+  edit routes: Map<RouteId, Route>,
+  roads: Roads,
+  trucks: Map<TruckId, Truck>,
+) {
+  claim every id, _ in routes { (old routes).has(id) }
+  claim every id, route in old routes { routes.get(id) == released(route, roads, trucks) }
+
+  for _, edit route in routes {
+    invariant every key, before in old routes {
+      routes.get(key) == if _rest.has(key) { before } else { released(before, roads, trucks) }
+    }
+
+    if route.truck is some(id) and route.weak_bridge(roads, trucks[id]) is not none {
+      route.truck = none
+    }
+  }
+}
+
+// The route as it was, except that it has lost its truck if that's too heavy for it.
+spec fn released(route: Route, roads: Roads, trucks: Map<TruckId, Truck>) -> Route {
+  id = route.truck else return route
+  truck = trucks.get(id) else return route
+  if bears(roads, route, truck) { route } else { Route { ..route, truck: none } }
+}
+
 spec fn is_allowed(book: Book, id: RouteId, route: Route) -> Bool {
   if not book.roads.junctions.has(route.start) { return false }
   if not route.steps.all(step => book.roads.segments.has(step.segment)) { return false }
@@ -136,13 +216,4 @@ spec fn is_allowed(book: Book, id: RouteId, route: Route) -> Bool {
   truck = book.trucks.get(truck_id) else return false
   is_free = every other_id, other in book.routes { other_id == id or other.truck != route.truck }
   is_free and not truck.is_retired and bears(book.roads, route, truck)
-}
-
-// Whether every bridge on the route bears the truck with a full load of salt.
-pub spec fn bears(roads: Roads, route: Route, truck: Truck) -> Bool {
-  every step in route.steps {
-    if roads.segments.get(step.segment) is some(segment) and segment.bridge_limit is some(limit) {
-      truck.empty_weight + truck.hopper <= limit
-    }
-  }
 }

@@ -33,3 +33,30 @@ test "what a route relies on can't be removed" {
   book.remove_segment(hill_road)
   expect book.roads.segments.keys() == [main_street, river_road]
 }
+
+test "posting a lower limit takes a truck off its route, but only if it's too heavy" {
+  var (book, north) = village_with([drive(river_road, :forward)], light)
+  book.update_segment(river_road, Segment { ..book.roads.segments[river_road], bridge_limit: 6 })
+  expect book.routes[north].truck == light
+  book.update_segment(river_road, Segment { ..book.roads.segments[river_road], bridge_limit: 5.9 })
+  expect book.routes[north].truck is none
+}
+
+test "a bigger hopper can cost a truck its route" {
+  var (book, north) = village_with([drive(river_road, :forward)], medium)
+  book.update_truck(medium, "Medium", 17, 3.1)
+  expect book.routes[north].truck is none and book.trucks[medium].hopper == 3.1
+}
+
+test "a retired truck's route only goes to a truck that can cross its bridges" {
+  var (book, north) = village_with([drive(river_road, :forward)], medium)
+  expect book.retire(medium, heavy) fails Refusal.too_heavy("Heavy", "River Road")
+  book.retire(medium, light)
+  expect book.routes[north].truck == light
+  expect book.remove_truck(light) fails Refusal.busy("Light", "North")
+
+  expect book.retire(light, medium) fails Refusal.retired("Medium")
+  book.return_to_service(medium)
+  book.retire(light, medium)
+  expect book.routes[north].truck == medium
+}

@@ -52,9 +52,20 @@ pub fn Route.follows(self, segment: SegmentId) -> Bool {
 
 // The first bridge on the route that the truck is too heavy for, whether it's plowed or driven.
 pub fn Route.weak_bridge(self, roads: Roads, truck: Truck) -> SegmentId? {
+  claim (result is none) == bears(roads, self, truck)
+
   for step in @steps {
     if not truck.can_cross(roads.segments[step.segment]) { return step.segment }
   }
 
   none
+}
+
+// Whether every bridge on the route bears the truck with a full load of salt.
+pub spec fn bears(roads: Roads, route: Route, truck: Truck) -> Bool {
+  every step in route.steps {
+    if roads.segments.get(step.segment) is some(segment) and segment.bridge_limit is some(limit) {
+      truck.empty_weight + truck.hopper <= limit
+    }
+  }
 }

@@ -2,9 +2,10 @@
 // fields, so the claims below hold for every book that the page ever has.
 import ./refusal { Refusal }
 import ./roads { Junction, JunctionId, Roads, Segment, SegmentId }
-import ./route { Route, RouteId, bears }
+import ./route { Route, RouteId, bears, total_length, total_plowed }
+import ./splitting
 import ./truck { Truck, TruckId }
-import ./units { Weight }
+import ./units { Length, Weight }
 
 pub type Book {
   pub readonly roads: Roads,
@@ -94,6 +95,21 @@ pub fn Book.remove_segment(edit self, id: SegmentId) {
   }
 
   @roads.remove_segment(id)
+}
+
+// Every trip along the segment becomes a trip along each of its parts. Returns the far part.
+pub fn Book.split(edit self, id: SegmentId, distance: Length, junction_name: Str) -> SegmentId {
+  // Every route keeps its length, the length that it plows, and its truck.
+  claim every key, route in old @routes {
+    @routes.get(key) is some(now)
+      and total_length(@roads, now.steps) == total_length(old @roads, route.steps)
+      and total_plowed(@roads, now.steps) == total_plowed(old @roads, route.steps)
+      and now.truck == route.truck
+  }
+
+  claim succeeds == ((old @roads).segments.get(id) is some(whole) and distance < whole.length)
+
+  splitting.split(edit @roads, edit @routes, id, distance, junction_name)
 }
 
 pub fn Book.add_truck(edit self, take truck: Truck) -> TruckId {

@@ -4,6 +4,7 @@ pub type Refusal =
   | missing  // Something that the change names isn't in the book.
   | same_ends
   | no_lanes
+  | outside_segment
   | junction_has_road(road: Text)
   | route_starts_here(route: Text)
   | segment_in_use(route: Text)
@@ -16,6 +17,7 @@ pub fn Refusal.explain(self) -> Text {
     :missing => "That's no longer in the book."
     :same_ends => "A segment has to join two different junctions."
     :no_lanes => "A segment needs at least one lane."
+    :outside_segment => "The new junction has to be between the ends of the segment."
     :junction_has_road(road) => "{road} still meets this junction."
     :route_starts_here(route) => "{route} still starts at this junction."
     :segment_in_use(route) => "{route} still follows this segment."

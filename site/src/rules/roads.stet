@@ -11,6 +11,11 @@ pub type Coordinate = Int where -100_000 <= it <= 100_000
 // things are drawn, since a segment has a length of its own.
 pub data Place { x: Coordinate, y: Coordinate }
 
+// The place that's `part` out of `whole` of the way to `other`.
+fn Place.toward(self, other: Place, part: Int, whole: Int) -> Place {
+  Place { x: @x + (other.x - @x) * part / whole, y: @y + (other.y - @y) * part / whole }
+}
+
 pub data Junction { name: Text, place: Place, has_salt_shed: Bool = false }
 
 // The rows are in order of urgency.
@@ -108,3 +113,16 @@ pub fn Roads.update_segment(edit self, id: SegmentId, take segment: Segment) {
 }
 
 pub fn Roads.remove_segment(edit self, id: SegmentId) { @segments.swap_remove(id) }
+
+// Cuts a segment at a new junction that's `distance` from its start. The near part keeps the id,
+// and the result is the far part's. Nothing says where a bridge is, so both parts keep its limit.
+pub fn Roads.split(edit self, id: SegmentId, distance: Length, name: Str) -> SegmentId {
+  whole = copy (@segments.get(id) else fail Refusal.missing)
+  if distance >= whole.length { fail Refusal.outside_segment }
+
+  (from, to) = (@junctions[whole.from].place, @junctions[whole.to].place)
+  place = from.toward(to, distance.units, whole.length.units)
+  middle = @add_junction(Junction { name, place })
+  @segments[id] = Segment { ..whole, to: middle, length: distance }
+  @add_segment(Segment { ..whole, from: middle, length: whole.length - distance })
+}

@@ -39,10 +39,14 @@ pub fn Step.plowed_length(self, roads: Roads) -> Miles {
 }
 
 pub fn Route.length(self, roads: Roads) -> Miles {
+  claim result.units == total_length(roads, @steps)
+
   Miles.units(@steps.sum(step => step.length(roads).units))
 }
 
 pub fn Route.plowed_length(self, roads: Roads) -> Miles {
+  claim result.units == total_plowed(roads, @steps)
+
   Miles.units(@steps.sum(step => step.plowed_length(roads).units))
 }
 
@@ -68,4 +72,21 @@ pub spec fn bears(roads: Roads, route: Route, truck: Truck) -> Bool {
       truck.empty_weight + truck.hopper <= limit
     }
   }
+}
+
+// These two are in hundredths of a mile.
+pub spec fn total_length(roads: Roads, steps: [Step]) -> Int {
+  steps.sum(step => if roads.segments.get(step.segment) is some(road) {
+    road.length.units
+  } else {
+    0
+  })
+}
+
+pub spec fn total_plowed(roads: Roads, steps: [Step]) -> Int {
+  steps.sum(step => if step.blade is :down(_) and roads.segments.get(step.segment) is some(road) {
+    road.length.units
+  } else {
+    0
+  })
 }

@@ -1,0 +1,161 @@
+// Which lanes get cleared. Each lane in each direction counts separately.
+import ./book { Book }
+import ./roads { Direction, LaneCount, Roads, Segment, SegmentId }
+import ./route { LaneNumber, RouteId, Step }
+import ./units { Miles }
+
+pub data Lane { segment: SegmentId, direction: Direction, number: LaneNumber }
+
+pub fn Lane.plowing_step(self) -> Step {
+  Step { segment: @segment, direction: @direction, blade: :down(@number) }
+}
+
+pub fn Lane.driving_step(self) -> Step {
+  Step { segment: @segment, direction: @direction, blade: :up }
+}
+
+pub fn plowed_lane(step: Step) -> Lane? {
+  :down(number) = step.blade else return none
+  Lane { segment: step.segment, direction: step.direction, number }
+}
+
+pub fn lanes_of(id: SegmentId, segment: Segment) -> List<Lane> {
+  claim every lane: Lane {
+    result.has(lane) == (lane.segment == id and lane.number <= segment.lane_count(lane.direction))
+  }
+
+  lanes_going(id, :forward, segment.forward_lanes)
+    + lanes_going(id, :backward, segment.backward_lanes)
+}
+
+fn lanes_going(segment: SegmentId, direction: Direction, count: LaneCount) -> List<Lane> {
+  claim every lane: Lane {
+    result.has(lane)
+      == (lane.segment == segment and lane.direction == direction and lane.number <= count)
+  }
+
+  var lanes = List<Lane>()
+  for number in 1..=count { lanes.push(Lane { segment, direction, number }) }
+  lanes
+}
+
+pub fn all_lanes(roads: Roads) -> List<Lane> {
+  claim every lane: Lane { result.has(lane) == is_real(roads, lane) }
+
+  var lanes = List<Lane>()
+  for id, segment in roads.segments {
+    invariant every lane: Lane {
+      lanes.has(lane) == (is_real(roads, lane) and not _rest.has(lane.segment))
+    }
+
+    lanes.append(lanes_of(id, segment))
+  }
+
+  lanes
+}
+
+// Each lane that gets cleared, with a route that clears it. A route with no truck clears nothing.
+pub fn cleared_lanes(book: Book) -> Map<Lane, RouteId> {
+  claim every lane: Lane { result.has(lane) == is_cleared(book, lane) }
+
+  var cleared = Map<Lane, RouteId>()
+  for id, route in book.routes {
+    invariant every lane: Lane {
+      cleared.has(lane) == any key, done in book.routes {
+        not _rest.has(key) and done.truck is not none and plows(done.steps, lane)
+      }
+    }
+
+    if route.truck is not none { mark_plowed(edit cleared, route.steps, id) }
+  }
+
+  cleared
+}
+
+fn mark_plowed(edit cleared: Map<Lane, RouteId>, steps: [Step], route: RouteId) {
+  claim every lane: Lane {
+    cleared.has(lane) == ((old cleared).has(lane) or plows(steps, lane))
+  }
+
+  for at, step in steps {
+    invariant every lane: Lane {
+      cleared.has(lane) == ((old cleared).has(lane) or plows(steps[..at], lane))
+    }
+
+    if plowed_lane(step) is some(lane) { cleared[lane] = route }
+  }
+}
+
+// The lanes that nobody clears, with the most urgent first.
+pub fn uncovered_lanes(book: Book) -> List<Lane> {
+  claim every lane: Lane {
+    result.has(lane) == (is_real(book.roads, lane) and not is_cleared(book, lane))
+  }
+
+  claim every i in 1..result.size {
+    rank(book.roads, result[i - 1]) <= rank(book.roads, result[i])
+  }
+
+  cleared = cleared_lanes(book)
+  uncovered = all_lanes(book.roads).filter(lane => not cleared.has(lane))
+  uncovered.sorted_by(lane => Int(book.roads.segments[lane.segment].priority))
+}
+
+pub fn lane_miles(roads: Roads, lanes: [Lane]) -> Miles {
+  Miles.units(lanes.sum(lane => roads.segments[lane.segment].length.units))
+}
+
+// The share of the county's lane-miles that get cleared. It's rounded down, so that 100 means all.
+pub fn percent_cleared(book: Book) -> Int? {
+  total = lane_miles(book.roads, all_lanes(book.roads)).units
+  if total == 0 { return none }
+  (total - lane_miles(book.roads, uncovered_lanes(book)).units) * 100 / total
+}
+
+// Why a lane is uncovered.
+pub type Cause = no_truck(RouteId) | blade_up(RouteId) | no_route
+
+pub fn cause_of(book: Book, lane: Lane) -> Cause {
+  for id, route in book.routes {
+    if route.steps.has(lane.plowing_step()) { return :no_truck(id) }
+  }
+
+  for id, route in book.routes {
+    if route.steps.has(lane.driving_step()) { return :blade_up(id) }
+  }
+
+  :no_route
+}
+
+spec fn is_real(roads: Roads, lane: Lane) -> Bool {
+  segment = roads.segments.get(lane.segment) else return false
+  lane.number
+    <= if lane.direction == :forward { segment.forward_lanes } else { segment.backward_lanes }
+}
+
+// Some truck goes along that segment, in that direction, with its blade down in that very lane.
+spec fn is_cleared(book: Book, lane: Lane) -> Bool {
+  any _, route in book.routes { route.truck is not none and plows(route.steps, lane) }
+}
+
+spec fn plows(steps: [Step], lane: Lane) -> Bool {
+  any step in steps {
+    step.segment == lane.segment
+      and step.direction == lane.direction
+      and step.blade == :down(lane.number)
+  }
+}
+
+spec fn rank(roads: Roads, lane: Lane) -> Int {
+  if roads.segments.get(lane.segment) is some(segment) { Int(segment.priority) } else { 0 }
+}
+
+// However much driving is done, nobody is told that a road is clear when no blade touches it.
+pub proof fn driving_never_counts(book: Book, lane: Lane) {
+  require is_real(book.roads, lane)
+  require every _, route in book.routes {
+    every step in route.steps { step.segment != lane.segment or step.blade is :up }
+  }
+
+  claim if uncovered_lanes(book) returns lanes { lanes.has(lane) }
+}

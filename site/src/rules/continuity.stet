@@ -1,0 +1,42 @@
+// Whether a driver could follow a route as it's written. The book keeps a route that has faults,
+// since any route has some while it's being revised.
+import ./roads { JunctionId, Roads }
+import ./route { Route }
+
+pub type Fault = gap(from: JunctionId, to: JunctionId) | wrong_way | no_such_lane
+
+// Where the truck is once it has taken `count` steps.
+pub fn junction_after(roads: Roads, route: Route, count: Size) -> JunctionId {
+  if count == 0 { route.start } else { route.steps[count - 1].end(roads) }
+}
+
+pub fn last_junction(roads: Roads, route: Route) -> JunctionId {
+  junction_after(roads, route, route.steps.size)
+}
+
+// What's wrong with the step at this position.
+pub fn faults_at(roads: Roads, route: Route, at: Size) -> List<Fault> {
+  step = route.steps[at]
+  (arrival, departure) = (junction_after(roads, route, at), step.start(roads))
+  lane_count = roads.segments[step.segment].lane_count(step.direction)
+
+  var found = List<Fault>()
+  if arrival != departure { found.push(:gap(arrival, departure)) }
+  if lane_count == 0 {
+    found.push(:wrong_way)
+  } else if step.blade is :down(lane) and lane > lane_count {
+    found.push(:no_such_lane)
+  }
+
+  found
+}
+
+// Every fault in the route, with the position of its step.
+pub fn faults(roads: Roads, route: Route) -> List<(Size, Fault)> {
+  var found = List<(Size, Fault)>()
+  for at in 0..route.steps.size {
+    for fault in faults_at(roads, route, at) { found.push((at, fault)) }
+  }
+
+  found
+}

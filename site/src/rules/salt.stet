@@ -1,0 +1,85 @@
+// How much salt a route takes, and where a hopper runs out. A truck leaves full, spreads salt only
+// while its blade is down, and fills up whenever it sets off from a junction with a salt shed.
+import ./roads { Roads }
+import ./route { Route, Step }
+import ./truck { Truck }
+import ./units { Miles, Pounds, pounds_in }
+
+pub fn for_step(roads: Roads, route: Route, step: Step) -> Pounds {
+  claim result.units == spread(roads, route, step)
+
+  Pounds.units(step.plowed_length(roads).units * route.salt_rate)
+}
+
+pub fn total(roads: Roads, route: Route) -> Pounds {
+  Pounds.units(route.steps.sum(step => for_step(roads, route, step).units))
+}
+
+pub fn refills_before(roads: Roads, step: Step) -> Bool {
+  claim result == leaves_shed(roads, step)
+
+  roads.junctions[step.start(roads)].has_salt_shed
+}
+
+// For each step, how much has been spread by its end since the hopper was last full.
+pub fn used_since_refill(roads: Roads, route: Route) -> List<Pounds> {
+  claim result.size == route.steps.size
+  claim every at in 0..result.size { result[at].units == missing_after(roads, route, at + 1) }
+
+  var amounts = List<Pounds>(), used: Pounds = 0
+  for at, step in route.steps {
+    invariant amounts.size == at and used.units == missing_after(roads, route, at)
+    invariant every done in 0..at { amounts[done].units == missing_after(roads, route, done + 1) }
+
+    if refills_before(roads, step) { used = 0 }
+    used += for_step(roads, route, step)
+    amounts.push(used)
+  }
+
+  amounts
+}
+
+// The least that a hopper has to hold to finish the route.
+pub fn hopper_needed(roads: Roads, route: Route) -> Pounds {
+  used_since_refill(roads, route).max() else 0
+}
+
+// The hopper is empty partway through the step at `position`, and `mile` miles into the route.
+pub data Shortage { position: Size, mile: Miles }
+
+// A hopper that empties just as it gets to a shed, or to the end, hasn't run out.
+pub fn first_shortage(roads: Roads, route: Route, truck: Truck) -> Shortage? {
+  spec holds = truck.hopper.units * 20_000
+  spec salted_steps = result?.position else route.steps.size
+  claim every at in 0..salted_steps { missing_after(roads, route, at + 1) <= holds }
+  claim if result is some(shortage) { missing_after(roads, route, shortage.position + 1) > holds }
+
+  capacity = pounds_in(truck.hopper)
+  used = used_since_refill(roads, route)
+  position = try used.find_where(amount => amount > capacity)
+
+  step_end = route.steps[..position + 1].sum(step => step.length(roads).units)
+  unsalted = (used[position] - capacity).units.ceil_div(route.salt_rate)
+  Shortage { position, mile: Miles.units(step_end - unsalted) }
+}
+
+// What a bottomless hopper would be missing after `count` steps, in hundredths of a pound.
+spec fn missing_after(roads: Roads, route: Route, count: Int) -> Int {
+  if count <= 0 or count > route.steps.size { return 0 }
+
+  step = route.steps[count - 1]
+  before = if leaves_shed(roads, step) { 0 } else { missing_after(roads, route, count - 1) }
+  before + spread(roads, route, step)
+}
+
+spec fn spread(roads: Roads, route: Route, step: Step) -> Int {
+  segment = roads.segments.get(step.segment) else return 0
+  if step.blade is :down(_) { segment.length.units * route.salt_rate } else { 0 }
+}
+
+spec fn leaves_shed(roads: Roads, step: Step) -> Bool {
+  segment = roads.segments.get(step.segment) else return false
+  junction = roads.junctions.get(if step.direction == :forward { segment.from } else { segment.to })
+    else return false
+  junction.has_salt_shed
+}

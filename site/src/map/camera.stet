@@ -1,0 +1,50 @@
+// Which part of the county the map shows.
+import extra/gestures { Motion, Placement }
+import ../rules/roads { Place }
+import ../store
+import ./layout { Layout }
+
+const min_scale = 0.01
+const max_scale = 20.0
+
+var frame = (800.0, 600.0)
+
+// This is none until the map is moved, and meanwhile it keeps the whole county in view.
+var chosen: Placement? = none
+
+pub live placement =
+  @chosen else fitted(store.book.roads.junctions.map((_, it) => it.place), @frame)
+
+pub live scale = @placement.scale
+pub live drawing = Layout(store.book.roads, @scale)
+pub live can_zoom_in = @scale < max_scale
+
+pub fn set_frame(width: F64, height: F64) { @frame = (width, height) }
+
+pub fn follow(motion: Motion) {
+  var moved = @placement
+  moved.follow(motion, min_scale: min_scale, max_scale: max_scale)
+  @chosen = moved
+}
+
+pub fn show_all() { @chosen = none }
+
+pub fn zoom(factor: F64) {
+  follow(Motion { x: @frame.0 / 2.0, y: @frame.1 / 2.0, scale: factor })
+}
+
+fn fitted(places: [Place], size: (F64, F64)) -> Placement {
+  (width, height) = size
+  (middle_x, span_x) = extent(places.map(place => place.x))
+  (middle_y, span_y) = extent(places.map(place => place.y))
+
+  // The margins leave room for names at the edges, and for the map's buttons.
+  zoom = min((width - 150.0) / span_x, (height - 190.0) / span_y).clamp(min_scale, max_scale)
+  Placement { x: width / 2.0 - middle_x * zoom, y: height / 2.0 - middle_y * zoom, scale: zoom }
+}
+
+// The middle of some coordinates, and how far they spread. A new county gets six miles to grow in.
+fn extent(coordinates: [Int]) -> (F64, F64) {
+  (low, high) = (coordinates.min() else 0, coordinates.max() else 0)
+  (F64(low + high) / 2.0, F64(max(high - low, 600)))
+}

@@ -1,0 +1,16 @@
+import ../rules/village { main_street, mill, village_book, yard }
+
+test "eastbound lanes are south of the center line, with lane 1 at the shoulder" {
+  layout = Layout(village_book().roads, 0.5)
+  outer = layout.lane_line(Lane { segment: main_street, direction: :forward, number: 1 })
+  inner = layout.lane_line(Lane { segment: main_street, direction: :forward, number: 2 })
+  west = layout.lane_line(Lane { segment: main_street, direction: :backward, number: 1 })
+  expect outer == Line { from: Point { x: 0.0, y: 12.0 }, to: Point { x: 100.0, y: 12.0 } }
+  expect inner.from.y == 4.0 and west.from == Point { x: 100.0, y: -4.0 }
+}
+
+test "a second road between two junctions doesn't hide the first" {
+  var book = village_book()
+  alley = book.add_segment(Segment { name: "Alley", from: mill, to: yard, length: 2 })
+  expect Layout(book.roads, 0.5).center_line(alley, :forward).from.y == 28.0
+}

@@ -1,0 +1,33 @@
+text {
+  text-anchor: middle;
+  pointer-events: none;
+}
+
+.asphalt { stroke: var(--asphalt); }
+.stripe { stroke: var(--route); stroke-width: 6px; }
+.arrow { fill: white; }
+
+/* An uncovered lane is striped like a barricade, so it stands out without relying on color. */
+.uncovered .stripe { stroke: var(--hazard); }
+.uncovered .arrow { display: none; }
+.drifts { stroke: white; stroke-width: 6px; stroke-dasharray: 7 7; }
+
+.road-name { fill: var(--muted-foreground); font-size: 10.5px; letter-spacing: 0.02em; }
+
+.sign-post { stroke: var(--muted-foreground); stroke-width: 2px; }
+.bridge-sign rect { fill: #ffd43b; stroke: #1b2230; stroke-width: 1.5px; }
+.bridge-sign text { fill: #1b2230; font-size: 10.5px; font-weight: 700; }
+
+.junction circle { fill: white; stroke: var(--asphalt); stroke-width: 3px; }
+.junction.shed { color: white; }
+.junction.shed circle { fill: var(--navy); stroke: white; stroke-width: 2.5px; }
+
+.junction text {
+  fill: var(--foreground);
+  stroke: var(--snow);
+  stroke-width: 5px;
+  stroke-linejoin: round;
+  paint-order: stroke;
+  font-size: 12.5px;
+  font-weight: 650;
+}

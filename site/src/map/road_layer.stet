@@ -1,0 +1,95 @@
+// The roads, with a stripe for each lane, and the junctions between them.
+import icons { Icon }
+import ../rules/coverage { Lane }
+import ../rules/roads { Junction, JunctionId, Segment, SegmentId }
+import ../store
+import ../words
+import ./camera
+import ./geometry { Line }
+import ./layout { lane_width }
+
+pub view Stroke(along: Line, ...line) {
+  <line x1={along.from.x} y1={along.from.y} x2={along.to.x} y2={along.to.y} .../>
+}
+
+pub view Road(id: SegmentId, segment: Segment) {
+  center = camera.drawing.center_line(id, :forward)
+  middle = center.shifted(F64(segment.forward_lanes - segment.backward_lanes) * lane_width / 2.0)
+  width = F64(segment.forward_lanes + segment.backward_lanes) * lane_width + 2.0
+
+  <g class="road">
+    <Stroke along={middle} class="asphalt" stroke-width={width}/>
+    for lane in coverage.lanes_of(id, segment) key lane { <LaneStripe lane={lane}/> }
+    <RoadName name={segment.name} along={middle} width={width}/>
+    if segment.bridge_limit is some(limit) {
+      side = if middle.to.x < middle.from.x { -1.0 } else { 1.0 }
+      sign = middle.shifted(side * (width / 2.0 + 26.0)).at(0.5)
+      <Stroke
+        along={Line { from: middle.shifted(side * width / 2.0).at(0.5), to: sign }}
+        class="sign-post"
+      />
+      <g class="bridge-sign" transform="translate({sign.x} {sign.y})">
+        <rect x="-19" y="-9" width="38" height="18" rx="3"/>
+        <text y="4">{words.tons(limit)}</text>
+      </g>
+    }
+  </g>
+}
+
+// A name is left out if its segment is too short to hold it.
+view RoadName(name: Str, along: Line, width: F64) {
+  if along.length() > F64(name.char_count()) * 6.0 + 60.0 {
+    middle = along.at(0.5)
+    <text
+      class="road-name"
+      y={-width / 2.0 - 4.0}
+      transform="translate({middle.x} {middle.y}) rotate({along.text_degrees()})"
+    >
+      {name}
+    </text>
+  }
+}
+
+view LaneStripe(lane: Lane) {
+  roads = store.book.roads
+  line = camera.drawing.lane_line(lane)
+  arrow = line.at(0.5)
+  color = store.cleared.get(lane).map(id => store.book.routes[id].color)
+
+  <g class="lane" class.uncovered={color is none} data-color={color}>
+    <title>
+      "{words.segment(roads, lane.segment, direction: lane.direction)}, {words.lane(roads, lane)}"
+    </title>
+    <Stroke along={line} class="stripe"/>
+    if color is none { <Stroke along={line} class="drifts"/> }
+    <path
+      class="arrow"
+      d="M-3 -2.5 L2 0 L-3 2.5"
+      transform="translate({arrow.x} {arrow.y}) rotate({line.degrees()})"
+    />
+  </g>
+}
+
+pub view JunctionMark(id: JunctionId, junction: Junction) {
+  hub = camera.drawing.hubs[id]
+  radius = if junction.has_salt_shed { max(hub.radius, 15.0) + 2.0 } else { hub.radius }
+  side = hub.open_side()
+
+  <g
+    class="junction"
+    class.shed={junction.has_salt_shed}
+    transform="translate({hub.point.x} {hub.point.y})"
+  >
+    <circle r={radius}/>
+    if junction.has_salt_shed {
+      <g transform="translate(-9 -10) scale(0.75)"><Icon name={icons.warehouse}/></g>
+    }
+    <text
+      x={side.x * (radius + 15.0)}
+      y={side.y * (radius + 15.0) + 4.0}
+      text-anchor={if side.x > 0.1 { "start" } else if side.x < -0.1 { "end" } else { "middle" }}
+    >
+      {junction.name}
+    </text>
+  </g>
+}

@@ -1,0 +1,47 @@
+// How the page writes the book's figures, and names its roads and lanes.
+import ./rules/coverage { Lane }
+import ./rules/roads { Direction, Roads, SegmentId }
+import ./rules/units { Miles, Pounds, Tons }
+
+pub fn miles(length: Miles) -> Text { "{length} mi" }
+
+// Salt is rounded up, so a route that needs more than its hopper holds never looks as if it fits.
+pub fn pounds(salt: Pounds) -> Text { "{salt.units.ceil_div(100).with_commas()} lb" }
+
+pub fn tons(weight: Tons) -> Text {
+  if weight.units % 10 == 0 { "{weight.units / 10} t" } else { "{weight} t" }
+}
+
+pub fn ends(roads: Roads, id: SegmentId, direction: Direction = :forward) -> Text {
+  segment = roads.segments[id]
+  "{roads.junctions[segment.start(direction)].name} to {roads.junctions[segment.end(direction)].name}"
+}
+
+// Several segments usually share a road's name, so their ends tell them apart.
+pub fn segment(roads: Roads, id: SegmentId, direction: Direction = :forward) -> Text {
+  "{roads.segments[id].name}, {ends(roads, id, direction: direction)}"
+}
+
+pub fn heading(roads: Roads, id: SegmentId, direction: Direction) -> Text {
+  from = roads.junctions[roads.segments[id].start(direction)].place
+  to = roads.junctions[roads.segments[id].end(direction)].place
+  (east, south) = (to.x - from.x, to.y - from.y)
+  if east.abs() >= south.abs() {
+    if east >= 0 { "eastbound" } else { "westbound" }
+  } else {
+    if south >= 0 { "southbound" } else { "northbound" }
+  }
+}
+
+// A lane's number is only given if there are others beside it.
+pub fn lane(roads: Roads, lane: Lane) -> Text {
+  way = heading(roads, lane.segment, lane.direction)
+  if roads.segments[lane.segment].lane_count(lane.direction) > 1 {
+    "{way} lane {lane.number}"
+  } else {
+    way
+  }
+}
+
+expect pounds(2000.01) == "2,001 lb"
+expect tons(20) == "20 t" and tons(20.5) == "20.5 t"

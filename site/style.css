@@ -33,3 +33,81 @@
   flex: 1;
   min-height: 0;
 }
+
+.app > main.stacked {
+  display: grid;
+  grid-template: 44% minmax(0, 1fr) / minmax(0, 1fr);
+}
+
+/* The bar's lower edge is striped like a plow blade. */
+.top-bar {
+  display: flex;
+  align-items: center;
+  gap: 0.25rem;
+  padding: 0.5rem 1rem calc(0.5rem + 5px);
+  color: white;
+  background:
+    repeating-linear-gradient(-45deg, var(--beacon) 0 10px, var(--navy) 10px 20px) bottom / 100% 5px no-repeat,
+    var(--navy);
+}
+
+.top-bar h1 {
+  display: flex;
+  align-items: center;
+  gap: 0.5rem;
+  min-height: 2.25rem;
+  margin: 0 auto 0 0;
+  font-size: 1.1rem;
+  white-space: nowrap;
+}
+
+.top-bar h1 svg { color: var(--beacon); }
+
+.side-panel {
+  display: flex;
+  flex-direction: column;
+  height: 100%;
+}
+
+.panel-body {
+  position: relative;
+  display: grid;
+  flex: 1;
+  grid-template-columns: minmax(0, 1fr);
+  grid-auto-rows: max-content;
+  gap: 1.25rem;
+  margin: 0;
+  padding: 1.1rem;
+  overflow-y: auto;
+}
+
+.panel-body section { --gap: 0.55rem; }
+.panel-body :is(h2, h3, p) { margin: 0; }
+.panel-body section :is(h2, h3) { font-size: 1rem; }
+
+.figures {
+  display: grid;
+  grid-auto-flow: column;
+  grid-auto-columns: 1fr;
+  gap: 0.5rem;
+  margin: 0;
+}
+
+.figures > div { padding: 0.6rem 0.7rem; border-radius: var(--radius); background: var(--muted); }
+.figures dt { color: var(--muted-foreground); font-size: 0.75rem; font-weight: 400; }
+.figures dd { margin: 0; font-size: clamp(1rem, 4vw, 1.3rem); font-weight: 700; white-space: nowrap; }
+
+.detail { display: block; color: var(--muted-foreground); font-weight: 400; }
+.problem { color: var(--destructive); }
+.all-clear { display: flex; align-items: center; gap: 0.5rem; color: var(--success); }
+
+.route-card {
+  display: grid;
+  gap: 0.15rem;
+  justify-content: stretch;
+  padding: 0.6rem 0.8rem 0.6rem 1.1rem;
+  border: 1px solid var(--border);
+  border-radius: var(--radius);
+  background: linear-gradient(var(--route) 0 0) left / 6px 100% no-repeat;
+  text-align: start;
+}

@@ -1,4 +1,5 @@
 // How the page writes the book's figures, and names its roads and lanes.
+import ./rules/book { Book }
 import ./rules/coverage { Lane }
 import ./rules/roads { Direction, Roads, SegmentId }
 import ./rules/units { Miles, Pounds, Tons }
@@ -40,6 +41,15 @@ pub fn lane(roads: Roads, lane: Lane) -> Text {
     "{way} lane {lane.number}"
   } else {
     way
+  }
+}
+
+// Why an uncovered lane doesn't get cleared.
+pub fn cause(book: Book, lane: Lane) -> Text {
+  match coverage.cause_of(book, lane) {
+    :no_truck(route) => "{book.routes[route].name} has no truck"
+    :blade_up(route) => "{book.routes[route].name} drives by, blade up"
+    :no_route => "No route plows it"
   }
 }
 

@@ -1,0 +1,74 @@
+// What has to be mended before the first snow: routes with problems, and lanes that nobody clears.
+import icons { Icon }
+import ../problems
+import ../rules/coverage
+import ../rules/salt
+import ../rules/units { Pounds }
+import ../store
+import ../words
+import ./uncovered { UncoveredLanes }
+
+pub view Findings() {
+  <Totals/>
+  <section class="stack">
+    <h2>"Routes to mend"</h2>
+    if store.book.routes.is_empty() {
+      <p class="muted">"There are no routes yet."</p>
+    } else if store.problem_count == 0 {
+      <p class="all-clear">
+        <Icon name={icons.circle_check}/>
+        "Every route is unbroken, and has a truck with enough salt."
+      </p>
+    } else {
+      <RouteProblems/>
+    }
+  </section>
+  <section class="stack">
+    <h2>"Lanes nobody clears"</h2>
+    if store.book.roads.segments.is_empty() {
+      <p class="muted">
+        "There are no roads yet. Add two junctions on the map, and then a road between them."
+      </p>
+    } else if store.uncovered.is_empty() {
+      <p class="all-clear">
+        <Icon name={icons.circle_check}/>"Every lane gets plowed. Let it snow."
+      </p>
+    } else {
+      <UncoveredLanes/>
+    }
+  </section>
+}
+
+view Totals() {
+  book = store.book
+  salt_used = Pounds.units(book.routes.values().sum(route => salt.total(book.roads, route).units))
+
+  <dl class="figures">
+    <div>
+      <dt>"Lane-miles cleared"</dt>
+      <dd>
+        if coverage.percent_cleared(book) is some(percent) { "{percent}%" } else { "–" }
+      </dd>
+    </div>
+    <div>
+      <dt>"Lane-miles missed"</dt>
+      <dd class.danger={not store.uncovered.is_empty()}>
+        "{coverage.lane_miles(book.roads, store.uncovered)}"
+      </dd>
+    </div>
+    <div><dt>"Salt for all routes"</dt><dd>{words.pounds(salt_used)}</dd></div>
+  </dl>
+}
+
+view RouteProblems() {
+  for id in store.route_ids {
+    route = store.book.routes[id]
+    found = problems.of_route(store.book, route)
+    if found.is_empty() { continue }
+
+    <div class="route-card" data-color={route.color}>
+      <strong>{route.name}</strong>
+      for at, problem in found key at { <span class="problem">{problem}</span> }
+    </div>
+  }
+}

@@ -111,3 +111,24 @@
   background: linear-gradient(var(--route) 0 0) left / 6px 100% no-repeat;
   text-align: start;
 }
+
+.top-bar > button { color: white; }
+.top-bar > button:hover { background: #ffffff22; }
+.app > .alert { margin: 0; border-radius: 0; }
+
+.side-panel > [role="tablist"] { flex: none; padding-inline: 0.6rem; }
+
+.panel-heading { display: flex; align-items: center; gap: 0.4rem; }
+.panel-heading > div { flex: 1; min-width: 0; overflow-wrap: anywhere; }
+
+.dotted::before {
+  content: "";
+  display: inline-block;
+  width: 0.6rem;
+  height: 0.6rem;
+  margin-inline-end: 0.4rem;
+  border-radius: 50%;
+  background: var(--route);
+}
+
+.pair { display: grid; grid-template-columns: repeat(2, minmax(0, 1fr)); gap: 0.75rem; align-items: end; }

@@ -1,9 +1,14 @@
 // A county's book of roads, trucks and plow routes. The map is beside a panel, or above it on a
 // phone.
-import icons { Icon }
 import extra/panes { Pane, Panes }
+import widgets/shortcuts { Command }
+import widgets/toasts
+import widgets/tooltips
+import ./dialogs/open_dialog { OpenDialog }
 import ./map/county_map { CountyMap }
-import ./panels/findings { Findings }
+import ./panels/side_panel { SidePanel }
+import ./store
+import ./top_bar { TopBar }
 
 const side_by_side = [
   Pane { label: "Book", size: 480, least: 400 },
@@ -21,11 +26,33 @@ task follow_window {
   }
 }
 
+type Shortcut = undo | redo
+
+const commands = [
+  Command { id: Shortcut.undo, label: "Undo", keys: "mod+z" },
+  Command { id: Shortcut.redo, label: "Redo", keys: "mod+shift+z" },
+]
+
+fn run(shortcut: Shortcut) {
+  match shortcut {
+    :undo => store.step_back()
+    :redo => store.step_forward()
+  }
+}
+
 view Page() {
-  <div class="app">
-    <header class="top-bar">
-      <h1><Icon name={icons.snowflake}/>"Snowplow Route Book"</h1>
-    </header>
+  var listener = shortcuts.Listener()
+
+  <div
+    class="app"
+    on.keydown={if @listener.press(event, commands) is some(shortcut) { run(shortcut) }}
+  >
+    <TopBar/>
+    if store.is_unreadable {
+      <p class="alert warning" role="alert">
+        "The book that's saved in this browser can't be read, so this is the sample."
+      </p>
+    }
     <main class.stacked={not @is_wide}>
       if @is_wide {
         <Panes panes={side_by_side}>
@@ -38,9 +65,8 @@ view Page() {
         <SidePanel/>
       }
     </main>
+    <OpenDialog/>
+    <toasts.ToastList/>
+    <tooltips.Tooltips/>
   </div>
-}
-
-view SidePanel() {
-  <div class="side-panel"><div class="panel-body"><Findings/></div></div>
 }

@@ -1,7 +1,4 @@
-text {
-  text-anchor: middle;
-  pointer-events: none;
-}
+.road-name, .bridge-sign { text-anchor: middle; }
 
 .asphalt { stroke: var(--asphalt); }
 .stripe { stroke: var(--route); stroke-width: 6px; }

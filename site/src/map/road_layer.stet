@@ -85,8 +85,8 @@ pub view JunctionMark(id: JunctionId, junction: Junction) {
       <g transform="translate(-9 -10) scale(0.75)"><Icon name={icons.warehouse}/></g>
     }
     <text
-      x={side.x * (radius + 15.0)}
-      y={side.y * (radius + 15.0) + 4.0}
+      x={side.x * (radius + 7.0)}
+      y={side.y * (radius * 1.8 + 6.0) + 4.0}
       text-anchor={if side.x > 0.1 { "start" } else if side.x < -0.1 { "end" } else { "middle" }}
     >
       {junction.name}

@@ -1,4 +1,5 @@
 // Small pieces that several panels use.
+import icons { Icon }
 import ../rules/roads { Priority }
 
 table tone_of(priority: Priority) -> Literal {
@@ -10,4 +11,17 @@ table tone_of(priority: Priority) -> Literal {
 
 pub view PriorityBadge(priority: Priority) {
   <span class="badge {tone_of(priority)}">{priority.label}</span>
+}
+
+pub view IconButton(label: Str, icon: icons.Drawing, ...button) {
+  <button type="button" class="ghost icon" aria-label={label} data-tip={label} ...>
+    <Icon name={icon}/>
+  </button>
+}
+
+pub view Heading(title: Str, subtitle: Str, children: view()) {
+  <header class="panel-heading">
+    <div><h2>{title}</h2><p class="muted">{subtitle}</p></div>
+    children()
+  </header>
 }

@@ -1,5 +1,6 @@
 // The route book, and every way to change it. Other files can read a Book but can't write its
 // fields, so the claims below hold for every book that the page ever has.
+import json { Json }
 import ./refusal { Refusal }
 import ./roads { Junction, JunctionId, Roads, Segment, SegmentId }
 import ./route { Route, RouteId, bears, total_length, total_plowed }
@@ -45,6 +46,9 @@ pub type Book {
   claim every pub method {
     if fails { self == old self }
   }
+
+// Reading a book tests the claims above, so a saved one can't get around them.
+pub Book is Json
 
 pub fn Book.new() -> Book {
   Book { roads: Roads(), trucks: Map(), routes: Map(), next_id: 1 }

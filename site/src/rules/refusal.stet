@@ -22,7 +22,7 @@ pub fn Refusal.explain(self) -> Text {
     :route_starts_here(route) => "{route} still starts at this junction."
     :segment_in_use(route) => "{route} still follows this segment."
     :retired(truck) => "{truck} is retired."
-    :busy(truck, route) => "{truck} already runs {route}."
+    :busy(truck, route) => "{truck} is assigned to {route}."
     :too_heavy(truck, road) => "{truck} is too heavy for the bridge on {road}."
   }
 }

@@ -1,4 +1,5 @@
 // The county's junctions, and the road segments between them.
+import json { Json }
 import ./refusal { Refusal }
 import ./units { Length, Weight }
 
@@ -69,6 +70,8 @@ pub type Roads {
   // A new id never replaces something that's there.
   claim every id, _ in @junctions { Int(id) < @next_id }
   claim every id, _ in @segments { Int(id) < @next_id }
+
+pub Roads is Json
 
 pub fn Roads.new() -> Roads { Roads {} }
 

@@ -1,0 +1,70 @@
+// Adds, changes or deletes a truck.
+import ../navigation
+import ../rules/refusal { Refusal }
+import ../rules/truck { Truck, TruckId }
+import ../rules/units { Weight, pounds_in }
+import ../store
+import ../words
+import ./form_dialog { FormDialog, NameField }
+import ./released
+
+pub view TruckForm(id: TruckId?) {
+  live original = if id is some(known) { store.book.trucks.get(known) } else { none }
+  var name: Text = @original?.name else ""
+  var empty_weight: Weight? = @original?.empty_weight
+  var hopper: Weight? = @original?.hopper
+  var refusal: Refusal? = none
+
+  fn entered() -> Truck? {
+    Truck { name: @name.trim(), empty_weight: try @empty_weight, hopper: try @hopper }
+  }
+
+  fn save() {
+    truck = entered() else return
+    before = copy store.book
+    store.change(book => match id {
+      some(known) => book.update_truck(known, truck.name, truck.empty_weight, truck.hopper)
+      none => _ = book.add_truck(truck)
+    })
+
+    released.announce(before, store.book)
+    navigation.close_dialog()
+  }
+
+  fn delete(known: TruckId) {
+    store.change(book => book.remove_truck(known))
+    navigation.close_dialog()
+  }
+
+  <FormDialog
+    title={if id is none { "Add a truck" } else { "Edit truck" }}
+    refusal={@refusal}
+    on.save={save() catch reason { @refusal = reason }}
+  >
+    view other_buttons() {
+      if id is some(known) {
+        <button
+          type="button"
+          class="ghost danger"
+          on.click={delete(known) catch reason { @refusal = reason }}
+        >
+          "Delete"
+        </button>
+      }
+    }
+    <NameField name={edit @name}/>
+    <div class="pair">
+      <label>
+        "Empty weight in tons" <input required inputmode="decimal" value={edit @empty_weight}/>
+      </label>
+      <label>
+        "Salt hopper in tons" <input required inputmode="decimal" value={edit @hopper}/>
+      </label>
+    </div>
+    if entered() is some(truck) {
+      <p class="muted">
+        "With {words.pounds(pounds_in(truck.hopper))} of salt, it weighs {words.tons(truck.loaded_weight())}."
+      </p>
+    }
+  </FormDialog>
+}

@@ -1,0 +1,33 @@
+// The book's sections, as tabs.
+import widgets/tabs
+import ../navigation { Section }
+import ../store
+import ./findings { Findings }
+import ./trucks { Trucks }
+
+pub view SidePanel() {
+  live finding_count = store.problem_count + store.uncovered.size
+
+  <div class="side-panel">
+    <tabs.Tabs
+      id="sections"
+      aria-label="Sections"
+      items={Section.all}
+      selected={navigation.section}
+      on.select={navigation.go_to(value)}
+    >
+      view label(section) {
+        {section.label}
+        if section == :findings and @finding_count > 0 {
+          <span class="badge danger">"{@finding_count}"</span>
+        }
+      }
+    </tabs.Tabs>
+    <tabs.Panel id="sections" class="panel-body" key={navigation.section}>
+      match navigation.section {
+        :findings => <Findings/>
+        :trucks => <Trucks/>
+      }
+    </tabs.Panel>
+  </div>
+}

@@ -1,0 +1,75 @@
+// The fleet.
+import fields
+import icons { Icon }
+import extra/data_table
+import ../navigation
+import ../rules/book { Book }
+import ../rules/route { Color }
+import ../rules/truck { Truck, TruckId }
+import ../rules/units { Tons }
+import ../store
+import ../words
+import ./parts { Heading }
+
+pub data Row is fields.Fields {
+  id: TruckId,
+  name: Text,
+  loaded: Tons,
+  hopper: Tons,
+  duty: Text,
+  color: Color?,
+  is_retired: Bool,
+}
+
+fn row_of(book: Book, id: TruckId, truck: Truck) -> Row {
+  route = book.route_of(id).map(route_id => book.routes[route_id])
+  Row {
+    id,
+    name: truck.name,
+    loaded: truck.loaded_weight(),
+    hopper: truck.hopper,
+    duty: route?.name else if truck.is_retired { "Retired" } else { "Spare" },
+    color: route?.color,
+    is_retired: truck.is_retired,
+  }
+}
+
+pub view Trucks() {
+  live rows = store.book.trucks.map((id, truck) => row_of(store.book, id, truck))
+  live columns = [
+    data_table.column("name", "Truck", cell_class: "wrap"),
+    data_table.column("loaded", "Loaded"),
+    data_table.column("hopper", "Salt"),
+    data_table.column("duty", "Duty", cell_class: "wrap"),
+  ]
+  live table = data_table.table(@rows, row => "{row.id}", @columns, default_sort: "name")
+
+  <Heading title="Fleet" subtitle="Bridges judge a truck by its loaded weight.">
+    <button class="primary" on.click={navigation.open_dialog(:truck_form(none))}>
+      <Icon name={icons.plus}/>"New truck"
+    </button>
+  </Heading>
+  <data_table.Table table={@table} label="Fleet" empty="There are no trucks yet." cards={false}>
+    view cell(row, field) {
+      match field {
+        "name" => <button
+          class="link"
+          aria-label="Edit {row.name}"
+          on.click={navigation.open_dialog(:truck_form(row.id))}
+        >
+          {row.name}
+        </button>
+        "loaded" => "{words.tons(row.loaded)}"
+        "hopper" => "{words.tons(row.hopper)}"
+        else => <span
+          class.dotted={row.color is not none}
+          class.muted={row.color is none}
+          data-color={row.color}
+        >
+          {row.duty}
+        </span>
+      }
+    }
+  </data_table.Table>
+  if @table.page_count > 1 { <data_table.Footer table={@table}/> }
+}

@@ -1,0 +1,41 @@
+import test_tabs { BrowserTab, css, open_tab }
+
+with test_tabs
+
+fn rename_truck(tab: BrowserTab, from: Str, to: Str) {
+  tab.click("Trucks")
+  tab.click("Edit {from}")
+  tab.type("Name", to)
+  tab.click("Save")
+}
+
+test "a change can be undone and redone, and outlasts a reload" {
+  tab = open_tab("/")
+  expect tab.is_disabled("Undo")
+  rename_truck(tab, "Truck 3", "Rusty")
+  tab.click("Undo")
+  expect tab.is_visible("Edit Truck 3")
+  tab.press("ctrl+shift+z")
+  tab.reload()
+  tab.click("Trucks")
+  expect tab.is_visible("Edit Rusty")
+}
+
+test "one tab can't undo or save over another's work" {
+  (first, second) = (open_tab("/"), open_tab("/"))
+  rename_truck(first, "Truck 3", "Rusty")
+  first.click("Edit Truck 5")
+  rename_truck(second, "Truck 5", "Dusty")
+  expect first.count(css("dialog")) == 0 and first.is_disabled("Undo")
+  expect first.is_visible("Edit Dusty") and second.is_visible("Edit Rusty")
+}
+
+test "a saved book that puts a heavy truck on a weak bridge isn't opened" {
+  tab = open_tab("/")
+  rename_truck(tab, "Truck 3", "Rusty")
+  text = tab.stored(:unsent, "route-book") else panic("nothing was saved")
+  tab.store(:unsent, "route-book", text.replace(`"bridge_limit":18`, `"bridge_limit":8`))
+  expect tab.is_visible(
+    "The book that's saved in this browser can't be read, so this is the sample."
+  )
+}

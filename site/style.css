@@ -132,3 +132,5 @@
 }
 
 .pair { display: grid; grid-template-columns: repeat(2, minmax(0, 1fr)); gap: 0.75rem; align-items: end; }
+
+dialog.roomy { width: 36rem; }

@@ -7,7 +7,7 @@ pub table Section | label: Str {
 }
 
 // A form that has no id is for something new.
-pub type Dialog = | truck_form(TruckId?)
+pub type Dialog = truck_form(TruckId?) | retirement(TruckId)
 
 pub var section = Section.findings
 pub var dialog: Dialog? = none

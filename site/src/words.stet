@@ -2,7 +2,8 @@
 import ./rules/book { Book }
 import ./rules/coverage { Lane }
 import ./rules/roads { Direction, Roads, SegmentId }
-import ./rules/units { Miles, Pounds, Tons }
+import ./rules/truck { Truck }
+import ./rules/units { Miles, Pounds, Tons, pounds_in }
 
 pub fn miles(length: Miles) -> Text { "{length} mi" }
 
@@ -11,6 +12,10 @@ pub fn pounds(salt: Pounds) -> Text { "{salt.units.ceil_div(100).with_commas()} 
 
 pub fn tons(weight: Tons) -> Text {
   if weight.units % 10 == 0 { "{weight.units / 10} t" } else { "{weight} t" }
+}
+
+pub fn load(truck: Truck) -> Text {
+  "{tons(truck.loaded_weight())} loaded, with {pounds(pounds_in(truck.hopper))} of salt"
 }
 
 pub fn ends(roads: Roads, id: SegmentId, direction: Direction = :forward) -> Text {

@@ -41,6 +41,7 @@ pub view Trucks() {
     data_table.column("loaded", "Loaded"),
     data_table.column("hopper", "Salt"),
     data_table.column("duty", "Duty", cell_class: "wrap"),
+    data_table.actions_column("Service", width: 84),
   ]
   live table = data_table.table(@rows, row => "{row.id}", @columns, default_sort: "name")
 
@@ -59,6 +60,7 @@ pub view Trucks() {
         >
           {row.name}
         </button>
+        "actions" => <ServiceButton row={row}/>
         "loaded" => "{words.tons(row.loaded)}"
         "hopper" => "{words.tons(row.hopper)}"
         else => <span
@@ -72,4 +74,18 @@ pub view Trucks() {
     }
   </data_table.Table>
   if @table.page_count > 1 { <data_table.Footer table={@table}/> }
+}
+
+view ServiceButton(row: Row) {
+  live verb = if row.is_retired { "Restore" } else { "Retire" }
+
+  fn press() {
+    if row.is_retired {
+      store.attempt(book => book.return_to_service(row.id))
+    } else {
+      navigation.open_dialog(:retirement(row.id))
+    }
+  }
+
+  <button class="small" aria-label="{@verb} {row.name}" on.click={press()}>{@verb}</button>
 }

@@ -69,10 +69,12 @@
   height: 100%;
 }
 
+.panel-frame { flex: 1; min-height: 0; margin: 0; padding: 0; outline-offset: -2px; }
+
 .panel-body {
   position: relative;
   display: grid;
-  flex: 1;
+  height: 100%;
   grid-template-columns: minmax(0, 1fr);
   grid-auto-rows: max-content;
   gap: 1.25rem;
@@ -102,15 +104,19 @@
 .all-clear { display: flex; align-items: center; gap: 0.5rem; color: var(--success); }
 
 .route-card {
+  position: relative;
   display: grid;
   gap: 0.15rem;
   justify-content: stretch;
-  padding: 0.6rem 0.8rem 0.6rem 1.1rem;
+  padding: 0.6rem 2rem 0.6rem 1.1rem;
   border: 1px solid var(--border);
   border-radius: var(--radius);
   background: linear-gradient(var(--route) 0 0) left / 6px 100% no-repeat;
   text-align: start;
 }
+
+.route-card:hover { border-color: var(--route); }
+.route-card > svg { position: absolute; top: 0.8rem; right: 0.7rem; color: var(--muted-foreground); }
 
 .top-bar > button { color: white; }
 .top-bar > button:hover { background: #ffffff22; }
@@ -134,3 +140,17 @@
 .pair { display: grid; grid-template-columns: repeat(2, minmax(0, 1fr)); gap: 0.75rem; align-items: end; }
 
 dialog.roomy { width: 36rem; }
+
+.truck-card { padding: 0.8rem; border: 1px solid var(--border); border-radius: var(--radius); }
+.truck-card .panel-heading > svg { width: 1.7rem; height: 1.7rem; margin-inline-end: 0.3rem; color: var(--route); }
+
+.swatches input {
+  appearance: none;
+  width: 1.8rem;
+  height: 1.8rem;
+  border: 0;
+  border-radius: 50%;
+  background: var(--route);
+}
+
+.swatches :checked { box-shadow: 0 0 0 2px var(--background), 0 0 0 4px var(--foreground); }

@@ -6,19 +6,23 @@ import ./rules/route { Route, Step }
 import ./rules/salt
 import ./words
 
+pub const no_truck = "No truck is assigned, so it clears nothing."
+
 pub fn of_route(book: Book, route: Route) -> List<Text> {
   var found = List<Text>()
-  if route.truck is none { found.push("No truck is assigned, so it clears nothing.") }
+  if route.truck is none { found.push(no_truck) }
   for (position, fault) in continuity.faults(book.roads, route) {
     found.push("Step {position + 1}: {describe(book.roads, route.steps[position], fault)}")
   }
 
-  if shortage(book, route) is some(short) {
-    road = book.roads.segments[route.steps[short.position].segment].name
-    found.push("Salt runs out at mile {short.mile} of {route.length(book.roads)}, on {road}.")
-  }
-
+  if salt_warning(book, route) is some(warning) { found.push(warning) }
   found
+}
+
+pub fn salt_warning(book: Book, route: Route) -> Text? {
+  short = try shortage(book, route)
+  road = book.roads.segments[route.steps[short.position].segment].name
+  "Salt runs out at mile {short.mile} of {route.length(book.roads)}, on {road}."
 }
 
 // Where the route's own truck runs out of salt.

@@ -7,6 +7,7 @@ import ./problems
 import ./rules/coverage
 import ./rules/book { Book }
 import ./rules/refusal { Refusal }
+import ./rules/route { Route, RouteId }
 import ./sample
 
 live saved =
@@ -45,6 +46,14 @@ pub fn attempt(make: fn(edit Book) fails Refusal) -> ignorable Bool {
   }
 
   true
+}
+
+pub fn revise(id: RouteId, make: fn(edit Route) fails Refusal) -> ignorable Bool {
+  attempt(changed => {
+    var route = copy (changed.routes.get(id) else fail Refusal.missing)
+    make(edit route)
+    changed.update_route(id, route)
+  })
 }
 
 pub fn step_back() {

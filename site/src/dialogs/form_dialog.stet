@@ -2,6 +2,8 @@
 import widgets/dialog
 import ../navigation
 import ../rules/refusal { Refusal }
+import ../rules/roads
+import ../store
 
 // `refusal` is why the book turned down the last try, if it did. A click outside doesn't close the
 // dialog, so a slip of the mouse loses no typing.
@@ -41,3 +43,16 @@ pub view NameField(label: Str = "Name", edit name: Text) {
     />
   </label>
 }
+
+pub view JunctionField(label: Str, edit junction: roads.JunctionId) {
+  live choices = store.book.roads.junctions.map((id, it) => (it.name, Int(id))).sorted()
+
+  <label>
+    {label}
+    <select value={Int(@junction)} on.change={@junction = roads.JunctionId(value)}>
+      for (name, number) in @choices key number { <option value={number}>{name}</option> }
+    </select>
+  </label>
+}
+
+pub view DeleteButton(...button) {<button type="button" class="ghost danger" ...>"Delete"</button>}

@@ -5,7 +5,7 @@ import ../rules/truck { Truck, TruckId }
 import ../rules/units { Weight, pounds_in }
 import ../store
 import ../words
-import ./form_dialog { FormDialog, NameField }
+import ./form_dialog { DeleteButton, FormDialog, NameField }
 import ./released
 
 pub view TruckForm(id: TruckId?) {
@@ -37,19 +37,13 @@ pub view TruckForm(id: TruckId?) {
   }
 
   <FormDialog
-    title={if id is none { "Add a truck" } else { "Edit truck" }}
+    title={if id is none { "Add a truck" } else { "Truck details" }}
     refusal={@refusal}
     on.save={save() catch reason { @refusal = reason }}
   >
     view other_buttons() {
       if id is some(known) {
-        <button
-          type="button"
-          class="ghost danger"
-          on.click={delete(known) catch reason { @refusal = reason }}
-        >
-          "Delete"
-        </button>
+        <DeleteButton on.click={delete(known) catch reason { @refusal = reason }}/>
       }
     }
     <NameField name={edit @name}/>

@@ -6,6 +6,7 @@ import ../rules/salt
 import ../rules/units { Pounds }
 import ../store
 import ../words
+import ./routes { RouteCard }
 import ./uncovered { UncoveredLanes }
 
 pub view Findings() {
@@ -20,7 +21,11 @@ pub view Findings() {
         "Every route is unbroken, and has a truck with enough salt."
       </p>
     } else {
-      <RouteProblems/>
+      for id in store.route_ids {
+        if not problems.of_route(store.book, store.book.routes[id]).is_empty() {
+          <RouteCard id={id}/>
+        }
+      }
     }
   </section>
   <section class="stack">
@@ -58,17 +63,4 @@ view Totals() {
     </div>
     <div><dt>"Salt for all routes"</dt><dd>{words.pounds(salt_used)}</dd></div>
   </dl>
-}
-
-view RouteProblems() {
-  for id in store.route_ids {
-    route = store.book.routes[id]
-    found = problems.of_route(store.book, route)
-    if found.is_empty() { continue }
-
-    <div class="route-card" data-color={route.color}>
-      <strong>{route.name}</strong>
-      for at, problem in found key at { <span class="problem">{problem}</span> }
-    </div>
-  }
 }

@@ -1,5 +1,6 @@
 // Small pieces that several panels use.
 import icons { Icon }
+import ../navigation
 import ../rules/roads { Priority }
 
 table tone_of(priority: Priority) -> Literal {
@@ -19,8 +20,11 @@ pub view IconButton(label: Str, icon: icons.Drawing, ...button) {
   </button>
 }
 
-pub view Heading(title: Str, subtitle: Str, children: view()) {
+pub view Heading(title: Str, subtitle: Str, has_back: Bool = false, children: view()) {
   <header class="panel-heading">
+    if has_back {
+      <IconButton label="Back" icon={icons.arrow_left} on.click={navigation.go_back()}/>
+    }
     <div><h2>{title}</h2><p class="muted">{subtitle}</p></div>
     children()
   </header>

@@ -3,6 +3,8 @@ import widgets/tabs
 import ../navigation { Section }
 import ../store
 import ./findings { Findings }
+import ./route_detail { RouteDetail }
+import ./routes { Routes }
 import ./trucks { Trucks }
 
 pub view SidePanel() {
@@ -23,11 +25,21 @@ pub view SidePanel() {
         }
       }
     </tabs.Tabs>
-    <tabs.Panel id="sections" class="panel-body" key={navigation.section}>
-      match navigation.section {
-        :findings => <Findings/>
-        :trucks => <Trucks/>
-      }
+    <tabs.Panel id="sections" class="panel-frame">
+      <div class="panel-body" key={(navigation.section, navigation.detail)}>
+        match navigation.detail {
+          some(:route(id)) => <RouteDetail id={id}/>
+          none => <SectionList/>
+        }
+      </div>
     </tabs.Panel>
   </div>
+}
+
+view SectionList() {
+  match navigation.section {
+    :findings => <Findings/>
+    :routes => <Routes/>
+    :trucks => <Trucks/>
+  }
 }

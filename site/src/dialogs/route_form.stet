@@ -1,0 +1,68 @@
+// Adds, changes or deletes a route. Its steps and its truck are changed in its panel.
+import ../navigation
+import ../rules/book { Book }
+import ../rules/refusal { Refusal }
+import ../rules/roads { JunctionId }
+import ../rules/route { Color, Route, RouteId, SaltRate }
+import ../store
+import ./form_dialog { DeleteButton, FormDialog, JunctionField, NameField }
+
+// A new route starts at a salt shed if there is one, in the color that's been used least.
+fn blank_route(book: Book) -> Route {
+  junctions = book.roads.junctions.keys()
+  start = junctions.min_by(id => not book.roads.junctions[id].has_salt_shed) else JunctionId(0)
+  color = Color.all.min_by(it => book.routes.count((_, route) => route.color == it)) else :blue
+  Route { name: "", start, color }
+}
+
+pub view RouteForm(id: RouteId?) {
+  var draft = if id is some(known) { store.book.routes[known] } else { blank_route(store.book) }
+  var refusal: Refusal? = none
+
+  fn save() {
+    route = Route { ..@draft, name: @draft.name.trim() }
+    match id {
+      some(known) => store.change(book => book.update_route(known, route))
+      none => navigation.open(:route(store.change(book => book.add_route(route))))
+    }
+
+    navigation.close_dialog()
+  }
+
+  fn delete(known: RouteId) {
+    if store.attempt(book => book.remove_route(known)) { navigation.close_dialog() }
+  }
+
+  <FormDialog
+    title={if id is none { "Add a route" } else { "Route details" }}
+    refusal={@refusal}
+    on.save={save() catch reason { @refusal = reason }}
+  >
+    view other_buttons() {
+      if id is some(known) { <DeleteButton on.click={delete(known)}/> }
+    }
+    <NameField name={edit @draft.name}/>
+    <div class="pair">
+      <JunctionField label="Starts at" junction={edit @draft.start}/>
+      <label>
+        "Salt in lb per lane-mile"
+        <input required inputmode="numeric" value={edit @draft.salt_rate}/>
+      </label>
+    </div>
+    <fieldset>
+      <legend>"Color on the map"</legend>
+      <div class="row swatches">
+        for color in Color.all {
+          <input
+            type="radio"
+            name="color"
+            aria-label={color.name}
+            data-color={color}
+            checked={@draft.color == color}
+            on.change={@draft.color = color}
+          />
+        }
+      </div>
+    </fieldset>
+  </FormDialog>
+}

@@ -1,0 +1,15 @@
+// Things that several page tests do.
+import test_tabs { BrowserTab, css, open_tab }
+
+pub fn open_route(name: Str) -> BrowserTab {
+  tab = open_tab("/")
+  go_to_route(tab, name)
+  tab
+}
+
+pub fn go_to_route(tab: BrowserTab, name: Str) {
+  tab.click("Routes")
+  tab.click(css(".route-card strong", text: name))
+}
+
+pub fn uncovered_count(tab: BrowserTab) -> Int { tab.count(css(".lane.uncovered")) }

@@ -1,0 +1,52 @@
+// One route: its figures, its truck and its steps.
+import icons { Icon }
+import ../navigation
+import ../problems
+import ../rules/route { Route, RouteId }
+import ../rules/salt
+import ../store
+import ../words
+import ./parts { Heading, IconButton }
+
+pub view RouteDetail(id: RouteId) {
+  route = store.book.routes.get(id) else return
+  roads = store.book.roads
+
+  <Heading
+    title={route.name}
+    subtitle="From {roads.junctions[route.start].name}, spreading {route.salt_rate} lb a lane-mile"
+    has_back={true}
+  >
+    <IconButton
+      label="Edit route"
+      icon={icons.pencil}
+      on.click={navigation.open_dialog(:route_form(id))}
+    />
+  </Heading>
+  <dl class="figures">
+    <div><dt>"Length"</dt><dd>{words.miles(route.length(roads))}</dd></div>
+    <div><dt>"Blade down"</dt><dd>{words.miles(route.plowed_length(roads))}</dd></div>
+    <div><dt>"Salt"</dt><dd>{words.pounds(salt.total(roads, route))}</dd></div>
+  </dl>
+  <TruckCard id={id} route={route}/>
+}
+
+view TruckCard(id: RouteId, route: Route) {
+  <section class="truck-card stack" data-color={route.color}>
+    <div class="panel-heading">
+      <Icon name={icons.truck}/>
+      <div>
+        if route.truck is some(truck_id) and store.book.trucks.get(truck_id) is some(truck) {
+          <strong>{truck.name}</strong>
+          <small class="detail">{words.load(truck)}</small>
+        } else {
+          <span class="problem">{problems.no_truck}</span>
+        }
+      </div>
+      <button on.click={navigation.open_dialog(:truck_choice(id))}>"Choose truck"</button>
+    </div>
+    if problems.salt_warning(store.book, route) is some(warning) {
+      <p class="problem">{warning}</p>
+    }
+  </section>
+}

@@ -27,7 +27,7 @@ pub fn salt_warning(book: Book, route: Route) -> Text? {
 
 // Where the route's own truck runs out of salt.
 pub fn shortage(book: Book, route: Route) -> salt.Shortage? {
-  salt.first_shortage(book.roads, route, book.trucks[try route.truck])
+  salt.first_shortage(book.roads, route, try book.truck_on(route))
 }
 
 pub fn describe(roads: Roads, step: Step, fault: Fault) -> Text {

@@ -36,7 +36,7 @@ view TruckCard(id: RouteId, route: Route) {
     <div class="panel-heading">
       <Icon name={icons.truck}/>
       <div>
-        if route.truck is some(truck_id) and store.book.trucks.get(truck_id) is some(truck) {
+        if store.book.truck_on(route) is some(truck) {
           <strong>{truck.name}</strong>
           <small class="detail">{words.load(truck)}</small>
         } else {

@@ -33,11 +33,7 @@ pub view Routes() {
 pub view RouteCard(id: RouteId) {
   route = store.book.routes.get(id) else return
   roads = store.book.roads
-  truck: Str = if route.truck is some(truck_id) {
-    store.book.trucks[truck_id].name
-  } else {
-    "No truck"
-  }
+  truck: Text = store.book.truck_on(route)?.name else "No truck"
 
   <button class="plain route-card" data-color={route.color} on.click={navigation.open(:route(id))}>
     <strong>{route.name}</strong>

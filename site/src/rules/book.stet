@@ -62,6 +62,8 @@ pub fn Book.route_of(self, truck: TruckId) -> RouteId? {
   none
 }
 
+pub fn Book.truck_on(self, route: Route) -> Truck? { @trucks[try route.truck] }
+
 pub fn Book.add_junction(edit self, take junction: Junction) -> JunctionId {
   @roads.add_junction(junction)
 }

@@ -8,6 +8,7 @@ pub type Refusal =
   | junction_has_road(road: Text)
   | route_starts_here(route: Text)
   | segment_in_use(route: Text)
+  | no_way
   | retired(truck: Text)
   | busy(truck: Text, route: Text)
   | too_heavy(truck: Text, road: Text)
@@ -21,6 +22,7 @@ pub fn Refusal.explain(self) -> Text {
     :junction_has_road(road) => "{road} still meets this junction."
     :route_starts_here(route) => "{route} still starts at this junction."
     :segment_in_use(route) => "{route} still follows this segment."
+    :no_way => "No roads that this route's truck may use lead there."
     :retired(truck) => "{truck} is retired."
     :busy(truck, route) => "{truck} is assigned to {route}."
     :too_heavy(truck, road) => "{truck} is too heavy for the bridge on {road}."

@@ -1,0 +1,48 @@
+// The shortest ways between junctions for one truck, which obey one-way roads and bridge limits.
+import graph
+import ./roads { Direction, JunctionId, Roads }
+import ./route { Step }
+import ./truck { Truck }
+
+// The network has an edge for each of `steps`, in the same order.
+pub type Ways {
+  nodes: Map<JunctionId, Size>,
+  network: graph.Network,
+  steps: List<Step>,
+  lengths: List<u32>,
+}
+
+// With no truck, every bridge is open.
+pub fn Ways.new(roads: Roads, truck: Truck?) -> Ways {
+  var nodes = Map<JunctionId, Size>()
+  for position, id in roads.junctions.keys() { nodes[id] = position }
+
+  steps = legal_steps(roads).filter(step => is_open(roads, step, truck))
+  edges: List<(Int, Int)> = steps.map(step => (nodes[step.start(roads)], nodes[step.end(roads)]))
+  network = graph.Network.from_edges(nodes.size, edges) else panic("every segment's ends exist")
+  Ways { nodes, network, lengths: steps.map(step => u32(step.length(roads).units)), steps }
+}
+
+// The steps have the blade up. It's none if the truck can't get there.
+pub fn Ways.between(self, from: JunctionId, to: JunctionId) -> List<Step>? {
+  path = try @network.shortest_path(try @nodes.get(from), try @nodes.get(to), @lengths)
+  path.edges.map(edge => @steps[edge])
+}
+
+// A drive along each segment, in each direction that has a lane.
+pub fn legal_steps(roads: Roads) -> List<Step> {
+  var steps = List<Step>()
+  for id, segment in roads.segments {
+    for direction in Direction.all {
+      if segment.lane_count(direction) > 0 {
+        steps.push(Step { segment: id, direction, blade: :up })
+      }
+    }
+  }
+
+  steps
+}
+
+pub fn is_open(roads: Roads, step: Step, truck: Truck?) -> Bool {
+  truck?.can_cross(roads.segments[step.segment]) else true
+}

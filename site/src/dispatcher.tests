@@ -13,3 +13,5 @@ pub fn go_to_route(tab: BrowserTab, name: Str) {
 }
 
 pub fn uncovered_count(tab: BrowserTab) -> Int { tab.count(css(".lane.uncovered")) }
+
+pub fn steps(tab: BrowserTab) -> List<Text> { tab.texts(css(".step small")) }

@@ -6,7 +6,9 @@ import ../rules/route { Route, RouteId }
 import ../rules/salt
 import ../store
 import ../words
+import ./next_turn { NextTurn }
 import ./parts { Heading, IconButton }
+import ./step_list { StepList }
 
 pub view RouteDetail(id: RouteId) {
   route = store.book.routes.get(id) else return
@@ -29,6 +31,15 @@ pub view RouteDetail(id: RouteId) {
     <div><dt>"Salt"</dt><dd>{words.pounds(salt.total(roads, route))}</dd></div>
   </dl>
   <TruckCard id={id} route={route}/>
+  <section class="stack" data-color={route.color}>
+    <h3>"Steps"</h3>
+    if route.steps.is_empty() {
+      <p class="muted">"There are no steps yet."</p>
+    } else {
+      <StepList route={route}/>
+    }
+  </section>
+  <NextTurn route={route}/>
 }
 
 view TruckCard(id: RouteId, route: Route) {

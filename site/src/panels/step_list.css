@@ -1,0 +1,34 @@
+.step { display: grid; flex: 1; gap: 0.3rem; min-width: 0; }
+.line { display: flex; align-items: center; gap: 0.5rem; }
+.where { flex: 1; min-width: 0; line-height: 1.3; overflow-wrap: anywhere; }
+.driven strong { color: var(--muted-foreground); font-weight: 500; }
+select { flex: none; width: 7.6rem; }
+
+.marker {
+  flex: none;
+  width: 1.6rem;
+  height: 1.6rem;
+  padding: 0;
+  border: 2px solid var(--route);
+  border-radius: 50%;
+  background: color-mix(in srgb, var(--route) 30%, transparent);
+  font-size: 0.75rem;
+  font-weight: 700;
+  text-align: center;
+}
+
+.driven .marker { border-style: dashed; background: none; }
+.line .marker[aria-pressed="true"] { border: 2px solid var(--navy); background: var(--beacon); color: var(--navy); }
+
+.note {
+  display: flex;
+  align-items: center;
+  justify-content: space-between;
+  gap: 0.5rem;
+  padding: 0.35rem 0.6rem;
+  border-radius: var(--radius);
+  background: color-mix(in srgb, var(--destructive) 9%, transparent);
+}
+
+.note button { flex: none; }
+.refill { display: flex; align-items: center; gap: 0.4rem; color: var(--primary-text); font-size: 0.78rem; }

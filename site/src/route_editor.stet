@@ -1,0 +1,67 @@
+// Changes to the steps of the route that's open, from its panel or from the map.
+import ./navigation
+import ./rules/planning
+import ./rules/refusal { Refusal }
+import ./rules/route { Blade, Route, Step }
+import ./store
+
+pub var lowers_blade = true
+
+// How many steps come before the place where new ones go. It's none for the end of the route.
+var mark: Size? = none
+
+pub live current: Route? = navigation.open_route.map(id => store.book.routes[id])
+live step_count: Size = @current?.steps.size else 0
+pub live cursor: Size = min(@mark else @step_count, @step_count)
+
+task begin_each_route_at_its_end {
+  restart on navigation.open_route
+
+  @mark = none
+}
+
+pub fn set_lowers_blade(lowers: Bool) { @lowers_blade = lowers }
+
+pub fn set_cursor(count: Size) {
+  @mark = if count < @step_count { count } else { none }
+}
+
+pub fn take_turn(step: Step) { insert(@cursor, _ => as_chosen([step])) }
+
+pub fn close_gap(position: Size) {
+  insert(position, route => {
+    goal = route.steps[position].start(store.book.roads)
+    as_chosen(planning.way_to(store.book, route, position, goal))
+  })
+}
+
+pub fn set_blade(position: Size, blade: Blade) {
+  revise(route => route.steps[position].blade = blade)
+}
+
+pub fn remove(position: Size) {
+  count = @cursor
+  revise(route => _ = route.steps.remove(position))
+  set_cursor(if position < count { count - 1 } else { count })
+}
+
+pub fn move(from: Size, to: Size) {
+  revise(route => {
+    step = route.steps.remove(from)
+    route.steps.insert(to, step)
+  })
+}
+
+fn as_chosen(steps: [Step]) -> List<Step> {
+  if @lowers_blade { planning.plowing_where_needed(store.book, steps) } else { steps }
+}
+
+fn insert(position: Size, plan: fn(Route) -> List<Step> fails Refusal) {
+  (count, old_size) = (@cursor, @step_count)
+  revise(route => route.steps = route.steps[..position] + plan(route) + route.steps[position..])
+  if position <= count { set_cursor(count + @step_count - old_size) }
+}
+
+fn revise(make: fn(edit Route) fails Refusal) {
+  store.revise(navigation.open_route else return, make)
+}

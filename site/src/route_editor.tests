@@ -1,0 +1,56 @@
+import test_tabs { css }
+import ./dispatcher { open_route, steps, uncovered_count }
+
+with test_tabs
+
+test "lowering the blade clears that one lane, and raising it uncovers the lane" {
+  tab = open_route("Highway")
+  tab.type("Blade on step 11", "Plow lane 1")
+  expect uncovered_count(tab) == 4
+  tab.type("Blade on step 11", "Plow lane 2")
+  expect uncovered_count(tab) == 3
+  tab.type("Blade on step 1", "Drive only")
+  expect uncovered_count(tab) == 4
+  expect tab.texts(css(".figures dd")) == ["42.00 mi", "38.40 mi", "15,360 lb"]
+}
+
+test "a gap is closed by the shortest way, which is plowed only if the switch is on" {
+  tab = open_route("Lakeside")
+  tab.click("Close the gap")
+  expect steps(tab)[7] == "Courthouse to High School" and tab.count(css(".problem")) == 0
+  expect uncovered_count(tab) == 3
+
+  tab.click("Remove step 8")
+  tab.click("Plow lanes on the way that no route plows")
+  tab.click("Close the gap")
+  expect steps(tab)[7] == "Courthouse to High School" and uncovered_count(tab) == 4
+}
+
+test "steps can be added in the middle of a route" {
+  tab = open_route("West Farms")
+  expect tab.is_visible("Add step 11, from County Yard")
+  tab.click("Add steps after step 1")
+  tab.click("To Cedar Swamp")
+  tab.click("To Old Mill")
+  expect steps(tab)[1..4]
+    == ["Old Mill to Cedar Swamp", "Cedar Swamp to Old Mill", "Old Mill to Miller Farm"]
+  tab.click("Remove step 1")
+  expect tab.is_visible("Add step 3, from Old Mill")
+}
+
+test "a turn onto a bridge that's too weak is refused" {
+  tab = open_route("Highway")
+  tab.click("To Old Mill")
+  tab.click("To Miller Farm")
+  expect tab.is_visible("Truck 11 is too heavy for the bridge on Creek Road.")
+  expect steps(tab).size == 13
+}
+
+test "moving a step out of its place shows the gaps that it leaves" {
+  tab = open_route("West Farms")
+  tab.press_in(css(".steps li:first-child > button"), "space")
+  tab.press("down")
+  tab.press("space")
+  expect steps(tab)[..2] == ["Old Mill to Miller Farm", "County Yard to Old Mill"]
+  expect tab.count("Close the gap") == 3
+}

@@ -15,3 +15,12 @@ pub fn go_to_route(tab: BrowserTab, name: Str) {
 pub fn uncovered_count(tab: BrowserTab) -> Int { tab.count(css(".lane.uncovered")) }
 
 pub fn steps(tab: BrowserTab) -> List<Text> { tab.texts(css(".step small")) }
+
+pub fn junction(name: Str) -> Text { css(".junction[aria-label='{name}'] > circle") }
+
+pub fn lane(name: Str) -> Text { css(".lane[aria-label='{name}']") }
+
+pub fn center(tab: BrowserTab, target: Str) -> (F64, F64) {
+  box = tab.bounding_box(target)
+  (box.x + box.width / 2.0, box.y + box.height / 2.0)
+}

@@ -1,7 +1,9 @@
 // Changes to the steps of the route that's open, from its panel or from the map.
 import ./navigation
+import ./rules/coverage { Lane }
 import ./rules/planning
 import ./rules/refusal { Refusal }
+import ./rules/roads { JunctionId }
 import ./rules/route { Blade, Route, Step }
 import ./store
 
@@ -27,6 +29,17 @@ pub fn set_cursor(count: Size) {
 }
 
 pub fn take_turn(step: Step) { insert(@cursor, _ => as_chosen([step])) }
+
+pub fn go_to(goal: JunctionId) {
+  insert(@cursor, route => as_chosen(planning.way_to(store.book, route, @cursor, goal)))
+}
+
+pub fn go_plow(lane: Lane) {
+  step = lane.plowing_step()
+  insert(@cursor, route => {
+    as_chosen(planning.way_to(store.book, route, @cursor, step.start(store.book.roads))) + [step]
+  })
+}
 
 pub fn close_gap(position: Size) {
   insert(position, route => {

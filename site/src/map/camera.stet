@@ -27,6 +27,11 @@ pub fn follow(motion: Motion) {
   @chosen = moved
 }
 
+pub fn follow_key(event: KeyEvent) {
+  follow(gestures.key(event, @frame.0, @frame.1) else return)
+  event.prevent_default()
+}
+
 pub fn show_all() { @chosen = none }
 
 pub fn zoom(factor: F64) {

@@ -2,13 +2,15 @@
 import page
 import extra/gestures
 import extra/zoomable/buttons
+import ../route_editor
 import ../store
 import ./camera
+import ./legend { Legend }
+import ./pointer
 import ./road_layer { JunctionMark, Road }
+import ./route_layer { Cursor, RouteTrace, Troubles }
 
 pub view CountyMap() {
-  var pointers = gestures.Pointers.new()
-
   task measure {
     await page.watch_rect("#map", found => if found is some(box) {
       camera.set_frame(box.width, box.height)
@@ -21,23 +23,37 @@ pub view CountyMap() {
       role="group"
       aria-label="County map"
       tabindex="0"
-      on.pointerdown={if event.button == 0 { @pointers.press(event) }}
-      on.pointermove={if @pointers.move(event) is some(motion) { camera.follow(motion) }}
-      on.pointerup={@pointers.lift(event)}
-      on.pointercancel={@pointers.cancel(event)}
+      class.revising={route_editor.current is not none}
+      on.pointerdown={pointer.press(event)}
+      on.pointermove={pointer.move(event)}
+      on.pointerup={pointer.lift(event)}
+      on.pointercancel={pointer.cancel(event)}
+      on.keydown={camera.follow_key(event)}
       on.wheel.prevent={camera.follow(gestures.wheel(event, always_zooms: true))}
     >
       <g transform="translate({camera.placement.x} {camera.placement.y})">
-        for id, segment in store.book.roads.segments key id { <Road id={id} segment={segment}/> }
-        for id, junction in store.book.roads.junctions key id {
-          <JunctionMark id={id} junction={junction}/>
-        }
+        <Layers/>
       </g>
     </svg>
+    <Legend/>
     <buttons.Buttons
       can_zoom_in={camera.can_zoom_in}
       can_zoom_out={true}
       on.zoom={if value == 0.0 { camera.show_all() } else { camera.zoom(value) }}
     />
   </div>
+}
+
+view Layers() {
+  for id, segment in store.book.roads.segments key id { <Road id={id} segment={segment}/> }
+  if route_editor.current is some(route) { <RouteTrace route={route}/> }
+  for id, junction in store.book.roads.junctions key id {
+    <JunctionMark id={id} junction={junction}/>
+  }
+  if route_editor.current is some(route) {
+    <Troubles route={route}/>
+    <Cursor route={route}/>
+  } else {
+    for id, route in store.book.routes key id { <Troubles route={route}/> }
+  }
 }

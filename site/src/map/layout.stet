@@ -2,6 +2,7 @@
 // lanes keep their width.
 import ../rules/coverage { Lane }
 import ../rules/roads { Direction, JunctionId, Roads, Segment, SegmentId }
+import ../rules/route { Step }
 import ./geometry { Line, Point }
 
 pub const lane_width = 8.0
@@ -75,4 +76,12 @@ pub fn Layout.center_line(self, id: SegmentId, direction: Direction) -> Line {
 pub fn Layout.lane_line(self, lane: Lane) -> Line {
   lanes_inside = max(0, @ribbons[lane.segment].segment.lane_count(lane.direction) - lane.number)
   @center_line(lane.segment, lane.direction).shifted((F64(lanes_inside) + 0.5) * lane_width)
+}
+
+// A step with the blade up is in no lane, so it's drawn just off the shoulder.
+pub fn Layout.step_line(self, step: Step) -> Line {
+  if coverage.plowed_lane(step) is some(lane) { return @lane_line(lane) }
+
+  lane_count = @ribbons[step.segment].segment.lane_count(step.direction)
+  @center_line(step.segment, step.direction).shifted(F64(lane_count) * lane_width + 4.0)
 }

@@ -28,3 +28,12 @@
   font-size: 12.5px;
   font-weight: 650;
 }
+
+.lane, .junction { cursor: pointer; }
+.lane:hover .stripe { stroke: var(--beacon); stroke-width: 8px; }
+.junction:hover > circle { stroke: var(--beacon); }
+.junction > g { pointer-events: none; }
+
+/* While one route is being revised, the lanes that the others clear fade back. */
+:global(.revising) .lane { --route: light-dark(#d3dce8, #46556a); }
+:global(.revising) .asphalt { stroke: light-dark(#8795a9, #0b111a); }

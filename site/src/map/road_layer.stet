@@ -1,4 +1,5 @@
-// The roads, with a stripe for each lane, and the junctions between them.
+// The roads, with a stripe for each lane, and the junctions between them. The empty
+// `on.pointermove` handlers make a drag follow the pointer even outside the map.
 import icons { Icon }
 import ../rules/coverage { Lane }
 import ../rules/roads { Junction, JunctionId, Segment, SegmentId }
@@ -7,6 +8,7 @@ import ../words
 import ./camera
 import ./geometry { Line }
 import ./layout { lane_width }
+import ./pointer
 
 pub view Stroke(along: Line, ...line) {
   <line x1={along.from.x} y1={along.from.y} x2={along.to.x} y2={along.to.y} .../>
@@ -42,7 +44,7 @@ view RoadName(name: Str, along: Line, width: F64) {
     middle = along.at(0.5)
     <text
       class="road-name"
-      y={-width / 2.0 - 4.0}
+      y={-width / 2.0 - 8.0}
       transform="translate({middle.x} {middle.y}) rotate({along.text_degrees()})"
     >
       {name}
@@ -55,11 +57,19 @@ view LaneStripe(lane: Lane) {
   line = camera.drawing.lane_line(lane)
   arrow = line.at(0.5)
   color = store.cleared.get(lane).map(id => store.book.routes[id].color)
+  label =
+    "{words.segment(roads, lane.segment, direction: lane.direction)}, {words.lane(roads, lane)}"
 
-  <g class="lane" class.uncovered={color is none} data-color={color}>
-    <title>
-      "{words.segment(roads, lane.segment, direction: lane.direction)}, {words.lane(roads, lane)}"
-    </title>
+  <g
+    class="lane"
+    role="img"
+    aria-label={label}
+    on.pointerdown={pointer.hit(:lane(lane))}
+    on.pointermove={}
+    class.uncovered={color is none}
+    data-color={color}
+  >
+    <title>{label}</title>
     <Stroke along={line} class="stripe"/>
     if color is none { <Stroke along={line} class="drifts"/> }
     <path
@@ -77,6 +87,10 @@ pub view JunctionMark(id: JunctionId, junction: Junction) {
 
   <g
     class="junction"
+    role="img"
+    aria-label={junction.name}
+    on.pointerdown={pointer.hit(:junction(id))}
+    on.pointermove={}
     class.shed={junction.has_salt_shed}
     transform="translate({hub.point.x} {hub.point.y})"
   >

@@ -50,6 +50,10 @@ pub fn Route.plowed_length(self, roads: Roads) -> Miles {
   Miles.units(@steps.sum(step => step.plowed_length(roads).units))
 }
 
+pub fn Route.miles_before(self, roads: Roads, position: Size) -> Miles {
+  Miles.units(@steps[..position].sum(step => step.length(roads).units))
+}
+
 pub fn Route.follows(self, segment: SegmentId) -> Bool {
   @steps.any(step => step.segment == segment)
 }

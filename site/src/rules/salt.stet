@@ -58,9 +58,8 @@ pub fn first_shortage(roads: Roads, route: Route, truck: Truck) -> Shortage? {
   used = used_since_refill(roads, route)
   position = try used.find_where(amount => amount > capacity)
 
-  step_end = route.steps[..position + 1].sum(step => step.length(roads).units)
   unsalted = (used[position] - capacity).units.ceil_div(route.salt_rate)
-  Shortage { position, mile: Miles.units(step_end - unsalted) }
+  Shortage { position, mile: route.miles_before(roads, position + 1) - Miles.units(unsalted) }
 }
 
 // What a bottomless hopper would be missing after `count` steps, in hundredths of a pound.

@@ -1,0 +1,22 @@
+.legend {
+  position: absolute;
+  inset: auto 9rem 0.9rem 1rem;
+  display: flex;
+  flex-wrap: wrap;
+  gap: 0.2rem 1rem;
+  margin: 0;
+  padding: 0;
+  color: var(--muted-foreground);
+  font-size: 0.78rem;
+  pointer-events: none;
+}
+
+li { display: flex; align-items: center; gap: 0.4rem; margin: 0; }
+span { width: 1.5rem; height: 0.5rem; border: 1px solid var(--asphalt); }
+.cleared { background: linear-gradient(90deg, #3d8bfd 33%, #51b948 0 66%, #a873f5 0); }
+.missed { background: repeating-linear-gradient(90deg, var(--hazard) 0 5px, white 0 9px); }
+.bridge { width: 1.2rem; height: 0.75rem; border-radius: 2px; background: #ffd43b; }
+
+@media (max-width: 859px) {
+  .legend { display: none; }
+}

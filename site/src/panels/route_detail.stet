@@ -8,6 +8,7 @@ import ../store
 import ../words
 import ./next_turn { NextTurn }
 import ./parts { Heading, IconButton }
+import ./salt_chart { SaltChart }
 import ./step_list { StepList }
 
 pub view RouteDetail(id: RouteId) {
@@ -56,6 +57,7 @@ view TruckCard(id: RouteId, route: Route) {
       </div>
       <button on.click={navigation.open_dialog(:truck_choice(id))}>"Choose truck"</button>
     </div>
+    if store.book.truck_on(route) is some(truck) { <SaltChart route={route} truck={truck}/> }
     if problems.salt_warning(store.book, route) is some(warning) {
       <p class="problem">{warning}</p>
     }

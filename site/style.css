@@ -154,3 +154,6 @@ dialog.roomy { width: 36rem; }
 }
 
 .swatches :checked { box-shadow: 0 0 0 2px var(--background), 0 0 0 4px var(--foreground); }
+
+td .link { font-weight: 600; text-align: start; white-space: normal; text-decoration: none; }
+td .link:hover { text-decoration: underline; }

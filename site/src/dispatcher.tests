@@ -1,5 +1,5 @@
 // Things that several page tests do.
-import test_tabs { BrowserTab, css, open_tab }
+import test_tabs { BrowserTab, css, in_row, open_tab }
 
 pub fn open_route(name: Str) -> BrowserTab {
   tab = open_tab("/")
@@ -23,4 +23,11 @@ pub fn lane(name: Str) -> Text { css(".lane[aria-label='{name}']") }
 pub fn center(tab: BrowserTab, target: Str) -> (F64, F64) {
   box = tab.bounding_box(target)
   (box.x + box.width / 2.0, box.y + box.height / 2.0)
+}
+
+pub fn open_segment(ends: Str) -> BrowserTab {
+  tab = open_tab("/")
+  tab.click("Roads")
+  tab.click(in_row(ends, css("button")))
+  tab
 }

@@ -1,4 +1,5 @@
 // What the dispatcher has open.
+import ./rules/roads { JunctionId, SegmentId }
 import ./rules/route { RouteId }
 import ./rules/truck { TruckId }
 import ./store
@@ -6,11 +7,12 @@ import ./store
 pub table Section | label: Str {
   findings        | "Findings"
   routes          | "Routes"
+  roads           | "Roads"
   trucks          | "Trucks"
 }
 
 // A detail covers its section's list until it's closed.
-pub type Detail = | route(RouteId)
+pub type Detail = route(RouteId) | segment(SegmentId)
 
 // A form that has no id is for something new.
 pub type Dialog =
@@ -18,6 +20,8 @@ pub type Dialog =
   | retirement(TruckId)
   | route_form(RouteId?)
   | truck_choice(RouteId)
+  | new_segment(from: JunctionId, to: JunctionId)
+  | edit_segment(SegmentId)
 
 pub var section = Section.findings
 pub var dialog: Dialog? = none
@@ -27,6 +31,7 @@ var chosen: Detail? = none
 // What was chosen may since have been deleted, or its making undone.
 pub live detail: Detail? = match @chosen {
   some(:route(id)) if store.book.routes.has(id) => @chosen
+  some(:segment(id)) if store.book.roads.segments.has(id) => @chosen
   else => none
 }
 

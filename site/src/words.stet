@@ -14,6 +14,8 @@ pub fn tons(weight: Tons) -> Text {
   if weight.units % 10 == 0 { "{weight.units / 10} t" } else { "{weight} t" }
 }
 
+pub fn capitalized(word: Str) -> Text { word[..1].upper_ascii() + word[1..] }
+
 pub fn load(truck: Truck) -> Text {
   "{tons(truck.loaded_weight())} loaded, with {pounds(pounds_in(truck.hopper))} of salt"
 }

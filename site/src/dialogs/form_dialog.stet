@@ -2,7 +2,7 @@
 import widgets/dialog
 import ../navigation
 import ../rules/refusal { Refusal }
-import ../rules/roads
+import ../rules/roads { JunctionId }
 import ../store
 
 // `refusal` is why the book turned down the last try, if it did. A click outside doesn't close the
@@ -44,12 +44,12 @@ pub view NameField(label: Str = "Name", edit name: Text) {
   </label>
 }
 
-pub view JunctionField(label: Str, edit junction: roads.JunctionId) {
+pub view JunctionField(label: Str, edit junction: JunctionId) {
   live choices = store.book.roads.junctions.map((id, it) => (it.name, Int(id))).sorted()
 
   <label>
     {label}
-    <select value={Int(@junction)} on.change={@junction = roads.JunctionId(value)}>
+    <select value={Int(@junction)} on.change={@junction = JunctionId(value)}>
       for (name, number) in @choices key number { <option value={number}>{name}</option> }
     </select>
   </label>

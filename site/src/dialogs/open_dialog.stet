@@ -1,7 +1,9 @@
 // Draws whichever dialog is open.
 import ../navigation
+import ../store
 import ./retirement { Retirement }
 import ./route_form { RouteForm }
+import ./segment_form { SegmentForm, blank_segment }
 import ./truck_choice { TruckChoice }
 import ./truck_form { TruckForm }
 
@@ -12,6 +14,11 @@ pub view OpenDialog() {
     :retirement(id) => <Retirement id={id}/>
     :route_form(id) => <RouteForm id={id}/>
     :truck_choice(id) => <TruckChoice id={id}/>
+    :new_segment(from, to) => <SegmentForm
+      id={none}
+      initial={blank_segment(store.book.roads, from, to)}
+    />
+    :edit_segment(id) => <SegmentForm id={id} initial={store.book.roads.segments[id]}/>
     :truck_form(id) => <TruckForm id={id}/>
   }
 }

@@ -33,10 +33,11 @@ pub fn lift(event: PointerEvent) {
 pub fn cancel(event: PointerEvent) { @pointers.cancel(event) }
 
 fn choose(target: Target) {
-  if navigation.open_route is none { return }
+  is_revising = navigation.open_route is not none
   match target {
     :junction(id) => route_editor.go_to(id)
-    :lane(lane) => route_editor.go_plow(lane)
+    :lane(lane) if is_revising => route_editor.go_plow(lane)
+    :lane(lane) => navigation.open(:segment(lane.segment))
     :ground => {}
   }
 }

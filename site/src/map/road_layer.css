@@ -1,5 +1,6 @@
 .road-name, .bridge-sign { text-anchor: middle; }
 
+.glow { stroke: var(--beacon); stroke-linecap: round; opacity: 0.7; }
 .asphalt { stroke: var(--asphalt); }
 .stripe { stroke: var(--route); stroke-width: 6px; }
 .arrow { fill: white; }

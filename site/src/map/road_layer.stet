@@ -1,6 +1,7 @@
 // The roads, with a stripe for each lane, and the junctions between them. The empty
 // `on.pointermove` handlers make a drag follow the pointer even outside the map.
 import icons { Icon }
+import ../navigation
 import ../rules/coverage { Lane }
 import ../rules/roads { Junction, JunctionId, Segment, SegmentId }
 import ../store
@@ -20,6 +21,9 @@ pub view Road(id: SegmentId, segment: Segment) {
   width = F64(segment.forward_lanes + segment.backward_lanes) * lane_width + 2.0
 
   <g class="road">
+    if navigation.detail == :segment(id) {
+      <Stroke along={middle} class="glow" stroke-width={width + 16.0}/>
+    }
     <Stroke along={middle} class="asphalt" stroke-width={width}/>
     for lane in coverage.lanes_of(id, segment) key lane { <LaneStripe lane={lane}/> }
     <RoadName name={segment.name} along={middle} width={width}/>

@@ -5,6 +5,8 @@ import ../store
 import ./findings { Findings }
 import ./route_detail { RouteDetail }
 import ./routes { Routes }
+import ./segment_detail { SegmentDetail }
+import ./segments { Segments }
 import ./trucks { Trucks }
 
 pub view SidePanel() {
@@ -29,6 +31,7 @@ pub view SidePanel() {
       <div class="panel-body" key={(navigation.section, navigation.detail)}>
         match navigation.detail {
           some(:route(id)) => <RouteDetail id={id}/>
+          some(:segment(id)) => <SegmentDetail id={id}/>
           none => <SectionList/>
         }
       </div>
@@ -40,6 +43,7 @@ view SectionList() {
   match navigation.section {
     :findings => <Findings/>
     :routes => <Routes/>
+    :roads => <Segments/>
     :trucks => <Trucks/>
   }
 }

@@ -1,6 +1,7 @@
 // The table of lanes that nobody clears, with the most urgent first.
 import fields
 import extra/data_table
+import ../navigation
 import ../rules/book { Book }
 import ../rules/coverage { Lane }
 import ../rules/roads { Priority, SegmentId }
@@ -45,7 +46,9 @@ pub view UncoveredLanes() {
     view cell(row, field) {
       match field {
         "road" => {
-          <strong>"{row.road}, {row.lane}"</strong>
+          <button class="link" on.click={navigation.open(:segment(row.segment))}>
+            "{row.road}, {row.lane}"
+          </button>
           <small class="detail">{row.ends}</small>
           <small class="detail">{row.cause}</small>
         }

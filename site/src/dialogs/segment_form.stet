@@ -1,0 +1,77 @@
+// Adds, changes or deletes a road segment.
+import ../navigation
+import ../rules/refusal { Refusal }
+import ../rules/roads { JunctionId, LaneCount, Priority, Roads, Segment, SegmentId }
+import ../rules/units { Length, Miles }
+import ../store
+import ./form_dialog { DeleteButton, FormDialog, JunctionField, NameField }
+import ./released
+
+// A new segment starts out as long as it looks on the map.
+pub fn blank_segment(roads: Roads, from: JunctionId, to: JunctionId) -> Segment {
+  (start, end) = (roads.junctions[from].place, roads.junctions[to].place)
+  hundredths = F64(end.x - start.x).hypot(F64(end.y - start.y)).round().to_int() else 0
+  Segment { name: "", from, to, length: Length.of(Miles.units(hundredths)) else 1 }
+}
+
+pub view SegmentForm(id: SegmentId?, initial: Segment) {
+  var draft = initial
+  var refusal: Refusal? = none
+
+  fn save() {
+    segment = Segment { ..@draft, name: @draft.name.trim() }
+    before = copy store.book
+    match id {
+      some(known) => store.change(book => book.update_segment(known, segment))
+      none => navigation.open(:segment(store.change(book => book.add_segment(segment))))
+    }
+
+    released.announce(before, store.book)
+    navigation.close_dialog()
+  }
+
+  fn delete(known: SegmentId) {
+    store.change(book => book.remove_segment(known))
+    navigation.close_dialog()
+  }
+
+  <FormDialog
+    title={if id is none { "Add a segment" } else { "Segment details" }}
+    refusal={@refusal}
+    on.save={save() catch reason { @refusal = reason }}
+  >
+    view other_buttons() {
+      if id is some(known) {
+        <DeleteButton on.click={delete(known) catch reason { @refusal = reason }}/>
+      }
+    }
+    <NameField label="Road name" name={edit @draft.name}/>
+    <div class="pair">
+      <JunctionField label="From" junction={edit @draft.from}/>
+      <JunctionField label="To" junction={edit @draft.to}/>
+      <LanesField toward={@draft.from} count={edit @draft.backward_lanes}/>
+      <LanesField toward={@draft.to} count={edit @draft.forward_lanes}/>
+      <label>
+        "Length in miles" <input required inputmode="decimal" value={edit @draft.length}/>
+      </label>
+      <label>
+        "Priority"
+        <select value={edit @draft.priority}>
+          for priority in Priority.all { <option value={priority.name}>{priority.label}</option> }
+        </select>
+      </label>
+    </div>
+    <label>
+      "Bridge limit in tons"
+      <input inputmode="decimal" placeholder="No limit" value={edit @draft.bridge_limit}/>
+    </label>
+  </FormDialog>
+}
+
+view LanesField(toward: JunctionId, edit count: LaneCount) {
+  junction = store.book.roads.junctions.get(toward) else return
+
+  <label>
+    "Lanes toward {junction.name}" <input required inputmode="numeric" value={edit @count}/>
+  </label>
+}

@@ -1,0 +1,53 @@
+// One road segment: its figures, and who clears each of its lanes.
+import icons { Icon }
+import ../navigation
+import ../rules/coverage { Lane }
+import ../rules/roads { SegmentId }
+import ../store
+import ../words
+import ./parts { Heading, IconButton }
+import ./routes { RouteCard }
+
+pub view SegmentDetail(id: SegmentId) {
+  segment = store.book.roads.segments.get(id) else return
+  followers = store.route_ids.filter(route => store.book.routes[route].follows(id))
+
+  <Heading title={segment.name} subtitle={words.ends(store.book.roads, id)} has_back={true}>
+    <IconButton
+      label="Edit segment"
+      icon={icons.pencil}
+      on.click={navigation.open_dialog(:edit_segment(id))}
+    />
+  </Heading>
+  <dl class="figures">
+    <div><dt>"Length"</dt><dd>{words.miles(segment.length)}</dd></div>
+    <div><dt>"Priority"</dt><dd>{segment.priority.label}</dd></div>
+    <div>
+      <dt>"Bridge limit"</dt>
+      <dd>{segment.bridge_limit.map(limit => words.tons(limit)) else "None"}</dd>
+    </div>
+  </dl>
+  <section class="stack">
+    <h3>"Lanes"</h3>
+    for lane in coverage.lanes_of(id, segment) key lane { <LaneCard lane={lane}/> }
+  </section>
+  <section class="stack">
+    <h3>"Routes that follow it"</h3>
+    for route in followers { <RouteCard id={route}/> }
+    if followers.is_empty() { <p class="muted">"No route comes this way."</p> }
+  </section>
+}
+
+view LaneCard(lane: Lane) {
+  <div class="lane-card stack">
+    <p>
+      <strong>{words.capitalized(words.lane(store.book.roads, lane))}</strong>
+      if store.cleared.get(lane) is some(id) {
+        route = store.book.routes[id]
+        <span class="dotted" data-color={route.color}>"Cleared by {route.name}"</span>
+      } else {
+        <span class="problem">{words.cause(store.book, lane)}</span>
+      }
+    </p>
+  </div>
+}

@@ -1,0 +1,80 @@
+import test_tabs { css, open_tab }
+import ../dispatcher { lane, open_segment, uncovered_count }
+
+with test_tabs
+
+test "roads can be found by their junctions" {
+  tab = open_tab("/")
+  tab.click("Roads")
+  tab.type("Search roads", "miller")
+  expect tab.texts(css("tbody tr")) == [
+    "Creek Road Miller Farm to Old Mill Local 3.40 18 t",
+    "Town Line Road Westfield to Miller Farm Local 3.90",
+  ]
+}
+
+test "a click on a road shows who clears each of its lanes" {
+  tab = open_tab("/")
+  tab.click(lane("Highway 12, Hospital to Courthouse, westbound lane 2"))
+  expect tab.texts(css(".lane-card > p")) == [
+    "Eastbound lane 1 Cleared by Highway",
+    "Eastbound lane 2 Cleared by Highway",
+    "Westbound lane 1 Cleared by Highway",
+    "Westbound lane 2 Highway drives by, blade up",
+  ]
+}
+
+test "a lane that's added in one direction is uncovered" {
+  tab = open_segment("Westfield to County Yard")
+  tab.click("Edit segment")
+  tab.type("Lanes toward Westfield", "2")
+  tab.click("Save")
+  expect tab.texts(css(".lane-card > p"))[2..] == ["Westbound lane 2 No route plows it"]
+}
+
+test "a lower limit takes the truck off its route, and one-way traffic is flagged" {
+  tab = open_segment("Miller Farm to Old Mill")
+  tab.click("Edit segment")
+  tab.type("Bridge limit in tons", "16.4")
+  tab.type("Lanes toward Old Mill", "0")
+  tab.click("Save")
+  expect tab.is_visible(
+    "Truck 7 came off West Farms. It's now too heavy for the bridge on Creek Road."
+  )
+  expect tab.texts(css(".route-card .problem")) == [
+    "No truck is assigned, so it clears nothing.",
+    "Step 9: Creek Road is one-way, and can't be driven eastbound.",
+  ]
+}
+
+test "a mistyped limit isn't taken for no limit" {
+  tab = open_segment("Miller Farm to Old Mill")
+  tab.click("Edit segment")
+  tab.type("Bridge limit in tons", "12 tons")
+  tab.click("Save")
+  tab.click("Save")
+  tab.click("Cancel")
+  expect tab.texts(css(".figures dd")) == ["3.40 mi", "Local", "18 t"]
+}
+
+test "a segment can be added and deleted, unless a route follows it" {
+  tab = open_segment("Miller Farm to Old Mill")
+  tab.click("Edit segment")
+  tab.click("Delete")
+  expect tab.is_visible("West Farms still follows this segment.")
+  tab.click("Cancel")
+
+  tab.click("Back")
+  tab.click("New segment")
+  tab.type("Road name", "Bog Trail")
+  tab.type("To", "Cedar Swamp")
+  tab.click("Save")
+  expect tab.is_visible("A segment has to join two different junctions.")
+  tab.type("To", "Miller Farm")
+  tab.click("Save")
+  expect tab.is_visible("Cedar Swamp to Miller Farm") and uncovered_count(tab) == 6
+
+  tab.click("Edit segment")
+  tab.click("Delete")
+  expect uncovered_count(tab) == 4
+}

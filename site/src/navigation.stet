@@ -22,6 +22,7 @@ pub type Dialog =
   | truck_choice(RouteId)
   | new_segment(from: JunctionId, to: JunctionId)
   | edit_segment(SegmentId)
+  | split(SegmentId)
 
 pub var section = Section.findings
 pub var dialog: Dialog? = none

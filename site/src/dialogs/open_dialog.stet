@@ -4,6 +4,7 @@ import ../store
 import ./retirement { Retirement }
 import ./route_form { RouteForm }
 import ./segment_form { SegmentForm, blank_segment }
+import ./split_form { SplitForm }
 import ./truck_choice { TruckChoice }
 import ./truck_form { TruckForm }
 
@@ -19,6 +20,7 @@ pub view OpenDialog() {
       initial={blank_segment(store.book.roads, from, to)}
     />
     :edit_segment(id) => <SegmentForm id={id} initial={store.book.roads.segments[id]}/>
+    :split(id) => <SplitForm id={id} segment={store.book.roads.segments[id]}/>
     :truck_form(id) => <TruckForm id={id}/>
   }
 }

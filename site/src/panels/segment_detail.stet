@@ -13,6 +13,9 @@ pub view SegmentDetail(id: SegmentId) {
   followers = store.route_ids.filter(route => store.book.routes[route].follows(id))
 
   <Heading title={segment.name} subtitle={words.ends(store.book.roads, id)} has_back={true}>
+    <button on.click={navigation.open_dialog(:split(id))}>
+      <Icon name={icons.scissors}/>"Split…"
+    </button>
     <IconButton
       label="Edit segment"
       icon={icons.pencil}

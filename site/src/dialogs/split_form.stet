@@ -1,0 +1,73 @@
+// Splits a segment at a new junction, and first shows what that will do to each route.
+import ../navigation
+import ../rules/book { Book }
+import ../rules/refusal { Refusal }
+import ../rules/roads { Segment, SegmentId }
+import ../rules/units { Length, Miles }
+import ../store
+import ../words
+import ./form_dialog { FormDialog, NameField }
+
+fn tried_out(take book: Book, id: SegmentId, distance: Length) -> Book? {
+  _ = book.split(id, distance, "") catch _ { return none }
+  book
+}
+
+pub view SplitForm(id: SegmentId, segment: Segment) {
+  var name = ""
+  var distance: Length? = Length.of(Miles.units(segment.length.units / 2))
+  var refusal: Refusal? = none
+
+  fn save() {
+    at = @distance else return
+    _ = store.change(book => book.split(id, at, @name.trim()))
+    navigation.close_dialog()
+  }
+
+  junctions = store.book.roads.junctions
+
+  <FormDialog
+    title="Split {segment.name}"
+    accept="Split"
+    refusal={@refusal}
+    on.save={save() catch reason { @refusal = reason }}
+  >
+    <div class="pair">
+      <NameField label="New junction's name" name={edit @name}/>
+      <label>
+        "Miles from {junctions[segment.from].name}"
+        <input required inputmode="decimal" value={edit @distance}/>
+      </label>
+    </div>
+    if @distance is some(near) and tried_out(store.book, id, near) is some(after) {
+      <div class="parts">
+        <span style.flex-grow={near.units}>{words.miles(near)}</span>
+        <span style.flex-grow={(segment.length - near).units}>
+          {words.miles(segment.length - near)}
+        </span>
+      </div>
+      <Effects id={id} after={after}/>
+    } else {
+      <p class="muted">"The whole segment is {words.miles(segment.length)} long."</p>
+    }
+    if segment.bridge_limit is some(limit) {
+      <p class="alert warning">
+        "Both parts keep the {words.tons(limit)} limit. You can then clear it from the part that has no bridge."
+      </p>
+    }
+  </FormDialog>
+}
+
+view Effects(id: SegmentId, after: Book) {
+  <ul class="list">
+    for route_id in store.route_ids {
+      (was, now) = (store.book.routes[route_id], after.routes[route_id])
+      if not was.follows(id) { continue }
+
+      <li>
+        <div class="dotted" data-color={was.color}>{was.name}</div>
+        "{was.steps.size} → {now.steps.size} steps, still {words.miles(now.length(after.roads))}"
+      </li>
+    }
+  </ul>
+}

@@ -1,5 +1,5 @@
 // What the dispatcher has open.
-import ./rules/roads { JunctionId, SegmentId }
+import ./rules/roads { JunctionId, Place, SegmentId }
 import ./rules/route { RouteId }
 import ./rules/truck { TruckId }
 import ./store
@@ -8,6 +8,7 @@ pub table Section | label: Str {
   findings        | "Findings"
   routes          | "Routes"
   roads           | "Roads"
+  junctions       | "Junctions"
   trucks          | "Trucks"
 }
 
@@ -23,6 +24,8 @@ pub type Dialog =
   | new_segment(from: JunctionId, to: JunctionId)
   | edit_segment(SegmentId)
   | split(SegmentId)
+  | new_junction(Place)
+  | edit_junction(JunctionId)
 
 pub var section = Section.findings
 pub var dialog: Dialog? = none

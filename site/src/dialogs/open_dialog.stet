@@ -1,6 +1,8 @@
 // Draws whichever dialog is open.
 import ../navigation
+import ../rules/roads { Junction }
 import ../store
+import ./junction_form { JunctionForm }
 import ./retirement { Retirement }
 import ./route_form { RouteForm }
 import ./segment_form { SegmentForm, blank_segment }
@@ -21,6 +23,8 @@ pub view OpenDialog() {
     />
     :edit_segment(id) => <SegmentForm id={id} initial={store.book.roads.segments[id]}/>
     :split(id) => <SplitForm id={id} segment={store.book.roads.segments[id]}/>
+    :new_junction(place) => <JunctionForm id={none} initial={Junction { name: "", place }}/>
+    :edit_junction(id) => <JunctionForm id={id} initial={store.book.roads.junctions[id]}/>
     :truck_form(id) => <TruckForm id={id}/>
   }
 }

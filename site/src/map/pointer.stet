@@ -35,7 +35,8 @@ pub fn cancel(event: PointerEvent) { @pointers.cancel(event) }
 fn choose(target: Target) {
   is_revising = navigation.open_route is not none
   match target {
-    :junction(id) => route_editor.go_to(id)
+    :junction(id) if is_revising => route_editor.go_to(id)
+    :junction(id) => navigation.open_dialog(:edit_junction(id))
     :lane(lane) if is_revising => route_editor.go_plow(lane)
     :lane(lane) => navigation.open(:segment(lane.segment))
     :ground => {}

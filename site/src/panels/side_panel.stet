@@ -3,6 +3,7 @@ import widgets/tabs
 import ../navigation { Section }
 import ../store
 import ./findings { Findings }
+import ./junctions { Junctions }
 import ./route_detail { RouteDetail }
 import ./routes { Routes }
 import ./segment_detail { SegmentDetail }
@@ -44,6 +45,7 @@ view SectionList() {
     :findings => <Findings/>
     :routes => <Routes/>
     :roads => <Segments/>
+    :junctions => <Junctions/>
     :trucks => <Trucks/>
   }
 }

@@ -6,11 +6,20 @@ import ./units { Length, Weight }
 pub type JunctionId = distinct Int
 pub type SegmentId = distinct Int
 
-pub type Coordinate = Int where -100_000 <= it <= 100_000
+const map_edge = 100_000
+
+pub type Coordinate = Int where -map_edge <= it <= map_edge
 
 // A place on the map, in hundredths of a mile to the east and to the south. It only decides how
 // things are drawn, since a segment has a length of its own.
 pub data Place { x: Coordinate, y: Coordinate }
+
+pub fn Place.nearest(x: F64, y: F64) -> Place {
+  Place {
+    x: x.round().to_int_clamped(-map_edge, map_edge),
+    y: y.round().to_int_clamped(-map_edge, map_edge),
+  }
+}
 
 // The place that's `part` out of `whole` of the way to `other`.
 fn Place.toward(self, other: Place, part: Int, whole: Int) -> Place {

@@ -1,0 +1,33 @@
+import test_tabs { css, open_tab }
+import ../dispatcher { go_to_route, junction }
+
+with test_tabs
+
+test "a new salt shed mends a route that ran out" {
+  tab = open_tab("/")
+  tab.click(junction("Hospital"))
+  tab.click("Has a salt shed")
+  tab.click("Save")
+  go_to_route(tab, "North Ridge")
+
+  // The 23.7 miles after the hospital take 9,480 of the hopper's 12,000 pounds.
+  expect tab.is_visible("Refill at Hospital") and tab.is_visible("The hopper's lowest is 2,520 lb")
+}
+
+test "a junction can be added and deleted, unless a road meets it" {
+  tab = open_tab("/")
+  tab.click("Junctions")
+  tab.click("New junction")
+  tab.type("Name", "Airfield")
+  tab.click("Save")
+  expect tab.texts(css("tbody tr"))[..4]
+    == ["Airfield 0", "Birch Corners 2", "Cedar Swamp 1", "County Yard Salt shed 4"]
+
+  tab.click("Edit Airfield")
+  tab.click("Delete")
+  tab.click("Edit Cedar Swamp")
+  tab.click("Delete")
+  expect tab.is_visible("Swamp Lane still meets this junction.")
+  tab.click("Cancel")
+  expect tab.count(css("tbody tr")) == 15
+}

@@ -157,3 +157,19 @@ dialog.roomy { width: 36rem; }
 
 td .link { font-weight: 600; text-align: start; white-space: normal; text-decoration: none; }
 td .link:hover { text-decoration: underline; }
+
+.map-bar {
+  position: absolute;
+  inset: 0.7rem 0.7rem auto;
+  display: flex;
+  flex-wrap: wrap;
+  align-items: center;
+  justify-content: space-between;
+  gap: 0.3rem;
+  padding: 0.4rem;
+  border-radius: calc(var(--radius) + 4px);
+  background: var(--card);
+  box-shadow: 0 2px 10px #14263f26;
+}
+
+.map-bar p { flex: 1 1 9rem; margin: 0 0.5rem; color: var(--muted-foreground); line-height: 1.25; }

@@ -3,6 +3,7 @@ import extra/gestures { Motion, Placement }
 import ../rules/roads { Place }
 import ../store
 import ./layout { Layout }
+import ./pointer
 
 const min_scale = 0.01
 const max_scale = 20.0
@@ -16,7 +17,7 @@ pub live placement =
   @chosen else fitted(store.book.roads.junctions.map((_, it) => it.place), @frame)
 
 pub live scale = @placement.scale
-pub live drawing = Layout(store.book.roads, @scale)
+pub live drawing = Layout(store.book.roads, @scale, dragged: pointer.dragged)
 pub live can_zoom_in = @scale < max_scale
 
 pub fn set_frame(width: F64, height: F64) { @frame = (width, height) }
@@ -30,6 +31,14 @@ pub fn follow(motion: Motion) {
 pub fn follow_key(event: KeyEvent) {
   follow(gestures.key(event, @frame.0, @frame.1) else return)
   event.prevent_default()
+}
+
+// Stops the map from refitting under the pointer when a junction is added or moved.
+pub fn hold_still() { @chosen = @placement }
+
+pub fn place_under(event: PointerEvent) -> Place {
+  (x, y) = @placement.point_under(event.x, event.y)
+  Place.nearest(x, y)
 }
 
 pub fn show_all() { @chosen = none }

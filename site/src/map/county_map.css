@@ -16,3 +16,5 @@
   user-select: none;
   outline-offset: -3px;
 }
+
+#map.drawing { cursor: crosshair; }

@@ -9,6 +9,8 @@ import ./legend { Legend }
 import ./pointer
 import ./road_layer { JunctionMark, Road }
 import ./route_layer { Cursor, RouteTrace, Troubles }
+import ./toolbar { Toolbar }
+import ./tools
 
 pub view CountyMap() {
   task measure {
@@ -17,12 +19,19 @@ pub view CountyMap() {
     })
   }
 
-  <div class="map">
+  fn start_over() {
+    pointer.let_go()
+    tools.pick(:inspect)
+  }
+
+  <div class="map" on.keydown.escape={start_over()}>
+    <Toolbar/>
     <svg
       id="map"
       role="group"
       aria-label="County map"
       tabindex="0"
+      class.drawing={tools.tool != :inspect}
       class.revising={route_editor.current is not none}
       on.pointerdown={pointer.press(event)}
       on.pointermove={pointer.move(event)}

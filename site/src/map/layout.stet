@@ -1,7 +1,7 @@
 // Where each road and junction is drawn at one scale. Places spread out as the map is zoomed, but
 // lanes keep their width.
 import ../rules/coverage { Lane }
-import ../rules/roads { Direction, JunctionId, Roads, Segment, SegmentId }
+import ../rules/roads { Direction, JunctionId, Place, Roads, Segment, SegmentId }
 import ../rules/route { Step }
 import ./geometry { Line, Point }
 
@@ -17,10 +17,11 @@ pub type Layout {
   ribbons: Map<SegmentId, Ribbon> = Map(),
 }
 
-pub fn Layout.new(roads: Roads, scale: F64) -> Layout {
+pub fn Layout.new(roads: Roads, scale: F64, dragged: (JunctionId, Place)? = none) -> Layout {
   var layout = Layout {}
   for id, junction in roads.junctions {
-    layout.hubs[id] = Hub { point: geometry.point_of(junction.place, scale) }
+    place = if dragged is some((held, at)) and held == id { at } else { junction.place }
+    layout.hubs[id] = Hub { point: geometry.point_of(place, scale) }
   }
 
   // Segments that join the same two junctions lie side by side, so that none is hidden.

@@ -1,16 +1,18 @@
-// What presses, drags and taps on the map do.
+// Tells a tap on the map from a pan, and from a junction that's being dragged.
 import extra/gestures
 import ../navigation
-import ../route_editor
-import ../rules/coverage { Lane }
-import ../rules/roads { JunctionId }
+import ../rules/refusal { Refusal }
+import ../rules/roads { Junction, JunctionId, Place }
+import ../store
 import ./camera
-
-pub type Target = ground | junction(JunctionId) | lane(Lane)
+import ./tools { Target }
 
 var pointers = gestures.Pointers.new()
 var last_hit = Target.ground
 var pressed = Target.ground
+
+// The book only hears of a drag at the drop, so it's one step to undo, and can be called off.
+pub var dragged: (JunctionId, Place)? = none
 
 // A lane or a junction hears a press first, and only says what was hit. The map then takes the
 // press itself, since an event's position is measured from whichever element handles it.
@@ -22,23 +24,36 @@ pub fn press(event: PointerEvent) {
 
   @pointers.press(event)
   @pressed = target
+  if @pointers.count() > 1 { let_go() }
 }
 
-pub fn move(event: PointerEvent) { camera.follow(@pointers.move(event) else return) }
-
-pub fn lift(event: PointerEvent) {
-  if @pointers.lift(event) { choose(copy @pressed) }
-}
-
-pub fn cancel(event: PointerEvent) { @pointers.cancel(event) }
-
-fn choose(target: Target) {
-  is_revising = navigation.open_route is not none
-  match target {
-    :junction(id) if is_revising => route_editor.go_to(id)
-    :junction(id) => navigation.open_dialog(:edit_junction(id))
-    :lane(lane) if is_revising => route_editor.go_plow(lane)
-    :lane(lane) => navigation.open(:segment(lane.segment))
-    :ground => {}
+pub fn move(event: PointerEvent) {
+  motion = @pointers.move(event) else return
+  if @pressed is :junction(id) and navigation.open_route is none and tools.tool != :road {
+    camera.hold_still()
+    @dragged = (id, camera.place_under(event))
+  } else {
+    camera.follow(motion)
   }
 }
+
+pub fn lift(event: PointerEvent) {
+  if @pointers.lift(event) {
+    if tools.tool == :junction { camera.hold_still() }
+    tools.tap(copy @pressed, camera.place_under(event))
+  }
+
+  (id, place) = @dragged.take() else return
+  store.attempt(book => {
+    junction = copy (book.roads.junctions.get(id) else fail Refusal.missing)
+    book.update_junction(id, Junction { ..junction, place })
+  })
+}
+
+pub fn cancel(event: PointerEvent) {
+  @pointers.cancel(event)
+  let_go()
+}
+
+// A junction that's being dragged goes back to where it was.
+pub fn let_go() { (@pressed, @dragged) = (:ground, none) }

@@ -33,6 +33,7 @@
 .lane, .junction { cursor: pointer; }
 .lane:hover .stripe { stroke: var(--beacon); stroke-width: 8px; }
 .junction:hover > circle { stroke: var(--beacon); }
+.junction.held > circle { fill: var(--beacon); }
 .junction > g { pointer-events: none; }
 
 /* While one route is being revised, the lanes that the others clear fade back. */

@@ -10,6 +10,7 @@ import ./camera
 import ./geometry { Line }
 import ./layout { lane_width }
 import ./pointer
+import ./tools
 
 pub view Stroke(along: Line, ...line) {
   <line x1={along.from.x} y1={along.from.y} x2={along.to.x} y2={along.to.y} .../>
@@ -95,6 +96,7 @@ pub view JunctionMark(id: JunctionId, junction: Junction) {
     aria-label={junction.name}
     on.pointerdown={pointer.hit(:junction(id))}
     on.pointermove={}
+    class.held={tools.road_start == id}
     class.shed={junction.has_salt_shed}
     transform="translate({hub.point.x} {hub.point.y})"
   >

@@ -5,6 +5,7 @@ import ../rules/coverage { Lane }
 import ../rules/roads { SegmentId }
 import ../store
 import ../words
+import ./offers { Offers }
 import ./parts { Heading, IconButton }
 import ./routes { RouteCard }
 
@@ -52,5 +53,6 @@ view LaneCard(lane: Lane) {
         <span class="problem">{words.cause(store.book, lane)}</span>
       }
     </p>
+    if not store.cleared.has(lane) { <Offers lane={lane}/> }
   </div>
 }

@@ -3,6 +3,7 @@ import graph
 import ./roads { Direction, JunctionId, Roads }
 import ./route { Step }
 import ./truck { Truck }
+import ./units { Miles }
 
 // The network has an edge for each of `steps`, in the same order.
 pub type Ways {
@@ -27,6 +28,21 @@ pub fn Ways.new(roads: Roads, truck: Truck?) -> Ways {
 pub fn Ways.between(self, from: JunctionId, to: JunctionId) -> List<Step>? {
   path = try @network.shortest_path(try @nodes.get(from), try @nodes.get(to), @lengths)
   path.edges.map(edge => @steps[edge])
+}
+
+// How far it is to each junction that can be reached from this one.
+pub fn Ways.distances_from(self, from: JunctionId) -> Map<JunctionId, Miles> {
+  @by_junction(@network.shortest_paths([@nodes[from]], @lengths))
+}
+
+pub fn Ways.distances_to(self, to: JunctionId) -> Map<JunctionId, Miles> {
+  @by_junction(@network.reversed().shortest_paths([@nodes[to]], @lengths))
+}
+
+fn Ways.by_junction(self, paths: graph.ShortestPaths) -> Map<JunctionId, Miles> {
+  Map.of_pairs(
+    @nodes.filter_map((id, node) => paths.cost(node).map(cost => (id, Miles.units(cost))))
+  )
 }
 
 // A drive along each segment, in each direction that has a lane.

@@ -1,0 +1,24 @@
+import ./village {
+  drive, heavy, hill_road, light, main_street, medium, plow, river_road, village_with,
+}
+
+const river_north = Lane { segment: river_road, direction: :backward, number: 1 }
+const out_and_back: List<Step> = [plow(main_street, :forward), drive(main_street, :backward)]
+
+test "a detour leaves from the nearest junction, and comes back to it" {
+  (book, _) = village_with(out_and_back, medium)
+  [found] = offers(book, river_north) else panic("there should be one offer")
+  expect found.extra == 6 and not found.is_short_of_salt
+  expect found.revised.steps[1..3] == [drive(river_road, :forward), plow(river_road, :backward)]
+}
+
+test "a truck that drives by lowers its blade, even if its salt won't last" {
+  (book, _) = village_with([drive(hill_road, :forward)], light)
+  found = offers(book, Lane { segment: hill_road, direction: :forward, number: 1 })
+  expect found.map(it => (it.extra.units, it.is_short_of_salt)) == [(0, true)]
+}
+
+test "no lane is offered to a truck that's too heavy for it, or to a route with no truck" {
+  expect offers(village_with(out_and_back, heavy).0, river_north).is_empty()
+  expect offers(village_with(out_and_back, none).0, river_north).is_empty()
+}

@@ -161,6 +161,7 @@ td .link:hover { text-decoration: underline; }
 .map-bar {
   position: absolute;
   inset: 0.7rem 0.7rem auto;
+  z-index: 1;
   display: flex;
   flex-wrap: wrap;
   align-items: center;

@@ -18,3 +18,9 @@
 }
 
 #map.drawing { cursor: crosshair; }
+
+.map.snowing {
+  --snow: light-dark(#cfdcec, #1c2838);
+  --snow-shade: light-dark(#a5b9d2, #0c131d);
+  --map-dot: transparent;
+}

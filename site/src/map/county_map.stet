@@ -9,6 +9,8 @@ import ./legend { Legend }
 import ./pointer
 import ./road_layer { JunctionMark, Road }
 import ./route_layer { Cursor, RouteTrace, Troubles }
+import ./storm
+import ./storm_layer { Plow, Snowfall, Tracks }
 import ./toolbar { Toolbar }
 import ./tools
 
@@ -24,7 +26,7 @@ pub view CountyMap() {
     tools.pick(:inspect)
   }
 
-  <div class="map" on.keydown.escape={start_over()}>
+  <div class="map" class.snowing={storm.is_snowing} on.keydown.escape={start_over()}>
     <Toolbar/>
     <svg
       id="map"
@@ -44,7 +46,7 @@ pub view CountyMap() {
         <Layers/>
       </g>
     </svg>
-    <Legend/>
+    if storm.is_snowing { <Snowfall/> } else { <Legend/> }
     <buttons.Buttons
       can_zoom_in={camera.can_zoom_in}
       can_zoom_out={true}
@@ -56,12 +58,17 @@ pub view CountyMap() {
 view Layers() {
   for id, segment in store.book.roads.segments key id { <Road id={id} segment={segment}/> }
   if route_editor.current is some(route) { <RouteTrace route={route}/> }
+  if storm.is_on {
+    for id, route in store.book.routes key id { <Tracks route={route}/> }
+  }
   for id, junction in store.book.roads.junctions key id {
     <JunctionMark id={id} junction={junction}/>
   }
   if route_editor.current is some(route) {
     <Troubles route={route}/>
     <Cursor route={route}/>
+  } else if storm.is_snowing {
+    for id, route in store.book.routes key id { <Plow route={route}/> }
   } else {
     for id, route in store.book.routes key id { <Troubles route={route}/> }
   }

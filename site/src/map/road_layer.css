@@ -39,3 +39,7 @@
 /* While one route is being revised, the lanes that the others clear fade back. */
 :global(.revising) .lane { --route: light-dark(#d3dce8, #46556a); }
 :global(.revising) .asphalt { stroke: light-dark(#8795a9, #0b111a); }
+
+/* In a rehearsal every lane is white until a plow has been along it. */
+:global(.snowing) .lane .stripe { stroke: white; }
+:global(.snowing) .asphalt { stroke: light-dark(#64748b, #04070c); }

@@ -1,0 +1,31 @@
+import test_tabs { css, open_tab, wait }
+import ../dispatcher { go_to_route }
+
+with test_tabs
+
+test "a rehearsal shows each hopper's salt, and the lanes that have been plowed" {
+  tab = open_tab("/")
+  tab.click("Let it snow")
+
+  // That's five miles. Lakeside drives the first 3.8 with its blade up.
+  tab.type("Minutes since the trucks left", "12")
+  expect tab.texts(css(".gauge")) == ["18,000 lb", "10,000 lb", "9,750 lb", "13,640 lb"]
+  expect tab.count(css(".tracks line")) == 7
+  tab.type("Minutes since the trucks left", "75")
+  expect tab.texts(css(".gauge"))[1] == "No salt"
+}
+
+test "a rehearsal stops when the last truck is done, and leaves four lanes unplowed" {
+  tab = open_tab("/")
+  tab.set_frame_rate(4)
+  tab.click("Let it snow")
+  wait(20s)
+  expect tab.is_visible("101 min at 25 mph") and tab.count(css(".tracks line")) == 40
+  tab.click("Play")
+  tab.click("Pause")
+  wait(5s)
+  expect tab.is_visible("0 min at 25 mph")
+
+  go_to_route(tab, "Highway")
+  expect tab.count(css(".plow")) == 0
+}

@@ -36,7 +36,7 @@
 
 .app > main.stacked {
   display: grid;
-  grid-template: 44% minmax(0, 1fr) / minmax(0, 1fr);
+  grid-template: 48% minmax(0, 1fr) / minmax(0, 1fr);
 }
 
 /* The bar's lower edge is striped like a plow blade. */
@@ -95,7 +95,7 @@
   margin: 0;
 }
 
-.figures > div { padding: 0.6rem 0.7rem; border-radius: var(--radius); background: var(--muted); }
+.figures > div { display: grid; align-content: space-between; padding: 0.6rem 0.7rem; border-radius: var(--radius); background: var(--muted); }
 .figures dt { color: var(--muted-foreground); font-size: 0.75rem; font-weight: 400; }
 .figures dd { margin: 0; font-size: clamp(1rem, 4vw, 1.3rem); font-weight: 700; white-space: nowrap; }
 
@@ -105,6 +105,7 @@
 
 .route-card {
   position: relative;
+  width: 100%;
   display: grid;
   gap: 0.15rem;
   justify-content: stretch;
@@ -122,7 +123,7 @@
 .top-bar > button:hover { background: #ffffff22; }
 .app > .alert { margin: 0; border-radius: 0; }
 
-.side-panel > [role="tablist"] { flex: none; padding-inline: 0.6rem; }
+.side-panel > [role="tablist"] { flex: none; padding-inline: 1.1rem; }
 
 .panel-heading { display: flex; align-items: center; gap: 0.4rem; }
 .panel-heading > div { flex: 1; min-width: 0; overflow-wrap: anywhere; }
@@ -174,3 +175,4 @@ td .link:hover { text-decoration: underline; }
 }
 
 .map-bar p { flex: 1 1 9rem; margin: 0 0.5rem; color: var(--muted-foreground); line-height: 1.25; }
+.panel-body td.wrap { min-width: 6rem; overflow-wrap: anywhere; }

@@ -19,7 +19,7 @@ test "retiring a truck shows which spares can take its work" {
   expect tab.texts(css(".spares button")) == ["Hand over to Truck 5", "Hand over to Truck 3"]
 
   tab.click("Hand over to Truck 5")
-  expect tab.texts(css("td:nth-child(4)"))[..3] == ["Spare", "West Farms", "Retired"]
+  expect tab.texts(css("td small"))[..3] == ["Spare", "West Farms", "Retired"]
   expect tab.count(css(".lane.uncovered")) == 4
 }
 
@@ -28,7 +28,7 @@ test "with no replacement, the route's lanes are uncovered" {
   tab.click("Retire with no replacement")
   expect tab.count(css(".lane.uncovered")) == 14
   tab.click("Restore Truck 7")
-  expect tab.texts(css("td:nth-child(4)"))[2] == "Spare"
+  expect tab.texts(css("td small"))[2] == "Spare"
 }
 
 test "the page says when no spare will do, and canceling changes nothing" {
@@ -37,5 +37,5 @@ test "the page says when no spare will do, and canceling changes nothing" {
   tab.click("Retire Truck 7")
   expect tab.is_visible("No spare can do all of this route.")
   tab.click("Cancel")
-  expect tab.texts(css("td:nth-child(4)"))[..3] == ["Spare", "Retired", "West Farms"]
+  expect tab.texts(css("td small"))[..3] == ["Spare", "Retired", "West Farms"]
 }

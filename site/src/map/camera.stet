@@ -7,6 +7,7 @@ import ./pointer
 
 const min_scale = 0.01
 const max_scale = 20.0
+const toolbar_height = 48.0
 
 var frame = (800.0, 600.0)
 
@@ -16,8 +17,15 @@ var chosen: Placement? = none
 pub live placement =
   @chosen else fitted(store.book.roads.junctions.map((_, it) => it.place), @frame)
 
-pub live scale = @placement.scale
-pub live drawing = Layout(store.book.roads, @scale, dragged: pointer.dragged)
+live scale = @placement.scale
+
+// Below this scale, lanes and names at their full size would bury the roads. So the map is laid out
+// at this scale, and then shrunk as a whole.
+live least_layout_scale = layout.roomy_scale(store.book.roads)
+live layout_scale = max(@scale, @least_layout_scale)
+
+pub live shrink = @scale / @layout_scale
+pub live drawing = Layout(store.book.roads, @layout_scale, dragged: pointer.dragged)
 pub live can_zoom_in = @scale < max_scale
 
 pub fn set_frame(width: F64, height: F64) { @frame = (width, height) }
@@ -53,8 +61,14 @@ fn fitted(places: [Place], size: (F64, F64)) -> Placement {
   (middle_y, span_y) = extent(places.map(place => place.y))
 
   // The margins leave room for names at the edges, and for the map's buttons.
-  zoom = min((width - 150.0) / span_x, (height - 190.0) / span_y).clamp(min_scale, max_scale)
-  Placement { x: width / 2.0 - middle_x * zoom, y: height / 2.0 - middle_y * zoom, scale: zoom }
+  room_x = width - min(200.0, width * 0.28)
+  room_y = height - min(210.0, height * 0.34)
+  fit = min(room_x / span_x, room_y / span_y).clamp(min_scale, max_scale)
+  Placement {
+    x: width / 2.0 - middle_x * fit,
+    y: (height + toolbar_height) / 2.0 - middle_y * fit,
+    scale: fit,
+  }
 }
 
 // The middle of some coordinates, and how far they spread. A new county gets six miles to grow in.

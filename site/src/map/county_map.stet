@@ -38,11 +38,15 @@ pub view CountyMap() {
       on.pointerdown={pointer.press(event)}
       on.pointermove={pointer.move(event)}
       on.pointerup={pointer.lift(event)}
+      on.click={pointer.click(event)}
       on.pointercancel={pointer.cancel(event)}
       on.keydown={camera.follow_key(event)}
       on.wheel.prevent={camera.follow(gestures.wheel(event, always_zooms: true))}
     >
-      <g transform="translate({camera.placement.x} {camera.placement.y})">
+      <g
+        transform="translate({camera.placement.x} {camera.placement.y}) scale({camera.shrink})"
+        font-size={min(12.5 / camera.shrink.sqrt(), 20.0)}
+      >
         <Layers/>
       </g>
     </svg>

@@ -17,6 +17,13 @@ pub type Layout {
   ribbons: Map<SegmentId, Ribbon> = Map(),
 }
 
+// The scale at which a typical segment has room for its name.
+pub fn roomy_scale(roads: Roads) -> F64 {
+  lengths = Layout(roads, 1.0).ribbons.map((_, it) => it.center.length().to_int() else 0).sorted()
+  typical = lengths.get(lengths.size / 2) else return 0.0
+  150.0 / F64(max(typical, 10))
+}
+
 pub fn Layout.new(roads: Roads, scale: F64, dragged: (JunctionId, Place)? = none) -> Layout {
   var layout = Layout {}
   for id, junction in roads.junctions {
@@ -61,10 +68,10 @@ pub fn Hub.open_side(self) -> Point {
   Point { x: best.to_radians().cos(), y: best.to_radians().sin() }
 }
 
-// A road that's a right angle or more away doesn't crowd a name at all.
+// A road that's 75 degrees or more away doesn't crowd a name at all.
 fn Hub.crowding(self, angle: F64) -> Int {
   @bearings
-      .map(bearing => ((bearing - angle).to_radians().cos() * 100.0).to_int_clamped(0, 100))
+      .map(bearing => ((bearing - angle).to_radians().cos() * 100.0).to_int_clamped(25, 100))
       .max()
     else 0
 }

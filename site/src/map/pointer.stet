@@ -10,6 +10,7 @@ import ./tools { Target }
 var pointers = gestures.Pointers.new()
 var last_hit = Target.ground
 var pressed = Target.ground
+var was_tap = false
 
 // The book only hears of a drag at the drop, so it's one step to undo, and can be called off.
 pub var dragged: (JunctionId, Place)? = none
@@ -38,16 +39,19 @@ pub fn move(event: PointerEvent) {
 }
 
 pub fn lift(event: PointerEvent) {
-  if @pointers.lift(event) {
-    if tools.tool == :junction { camera.hold_still() }
-    tools.tap(copy @pressed, camera.place_under(event))
-  }
-
+  @was_tap = @pointers.lift(event)
   (id, place) = @dragged.take() else return
   store.attempt(book => {
     junction = copy (book.roads.junctions.get(id) else fail Refusal.missing)
     book.update_junction(id, Junction { ..junction, place })
   })
+}
+
+// A tap waits for its click. If it opened a dialog sooner, a finger's click could land in that.
+pub fn click(event: PointerEvent) {
+  if not replace(edit @was_tap, false) { return }
+  if tools.tool == :junction { camera.hold_still() }
+  tools.tap(copy @pressed, camera.place_under(event))
 }
 
 pub fn cancel(event: PointerEvent) {

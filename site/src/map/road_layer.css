@@ -26,7 +26,6 @@
   stroke-width: 5px;
   stroke-linejoin: round;
   paint-order: stroke;
-  font-size: 12.5px;
   font-weight: 650;
 }
 

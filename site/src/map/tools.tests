@@ -65,6 +65,10 @@ test "Escape calls off a drag, or a road that's half drawn" {
 
 test "a finger's tap on a junction opens its form, and presses nothing in it" {
   tab = open_tab("/")
-  tab.tap(junction("County Yard"))
-  expect tab.value("Name") == "County Yard" and tab.is_checked("Has a salt shed")
+  tab.resize(390, 800)
+  for name in ["Miller Farm", "Old Mill", "High School", "Loon Lake", "Cedar Swamp", "South Fork"] {
+    tab.tap(junction(name))
+    expect tab.value("Name") == name and not tab.is_checked("Has a salt shed")
+    tab.click("Cancel")
+  }
 }

@@ -40,7 +40,6 @@ pub view Trucks() {
     data_table.column("name", "Truck", cell_class: "wrap"),
     data_table.column("loaded", "Loaded"),
     data_table.column("hopper", "Salt"),
-    data_table.column("duty", "Duty", cell_class: "wrap"),
     data_table.actions_column("Service", width: 84),
   ]
   live table = data_table.table(@rows, row => "{row.id}", @columns, default_sort: "name")
@@ -53,27 +52,27 @@ pub view Trucks() {
   <data_table.Table table={@table} label="Fleet" empty="There are no trucks yet." cards={false}>
     view cell(row, field) {
       match field {
-        "name" => <button
-          class="link"
-          aria-label="Edit {row.name}"
-          on.click={navigation.open_dialog(:truck_form(row.id))}
-        >
-          {row.name}
-        </button>
-        "actions" => <ServiceButton row={row}/>
+        "name" => <NameAndDuty row={row}/>
         "loaded" => "{words.tons(row.loaded)}"
         "hopper" => "{words.tons(row.hopper)}"
-        else => <span
-          class.dotted={row.color is not none}
-          class.muted={row.color is none}
-          data-color={row.color}
-        >
-          {row.duty}
-        </span>
+        else => <ServiceButton row={row}/>
       }
     }
   </data_table.Table>
   if @table.page_count > 1 { <data_table.Footer table={@table}/> }
+}
+
+view NameAndDuty(row: Row) {
+  <button
+    class="link"
+    aria-label="Edit {row.name}"
+    on.click={navigation.open_dialog(:truck_form(row.id))}
+  >
+    {row.name}
+  </button>
+  <small class="detail" class.dotted={row.color is not none} data-color={row.color}>
+    {row.duty}
+  </small>
 }
 
 view ServiceButton(row: Row) {

@@ -22,7 +22,7 @@ test "a new truck is a spare, and needs a name and both its weights" {
   tab.type("Salt hopper in tons", "4")
   tab.click("Save")
   expect tab.count(css("tbody tr")) == 8
-  expect tab.texts(css("tbody td"))[..4] == ["Big Blue", "16.5 t", "4 t", "Spare"]
+  expect tab.texts(css("tbody td"))[..3] == ["Big Blue Spare", "16.5 t", "4 t"]
 }
 
 test "a truck that's made too heavy comes off its route, and the page says so" {

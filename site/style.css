@@ -176,3 +176,12 @@ td .link:hover { text-decoration: underline; }
 
 .map-bar p { flex: 1 1 9rem; margin: 0 0.5rem; color: var(--muted-foreground); line-height: 1.25; }
 .panel-body td.wrap { min-width: 6rem; overflow-wrap: anywhere; }
+
+.book-menu { --popover-width: 15rem; gap: 0; padding: 0.3rem; }
+.book-menu button { justify-content: start; width: 100%; margin: 0; }
+
+.welcome {
+  padding: 0.6rem 0.8rem;
+  border-radius: var(--radius);
+  background: color-mix(in srgb, var(--beacon) 18%, transparent);
+}

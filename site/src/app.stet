@@ -1,6 +1,7 @@
 // A county's book of roads, trucks and plow routes. The map is beside a panel, or above it on a
 // phone.
 import extra/panes { Pane, Panes }
+import widgets/dialog
 import widgets/shortcuts { Command }
 import widgets/toasts
 import widgets/tooltips
@@ -66,6 +67,7 @@ view Page() {
       }
     </main>
     <OpenDialog/>
+    <dialog.ConfirmDialog/>
     <toasts.ToastList/>
     <tooltips.Tooltips/>
   </div>

@@ -16,6 +16,7 @@ live saved =
 var history = History<Book>.new(max_steps: 200)
 
 pub live book = @saved.value
+pub live is_first_visit = @saved.found is none
 pub live is_unreadable = @saved.is_unreadable
 pub live can_undo = @history.can_undo()
 pub live can_redo = @history.can_redo()

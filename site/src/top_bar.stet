@@ -1,5 +1,6 @@
 // The page's title, and the commands that act on the whole book.
 import icons { Icon }
+import ./book_menu { BookMenu }
 import ./panels/parts { IconButton }
 import ./store
 
@@ -18,5 +19,6 @@ pub view TopBar() {
       disabled={not store.can_redo}
       on.click={store.step_forward()}
     />
+    <BookMenu/>
   </header>
 }

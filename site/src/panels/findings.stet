@@ -10,6 +10,11 @@ import ./routes { RouteCard }
 import ./uncovered { UncoveredLanes }
 
 pub view Findings() {
+  if store.is_first_visit {
+    <p class="welcome">
+      "This sample county isn't ready for winter. Open a finding to mend it, or start your own county from the Book menu."
+    </p>
+  }
   <Totals/>
   <section class="stack">
     <h2>"Routes to mend"</h2>

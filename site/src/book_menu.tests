@@ -1,0 +1,68 @@
+import test_tabs { BrowserTab, css, open_tab, role }
+import ./dispatcher { junction }
+
+with test_tabs
+
+fn choose(tab: BrowserTab, command: Str) {
+  tab.click(role(:button, "Book"))
+  tab.click(command)
+}
+
+fn open_copy(tab: BrowserTab, text: Str) {
+  tab.add_file("book.json", "application/json", text.bytes)
+  tab.click(role(:button, "Book"))
+  tab.type("Open a copy…", "book.json")
+}
+
+fn fill_in(tab: BrowserTab, section: Str, button: Str, entries: [(Str, Str)]) {
+  tab.click(section)
+  tab.click(button)
+  for (label, text) in entries { tab.type(label, text) }
+  tab.click("Save")
+}
+
+test "a downloaded copy can be opened again" {
+  tab = open_tab("/")
+  choose(tab, "Download a copy")
+  choose(tab, "Start an empty book…")
+  tab.click("Replace")
+  expect tab.texts(css(".figures dd")) == ["–", "0.00", "0 lb"]
+
+  open_copy(tab, tab.downloads()[0].text())
+  tab.click("Replace")
+  expect tab.texts(css(".figures dd")) == ["92%", "12.00", "50,470 lb"]
+}
+
+test "a file that puts a heavy truck on a weak bridge is refused" {
+  tab = open_tab("/")
+  open_copy(
+    tab,
+    json.encode(sample.tamarack_county()).replace(`"bridge_limit":18`, `"bridge_limit":8`),
+  )
+  expect tab.is_visible("That file isn't a route book, or it breaks one of the book's rules.")
+  expect tab.is_disabled("Undo")
+}
+
+test "a county can be built from an empty book" {
+  tab = open_tab("/")
+  choose(tab, "Start an empty book…")
+  tab.click("Replace")
+  tab.click("Routes")
+  expect tab.is_disabled("New route")
+
+  fill_in(tab, "Junctions", "New junction", [("Name", "Depot")])
+  fill_in(tab, "Junctions", "New junction", [("Name", "Church")])
+  fill_in(tab, "Roads", "New segment", [("Road name", "High Street")])
+  fill_in(tab, "Trucks", "New truck", [
+    ("Name", "Ada"),
+    ("Empty weight in tons", "9"),
+    ("Salt hopper in tons", "1"),
+  ])
+  fill_in(tab, "Routes", "New route", [("Name", "Town")])
+  tab.click(junction("Church"))
+  tab.click("To Depot")
+  tab.click("Choose truck")
+  tab.click("Assign Ada")
+  tab.click("Findings")
+  expect tab.texts(css(".figures dd")) == ["100%", "0.00", "1,600 lb"]
+}

@@ -21,6 +21,7 @@ pub type Dialog =
   | retirement(TruckId)
   | route_form(RouteId?)
   | truck_choice(RouteId)
+  | driver_sheet(RouteId)
   | new_segment(from: JunctionId, to: JunctionId)
   | edit_segment(SegmentId)
   | split(SegmentId)

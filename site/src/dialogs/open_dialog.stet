@@ -2,6 +2,7 @@
 import ../navigation
 import ../rules/roads { Junction }
 import ../store
+import ./driver_sheet { DriverSheet }
 import ./junction_form { JunctionForm }
 import ./retirement { Retirement }
 import ./route_form { RouteForm }
@@ -17,6 +18,7 @@ pub view OpenDialog() {
     :retirement(id) => <Retirement id={id}/>
     :route_form(id) => <RouteForm id={id}/>
     :truck_choice(id) => <TruckChoice id={id}/>
+    :driver_sheet(id) => <DriverSheet route={store.book.routes[id]}/>
     :new_segment(from, to) => <SegmentForm
       id={none}
       initial={blank_segment(store.book.roads, from, to)}

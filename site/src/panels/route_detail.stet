@@ -21,6 +21,11 @@ pub view RouteDetail(id: RouteId) {
     has_back={true}
   >
     <IconButton
+      label="Driver's sheet"
+      icon={icons.printer}
+      on.click={navigation.open_dialog(:driver_sheet(id))}
+    />
+    <IconButton
       label="Edit route"
       icon={icons.pencil}
       on.click={navigation.open_dialog(:route_form(id))}

@@ -1,0 +1,92 @@
+// A route's directions, to print and keep in the cab.
+import fields
+import icons { Icon }
+import extra/data_table
+import widgets/dialog
+import ../navigation
+import ../problems
+import ../rules/roads { Roads }
+import ../rules/route { Route }
+import ../rules/salt
+import ../rules/units { Miles }
+import ../store
+import ../words
+
+pub data Row is fields.Fields {
+  number: Int,
+  mile: Miles,
+  road: Text,
+  ends: Text,
+  blade: Text,
+  notes: Text,
+}
+
+fn row_of(roads: Roads, route: Route, position: Size) -> Row {
+  step = route.steps[position]
+  segment = roads.segments[step.segment]
+
+  var notes = List<Text>()
+  if position > 0 and salt.refills_before(roads, step) { notes.push("Refill first.") }
+  if segment.bridge_limit is some(limit) { notes.push("Bridge, {words.tons(limit)}.") }
+
+  Row {
+    number: position + 1,
+    mile: route.miles_before(roads, position),
+    road: "{segment.name}, {words.heading(roads, step.segment, step.direction)}",
+    ends: words.ends(roads, step.segment, direction: step.direction),
+    blade: if step.blade is :down(lane) { "Plow lane {lane}" } else { "Drive only" },
+    notes: notes.join(" "),
+  }
+}
+
+pub view DriverSheet(route: Route) {
+  roads = store.book.roads
+  truck: Text = store.book.truck_on(route)?.name else "No truck"
+
+  <dialog.Dialog
+    aria-label="Driver's sheet"
+    class="driver-sheet"
+    on.close={navigation.close_dialog()}
+  >
+    <h2>"{route.name} · {truck}"</h2>
+    <p>
+      "{words.miles(route.length(roads))}, with {words.pounds(salt.total(roads, route))} of salt at {route.salt_rate} lb a lane-mile. Lane 1 is at the shoulder."
+    </p>
+    for at, problem in problems.of_route(store.book, route) key at {
+      <p class="alert danger">{problem}</p>
+    }
+    <Directions route={route}/>
+    <footer>
+      <button on.click={navigation.close_dialog()}>"Close"</button>
+      <button autofocus class="primary" on.click={Window.print()}>
+        <Icon name={icons.printer}/>"Print"
+      </button>
+    </footer>
+  </dialog.Dialog>
+}
+
+view Directions(route: Route) {
+  live rows =
+    List.filled_by(route.steps.size, position => row_of(store.book.roads, route, position))
+  live columns = [
+    data_table.column("number", "Step", sortable: false),
+    data_table.column("mile", "At mile", sortable: false),
+    data_table.column("road", "Road", sortable: false, cell_class: "wrap"),
+    data_table.column("blade", "Blade", sortable: false),
+    data_table.column("notes", "Notes", sortable: false),
+  ]
+  live table = data_table.table(@rows, row => "{row.number}", @columns, is_paged: false)
+
+  <data_table.Table
+    table={@table}
+    label="Directions"
+    empty="This route has no steps."
+    cards={false}
+    class="directions"
+  >
+    view cell(row, field) {
+      "{@table.cell_text(row, field)}"
+      if field == "road" { <small class="detail">{row.ends}</small> }
+    }
+  </data_table.Table>
+}

@@ -1,24 +1,3 @@
-/* The two parts of the road, with the new junction between them. */
-.parts { display: flex; }
-
-.parts span {
-  position: relative;
-  flex-basis: 0;
-  padding: 0.2rem 1.3rem;
-  background: var(--asphalt);
-  color: white;
-  text-align: center;
-  white-space: nowrap;
-}
-
-.parts span + span::before {
-  content: "";
-  position: absolute;
-  inset: calc(50% - 1rem) auto auto -1rem;
-  box-sizing: border-box;
-  width: 2rem;
-  height: 2rem;
-  border: 3px solid var(--asphalt);
-  border-radius: 50%;
-  background: var(--beacon);
-}
+.parts { display: grid; grid-template-columns: 4.5rem 1fr 4.5rem; align-items: center; font-weight: 600; }
+.parts input { width: 100%; }
+.parts span:last-child { text-align: end; }

@@ -41,10 +41,17 @@ pub view SplitForm(id: SegmentId, segment: Segment) {
     </div>
     if @distance is some(near) and tried_out(store.book, id, near) is some(after) {
       <div class="parts">
-        <span style.flex-grow={near.units}>{words.miles(near)}</span>
-        <span style.flex-grow={(segment.length - near).units}>
-          {words.miles(segment.length - near)}
-        </span>
+        <span>{words.miles(near)}</span>
+        <input
+          type="range"
+          aria-label="Where to split"
+          aria-valuetext={words.miles(near)}
+          min="1"
+          max={segment.length.units - 1}
+          value={near.units}
+          on.input={@distance = Length.of(Miles.units(value))}
+        />
+        <span>{words.miles(segment.length - near)}</span>
       </div>
       <Effects id={id} after={after}/>
     } else {

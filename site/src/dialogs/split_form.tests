@@ -32,3 +32,11 @@ test "a split at the segment's very end is refused" {
   tab.click("Cancel")
   expect tab.is_disabled("Undo")
 }
+
+test "the slider moves the new junction" {
+  tab = open_segment("County Yard to Old Mill")
+  tab.click("Split…")
+  expect tab.value("Where to split") == "190"
+  tab.type("Where to split", "300")
+  expect tab.value("Miles from County Yard") == "3.00"
+}

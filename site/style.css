@@ -103,6 +103,18 @@
 .problem { color: var(--destructive); }
 .all-clear { display: flex; align-items: center; gap: 0.5rem; color: var(--success); }
 
+.note {
+  display: flex;
+  align-items: center;
+  justify-content: space-between;
+  gap: 0.5rem;
+  padding: 0.35rem 0.6rem;
+  border-radius: var(--radius);
+  background: color-mix(in srgb, var(--destructive) 9%, transparent);
+}
+
+.note button { flex: none; }
+
 .route-card {
   position: relative;
   width: 100%;

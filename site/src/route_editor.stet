@@ -28,6 +28,8 @@ pub fn set_cursor(count: Size) {
   @mark = if count < @step_count { count } else { none }
 }
 
+pub fn show_step(position: Size) { Window.scroll_into_view("step-{position}") }
+
 pub fn take_turn(step: Step) { insert(@cursor, _ => as_chosen([step])) }
 
 pub fn go_to(goal: JunctionId) {
@@ -72,7 +74,9 @@ fn as_chosen(steps: [Step]) -> List<Step> {
 fn insert(position: Size, plan: fn(Route) -> List<Step> fails Refusal) {
   (count, old_size) = (@cursor, @step_count)
   revise(route => route.steps = route.steps[..position] + plan(route) + route.steps[position..])
-  if position <= count { set_cursor(count + @step_count - old_size) }
+  added = @step_count - old_size
+  if position <= count { set_cursor(count + added) }
+  if added > 0 { show_step(position + added - 1) }
 }
 
 fn revise(make: fn(edit Route) fails Refusal) {

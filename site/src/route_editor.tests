@@ -1,4 +1,4 @@
-import test_tabs { css }
+import test_tabs { BrowserTab, css }
 import ./dispatcher { open_route, steps, uncovered_count }
 
 with test_tabs
@@ -53,4 +53,17 @@ test "moving a step out of its place shows the gaps that it leaves" {
   tab.press("space")
   expect steps(tab)[..2] == ["Old Mill to Miller Farm", "County Yard to Old Mill"]
   expect tab.count("Close the gap") == 3
+}
+
+test "a fault or a new step is scrolled into view, clear of the buttons below" {
+  tab = open_route("Lakeside")
+  tab.click("Show step 8")
+  expect is_in_view(tab, css("#step-7"))
+  tab.click("To Westfield")
+  expect is_in_view(tab, css("#step-11"))
+}
+
+fn is_in_view(tab: BrowserTab, target: Str) -> Bool {
+  box = tab.bounding_box(target)
+  box.y > 0.0 and box.y + box.height <= tab.bounding_box(css(".next-turn")).y
 }

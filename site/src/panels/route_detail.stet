@@ -2,6 +2,8 @@
 import icons { Icon }
 import ../navigation
 import ../problems
+import ../route_editor
+import ../rules/continuity
 import ../rules/route { Route, RouteId }
 import ../rules/salt
 import ../store
@@ -36,6 +38,7 @@ pub view RouteDetail(id: RouteId) {
     <div><dt>"Blade down"</dt><dd>{words.miles(route.plowed_length(roads))}</dd></div>
     <div><dt>"Salt"</dt><dd>{words.pounds(salt.total(roads, route))}</dd></div>
   </dl>
+  <FaultAlert route={route}/>
   <TruckCard id={id} route={route}/>
   <section class="stack" data-color={route.color}>
     <h3>"Steps"</h3>
@@ -46,6 +49,19 @@ pub view RouteDetail(id: RouteId) {
     }
   </section>
   <NextTurn route={route}/>
+}
+
+// A fault is explained at its step, which may be far down the list.
+view FaultAlert(route: Route) {
+  faults = continuity.faults(store.book.roads, route)
+  (position, _) = faults.first() else return
+
+  <div class="note problem">
+    <span>"This route can't be driven as it's written."</span>
+    <button class="small" on.click={route_editor.show_step(position)}>
+      "Show step {position + 1}"
+    </button>
+  </div>
 }
 
 view TruckCard(id: RouteId, route: Route) {

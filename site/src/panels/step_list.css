@@ -20,15 +20,7 @@ select { flex: none; width: 7.6rem; }
 .driven .marker { border-style: dashed; background: none; }
 .line .marker[aria-pressed="true"] { border: 2px solid var(--navy); background: var(--beacon); color: var(--navy); }
 
-.note {
-  display: flex;
-  align-items: center;
-  justify-content: space-between;
-  gap: 0.5rem;
-  padding: 0.35rem 0.6rem;
-  border-radius: var(--radius);
-  background: color-mix(in srgb, var(--destructive) 9%, transparent);
-}
-
-.note button { flex: none; }
 .refill { display: flex; align-items: center; gap: 0.4rem; color: var(--primary-text); font-size: 0.78rem; }
+
+/* A step that's scrolled to stays clear of the buttons that add the next one. */
+.step { scroll-margin-block: 1rem 12rem; }

@@ -40,7 +40,7 @@ pub view StepList(route: Route) {
     on.move={route_editor.move(value.from.index, value.to.index)}
   >
     view row(item) {
-      <div class="step">
+      <div class="step" id="step-{item.position}">
         <Notes route={route} position={item.position}/>
         <StepLine position={item.position} step={item.step}/>
         if @dry_position == item.position {

@@ -28,8 +28,12 @@ pub live problem_count = @book.routes.values().sum(route => problems.of_route(@b
 
 // Makes a change as one step that can be undone. If any part of it is refused, none is kept.
 pub fn change<R: Owned>(make: fn(edit Book) -> R fails Refusal) -> R fails Refusal {
-  @saved.read_again()
   var changed = copy @book
+
+  // The change was asked for with this book on the screen, and may be wrong for a newer one.
+  @saved.read_again()
+  if changed != @book { fail Refusal.changed_elsewhere }
+
   outcome = make(edit changed)
   if changed != @book {
     @history.record(@book)

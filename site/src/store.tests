@@ -1,3 +1,4 @@
+import json
 import test_tabs { BrowserTab, css, open_tab }
 
 with test_tabs
@@ -38,4 +39,17 @@ test "a saved book that puts a heavy truck on a weak bridge isn't opened" {
   expect tab.is_visible(
     "The book that's saved in this browser can't be read, so this is the sample."
   )
+}
+
+test "a form isn't saved over a change that this tab hadn't heard of yet" {
+  var newer = sample.tamarack_county()
+  for id, truck in copy newer.trucks {
+    if truck.name == "Truck 3" { newer.update_truck(id, "Dusty", 8, 4) }
+  }
+
+  tab = open_tab("/")
+  tab.store(:unsent, "route-book", json.encode(newer), is_heard: false)
+  rename_truck(tab, "Truck 3", "Rusty")
+  expect tab.is_visible("Edit Dusty")
+  expect tab.is_visible("The dialog was closed, because the book changed in another tab.")
 }

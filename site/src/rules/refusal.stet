@@ -2,6 +2,7 @@
 
 pub type Refusal =
   | missing  // Something that the change names isn't in the book.
+  | changed_elsewhere
   | same_ends
   | no_lanes
   | outside_segment
@@ -16,6 +17,7 @@ pub type Refusal =
 pub fn Refusal.explain(self) -> Text {
   match self {
     :missing => "That's no longer in the book."
+    :changed_elsewhere => "The book just changed in another tab. Check it, and try again."
     :same_ends => "A segment has to join two different junctions."
     :no_lanes => "A segment needs at least one lane."
     :outside_segment => "The new junction has to be between the ends of the segment."

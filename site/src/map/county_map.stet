@@ -28,6 +28,7 @@ pub view CountyMap() {
 
   <div class="map" class.snowing={storm.is_snowing} on.keydown.escape={start_over()}>
     <Toolbar/>
+    // allow(a11y): Whatever a click on the map does, the panel has a button for.
     <svg
       id="map"
       role="group"

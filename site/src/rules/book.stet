@@ -34,6 +34,7 @@ pub type Book {
     }
   }
   // All the routes go out at once, so no truck has two.
+  // allow(slow-guard): A county has tens of routes, or at most hundreds.
   claim every id, route in @routes {
     every other_id, other in @routes {
       id == other_id or route.truck is none or route.truck != other.truck

@@ -16,6 +16,8 @@ pub fn last_junction(roads: Roads, route: Route) -> JunctionId {
 
 // What's wrong with the step at this position.
 pub fn faults_at(roads: Roads, route: Route, at: Size) -> List<Fault> {
+  claim result.is_empty() == is_drivable(roads, route, at)
+
   step = route.steps[at]
   (arrival, departure) = (junction_after(roads, route, at), step.start(roads))
   lane_count = roads.segments[step.segment].lane_count(step.direction)
@@ -33,10 +35,29 @@ pub fn faults_at(roads: Roads, route: Route, at: Size) -> List<Fault> {
 
 // Every fault in the route, with the position of its step.
 pub fn faults(roads: Roads, route: Route) -> List<(Size, Fault)> {
+  claim result.is_empty() == every at in 0..route.steps.size { is_drivable(roads, route, at) }
+
   var found = List<(Size, Fault)>()
   for at in 0..route.steps.size {
-    for fault in faults_at(roads, route, at) { found.push((at, fault)) }
+    invariant found.is_empty() == every done in 0..at { is_drivable(roads, route, done) }
+
+    found.append(faults_at(roads, route, at).map(fault => (at, fault)))
   }
 
   found
+}
+
+// The step begins where the truck is, and uses a lane that exists in its direction.
+spec fn is_drivable(roads: Roads, route: Route, at: Int) -> Bool {
+  step = route.steps.get(at) else return false
+  road = roads.segments.get(step.segment) else return false
+  lane_count = if step.direction == :forward { road.forward_lanes } else { road.backward_lanes }
+  if lane_count < if step.blade is :down(lane) { lane } else { 1 } { return false }
+
+  departure = if step.direction == :forward { road.from } else { road.to }
+  if at == 0 { return departure == route.start }
+
+  last = route.steps[at - 1]
+  last_road = roads.segments.get(last.segment) else return false
+  departure == if last.direction == :forward { last_road.to } else { last_road.from }
 }

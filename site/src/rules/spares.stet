@@ -20,8 +20,20 @@ pub fn fit_of(roads: Roads, route: Route, truck: Truck) -> Fit {
 
 // Every spare, with the best fits first.
 pub fn candidates(book: Book, route: Route) -> List<Candidate> {
+  claim every id, _ in book.trucks {
+    if is_spare(book, id) { result.any(it => it.truck == id) }
+  }
+
+  claim every candidate in result { is_rightly_judged(book, route, candidate) }
+
   var found = List<Candidate>()
   for id, truck in book.trucks {
+    invariant every done, _ in book.trucks {
+      if not _rest.has(done) and is_spare(book, done) { found.any(it => it.truck == done) }
+    }
+
+    invariant every candidate in found { is_rightly_judged(book, route, candidate) }
+
     if truck.is_retired or book.route_of(id) is not none { continue }
     found.push(Candidate { truck: id, fit: fit_of(book.roads, route, truck) })
   }
@@ -33,4 +45,16 @@ table rank(fit: Fit) -> Int {
   :fits             => 0
   :short_of_salt(_) => 1
   :too_heavy(_)     => 2
+}
+
+spec fn is_spare(book: Book, id: TruckId) -> Bool {
+  truck = book.trucks.get(id) else return false
+  not truck.is_retired and every _, route in book.routes { route.truck != id }
+}
+
+// It's a spare, and it's called too heavy just when it is.
+spec fn is_rightly_judged(book: Book, route: Route, candidate: Candidate) -> Bool {
+  truck = book.trucks.get(candidate.truck) else return false
+  is_spare(book, candidate.truck)
+    and (candidate.fit is :too_heavy(_)) == not bears(book.roads, route, truck)
 }

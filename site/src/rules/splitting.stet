@@ -89,7 +89,11 @@ proof fn split_keeps_trip(
   require is_split(before, after, near, far) and are_on(before, steps)
   claim is_same_trip(before, steps, after, steps.flat_map(step => parts_of(step, near, far)))
 
+  // By induction, it holds for all but the last step, whose own parts add up to it.
   if steps.size > 0 {
-    split_keeps_trip(before, after, steps[..steps.size - 1], near, far)
+    (earlier, last) = (steps[..steps.size - 1], steps[steps.size - 1])
+    split_keeps_trip(before, after, earlier, near, far)
+    prove total_length(after, parts_of(last, near, far)) == total_length(before, [last])
+    prove total_plowed(after, parts_of(last, near, far)) == total_plowed(before, [last])
   }
 }

@@ -16,3 +16,10 @@ test "every section fits a phone" {
   go_to_route(tab, "Lakeside")
   expect not tab.overflows_horizontally(css(".panel-body"))
 }
+
+test "random clicks and typing never break the page" {
+  set_time_limit(2m)
+  tab = open_tab("/")
+  tab.click(each("Findings 6", "Routes", "Roads", "Junctions", "Trucks"))
+  tab.run_random_steps(60)
+}

@@ -25,6 +25,10 @@ live least_layout_scale = layout.roomy_scale(store.book.roads)
 live layout_scale = max(@scale, @least_layout_scale)
 
 pub live shrink = @scale / @layout_scale
+
+// From far away, names are too small to read, and would only hide the lanes.
+pub live shows_names = @shrink >= 0.25
+
 pub live drawing = Layout(store.book.roads, @layout_scale, dragged: pointer.dragged)
 pub live can_zoom_in = @scale < max_scale
 

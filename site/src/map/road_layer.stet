@@ -4,10 +4,11 @@ import icons { Icon }
 import ../navigation
 import ../rules/coverage { Lane }
 import ../rules/roads { Junction, JunctionId, Segment, SegmentId }
+import ../rules/units { Tons }
 import ../store
 import ../words
 import ./camera
-import ./geometry { Line }
+import ./geometry { Line, Point }
 import ./layout { lane_width }
 import ./pointer
 import ./tools
@@ -29,23 +30,29 @@ pub view Road(id: SegmentId, segment: Segment) {
     for lane in coverage.lanes_of(id, segment) key lane { <LaneStripe lane={lane}/> }
     <RoadName name={segment.name} along={middle} width={width}/>
     if segment.bridge_limit is some(limit) {
-      side = if middle.to.x < middle.from.x { -1.0 } else { 1.0 }
-      sign = middle.shifted(side * (width / 2.0 + 26.0)).at(0.5)
-      <Stroke
-        along={Line { from: middle.shifted(side * width / 2.0).at(0.5), to: sign }}
-        class="sign-post"
-      />
-      <g class="bridge-sign" transform="translate({sign.x} {sign.y})">
-        <rect x="-19" y="-9" width="38" height="18" rx="3"/>
-        <text y="4">{words.tons(limit)}</text>
-      </g>
+      <BridgeSign limit={limit} along={middle} width={width}/>
     }
+  </g>
+}
+
+// The sign stands below the road, since the name is above it.
+view BridgeSign(limit: Tons, along: Line, width: F64) {
+  side = if along.to.x < along.from.x { -1.0 } else { 1.0 }
+  sign = along.shifted(side * (width / 2.0 + 26.0)).at(0.5)
+
+  <Stroke
+    along={Line { from: along.shifted(side * width / 2.0).at(0.5), to: sign }}
+    class="sign-post"
+  />
+  <g class="bridge-sign" transform="translate({sign.x} {sign.y})">
+    <rect x="-19" y="-9" width="38" height="18" rx="3"/>
+    <text y="4">{words.tons(limit)}</text>
   </g>
 }
 
 // A name is left out if its segment is too short to hold it.
 view RoadName(name: Str, along: Line, width: F64) {
-  if along.length() > F64(name.char_count()) * 6.0 + 60.0 {
+  if camera.shows_names and along.length() > F64(name.char_count()) * 6.0 + 60.0 {
     middle = along.at(0.5)
     <text
       class="road-name"
@@ -88,7 +95,6 @@ view LaneStripe(lane: Lane) {
 pub view JunctionMark(id: JunctionId, junction: Junction) {
   hub = camera.drawing.hubs[id]
   radius = if junction.has_salt_shed { max(hub.radius, 15.0) + 2.0 } else { hub.radius }
-  side = hub.open_side()
 
   <g
     class="junction"
@@ -104,12 +110,18 @@ pub view JunctionMark(id: JunctionId, junction: Junction) {
     if junction.has_salt_shed {
       <g transform="translate(-9 -10) scale(0.75)"><Icon name={icons.warehouse}/></g>
     }
-    <text
-      x={side.x * (radius + 7.0)}
-      y={side.y * (radius * 1.8 + 6.0) + 4.0}
-      text-anchor={if side.x > 0.1 { "start" } else if side.x < -0.1 { "end" } else { "middle" }}
-    >
-      {junction.name}
-    </text>
+    if camera.shows_names {
+      <JunctionName name={junction.name} side={hub.open_side()} radius={radius}/>
+    }
   </g>
+}
+
+view JunctionName(name: Str, side: Point, radius: F64) {
+  <text
+    x={side.x * (radius + 7.0)}
+    y={side.y * (radius * 1.8 + 6.0) + 4.0}
+    text-anchor={if side.x > 0.1 { "start" } else if side.x < -0.1 { "end" } else { "middle" }}
+  >
+    {name}
+  </text>
 }

@@ -1,0 +1,62 @@
+import json
+import test_tabs { css, open_tab }
+import ./rules/book { Book }
+import ./rules/roads { Junction, JunctionId, Place, Segment }
+import ./rules/route { Color, Route }
+import ./rules/truck { Truck }
+import ./rules/village { plow }
+
+const side = 20
+
+fn corner(row: Int, column: Int) -> JunctionId { JunctionId(row * side + column + 1) }
+
+// A grid of mile-long segments. A route plows each road both ways, and none plows an avenue.
+fn grid_county() -> Book {
+  var book = Book()
+  for at in 0..side * side {
+    place = Place { x: at % side * 100, y: at / side * 100 }
+    _ = book.add_junction(Junction { name: "Corner {at}", place })
+  }
+
+  for line in 0..side {
+    var route = Route { name: "Route {line}", start: corner(line, 0), color: Color.all[line % 8] }
+    for at in reverse 1..side {
+      _ = book.add_segment(Segment {
+        name: "Avenue {line}",
+        from: corner(at - 1, line),
+        to: corner(at, line),
+        length: 1,
+      })
+
+      road = book.add_segment(Segment {
+        name: "Road {line}",
+        from: corner(line, at - 1),
+        to: corner(line, at),
+        length: 1,
+      })
+
+      route.steps = [plow(road, :forward)] + route.steps + [plow(road, :backward)]
+    }
+
+    route.truck = book.add_truck(Truck { name: "Truck {line}", empty_weight: 15, hopper: 8 })
+    _ = book.add_route(route)
+  }
+
+  book
+}
+
+test "a county of 760 segments can be opened and revised" with test_tabs {
+  set_time_limit(2m)
+  tab = open_tab("/")
+  tab.store(:unsent, "route-book", json.encode(grid_county()))
+  expect tab.texts(css(".figures dd")) == ["50%", "760.00", "304,000 lb"]
+  expect tab.count(css(".junction text")) == 0
+
+  tab.click(css("tbody tr:first-child button"))
+  tab.click(css(".lane-card:first-of-type .offer:first-of-type button"))
+  tab.click("Back")
+  expect tab.texts(css(".figures dd")) == ["50%", "759.00", "304,400 lb"]
+
+  tab.click("Zoom in")
+  expect tab.count(css(".junction text")) == 400
+}

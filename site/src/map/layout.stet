@@ -86,10 +86,13 @@ pub fn Layout.lane_line(self, lane: Lane) -> Line {
   @center_line(lane.segment, lane.direction).shifted((F64(lanes_inside) + 0.5) * lane_width)
 }
 
-// A step with the blade up is in no lane, so it's drawn just off the shoulder.
+// A step that only drives, or plows a lane that isn't there, is drawn just off the shoulder. So it
+// can't be mistaken for clearing a lane.
 pub fn Layout.step_line(self, step: Step) -> Line {
-  if coverage.plowed_lane(step) is some(lane) { return @lane_line(lane) }
-
   lane_count = @ribbons[step.segment].segment.lane_count(step.direction)
+  if coverage.plowed_lane(step) is some(lane) and lane.number <= lane_count {
+    return @lane_line(lane)
+  }
+
   @center_line(step.segment, step.direction).shifted(F64(lane_count) * lane_width + 4.0)
 }

@@ -1,4 +1,4 @@
-import ../rules/village { main_street, mill, village_book, yard }
+import ../rules/village { main_street, mill, plow, village_book, yard }
 
 test "eastbound lanes are south of the center line, with lane 1 at the shoulder" {
   layout = Layout(village_book().roads, 0.5)
@@ -13,4 +13,9 @@ test "a second road between two junctions doesn't hide the first" {
   var book = village_book()
   alley = book.add_segment(Segment { name: "Alley", from: mill, to: yard, length: 2 })
   expect Layout(book.roads, 0.5).center_line(alley, :forward).from.y == 28.0
+}
+
+test "plowing a lane that isn't there doesn't paint over one that is" {
+  layout = Layout(village_book().roads, 0.5)
+  expect layout.step_line(plow(main_street, :backward, lane: 2)).from.y == -12.0
 }

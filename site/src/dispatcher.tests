@@ -31,3 +31,9 @@ pub fn open_segment(ends: Str) -> BrowserTab {
   tab.click(in_row(ends, css("button")))
   tab
 }
+
+// How far a mark is along a road that runs up or down the map, from 0 to 1.
+pub fn share_along(tab: BrowserTab, mark: Str, from: Str, to: Str) -> F64 {
+  (start, end) = (center(tab, junction(from)).1, center(tab, junction(to)).1)
+  (center(tab, mark).1 - start) / (end - start)
+}

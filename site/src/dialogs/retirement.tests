@@ -39,3 +39,9 @@ test "the page says when no spare will do, and canceling changes nothing" {
   tab.click("Cancel")
   expect tab.texts(css("td small"))[..3] == ["Spare", "Retired", "West Farms"]
 }
+
+test "a spare only needs salt for the longest stretch between sheds" {
+  tab = begin_retiring("Truck 11")
+  expect tab.is_visible("Highway needs a hopper that holds 4,160 lb.")
+  expect tab.texts(css(".spares .status")) == ["Can take it", "Can take it", "Can take it"]
+}

@@ -1,5 +1,5 @@
 import test_tabs { css, open_tab }
-import ../dispatcher { center, junction, lane, open_route, steps, uncovered_count }
+import ../dispatcher { center, junction, lane, open_route, share_along, steps, uncovered_count }
 
 with test_tabs
 
@@ -50,4 +50,20 @@ test "a drag that begins on a lane pans the map, and adds no step" {
   expect center(tab, junction("Quarry")).0 < before.0 and steps(tab).size == 10
   tab.click("Show all")
   expect center(tab, junction("Quarry")) == before
+}
+
+test "a smaller hopper moves the place where salt runs out" {
+  tab = open_route("North Ridge")
+  tab.click("Choose truck")
+  tab.click("Assign Truck 5")
+
+  // Mile 25 is 0.7 miles into step 7, which is 3.8 miles long.
+  share = share_along(tab, css(".flag circle"), "North Gate", "Courthouse")
+  expect (share - 0.7 / 3.8).abs() < 0.01
+}
+
+test "the truck stands where the next step will leave from" {
+  tab = open_route("West Farms")
+  tab.click("Add steps after step 2")
+  expect (share_along(tab, css(".truck > circle"), "County Yard", "Miller Farm") - 1.0).abs() < 0.01
 }

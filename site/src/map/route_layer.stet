@@ -37,11 +37,11 @@ pub view Cursor(route: Route) {
     continuity.junction_after(store.book.roads, route, route_editor.cursor)
   ].point
 
-  <TruckMark point={point} class="cursor"/>
+  <TruckMark point={point}/>
 }
 
-pub view TruckMark(point: Point, ...g) {
-  <g class="truck" transform="translate({point.x} {point.y})" ...>
+pub view TruckMark(point: Point) {
+  <g class="truck" transform="translate({point.x} {point.y})">
     <circle r="14"/>
     <g transform="translate(-8.4 -8.4) scale(0.7)"><Icon name={icons.truck}/></g>
   </g>

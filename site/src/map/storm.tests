@@ -1,5 +1,5 @@
 import test_tabs { css, open_tab, wait }
-import ../dispatcher { go_to_route }
+import ../dispatcher { go_to_route, share_along }
 
 with test_tabs
 
@@ -11,6 +11,12 @@ test "a rehearsal shows each hopper's salt, and the lanes that have been plowed"
   tab.type("Minutes since the trucks left", "12")
   expect tab.texts(css(".gauge")) == ["18,000 lb", "10,000 lb", "9,750 lb", "13,640 lb"]
   expect tab.count(css(".tracks line")) == 7
+
+  // North Ridge has 1.1 of Quarry Road's 4.2 miles left to go at minute 36, which is mile 15.
+  tab.type("Minutes since the trucks left", "36")
+  share = share_along(tab, css(".plow[data-color=purple] .truck > circle"), "Quarry", "Hospital")
+  expect (share - 3.1 / 4.2).abs() < 0.01
+
   tab.type("Minutes since the trucks left", "75")
   expect tab.texts(css(".gauge"))[1] == "No salt"
 }

@@ -49,3 +49,19 @@ test "deleting a route uncovers its lanes" {
   tab.click("Delete")
   expect tab.count(css(".route-card")) == 3 and uncovered_count(tab) == 14
 }
+
+test "a route can give up its truck" {
+  tab = open_route("West Farms")
+  tab.click("Choose truck")
+  tab.click("Make Truck 7 a spare")
+  expect tab.is_visible("No truck is assigned, so it clears nothing.")
+    and uncovered_count(tab) == 14
+}
+
+test "moving a route's start leaves a gap before its first step" {
+  tab = open_route("West Farms")
+  tab.click("Edit route")
+  tab.type("Starts at", "Eastport")
+  tab.click("Save")
+  expect tab.is_visible("There's a gap from Eastport to County Yard.")
+}

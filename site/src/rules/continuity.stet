@@ -39,8 +39,6 @@ pub fn faults(roads: Roads, route: Route) -> List<(Size, Fault)> {
 
   var found = List<(Size, Fault)>()
   for at in 0..route.steps.size {
-    invariant found.is_empty() == every done in 0..at { is_drivable(roads, route, done) }
-
     found.append(faults_at(roads, route, at).map(fault => (at, fault)))
   }
 

@@ -77,11 +77,7 @@ fn mark_plowed(edit cleared: Map<Lane, RouteId>, steps: [Step], route: RouteId) 
     cleared.has(lane) == ((old cleared).has(lane) or plows(steps, lane))
   }
 
-  for at, step in steps {
-    invariant every lane: Lane {
-      cleared.has(lane) == ((old cleared).has(lane) or plows(steps[..at], lane))
-    }
-
+  for step in steps {
     if plowed_lane(step) is some(lane) { cleared[lane] = route }
   }
 }

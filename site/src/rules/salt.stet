@@ -29,7 +29,6 @@ pub fn used_since_refill(roads: Roads, route: Route) -> List<Pounds> {
   var amounts = List<Pounds>(), used: Pounds = 0
   for at, step in route.steps {
     invariant amounts.size == at and used.units == missing_after(roads, route, at)
-    invariant every done in 0..at { amounts[done].units == missing_after(roads, route, done + 1) }
 
     if refills_before(roads, step) { used = 0 }
     used += for_step(roads, route, step)

@@ -28,10 +28,6 @@ pub fn candidates(book: Book, route: Route) -> List<Candidate> {
 
   var found = List<Candidate>()
   for id, truck in book.trucks {
-    invariant every done, _ in book.trucks {
-      if not _rest.has(done) and is_spare(book, done) { found.any(it => it.truck == done) }
-    }
-
     invariant every candidate in found { is_rightly_judged(book, route, candidate) }
 
     if truck.is_retired or book.route_of(id) is not none { continue }

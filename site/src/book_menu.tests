@@ -1,5 +1,5 @@
 import test_tabs { BrowserTab, css, open_tab, role }
-import ./dispatcher { junction }
+import ./dispatcher { junction, open_route }
 
 with test_tabs
 
@@ -65,4 +65,11 @@ test "a county can be built from an empty book" {
   tab.click("Assign Ada")
   tab.click("Findings")
   expect tab.texts(css(".figures dd")) == ["100%", "0.00", "1,600 lb"]
+}
+
+test "an empty book is ready for its first junction, even if a route was open" {
+  tab = open_route("Highway")
+  choose(tab, "Start an empty book…")
+  tab.click("Replace")
+  expect tab.attribute("Add junction", "aria-pressed") == "true"
 }

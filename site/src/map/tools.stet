@@ -32,7 +32,7 @@ pub live hint: Text = if @road_start is some(id) {
 }
 
 task put_down_for_a_route {
-  restart on navigation.open_route
+  run while navigation.open_route is not none
 
   pick(:inspect)
 }

@@ -27,7 +27,8 @@ live layout_scale = max(@scale, @least_layout_scale)
 pub live shrink = @scale / @layout_scale
 
 // From far away, names are too small to read, and would only hide the lanes.
-pub live shows_names = @shrink >= 0.25
+pub live shows_junction_names = @shrink >= 0.25
+pub live shows_road_names = @shrink >= 0.65
 
 pub live drawing = Layout(store.book.roads, @layout_scale, dragged: pointer.dragged)
 pub live can_zoom_in = @scale < max_scale

@@ -52,7 +52,7 @@ view BridgeSign(limit: Tons, along: Line, width: F64) {
 
 // A name is left out if its segment is too short to hold it.
 view RoadName(name: Str, along: Line, width: F64) {
-  if camera.shows_names and along.length() > F64(name.char_count()) * 6.0 + 60.0 {
+  if camera.shows_road_names and along.length() > F64(name.char_count()) * 6.0 + 60.0 {
     middle = along.at(0.5)
     <text
       class="road-name"
@@ -110,7 +110,7 @@ pub view JunctionMark(id: JunctionId, junction: Junction) {
     if junction.has_salt_shed {
       <g transform="translate(-9 -10) scale(0.75)"><Icon name={icons.warehouse}/></g>
     }
-    if camera.shows_names {
+    if camera.shows_junction_names {
       <JunctionName name={junction.name} side={hub.open_side()} radius={radius}/>
     }
   </g>

@@ -40,7 +40,7 @@ The brief left these open, so they were decided here.
 
 The claims are in site/src/rules/. A claim about a function's answer covers the calls that return. It isn't proved that nothing panics.
 
-- **Bridges.** No book has a truck on a route with a bridge that it's too heavy for, a retired truck on a route, or a truck on two routes. A saved book or a file is checked for the same each time that it's read. Changing a route is refused only for one of those reasons, or for naming something that isn't in the book. Editing a segment or a truck takes off only the trucks that are then too heavy.
+- **Bridges.** No book has a truck on a route with a bridge that it's too heavy for, a retired truck on a route, or a truck on two routes. A saved book or a file is checked for the same each time that it's read. The rules refuse a change to a route only for one of those reasons, or for naming something that isn't in the book. Editing a segment or a truck takes off only the trucks that are then too heavy.
 - **Coverage.** A lane is listed as uncovered exactly when no route with a truck plows that lane in that direction. The list is in order of priority.
 - **Splitting.** Every route keeps its length, its blade-down length and its truck, and a split at any hundredth of a mile between the ends is accepted.
 - **Continuity.** A route has no faults exactly when each step begins where the truck is, in a lane that exists in its direction.

@@ -63,7 +63,13 @@ pub view SegmentForm(id: SegmentId?, initial: Segment) {
     </div>
     <label>
       "Bridge limit in tons"
-      <input inputmode="decimal" placeholder="No limit" value={edit @draft.bridge_limit}/>
+      // A tied field would store none for a mistyped number, and here that means no limit.
+      <input
+        inputmode="decimal"
+        placeholder="No limit"
+        value={@draft.bridge_limit}
+        on.change={@draft.bridge_limit = value}
+      />
     </label>
   </FormDialog>
 }

@@ -57,6 +57,28 @@ test "a mistyped limit isn't taken for no limit" {
   expect tab.texts(css(".figures dd")) == ["3.40 mi", "Local", "18 t"]
 }
 
+test "a mistyped limit that the form drops goes back to the old limit" {
+  tab = open_segment("Miller Farm to Old Mill")
+  tab.click("Edit segment")
+  tab.type("Bridge limit in tons", "12 tons")
+
+  // The refusal redraws the form, which drops text that isn't a number.
+  tab.click("Delete")
+  expect tab.value("Bridge limit in tons") == "18.0"
+  tab.click("Save")
+  expect tab.texts(css(".figures dd")) == ["3.40 mi", "Local", "18 t"]
+}
+
+test "a limit can be changed or cleared, and saved by Enter" {
+  tab = open_segment("Miller Farm to Old Mill")
+  for (typed, shown) in [("19.5", "19.5 t"), ("", "None")] {
+    tab.click("Edit segment")
+    tab.type("Bridge limit in tons", typed)
+    tab.press("enter")
+    expect tab.texts(css(".figures dd"))[2] == shown
+  }
+}
+
 test "a segment can be added and deleted, unless a route follows it" {
   tab = open_segment("Miller Farm to Old Mill")
   tab.click("Edit segment")

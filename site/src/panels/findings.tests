@@ -1,4 +1,5 @@
 import test_tabs { css, open_tab }
+import ../dispatcher { junction }
 
 with test_tabs
 
@@ -21,4 +22,13 @@ test "uncovered lanes are listed by priority, each with its cause" {
     "Swamp Lane, southbound Old Mill to Cedar Swamp No route plows it Local 2.90",
     "Swamp Lane, northbound Cedar Swamp to Old Mill No route plows it Local 2.90",
   ]
+}
+
+test "a road's directions have different names, even if its ends are drawn at one place" {
+  tab = open_tab("/")
+  tab.click(junction("Cedar Swamp"))
+  tab.type("Miles east on the map", "4")
+  tab.type("Miles south on the map", "7.8")
+  tab.click("Save")
+  expect tab.texts(css("tbody button"))[2..] == ["Swamp Lane, eastbound", "Swamp Lane, westbound"]
 }

@@ -5,6 +5,9 @@ import ../rules/refusal { Refusal }
 import ../rules/roads { JunctionId }
 import ../store
 
+// `required` alone would take a field that holds only spaces.
+pub const not_blank = `.*\S.*`
+
 // `refusal` is why the book turned down the last try, if it did. A click outside doesn't close the
 // dialog, so a slip of the mouse loses no typing.
 pub view FormDialog(
@@ -37,7 +40,7 @@ pub view NameField(label: Str = "Name", edit name: Text) {
       required
       autofocus
       maxlength="60"
-      pattern=".*\\S.*"
+      pattern={not_blank}
       title="A name can't be blank."
       value={edit @name}
     />

@@ -6,7 +6,7 @@ import ../rules/roads { Segment, SegmentId }
 import ../rules/units { Length, Miles }
 import ../store
 import ../words
-import ./form_dialog { FormDialog, NameField }
+import ./form_dialog { FormDialog, NameField, not_blank }
 
 fn tried_out(take book: Book, id: SegmentId, distance: Length) -> Book? {
   _ = book.split(id, distance, "") catch _ { return none }
@@ -36,7 +36,7 @@ pub view SplitForm(id: SegmentId, segment: Segment) {
       <NameField label="New junction's name" name={edit @name}/>
       <label>
         "Miles from {junctions[segment.from].name}"
-        <input required inputmode="decimal" value={edit @distance}/>
+        <input required inputmode="decimal" pattern={not_blank} value={edit @distance}/>
       </label>
     </div>
     if @distance is some(near) and tried_out(store.book, id, near) is some(after) {

@@ -40,3 +40,11 @@ test "the slider moves the new junction" {
   tab.type("Where to split", "300")
   expect tab.value("Miles from County Yard") == "3.00"
 }
+
+test "a distance of only spaces is marked as missing" {
+  tab = open_segment("County Yard to Old Mill")
+  tab.click("Split…")
+  tab.type("New junction's name", "Grange")
+  tab.type("Miles from County Yard", " ")
+  expect tab.count(css("input:invalid")) == 1
+}

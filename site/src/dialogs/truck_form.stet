@@ -5,7 +5,7 @@ import ../rules/truck { Truck, TruckId }
 import ../rules/units { Weight, pounds_in }
 import ../store
 import ../words
-import ./form_dialog { DeleteButton, FormDialog, NameField }
+import ./form_dialog { DeleteButton, FormDialog, NameField, not_blank }
 import ./released
 
 pub view TruckForm(id: TruckId?) {
@@ -49,10 +49,12 @@ pub view TruckForm(id: TruckId?) {
     <NameField name={edit @name}/>
     <div class="pair">
       <label>
-        "Empty weight in tons" <input required inputmode="decimal" value={edit @empty_weight}/>
+        "Empty weight in tons"
+        <input required inputmode="decimal" pattern={not_blank} value={edit @empty_weight}/>
       </label>
       <label>
-        "Salt hopper in tons" <input required inputmode="decimal" value={edit @hopper}/>
+        "Salt hopper in tons"
+        <input required inputmode="decimal" pattern={not_blank} value={edit @hopper}/>
       </label>
     </div>
     if entered() is some(truck) {

@@ -46,3 +46,11 @@ test "a truck can't be deleted while it has a route" {
   tab.click("Delete")
   expect tab.count(css("tbody tr")) == 6
 }
+
+test "a weight of only spaces is marked as missing" {
+  tab = open_fleet()
+  tab.click("Edit Truck 7")
+  tab.type("Empty weight in tons", " ")
+  tab.type("Salt hopper in tons", " ")
+  expect tab.count(css("input:invalid")) == 2
+}

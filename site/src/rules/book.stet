@@ -56,6 +56,10 @@ pub fn Book.new() -> Book {
 }
 
 pub fn Book.route_of(self, truck: TruckId) -> RouteId? {
+  claim every id: RouteId {
+    (result == id) == (@routes.get(id) is some(route) and route.truck == truck)
+  }
+
   for id, route in @routes {
     if route.truck == truck { return id }
   }
@@ -63,17 +67,31 @@ pub fn Book.route_of(self, truck: TruckId) -> RouteId? {
   none
 }
 
-pub fn Book.truck_on(self, route: Route) -> Truck? { @trucks[try route.truck] }
+pub fn Book.truck_on(self, route: Route) -> Truck? {
+  claim result == if route.truck is some(id) { @trucks.get(id) } else { none }
+
+  @trucks[try route.truck]
+}
 
 pub fn Book.add_junction(edit self, take junction: Junction) -> JunctionId {
+  claim not (old @roads).junctions.has(result)
+    and sets_junction(old self, self, result, old junction)
+
   @roads.add_junction(junction)
 }
 
 pub fn Book.update_junction(edit self, id: JunctionId, take junction: Junction) {
+  claim succeeds == (old @roads).junctions.has(id)
+  claim if succeeds { sets_junction(old self, self, id, old junction) }
+
   @roads.update_junction(id, junction)
 }
 
 pub fn Book.remove_junction(edit self, id: JunctionId) {
+  spec has_road = any _, segment in (old @roads).segments { segment.from == id or segment.to == id }
+  claim fails == (has_road or any _, route in old @routes { route.start == id })
+  claim if succeeds { sets_junction(old self, self, id, none) }
+
   for _, route in @routes {
     if route.start == id { fail Refusal.route_starts_here(route.name) }
   }
@@ -82,21 +100,34 @@ pub fn Book.remove_junction(edit self, id: JunctionId) {
 }
 
 pub fn Book.add_segment(edit self, take segment: Segment) -> SegmentId {
+  claim succeeds == is_road(old @roads, old segment)
+  claim if succeeds {
+    not (old @roads).segments.has(result) and sets_segment(old self, self, result, old segment)
+  }
+
+  claim identical(@routes, old @routes)
+
   @roads.add_segment(segment)
 }
 
 // A bridge's new limit is a fact that the book has to accept, so it's the trucks that give way.
 pub fn Book.update_segment(edit self, id: SegmentId, segment: Segment) {
-  claim if succeeds { @roads.segments.get(id) == segment }
-  claim if succeeds {
-    every key, route in old @routes { @routes.get(key) == released(route, @roads, @trucks) }
-  }
+  claim succeeds == ((old @roads).segments.has(id) and is_road(old @roads, segment))
+  claim if succeeds { sets_segment(old self, self, id, segment) }
+  claim if succeeds { releases_only_overweight(old self, self) }
 
   @roads.update_segment(id, segment)
   release_overweight_trucks(edit @routes, @roads, @trucks)
 }
 
 pub fn Book.remove_segment(edit self, id: SegmentId) {
+  claim fails == any _, route in old @routes {
+    any step in route.steps { step.segment == id }
+  }
+
+  claim if succeeds { sets_segment(old self, self, id, none) }
+  claim identical(@routes, old @routes)
+
   for _, route in @routes {
     if route.follows(id) { fail Refusal.segment_in_use(route.name) }
   }
@@ -120,6 +151,9 @@ pub fn Book.split(edit self, id: SegmentId, distance: Length, junction_name: Str
 }
 
 pub fn Book.add_truck(edit self, take truck: Truck) -> TruckId {
+  claim not (old @trucks).has(result) and sets_truck(old self, self, result, old truck)
+  claim identical(@routes, old @routes)
+
   id = TruckId(@next_id)
   @next_id += 1
   @trucks[id] = truck
@@ -128,9 +162,12 @@ pub fn Book.add_truck(edit self, take truck: Truck) -> TruckId {
 
 // A truck that has become too heavy for its route comes off it.
 pub fn Book.update_truck(edit self, id: TruckId, name: Str, empty_weight: Weight, hopper: Weight) {
-  claim if succeeds {
-    every key, route in old @routes { @routes.get(key) == released(route, @roads, @trucks) }
+  claim succeeds == (old @trucks).has(id)
+  claim if (old @trucks).get(id) is some(was) {
+    sets_truck(old self, self, id, Truck { ..was, name, empty_weight, hopper })
   }
+
+  claim if succeeds { releases_only_overweight(old self, self) }
 
   truck = @trucks.get(id) else fail Refusal.missing
   @trucks[id] = Truck { name, empty_weight, hopper, is_retired: truck.is_retired }
@@ -139,7 +176,16 @@ pub fn Book.update_truck(edit self, id: TruckId, name: Str, empty_weight: Weight
 
 // The truck's route, if it has one, goes to `successor`, or else is left with no truck.
 pub fn Book.retire(edit self, id: TruckId, successor: TruckId?) {
-  claim if succeeds { @trucks.get(id) is some(retired) and retired.is_retired }
+  spec can_hand_over = every _, route in old @routes {
+    if route.truck == id and successor is some(next) { may_take(old self, next, route) }
+  }
+
+  claim succeeds == ((old @trucks).has(id) and successor != id and can_hand_over)
+  claim if succeeds and (old @trucks).get(id) is some(was) {
+    sets_truck(old self, self, id, Truck { ..was, is_retired: true })
+  }
+
+  claim every route_id, _ in @routes { (old @routes).has(route_id) }
   claim if succeeds {
     every route_id, route in old @routes {
       @routes.get(route_id)
@@ -159,16 +205,32 @@ pub fn Book.retire(edit self, id: TruckId, successor: TruckId?) {
 }
 
 pub fn Book.return_to_service(edit self, id: TruckId) {
+  claim succeeds == (old @trucks).has(id)
+  claim if (old @trucks).get(id) is some(was) {
+    sets_truck(old self, self, id, Truck { ..was, is_retired: false })
+  }
+
+  claim identical(@routes, old @routes)
+
   if not @trucks.has(id) { fail Refusal.missing }
   @trucks[id].is_retired = false
 }
 
 pub fn Book.remove_truck(edit self, id: TruckId) {
+  claim fails == any _, route in old @routes { route.truck == id }
+  claim if succeeds { sets_truck(old self, self, id, none) }
+  claim identical(@routes, old @routes)
+
   if @route_of(id) is some(route_id) { fail Refusal.busy(@trucks[id].name, @routes[route_id].name) }
   @trucks.swap_remove(id)
 }
 
 pub fn Book.add_route(edit self, take route: Route) -> RouteId {
+  claim succeeds == is_allowed(old self, none, old route)
+  claim if succeeds {
+    not (old @routes).has(result) and sets_route(old self, self, result, old route)
+  }
+
   id = RouteId(@next_id)
   @check_route(id, route)
   @next_id += 1
@@ -179,14 +241,18 @@ pub fn Book.add_route(edit self, take route: Route) -> RouteId {
 // This is also how a route gets its truck and its steps.
 pub fn Book.update_route(edit self, id: RouteId, route: Route) {
   claim succeeds == ((old @routes).has(id) and is_allowed(old self, id, route))
-  claim if succeeds { @routes.get(id) == route }
+  claim if succeeds { sets_route(old self, self, id, route) }
 
   if not @routes.has(id) { fail Refusal.missing }
   @check_route(id, route)
   @routes[id] = route
 }
 
-pub fn Book.remove_route(edit self, id: RouteId) { @routes.swap_remove(id) }
+pub fn Book.remove_route(edit self, id: RouteId) {
+  claim sets_route(old self, self, id, none)
+
+  @routes.swap_remove(id)
+}
 
 fn Book.check_route(self, id: RouteId, route: Route) {
   claim succeeds == is_allowed(self, id, route)
@@ -224,6 +290,54 @@ fn release_overweight_trucks(
   }
 }
 
+// `key` has `value` now, or is gone if that's none, and every other key is as it was.
+spec fn sets_only<K: Key, V: Equal + Copy>(
+  before: Map<K, V>,
+  after: Map<K, V>,
+  key: K,
+  value: V?,
+) -> Bool {
+  after.get(key) == value
+    and every other: K { other == key or after.get(other) == before.get(other) }
+}
+
+spec fn sets_junction(before: Book, after: Book, id: JunctionId, junction: Junction?) -> Bool {
+  sets_only(before.roads.junctions, after.roads.junctions, id, junction)
+    and identical(after.roads.segments, before.roads.segments)
+    and identical(after.trucks, before.trucks)
+    and identical(after.routes, before.routes)
+}
+
+spec fn sets_route(before: Book, after: Book, id: RouteId, route: Route?) -> Bool {
+  sets_only(before.routes, after.routes, id, route)
+    and identical(after.roads, before.roads)
+    and identical(after.trucks, before.trucks)
+}
+
+// A change to a segment or a truck may affect routes, so these two leave them to another claim.
+spec fn sets_segment(before: Book, after: Book, id: SegmentId, segment: Segment?) -> Bool {
+  sets_only(before.roads.segments, after.roads.segments, id, segment)
+    and identical(after.roads.junctions, before.roads.junctions)
+    and identical(after.trucks, before.trucks)
+}
+
+spec fn sets_truck(before: Book, after: Book, id: TruckId, truck: Truck?) -> Bool {
+  sets_only(before.trucks, after.trucks, id, truck) and identical(after.roads, before.roads)
+}
+
+spec fn is_road(roads: Roads, segment: Segment) -> Bool {
+  roads.junctions.has(segment.from)
+    and roads.junctions.has(segment.to)
+    and segment.from != segment.to
+    and (segment.forward_lanes > 0 or segment.backward_lanes > 0)
+}
+
+spec fn releases_only_overweight(before: Book, after: Book) -> Bool {
+  (every id, _ in after.routes { before.routes.has(id) }) and every id, route in before.routes {
+    after.routes.get(id) == released(route, after.roads, after.trucks)
+  }
+}
+
 // The route as it was, except that it has lost its truck if that's too heavy for it.
 spec fn released(route: Route, roads: Roads, trucks: Map<TruckId, Truck>) -> Route {
   id = route.truck else return route
@@ -231,7 +345,18 @@ spec fn released(route: Route, roads: Roads, trucks: Map<TruckId, Truck>) -> Rou
   if bears(roads, route, truck) { route } else { Route { ..route, truck: none } }
 }
 
-spec fn is_allowed(book: Book, id: RouteId, route: Route) -> Bool {
+// A spare is in service, and has no route of its own.
+pub spec fn is_spare(book: Book, id: TruckId) -> Bool {
+  truck = book.trucks.get(id) else return false
+  not truck.is_retired and every _, route in book.routes { route.truck != id }
+}
+
+pub spec fn may_take(book: Book, id: TruckId, route: Route) -> Bool {
+  is_spare(book, id) and bears(book.roads, route, book.trucks[id])
+}
+
+// Whether the book may keep the route under `id`, which is none for a new one.
+pub spec fn is_allowed(book: Book, id: RouteId?, route: Route) -> Bool {
   if not book.roads.junctions.has(route.start) { return false }
   if not route.steps.all(step => book.roads.segments.has(step.segment)) { return false }
 

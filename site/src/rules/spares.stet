@@ -1,5 +1,5 @@
 // Which spare trucks could take a route. A spare is in service, and has no route of its own.
-import ./book { Book }
+import ./book { Book, is_spare }
 import ./roads { Roads, SegmentId }
 import ./route { Route, bears }
 import ./salt
@@ -41,11 +41,6 @@ table rank(fit: Fit) -> Int {
   :fits             => 0
   :short_of_salt(_) => 1
   :too_heavy(_)     => 2
-}
-
-spec fn is_spare(book: Book, id: TruckId) -> Bool {
-  truck = book.trucks.get(id) else return false
-  not truck.is_retired and every _, route in book.routes { route.truck != id }
 }
 
 // It's a spare, and it's called too heavy just when it is.

@@ -146,6 +146,15 @@ pub fn Book.split(edit self, id: SegmentId, distance: Length, junction_name: Str
   }
 
   claim succeeds == ((old @roads).segments.get(id) is some(whole) and distance < whole.length)
+  claim if succeeds {
+    splitting.is_cut(old @roads, @roads, id, result, distance, junction_name)
+  }
+
+  claim if succeeds {
+    splitting.follow_both_parts(old @routes, @routes, id, result)
+  }
+
+  claim identical(@trucks, old @trucks)
 
   splitting.split(edit @roads, edit @routes, id, distance, junction_name)
 }

@@ -2,7 +2,8 @@
 import ./book { Book }
 import ./roads { Direction, LaneCount, Roads, Segment, SegmentId }
 import ./route { LaneNumber, RouteId, Step }
-import ./units { Miles }
+import ./splitting
+import ./units { Length, Miles }
 
 pub data Lane { segment: SegmentId, direction: Direction, number: LaneNumber }
 
@@ -154,4 +155,44 @@ pub proof fn driving_never_counts(book: Book, lane: Lane) {
   }
 
   claim if uncovered_lanes(book) returns lanes { lanes.has(lane) }
+}
+
+// A split neither hides an uncovered lane nor makes one. Each lane of each part is listed just if
+// that lane of the whole was. The two conditions are what Book.split claims.
+pub proof fn split_keeps_coverage(
+  before: Book,
+  after: Book,
+  near: SegmentId,
+  far: SegmentId,
+  distance: Length,
+  name: Str,
+  lane: Lane,
+) {
+  require splitting.is_cut(before.roads, after.roads, near, far, distance, name)
+  require splitting.follow_both_parts(before.routes, after.routes, near, far)
+
+  spec original = if lane.segment == far { Lane { ..lane, segment: near } } else { lane }
+  claim if uncovered_lanes(before) returns was and uncovered_lanes(after) returns now {
+    now.has(lane) == was.has(original)
+  }
+
+  prove is_real(after.roads, lane) == is_real(before.roads, original)
+  prove every id, route in before.routes {
+    plows(after.routes[id].steps, lane) == plows(route.steps, original)
+  } by {
+    parts_plow_the_same(route.steps, near, far, lane)
+  }
+
+  prove is_cleared(after, lane) == is_cleared(before, original)
+}
+
+proof fn parts_plow_the_same(steps: [Step], near: SegmentId, far: SegmentId, lane: Lane) {
+  require every step in steps { step.segment != far }
+
+  spec original = if lane.segment == far { Lane { ..lane, segment: near } } else { lane }
+  claim plows(splitting.over_both_parts(steps, near, far), lane) == plows(steps, original)
+
+  if steps.size > 0 {
+    parts_plow_the_same(steps[..steps.size - 1], near, far, lane)
+  }
 }

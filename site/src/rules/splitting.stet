@@ -1,5 +1,5 @@
 // How routes follow a segment that's split in two, and the proof that they keep their lengths.
-import ./roads { Roads, SegmentId }
+import ./roads { JunctionId, Roads, Segment, SegmentId }
 import ./route { Route, RouteId, Step, total_length, total_plowed }
 import ./units { Length }
 
@@ -16,6 +16,11 @@ pub fn split(
     identical(roads, old roads) and identical(routes, old routes)
   }
 
+  claim if succeeds {
+    is_cut(old roads, roads, near, result, distance, junction_name)
+  }
+
+  claim if succeeds { follow_both_parts(old routes, routes, near, result) }
   claim every id, _ in (old roads).junctions { roads.junctions.has(id) }
   claim every id, _ in routes { (old routes).has(id) }
   claim every id, was in old routes {
@@ -34,6 +39,7 @@ pub fn split(
           now == was
         } else {
           is_same_trip(old roads, was.steps, roads, now.steps)
+            and now.steps == over_both_parts(was.steps, near, far)
         }
     }
 
@@ -49,6 +55,59 @@ fn parts_of(step: Step, near: SegmentId, far: SegmentId) -> List<Step> {
 
   far_step = Step { ..step, segment: far }
   if step.direction == :forward { [step, far_step] } else { [far_step, step] }
+}
+
+// The two parts meet at a new junction that has no salt shed. They differ from the whole only in
+// their ends and lengths, and no other segment or junction has changed.
+pub spec fn is_cut(
+  before: Roads,
+  after: Roads,
+  near: SegmentId,
+  far: SegmentId,
+  distance: Length,
+  name: Str,
+) -> Bool {
+  whole = before.segments.get(near) else return false
+  far_part = after.segments.get(far) else return false
+  middle = far_part.from
+  junction = after.junctions.get(middle) else return false
+
+  after.segments.get(near) == Segment { ..whole, to: middle, length: distance }
+    and far_part == Segment { ..whole, from: middle, length: far_part.length }
+    and distance + far_part.length == whole.length
+    and junction.name == name
+    and not junction.has_salt_shed
+    and not before.segments.has(far)
+    and not before.junctions.has(middle)
+    and (every id: SegmentId {
+      id == near or id == far or after.segments.get(id) == before.segments.get(id)
+    })
+    and every id: JunctionId {
+      id == middle or after.junctions.get(id) == before.junctions.get(id)
+    }
+}
+
+// The routes are the same ones, and only their trips along the split segment have changed.
+pub spec fn follow_both_parts(
+  before: Map<RouteId, Route>,
+  after: Map<RouteId, Route>,
+  near: SegmentId,
+  far: SegmentId,
+) -> Bool {
+  (every id, _ in after { before.has(id) }) and every id, was in before {
+    after.get(id) is some(now)
+      and now == Route { ..was, steps: now.steps }
+      and now.steps == over_both_parts(was.steps, near, far)
+  }
+}
+
+// A truck meets the parts in the order that it's going, with its blade as it was on the whole.
+pub spec fn over_both_parts(steps: [Step], near: SegmentId, far: SegmentId) -> [Step] {
+  steps.flat_map(step => match (step.segment == near, step.direction) {
+    (false, _) => [step]
+    (true, :forward) => [step, Step { segment: far, direction: :forward, blade: step.blade }]
+    (true, :backward) => [Step { segment: far, direction: :backward, blade: step.blade }, step]
+  })
 }
 
 spec fn are_on(roads: Roads, steps: [Step]) -> Bool {

@@ -3,7 +3,6 @@ import icons { Icon }
 import ../problems
 import ../rules/coverage
 import ../rules/salt
-import ../rules/units { Pounds }
 import ../store
 import ../words
 import ./routes { RouteCard }
@@ -51,7 +50,6 @@ pub view Findings() {
 
 view Totals() {
   book = store.book
-  salt_used = Pounds.units(book.routes.values().sum(route => salt.total(book.roads, route).units))
 
   <dl class="figures">
     <div>
@@ -66,6 +64,6 @@ view Totals() {
         "{coverage.lane_miles(book.roads, store.uncovered)}"
       </dd>
     </div>
-    <div><dt>"Salt for all routes"</dt><dd>{words.pounds(salt_used)}</dd></div>
+    <div><dt>"Salt for all routes"</dt><dd>{words.pounds(salt.for_all_routes(book))}</dd></div>
   </dl>
 }

@@ -51,6 +51,8 @@ pub fn Route.plowed_length(self, roads: Roads) -> Miles {
 }
 
 pub fn Route.miles_before(self, roads: Roads, position: Size) -> Miles {
+  claim result.units == total_length(roads, @steps[..position])
+
   Miles.units(@steps[..position].sum(step => step.length(roads).units))
 }
 

@@ -1,7 +1,8 @@
 // How much salt a route takes, and where a hopper runs out. A truck leaves full, spreads salt only
 // while its blade is down, and fills up whenever it sets off from a junction with a salt shed.
+import ./book { Book }
 import ./roads { Roads }
-import ./route { Route, Step }
+import ./route { Route, Step, total_length, total_plowed }
 import ./truck { Truck }
 import ./units { Miles, Pounds, pounds_in }
 
@@ -12,7 +13,17 @@ pub fn for_step(roads: Roads, route: Route, step: Step) -> Pounds {
 }
 
 pub fn total(roads: Roads, route: Route) -> Pounds {
+  claim result.units == total_plowed(roads, route.steps) * route.salt_rate
+
   Pounds.units(route.steps.sum(step => for_step(roads, route, step).units))
+}
+
+// A route that has no truck yet still counts, since it will need its salt.
+pub fn for_all_routes(book: Book) -> Pounds {
+  claim result.units
+    == book.routes.values().sum(route => total_plowed(book.roads, route.steps) * route.salt_rate)
+
+  Pounds.units(book.routes.values().sum(route => total(book.roads, route).units))
 }
 
 pub fn refills_before(roads: Roads, step: Step) -> Bool {
@@ -40,6 +51,9 @@ pub fn used_since_refill(roads: Roads, route: Route) -> List<Pounds> {
 
 // The least that a hopper has to hold to finish the route.
 pub fn hopper_needed(roads: Roads, route: Route) -> Pounds {
+  claim is_enough(roads, route, result.units)
+  claim result == 0 or not is_enough(roads, route, result.units - 1)
+
   used_since_refill(roads, route).max() else 0
 }
 
@@ -48,10 +62,8 @@ pub data Shortage { position: Size, mile: Miles }
 
 // A hopper that empties just as it gets to a shed, or to the end, hasn't run out.
 pub fn first_shortage(roads: Roads, route: Route, truck: Truck) -> Shortage? {
-  spec holds = truck.hopper.units * 20_000
-  spec salted_steps = result?.position else route.steps.size
-  claim every at in 0..salted_steps { missing_after(roads, route, at + 1) <= holds }
-  claim if result is some(shortage) { missing_after(roads, route, shortage.position + 1) > holds }
+  claim (result is none) == lasts(roads, route, truck)
+  claim if result is some(shortage) { runs_out_at(roads, route, truck, shortage) }
 
   capacity = pounds_in(truck.hopper)
   used = used_since_refill(roads, route)
@@ -60,6 +72,30 @@ pub fn first_shortage(roads: Roads, route: Route, truck: Truck) -> Shortage? {
   unsalted = (used[position] - capacity).units.ceil_div(route.salt_rate)
   Shortage { position, mile: route.miles_before(roads, position + 1) - Miles.units(unsalted) }
 }
+
+pub spec fn lasts(roads: Roads, route: Route, truck: Truck) -> Bool {
+  is_enough(roads, route, full_load(truck))
+}
+
+// The salt lasts up to that step and that mile, and not for another hundredth of a mile.
+pub spec fn runs_out_at(roads: Roads, route: Route, truck: Truck, shortage: Shortage) -> Bool {
+  position = shortage.position
+  if position >= route.steps.size { return false }
+
+  lacking = missing_after(roads, route, position + 1) - full_load(truck)
+  unsalted = total_length(roads, route.steps[..position + 1]) - shortage.mile.units
+  lacking > 0
+    and (unsalted - 1) * route.salt_rate < lacking <= unsalted * route.salt_rate
+    and every at in 0..position { missing_after(roads, route, at + 1) <= full_load(truck) }
+}
+
+// No stretch between refills takes more than `load`.
+spec fn is_enough(roads: Roads, route: Route, load: Int) -> Bool {
+  every at in 0..route.steps.size { missing_after(roads, route, at + 1) <= load }
+}
+
+// A tenth of a ton is 20,000 hundredths of a pound.
+spec fn full_load(truck: Truck) -> Int { truck.hopper.units * 20_000 }
 
 // What a bottomless hopper would be missing after `count` steps, in hundredths of a pound.
 spec fn missing_after(roads: Roads, route: Route, count: Int) -> Int {

@@ -360,12 +360,12 @@ pub spec fn is_spare(book: Book, id: TruckId) -> Bool {
   not truck.is_retired and every _, route in book.routes { route.truck != id }
 }
 
-pub spec fn may_take(book: Book, id: TruckId, route: Route) -> Bool {
+spec fn may_take(book: Book, id: TruckId, route: Route) -> Bool {
   is_spare(book, id) and bears(book.roads, route, book.trucks[id])
 }
 
 // Whether the book may keep the route under `id`, which is none for a new one.
-pub spec fn is_allowed(book: Book, id: RouteId?, route: Route) -> Bool {
+spec fn is_allowed(book: Book, id: RouteId?, route: Route) -> Bool {
   if not book.roads.junctions.has(route.start) { return false }
   if not route.steps.all(step => book.roads.segments.has(step.segment)) { return false }
 

@@ -63,6 +63,7 @@ pub fn Route.follows(self, segment: SegmentId) -> Bool {
 // The first bridge on the route that the truck is too heavy for, whether it's plowed or driven.
 pub fn Route.weak_bridge(self, roads: Roads, truck: Truck) -> SegmentId? {
   claim (result is none) == bears(roads, self, truck)
+  claim if result is some(bridge) { is_too_weak(roads, self, truck, bridge) }
 
   for step in @steps {
     if not truck.can_cross(roads.segments[step.segment]) { return step.segment }
@@ -78,6 +79,12 @@ pub spec fn bears(roads: Roads, route: Route, truck: Truck) -> Bool {
       truck.empty_weight + truck.hopper <= limit
     }
   }
+}
+
+// The bridge is on the route, and the loaded truck is over its limit.
+pub spec fn is_too_weak(roads: Roads, route: Route, truck: Truck, bridge: SegmentId) -> Bool {
+  limit = roads.segments.get(bridge)?.bridge_limit else return false
+  truck.empty_weight + truck.hopper > limit and any step in route.steps { step.segment == bridge }
 }
 
 // These two are in hundredths of a mile.

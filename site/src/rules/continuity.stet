@@ -17,6 +17,8 @@ pub fn last_junction(roads: Roads, route: Route) -> JunctionId {
 // What's wrong with the step at this position.
 pub fn faults_at(roads: Roads, route: Route, at: Size) -> List<Fault> {
   claim result.is_empty() == is_drivable(roads, route, at)
+  claim every fault: Fault { result.has(fault) == has_fault(roads, route, at, fault) }
+  claim result.all_distinct(fault => fault)
 
   step = route.steps[at]
   (arrival, departure) = (junction_after(roads, route, at), step.start(roads))
@@ -36,13 +38,53 @@ pub fn faults_at(roads: Roads, route: Route, at: Size) -> List<Fault> {
 // Every fault in the route, with the position of its step.
 pub fn faults(roads: Roads, route: Route) -> List<(Size, Fault)> {
   claim result.is_empty() == every at in 0..route.steps.size { is_drivable(roads, route, at) }
+  claim every at: Size {
+    every fault: Fault {
+      result.has((at, fault)) == has_fault(roads, route, at, fault)
+    }
+  }
+
+  // None is listed twice, and they're in the order of their steps.
+  claim result.all_distinct(it => it)
+  claim every i in 1..result.size { result[i - 1].0 <= result[i].0 }
 
   var found = List<(Size, Fault)>()
   for at in 0..route.steps.size {
+    invariant every it in found { it.0 < at and has_fault(roads, route, it.0, it.1) }
+    invariant every done in 0..at {
+      every fault: Fault {
+        if has_fault(roads, route, done, fault) { found.has((done, fault)) }
+      }
+    }
+
+    invariant found.all_distinct(it => it)
+
     found.append(faults_at(roads, route, at).map(fault => (at, fault)))
   }
 
   found
+}
+
+spec fn has_fault(roads: Roads, route: Route, at: Int, fault: Fault) -> Bool {
+  step = route.steps.get(at) else return false
+  road = roads.segments.get(step.segment) else return false
+  (departure, lane_count) = match step.direction {
+    :forward => (road.from, road.forward_lanes)
+    :backward => (road.to, road.backward_lanes)
+  }
+
+  match fault {
+    :gap(from, to) => stands_at(roads, route, at, from) and to == departure and from != to
+    :wrong_way => lane_count == 0
+    :no_such_lane => step.blade is :down(lane) and 0 < lane_count < lane
+  }
+}
+
+// The truck is at this junction when the step at `at` is next.
+spec fn stands_at(roads: Roads, route: Route, at: Int, junction: JunctionId) -> Bool {
+  last = route.steps.get(at - 1) else return junction == route.start
+  road = roads.segments.get(last.segment) else return false
+  junction == if last.direction == :forward { road.to } else { road.from }
 }
 
 // The step begins where the truck is, and uses a lane that exists in its direction.

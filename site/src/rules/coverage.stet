@@ -25,6 +25,9 @@ pub fn lanes_of(id: SegmentId, segment: Segment) -> List<Lane> {
     result.has(lane) == (lane.segment == id and lane.number <= segment.lane_count(lane.direction))
   }
 
+  claim result.all_distinct(lane => lane)
+  claim result.size == segment.forward_lanes + segment.backward_lanes
+
   lanes_going(id, :forward, segment.forward_lanes)
     + lanes_going(id, :backward, segment.backward_lanes)
 }
@@ -35,6 +38,8 @@ fn lanes_going(segment: SegmentId, direction: Direction, count: LaneCount) -> Li
       == (lane.segment == segment and lane.direction == direction and lane.number <= count)
   }
 
+  claim result.all_distinct(lane => lane) and result.size == count
+
   var lanes = List<Lane>()
   for number in 1..=count { lanes.push(Lane { segment, direction, number }) }
   lanes
@@ -42,6 +47,8 @@ fn lanes_going(segment: SegmentId, direction: Direction, count: LaneCount) -> Li
 
 pub fn all_lanes(roads: Roads) -> List<Lane> {
   claim every lane: Lane { result.has(lane) == is_real(roads, lane) }
+  claim result.all_distinct(lane => lane)
+  claim length_of(roads, result) == county_length(roads)
 
   var lanes = List<Lane>()
   for id, segment in roads.segments {
@@ -49,7 +56,9 @@ pub fn all_lanes(roads: Roads) -> List<Lane> {
       lanes.has(lane) == (is_real(roads, lane) and not _rest.has(lane.segment))
     }
 
-    lanes.append(lanes_of(id, segment))
+    added = lanes_of(id, segment)
+    proof side_by_side(roads, added, id)
+    lanes.append(added)
   }
 
   lanes
@@ -58,6 +67,7 @@ pub fn all_lanes(roads: Roads) -> List<Lane> {
 // Each lane that gets cleared, with a route that clears it. A route with no truck clears nothing.
 pub fn cleared_lanes(book: Book) -> Map<Lane, RouteId> {
   claim every lane: Lane { result.has(lane) == is_cleared(book, lane) }
+  claim every lane, id in result { is_cleared_by(book, lane, id) }
 
   var cleared = Map<Lane, RouteId>()
   for id, route in book.routes {
@@ -78,6 +88,10 @@ fn mark_plowed(edit cleared: Map<Lane, RouteId>, steps: [Step], route: RouteId) 
     cleared.has(lane) == ((old cleared).has(lane) or plows(steps, lane))
   }
 
+  claim every lane, id in cleared {
+    (old cleared).get(lane) == id or (id == route and plows(steps, lane))
+  }
+
   for step in steps {
     if plowed_lane(step) is some(lane) { cleared[lane] = route }
   }
@@ -89,6 +103,8 @@ pub fn uncovered_lanes(book: Book) -> List<Lane> {
     result.has(lane) == (is_real(book.roads, lane) and not is_cleared(book, lane))
   }
 
+  claim result.all_distinct(lane => lane)
+  claim length_of(book.roads, result) <= county_length(book.roads)
   claim every i in 1..result.size {
     rank(book.roads, result[i - 1]) <= rank(book.roads, result[i])
   }
@@ -99,20 +115,39 @@ pub fn uncovered_lanes(book: Book) -> List<Lane> {
 }
 
 pub fn lane_miles(roads: Roads, lanes: [Lane]) -> Miles {
+  claim result.units == length_of(roads, lanes)
+
   Miles.units(lanes.sum(lane => roads.segments[lane.segment].length.units))
 }
 
 // The share of the county's lane-miles that get cleared. It's rounded down, so that 100 means all.
 pub fn percent_cleared(book: Book) -> Int? {
+  spec whole = county_length(book.roads)
+  claim (result is none) == book.roads.segments.is_empty()
+  claim if result is some(percent) and uncovered_lanes(book) returns missed {
+    percent * whole <= (whole - length_of(book.roads, missed)) * 100 < (percent + 1) * whole
+  }
+
+  // However short a missed lane is, the county isn't called 100% clear.
+  claim if result == 100 {
+    every lane: Lane {
+      if is_real(book.roads, lane) { is_cleared(book, lane) }
+    }
+  }
+
   total = lane_miles(book.roads, all_lanes(book.roads)).units
   if total == 0 { return none }
-  (total - lane_miles(book.roads, uncovered_lanes(book)).units) * 100 / total
+  cleared = total - lane_miles(book.roads, uncovered_lanes(book)).units
+  prove cleared >= 0
+  cleared * 100 / total
 }
 
 // Why a lane is uncovered.
 pub type Cause = no_truck(RouteId) | blade_up(RouteId) | no_route
 
 pub fn cause_of(book: Book, lane: Lane) -> Cause {
+  claim if not is_cleared(book, lane) { is_true_cause(book, lane, result) }
+
   for id, route in book.routes {
     if route.steps.has(lane.plowing_step()) { return :no_truck(id) }
   }
@@ -143,8 +178,52 @@ spec fn plows(steps: [Step], lane: Lane) -> Bool {
   }
 }
 
+spec fn is_cleared_by(book: Book, lane: Lane, id: RouteId) -> Bool {
+  book.routes.get(id) is some(route) and route.truck is not none and plows(route.steps, lane)
+}
+
+spec fn drives_by(steps: [Step], lane: Lane) -> Bool {
+  any step in steps {
+    step.segment == lane.segment and step.direction == lane.direction and step.blade is :up
+  }
+}
+
+// Where several causes apply, it's the one that comes first here.
+spec fn is_true_cause(book: Book, lane: Lane, cause: Cause) -> Bool {
+  is_planned = any _, route in book.routes { plows(route.steps, lane) }
+  match cause {
+    :no_truck(id) =>
+      book.routes.get(id) is some(route) and route.truck is none and plows(route.steps, lane)
+    :blade_up(id) =>
+      not is_planned and book.routes.get(id) is some(route) and drives_by(route.steps, lane)
+    :no_route => not is_planned
+      and every _, route in book.routes { not drives_by(route.steps, lane) }
+  }
+}
+
+// This doesn't rely on the order of Priority's rows, as the code does.
 spec fn rank(roads: Roads, lane: Lane) -> Int {
-  if roads.segments.get(lane.segment) is some(segment) { Int(segment.priority) } else { 0 }
+  segment = roads.segments.get(lane.segment) else return 0
+  match segment.priority {
+    :emergency => 0
+    :arterial => 1
+    :collector => 2
+    :local => 3
+  }
+}
+
+// These two are in hundredths of a lane-mile.
+spec fn length_of(roads: Roads, lanes: [Lane]) -> Int {
+  lanes.sum(lane => if roads.segments.get(lane.segment) is some(road) {
+    road.length.units
+  } else {
+    0
+  })
+}
+
+spec fn county_length(roads: Roads) -> Int {
+  roads.segments.values()
+    .sum(road => road.length.units * (road.forward_lanes + road.backward_lanes))
 }
 
 // However much driving is done, nobody is told that a road is clear when no blade touches it.
@@ -195,4 +274,11 @@ proof fn parts_plow_the_same(steps: [Step], near: SegmentId, far: SegmentId, lan
   if steps.size > 0 {
     parts_plow_the_same(steps[..steps.size - 1], near, far, lane)
   }
+}
+
+proof fn side_by_side(roads: Roads, lanes: [Lane], id: SegmentId) {
+  require roads.segments.has(id) and every lane in lanes { lane.segment == id }
+  claim length_of(roads, lanes) == roads.segments[id].length.units * lanes.size
+
+  if lanes.size > 0 { side_by_side(roads, lanes[..lanes.size - 1], id) }
 }

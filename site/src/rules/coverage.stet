@@ -170,7 +170,7 @@ spec fn is_cleared(book: Book, lane: Lane) -> Bool {
   any _, route in book.routes { route.truck is not none and plows(route.steps, lane) }
 }
 
-spec fn plows(steps: [Step], lane: Lane) -> Bool {
+pub spec fn plows(steps: [Step], lane: Lane) -> Bool {
   any step in steps {
     step.segment == lane.segment
       and step.direction == lane.direction

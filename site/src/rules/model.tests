@@ -1,82 +1,26 @@
 // Makes random changes to a book, and compares its answers with a slow model that's written apart.
 import json
+import ../sample
 import ./book { Book }
+import ./changes { Change, changed }
 import ./continuity
-import ./coverage
+import ./coverage { Lane }
 import ./detours
-import ./roads { Direction, Junction, LaneCount, Segment, SegmentId }
-import ./route { Route, SaltRate, Step }
+import ./route { Route }
 import ./salt
 import ./truck { Truck }
-import ./units { Miles, Tons }
+import ./units { Miles }
 import ./village { heavy, light, village_with, yard }
 
-// Each u8 picks one of the book's routes, segments, junctions or trucks.
-type Change =
-  | add_step(route: u8, segment: u8, direction: Direction, lane: u8)
-  | split(segment: u8, hundredths: u8)
-  | post_limit(segment: u8, tenths: u8)
-  | repaint(segment: u8, lanes: LaneCount)
-  | build_shed(junction: u8)
-  | assign(route: u8, truck: u8)
-  | set_rate(route: u8, rate: SaltRate)
+// In the village, changes often meet at one road or truck. The county has long routes.
+type Origin = village | county
 
-fn pick<K: Key + Copy, V>(choices: Map<K, V>, number: u8) -> K {
-  choices.key_at(Int(number) % choices.size)
-}
+fn book_from(origin: Origin, edits: [Change]) -> Book {
+  if origin == :county { return changed(sample.tamarack_county(), edits) }
 
-fn revise(edit book: Book, number: u8, make: fn(edit Route)) {
-  id = pick(book.routes, number)
-  var route = copy book.routes[id]
-  make(edit route)
-  book.update_route(id, route)
-}
-
-fn rebuild(edit book: Book, number: u8, make: fn(edit Segment)) {
-  id = pick(book.roads.segments, number)
-  var segment = copy book.roads.segments[id]
-  make(edit segment)
-  book.update_segment(id, segment)
-}
-
-fn apply(edit book: Book, change: Change) {
-  match change {
-    :add_step(route, number, direction, lane) => {
-      segment = pick(book.roads.segments, number)
-      step = Step {
-        segment,
-        direction,
-        blade: if lane % 3 == 2 { :up } else { :down(Int(lane) % 3 + 1) },
-      }
-
-      revise(edit book, route, it => it.steps.push(step))
-    }
-    :split(number, hundredths) =>
-      _ = book.split(pick(book.roads.segments, number), Miles.units(Int(hundredths) + 1), "New")
-    :post_limit(segment, tenths) =>
-      rebuild(edit book, segment, it => it.bridge_limit = Tons.units(Int(tenths) + 1))
-    :repaint(segment, lanes) => rebuild(edit book, segment, it => it.forward_lanes = lanes % 3)
-    :build_shed(number) => {
-      id = pick(book.roads.junctions, number)
-      book.update_junction(id, Junction { ..book.roads.junctions[id], has_salt_shed: true })
-    }
-    :assign(route, number) => {
-      truck = pick(book.trucks, number)
-      revise(edit book, route, it => it.truck = truck)
-    }
-    :set_rate(route, rate) => revise(edit book, route, it => it.salt_rate = rate)
-  }
-}
-
-fn changed_village(changes: [Change]) -> Book {
   var (book, _) = village_with([], light)
   _ = book.add_route(Route { name: "South", start: yard, truck: heavy })
-  for change in changes {
-    // A dispatcher's changes get refused too.
-    apply(edit book, change) catch _ { continue }
-  }
-
-  book
+  changed(book, edits)
 }
 
 // Drives the route a hundredth of a mile at a time, with the hopper in hundredths of a pound.
@@ -105,8 +49,11 @@ fn miles_missed(book: Book) -> Miles {
   coverage.lane_miles(book.roads, coverage.uncovered_lanes(book))
 }
 
-test "salt runs out where a truck that drove the route would find" (changes: List<Change>) {
-  book = changed_village(changes)
+test "salt runs out where a truck that drove the route would find" (
+  origin: Origin,
+  edits: List<Change>,
+) {
+  book = book_from(origin, edits)
   for _, route in book.routes {
     for _, truck in book.trucks {
       expect salt.first_shortage(book.roads, route, truck)?.mile
@@ -115,27 +62,41 @@ test "salt runs out where a truck that drove the route would find" (changes: Lis
   }
 }
 
-test "a split changes no gap, no shortage and no coverage" (
-  changes: List<Change>,
+test "a split changes no gap, no shortage and no lane's coverage" (
+  origin: Origin,
+  edits: List<Change>,
   segment: u8,
-  hundredths: u8,
+  hundredths: u16,
 ) {
-  before = changed_village(changes)
-  after = changed_village(changes + [Change.split(segment, hundredths)])
+  before = book_from(origin, edits)
+  choices = before.roads.segments.keys().filter(id => before.roads.segments[id].length > 0.01)
+  if choices.is_empty() { return }
+
+  near = choices[Int(segment) % choices.size]
+  distance = Miles.units(Int(hundredths) % (before.roads.segments[near].length.units - 1) + 1)
+  var after = copy before
+  far = after.split(near, distance, "Middle")
+
+  missed = coverage.uncovered_lanes(before)
+  beyond = missed.filter(lane => lane.segment == near).map(lane => Lane { ..lane, segment: far })
+  expect Set.of(coverage.uncovered_lanes(after)) == Set.of(missed + beyond)
   expect miles_missed(after) == miles_missed(before)
   for id, was in before.routes {
-    (now, truck) = (after.routes[id], before.trucks[light])
+    now = after.routes[id]
     expect gaps(after, now) == gaps(before, was)
     expect salt.total(after.roads, now) == salt.total(before.roads, was)
-    expect mile_of_empty_hopper(after, now, truck) == mile_of_empty_hopper(before, was, truck)
+    for _, truck in before.trucks {
+      expect mile_of_empty_hopper(after, now, truck) == mile_of_empty_hopper(before, was, truck)
+    }
   }
 }
 
 test "an offer is allowed, clears just its lane, and adds no fault" (
-  changes: List<Change>,
+  origin: Origin,
+  edits: List<Change>,
   number: u8,
 ) {
-  book = changed_village(changes)
+  book = book_from(origin, edits)
   uncovered = coverage.uncovered_lanes(book)
   expect Set.of(uncovered).size == uncovered.size
   if uncovered.is_empty() { return }
@@ -150,7 +111,7 @@ test "an offer is allowed, clears just its lane, and adds no fault" (
   }
 }
 
-test "a saved book reads back as it was" (changes: List<Change>) {
-  book = changed_village(changes)
+test "a saved book reads back as it was" (origin: Origin, edits: List<Change>) {
+  book = book_from(origin, edits)
   expect json.try_decode<Book>(json.encode(book)) == book
 }

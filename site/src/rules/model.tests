@@ -6,7 +6,10 @@ import ./changes { Change, changed }
 import ./continuity
 import ./coverage { Lane }
 import ./detours
-import ./route { Route }
+import ./planning
+import ./progress
+import ./roads { JunctionId, Segment }
+import ./route { Route, Step }
 import ./salt
 import ./truck { Truck }
 import ./units { Miles }
@@ -23,22 +26,90 @@ fn book_from(origin: Origin, edits: [Change]) -> Book {
   changed(book, edits)
 }
 
-// Drives the route a hundredth of a mile at a time, with the hopper in hundredths of a pound.
-fn mile_of_empty_hopper(book: Book, route: Route, truck: Truck) -> Miles? {
+fn ends(book: Book, step: Step) -> (JunctionId, JunctionId) {
+  road = book.roads.segments[step.segment]
+  if step.direction == :forward { (road.from, road.to) } else { (road.to, road.from) }
+}
+
+// `left` is in hundredths of a pound, and goes below zero if the truck is short.
+data Reading { position: Size, left: Int }
+
+// Drives the route, and reads the hopper after each hundredth of a mile.
+fn readings(book: Book, route: Route, truck: Truck) -> List<Reading> {
   full = truck.hopper.units * 200 * 100
-  var left = full, driven = 0
-  for step in route.steps {
-    road = book.roads.segments[step.segment]
-    start = if step.direction == :forward { road.from } else { road.to }
-    if book.roads.junctions[start].has_salt_shed { left = full }
-    for _ in 0..road.length.units {
+  var left = full, found = List<Reading>()
+  for position, step in route.steps {
+    if book.roads.junctions[ends(book, step).0].has_salt_shed { left = full }
+    for _ in 0..book.roads.segments[step.segment].length.units {
       if step.blade != :up { left -= route.salt_rate }
-      if left < 0 { return Miles.units(driven) }
-      driven += 1
+      found.push(Reading { position, left })
     }
   }
 
-  none
+  found
+}
+
+fn mile_of_empty_hopper(book: Book, route: Route, truck: Truck) -> Miles? {
+  Miles.units(try readings(book, route, truck).find_where(it => it.left < 0))
+}
+
+fn is_too_heavy(truck: Truck?, road: Segment) -> Bool {
+  truck is some(it) and road.bridge_limit is some(limit) and it.empty_weight + it.hopper > limit
+}
+
+// The shortest legal drive between each two junctions that have one, by Floyd and Warshall's
+// method.
+fn distances(book: Book, truck: Truck?) -> Map<(JunctionId, JunctionId), Miles> {
+  var best = Map<(JunctionId, JunctionId), Miles>()
+  junctions = book.roads.junctions.keys()
+  for id in junctions { best[(id, id)] = 0 }
+  for _, road in book.roads.segments {
+    if is_too_heavy(truck, road) { continue }
+    if road.forward_lanes > 0 { shorten(edit best, (road.from, road.to), road.length) }
+    if road.backward_lanes > 0 { shorten(edit best, (road.to, road.from), road.length) }
+  }
+
+  for via in junctions {
+    for from in junctions {
+      first = copy (best.get((from, via)) else continue)
+      for to in junctions {
+        whole = first + (best.get((via, to)) else continue)
+        shorten(edit best, (from, to), whole)
+      }
+    }
+  }
+
+  best
+}
+
+fn shorten(
+  edit best: Map<(JunctionId, JunctionId), Miles>,
+  pair: (JunctionId, JunctionId),
+  length: Miles,
+) {
+  best[pair] = min(length, best.get(pair) else length)
+}
+
+// The fewest miles that the route would have to add to plow the lane, if it can at all.
+fn least_extra(book: Book, route: Route, lane: Lane) -> Miles? {
+  (truck, road) = (book.trucks[try route.truck], book.roads.segments[lane.segment])
+  if is_too_heavy(truck, road) { return none }
+
+  passing = Step { segment: lane.segment, direction: lane.direction, blade: :up }
+  if route.steps.has(passing) { return 0 }
+
+  between = distances(book, truck)
+  (entry, exit) = ends(book, passing)
+  arrivals = [route.start] + route.steps.map(step => ends(book, step).1)
+  var extras = List<Miles>()
+  for at, arrival in arrivals {
+    departure = if at < route.steps.size { ends(book, route.steps[at]).0 } else { arrival }
+    way_out = between.get((arrival, entry)) else continue
+    way_back = between.get((exit, departure)) else continue
+    extras.push(way_out + road.length + way_back)
+  }
+
+  extras.min()
 }
 
 fn gaps(book: Book, route: Route) -> List<continuity.Fault> {
@@ -60,6 +131,62 @@ test "salt runs out where a truck that drove the route would find" (
         == mile_of_empty_hopper(book, route, truck)
     }
   }
+}
+
+test "a rehearsal has the step and the salt of a truck that drove that far" (
+  origin: Origin,
+  edits: List<Change>,
+  hundredths: u16,
+) {
+  book = book_from(origin, edits)
+  for _, route in book.routes {
+    truck = book.truck_on(route) else continue
+    driven = readings(book, route, truck)
+    if driven.is_empty() { continue }
+
+    at = Int(hundredths) % driven.size
+    now = progress.after(book.roads, route, truck, Miles.units(at + 1))
+    expect now?.position == driven[at].position
+    expect now?.salt_left.units == max(driven[at].left, 0)
+  }
+}
+
+test "a way is found just when there is one, and is legal and the shortest" (
+  origin: Origin,
+  edits: List<Change>,
+) {
+  book = book_from(origin, edits)
+  for _, route in book.routes {
+    truck = book.truck_on(route)
+    between = distances(book, truck)
+    for goal, _ in book.roads.junctions {
+      steps = planning.way_to(book, route, 0, goal) catch _ {
+        expect not between.has((route.start, goal))
+        continue
+      }
+
+      way = Route { ..route, steps }
+      expect between.get((route.start, goal)) == way.length(book.roads)
+      expect continuity.faults(book.roads, way).is_empty()
+      expect continuity.last_junction(book.roads, way) == goal
+      expect not steps.any(step => is_too_heavy(truck, book.roads.segments[step.segment]))
+    }
+  }
+}
+
+test "a lane is offered to each route that can reach it, for the fewest miles" (
+  origin: Origin,
+  edits: List<Change>,
+  number: u8,
+) {
+  book = book_from(origin, edits)
+  uncovered = coverage.uncovered_lanes(book)
+  if uncovered.is_empty() { return }
+
+  lane = uncovered[Int(number) % uncovered.size]
+  expected =
+    book.routes.filter_map((id, route) => least_extra(book, route, lane).map(it => (id, it)))
+  expect detours.offers(book, lane).map(it => (it.route, it.extra)).sorted() == expected.sorted()
 }
 
 test "a split changes no gap, no shortage and no lane's coverage" (

@@ -22,3 +22,10 @@ test "the blade only goes down on lanes that no route plows" {
   expect plowing_where_needed(book, steps)
     == [plow(main_street, :forward), drive(river_road, :forward)]
 }
+
+test "the blade goes down on the innermost lane that's needed, in the truck's own direction" {
+  (book, _) = village_with([], none)
+  steps = [drive(main_street, :forward), drive(main_street, :backward)]
+  expect plowing_where_needed(book, steps)
+    == [plow(main_street, :forward, lane: 2), plow(main_street, :backward)]
+}

@@ -60,3 +60,29 @@ test "a retired truck's route only goes to a truck that can cross its bridges" {
   book.retire(light, medium)
   expect book.routes[north].truck == medium
 }
+
+test "saved text that breaks any of the book's rules doesn't read" {
+  var (book, _) = village_with([plow(river_road, :forward)], medium)
+  _ = book.add_route(Route { name: "South", start: yard, truck: light })
+  text = json.encode(book)
+  expect json.try_decode<Book>(text) == book
+
+  (good, bad) = each(
+    (`"bridge_limit":20.0`, `"bridge_limit":19.9`),
+    (`"hopper":3.0`, `"hopper":3.1`),
+    (`"truck":2`, `"truck":1`),  // North gets the heavy truck.
+    (`"truck":2`, `"truck":3`),  // North gets South's truck.
+    (`"truck":2`, `"truck":9`),
+    (`"is_retired":false`, `"is_retired":true`),
+    (`"start":1`, `"start":9`),
+    (`"segment":5`, `"segment":9`),
+    (`"to":2`, `"to":1`),
+    (`"to":2`, `"to":9`),
+    (`"forward_lanes":2,"backward_lanes":1`, `"forward_lanes":0,"backward_lanes":0`),
+    (`"length":2.00`, `"length":0.00`),
+    (`"salt_rate":400`, `"salt_rate":-1`),
+    (`"next_id":7`, `"next_id":6`),  // A new segment would replace Hill Road.
+    (`"next_id":6`, `"next_id":5`),  // A new route would replace South.
+  )
+  expect json.try_decode<Book>(text.replace(good, bad)) is none
+}

@@ -23,11 +23,14 @@ action open_file(file: File) {
   skip if running
 
   text = (await Files.read_text(file)) else ""
-  if json.try_decode<Book>(text) is some(opened) {
-    switch_to(opened, "Open this file?")
-  } else {
+
+  // Skipping an unknown field would read a misspelled bridge limit as no limit.
+  opened = json.decode_strict<Book>(text) catch _ {
     toasts.show("That file isn't a route book, or it breaks one of the book's rules.", kind: :error)
+    return
   }
+
+  switch_to(opened, "Open this file?")
 }
 
 action switch_to(next: Book, question: Text) {

@@ -43,6 +43,15 @@ test "a file that puts a heavy truck on a weak bridge is refused" {
   expect tab.is_disabled("Undo")
 }
 
+test "a file with a misspelled limit isn't opened as if the bridge had none" {
+  tab = open_tab("/")
+  open_copy(
+    tab,
+    json.encode(sample.tamarack_county()).replace(`"bridge_limit":18`, `"bridge_limt":18`),
+  )
+  expect tab.is_visible("That file isn't a route book, or it breaks one of the book's rules.")
+}
+
 test "a county can be built from an empty book" {
   tab = open_tab("/")
   choose(tab, "Start an empty book…")

@@ -1,5 +1,13 @@
 // Things that several page tests do.
+import json
 import test_tabs { BrowserTab, css, in_row, open_tab }
+import ./rules/book { Book }
+
+pub fn open_book(book: Book) -> BrowserTab {
+  tab = open_tab("/")
+  tab.store(:unsent, "route-book", json.encode(book))
+  tab
+}
 
 pub fn open_route(name: Str) -> BrowserTab {
   tab = open_tab("/")

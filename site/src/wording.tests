@@ -1,0 +1,102 @@
+// What the page should say of the rules' answers. It's written apart from words.stet and
+// problems.stet, so that a slip in those shows up as a difference.
+import ./rules/book { Book }
+import ./rules/continuity { Fault }
+import ./rules/coverage { Lane }
+import ./rules/roads { Direction, Junction, SegmentId }
+import ./rules/route { Route, Step }
+import ./rules/salt
+import ./rules/truck { Truck }
+import ./rules/units { Pounds, Tons }
+
+pub fn pounds(amount: Pounds) -> Text { "{((amount.units + 99) / 100).with_commas()} lb" }
+
+pub fn tons(weight: Tons) -> Text { "{weight} t".replace(".0 ", " ") }
+
+pub fn load(truck: Truck) -> Text {
+  "{tons(truck.empty_weight + truck.hopper)} loaded, with {(truck.hopper.units * 200).with_commas()} lb of salt"
+}
+
+// One direction of a segment.
+pub data Way { road: Text, from: Junction, to: Junction, lanes: Int, heading: Text }
+
+pub fn way(book: Book, id: SegmentId, direction: Direction) -> Way {
+  road = book.roads.segments[id]
+  (from, to) = (book.roads.junctions[road.from], book.roads.junctions[road.to])
+  (east, south) = (to.place.x - from.place.x, to.place.y - from.place.y)
+  (there, back) = match (south.abs() > east.abs(), east < 0, south < 0) {
+    (false, false, _) => ("eastbound", "westbound")
+    (false, true, _) => ("westbound", "eastbound")
+    (true, _, false) => ("southbound", "northbound")
+    (true, _, true) => ("northbound", "southbound")
+  }
+
+  match direction {
+    :forward => Way { road: road.name, from, to, lanes: road.forward_lanes, heading: there }
+    :backward => Way {
+      road: road.name,
+      from: to,
+      to: from,
+      lanes: road.backward_lanes,
+      heading: back,
+    }
+  }
+}
+
+pub fn Way.ends(self) -> Text { "{@from.name} to {@to.name}" }
+
+pub fn Way.lane(self, number: Int) -> Text {
+  if @lanes == 1 { @heading } else { "{@heading} lane {number}" }
+}
+
+pub fn cause(book: Book, lane: Lane) -> Text {
+  match coverage.cause_of(book, lane) {
+    :no_truck(id) => "{book.routes[id].name} has no truck"
+    :blade_up(id) => "{book.routes[id].name} drives by, blade up"
+    :no_route => "No route plows it"
+  }
+}
+
+pub fn fault(book: Book, step: Step, kind: Fault) -> Text {
+  along = way(book, step.segment, step.direction)
+  match kind {
+    :gap(from, to) =>
+      "There's a gap from {book.roads.junctions[from].name} to {book.roads.junctions[to].name}."
+    :wrong_way => "{along.road} is one-way, and can't be driven {along.heading}."
+    :no_such_lane => "{along.road} has no such lane {along.heading}."
+  }
+}
+
+pub fn shortage(book: Book, route: Route) -> salt.Shortage? {
+  salt.first_shortage(book.roads, route, book.trucks[try route.truck])
+}
+
+// It's empty if the salt lasts.
+pub fn salt_warning(book: Book, route: Route) -> List<Text> {
+  short = shortage(book, route) else return []
+  road = book.roads.segments[route.steps[short.position].segment]
+  ["Salt runs out at mile {short.mile} of {route.length(book.roads)}, on {road.name}."]
+}
+
+pub fn problems(book: Book, route: Route) -> List<Text> {
+  var found = continuity.faults(book.roads, route)
+    .map(((at, kind)) => "Step {at + 1}: {fault(book, route.steps[at], kind)}")
+  if route.truck is none {
+    found.insert(0, "No truck is assigned, so it clears nothing.")
+  }
+
+  found + salt_warning(book, route)
+}
+
+pub fn truck_name(book: Book, route: Route) -> Text {
+  if route.truck is some(id) { book.trucks[id].name } else { "No truck" }
+}
+
+pub fn card(book: Book, route: Route) -> Text {
+  figures = "{route.length(book.roads)} mi · {pounds(salt.total(book.roads, route))} of salt"
+  (["{route.name} {truck_name(book, route)} · {figures}"] + problems(book, route)).join(" ")
+}
+
+pub fn oldest_first(book: Book) -> List<Route> {
+  book.routes.keys().sorted().map(id => book.routes[id])
+}

@@ -1,12 +1,17 @@
 // Reads each screen back, and compares it with the rules' own answers for the book that's open.
 import test_tabs { BrowserTab, css, role }
-import ./dispatcher { open_book }
+import ./dispatcher { go_to_route, open_book }
 import ./rough_county { rough_county }
 import ./rules/book { Book }
 import ./rules/changes { Change, changed }
 import ./rules/continuity
 import ./rules/coverage
+import ./rules/detours
+import ./rules/roads { Direction, SegmentId }
+import ./rules/route { Route }
 import ./rules/salt
+import ./rules/spares
+import ./rules/units { pounds_in }
 import ./wording { oldest_first, pounds, tons, way }
 
 with test_tabs
@@ -104,6 +109,163 @@ fn expect_lists(tab: BrowserTab, book: Book) {
   expect rows(tab).sorted() == trucks.sorted()
 }
 
+fn expect_route(tab: BrowserTab, book: Book, route: Route) {
+  roads = book.roads
+  go_to_route(tab, route.name)
+  expect tab.texts(css("header.panel-heading")) == [
+    "{route.name} From {roads.junctions[route.start].name}, spreading {route.salt_rate} lb a lane-mile",
+  ]
+  expect tab.texts(css(".figures > div")) == [
+    "Length {route.length(roads)} mi",
+    "Blade down {route.plowed_length(roads)} mi",
+    "Salt {pounds(salt.total(roads, route))}",
+  ]
+
+  expect_truck_card(tab, book, route)
+  expect_steps(tab, book, route)
+  expect_turns(tab, book, route)
+  expect_driver_sheet(tab, book, route)
+  expect_spares(tab, book, route)
+  tab.click("Back")
+}
+
+fn expect_truck_card(tab: BrowserTab, book: Book, route: Route) {
+  shown = tab.texts(css(".truck-card :is(strong, small, b, .problem)"))
+  truck = book.truck_on(route) else {
+    expect shown == ["No truck is assigned, so it clears nothing."]
+    return
+  }
+
+  left = pounds_in(truck.hopper) - salt.hopper_needed(book.roads, route)
+  caption = if left < 0 {
+    "The hopper falls {pounds(-left)} short"
+  } else {
+    "The hopper's lowest is {pounds(left)}"
+  }
+
+  chart: List<Text> = if route.steps.is_empty() { [] } else { [caption] }
+  expect shown == ["{truck.name}", wording.load(truck)] + chart + wording.salt_warning(book, route)
+}
+
+fn expect_steps(tab: BrowserTab, book: Book, route: Route) {
+  faults = continuity.faults(book.roads, route)
+  expect tab.texts(css("div.problem button")).first()
+    == faults.first().map(it => "Show step {it.0 + 1}")
+
+  var lines = List<Text>()
+  for at, step in route.steps {
+    along = way(book, step.segment, step.direction)
+    lines += faults.filter(it => it.0 == at).map(it => wording.fault(book, step, it.1))
+    if at > 0 and along.from.has_salt_shed { lines.push("Refill at {along.from.name}") }
+    blade: Text = match step.blade {
+      :up => "Drive only"
+      :down(lane) if lane > along.lanes => "No lane {lane}"
+      :down(_) if along.lanes == 1 => "Plow"
+      :down(lane) => "Plow lane {lane}"
+    }
+
+    lines.push("{at + 1} {along.road} {along.ends()} {blade}")
+    if wording.shortage(book, route)?.position == at {
+      lines.push("The salt runs out on this step.")
+    }
+  }
+
+  expect tab.texts(css(".step > *")).map(it => it.replace(" Close the gap", "")) == lines
+  expect tab.count("Close the gap") == faults.count(it => it.1 is :gap(_, _))
+  expect tab.texts(css(".step-number")) == List.filled_by(route.steps.size, at => "{at + 1}")
+}
+
+fn expect_turns(tab: BrowserTab, book: Book, route: Route) {
+  here = book.roads.junctions[continuity.last_junction(book.roads, route)]
+  ways = book.roads.segments.keys().flat_map(id => Direction.all.map(it => way(book, id, it)))
+  expect tab.texts(css(".next-turn button"))
+    == ways.filter(it => it.from == here and it.lanes > 0).map(it => "To {it.to.name}")
+}
+
+fn expect_driver_sheet(tab: BrowserTab, book: Book, route: Route) {
+  tab.click("Driver's sheet")
+  expect tab.texts(css("dialog :is(h2, p)"))
+    == [
+      "{route.name} · {wording.truck_name(book, route)}",
+      "{route.length(book.roads)} mi, with {pounds(salt.total(book.roads, route))} of salt at {route.salt_rate} lb a lane-mile. Lane 1 is at the shoulder.",
+    ] + wording.problems(book, route)
+
+  directions = List.filled_by(route.steps.size, at => {
+    step = route.steps[at]
+    along = way(book, step.segment, step.direction)
+    blade: Text = if step.blade is :down(lane) { "Plow lane {lane}" } else { "Drive only" }
+    refill = if at > 0 and along.from.has_salt_shed { " Refill first." } else { "" }
+    bridge =
+      book.roads.segments[step.segment].bridge_limit.map(it => " Bridge, {tons(it)}.") else ""
+    "{at + 1} {route.miles_before(book.roads, at)} {along.road}, {along.heading} {along.ends()} {blade}{refill}{bridge}"
+  })
+
+  expect tab.texts(css("dialog tbody tr:has(small)")) == directions
+  tab.click("Close")
+}
+
+fn expect_spares(tab: BrowserTab, book: Book, route: Route) {
+  tab.click("Choose truck")
+  candidates = spares.candidates(book, route)
+  expect tab.is_visible(
+    "{route.name} needs a hopper that holds {pounds(salt.hopper_needed(book.roads, route))}."
+  )
+  expect tab.is_visible(css("dialog .alert")) == not candidates.any(it => it.fit is :fits)
+  expect tab.texts(css(".spares li")) == candidates.map(candidate => {
+    truck = book.trucks[candidate.truck]
+    verdict: Text = match candidate.fit {
+      :fits => "Can take it Assign {truck.name}"
+      :short_of_salt(short) => "Runs out of salt at mile {short.mile} Assign {truck.name}"
+      :too_heavy(bridge) => "Too heavy for the bridge on {book.roads.segments[bridge].name}"
+    }
+
+    "{truck.name} {wording.load(truck)} {verdict}"
+  })
+
+  tab.click("Cancel")
+}
+
+fn expect_segment(tab: BrowserTab, book: Book, id: SegmentId) {
+  (road, ends) = (book.roads.segments[id], way(book, id, :forward).ends())
+  tab.click("Roads")
+  tab.type("Search roads", "{road.name} {ends}")
+  row = tab.texts(css("tbody td:first-child")).find("{road.name} {ends}") else panic("not listed")
+  tab.click(css("tbody tr:nth-child({row + 1}) button"))
+  expect tab.texts(css(".panel-heading > div")) == ["{road.name} {ends}"]
+  expect tab.texts(css(".figures dd")) == [
+    "{road.length} mi",
+    "{road.priority.label}",
+    road.bridge_limit.map(it => tons(it)) else "None",
+  ]
+
+  followers = oldest_first(book).filter(route => route.steps.any(step => step.segment == id))
+  expect tab.texts(css(".route-card")) == followers.map(route => wording.card(book, route))
+  expect tab.texts(css(".lane-card"))
+    == coverage.lanes_of(id, road).map(lane => lane_card(book, lane))
+  tab.click("Back")
+}
+
+fn lane_card(book: Book, lane: coverage.Lane) -> Text {
+  name = way(book, lane.segment, lane.direction).lane(lane.number)
+  title = name[..1].upper_ascii() + name[1..]
+  if coverage.cleared_lanes(book).get(lane) is some(id) {
+    return "{title} Cleared by {book.routes[id].name}"
+  }
+
+  var offers = detours.offers(book, lane).map(offer => {
+    extra: Text = if offer.extra == 0 { "No extra miles" } else { "{offer.extra} mi more" }
+    warning = if offer.is_short_of_salt { " Short of salt" } else { "" }
+    "Add to {book.routes[offer.route].name} {extra}{warning}"
+  })
+
+  offers.truncate(3)
+  if offers.is_empty() {
+    offers.push("No route has a truck that can get here and back.")
+  }
+
+  "{title} {wording.cause(book, lane)} {offers.join(" ")}"
+}
+
 test "the map, the findings and the lists have the rules' answers" {
   book = rough_county()
   tab = open_book(book)
@@ -128,4 +290,35 @@ test "no row is lost from a table that has several pages" {
   expect tab.is_enabled("Next page")
   expect_findings(tab, book)
   expect_lists(tab, book)
+}
+
+test "each route's panel, driver's sheet and spares have the rules' answers" {
+  set_time_limit(2m)
+  book = rough_county()
+  tab = open_book(book)
+  for _, route in book.routes { expect_route(tab, book, route) }
+}
+
+test "each segment's lanes and detours have the rules' answers" {
+  set_time_limit(2m)
+  book = rough_county()
+  tab = open_book(book)
+  for id, _ in book.roads.segments { expect_segment(tab, book, id) }
+}
+
+type Screen = findings | lists | route(u8) | segment(u8)
+
+test "any screen of a generated book has the rules' answers" (screen: Screen, edits: List<Change>) {
+  book = changed(rough_county(), edits)
+  tab = open_book(book)
+  (routes, segments) = (book.routes.values(), book.roads.segments.keys())
+  expect_map(tab, book)
+  match screen {
+    :route(number) if not routes.is_empty() =>
+      expect_route(tab, book, routes[Int(number) % routes.size])
+    :segment(number) if not segments.is_empty() =>
+      expect_segment(tab, book, segments[Int(number) % segments.size])
+    :lists => expect_lists(tab, book)
+    else => expect_findings(tab, book)
+  }
 }

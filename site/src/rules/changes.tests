@@ -33,6 +33,7 @@ pub type Change =
 
 pub data Trip { segment: u8, direction: Direction, lane: u8 }
 
+// Each change has a name of its own to give out, so that a page test can tell the rows apart.
 pub fn changed(take book: Book, changes: [Change]) -> Book {
   for number, change in changes {
     // A dispatcher's changes get refused too.
@@ -55,7 +56,7 @@ fn apply(edit book: Book, change: Change, name: Str) {
     }
     :move_ends(segment, start, end) => {
       (from, to) = (pick(book.roads.junctions, start), pick(book.roads.junctions, end))
-      rebuild(edit book, segment, it => it = Segment { ..it, from, to })
+      rebuild(edit book, segment, it => it = Segment { ..it, name, from, to })
     }
     :resurvey(segment, size, priority) =>
       rebuild(edit book, segment, it => it = Segment { ..it, length: length(size), priority })

@@ -53,3 +53,15 @@ test "a form isn't saved over a change that this tab hadn't heard of yet" {
   expect tab.is_visible("Edit Dusty")
   expect tab.is_visible("The dialog was closed, because the book changed in another tab.")
 }
+
+test "neither Undo nor Redo erases a change that this tab hadn't heard of yet" {
+  tab = open_tab("/")
+  rename_truck(tab, "Truck 3", "Rusty")
+  command = each("Undo", "Redo")
+  if command == "Redo" { tab.click("Undo") }
+
+  newer = json.encode(Book())
+  tab.store(:unsent, "route-book", newer, is_heard: false)
+  tab.click(command)
+  expect tab.stored(:unsent, "route-book") == newer
+}

@@ -1,0 +1,242 @@
+// Each test makes a change on the page and the same one by the rules, and compares the whole saved
+// book. Every field gets a value of its own, so one that's dropped or swapped shows.
+import json
+import test_tabs { BrowserTab, css, in_row, role }
+import ./dispatcher { go_to_route, junction, lane, open_book }
+import ./rough_county { junction_named, rough_county, route_named, segment_between, truck_named }
+import ./rules/book { Book }
+import ./rules/coverage { Lane }
+import ./rules/detours
+import ./rules/roads { Junction, Place, Segment }
+import ./rules/route { Route }
+import ./rules/truck { Truck }
+import ./rules/village { drive, plow }
+
+with test_tabs
+
+fn saved(tab: BrowserTab) -> Book {
+  json.decode<Book>(tab.stored(:unsent, "route-book") else panic("nothing was saved"))
+}
+
+fn click_each(tab: BrowserTab, targets: [Str]) {
+  for target in targets { tab.click(target) }
+}
+
+fn fill_in(tab: BrowserTab, entries: [(Str, Str)], accept: Str = "Save") {
+  for (label, text) in entries { tab.type(label, text) }
+  tab.click(accept)
+  expect tab.count(css("dialog")) == 0
+}
+
+test "the junction form saves what was entered" {
+  var book = rough_county()
+  tab = open_book(book)
+  click_each(tab, ["Junctions", "New junction", "Has a salt shed"])
+  fill_in(tab, [
+    ("Name", " Airfield "),
+    ("Miles east on the map", "-1.25"),
+    ("Miles south on the map", "9.07"),
+  ])
+  _ = book.add_junction(Junction {
+    name: "Airfield",
+    place: Place { x: -125, y: 907 },
+    has_salt_shed: true,
+  })
+
+  expect saved(tab) == book
+
+  click_each(tab, ["Edit Eastport", "Has a salt shed"])
+  fill_in(tab, [("Name", "Port"), ("Miles south on the map", "-2")])
+  book.update_junction(junction_named(book, "Eastport"), Junction {
+    name: "Port",
+    place: Place { x: 1370, y: -200 },
+  })
+
+  expect saved(tab) == book
+}
+
+test "the segment form saves what was entered" {
+  var book = rough_county()
+  tab = open_book(book)
+  entered = Segment {
+    name: "Bypass",
+    from: junction_named(book, "Quarry"),
+    to: junction_named(book, "Westfield"),
+    length: 12.34,
+    forward_lanes: 3,
+    backward_lanes: 2,
+    priority: :collector,
+    bridge_limit: 31.5,
+  }
+
+  tab.click("Roads")
+  if each(true, false) {
+    tab.click("New segment")
+    _ = book.add_segment(entered)
+  } else {
+    click_each(tab, [in_row("Hospital to Eastport", css("button")), "Edit segment"])
+    book.update_segment(segment_between(book, "Hospital", "Eastport"), entered)
+  }
+
+  fill_in(tab, [
+    ("Road name", " Bypass "), ("From", "Quarry"), ("To", "Westfield"),
+    ("Lanes toward Westfield", "3"), ("Lanes toward Quarry", "2"),
+    ("Length in miles", "12.34"), ("Priority", "Collector"), ("Bridge limit in tons", "31.5"),
+  ])
+  expect saved(tab) == book
+}
+
+test "the split form measures from the junction that it names" {
+  var book = rough_county()
+  tab = open_book(book)
+  click_each(tab, ["Roads", in_row("Loon Lake to Eastport", css("button")), "Split…"])
+  expect tab.has_text(css("dialog .alert"), "Both parts keep the 22.5 t limit.")
+  fill_in(
+    tab,
+    [("New junction's name", " Marina "), ("Miles from Loon Lake", "0.61")],
+    accept: "Split",
+  )
+  _ = book.split(segment_between(book, "Loon Lake", "Eastport"), 0.61, "Marina")
+  expect saved(tab) == book
+}
+
+test "the truck form saves what was entered, and leaves a retired truck retired" {
+  var book = rough_county()
+  tab = open_book(book)
+  click_each(tab, ["Trucks", "New truck"])
+  fill_in(tab, [
+    ("Name", " Ada "),
+    ("Empty weight in tons", "12.3"),
+    ("Salt hopper in tons", "4.5"),
+  ])
+  _ = book.add_truck(Truck { name: "Ada", empty_weight: 12.3, hopper: 4.5 })
+  expect saved(tab) == book
+
+  tab.click("Edit Truck 7")
+  fill_in(tab, [("Name", "Rusty"), ("Empty weight in tons", "6.7"), ("Salt hopper in tons", "8.9")])
+  book.update_truck(truck_named(book, "Truck 7"), "Rusty", 6.7, 8.9)
+  expect saved(tab) == book and tab.is_visible("Restore Rusty")
+}
+
+test "the route form saves what was entered, and keeps the truck and the steps" {
+  var book = rough_county()
+  tab = open_book(book)
+  entered = Route {
+    name: "Shore",
+    start: junction_named(book, "Quarry"),
+    color: :navy,
+    salt_rate: 1234,
+  }
+
+  if each(true, false) {
+    click_each(tab, ["Routes", "New route"])
+    _ = book.add_route(entered)
+  } else {
+    go_to_route(tab, "Lakeside")
+    tab.click("Edit route")
+    id = route_named(book, "Lakeside")
+    was = copy book.routes[id]
+    book.update_route(id, Route { ..entered, truck: was.truck, steps: was.steps })
+  }
+
+  tab.click("navy")
+  fill_in(tab, [("Name", " Shore "), ("Starts at", "Quarry"), ("Salt in lb per lane-mile", "1234")])
+  expect saved(tab) == book
+}
+
+test "a form changes nothing if it's saved as it opened, or is canceled" {
+  book = rough_county()
+  tab = open_book(book)
+  forms: List<List<Text>> = [
+    ["Junctions", "Edit Eastport"],
+    ["Roads", in_row("County Yard to Courthouse", css("button")), "Edit segment"],
+    ["Trucks", "Edit Pickup"],
+    ["Roads", in_row("Loon Lake to Eastport", css("button")), "Edit segment"],
+    ["Routes", css(".route-card strong", text: "Bog Run"), "Edit route"],
+  ]
+  for clicks in forms {
+    for target in clicks { tab.click(target) }
+    tab.type(css("dialog input[maxlength]"), "Mistake")
+    click_each(tab, ["Cancel", clicks[clicks.size - 1]])
+    fill_in(tab, [])
+    expect saved(tab) == book and tab.is_disabled("Undo")
+  }
+}
+
+test "a spare's or a detour's button makes the change that's beside it" {
+  var book = rough_county()
+  tab = open_book(book)
+  click_each(tab, ["Trucks", "Retire Truck 14", "Hand over to Truck 3"])
+  book.retire(truck_named(book, "Truck 14"), truck_named(book, "Truck 3"))
+  expect saved(tab) == book
+
+  tab.click(lane("Swamp Lane, Old Mill to Cedar Swamp, southbound"))
+  tab.click(css(".offer:nth-of-type(2) button"))
+  swamp = Lane {
+    segment: segment_between(book, "Old Mill", "Cedar Swamp"),
+    direction: :forward,
+    number: 1,
+  }
+
+  second = copy detours.offers(book, swamp)[1]
+  book.update_route(second.route, second.revised)
+  expect saved(tab) == book
+}
+
+test "the route editor saves the lane, the direction and the place that were chosen" {
+  var book = rough_county()
+  tab = open_book(book)
+  go_to_route(tab, "Bog Run")
+  click_each(tab, [
+    "Remove step 2",
+    lane("Highway 12, County Yard to Courthouse, eastbound lane 2"),
+  ])
+  click_each(tab, ["Add steps after step 2", "To Courthouse"])
+  tab.type("Blade on step 1", "Drive only")
+
+  highway = segment_between(book, "County Yard", "Courthouse")
+  steps = [
+    drive(segment_between(book, "Old Mill", "Cedar Swamp"), :backward),
+    drive(segment_between(book, "County Yard", "Old Mill"), :backward),
+    plow(highway, :forward, lane: 3),
+    plow(highway, :forward, lane: 2),
+  ]
+  id = route_named(book, "Bog Run")
+  book.update_route(id, Route { ..copy book.routes[id], steps })
+  expect saved(tab) == book
+}
+
+test "dragging a junction changes only its place" {
+  var book = rough_county()
+  tab = open_book(book)
+  tab.drag(junction("Eastport"), junction("South Fork"))
+
+  id = junction_named(book, "Eastport")
+  place = saved(tab).roads.junctions[id].place
+  expect (place.x - 720).abs() <= 3 and (place.y - 1070).abs() <= 3  // A pixel is 0.03 miles.
+  book.update_junction(id, Junction { name: "Eastport", place, has_salt_shed: true })
+  expect saved(tab) == book
+}
+
+test "Undo, Redo and a download each have the whole book" {
+  before = rough_county()
+  var after = copy before
+  after.update_truck(truck_named(before, "Truck 16"), "Truck 16", 15, 9)
+
+  // This also takes the truck off its route, which is part of the same step.
+  tab = open_book(before)
+  click_each(tab, ["Trucks", "Edit Truck 16"])
+  fill_in(tab, [("Salt hopper in tons", "9")])
+  tab.click("Undo")
+  expect saved(tab) == before
+  click_each(tab, ["Redo", role(:button, "Book"), "Download a copy"])
+  expect saved(tab) == after and json.decode<Book>(tab.downloads()[0].text()) == after
+}
+
+test "the book isn't replaced unless the dispatcher agrees" {
+  tab = open_book(rough_county())
+  for command in ["Start an empty book…", "Open the sample county…"] {
+    click_each(tab, [role(:button, "Book"), command, "Cancel"])
+    expect saved(tab) == rough_county()
+  }
+}

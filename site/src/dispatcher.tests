@@ -45,3 +45,16 @@ pub fn share_along(tab: BrowserTab, mark: Str, from: Str, to: Str) -> F64 {
   (start, end) = (center(tab, junction(from)).1, center(tab, junction(to)).1)
   (center(tab, mark).1 - start) / (end - start)
 }
+
+// Where an SVG line starts and ends, and where a mark stands, each as "x y".
+pub fn line_ends(tab: BrowserTab, selector: Str) -> (Text, Text) {
+  values = ["x1", "y1", "x2", "y2"].map(
+    name => tab.attribute(css(selector), name) else panic("not a line")
+  )
+  ("{values[0]} {values[1]}", "{values[2]} {values[3]}")
+}
+
+pub fn spot(tab: BrowserTab, selector: Str) -> Text {
+  transform = tab.attribute(css(selector), "transform") else panic("not a mark")
+  transform.replace("translate(", "").replace(")", "")
+}

@@ -1,5 +1,7 @@
 import test_tabs { css, open_tab }
-import ../dispatcher { center, junction, lane, open_route, share_along, steps, uncovered_count }
+import ../dispatcher {
+  center, junction, lane, line_ends, open_route, share_along, spot, steps, uncovered_count,
+}
 
 with test_tabs
 
@@ -66,4 +68,42 @@ test "the truck stands where the next step will leave from" {
   tab = open_route("West Farms")
   tab.click("Add steps after step 2")
   expect (share_along(tab, css(".truck > circle"), "County Yard", "Miller Farm") - 1.0).abs() < 0.01
+}
+
+test "each lane has a stripe of its own, with an arrow that points its way" {
+  tab = open_tab("/")
+  north_to_south = [
+    "Highway 12, Hospital to Courthouse, westbound lane 1",
+    "Highway 12, Hospital to Courthouse, westbound lane 2",
+    "Highway 12, Courthouse to Hospital, eastbound lane 2",
+    "Highway 12, Courthouse to Hospital, eastbound lane 1",
+  ]
+  for at, name in north_to_south {
+    if at > 0 {
+      expect center(tab, lane(name)).1 > center(tab, lane(north_to_south[at - 1])).1 + 4.0
+    }
+
+    transform = tab.attribute(css(".lane[aria-label='{name}'] .arrow"), "transform") else ""
+    degrees = transform.cut_text("rotate(").1?.replace(")", "").to_float() else panic("no angle")
+    expect (degrees.to_radians().cos() > 0.0) == name.contains("eastbound")
+  }
+}
+
+test "a step is drawn on the lane that it plows" {
+  tab = open_route("Highway")
+  for (number, name) in [
+    (1, "County Yard to Courthouse, eastbound lane 1"),
+    (9, "County Yard to Courthouse, eastbound lane 2"),
+    (12, "Courthouse to County Yard, westbound lane 2"),
+  ] {
+    expect line_ends(tab, ".trace > line:nth-of-type({number})")
+      == line_ends(tab, ".lane[aria-label='Highway 12, {name}'] .stripe")
+  }
+}
+
+test "a gap is drawn from where the truck is to where the next step begins" {
+  tab = open_tab("/")
+  curve = tab.attribute(css("path.gap"), "d") else ""
+  expect curve.starts_with("M{spot(tab, ".junction[aria-label='Courthouse']")} ")
+  expect curve.ends_with(" {spot(tab, ".junction[aria-label='High School']")}")
 }

@@ -1,5 +1,5 @@
 import test_tabs { css, open_tab, wait }
-import ../dispatcher { go_to_route, share_along }
+import ../dispatcher { go_to_route, line_ends, open_route, share_along, spot }
 
 with test_tabs
 
@@ -34,4 +34,25 @@ test "a rehearsal stops when the last truck is done, and leaves four lanes unplo
 
   go_to_route(tab, "Highway")
   expect tab.count(css(".plow")) == 0
+}
+
+test "a lane is only cleared as far as the truck has got" {
+  tab = open_tab("/")
+  tab.click("Let it snow")
+  tab.type("Minutes since the trucks left", "12")
+  expect line_ends(tab, ".tracks[data-color=purple] line:last-of-type").1
+    == spot(tab, ".plow[data-color=purple] .truck")
+}
+
+test "a route with no truck takes no part in a rehearsal" {
+  tab = open_route("Highway")
+  tab.click("Choose truck")
+  tab.click("Make Truck 11 a spare")
+  tab.click("Back")
+  tab.click("Let it snow")
+  tab.type("Minutes since the trucks left", "12")
+  expect tab.count(css(".plow")) == 3 and tab.count(css(".tracks[data-color=blue] line")) == 0
+
+  // The longest is now North Ridge, whose 39.8 miles take 95.5 minutes.
+  expect tab.attribute("Minutes since the trucks left", "max") == "96"
 }

@@ -19,4 +19,6 @@ test "the chart goes below empty by as much as the truck is short" {
 
   // The hopper holds 12,000 of the 15,920 pounds that are needed.
   expect points(tab).ends_with(" 400.0,56.0 400.0,42.2")
+  warning_top = tab.attribute(css("#below-empty rect"), "y")?.to_float() else panic("no top")
+  expect warning_top.to_fixed(1) == "43.2"
 }

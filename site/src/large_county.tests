@@ -1,5 +1,6 @@
 import json
 import test_tabs { css, open_tab }
+import ./dispatcher { go_to_route, open_book }
 import ./rules/book { Book }
 import ./rules/roads { Junction, JunctionId, Place, Segment }
 import ./rules/route { Color, Route }
@@ -59,4 +60,12 @@ test "a county of 760 segments can be opened and revised" with test_tabs {
 
   tab.click("Zoom in")
   expect tab.count(css(".junction text")) == 400
+}
+
+test "a long route's sheet has every step" with test_tabs {
+  set_time_limit(2m)
+  tab = open_book(grid_county())
+  go_to_route(tab, "Route 0")
+  tab.click("Driver's sheet")
+  expect tab.count(css("dialog tbody tr")) == 38
 }

@@ -1,5 +1,5 @@
 import test_tabs { BrowserTab, css }
-import ./dispatcher { open_route, steps, uncovered_count }
+import ./dispatcher { go_to_route, junction, lane, open_route, steps, uncovered_count }
 
 with test_tabs
 
@@ -38,9 +38,30 @@ test "steps can be added in the middle of a route" {
   expect tab.is_visible("Add step 3, from Old Mill")
 }
 
+test "a click on the map sets off from the chosen step, until another route is opened" {
+  tab = open_route("West Farms")
+  tab.click("Add steps after step 1")
+  tab.click(junction("Cedar Swamp"))
+  tab.click(lane("Swamp Lane, Cedar Swamp to Old Mill, northbound"))
+  expect steps(tab)[1..4]
+    == ["Old Mill to Cedar Swamp", "Cedar Swamp to Old Mill", "Old Mill to Miller Farm"]
+
+  tab.click("Back")
+  go_to_route(tab, "Highway")
+  expect tab.is_visible("Add step 13, from County Yard")
+}
+
+test "a step offers just the lanes that its road has" {
+  tab = open_route("Highway")
+  expect tab.count(css("#step-0 option")) == 3 and tab.count(css("#step-2 option")) == 2
+}
+
 test "a turn onto a bridge that's too weak is refused" {
   tab = open_route("Highway")
   tab.click("To Old Mill")
+
+  // Of the two icons, only the one that bans a turn is drawn with an arc.
+  expect tab.texts(css(".next-turn button:has(path[d*=a])")) == ["To Miller Farm"]
   tab.click("To Miller Farm")
   expect tab.is_visible("Truck 11 is too heavy for the bridge on Creek Road.")
   expect steps(tab).size == 13

@@ -144,6 +144,16 @@ test "the route form saves what was entered, and keeps the truck and the steps" 
   expect saved(tab) == book
 }
 
+test "a form saves the junction that was picked, though another has its name" {
+  var book = rough_county()
+  twin = book.add_junction(Junction { name: "Westfield", place: Place { x: -300, y: 430 } })
+  tab = open_book(book)
+  click_each(tab, ["Routes", "New route"])
+  tab.press_in("Starts at", "end")
+  fill_in(tab, [("Name", "Outskirts")])
+  expect saved(tab).routes.values().last()?.start == twin
+}
+
 test "a form changes nothing if it's saved as it opened, or is canceled" {
   book = rough_county()
   tab = open_book(book)

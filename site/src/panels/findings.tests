@@ -1,5 +1,5 @@
 import test_tabs { css, open_tab }
-import ../dispatcher { junction }
+import ../dispatcher { junction, open_route }
 
 with test_tabs
 
@@ -31,4 +31,12 @@ test "a road's directions have different names, even if its ends are drawn at on
   tab.type("Miles south on the map", "7.8")
   tab.click("Save")
   expect tab.texts(css("tbody button"))[2..] == ["Swamp Lane, eastbound", "Swamp Lane, westbound"]
+}
+
+test "one problem is enough to hold back the all-clear" {
+  tab = open_route("Lakeside")
+  tab.click("Close the gap")
+  tab.click("Findings 4")
+  expect tab.texts(css(".route-card strong")) == ["North Ridge"]
+    and tab.count(css(".all-clear")) == 0
 }

@@ -47,6 +47,16 @@ test "a lower limit takes the truck off its route, and one-way traffic is flagge
   ]
 }
 
+test "the page names every truck that a new limit takes off, and no other" {
+  tab = open_segment("County Yard to Old Mill")
+  (limit, is_light_truck_off) = each(("16.5", false), ("16.4", true))
+  tab.click("Edit segment")
+  tab.type("Bridge limit in tons", limit)
+  tab.click("Save")
+  expect tab.has_text(css("body"), "Truck 16 came off Lakeside.")
+  expect tab.has_text(css("body"), "Truck 7 came off West Farms.") == is_light_truck_off
+}
+
 test "a mistyped limit isn't taken for no limit" {
   tab = open_segment("Miller Farm to Old Mill")
   tab.click("Edit segment")

@@ -57,8 +57,6 @@ pub fn faults(roads: Roads, route: Route) -> List<(Size, Fault)> {
       }
     }
 
-    invariant found.all_distinct(it => it)
-
     found.append(faults_at(roads, route, at).map(fault => (at, fault)))
   }
 

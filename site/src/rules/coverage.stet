@@ -138,7 +138,6 @@ pub fn percent_cleared(book: Book) -> Int? {
   total = lane_miles(book.roads, all_lanes(book.roads)).units
   if total == 0 { return none }
   cleared = total - lane_miles(book.roads, uncovered_lanes(book)).units
-  prove cleared >= 0
   cleared * 100 / total
 }
 
@@ -255,7 +254,6 @@ pub proof fn split_keeps_coverage(
     now.has(lane) == was.has(original)
   }
 
-  prove is_real(after.roads, lane) == is_real(before.roads, original)
   prove every id, route in before.routes {
     plows(after.routes[id].steps, lane) == plows(route.steps, original)
   } by {

@@ -34,25 +34,38 @@ The brief left these open, so they were decided here.
 - A pass plows and salts one lane. Lane 1 is at the shoulder, and there are up to 8 each way.
 - A truck leaves full, spreads at its route's rate while the blade is down, and refills whenever it sets off from a junction with a salt shed.
 - A gap, a wrong-way step, a missing lane or a shortage of salt is reported, but not refused. Such a route still covers the lanes that it plows. A route needn't end where it starts.
+- The salt for all routes includes those with no truck. Salt is shown rounded up to a pound, and the share that's cleared is rounded down.
 - Both parts of a split segment keep its weight limit, since the book doesn't know where the bridge is.
 
 ## What's proved
 
-The claims are in site/src/rules/. A claim about a function's answer covers the calls that return. It isn't proved that nothing panics.
+The claims are in site/src/rules/, and the proofs stop there. None says what a view draws, or what a form passes to the rules. A claim about a function's answer covers the calls that return. It isn't proved that nothing panics.
 
-- **Bridges.** No book has a truck on a route with a bridge that it's too heavy for, a retired truck on a route, or a truck on two routes. A saved book or a file is checked for the same each time that it's read. The rules refuse a change to a route only for one of those reasons, or for naming something that isn't in the book. Editing a segment or a truck takes off only the trucks that are then too heavy.
-- **Coverage.** A lane is listed as uncovered exactly when no route with a truck plows that lane in that direction. The list is in order of priority.
-- **Splitting.** Every route keeps its length, its blade-down length and its truck, and a split at any hundredth of a mile between the ends is accepted.
-- **Continuity.** A route has no faults exactly when each step begins where the truck is, in a lane that exists in its direction.
-- **Salt.** A shortage is reported exactly when a stretch between refills takes more than the hopper holds, and at the first step where it does.
-- **Spares.** The list has every spare and no other truck, and calls one too heavy exactly when it is. Retiring a truck changes no other truck's route.
-- A change that's refused leaves the book as it was.
+- **Bridges.** No change leaves a truck on a route with a bridge that it's too heavy for, a retired truck on a route, or a truck on two routes.
+- **Changes.** Adding, editing or deleting a junction, segment, truck or route stores just what it was given, and leaves the rest of the book alone. The exception is that editing a segment or a truck takes off the trucks that are then too heavy, and no others.
+- **Refusals.** A lower limit or a heavier truck is always accepted. The rules refuse a change only if it names something that isn't in the book, deletes something that's in use, gives a segment no lanes or the same junction at both ends, splits one at or past its end, makes a truck its own successor, or gives a route a truck that's retired, busy or too heavy for its steps. The book is then left as it was.
+- **Coverage.** A lane is listed as uncovered, once, exactly when no route with a truck plows that lane in that direction. The list runs from emergency roads to local ones. The cause that's given for an uncovered lane is true, and a route that's said to clear a lane does. The lane-miles missed and the percentage cleared follow from that list, and 100% means every lane.
+- **Splitting.** A split at any hundredth of a mile between the ends is accepted. The parts meet at a new junction with no shed, and differ from the whole only in their ends and lengths. Every route follows them in the order that it meets them, with the blade as it was, and keeps its length, its blade-down length and its truck. Each lane of each part is uncovered exactly when that lane of the whole was, and no other lane is affected.
+- **Continuity.** A route has no faults exactly when each step begins where the truck is, in a lane that exists in its direction. Every fault is listed once, in order, with its true kind and step, and a gap with its two junctions.
+- **Salt.** A route's total is its blade-down miles times its rate, and the book's is the sum of those. A shortage is reported exactly when a stretch between refills takes more than the hopper holds, at the step and the hundredth of a mile where it first does. The hopper that a route is said to need is the smallest that would do.
+- **Spares.** The list has every spare once, best first, and no other truck. One that "can take it" is light enough and has enough salt. One that's short runs out at the mile that's given, and one that's too heavy is over the limit of the bridge that's named, which is on the route. Any that isn't too heavy is accepted, whether it's assigned or takes over from a retiring truck. Retiring a truck changes no other truck's route.
+- **Detours.** One that's offered changes only its route's steps, and plows its lane and all that the route plowed before. Its extra miles and its "Short of salt" are true. Those with enough salt come first, and then the shortest. Finding them is only tested.
+
+## What's checked as it runs
+
+A saved book or a file is checked each time that it's read, and isn't opened if it breaks a rule under Bridges, names something that's missing or has a number out of range. A file is also refused if it has an unknown field, which could be a misspelled limit.
 
 ## What's only tested
 
-- On generated books: the mile at which salt runs out, against a slow model; that a split changes no gap, shortage or total of missed lane-miles; that a suggested detour clears its lane and adds no fault; and that a saved book reads back.
-- By examples worked out by hand: the totals of salt and lane-miles, the kind of each fault, the cause given for an uncovered lane, a spare's verdict on salt, and that ways and detours are the shortest.
-- All that the page shows and does: the map, the chart, the rehearsal, the forms, dragging, Undo, files, two tabs at once, a phone's width and a county of 760 segments.
+- On books that are generated by every kind of change:
+  - against a slow model, that a way or a detour is found whenever there is one and is the shortest, and the rehearsal's step and salt;
+  - that a way is legal, and that a detour is accepted and adds no fault;
+  - that a split changes no gap or shortage;
+  - that a saved book reads back.
+- By examples worked out by hand: the reason that's given for a refusal, where a split's junction is drawn, and which lane a new step plows.
+- That the page shows the rules' answers. read_back.tests compares the findings, lists, routes, segments, driver's sheets, spares and the map's colors with them, for one awkward county and for generated ones. The generated ones take about three minutes.
+- That the page saves what was entered. saving.tests fills in each form, and compares the whole saved book.
+- The rest of the page, by examples: where things are drawn, the chart, the rehearsal, notices, dragging, Undo, files, two tabs at once, a phone's width and a county of 760 segments.
 
 ## The code
 

@@ -65,3 +65,24 @@ test "neither Undo nor Redo erases a change that this tab hadn't heard of yet" {
   tab.click(command)
   expect tab.stored(:unsent, "route-book") == newer
 }
+
+const not_saved = "Your latest changes aren't saved in this browser. Download a copy from the Book menu to keep them."
+
+test "while changes can't be saved, the page says so, and asks before it's left" {
+  tab = open_tab("/")
+  tab.set_storage_full(true)
+  rename_truck(tab, "Truck 3", "Rusty")
+  expect tab.is_visible(not_saved)
+  tab.reload()
+  expect tab.browser_messages() == ["Leave site?"]
+}
+
+test "a tab whose save failed doesn't later save over another's work, or lose its own" {
+  (first, second) = (open_tab("/"), open_tab("/"))
+  first.set_storage_full(true)
+  rename_truck(first, "Truck 3", "Rusty")
+  first.set_storage_full(false)
+  rename_truck(second, "Truck 5", "Dusty")
+  if each(true, false) { rename_truck(first, "Truck 7", "Musty") } else { first.click("Undo") }
+  expect second.is_visible("Edit Dusty") and first.is_visible("Edit Rusty")
+}

@@ -54,6 +54,11 @@ view Page() {
         "The book that's saved in this browser can't be read, so this is the sample."
       </p>
     }
+    if store.is_unsaved {
+      <p class="alert danger" role="alert">
+        "Your latest changes aren't saved in this browser. Download a copy from the Book menu to keep them."
+      </p>
+    }
     <main class.stacked={not @is_wide}>
       if @is_wide {
         <Panes panes={side_by_side}>

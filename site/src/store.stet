@@ -1,4 +1,5 @@
 // The book that's open, which is saved in the browser after every change.
+import router
 import storage
 import extra/undo { History }
 import widgets/toasts
@@ -10,14 +11,25 @@ import ./rules/refusal { Refusal }
 import ./rules/route { Route, RouteId }
 import ./sample
 
-live saved =
-  storage.slot("route-book", sample.tamarack_county(), area: :unsent, on.outside_change: catch_up())
+const storage_key = "route-book"
+
+live saved = storage.slot(
+  storage_key,
+  sample.tamarack_county(),
+  area: :unsent,
+  shows_notice: false,
+  on.outside_change: catch_up(),
+)
+
+// Once a save has failed, the slot stops hearing of other tabs. This is what was saved at the time.
+var text_at_failure: Text? = none
 
 var history = History<Book>.new(max_steps: 200)
 
 pub live book = @saved.value
 pub live is_first_visit = @saved.found is none
 pub live is_unreadable = @saved.is_unreadable
+pub live is_unsaved = @saved.has_failed
 pub live can_undo = @history.can_undo()
 pub live can_redo = @history.can_redo()
 
@@ -26,18 +38,21 @@ pub live uncovered = coverage.uncovered_lanes(@book)
 pub live route_ids = @book.routes.keys().sorted()
 pub live problem_count = @book.routes.values().sum(route => problems.of_route(@book, route).size)
 
+task guard_unsaved_changes {
+  run while @is_unsaved
+
+  await router.ask_before_leaving("Leave without saving your changes?")
+}
+
 // Makes a change as one step that can be undone. If any part of it is refused, none is kept.
 pub fn change<R: Owned>(make: fn(edit Book) -> R fails Refusal) -> R fails Refusal {
+  check_up_to_date()
+
   var changed = copy @book
-
-  // The change was asked for with this book on the screen, and may be wrong for a newer one.
-  @saved.read_again()
-  if changed != @book { fail Refusal.changed_elsewhere }
-
   outcome = make(edit changed)
   if changed != @book {
     @history.record(@book)
-    @saved.set(changed)
+    save(changed)
   }
 
   outcome
@@ -46,7 +61,7 @@ pub fn change<R: Owned>(make: fn(edit Book) -> R fails Refusal) -> R fails Refus
 // The same, for a change that has no form in which to explain a refusal.
 pub fn attempt(make: fn(edit Book) fails Refusal) -> ignorable Bool {
   change(make) catch refusal {
-    toasts.show(refusal.explain(), kind: :warning)
+    warn_of(refusal)
     return false
   }
 
@@ -62,16 +77,33 @@ pub fn revise(id: RouteId, make: fn(edit Route) fails Refusal) -> ignorable Bool
 }
 
 pub fn step_back() {
-  @saved.read_again()
+  check_up_to_date() catch refusal { return warn_of(refusal) }
   var restored = copy @book
-  if @history.undo(edit restored) { @saved.set(restored) }
+  if @history.undo(edit restored) { save(restored) }
 }
 
 pub fn step_forward() {
-  @saved.read_again()
+  check_up_to_date() catch refusal { return warn_of(refusal) }
   var restored = copy @book
-  if @history.redo(edit restored) { @saved.set(restored) }
+  if @history.redo(edit restored) { save(restored) }
 }
+
+// A change is asked for with this book on the screen, and may be wrong for a newer one.
+fn check_up_to_date() {
+  on_screen = copy @book
+  @saved.read_again()
+  if on_screen != @book { fail Refusal.changed_elsewhere }
+  if @is_unsaved and saved_text() != @text_at_failure { fail Refusal.changed_in_both_tabs }
+}
+
+fn save(next: Book) {
+  @saved.set(next)
+  if @is_unsaved { @text_at_failure = saved_text() }
+}
+
+fn saved_text() -> Text? { Storage.get(:unsent, storage_key) }
+
+fn warn_of(refusal: Refusal) { toasts.show(refusal.explain(), kind: :warning) }
 
 // Another tab has changed the book. Undoing, or saving a form that was filled from the older book,
 // would erase that tab's work.

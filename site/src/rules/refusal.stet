@@ -3,6 +3,7 @@
 pub type Refusal =
   | missing  // Something that the change names isn't in the book.
   | changed_elsewhere
+  | changed_in_both_tabs
   | same_ends
   | no_lanes
   | outside_segment
@@ -18,6 +19,8 @@ pub fn Refusal.explain(self) -> Text {
   match self {
     :missing => "That's no longer in the book."
     :changed_elsewhere => "The book just changed in another tab. Check it, and try again."
+    :changed_in_both_tabs =>
+      "Another tab has saved changes that this one lacks. Download a copy of this book, and reload."
     :same_ends => "A segment has to join two different junctions."
     :no_lanes => "A segment needs at least one lane."
     :outside_segment => "The new junction has to be between the ends of the segment."

@@ -1,5 +1,5 @@
 import json
-import test_tabs { BrowserTab, css, open_tab }
+import test_tabs { BrowserTab, css, open_tab, role }
 
 with test_tabs
 
@@ -85,4 +85,19 @@ test "a tab whose save failed doesn't later save over another's work, or lose it
   rename_truck(second, "Truck 5", "Dusty")
   if each(true, false) { rename_truck(first, "Truck 7", "Musty") } else { first.click("Undo") }
   expect second.is_visible("Edit Dusty") and first.is_visible("Edit Rusty")
+}
+
+fn download_unreadable(tab: BrowserTab) -> List<Text> {
+  tab.click(role(:button, "Book"))
+  tab.click("Download the unreadable book")
+  tab.downloads().map(file => file.text())
+}
+
+test "a saved book that can't be read isn't lost by a change to the sample" {
+  tab = open_tab("/")
+  county = json.encode(sample.tamarack_county()).replace(`"bridge_limit":18`, `"bridge_limit":8`)
+  tab.store(:unsent, "route-book", county)
+  tab.reload()
+  rename_truck(tab, "Truck 3", "Rusty")
+  expect download_unreadable(tab) == [county]
 }

@@ -101,3 +101,35 @@ test "a saved book that can't be read isn't lost by a change to the sample" {
   rename_truck(tab, "Truck 3", "Rusty")
   expect download_unreadable(tab) == [county]
 }
+
+type Discovery = heard | unheard | on_loading
+type Sequel = change | change_and_reload | replace_book | change_in_another_tab
+
+test "every unreadable book can be downloaded, however it was found and whatever came next" {
+  set_time_limit(2m)
+  (discovery, sequel) = (each(Discovery.all), each(Sequel.all))
+  tab = open_tab("/")
+  tab.store(:unsent, "route-book", "last year's", is_heard: discovery == :heard)
+  if discovery == :on_loading { tab.reload() }
+
+  match sequel {
+    :change | :change_and_reload => rename_truck(tab, "Truck 3", "Rusty")
+    :change_in_another_tab => rename_truck(open_tab("/"), "Truck 3", "Rusty")
+    :replace_book => for target in [role(:button, "Book"), "Start an empty book…", "Replace"] {
+      tab.click(target)
+    }
+  }
+
+  if sequel == :change_and_reload { tab.reload() }
+  expect download_unreadable(tab) == ["last year's"]
+
+  tab.store(:unsent, "route-book", "this year's")
+  expect download_unreadable(tab)[1..] == ["last year's", "this year's"]
+}
+
+test "the menu offers no unreadable book if there has been none" {
+  tab = open_tab("/")
+  rename_truck(tab, "Truck 3", "Rusty")
+  tab.click(role(:button, "Book"))
+  expect tab.is_visible("Download a copy") and not tab.is_visible("Download the unreadable book")
+}

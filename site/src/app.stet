@@ -51,7 +51,7 @@ view Page() {
     <TopBar/>
     if store.is_unreadable {
       <p class="alert warning" role="alert">
-        "The book that's saved in this browser can't be read, so this is the sample."
+        "The book that's saved in this browser can't be read, so this isn't it. The Book menu can download it."
       </p>
     }
     if store.is_unsaved {

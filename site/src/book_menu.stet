@@ -19,6 +19,14 @@ fn download() {
   menus.close_popover()
 }
 
+fn download_unreadable() {
+  for text in store.unreadable_texts() {
+    Files.download(File([text], "unreadable-route-book.json"))
+  }
+
+  menus.close_popover()
+}
+
 action open_file(file: File) {
   skip if running
 
@@ -62,6 +70,11 @@ pub view BookMenu() {
     <button class="ghost" on.click={download()}>
       <Icon name={icons.download}/>"Download a copy"
     </button>
+    if store.has_unreadable_text {
+      <button class="ghost" on.click={download_unreadable()}>
+        <Icon name={icons.download}/>"Download the unreadable book"
+      </button>
+    }
     <uploads.FileButton
       class="ghost"
       accept=".json"

@@ -24,11 +24,14 @@ live saved = storage.slot(
 // Once a save has failed, the slot stops hearing of other tabs. This is what was saved at the time.
 var text_at_failure: Text? = none
 
+var has_set_aside = not set_aside_texts().is_empty()
+
 var history = History<Book>.new(max_steps: 200)
 
 pub live book = @saved.value
 pub live is_first_visit = @saved.found is none
 pub live is_unreadable = @saved.is_unreadable
+pub live has_unreadable_text = @is_unreadable or @has_set_aside
 pub live is_unsaved = @saved.has_failed
 pub live can_undo = @history.can_undo()
 pub live can_redo = @history.can_redo()
@@ -88,6 +91,19 @@ pub fn step_forward() {
   if @history.redo(edit restored) { save(restored) }
 }
 
+// Each saved book that couldn't be read, as it was saved.
+pub fn unreadable_texts() -> List<Text> {
+  var texts = set_aside_texts()
+  if @is_unreadable and saved_text() is some(text) { texts.push(text) }
+  texts
+}
+
+// Before the slot saves over text that it can't read, it copies that to a key of this kind.
+fn set_aside_texts() -> List<Text> {
+  keys = Storage.keys(:unsent).filter(key => key.starts_with("{storage_key}.unread"))
+  keys.filter_map(key => Storage.get(:unsent, key))
+}
+
 // A change is asked for with this book on the screen, and may be wrong for a newer one.
 fn check_up_to_date() {
   on_screen = copy @book
@@ -98,6 +114,7 @@ fn check_up_to_date() {
 
 fn save(next: Book) {
   @saved.set(next)
+  @has_set_aside = not set_aside_texts().is_empty()
   if @is_unsaved { @text_at_failure = saved_text() }
 }
 
@@ -109,6 +126,7 @@ fn warn_of(refusal: Refusal) { toasts.show(refusal.explain(), kind: :warning) }
 // would erase that tab's work.
 fn catch_up() {
   @history.clear()
+  @has_set_aside = not set_aside_texts().is_empty()
   if navigation.dialog is not none {
     navigation.close_dialog()
     toasts.show("The dialog was closed, because the book changed in another tab.", duration: 0s)

@@ -37,7 +37,7 @@ test "a saved book that puts a heavy truck on a weak bridge isn't opened" {
   text = tab.stored(:unsent, "route-book") else panic("nothing was saved")
   tab.store(:unsent, "route-book", text.replace(`"bridge_limit":18`, `"bridge_limit":8`))
   expect tab.is_visible(
-    "The book that's saved in this browser can't be read, so this is the sample."
+    "The book that's saved in this browser can't be read, so this isn't it. The Book menu can download it."
   )
 }
 

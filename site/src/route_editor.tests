@@ -1,5 +1,7 @@
+import json
 import test_tabs { BrowserTab, css }
 import ./dispatcher { go_to_route, junction, lane, open_route, steps, uncovered_count }
+import ./rules/book { Book }
 
 with test_tabs
 
@@ -65,6 +67,14 @@ test "a turn onto a bridge that's too weak is refused" {
   tab.click("To Miller Farm")
   expect tab.is_visible("Truck 11 is too heavy for the bridge on Creek Road.")
   expect steps(tab).size == 13
+}
+
+test "a step is refused, with the reason, if another tab has deleted its route" {
+  tab = open_route("West Farms")
+  tab.click("Add steps after step 1")
+  tab.store(:unsent, "route-book", json.encode(Book()), is_heard: false)
+  tab.click("To Cedar Swamp")
+  expect tab.is_visible("The book just changed in another tab. Check it, and try again.")
 }
 
 test "moving a step out of its place shows the gaps that it leaves" {

@@ -62,7 +62,7 @@ pub fn change<R: Owned>(make: fn(edit Book) -> R fails Refusal) -> R fails Refus
 }
 
 // The same, for a change that has no form in which to explain a refusal.
-pub fn attempt(make: fn(edit Book) fails Refusal) -> ignorable Bool {
+pub fn attempt(make: fn(edit Book) fails Refusal) -> Bool {
   change(make) catch refusal {
     warn_of(refusal)
     return false
@@ -71,7 +71,7 @@ pub fn attempt(make: fn(edit Book) fails Refusal) -> ignorable Bool {
   true
 }
 
-pub fn revise(id: RouteId, make: fn(edit Route) fails Refusal) -> ignorable Bool {
+pub fn revise(id: RouteId, make: fn(edit Route) fails Refusal) -> Bool {
   attempt(changed => {
     var route = copy (changed.routes.get(id) else fail Refusal.missing)
     make(edit route)

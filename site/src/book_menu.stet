@@ -50,7 +50,8 @@ action switch_to(next: Book, question: Text) {
     return
   }
 
-  store.attempt(book => book = next)
+  if not store.attempt(book => book = next) { return }
+
   navigation.go_to(:findings)
   storm.stop()
   camera.show_all()

@@ -51,17 +51,17 @@ pub fn close_gap(position: Size) {
 }
 
 pub fn set_blade(position: Size, blade: Blade) {
-  revise(route => route.steps[position].blade = blade)
+  _ = revise(route => route.steps[position].blade = blade)
 }
 
 pub fn remove(position: Size) {
   count = @cursor
-  revise(route => _ = route.steps.remove(position))
+  if not revise(route => _ = route.steps.remove(position)) { return }
   set_cursor(if position < count { count - 1 } else { count })
 }
 
 pub fn move(from: Size, to: Size) {
-  revise(route => {
+  _ = revise(route => {
     step = route.steps.remove(from)
     route.steps.insert(to, step)
   })
@@ -73,12 +73,15 @@ fn as_chosen(steps: [Step]) -> List<Step> {
 
 fn insert(position: Size, plan: fn(Route) -> List<Step> fails Refusal) {
   (count, old_size) = (@cursor, @step_count)
-  revise(route => route.steps = route.steps[..position] + plan(route) + route.steps[position..])
+  is_accepted =
+    revise(route => route.steps = route.steps[..position] + plan(route) + route.steps[position..])
+  if not is_accepted { return }
+
   added = @step_count - old_size
   if position <= count { set_cursor(count + added) }
   if added > 0 { show_step(position + added - 1) }
 }
 
-fn revise(make: fn(edit Route) fails Refusal) {
-  store.revise(navigation.open_route else return, make)
+fn revise(make: fn(edit Route) fails Refusal) -> Bool {
+  store.revise(navigation.open_route else return false, make)
 }

@@ -41,7 +41,7 @@ pub fn move(event: PointerEvent) {
 pub fn lift(event: PointerEvent) {
   @was_tap = @pointers.lift(event)
   (id, place) = @dragged.take() else return
-  store.attempt(book => {
+  _ = store.attempt(book => {
     junction = copy (book.roads.junctions.get(id) else fail Refusal.missing)
     book.update_junction(id, Junction { ..junction, place })
   })

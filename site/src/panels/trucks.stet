@@ -80,7 +80,7 @@ view ServiceButton(row: Row) {
 
   fn press() {
     if row.is_retired {
-      store.attempt(book => book.return_to_service(row.id))
+      _ = store.attempt(book => book.return_to_service(row.id))
     } else {
       navigation.open_dialog(:retirement(row.id))
     }

@@ -98,3 +98,13 @@ fn is_in_view(tab: BrowserTab, target: Str) -> Bool {
   box = tab.bounding_box(target)
   box.y > 0.0 and box.y + box.height <= tab.bounding_box(css(".next-turn")).y
 }
+
+test "after a wrong click is undone, the next one sets off from the same step" {
+  tab = open_route("West Farms")
+  tab.click("Add steps after step 1")
+  tab.click(junction("South Fork"))
+  tab.click("Undo")
+  tab.click(junction("Cedar Swamp"))
+  expect steps(tab)[..3]
+    == ["County Yard to Old Mill", "Old Mill to Cedar Swamp", "Old Mill to Miller Farm"]
+}

@@ -108,3 +108,66 @@ test "after a wrong click is undone, the next one sets off from the same step" {
   expect steps(tab)[..3]
     == ["County Yard to Old Mill", "Old Mill to Cedar Swamp", "Old Mill to Miller Farm"]
 }
+
+// The step that new ones will follow. Each of Lakeside's reads differently.
+fn chosen_step(tab: BrowserTab) -> List<Text> {
+  tab.texts(css(".line:has([aria-pressed=true]) small"))
+}
+
+// Each of these is made at step 7, or at the gap that follows it.
+type Revision = remove | raise_blade | move_up | move_down | close_gap
+
+fn make(tab: BrowserTab, revision: Revision) {
+  match revision {
+    :remove => tab.click("Remove step 7")
+    :raise_blade => tab.type("Blade on step 7", "Drive only")
+    :close_gap => tab.click("Close the gap")
+    :move_up | :move_down => {
+      tab.press_in("Move step 7", "space")
+      tab.press(if revision == :move_up { "up" } else { "down" })
+      tab.press("space")
+    }
+  }
+}
+
+test "the chosen step stays chosen through any revision near it, and its Undo and Redo" {
+  set_time_limit(2m)
+  (number, revision) = (each(5..=9), each(Revision.all))
+  tab = open_route("Lakeside")
+  before = steps(tab)
+  tab.click("Add steps after step {number}")
+  make(tab, revision)
+
+  expected: Text = match (number, revision) {
+    (7, :remove) => before[5]
+    (7, :close_gap) => "Courthouse to High School"
+    else => before[number - 1]
+  }
+
+  expect chosen_step(tab) == [expected]
+  tab.click("Undo")
+  expect chosen_step(tab) == [before[number - 1]]
+  tab.click("Redo")
+  expect chosen_step(tab) == [expected]
+}
+
+test "new steps go at the end once another tab has revised that route, but not another" {
+  (tab, other) = (open_route("Lakeside"), open_route("Highway"))
+  tab.click("Add steps after step 8")
+  other.click("Remove step 7")
+  expect chosen_step(tab) == ["High School to South Fork"]
+
+  other.click("Back")
+  go_to_route(other, "Lakeside")
+  make(other, each(Revision.all))
+  expect chosen_step(tab) == ["Old Mill to County Yard"]
+}
+
+test "undoing something other than a step leaves the chosen step chosen" {
+  tab = open_route("Lakeside")
+  for target in ["Choose truck", "Assign Truck 5", "Add steps after step 8", "Undo"] {
+    tab.click(target)
+  }
+
+  expect chosen_step(tab) == ["High School to South Fork"]
+}

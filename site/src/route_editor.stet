@@ -9,12 +9,22 @@ import ./store
 
 pub var lowers_blade = true
 
-// How many steps come before the place where new ones go. It's none for the end of the route.
-var mark: Size? = none
+// New steps go after the first `count` of `steps`. That's no guide to a route with any other steps.
+pub type Mark { steps: List<Step>, count: Size }
+
+pub var mark: Mark? = none
 
 pub live current: Route? = navigation.open_route.map(id => store.book.routes[id])
 live step_count: Size = @current?.steps.size else 0
-pub live cursor: Size = min(@mark else @step_count, @step_count)
+
+live marked_count: Size? = if @mark is some(it) and @current?.steps == it.steps {
+  it.count
+} else {
+  none
+}
+
+// How many steps come before the place where new ones go.
+pub live cursor: Size = @marked_count else @step_count
 
 task begin_each_route_at_its_end {
   restart on navigation.open_route
@@ -25,7 +35,12 @@ task begin_each_route_at_its_end {
 pub fn set_lowers_blade(lowers: Bool) { @lowers_blade = lowers }
 
 pub fn set_cursor(count: Size) {
-  @mark = if count < @step_count { count } else { none }
+  @mark = @current.map(route => Mark { steps: route.steps, count })
+}
+
+// Undo and Redo bring back the mark that went with the steps, if they've changed those.
+pub fn restore_mark(take earlier: Mark?) {
+  if @marked_count is none { @mark = earlier }
 }
 
 pub fn show_step(position: Size) { Window.scroll_into_view("step-{position}") }
@@ -51,7 +66,8 @@ pub fn close_gap(position: Size) {
 }
 
 pub fn set_blade(position: Size, blade: Blade) {
-  _ = revise(route => route.steps[position].blade = blade)
+  count = @cursor
+  if revise(route => route.steps[position].blade = blade) { set_cursor(count) }
 }
 
 pub fn remove(position: Size) {
@@ -61,10 +77,22 @@ pub fn remove(position: Size) {
 }
 
 pub fn move(from: Size, to: Size) {
-  _ = revise(route => {
+  count = @cursor
+  is_accepted = revise(route => {
     step = route.steps.remove(from)
     route.steps.insert(to, step)
   })
+
+  if not is_accepted { return }
+  set_cursor(if count == @step_count { count } else { count_after_move(count, from, to) })
+}
+
+// The cursor stays after the same step, even if that's the one that moved.
+fn count_after_move(count: Size, from: Size, to: Size) -> Size {
+  if from + 1 == count { return to + 1 }
+
+  others = if from < count { count - 1 } else { count }
+  if to < others { others + 1 } else { others }
 }
 
 fn as_chosen(steps: [Step]) -> List<Step> {
@@ -78,7 +106,7 @@ fn insert(position: Size, plan: fn(Route) -> List<Step> fails Refusal) {
   if not is_accepted { return }
 
   added = @step_count - old_size
-  if position <= count { set_cursor(count + added) }
+  set_cursor(if position <= count { count + added } else { count })
   if added > 0 { show_step(position + added - 1) }
 }
 

@@ -5,6 +5,7 @@ import extra/undo { History }
 import widgets/toasts
 import ./navigation
 import ./problems
+import ./route_editor
 import ./rules/coverage
 import ./rules/book { Book }
 import ./rules/refusal { Refusal }
@@ -26,7 +27,10 @@ var text_at_failure: Text? = none
 
 var has_set_aside = not set_aside_texts().is_empty()
 
-var history = History<Book>.new(max_steps: 200)
+// What Undo and Redo bring back.
+data Version { book: Book, mark: route_editor.Mark? }
+
+var history = History<Version>.new(max_steps: 200)
 
 pub live book = @saved.value
 pub live is_first_visit = @saved.found is none
@@ -54,7 +58,7 @@ pub fn change<R: Owned>(make: fn(edit Book) -> R fails Refusal) -> R fails Refus
   var changed = copy @book
   outcome = make(edit changed)
   if changed != @book {
-    @history.record(@book)
+    @history.record(this_version())
     save(changed)
   }
 
@@ -81,14 +85,21 @@ pub fn revise(id: RouteId, make: fn(edit Route) fails Refusal) -> Bool {
 
 pub fn step_back() {
   check_up_to_date() catch refusal { return warn_of(refusal) }
-  var restored = copy @book
-  if @history.undo(edit restored) { save(restored) }
+  var restored = this_version()
+  if @history.undo(edit restored) { restore(restored) }
 }
 
 pub fn step_forward() {
   check_up_to_date() catch refusal { return warn_of(refusal) }
-  var restored = copy @book
-  if @history.redo(edit restored) { save(restored) }
+  var restored = this_version()
+  if @history.redo(edit restored) { restore(restored) }
+}
+
+fn this_version() -> Version { Version { book: @book, mark: route_editor.mark } }
+
+fn restore(version: Version) {
+  save(version.book)
+  route_editor.restore_mark(version.mark)
 }
 
 // Each saved book that couldn't be read, as it was saved.

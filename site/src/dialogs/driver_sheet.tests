@@ -16,3 +16,9 @@ test "the driver's sheet has each step's mile, bridges and refills, and owns up 
     "5 15.00 Lake Road, southbound Eastport to Loon Lake Plow lane 1 Refill first. Bridge, 24 t.",
   ]
 }
+
+test "a bridge's limit isn't cut off when it follows a refill" {
+  tab = open_route("Lakeside")
+  tab.click("Driver's sheet")
+  expect not tab.overflows_horizontally(css("dialog td", text: "Refill first. Bridge, 24 t."))
+}

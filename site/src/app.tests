@@ -1,5 +1,6 @@
 import test_tabs { css, open_tab }
-import ./dispatcher { go_to_route }
+import ./dispatcher { go_to_route, open_book }
+import ./rough_county { rough_county }
 
 with test_tabs
 
@@ -15,6 +16,22 @@ test "every section fits a phone" {
 
   go_to_route(tab, "Lakeside")
   expect not tab.overflows_horizontally(css(".panel-body"))
+}
+
+test "no table cuts off a cell, on a desk or a phone, or on paper" {
+  tab = open_book(rough_county())
+  tab.resize(each(1280, 860, 390), 800)
+  for section in ["Roads", "Junctions", "Trucks", "Findings 20"] {
+    tab.click(section)
+    expect not tab.overflows_horizontally(css("td"))
+  }
+
+  go_to_route(tab, "Lakeside")
+  tab.click("Driver's sheet")
+  for is_printing in [false, true] {
+    tab.set_printing(is_printing)
+    expect not tab.overflows_horizontally(css("dialog :is(td, th)"))
+  }
 }
 
 test "random clicks and typing never break the page" {

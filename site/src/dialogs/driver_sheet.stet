@@ -69,11 +69,11 @@ view Directions(route: Route) {
   live rows =
     List.filled_by(route.steps.size, position => row_of(store.book.roads, route, position))
   live columns = [
-    data_table.column("number", "Step", sortable: false),
-    data_table.column("mile", "At mile", sortable: false),
-    data_table.column("road", "Road", sortable: false, cell_class: "wrap"),
-    data_table.column("blade", "Blade", sortable: false),
-    data_table.column("notes", "Notes", sortable: false),
+    data_table.column("number", "Step", sortable: false, width: 64),
+    data_table.column("mile", "At mile", sortable: false, width: 84),
+    data_table.column("road", "Road", sortable: false, width: 200, cell_class: "wrap"),
+    data_table.column("blade", "Blade", sortable: false, width: 112),
+    data_table.column("notes", "Notes", sortable: false, width: 150, cell_class: "wrap"),
   ]
   live table = data_table.table(@rows, row => "{row.number}", @columns, is_paged: false)
 

@@ -171,3 +171,9 @@ test "undoing something other than a step leaves the chosen step chosen" {
 
   expect chosen_step(tab) == ["High School to South Fork"]
 }
+
+test "a step that's reached by Tab isn't hidden behind the buttons below" {
+  tab = open_route("Highway")
+  tab.press_in("Remove step 4", "tab")
+  expect tab.is_focused("Move step 5") and is_in_view(tab, "Move step 5")
+}

@@ -1,7 +1,9 @@
 import json
 import test_tabs { BrowserTab, css }
-import ./dispatcher { go_to_route, junction, lane, open_route, steps, uncovered_count }
+import ./dispatcher { go_to_route, junction, lane, open_book, open_route, steps, uncovered_count }
 import ./rules/book { Book }
+import ./rules/roads { Junction }
+import ./sample
 
 with test_tabs
 
@@ -176,4 +178,22 @@ test "a step that's reached by Tab isn't hidden behind the buttons below" {
   tab = open_route("Highway")
   tab.press_in("Remove step 4", "tab")
   expect tab.is_focused("Move step 5") and is_in_view(tab, "Move step 5")
+}
+
+test "each of a route's controls is in view when it has the focus, however tall the buttons are" {
+  set_time_limit(2m)
+  var book = sample.tamarack_county()
+  suffix = each("", " Road and the Old Township Line Crossing")
+  for id, place in copy book.roads.junctions {
+    book.update_junction(id, Junction { ..place, name: place.name + suffix })
+  }
+
+  tab = open_book(book)
+  tab.resize(1280, each(600, 800))
+  go_to_route(tab, "West Farms")
+  tab.focus("Back")
+  while not tab.is_focused("Remove step 10") {
+    tab.press("tab")
+    expect tab.bounding_box(css(":focus")).y < tab.bounding_box(css(".next-turn")).y
+  }
 }

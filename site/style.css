@@ -83,6 +83,25 @@
   overflow-y: auto;
 }
 
+.route-body { display: contents; }
+
+/* Where there's room, a route scrolls above the buttons that add a step, so they stay in reach. */
+@media (min-width: 860px) and (min-height: 600px) {
+  .panel-body:has(> .route-body) { grid-template-rows: minmax(8rem, 1fr) max-content; gap: 0; }
+
+  .route-body {
+    position: relative;
+    display: grid;
+    grid-template-columns: minmax(0, 1fr);
+    grid-auto-rows: max-content;
+    gap: 1.25rem;
+    margin: -1.1rem -1.1rem 0;
+    padding: 1.1rem;
+    overflow-y: auto;
+    scroll-padding-block: 2rem;
+  }
+}
+
 .panel-body section { --gap: 0.55rem; }
 .panel-body :is(h2, h3, p) { margin: 0; }
 .panel-body section :is(h2, h3) { font-size: 1rem; }

@@ -1,5 +1,5 @@
 import json
-import test_tabs { BrowserTab, css }
+import test_tabs { BrowserTab, css, role }
 import ./dispatcher { go_to_route, junction, lane, open_book, open_route, steps, uncovered_count }
 import ./rules/book { Book }
 import ./rules/roads { Junction }
@@ -192,7 +192,7 @@ test "each of a route's controls is in view when it has the focus, however tall 
   tab.resize(1280, each(600, 800))
   go_to_route(tab, "West Farms")
   tab.focus("Back")
-  while not tab.is_focused("Remove step 10") {
+  while not tab.is_focused(role(:button, "Remove step 10")) {
     tab.press("tab")
     expect tab.bounding_box(css(":focus")).y < tab.bounding_box(css(".next-turn")).y
   }

@@ -15,6 +15,12 @@ import ./step_list { StepList }
 
 pub view RouteDetail(id: RouteId) {
   route = store.book.routes.get(id) else return
+
+  <div class="route-body"><RouteBody id={id} route={route}/></div>
+  <NextTurn route={route}/>
+}
+
+view RouteBody(id: RouteId, route: Route) {
   roads = store.book.roads
 
   <Heading
@@ -48,7 +54,6 @@ pub view RouteDetail(id: RouteId) {
       <StepList route={route}/>
     }
   </section>
-  <NextTurn route={route}/>
 }
 
 // A fault is explained at its step, which may be far down the list.

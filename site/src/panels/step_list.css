@@ -1,4 +1,4 @@
-.step { display: grid; flex: 1; gap: 0.3rem; min-width: 0; }
+.step { display: grid; flex: 1; gap: 0.3rem; min-width: 0; scroll-margin-block: 1rem; }
 .line { display: flex; align-items: center; gap: 0.5rem; }
 .where { flex: 1; min-width: 0; line-height: 1.3; overflow-wrap: anywhere; }
 .driven strong { color: var(--muted-foreground); font-weight: 500; }
@@ -22,5 +22,7 @@ select { flex: none; width: 7.6rem; }
 
 .refill { display: flex; align-items: center; gap: 0.4rem; color: var(--primary-text); font-size: 0.78rem; }
 
-/* A step that's scrolled to stays clear of the buttons that add the next one. */
-.step { scroll-margin-block: 1rem 12rem; }
+/* Where the buttons scroll with the steps, a new last step brings them into view too. */
+@media (max-width: 859px), (max-height: 599px) {
+  .step { scroll-margin-bottom: 12rem; }
+}

@@ -20,6 +20,9 @@ pub view SidePanel() {
       items={Section.all}
       selected={navigation.section}
       on.select={navigation.go_to(value)}
+      // The tab that's already selected reports no selection, and its click doesn't get this far.
+      on.pointerdown={if event.button == 0 and not event.target_is_self { navigation.go_back() }}
+      on.keydown={if event.key is "Enter" | " " { navigation.go_back() }}
     >
       view label(section) {
         {section.label}

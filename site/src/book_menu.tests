@@ -53,6 +53,15 @@ test "a file with a misspelled limit isn't opened as if the bridge had none" {
   expect tab.is_visible("That file isn't a route book, or it breaks one of the book's rules.")
 }
 
+test "a file that has no ids left to give out is refused" {
+  tab = open_tab("/")
+  open_copy(
+    tab,
+    json.encode(sample.tamarack_county()).replace(`"next_id":12`, `"next_id":9223372036854775807`),
+  )
+  expect tab.is_visible("That file isn't a route book, or it breaks one of the book's rules.")
+}
+
 test "a county can be built from an empty book" {
   tab = open_tab("/")
   choose(tab, "Start an empty book…")

@@ -11,6 +11,7 @@ import ./map/storm
 import ./map/tools
 import ./navigation
 import ./rules/book { Book }
+import ./rules/book_file
 import ./sample
 import ./store
 
@@ -31,9 +32,7 @@ action open_file(file: File) {
   skip if running
 
   text = (await Files.read_text(file)) else ""
-
-  // Skipping an unknown field would read a misspelled bridge limit as no limit.
-  opened = json.decode_strict<Book>(text) catch _ {
+  opened = book_file.parse(text) else {
     toasts.show("That file isn't a route book, or it breaks one of the book's rules.", kind: :error)
     return
   }

@@ -1,0 +1,8 @@
+// Reads a book from a file, which may have been damaged, or edited by hand.
+import json
+import ./book { Book }
+
+pub fn parse(text: Str) -> Book? {
+  // Skipping an unknown field would read a misspelled bridge limit as no limit.
+  json.decode_strict<Book>(text) catch _ { return none }
+}

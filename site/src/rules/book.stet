@@ -2,7 +2,7 @@
 // fields, so the claims below hold for every book that the page ever has.
 import json { Json }
 import ./refusal { Refusal }
-import ./roads { Junction, JunctionId, Roads, Segment, SegmentId }
+import ./roads { Junction, JunctionId, Roads, Segment, SegmentId, half_of_ids }
 import ./route { Route, RouteId, bears, total_length, total_plowed }
 import ./splitting
 import ./truck { Truck, TruckId }
@@ -54,6 +54,8 @@ pub Book is Json
 pub fn Book.new() -> Book {
   Book { roads: Roads(), trucks: Map(), routes: Map(), next_id: 1 }
 }
+
+pub fn Book.has_ids_to_spare(self) -> Bool { @next_id <= half_of_ids and @roads.has_ids_to_spare() }
 
 pub fn Book.route_of(self, truck: TruckId) -> RouteId? {
   claim every id: RouteId {

@@ -4,5 +4,6 @@ import ./book { Book }
 
 pub fn parse(text: Str) -> Book? {
   // Skipping an unknown field would read a misspelled bridge limit as no limit.
-  json.decode_strict<Book>(text) catch _ { return none }
+  book = json.decode_strict<Book>(text) catch _ { return none }
+  if book.has_ids_to_spare() { book } else { none }
 }

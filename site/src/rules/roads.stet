@@ -84,6 +84,11 @@ pub Roads is Json
 
 pub fn Roads.new() -> Roads { Roads {} }
 
+// No amount of work would use up this many, but a damaged file can.
+pub const half_of_ids = Int.max_value() / 2
+
+pub fn Roads.has_ids_to_spare(self) -> Bool { @next_id <= half_of_ids }
+
 pub fn Roads.add_junction(edit self, take junction: Junction) -> JunctionId {
   id = JunctionId(@next_id)
   @next_id += 1

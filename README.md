@@ -6,6 +6,16 @@ A county's book of roads, trucks and plow routes. It finds the lanes that nobody
     stet prove --thorough              # proves the claims
     stet test --thorough --scripts     # the page tests need Chromium
 
+## Questions for the owner
+
+The first should be settled before a release.
+
+1. **May a gap hide a bridge?** Only a route's written steps are weighed. So if the only way across a gap is a weak bridge, a truck that's too heavy for it "can take it", and the lanes beyond count as cleared. The gap is reported in Findings and on the driver's sheet, but not in the list of spares. The book could instead refuse such a truck, or count nothing after a gap, though every route has gaps while it's being revised.
+2. **Should routes follow when a segment's ends are changed?** A step runs from a segment's From to its To, or back. So swapping those turns every step on it around, which changes the lanes that are cleared and leaves gaps to mend. The book could instead keep each step's direction, or refuse the change while a route follows the segment.
+3. **Should a detour look for a way that has enough salt?** Each route offers its first shortest one, so it can be "Short of salt" when another of the same length wouldn't be.
+4. **Should a form outlast another tab's change?** It closes with a notice, and what was typed is lost. It could instead stay open unless its own record changed.
+5. **Will anyone write files by hand?** A file with a blank name opens, and that row has nothing to click. One that's refused isn't told which line is wrong.
+
 ## Using it
 
 The first visit opens a sample county that has a few things wrong with it.
@@ -17,6 +27,8 @@ The first visit opens a sample county that has a few things wrong with it.
 - **Let it snow** sends every truck out on the map, at a steady 25 mph.
 
 Every change is saved in the browser, and can be undone (Ctrl+Z) until the page is closed or another tab changes the book. The **Book** menu downloads a copy, opens one, or starts an empty county.
+
+If the browser can't save, a warning stays up until a later change is saved, and the page asks before it's left. If another tab saves meanwhile, this one takes no more changes, so download its book and reload. A saved book that can't be read is kept, and the Book menu downloads it.
 
 ## Its rules
 
@@ -34,6 +46,7 @@ The brief left these open, so they were decided here.
 - A pass plows and salts one lane. Lane 1 is at the shoulder, and there are up to 8 each way.
 - A truck leaves full, spreads at its route's rate while the blade is down, and refills whenever it sets off from a junction with a salt shed.
 - A gap, a wrong-way step, a missing lane or a shortage of salt is reported, but not refused. Such a route still covers the lanes that it plows. A route needn't end where it starts.
+- A detour comes back to where it left the route. One that leaves at a gap closes the gap, and its extra miles include that.
 - The salt for all routes includes those with no truck. Salt is shown rounded up to a pound, and the share that's cleared is rounded down.
 - Both parts of a split segment keep its weight limit, since the book doesn't know where the bridge is.
 
@@ -41,7 +54,7 @@ The brief left these open, so they were decided here.
 
 The claims are in site/src/rules/, and the proofs stop there. None says what a view draws, or what a form passes to the rules. A claim about a function's answer covers the calls that return. It isn't proved that nothing panics.
 
-- **Bridges.** No change leaves a truck on a route with a bridge that it's too heavy for, a retired truck on a route, or a truck on two routes.
+- **Bridges.** No change leaves a truck on a route with a bridge that it's too heavy for, a retired truck on a route, or a truck on two routes. That covers the bridges on a route's steps, and not any that a driver would meet in crossing a gap.
 - **Changes.** Adding, editing or deleting a junction, segment, truck or route stores just what it was given, and leaves the rest of the book alone. The exception is that editing a segment or a truck takes off the trucks that are then too heavy, and no others.
 - **Refusals.** A lower limit or a heavier truck is always accepted. The rules refuse a change only if it names something that isn't in the book, deletes something that's in use, gives a segment no lanes or the same junction at both ends, splits one at or past its end, makes a truck its own successor, or gives a route a truck that's retired, busy or too heavy for its steps. The book is then left as it was.
 - **Coverage.** A lane is listed as uncovered, once, exactly when no route with a truck plows that lane in that direction. The list runs from emergency roads to local ones. The cause that's given for an uncovered lane is true, and a route that's said to clear a lane does. The lane-miles missed and the percentage cleared follow from that list, and 100% means every lane.
@@ -53,7 +66,7 @@ The claims are in site/src/rules/, and the proofs stop there. None says what a v
 
 ## What's checked as it runs
 
-A saved book or a file is checked each time that it's read, and isn't opened if it breaks a rule under Bridges, names something that's missing or has a number out of range. A file is also refused if it has an unknown field, which could be a misspelled limit.
+A saved book or a file is checked each time that it's read, and isn't opened if it breaks a rule under Bridges, names something that's missing or has a number out of range. A file is also refused if it has an unknown field, which could be a misspelled limit, or has used up half of its ids. In the browser's own saved book, an unknown field is skipped.
 
 ## What's only tested
 
@@ -65,7 +78,8 @@ A saved book or a file is checked each time that it's read, and isn't opened if 
 - By examples worked out by hand: the reason that's given for a refusal, where a split's junction is drawn, and which lane a new step plows.
 - That the page shows the rules' answers. read_back.tests compares the findings, lists, routes, segments, driver's sheets, spares and the map's colors with them, for one awkward county and for generated ones. The generated ones take about three minutes.
 - That the page saves what was entered. saving.tests fills in each form, and compares the whole saved book.
-- The rest of the page, by examples: where things are drawn, the chart, the rehearsal, notices, dragging, Undo, files, two tabs at once, a phone's width and a county of 760 segments.
+- That no change is lost without a warning. two_tabs.tests has two tabs add, undo, redo and reload in generated orders, with storage full or not, which takes about two minutes. Two saves within a few milliseconds can still lose one, since a browser has no lock on its storage.
+- The rest of the page, by examples: where things are drawn, the chart, the rehearsal, notices, dragging, Undo, where new steps go, the keyboard's focus, files, an unreadable book, a phone's width and a county of 760 segments.
 
 ## The code
 

@@ -1,0 +1,170 @@
+// A bridge that a driver can't avoid in crossing a gap is on the route.
+import test_tabs { BrowserTab, css, in_row, open_tab, role, wait }
+import ./dispatcher { go_to_route, open_book, steps }
+import ./rules/valley { valley_book }
+
+with test_tabs
+
+const heavy_came_off = "Heavy came off Valley. It's now too heavy for the bridge on Creek Road."
+const heavy_refused = "Heavy is too heavy for the bridge on Creek Road."
+const plain_gap = "Step 2: There's a gap from Mill to Farm."
+
+fn saved(tab: BrowserTab) -> Text? { tab.stored(:unsent, "route-book") }
+
+fn add_road(tab: BrowserTab, name: Str, miles: Str, limit: Str = "") {
+  tab.click("Roads")
+  tab.click("New segment")
+  for (label, text) in [
+    ("Road name", name),
+    ("From", "Mill"),
+    ("To", "Farm"),
+    ("Length in miles", miles),
+    ("Bridge limit in tons", limit),
+  ] {
+    tab.type(label, text)
+  }
+
+  tab.click("Save")
+}
+
+fn open_road_form(tab: BrowserTab, name: Str) {
+  tab.click("Roads")
+  tab.click(in_row(name, css("button")))
+  tab.click("Edit segment")
+}
+
+fn edit_road(tab: BrowserTab, name: Str, label: Str, text: Str) {
+  open_road_form(tab, name)
+  tab.type(label, text)
+  tab.click("Save")
+}
+
+fn delete_road(tab: BrowserTab, name: Str) {
+  open_road_form(tab, name)
+  tab.click("Delete")
+}
+
+fn assign_heavy(tab: BrowserTab) {
+  go_to_route(tab, "Valley")
+  tab.click("Choose truck")
+  tab.click("Assign Heavy")
+}
+
+fn go_to_findings(tab: BrowserTab) { tab.click(css("[role=tab]:first-child")) }
+
+// Valley's truck and figures, and then its problems.
+fn finding(tab: BrowserTab) -> List<Text> {
+  go_to_findings(tab)
+  tab.texts(css(".route-card :is(small, .problem)"))
+}
+
+fn expect_truck(tab: BrowserTab, name: Str) {
+  expect finding(tab)[0] == "{name} · 2.00 mi · 800 lb of salt"
+}
+
+test "a spare that's too heavy for the only way across a gap can't take over" {
+  tab = open_book(valley_book())
+  expect finding(tab) == ["Light · 2.00 mi · 800 lb of salt", plain_gap]
+  tab.click("Trucks")
+  tab.click("Retire Light")
+  expect tab.texts(css(".spares .status")) == ["Too heavy for the bridge on Creek Road"]
+  expect tab.count(css(".spares button")) == 0
+}
+
+test "a lower limit in a gap takes the truck off" {
+  tab = open_book(valley_book())
+  expect tab.texts(css(".figures dd"))[1] == "4.00"
+  edit_road(tab, "Creek Road", "Bridge limit in tons", "19.9")
+  expect tab.is_visible("Light came off Valley. It's now too heavy for the bridge on Creek Road.")
+  expect_truck(tab, "No truck")
+  expect tab.texts(css(".figures dd"))[1] == "6.00"
+}
+
+test "a truck that gets too heavy for a bridge in a gap comes off" {
+  tab = open_book(valley_book())
+  tab.click("Trucks")
+  tab.click("Edit Light")
+  tab.type("Salt hopper in tons", "5.1")
+  tab.click("Save")
+  expect tab.is_visible("Light came off Valley. It's now too heavy for the bridge on Creek Road.")
+  expect_truck(tab, "No truck")
+}
+
+test "a truck comes off when its way around is closed or deleted, and Undo restores both" {
+  tab = open_book(valley_book())
+  add_road(tab, "Long Way", "3")
+  assign_heavy(tab)
+  before = saved(tab)
+
+  edit_road(tab, "Long Way", "Lanes toward Farm", "0")
+  expect tab.count(css(".toast", showing: heavy_came_off)) == 1
+  expect_truck(tab, "No truck")
+  tab.click("Undo")
+  expect saved(tab) == before
+  expect_truck(tab, "Heavy")
+
+  wait(20s)
+  expect not tab.is_visible(heavy_came_off)
+  delete_road(tab, "Long Way")
+  expect tab.is_visible(heavy_came_off)
+  expect_truck(tab, "No truck")
+  tab.click("Undo")
+  expect saved(tab) == before
+}
+
+test "a gap with no way across is an ordinary one, until a weak bridge is built" {
+  tab = open_book(valley_book())
+  delete_road(tab, "Creek Road")
+  assign_heavy(tab)
+  expect finding(tab) == ["Heavy · 2.00 mi · 800 lb of salt", plain_gap]
+
+  add_road(tab, "Creek Road", "1", limit: "20")
+  expect tab.is_visible(heavy_came_off)
+  expect_truck(tab, "No truck")
+}
+
+// Valley is left with Heavy, and just its first step.
+fn open_short_valley() -> BrowserTab {
+  tab = open_book(valley_book())
+  go_to_route(tab, "Valley")
+  tab.click("Remove step 2")
+  assign_heavy(tab)
+  tab
+}
+
+test "a route can't start beyond a bridge that its truck is too heavy for" {
+  tab = open_short_valley()
+  before = saved(tab)
+  tab.click("Edit route")
+  tab.type("Starts at", "Farm")
+  tab.click("Save")
+  expect tab.is_visible(heavy_refused) and saved(tab) == before
+}
+
+// The valley with Heavy on the route, as the page saved it before it weighed gaps.
+const older_book = `{"roads":{"junctions":[[1,{"name":"Yard","place":{"x":0,"y":0},"has_salt_shed":true}],[2,{"name":"Mill","place":{"x":100,"y":0},"has_salt_shed":false}],[3,{"name":"Farm","place":{"x":200,"y":0},"has_salt_shed":false}],[4,{"name":"Orchard","place":{"x":300,"y":0},"has_salt_shed":false}]],"segments":[[5,{"name":"Mill Road","from":1,"to":2,"length":1.00,"forward_lanes":1,"backward_lanes":1,"priority":"local"}],[6,{"name":"Creek Road","from":2,"to":3,"length":1.00,"forward_lanes":1,"backward_lanes":1,"priority":"local","bridge_limit":20.0}],[7,{"name":"Farm Lane","from":3,"to":4,"length":1.00,"forward_lanes":1,"backward_lanes":1,"priority":"local"}]],"next_id":8},"trucks":[[1,{"name":"Light","empty_weight":15.0,"hopper":5.0,"is_retired":false}],[2,{"name":"Heavy","empty_weight":15.1,"hopper":5.0,"is_retired":false}]],"routes":[[3,{"name":"Valley","start":1,"color":"blue","salt_rate":400,"truck":2,"steps":[{"segment":5,"direction":"forward","blade":{"down":1}},{"segment":7,"direction":"forward","blade":{"down":1}}]}]],"next_id":4}`
+
+type Source = on_loading | another_tab | file
+
+test "an older book with a weak bridge in a gap opens, without that truck" {
+  tab = open_tab("/")
+  match each(Source.all) {
+    :on_loading => {
+      tab.store(:unsent, "route-book", older_book, is_heard: false)
+      tab.reload()
+    }
+    :another_tab => tab.store(:unsent, "route-book", older_book)
+    :file => {
+      tab.add_file("book.json", "application/json", older_book.bytes)
+      tab.click(role(:button, "Book"))
+      tab.type("Open a copy…", "book.json")
+      expect not tab.is_visible(heavy_came_off)
+      tab.click("Replace")
+    }
+  }
+
+  expect tab.count(css(".toast", showing: heavy_came_off)) == 1
+  expect_truck(tab, "No truck")
+  go_to_route(tab, "Valley")
+  expect steps(tab) == ["Yard to Mill", "Farm to Orchard"]
+}

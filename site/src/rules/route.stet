@@ -1,4 +1,5 @@
 // A plow route is the ordered list of roads that one truck follows.
+import ./gaps
 import ./roads { Direction, JunctionId, Roads, SegmentId }
 import ./truck { Truck, TruckId }
 import ./units { Miles }
@@ -72,8 +73,13 @@ pub fn Route.weak_bridge(self, roads: Roads, truck: Truck) -> SegmentId? {
   none
 }
 
-// Whether every bridge on the route bears the truck with a full load of salt.
+// Whether the truck can get through the route, gaps and all, with a full load of salt.
 pub spec fn bears(roads: Roads, route: Route, truck: Truck) -> Bool {
+  steps_bear(roads, route, truck)
+    and gaps.are_passable(roads.segments, truck, route.start, route.steps)
+}
+
+spec fn steps_bear(roads: Roads, route: Route, truck: Truck) -> Bool {
   every step in route.steps {
     if roads.segments.get(step.segment) is some(segment) and segment.bridge_limit is some(limit) {
       truck.empty_weight + truck.hopper <= limit
@@ -81,10 +87,12 @@ pub spec fn bears(roads: Roads, route: Route, truck: Truck) -> Bool {
   }
 }
 
-// The bridge is on the route, and the loaded truck is over its limit.
+// The loaded truck is over the bridge's limit. The bridge is on a step, or else a gap is barred.
 pub spec fn is_too_weak(roads: Roads, route: Route, truck: Truck, bridge: SegmentId) -> Bool {
   limit = roads.segments.get(bridge)?.bridge_limit else return false
-  truck.empty_weight + truck.hopper > limit and any step in route.steps { step.segment == bridge }
+  is_on_step = any step in route.steps { step.segment == bridge }
+  truck.empty_weight + truck.hopper > limit
+    and (is_on_step or not gaps.are_passable(roads.segments, truck, route.start, route.steps))
 }
 
 // These two are in hundredths of a mile.

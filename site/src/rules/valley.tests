@@ -22,7 +22,11 @@ pub const valley = RouteId(3)
 pub fn valley_book() -> Book {
   var book = Book()
   for at, name in ["Yard", "Mill", "Farm", "Orchard"] {
-    _ = book.add_junction(Junction { name, place: Place { x: at * 100, y: 0 }, has_salt_shed: at == 0 })
+    _ = book.add_junction(Junction {
+      name,
+      place: Place { x: at * 100, y: 0 },
+      has_salt_shed: at == 0,
+    })
   }
 
   for segment in [

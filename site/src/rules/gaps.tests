@@ -1,0 +1,178 @@
+// Compares the rules for gaps with a slow model, which lists every way across.
+import ./book { Book }
+import ./changes { Change, changed }
+import ./roads { Direction, Junction, Place, Roads }
+import ./route { Route }
+import ./spares
+import ./units { Miles, Tons }
+import ./valley { creek_road, valley_book }
+import ./village { drive }
+
+// Every way that obeys one-way roads, and passes no junction twice.
+fn ways_across(
+  roads: Roads,
+  from: JunctionId,
+  to: JunctionId,
+  passed: [JunctionId],
+) -> List<List<SegmentId>> {
+  if from == to { return [[]] }
+  if passed.has(from) { return [] }
+
+  var found = List<List<SegmentId>>()
+  for id, road in roads.segments {
+    for (entry, exit, lanes) in [
+      (road.from, road.to, road.forward_lanes),
+      (road.to, road.from, road.backward_lanes),
+    ] {
+      if entry != from or lanes == 0 { continue }
+      for rest in ways_across(roads, exit, to, passed + [from]) { found.push([id] + rest) }
+    }
+  }
+
+  found
+}
+
+// The ways from where the truck is to where the step at `at` begins.
+fn ways_before(roads: Roads, route: Route, at: Size) -> List<List<SegmentId>> {
+  var stops = [route.start] + route.steps.flat_map(step => {
+    road = roads.segments[step.segment]
+    if step.direction == :forward { [road.from, road.to] } else { [road.to, road.from] }
+  })
+
+  ways_across(roads, stops[2 * at], stops[2 * at + 1], [])
+}
+
+fn weak_among(roads: Roads, truck: Truck, way: [SegmentId]) -> List<SegmentId> {
+  way.filter(id => {
+    roads.segments[id].bridge_limit is some(limit) and truck.empty_weight + truck.hopper > limit
+  })
+}
+
+fn weak_on_shortest(roads: Roads, truck: Truck, ways: [List<SegmentId>]) -> List<SegmentId> {
+  least = ways.map(way => way.sum(id => roads.segments[id].length.units)).min()
+  shortest = ways.filter(way => way.sum(id => roads.segments[id].length.units) == least)
+  shortest.flat_map(way => weak_among(roads, truck, way))
+}
+
+// The bridges that the truck could rightly be called too heavy for.
+fn blamable(roads: Roads, route: Route, truck: Truck) -> List<SegmentId> {
+  var found = weak_among(roads, truck, route.steps.map(step => step.segment))
+  for at in 0..route.steps.size {
+    ways = ways_before(roads, route, at)
+    if ways.all(way => not weak_among(roads, truck, way).is_empty()) {
+      found += weak_on_shortest(roads, truck, ways)
+    }
+  }
+
+  found
+}
+
+// With so few lengths and limits, ways often tie, and a limit often parts the two trucks.
+type Limit = no_limit | bears_both | bears_light | bears_neither
+data Road { from: u8, to: u8, is_long: Bool, is_one_way: Bool, limit: Limit }
+type Added = List<Road> where it.size <= 7
+
+table tons_of(limit: Limit) -> Tons? {
+  :no_limit      => none
+  :bears_both    => 20.1
+  :bears_light   => 20
+  :bears_neither => 19.9
+}
+
+fn built(take book: Book, road: Road) -> Book {
+  _ = book.add_segment(Segment {
+    name: "Road {book.roads.segments.size}",
+    from: book.roads.junctions.key_at(Int(road.from) % book.roads.junctions.size),
+    to: book.roads.junctions.key_at(Int(road.to) % book.roads.junctions.size),
+    length: if road.is_long { 2 } else { 1 },
+    backward_lanes: if road.is_one_way { 0 } else { 1 },
+    bridge_limit: tons_of(road.limit),
+  }) catch _ {
+    return book
+  }
+
+  book
+}
+
+// The valley with more roads, and two junctions that only those can reach.
+fn wider_valley(added: Added) -> Book {
+  var book = changed(valley_book(), [Change.add_junction(10, 10), :add_junction(20, 10)])
+  for road in added { book = built(book, road) }
+  book
+}
+
+// A route with no truck, which has a gap before its one step unless that begins at its start.
+fn one_step_routes(roads: Roads) -> List<Route> {
+  var routes = List<Route>()
+  for start, _ in roads.junctions {
+    for id, _ in roads.segments {
+      routes.extend(Direction.all.map(it => Route { name: "", start, steps: [drive(id, it)] }))
+    }
+  }
+
+  routes
+}
+
+test "a truck is called too heavy, and is refused, just when it can't avoid a weak bridge" (
+  added: Added,
+  edits: List<Change>,
+) {
+  var book = changed(wider_valley(added), edits)
+  routes = book.routes.values() + one_step_routes(book.roads)
+  for id in book.routes.keys() { book.remove_route(id) }
+
+  for route in routes {
+    for id, truck in book.trucks {
+      bridges = blamable(book.roads, route, truck)
+      match spares.fit_of(book.roads, route, truck) {
+        :too_heavy(bridge) => expect bridges.has(bridge)
+        else => expect bridges.is_empty()
+      }
+
+      if truck.is_retired { continue }
+      var trial = copy book
+      _ = trial.add_route(Route { ..route, truck: id }) catch refusal {
+        expect bridges.any(it => refusal == :too_heavy(truck.name, book.roads.segments[it].name))
+        continue
+      }
+
+      expect bridges.is_empty()
+    }
+  }
+}
+
+fn expect_only_overweight_released(before: Book, after: Book) {
+  for id, route in after.routes {
+    truck = before.routes.get(id)?.truck else continue
+    expect (route.truck == truck) == blamable(after.roads, route, after.trucks[truck]).is_empty()
+  }
+}
+
+test "any change takes off just the trucks that then can't avoid a weak bridge" (
+  added: Added,
+  edits: List<Change>,
+  has_creek_road: Bool,
+) {
+  var book = changed(valley_book(), [Change.add_junction(10, 10)])
+  if not has_creek_road { book.remove_segment(creek_road) }
+  for road in added {
+    after = built(book, road)
+    expect_only_overweight_released(book, after)
+    book = after
+  }
+
+  for change in edits {
+    after = changed(book, [change])
+    if change is not (:assign(_, _) | :retire(_, _)) {
+      expect_only_overweight_released(book, after)
+    }
+
+    book = after
+
+    // Whoever is free goes back on, so that the next change has a truck to take off.
+    for truck in 0..2 { book = changed(book, [Change.assign(0, u8(truck))]) }
+    for _, route in book.routes {
+      expect blamable(book.roads, route, book.truck_on(route) else continue).is_empty()
+    }
+  }
+}

@@ -6,12 +6,14 @@ import uploads
 import widgets/dialog
 import widgets/menus
 import widgets/toasts
+import ./dialogs/released
 import ./map/camera
 import ./map/storm
 import ./map/tools
 import ./navigation
 import ./rules/book { Book }
 import ./rules/book_file
+import ./rules/saved_book { SavedBook }
 import ./sample
 import ./store
 
@@ -40,7 +42,7 @@ action open_file(file: File) {
   switch_to(opened, "Open this file?")
 }
 
-action switch_to(next: Book, question: Text) {
+action switch_to(next: SavedBook, question: Text) {
   skip if running
 
   menus.close_popover()
@@ -49,8 +51,9 @@ action switch_to(next: Book, question: Text) {
     return
   }
 
-  if not store.attempt(book => book = next) { return }
+  if not store.attempt(book => book = Book.from_saved(next)) { return }
 
+  released.announce(next.routes, store.book)
   navigation.go_to(:findings)
   storm.stop()
   camera.show_all()
@@ -83,10 +86,13 @@ pub view BookMenu() {
     >
       <Icon name={icons.folder_open}/>"Open a copy…"
     </uploads.FileButton>
-    <button class="ghost" on.click={switch_to(Book(), "Start an empty book?")}>
+    <button class="ghost" on.click={switch_to(SavedBook.of(Book()), "Start an empty book?")}>
       <Icon name={icons.file_plus}/>"Start an empty book…"
     </button>
-    <button class="ghost" on.click={switch_to(sample.tamarack_county(), "Open the sample county?")}>
+    <button
+      class="ghost"
+      on.click={switch_to(SavedBook.of(sample.tamarack_county()), "Open the sample county?")}
+    >
       <Icon name={icons.map}/>"Open the sample county…"
     </button>
   </menus.Popover>

@@ -1,7 +1,11 @@
 // A bridge that a driver can't avoid in crossing a gap is on the route.
+import json
 import test_tabs { BrowserTab, css, in_row, open_tab, role, wait }
 import ./dispatcher { go_to_route, open_book, steps }
-import ./rules/valley { valley_book }
+import ./rules/roads { Segment }
+import ./rules/route { Route }
+import ./rules/valley { creek_road, farm, farm_lane, heavy, mill, mill_road, valley, valley_book }
+import ./rules/village { drive, plow }
 
 with test_tabs
 
@@ -141,8 +145,35 @@ test "a route can't start beyond a bridge that its truck is too heavy for" {
   expect tab.is_visible(heavy_refused) and saved(tab) == before
 }
 
+test "a step can't be removed or moved if that leaves a weak bridge in a gap" {
+  var book = valley_book()
+  book.update_segment(creek_road, Segment { ..book.roads.segments[creek_road], backward_lanes: 0 })
+  _ = book.add_segment(Segment { name: "Ford", from: farm, to: mill, length: 1, backward_lanes: 0 })
+
+  // Heavy gets to Farm by driving the wrong way, which is a fault but isn't refused.
+  ford = book.roads.segments.key_at(3)
+  trips = [plow(mill_road, :forward), drive(ford, :backward), plow(farm_lane, :forward)]
+  book.update_route(valley, Route { ..copy book.routes[valley], truck: heavy, steps: trips })
+  tab = open_book(book)
+  go_to_route(tab, "Valley")
+  if each(true, false) {
+    tab.click("Remove step 2")
+  } else {
+    tab.press_in("Move step 2", "space")
+    tab.press("down")
+    tab.press("space")
+  }
+
+  expect tab.is_visible(heavy_refused) and saved(tab) == json.encode(book)
+  expect steps(tab) == ["Yard to Mill", "Mill to Farm", "Farm to Orchard"]
+}
+
 // The valley with Heavy on the route, as the page saved it before it weighed gaps.
 const older_book = `{"roads":{"junctions":[[1,{"name":"Yard","place":{"x":0,"y":0},"has_salt_shed":true}],[2,{"name":"Mill","place":{"x":100,"y":0},"has_salt_shed":false}],[3,{"name":"Farm","place":{"x":200,"y":0},"has_salt_shed":false}],[4,{"name":"Orchard","place":{"x":300,"y":0},"has_salt_shed":false}]],"segments":[[5,{"name":"Mill Road","from":1,"to":2,"length":1.00,"forward_lanes":1,"backward_lanes":1,"priority":"local"}],[6,{"name":"Creek Road","from":2,"to":3,"length":1.00,"forward_lanes":1,"backward_lanes":1,"priority":"local","bridge_limit":20.0}],[7,{"name":"Farm Lane","from":3,"to":4,"length":1.00,"forward_lanes":1,"backward_lanes":1,"priority":"local"}]],"next_id":8},"trucks":[[1,{"name":"Light","empty_weight":15.0,"hopper":5.0,"is_retired":false}],[2,{"name":"Heavy","empty_weight":15.1,"hopper":5.0,"is_retired":false}]],"routes":[[3,{"name":"Valley","start":1,"color":"blue","salt_rate":400,"truck":2,"steps":[{"segment":5,"direction":"forward","blade":{"down":1}},{"segment":7,"direction":"forward","blade":{"down":1}}]}]],"next_id":4}`
+
+test "a book is still saved as older versions of the page read it" {
+  expect json.encode(valley_book()) == older_book.replace(`"truck":2`, `"truck":1`)
+}
 
 type Source = on_loading | another_tab | file
 

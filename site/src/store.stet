@@ -1,8 +1,10 @@
 // The book that's open, which is saved in the browser after every change.
+import json
 import router
 import storage
 import extra/undo { History }
 import widgets/toasts
+import ./dialogs/released
 import ./navigation
 import ./problems
 import ./route_editor
@@ -10,6 +12,7 @@ import ./rules/coverage
 import ./rules/book { Book }
 import ./rules/refusal { Refusal }
 import ./rules/route { Route, RouteId }
+import ./rules/saved_book { SavedBook }
 import ./sample
 
 const storage_key = "route-book"
@@ -49,6 +52,14 @@ task guard_unsaved_changes {
   run while @is_unsaved
 
   await router.ask_before_leaving("Leave without saving your changes?")
+}
+
+task greet { announce_released() }
+
+// Reading the saved book may have taken a truck off. Its text still has that truck, until a change.
+fn announce_released() {
+  written = json.try_decode<SavedBook>(saved_text() else return) else return
+  released.announce(written.routes, Book.from_saved(written))
 }
 
 // Makes a change as one step that can be undone. If any part of it is refused, none is kept.
@@ -137,6 +148,7 @@ fn warn_of(refusal: Refusal) { toasts.show(refusal.explain(), kind: :warning) }
 // would erase that tab's work.
 fn catch_up() {
   @history.clear()
+  announce_released()
   @has_set_aside = not set_aside_texts().is_empty()
   if navigation.dialog is not none {
     navigation.close_dialog()

@@ -1,10 +1,14 @@
-// A change to a bridge or a truck can take the truck off its route, which mustn't go unnoticed.
+// Changing a road or a truck, or opening an older book, can take a truck off its route. That
+// mustn't go unnoticed.
 import widgets/toasts
 import ../rules/book { Book }
+import ../rules/route { Route, RouteId }
 
-pub fn announce(before: Book, after: Book) {
+pub fn announce(before: Map<RouteId, Route>, after: Book) {
   for id, route in after.routes {
-    truck_id = before.routes.get(id)?.truck else continue
+    if route.truck is not none { continue }
+
+    truck_id = before.get(id)?.truck else continue
     truck = after.trucks[truck_id]
     bridge = route.weak_bridge(after.roads, truck) else continue
     road = after.roads.segments[bridge].name

@@ -20,7 +20,7 @@ pub view SegmentForm(id: SegmentId?, initial: Segment) {
 
   fn save() {
     segment = Segment { ..@draft, name: @draft.name.trim() }
-    before = copy store.book
+    before = copy store.book.routes
     match id {
       some(known) => store.change(book => book.update_segment(known, segment))
       none => navigation.open(:segment(store.change(book => book.add_segment(segment))))
@@ -31,7 +31,9 @@ pub view SegmentForm(id: SegmentId?, initial: Segment) {
   }
 
   fn delete(known: SegmentId) {
+    before = copy store.book.routes
     store.change(book => book.remove_segment(known))
+    released.announce(before, store.book)
     navigation.close_dialog()
   }
 

@@ -21,7 +21,7 @@ pub view TruckForm(id: TruckId?) {
 
   fn save() {
     truck = entered() else return
-    before = copy store.book
+    before = copy store.book.routes
     store.change(book => match id {
       some(known) => book.update_truck(known, truck.name, truck.empty_weight, truck.hopper)
       none => _ = book.add_truck(truck)

@@ -1,9 +1,11 @@
 // The route book, and every way to change it. Other files can read a Book but can't write its
 // fields, so the claims below hold for every book that the page ever has.
 import json { Json }
+import ./gaps
 import ./refusal { Refusal }
-import ./roads { Junction, JunctionId, Roads, Segment, SegmentId, half_of_ids }
+import ./roads { Junction, JunctionId, Roads, Segment, SegmentId }
 import ./route { Route, RouteId, bears, total_length, total_plowed }
+import ./saved_book { SavedBook }
 import ./splitting
 import ./truck { Truck, TruckId }
 import ./units { Length, Weight }
@@ -12,7 +14,7 @@ pub type Book {
   pub readonly roads: Roads,
   pub readonly trucks: Map<TruckId, Truck>,
   pub readonly routes: Map<RouteId, Route>,
-  next_id: Int,
+  pub readonly next_id: Int,
 }
   // A route only names junctions and segments that exist, and a truck that's in service.
   claim every _, route in @routes { @roads.junctions.has(route.start) }
@@ -33,8 +35,13 @@ pub type Book {
       }
     }
   }
+  // That includes one that its driver couldn't avoid in crossing a gap.
+  claim every _, route in @routes {
+    if route.truck is some(id) and @trucks.get(id) is some(truck) {
+      gaps.are_passable(@roads.segments, truck, route.start, route.steps)
+    }
+  }
   // All the routes go out at once, so no truck has two.
-  // allow(slow-guard): A county has tens of routes, or at most hundreds.
   claim every id, route in @routes {
     every other_id, other in @routes {
       id == other_id or route.truck is none or route.truck != other.truck
@@ -48,14 +55,25 @@ pub type Book {
     if fails { self == old self }
   }
 
-// Reading a book tests the claims above, so a saved one can't get around them.
-pub Book is Json
+pub Book is StandIn {
+  fn stand_in(self) -> SavedBook { SavedBook.of(self) }
+
+  fn from_stand_in(take saved: SavedBook) -> Book? { Book.from_saved(saved) }
+}
+
+// A truck that was saved with a bridge in a gap that it's too heavy for comes off its route.
+pub fn Book.from_saved(saved: SavedBook) -> Book {
+  claim identical(result.roads, saved.roads) and identical(result.trucks, saved.trucks)
+  claim releases_only_overweight(saved.routes, result)
+
+  var routes = saved.routes
+  release_overweight_trucks(edit routes, saved.roads, saved.trucks)
+  Book { roads: saved.roads, trucks: saved.trucks, routes, next_id: saved.next_id }
+}
 
 pub fn Book.new() -> Book {
   Book { roads: Roads(), trucks: Map(), routes: Map(), next_id: 1 }
 }
-
-pub fn Book.has_ids_to_spare(self) -> Bool { @next_id <= half_of_ids and @roads.has_ids_to_spare() }
 
 pub fn Book.route_of(self, truck: TruckId) -> RouteId? {
   claim every id: RouteId {
@@ -101,40 +119,45 @@ pub fn Book.remove_junction(edit self, id: JunctionId) {
   @roads.remove_junction(id)
 }
 
+// A new road can open a way across a gap, by a bridge that's too weak for the route's truck.
 pub fn Book.add_segment(edit self, take segment: Segment) -> SegmentId {
   claim succeeds == is_road(old @roads, old segment)
   claim if succeeds {
     not (old @roads).segments.has(result) and sets_segment(old self, self, result, old segment)
   }
 
-  claim identical(@routes, old @routes)
+  claim if succeeds { releases_only_overweight(old @routes, self) }
 
-  @roads.add_segment(segment)
+  id = @roads.add_segment(segment)
+  release_overweight_trucks(edit @routes, @roads, @trucks)
+  id
 }
 
 // A bridge's new limit is a fact that the book has to accept, so it's the trucks that give way.
 pub fn Book.update_segment(edit self, id: SegmentId, segment: Segment) {
   claim succeeds == ((old @roads).segments.has(id) and is_road(old @roads, segment))
   claim if succeeds { sets_segment(old self, self, id, segment) }
-  claim if succeeds { releases_only_overweight(old self, self) }
+  claim if succeeds { releases_only_overweight(old @routes, self) }
 
   @roads.update_segment(id, segment)
   release_overweight_trucks(edit @routes, @roads, @trucks)
 }
 
+// The segment may have been a truck's only way around a bridge in a gap.
 pub fn Book.remove_segment(edit self, id: SegmentId) {
   claim fails == any _, route in old @routes {
     any step in route.steps { step.segment == id }
   }
 
   claim if succeeds { sets_segment(old self, self, id, none) }
-  claim identical(@routes, old @routes)
+  claim if succeeds { releases_only_overweight(old @routes, self) }
 
   for _, route in @routes {
     if route.follows(id) { fail Refusal.segment_in_use(route.name) }
   }
 
   @roads.remove_segment(id)
+  release_overweight_trucks(edit @routes, @roads, @trucks)
 }
 
 // Every trip along the segment becomes a trip along each of its parts. Returns the far part.
@@ -178,7 +201,7 @@ pub fn Book.update_truck(edit self, id: TruckId, name: Str, empty_weight: Weight
     sets_truck(old self, self, id, Truck { ..was, name, empty_weight, hopper })
   }
 
-  claim if succeeds { releases_only_overweight(old self, self) }
+  claim if succeeds { releases_only_overweight(old @routes, self) }
 
   truck = @trucks.get(id) else fail Refusal.missing
   @trucks[id] = Truck { name, empty_weight, hopper, is_retired: truck.is_retired }
@@ -343,8 +366,8 @@ spec fn is_road(roads: Roads, segment: Segment) -> Bool {
     and (segment.forward_lanes > 0 or segment.backward_lanes > 0)
 }
 
-spec fn releases_only_overweight(before: Book, after: Book) -> Bool {
-  (every id, _ in after.routes { before.routes.has(id) }) and every id, route in before.routes {
+spec fn releases_only_overweight(before: Map<RouteId, Route>, after: Book) -> Bool {
+  (every id, _ in after.routes { before.has(id) }) and every id, route in before {
     after.routes.get(id) == released(route, after.roads, after.trucks)
   }
 }

@@ -1,3 +1,4 @@
+import ./book { Book }
 import ./changes { Change, changed }
 import ./village { medium, plow, river_road, village_with }
 
@@ -16,13 +17,13 @@ fn number_starts(text: Str) -> List<Int> {
 test "with any one number at an extreme, a file is refused or can still be added to" {
   (village, _) = village_with([plow(river_road, :forward)], medium)
   text = json.encode(village)
-  expect parse(text) == village
+  expect parse(text).map(it => Book.from_saved(it)) == village
 
   start = each(number_starts(text))
   extreme = each(Int.min_value(), -1, 0, 100_000, Int.max_value() - 1, Int.max_value())
   opened = parse("{text[..start]}{extreme}{text[text.bytes.skip(start, numeric)..]}") else return
 
-  book = changed(opened, [
+  book = changed(Book.from_saved(opened), [
     Change.add_junction(0, 0), :add_segment(0, 1, 9, :local), :split(0, 9), :add_truck(9, 9),
     :add_route(0, :teal),
   ])

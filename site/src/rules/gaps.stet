@@ -1,7 +1,70 @@
 // The bridges that a driver would meet in crossing a route's gaps.
-import ./roads { JunctionId, Segment, SegmentId }
-import ./route { Step }
+import graph
+import ./continuity
+import ./roads { JunctionId, Roads, Segment, SegmentId }
+import ./route { Route, Step }
 import ./truck { Truck }
+import ./ways { Ways }
+
+// A bridge that's too weak for the truck, in the first gap where it can't avoid one.
+pub fn unavoidable_bridge(roads: Roads, route: Route, truck: Truck) -> SegmentId? {
+  claim (result is none) == are_passable(roads.segments, truck, route.start, route.steps)
+  claim if result is some(bridge) {
+    roads.segments.get(bridge) is some(road) and not is_within_limit(road, truck)
+  }
+
+  for at, step in route.steps {
+    (from, to) = (continuity.junction_after(roads, route, at), step.start(roads))
+    if can_get(roads.segments, truck, from, to) or not can_get(roads.segments, none, from, to) {
+      continue
+    }
+
+    return bridges_to_avoid(roads, truck, from, to).first()
+      else panic("every way has a weak bridge")
+  }
+
+  none
+}
+
+// Each bridge that's too weak for the truck and is on any shortest way across, nearest first.
+fn bridges_to_avoid(
+  roads: Roads,
+  truck: Truck,
+  from: JunctionId,
+  to: JunctionId,
+) -> List<SegmentId> {
+  direct = Ways(roads, none).along_shortest(roads, from, to).map(step => step.segment)
+  direct.filter(id => not truck.can_cross(roads.segments[id]))
+}
+
+fn can_get(
+  segments: Map<SegmentId, Segment>,
+  truck: Truck?,
+  from: JunctionId,
+  to: JunctionId,
+) -> Bool {
+  claim result == has_way(segments, truck, from, to)
+
+  if from == to { return true }
+
+  exits = exits_for(segments, truck)
+  graph.reachable([from], here => exits.get(here) else []).has(to)
+}
+
+// For each junction, those that the truck can drive to by one segment.
+fn exits_for(
+  segments: Map<SegmentId, Segment>,
+  truck: Truck?,
+) -> Map<JunctionId, List<JunctionId>> {
+  var exits = Map<JunctionId, List<JunctionId>>()
+  for _, road in segments {
+    if truck is some(it) and not it.can_cross(road) { continue }
+    if road.forward_lanes > 0 { exits.get_or_insert(road.from, []).push(road.to) }
+    if road.backward_lanes > 0 { exits.get_or_insert(road.to, []).push(road.from) }
+  }
+
+  exits
+}
 
 // No gap between `start` and the last step is barred to the truck.
 pub spec fn are_passable(

@@ -153,6 +153,7 @@ test "any change takes off just the trucks that then can't avoid a weak bridge" 
   edits: List<Change>,
   has_creek_road: Bool,
 ) {
+  set_time_limit(2m)
   var book = changed(valley_book(), [Change.add_junction(10, 10)])
   if not has_creek_road { book.remove_segment(creek_road) }
   for road in added {

@@ -61,7 +61,8 @@ pub fn Route.follows(self, segment: SegmentId) -> Bool {
   @steps.any(step => step.segment == segment)
 }
 
-// The first bridge on the route that the truck is too heavy for, whether it's plowed or driven.
+// A bridge on the route that the truck is too heavy for. It's the first that's plowed or driven, or
+// else one that can't be avoided in a gap.
 pub fn Route.weak_bridge(self, roads: Roads, truck: Truck) -> SegmentId? {
   claim (result is none) == bears(roads, self, truck)
   claim if result is some(bridge) { is_too_weak(roads, self, truck, bridge) }
@@ -70,7 +71,7 @@ pub fn Route.weak_bridge(self, roads: Roads, truck: Truck) -> SegmentId? {
     if not truck.can_cross(roads.segments[step.segment]) { return step.segment }
   }
 
-  none
+  gaps.unavoidable_bridge(roads, self, truck)
 }
 
 // Whether the truck can get through the route, gaps and all, with a full load of salt.

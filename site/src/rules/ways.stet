@@ -30,6 +30,19 @@ pub fn Ways.between(self, from: JunctionId, to: JunctionId) -> List<Step>? {
   path.edges.map(edge => @steps[edge])
 }
 
+// Each step that's part of a shortest way, nearest first. If several ways tie, they all count.
+pub fn Ways.along_shortest(self, roads: Roads, from: JunctionId, to: JunctionId) -> List<Step> {
+  (outward, onward) = (@distances_from(from), @distances_to(to))
+  least = outward.get(to) else return []
+  found = @steps.filter(step => {
+    before = outward.get(step.start(roads)) else return false
+    after = onward.get(step.end(roads)) else return false
+    before + step.length(roads) + after == least
+  })
+
+  found.sorted_by(step => outward[step.start(roads)])
+}
+
 // How far it is to each junction that can be reached from this one.
 pub fn Ways.distances_from(self, from: JunctionId) -> Map<JunctionId, Miles> {
   @by_junction(@network.shortest_paths([@nodes[from]], @lengths))

@@ -94,7 +94,26 @@ test "a truck that gets too heavy for a bridge in a gap comes off" {
   expect_truck(tab, "No truck")
 }
 
+test "a truck that can go around is warned off a weak bridge on any shortest way" {
+  set_time_limit(2m)
+  tab = open_book(valley_book())
+  add_road(tab, "Long Way", "3")
+  assign_heavy(tab)
+
+  warning = "{plain_gap} Don't cross the bridge on Creek Road."
+  for (miles, report) in [("3.00", warning), ("1.00", warning), ("0.99", "{plain_gap}")] {
+    edit_road(tab, "Long Way", "Length in miles", miles)
+    expect finding(tab) == ["Heavy · 2.00 mi · 800 lb of salt", report]
+    go_to_route(tab, "Valley")
+    expect tab.texts(css(".step .problem span")) == [report.replace("Step 2: ", "")]
+    tab.click("Driver's sheet")
+    expect tab.texts(css("dialog .alert")) == [report]
+    tab.click("Close")
+  }
+}
+
 test "a truck comes off when its way around is closed or deleted, and Undo restores both" {
+  set_time_limit(2m)
   tab = open_book(valley_book())
   add_road(tab, "Long Way", "3")
   assign_heavy(tab)

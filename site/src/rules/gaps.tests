@@ -1,4 +1,5 @@
 // Compares the rules for gaps with a slow model, which lists every way across.
+import ../problems
 import ./book { Book }
 import ./changes { Change, changed }
 import ./roads { Direction, Junction, Place, Roads }
@@ -137,6 +138,19 @@ test "a truck is called too heavy, and is refused, just when it can't avoid a we
       }
 
       expect bridges.is_empty()
+    }
+  }
+}
+
+test "a gap's report names just the weak bridges on its shortest ways, once each" (added: Added) {
+  book = wider_valley(added)
+  for route in one_step_routes(book.roads) {
+    expect not problems.of_route(book, route).any(it => it.contains("bridge"))
+    for id, truck in book.trucks {
+      report = problems.of_route(book, Route { ..route, truck: id }).join(" ")
+      named = report.split_text("Don't cross the bridge on ").list()[1..].map(it => it.cut('.').0)
+      weak = Set.of(weak_on_shortest(book.roads, truck, ways_before(book.roads, route, 0)))
+      expect named.sorted() == weak.keys().map(it => book.roads.segments[it].name[..]).sorted()
     }
   }
 }

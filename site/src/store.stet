@@ -1,5 +1,4 @@
 // The book that's open, which is saved in the browser after every change.
-import json
 import router
 import storage
 import extra/undo { History }
@@ -19,7 +18,7 @@ const storage_key = "route-book"
 
 live saved = storage.slot(
   storage_key,
-  sample.tamarack_county(),
+  SavedBook.of(sample.tamarack_county()),
   area: :unsent,
   shows_notice: false,
   on.outside_change: catch_up(),
@@ -35,7 +34,7 @@ data Version { book: Book, mark: route_editor.Mark? }
 
 var history = History<Version>.new(max_steps: 200)
 
-pub live book = @saved.value
+pub live book = Book.from_saved(@saved.value)
 pub live is_first_visit = @saved.found is none
 pub live is_unreadable = @saved.is_unreadable
 pub live has_unreadable_text = @is_unreadable or @has_set_aside
@@ -54,12 +53,11 @@ task guard_unsaved_changes {
   await router.ask_before_leaving("Leave without saving your changes?")
 }
 
-task greet { announce_released() }
+// An older page may have saved a truck that now has to come off. It stays saved until a change.
+task announce_released {
+  restart on @saved.value
 
-// Reading the saved book may have taken a truck off. Its text still has that truck, until a change.
-fn announce_released() {
-  written = json.try_decode<SavedBook>(saved_text() else return) else return
-  released.announce(written.routes, Book.from_saved(written))
+  released.announce(@saved.value.routes, @book)
 }
 
 // Makes a change as one step that can be undone. If any part of it is refused, none is kept.
@@ -135,7 +133,7 @@ fn check_up_to_date() {
 }
 
 fn save(next: Book) {
-  @saved.set(next)
+  @saved.set(SavedBook.of(next))
   @has_set_aside = not set_aside_texts().is_empty()
   if @is_unsaved { @text_at_failure = saved_text() }
 }
@@ -148,7 +146,6 @@ fn warn_of(refusal: Refusal) { toasts.show(refusal.explain(), kind: :warning) }
 // would erase that tab's work.
 fn catch_up() {
   @history.clear()
-  announce_released()
   @has_set_aside = not set_aside_texts().is_empty()
   if navigation.dialog is not none {
     navigation.close_dialog()

@@ -1,7 +1,8 @@
 // What's wrong with a route, in a dispatcher's words.
 import ./rules/book { Book }
 import ./rules/continuity { Fault }
-import ./rules/roads { Roads }
+import ./rules/gaps
+import ./rules/roads { JunctionId }
 import ./rules/route { Route, Step }
 import ./rules/salt
 import ./words
@@ -12,7 +13,7 @@ pub fn of_route(book: Book, route: Route) -> List<Text> {
   var found = List<Text>()
   if route.truck is none { found.push(no_truck) }
   for (position, fault) in continuity.faults(book.roads, route) {
-    found.push("Step {position + 1}: {describe(book.roads, route.steps[position], fault)}")
+    found.push("Step {position + 1}: {describe(book, route, route.steps[position], fault)}")
   }
 
   if salt_warning(book, route) is some(warning) { found.push(warning) }
@@ -30,13 +31,23 @@ pub fn shortage(book: Book, route: Route) -> salt.Shortage? {
   salt.first_shortage(book.roads, route, try book.truck_on(route))
 }
 
-pub fn describe(roads: Roads, step: Step, fault: Fault) -> Text {
+pub fn describe(book: Book, route: Route, step: Step, fault: Fault) -> Text {
+  roads = book.roads
   road = roads.segments[step.segment].name
   way = words.heading(roads, step.segment, step.direction)
   match fault {
     :gap(from, to) =>
       "There's a gap from {roads.junctions[from].name} to {roads.junctions[to].name}."
+        + bridge_warnings(book, route, from, to)
     :wrong_way => "{road} is one-way, and can't be driven {way}."
     :no_such_lane => "{road} has no such lane {way}."
   }
+}
+
+// Both parts of a split segment have its name and its limit, and one warning does for them.
+fn bridge_warnings(book: Book, route: Route, from: JunctionId, to: JunctionId) -> Text {
+  truck = book.truck_on(route) else return ""
+  bridges = gaps.bridges_to_avoid(book.roads, truck, from, to)
+  names = Set.of(bridges.map(id => copy book.roads.segments[id].name))
+  names.keys().map(name => " Don't cross the bridge on {name}.").join("")
 }

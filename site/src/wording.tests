@@ -3,6 +3,7 @@
 import ./rules/book { Book }
 import ./rules/continuity { Fault }
 import ./rules/coverage { Lane }
+import ./rules/gaps
 import ./rules/roads { Direction, Junction, SegmentId }
 import ./rules/route { Route, Step }
 import ./rules/salt
@@ -57,11 +58,19 @@ pub fn cause(book: Book, lane: Lane) -> Text {
   }
 }
 
-pub fn fault(book: Book, step: Step, kind: Fault) -> Text {
+pub fn fault(book: Book, route: Route, step: Step, kind: Fault) -> Text {
   along = way(book, step.segment, step.direction)
   match kind {
-    :gap(from, to) =>
-      "There's a gap from {book.roads.junctions[from].name} to {book.roads.junctions[to].name}."
+    :gap(from, to) => {
+      var report = "There's a gap from {book.roads.junctions[from].name} to {book.roads.junctions[to].name}."
+      truck = book.trucks[route.truck else return report]
+      for id in gaps.bridges_to_avoid(book.roads, truck, from, to) {
+        warning = " Don't cross the bridge on {book.roads.segments[id].name}."
+        if not report.contains(warning) { report += warning }
+      }
+
+      report
+    }
     :wrong_way => "{along.road} is one-way, and can't be driven {along.heading}."
     :no_such_lane => "{along.road} has no such lane {along.heading}."
   }
@@ -80,7 +89,7 @@ pub fn salt_warning(book: Book, route: Route) -> List<Text> {
 
 pub fn problems(book: Book, route: Route) -> List<Text> {
   var found = continuity.faults(book.roads, route)
-    .map(((at, kind)) => "Step {at + 1}: {fault(book, route.steps[at], kind)}")
+    .map(((at, kind)) => "Step {at + 1}: {fault(book, route, route.steps[at], kind)}")
   if route.truck is none {
     found.insert(0, "No truck is assigned, so it clears nothing.")
   }

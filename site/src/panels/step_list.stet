@@ -58,7 +58,7 @@ view Notes(route: Route, position: Size) {
 
   for fault in continuity.faults_at(roads, route, position) key fault {
     <p class="note problem">
-      <span>{problems.describe(roads, step, fault)}</span>
+      <span>{problems.describe(store.book, route, step, fault)}</span>
       if fault is :gap(_, _) {
         <button class="small" on.click={route_editor.close_gap(position)}>"Close the gap"</button>
       }

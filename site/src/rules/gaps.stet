@@ -27,12 +27,14 @@ pub fn unavoidable_bridge(roads: Roads, route: Route, truck: Truck) -> SegmentId
 }
 
 // Each bridge that's too weak for the truck and is on any shortest way across, nearest first.
-fn bridges_to_avoid(
+pub fn bridges_to_avoid(
   roads: Roads,
   truck: Truck,
   from: JunctionId,
   to: JunctionId,
 ) -> List<SegmentId> {
+  if roads.segments.all((_, road) => truck.can_cross(road)) { return [] }
+
   direct = Ways(roads, none).along_shortest(roads, from, to).map(step => step.segment)
   direct.filter(id => not truck.can_cross(roads.segments[id]))
 }

@@ -6,7 +6,7 @@ import ./roads { Direction, Junction, Place, Roads }
 import ./route { Route }
 import ./spares
 import ./units { Miles, Tons }
-import ./valley { creek_road, valley_book }
+import ./valley { creek_road, heavy, light, valley, valley_book }
 import ./village { drive }
 
 // Every way that obeys one-way roads, and passes no junction twice.
@@ -153,6 +153,15 @@ test "a gap's report names just the weak bridges on its shortest ways, once each
       expect named.sorted() == weak.keys().map(it => book.roads.segments[it].name[..]).sorted()
     }
   }
+}
+
+test "a bridge's road is named once, though it has been split" {
+  var book =
+    wider_valley([Road { from: 1, to: 2, is_long: true, is_one_way: false, limit: :no_limit }])
+  book.retire(light, heavy)
+  _ = book.split(creek_road, 0.5, "Ford")
+  expect problems.of_route(book, book.routes[valley])
+    == ["Step 2: There's a gap from Mill to Farm. Don't cross the bridge on Creek Road."]
 }
 
 fn expect_only_overweight_released(before: Book, after: Book) {

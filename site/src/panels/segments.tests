@@ -1,5 +1,5 @@
-import test_tabs { css, open_tab }
-import ../dispatcher { lane, open_segment, uncovered_count }
+import test_tabs { BrowserTab, css, open_tab }
+import ../dispatcher { go_to_route, lane, open_segment, steps, uncovered_count }
 
 with test_tabs
 
@@ -109,4 +109,53 @@ test "a segment can be added and deleted, unless a route follows it" {
   tab.click("Edit segment")
   tab.click("Delete")
   expect uncovered_count(tab) == 4
+}
+
+// What Findings says of Lakeside and of School Road, and the lane-miles that are missed.
+fn school_findings(tab: BrowserTab) -> (List<Text>, List<Text>, Text) {
+  tab.click(css("[role=tab]:first-child"))
+  (
+    tab.texts(css(".route-card[data-color=teal] .problem")),
+    tab.texts(css("tbody button")).filter(it => it.starts_with("School Road")),
+    tab.texts(css(".figures dd"))[1],
+  )
+}
+
+test "swapping a segment's ends leaves its lanes and its routes as they were" {
+  tab = open_segment("Old Mill to High School")
+  tab.click("Edit segment")
+  tab.type("Lanes toward High School", "2")
+  tab.click("Save")
+  expected: (List<Text>, List<Text>, Text) = (
+    ["Step 8: There's a gap from Courthouse to High School."],
+    ["School Road, eastbound lane 2"],
+    "15.60",
+  )
+  expect school_findings(tab) == expected
+
+  tab.click("School Road, eastbound lane 2")
+  tab.click("Edit segment")
+  tab.type("From", "High School")
+  tab.type("To", "Old Mill")
+  expect (tab.value("Lanes toward High School"), tab.value("Lanes toward Old Mill")) == ("2", "1")
+  tab.click("Save")
+  expect tab.is_visible("High School to Old Mill")
+  expect school_findings(tab) == expected
+}
+
+test "an end that moves to the other box keeps its part in each step" {
+  tab = open_segment("Old Mill to High School")
+  tab.click("Edit segment")
+  tab.type("From", "High School")
+  tab.type("To", "Cedar Swamp")
+  tab.click("Save")
+  expect school_findings(tab).0 == [
+    "Step 2: There's a gap from Old Mill to Cedar Swamp.",
+    "Step 8: There's a gap from Courthouse to High School.",
+    "Step 11: There's a gap from Cedar Swamp to Old Mill.",
+  ]
+
+  go_to_route(tab, "Lakeside")
+  expect steps(tab)[1] == "Cedar Swamp to High School"
+  expect steps(tab)[9] == "High School to Cedar Swamp"
 }

@@ -86,6 +86,44 @@ test "the segment form saves what was entered" {
   expect saved(tab) == book
 }
 
+test "whichever ends are picked, lanes keep their direction, and the form saves what it shows" {
+  set_time_limit(2m)
+  book = rough_county()
+  id = segment_between(book, "County Yard", "Courthouse")
+  tab = open_book(book)
+  click_each(tab, ["Roads", in_row("County Yard to Courthouse", css("button"))])
+
+  // The road has 3 lanes toward Courthouse, and 1 toward County Yard until 2 are typed.
+  is_from_first = each(true, false)
+  for (from, to, toward_from, toward_to) in [
+    ("County Yard", "Courthouse", 2, 3), ("Courthouse", "County Yard", 3, 2),
+    ("County Yard", "Quarry", 2, 3), ("Quarry", "County Yard", 3, 2),
+    ("Quarry", "Courthouse", 2, 3), ("Courthouse", "Quarry", 3, 2),
+    ("Quarry", "Hospital", 2, 3),
+  ] {
+    tab.click("Edit segment")
+    tab.type("Lanes toward County Yard", "2")
+    if is_from_first { tab.type("From", from) }
+    tab.type("To", to)
+    tab.type("From", from)
+    expect tab.value("Lanes toward {from}") == "{toward_from}"
+    expect tab.value("Lanes toward {to}") == "{toward_to}"
+
+    fill_in(tab, if is_from_first { [] } else { [("Lanes toward {to}", "4")] })
+    var expected = copy book
+    expected.update_segment(id, Segment {
+      ..book.roads.segments[id],
+      from: junction_named(book, from),
+      to: junction_named(book, to),
+      forward_lanes: if is_from_first { toward_to } else { 4 },
+      backward_lanes: toward_from,
+    })
+
+    expect saved(tab) == expected
+    tab.click("Undo")
+  }
+}
+
 test "the split form measures from the junction that it names" {
   var book = rough_county()
   tab = open_book(book)

@@ -8,6 +8,7 @@ import ./route { Route, RouteId, bears, total_length, total_plowed }
 import ./saved_book { SavedBook }
 import ./splitting
 import ./truck { Truck, TruckId }
+import ./turning
 import ./units { Length, Weight }
 
 pub type Book {
@@ -137,7 +138,7 @@ pub fn Book.add_segment(edit self, take segment: Segment) -> SegmentId {
 pub fn Book.update_segment(edit self, id: SegmentId, segment: Segment) {
   claim succeeds == ((old @roads).segments.has(id) and is_road(old @roads, segment))
   claim if succeeds { sets_segment(old self, self, id, segment) }
-  claim if succeeds { releases_only_overweight(old @routes, self) }
+  claim if succeeds { follow_edit(old self, self, id) }
 
   @roads.update_segment(id, segment)
   release_overweight_trucks(edit @routes, @roads, @trucks)
@@ -369,6 +370,17 @@ spec fn is_road(roads: Roads, segment: Segment) -> Bool {
 spec fn releases_only_overweight(before: Map<RouteId, Route>, after: Book) -> Bool {
   (every id, _ in after.routes { before.has(id) }) and every id, route in before {
     after.routes.get(id) == released(route, after.roads, after.trucks)
+  }
+}
+
+// Each route follows the segment's ends, and then loses its truck if that's too heavy for it.
+spec fn follow_edit(before: Book, after: Book, id: SegmentId) -> Bool {
+  was = before.roads.segments.get(id) else return false
+  segment = after.roads.segments.get(id) else return false
+  (every key, _ in after.routes { before.routes.has(key) }) and every key, route in before.routes {
+    after.routes.get(key) is some(now)
+      and turning.follow_ends(route.steps, now.steps, id, was, segment)
+      and now == released(Route { ..route, steps: now.steps }, after.roads, after.trucks)
   }
 }
 

@@ -8,7 +8,7 @@ import ./coverage { Lane }
 import ./detours
 import ./planning
 import ./progress
-import ./roads { JunctionId, Segment }
+import ./roads { JunctionId, Segment, SegmentId }
 import ./route { Route, Step }
 import ./salt
 import ./truck { Truck }
@@ -210,10 +210,43 @@ test "a split changes no gap, no shortage and no lane's coverage" (
   expect miles_missed(after) == miles_missed(before)
   for id, was in before.routes {
     now = after.routes[id]
-    expect gaps(after, now) == gaps(before, was)
+    expect now.truck == was.truck and gaps(after, now) == gaps(before, was)
     expect salt.total(after.roads, now) == salt.total(before.roads, was)
     for _, truck in before.trucks {
       expect mile_of_empty_hopper(after, now, truck) == mile_of_empty_hopper(before, was, truck)
+    }
+  }
+}
+
+// Each lane that's missed, by the junction that it leads to.
+fn missed_lanes(book: Book) -> Set<(SegmentId, JunctionId, Int)> {
+  Set.of(
+    coverage.uncovered_lanes(book)
+      .map(it => (it.segment, ends(book, it.driving_step()).1, Int(it.number)))
+  )
+}
+
+test "swapping a segment's ends changes no route's figures, faults or truck, and no lane's coverage" (
+  origin: Origin,
+  edits: List<Change>,
+) {
+  before = book_from(origin, edits)
+  for id, road in before.roads.segments {
+    var after = copy before
+    after.update_segment(id, Segment {
+      ..road,
+      from: road.to,
+      to: road.from,
+      forward_lanes: road.backward_lanes,
+      backward_lanes: road.forward_lanes,
+    })
+
+    expect missed_lanes(after) == missed_lanes(before)
+    for key, was in before.routes {
+      now = after.routes[key]
+      expect now.truck == was.truck and now.length(after.roads) == was.length(before.roads)
+      expect continuity.faults(after.roads, now) == continuity.faults(before.roads, was)
+      expect salt.used_since_refill(after.roads, now) == salt.used_since_refill(before.roads, was)
     }
   }
 }

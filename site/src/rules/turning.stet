@@ -1,0 +1,31 @@
+// How routes follow a segment whose ends are changed.
+import ./roads { Segment, SegmentId }
+import ./route { Step }
+
+// The steps are the same, except that those along the segment have followed its ends.
+pub spec fn follow_ends(
+  before: [Step],
+  after: [Step],
+  id: SegmentId,
+  was: Segment,
+  now: Segment,
+) -> Bool {
+  after.size == before.size and every at in 0..before.size {
+    if before[at].segment == id {
+      keeps_parts(before[at], after[at], was, now)
+    } else {
+      after[at] == before[at]
+    }
+  }
+}
+
+// A step still leaves, or arrives at, each end that the segment still has. If both ends are new,
+// the new `from` stands for the old one.
+spec fn keeps_parts(before: Step, after: Step, was: Segment, now: Segment) -> Bool {
+  (left, reached) = (was.start(before.direction), was.end(before.direction))
+  after.segment == before.segment
+    and after.blade == before.blade
+    and (if now.meets(left) { now.start(after.direction) == left })
+    and (if now.meets(reached) { now.end(after.direction) == reached })
+    and (now.meets(left) or now.meets(reached) or after.direction == before.direction)
+}

@@ -2,6 +2,7 @@
 import ../navigation
 import ../rules/refusal { Refusal }
 import ../rules/roads { JunctionId, LaneCount, Priority, Roads, Segment, SegmentId }
+import ../rules/turning
 import ../rules/units { Length, Miles }
 import ../store
 import ./form_dialog { DeleteButton, FormDialog, JunctionField, NameField }
@@ -18,8 +19,15 @@ pub view SegmentForm(id: SegmentId?, initial: Segment) {
   var draft = initial
   var refusal: Refusal? = none
 
+  // Lanes keep their direction as steps do, so the draft counts them the way that `initial` runs.
+  live is_turned = id is not none and turning.is_turned(initial, @draft)
+
   fn save() {
-    segment = Segment { ..@draft, name: @draft.name.trim() }
+    var segment = Segment { ..@draft, name: @draft.name.trim() }
+    if @is_turned {
+      (segment.forward_lanes, segment.backward_lanes) = (@draft.backward_lanes, @draft.forward_lanes)
+    }
+
     before = copy store.book.routes
     match id {
       some(known) => store.change(book => book.update_segment(known, segment))
@@ -51,8 +59,13 @@ pub view SegmentForm(id: SegmentId?, initial: Segment) {
     <div class="pair">
       <JunctionField label="From" junction={edit @draft.from}/>
       <JunctionField label="To" junction={edit @draft.to}/>
-      <LanesField toward={@draft.from} count={edit @draft.backward_lanes}/>
-      <LanesField toward={@draft.to} count={edit @draft.forward_lanes}/>
+      if @is_turned {
+        <LanesField toward={@draft.from} count={edit @draft.forward_lanes}/>
+        <LanesField toward={@draft.to} count={edit @draft.backward_lanes}/>
+      } else {
+        <LanesField toward={@draft.from} count={edit @draft.backward_lanes}/>
+        <LanesField toward={@draft.to} count={edit @draft.forward_lanes}/>
+      }
       <label>
         "Length in miles" <input required inputmode="decimal" value={edit @draft.length}/>
       </label>

@@ -140,7 +140,9 @@ pub fn Book.update_segment(edit self, id: SegmentId, segment: Segment) {
   claim if succeeds { sets_segment(old self, self, id, segment) }
   claim if succeeds { follow_edit(old self, self, id) }
 
+  was = copy (@roads.segments.get(id) else fail Refusal.missing)
   @roads.update_segment(id, segment)
+  turning.follow(edit @routes, id, was, segment)
   release_overweight_trucks(edit @routes, @roads, @trucks)
 }
 

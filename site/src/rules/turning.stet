@@ -1,6 +1,22 @@
 // How routes follow a segment whose ends are changed.
 import ./roads { Segment, SegmentId }
-import ./route { Step }
+import ./route { Route, RouteId, Step }
+
+// Whether an end has moved to the other box, so that what was forward is now backward.
+pub fn is_turned(was: Segment, now: Segment) -> Bool { now.from == was.to or now.to == was.from }
+
+// Makes each route follow a segment that has changed from `was` to `now`.
+pub fn follow(edit routes: Map<RouteId, Route>, id: SegmentId, was: Segment, now: Segment) {
+  if not is_turned(was, now) { return }
+
+  for _, edit route in routes {
+    route.steps = route.steps.map(step => if step.segment == id { turned(step) } else { step })
+  }
+}
+
+fn turned(step: Step) -> Step {
+  Step { ..step, direction: if step.direction == :forward { :backward } else { :forward } }
+}
 
 // The steps are the same, except that those along the segment have followed its ends.
 pub spec fn follow_ends(

@@ -69,3 +69,23 @@ test "a long route's sheet has every step" with test_tabs {
   tab.click("Driver's sheet")
   expect tab.count(css("dialog tbody tr")) == 38
 }
+
+test "a large county can be revised though nearly every step follows a gap" with test_tabs {
+  set_time_limit(2m)
+  var book = grid_county()
+  for id, route in copy book.routes {
+    book.update_route(id, Route { ..route, steps: route.steps.reversed() })
+  }
+
+  // This is the end of Avenue 0, from Corner 360 to Corner 380.
+  (id, road) = (book.roads.segments.key_at(0), copy book.roads.segments.values()[0])
+  book.update_segment(id, Segment { ..road, bridge_limit: 10 })
+  tab = open_book(book)
+  go_to_route(tab, "Route 19")
+  tab.click("Edit route")
+  tab.type("Starts at", "Corner 360")
+  tab.click("Save")
+  expect tab.count("Close the gap") == 37
+  expect tab.texts(css(".step .problem span")).filter(it => it.contains("bridge"))
+    == ["There's a gap from Corner 360 to Corner 381. Don't cross the bridge on Avenue 0."]
+}

@@ -155,7 +155,7 @@ fn expect_steps(tab: BrowserTab, book: Book, route: Route) {
   var lines = List<Text>()
   for at, step in route.steps {
     along = way(book, step.segment, step.direction)
-    lines += faults.filter(it => it.0 == at).map(it => wording.fault(book, route, step, it.1))
+    lines += faults.filter(it => it.0 == at).map(it => wording.fault(book, route, at, it.1))
     if at > 0 and along.from.has_salt_shed { lines.push("Refill at {along.from.name}") }
     blade: Text = match step.blade {
       :up => "Drive only"

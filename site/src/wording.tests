@@ -58,13 +58,15 @@ pub fn cause(book: Book, lane: Lane) -> Text {
   }
 }
 
-pub fn fault(book: Book, route: Route, step: Step, kind: Fault) -> Text {
+pub fn fault(book: Book, route: Route, at: Size, kind: Fault) -> Text {
+  step = route.steps[at]
   along = way(book, step.segment, step.direction)
   match kind {
     :gap(from, to) => {
-      var report = "There's a gap from {book.roads.junctions[from].name} to {book.roads.junctions[to].name}."
+      var report =
+        "There's a gap from {book.roads.junctions[from].name} to {book.roads.junctions[to].name}."
       truck = book.trucks[route.truck else return report]
-      for id in gaps.bridges_to_avoid(book.roads, truck, from, to) {
+      for id in gaps.bridges_to_avoid(book.roads, route, truck).get(at) else [] {
         warning = " Don't cross the bridge on {book.roads.segments[id].name}."
         if not report.contains(warning) { report += warning }
       }
@@ -89,7 +91,7 @@ pub fn salt_warning(book: Book, route: Route) -> List<Text> {
 
 pub fn problems(book: Book, route: Route) -> List<Text> {
   var found = continuity.faults(book.roads, route)
-    .map(((at, kind)) => "Step {at + 1}: {fault(book, route, route.steps[at], kind)}")
+    .map(((at, kind)) => "Step {at + 1}: {fault(book, route, at, kind)}")
   if route.truck is none {
     found.insert(0, "No truck is assigned, so it clears nothing.")
   }

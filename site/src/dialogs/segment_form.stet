@@ -25,7 +25,8 @@ pub view SegmentForm(id: SegmentId?, initial: Segment) {
   fn save() {
     var segment = Segment { ..@draft, name: @draft.name.trim() }
     if @is_turned {
-      (segment.forward_lanes, segment.backward_lanes) = (@draft.backward_lanes, @draft.forward_lanes)
+      (segment.forward_lanes, segment.backward_lanes) =
+        (@draft.backward_lanes, @draft.forward_lanes)
     }
 
     before = copy store.book.routes

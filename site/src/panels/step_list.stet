@@ -28,6 +28,7 @@ fn rows_of(steps: [Step]) -> List<Row> {
 
 pub view StepList(route: Route) {
   live rows = rows_of(route.steps)
+  live bridges = problems.bridges_to_avoid(store.book, route)
   live dry_position = problems.shortage(store.book, route)?.position
 
   <Sortable
@@ -41,7 +42,11 @@ pub view StepList(route: Route) {
   >
     view row(item) {
       <div class="step" id="step-{item.position}">
-        <Notes route={route} position={item.position}/>
+        <Notes
+          route={route}
+          position={item.position}
+          weak_bridges={@bridges.get(item.position) else []}
+        />
         <StepLine position={item.position} step={item.step}/>
         if @dry_position == item.position {
           <p class="note problem">"The salt runs out on this step."</p>
@@ -52,13 +57,13 @@ pub view StepList(route: Route) {
 }
 
 // What a driver would meet before setting off on this step.
-view Notes(route: Route, position: Size) {
+view Notes(route: Route, position: Size, weak_bridges: [SegmentId]) {
   roads = store.book.roads
   step = route.steps.get(position) else return
 
   for fault in continuity.faults_at(roads, route, position) key fault {
     <p class="note problem">
-      <span>{problems.describe(store.book, route, step, fault)}</span>
+      <span>{problems.describe(roads, step, fault, weak_bridges)}</span>
       if fault is :gap(_, _) {
         <button class="small" on.click={route_editor.close_gap(position)}>"Close the gap"</button>
       }

@@ -2,7 +2,7 @@
 import ../problems
 import ./book { Book }
 import ./changes { Change, changed }
-import ./roads { Direction, Junction, Place, Roads }
+import ./roads { Direction, Junction, Place, Roads, Segment }
 import ./route { Route }
 import ./spares
 import ./units { Miles, Tons }

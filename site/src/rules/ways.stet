@@ -31,16 +31,28 @@ pub fn Ways.between(self, from: JunctionId, to: JunctionId) -> List<Step>? {
 }
 
 // Each step that's part of a shortest way, nearest first. If several ways tie, they all count.
-pub fn Ways.along_shortest(self, roads: Roads, from: JunctionId, to: JunctionId) -> List<Step> {
-  (outward, onward) = (@distances_from(from), @distances_to(to))
-  least = outward.get(to) else return []
-  found = @steps.filter(step => {
-    before = outward.get(step.start(roads)) else return false
-    after = onward.get(step.end(roads)) else return false
-    before + step.length(roads) + after == least
-  })
+pub fn Ways.along_shortest(self, from: JunctionId, to: JunctionId) -> List<Step> {
+  var search = graph.Search.new(@network.graph.node_count), nearer = List<(Size, Int)>()
+  search.start([graph.Step { to: @nodes[from], cost: 0 }])
+  while search.next() is some((node, cost)) {
+    if node == @nodes[to] { break }
+    nearer.push((node, cost))
+    search.relax_out_edges(@network, @lengths, _ => 0)
+  }
 
-  found.sorted_by(step => outward[step.start(roads)])
+  // Working back from the end, a step counts if it loses no ground to a junction that counts.
+  var on_the_way = Set.of([@nodes[to]]), found = List<Step>()
+  for (node, cost) in reverse nearer {
+    for at, edge in @network.out_edges(node) {
+      next = Size(@network.successors(node)[at])
+      if on_the_way.has(next) and search.paths.cost(next) == cost + @lengths[edge] {
+        on_the_way.add(node)
+        found.push(@steps[edge])
+      }
+    }
+  }
+
+  found.reversed()
 }
 
 // How far it is to each junction that can be reached from this one.

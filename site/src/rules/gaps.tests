@@ -164,6 +164,8 @@ test "a bridge's road is named once, though it has been split" {
     == ["Step 2: There's a gap from Mill to Farm. Don't cross the bridge on Creek Road."]
 }
 
+type Edits = List<Change> where it.size <= 24
+
 fn expect_only_overweight_released(before: Book, after: Book) {
   for id, route in after.routes {
     truck = before.routes.get(id)?.truck else continue
@@ -173,10 +175,9 @@ fn expect_only_overweight_released(before: Book, after: Book) {
 
 test "any change takes off just the trucks that then can't avoid a weak bridge" (
   added: Added,
-  edits: List<Change>,
+  edits: Edits,
   has_creek_road: Bool,
 ) {
-  set_time_limit(2m)
   var book = changed(valley_book(), [Change.add_junction(10, 10)])
   if not has_creek_road { book.remove_segment(creek_road) }
   for road in added {

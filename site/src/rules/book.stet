@@ -184,7 +184,28 @@ pub fn Book.split(edit self, id: SegmentId, distance: Length, junction_name: Str
 
   claim identical(@trucks, old @trucks)
 
-  splitting.split(edit @roads, edit @routes, id, distance, junction_name)
+  far = splitting.split(edit @roads, edit @routes, id, distance, junction_name)
+  prove every key, route in old @routes {
+    if route.truck is some(truck) {
+      gaps.are_passable(@roads.segments, @trucks[truck], route.start, @routes[key].steps)
+    }
+  } by {
+    if route.truck is some(it) and @trucks.get(it) is some(truck) {
+      splitting.split_bars_no_gap(
+        old @roads,
+        @roads,
+        id,
+        far,
+        distance,
+        junction_name,
+        truck,
+        route.start,
+        route.steps,
+      )
+    }
+  }
+
+  far
 }
 
 pub fn Book.add_truck(edit self, take truck: Truck) -> TruckId {

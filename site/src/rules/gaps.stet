@@ -10,8 +10,18 @@ import ./ways { Ways }
 data Gap { position: Size, from: JunctionId, to: JunctionId }
 
 fn gaps_in(roads: Roads, route: Route) -> List<Gap> {
+  claim every gap in result { gap_before(roads, route, gap.position) == gap }
+  claim every at in 0..route.steps.size {
+    if gap_before(roads, route, at) is some(gap) { result.has(gap) }
+  }
+
   var found = List<Gap>()
   for position, step in route.steps {
+    invariant every gap in found { gap_before(roads, route, gap.position) == gap }
+    invariant every at in 0..position {
+      if gap_before(roads, route, at) is some(gap) { found.has(gap) }
+    }
+
     (from, to) = (continuity.junction_after(roads, route, position), step.start(roads))
     if from != to { found.push(Gap { position, from, to }) }
   }
@@ -24,6 +34,10 @@ pub fn unavoidable_bridge(roads: Roads, route: Route, truck: Truck) -> SegmentId
   claim (result is none) == are_passable(roads.segments, truck, route.start, route.steps)
   claim if result is some(bridge) {
     roads.segments.get(bridge) is some(road) and not is_within_limit(road, truck)
+  }
+
+  prove every here: JunctionId { has_way(roads.segments, truck, here, here) } by {
+    reach.stays_put(roads.segments, truck, here)
   }
 
   gaps = gaps_in(roads, route)
@@ -49,8 +63,19 @@ pub fn bridges_to_avoid(roads: Roads, route: Route, truck: Truck) -> Map<Size, L
 
 // Each bridge that's too weak for the truck and is on any shortest way across, nearest first.
 fn weak_bridges(roads: Roads, all_ways: Ways, truck: Truck, gap: Gap) -> List<SegmentId> {
+  claim every id in result {
+    roads.segments.get(id) is some(road) and not is_within_limit(road, truck)
+  }
+
   direct = all_ways.along_shortest(gap.from, gap.to).map(step => step.segment)
   direct.filter(id => not truck.can_cross(roads.segments[id]))
+}
+
+spec fn gap_before(roads: Roads, route: Route, at: Size) -> Gap? {
+  step = try route.steps.get(at)
+  from = arrival(roads.segments, route.start, route.steps[..at])
+  to = (try roads.segments.get(step.segment)).start(step.direction)
+  if from == to { none } else { Gap { position: at, from, to } }
 }
 
 // No gap between `start` and the last step is barred to the truck.
@@ -60,6 +85,8 @@ pub spec fn are_passable(
   start: JunctionId,
   steps: [Step],
 ) -> Bool {
+  opaque
+
   every at in 0..steps.size {
     if segments.get(steps[at].segment) is some(road) {
       not is_barred(
@@ -72,12 +99,28 @@ pub spec fn are_passable(
   }
 }
 
-spec fn arrival(segments: Segments, start: JunctionId, steps: [Step]) -> JunctionId {
+pub spec fn arrival(segments: Segments, start: JunctionId, steps: [Step]) -> JunctionId {
   last = steps.last() else return start
   segments.get(last.segment)?.end(last.direction) else start
 }
 
 // There's a way across, and every such way has a bridge that's too weak for the truck.
-spec fn is_barred(segments: Segments, truck: Truck, from: JunctionId, to: JunctionId) -> Bool {
+pub spec fn is_barred(segments: Segments, truck: Truck, from: JunctionId, to: JunctionId) -> Bool {
   has_way(segments, none, from, to) and not has_way(segments, truck, from, to)
+}
+
+// One more step adds at most one more gap.
+pub proof fn with_step(
+  segments: Segments,
+  truck: Truck,
+  start: JunctionId,
+  steps: [Step],
+  step: Step,
+) {
+  require segments.has(step.segment)
+
+  spec departure = segments[step.segment].start(step.direction)
+  claim are_passable(segments, truck, start, steps + [step])
+    == (are_passable(segments, truck, start, steps)
+      and not is_barred(segments, truck, arrival(segments, start, steps), departure))
 }

@@ -23,6 +23,13 @@ pub fn Reach.new(segments: Segments, truck: Truck?) -> Reach {
 
   var exits = Map<JunctionId, List<JunctionId>>()
   for _, road in segments {
+    invariant every from: JunctionId {
+      every to: JunctionId {
+        lists(exits, from, to)
+          == any id, done in segments { not _rest.has(id) and carries(done, truck, from, to) }
+      }
+    }
+
     if truck is some(it) and not it.can_cross(road) { continue }
     if road.forward_lanes > 0 { exits.get_or_insert(road.from, []).push(road.to) }
     if road.backward_lanes > 0 { exits.get_or_insert(road.to, []).push(road.from) }
@@ -35,12 +42,31 @@ pub fn Reach.new(segments: Segments, truck: Truck?) -> Reach {
 pub fn Reach.connects(self, from: JunctionId, to: JunctionId) -> Bool {
   claim result == has_way(@segments, @truck, from, to)
 
+  proof stays_put(@segments, @truck, from)
   var seen = Set.of([from]), queue: List<JunctionId> = [from], done: Size = 0
   while queue.get(done) is some(here) {
+    invariant done <= queue.size and seen.has(from)
+    invariant every it: JunctionId { seen.has(it) == queue.has(it) }
+    invariant every it in queue { has_way(@segments, @truck, from, it) }
+    invariant every it in queue[..done] {
+      it != to and every next: JunctionId {
+        if lists(@exits, it, next) { seen.has(next) }
+      }
+    }
+
     if here == to { return true }
 
     if @exits.get(here) is some(ahead) {
-      for next in ahead {
+      spec (was_seen, was_queued) = (seen, queue)
+      for at, next in ahead {
+        invariant every it: JunctionId {
+          if was_seen.has(it) or ahead[..at].has(it) { seen.has(it) }
+        }
+
+        invariant every it in queue { has_way(@segments, @truck, from, it) }
+        invariant queue.size >= was_queued.size and queue[..was_queued.size] == was_queued
+
+        proof goes_on(@segments, @truck, from, here, next)
         if not seen.has(next) {
           seen.add(next)
           queue.push(next)
@@ -49,6 +75,10 @@ pub fn Reach.connects(self, from: JunctionId, to: JunctionId) -> Bool {
     }
 
     done += 1
+  }
+
+  prove every way: Way { not leads(@segments, @truck, way.stops, from, to) } by {
+    never_leaves(@segments, @truck, seen, way.stops, from, to)
   }
 
   false
@@ -89,4 +119,178 @@ spec fn carries(road: Segment, truck: Truck?, from: JunctionId, to: JunctionId) 
 
 pub spec fn is_within_limit(road: Segment, truck: Truck?) -> Bool {
   if truck is some(it) and road.bridge_limit is some(limit) { it.empty_weight + it.hopper <= limit }
+}
+
+proof fn is_a_way(segments: Segments, truck: Truck?, way: Way, from: JunctionId, to: JunctionId) {
+  claim if leads(segments, truck, way.stops, from, to) { has_way(segments, truck, from, to) }
+}
+
+pub proof fn stays_put(segments: Segments, truck: Truck?, here: JunctionId) {
+  claim has_way(segments, truck, here, here)
+
+  is_a_way(segments, truck, Way { stops: [] }, here, here)
+}
+
+proof fn goes_on(
+  segments: Segments,
+  truck: Truck?,
+  from: JunctionId,
+  via: JunctionId,
+  to: JunctionId,
+) {
+  claim if has_way(segments, truck, from, via) and joins(segments, truck, via, to) {
+    has_way(segments, truck, from, to)
+  }
+
+  prove every way: Way {
+    if leads(segments, truck, way.stops, from, via) and joins(segments, truck, via, to) {
+      has_way(segments, truck, from, to)
+    }
+  } by {
+    is_a_way(segments, truck, Way { stops: way.stops + [via] }, from, to)
+  }
+}
+
+// If no segment leads out of some junctions, then no way does.
+proof fn never_leaves(
+  segments: Segments,
+  truck: Truck?,
+  inside: Set<JunctionId>,
+  stops: [JunctionId],
+  from: JunctionId,
+  to: JunctionId,
+) {
+  require inside.has(from)
+  require every here in inside {
+    every next: JunctionId {
+      if joins(segments, truck, here, next) { inside.has(next) }
+    }
+  }
+
+  claim if leads(segments, truck, stops, from, to) { inside.has(to) }
+
+  if stops.last() is some(last) {
+    never_leaves(segments, truck, inside, stops[..stops.size - 1], from, last)
+  }
+}
+
+// The same junctions are joined as before, though some are now joined by way of a new one.
+pub spec fn only_adds(
+  before: Segments,
+  after: Segments,
+  truck: Truck?,
+  middle: JunctionId,
+) -> Bool {
+  not joins(after, truck, middle, middle) and every from: JunctionId {
+    not joins(before, truck, middle, from) and every to: JunctionId {
+      if from != to and from != middle and to != middle {
+        joins(before, truck, from, to)
+          == (joins(after, truck, from, to)
+            or (joins(after, truck, from, middle) and joins(after, truck, middle, to)))
+      }
+    }
+  }
+}
+
+pub proof fn new_junction_keeps_ways(
+  before: Segments,
+  after: Segments,
+  truck: Truck?,
+  middle: JunctionId,
+  from: JunctionId,
+  to: JunctionId,
+) {
+  require only_adds(before, after, truck, middle) and from != middle and to != middle
+  claim has_way(after, truck, from, to) == has_way(before, truck, from, to)
+
+  prove every way: Way {
+    (if leads(before, truck, way.stops, from, to) { has_way(after, truck, from, to) })
+      and if leads(after, truck, way.stops, from, to) { has_way(before, truck, from, to) }
+  } by {
+    way_survives(before, after, truck, middle, way.stops, from, to)
+    way_was_there(before, after, truck, middle, way.stops, from, to)
+  }
+}
+
+proof fn way_survives(
+  before: Segments,
+  after: Segments,
+  truck: Truck?,
+  middle: JunctionId,
+  stops: [JunctionId],
+  from: JunctionId,
+  to: JunctionId,
+) {
+  require only_adds(before, after, truck, middle) and to != middle
+  claim if leads(before, truck, stops, from, to) { has_way(after, truck, from, to) }
+
+  stays_put(after, truck, from)
+  if stops.last() is some(last) and last != middle {
+    way_survives(before, after, truck, middle, stops[..stops.size - 1], from, last)
+    goes_on(after, truck, from, last, to)
+    goes_on(after, truck, from, last, middle)
+    goes_on(after, truck, from, middle, to)
+  }
+}
+
+proof fn way_was_there(
+  before: Segments,
+  after: Segments,
+  truck: Truck?,
+  middle: JunctionId,
+  stops: [JunctionId],
+  from: JunctionId,
+  to: JunctionId,
+) {
+  require only_adds(before, after, truck, middle) and from != middle and to != middle
+  claim if leads(after, truck, stops, from, to) { has_way(before, truck, from, to) }
+
+  // By induction, there was a way to the last stop that isn't the new junction.
+  stays_put(before, truck, from)
+  spec earlier = if stops.last() == middle { stops[..stops.size - 1] } else { stops }
+  if earlier.last() is some(last) and last != middle {
+    way_was_there(before, after, truck, middle, earlier[..earlier.size - 1], from, last)
+    goes_on(before, truck, from, last, to)
+  }
+}
+
+pub proof fn same_joins_keep_ways(
+  before: Segments,
+  after: Segments,
+  truck: Truck?,
+  from: JunctionId,
+  to: JunctionId,
+) {
+  require join_the_same(before, after, truck)
+  claim has_way(after, truck, from, to) == has_way(before, truck, from, to)
+
+  prove every way: Way {
+    leads(after, truck, way.stops, from, to) == leads(before, truck, way.stops, from, to)
+  } by {
+    lead_the_same(before, after, truck, way.stops, from, to)
+  }
+}
+
+pub spec fn join_the_same(before: Segments, after: Segments, truck: Truck?) -> Bool {
+  every from: JunctionId {
+    every to: JunctionId {
+      joins(after, truck, from, to) == joins(before, truck, from, to)
+    }
+  }
+}
+
+proof fn lead_the_same(
+  before: Segments,
+  after: Segments,
+  truck: Truck?,
+  stops: [JunctionId],
+  from: JunctionId,
+  to: JunctionId,
+) {
+  require join_the_same(before, after, truck)
+  claim leads(after, truck, stops, from, to) == leads(before, truck, stops, from, to)
+
+  if stops.last() is some(last) {
+    lead_the_same(before, after, truck, stops[..stops.size - 1], from, last)
+  }
 }

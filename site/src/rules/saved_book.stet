@@ -42,7 +42,7 @@ pub type SavedBook {
 pub SavedBook is Json
 
 pub fn SavedBook.of(book: Book) -> SavedBook {
-  claim Book.from_saved(result) == book
+  claim if Book.from_saved(result) returns reopened { reopened == book }
 
   SavedBook { roads: book.roads, trucks: book.trucks, routes: book.routes, next_id: book.next_id }
 }

@@ -69,9 +69,9 @@ pub proof fn listed_spares_are_accepted(book: Book, id: RouteId, candidate: Cand
 
   spec is_offered = candidate.fit is not :too_heavy(_)
   claim if candidates(book, book.routes[id]) returns listed and listed.has(candidate) {
-    gets_by_assignment(book, id, candidate.truck) == is_offered
+    (if gets_by_assignment(book, id, candidate.truck) returns got { got == is_offered })
       and if book.routes[id].truck is some(retiring) {
-        gets_by_handover(book, id, retiring, candidate.truck) == is_offered
+        if gets_by_handover(book, id, retiring, candidate.truck) returns got { got == is_offered }
       }
   }
 }

@@ -1,6 +1,9 @@
 // How routes follow a segment that's split in two, and the proof that they keep their lengths.
+import ./gaps { are_passable, arrival }
+import ./reach
 import ./roads { JunctionId, Roads, Segment, SegmentId }
 import ./route { Route, RouteId, Step, total_length, total_plowed }
+import ./truck { Truck }
 import ./units { Length }
 
 pub fn split(
@@ -155,4 +158,63 @@ proof fn split_keeps_trip(
     prove total_length(after, parts_of(last, near, far)) == total_length(before, [last])
     prove total_plowed(after, parts_of(last, near, far)) == total_plowed(before, [last])
   }
+}
+
+// A route has the same gaps after a split, and a truck can get across the same ones.
+pub proof fn split_bars_no_gap(
+  before: Roads,
+  after: Roads,
+  near: SegmentId,
+  far: SegmentId,
+  distance: Length,
+  name: Str,
+  truck: Truck,
+  start: JunctionId,
+  steps: [Step],
+) {
+  require is_cut(before, after, near, far, distance, name)
+  require before.junctions.has(start) and are_on(before, steps)
+
+  spec now = over_both_parts(steps, near, far)
+  claim arrival(after.segments, start, now) == arrival(before.segments, start, steps)
+  claim if are_passable(before.segments, truck, start, steps) {
+    are_passable(after.segments, truck, start, now)
+  }
+
+  if steps.last() is some(last) {
+    spec earlier = steps[..steps.size - 1]
+    spec done = over_both_parts(earlier, near, far)
+    spec parts = over_both_parts([last], near, far)
+    spec middle = after.segments[far].from
+    spec (from, to) = (arrival(before.segments, start, earlier), last.start(before))
+    split_bars_no_gap(before, after, near, far, distance, name, truck, start, earlier)
+    prove steps == earlier + [last] and now == done + parts
+
+    split_only_adds(before, after, near, far, distance, name, truck)
+    split_only_adds(before, after, near, far, distance, name, none)
+    reach.new_junction_keeps_ways(before.segments, after.segments, truck, middle, from, to)
+    reach.new_junction_keeps_ways(before.segments, after.segments, none, middle, from, to)
+    gaps.with_step(before.segments, truck, start, earlier, last)
+    gaps.with_step(after.segments, truck, start, done, parts[0])
+    if last.segment == near {
+      reach.stays_put(after.segments, truck, middle)
+      gaps.with_step(after.segments, truck, start, done + [parts[0]], parts[1])
+      prove now == done + [parts[0]] + [parts[1]]
+    } else {
+      prove now == done + [parts[0]]
+    }
+  }
+}
+
+proof fn split_only_adds(
+  before: Roads,
+  after: Roads,
+  near: SegmentId,
+  far: SegmentId,
+  distance: Length,
+  name: Str,
+  truck: Truck?,
+) {
+  require is_cut(before, after, near, far, distance, name)
+  claim reach.only_adds(before.segments, after.segments, truck, after.segments[far].from)
 }

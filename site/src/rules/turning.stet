@@ -7,9 +7,27 @@ pub fn is_turned(was: Segment, now: Segment) -> Bool { now.from == was.to or now
 
 // Makes each route follow a segment that has changed from `was` to `now`.
 pub fn follow(edit routes: Map<RouteId, Route>, id: SegmentId, was: Segment, now: Segment) {
+  proved require was.from != was.to and now.from != now.to
+  claim every key, _ in routes { (old routes).has(key) }
+  claim every key, before in old routes {
+    routes.get(key) is some(after)
+      and after == Route { ..before, steps: after.steps }
+      and follow_ends(before.steps, after.steps, id, was, now)
+  }
+
   if not is_turned(was, now) { return }
 
   for _, edit route in routes {
+    invariant every key, before in old routes {
+      routes.get(key) is some(after)
+        and after == Route { ..before, steps: after.steps }
+        and if _rest.has(key) {
+          after == before
+        } else {
+          follow_ends(before.steps, after.steps, id, was, now)
+        }
+    }
+
     route.steps = route.steps.map(step => if step.segment == id { turned(step) } else { step })
   }
 }

@@ -373,7 +373,7 @@ spec fn sets_route(before: Book, after: Book, id: RouteId, route: Route?) -> Boo
 }
 
 // A change to a segment or a truck may affect routes, so these two leave them to another claim.
-spec fn sets_segment(before: Book, after: Book, id: SegmentId, segment: Segment?) -> Bool {
+pub spec fn sets_segment(before: Book, after: Book, id: SegmentId, segment: Segment?) -> Bool {
   sets_only(before.roads.segments, after.roads.segments, id, segment)
     and identical(after.roads.junctions, before.roads.junctions)
     and identical(after.trucks, before.trucks)
@@ -397,7 +397,7 @@ spec fn releases_only_overweight(before: Map<RouteId, Route>, after: Book) -> Bo
 }
 
 // Each route follows the segment's ends, and then loses its truck if that's too heavy for it.
-spec fn follow_edit(before: Book, after: Book, id: SegmentId) -> Bool {
+pub spec fn follow_edit(before: Book, after: Book, id: SegmentId) -> Bool {
   was = before.roads.segments.get(id) else return false
   segment = after.roads.segments.get(id) else return false
   (every key, _ in after.routes { before.routes.has(key) }) and every key, route in before.routes {

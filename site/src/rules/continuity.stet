@@ -63,7 +63,7 @@ pub fn faults(roads: Roads, route: Route) -> List<(Size, Fault)> {
   found
 }
 
-spec fn has_fault(roads: Roads, route: Route, at: Int, fault: Fault) -> Bool {
+pub spec fn has_fault(roads: Roads, route: Route, at: Int, fault: Fault) -> Bool {
   step = route.steps.get(at) else return false
   road = roads.segments.get(step.segment) else return false
   (departure, lane_count) = match step.direction {

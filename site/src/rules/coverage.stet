@@ -158,14 +158,14 @@ pub fn cause_of(book: Book, lane: Lane) -> Cause {
   :no_route
 }
 
-spec fn is_real(roads: Roads, lane: Lane) -> Bool {
+pub spec fn is_real(roads: Roads, lane: Lane) -> Bool {
   segment = roads.segments.get(lane.segment) else return false
   lane.number
     <= if lane.direction == :forward { segment.forward_lanes } else { segment.backward_lanes }
 }
 
 // Some truck goes along that segment, in that direction, with its blade down in that very lane.
-spec fn is_cleared(book: Book, lane: Lane) -> Bool {
+pub spec fn is_cleared(book: Book, lane: Lane) -> Bool {
   any _, route in book.routes { route.truck is not none and plows(route.steps, lane) }
 }
 

@@ -98,7 +98,7 @@ spec fn is_enough(roads: Roads, route: Route, load: Int) -> Bool {
 spec fn full_load(truck: Truck) -> Int { truck.hopper.units * 20_000 }
 
 // What a bottomless hopper would be missing after `count` steps, in hundredths of a pound.
-spec fn missing_after(roads: Roads, route: Route, count: Int) -> Int {
+pub spec fn missing_after(roads: Roads, route: Route, count: Int) -> Int {
   if count <= 0 or count > route.steps.size { return 0 }
 
   step = route.steps[count - 1]

@@ -1,4 +1,5 @@
-import test_tabs { css }
+import decimal
+import test_tabs { BrowserTab, css, in_row, open_tab }
 import ../dispatcher { open_segment }
 
 with test_tabs
@@ -22,4 +23,63 @@ test "a bad split isn't made, and the form says what it takes" {
   expect tab.is_visible("Takes 0.01 to 2.89 miles, to a hundredth.")
   tab.click("Cancel")
   expect tab.is_disabled("Undo")
+}
+
+// The least and the most that a hint allows, as counts of its last decimal place.
+data Allowed { least: Int, most: Int, places: decimal.Places }
+
+fn allowed_by(hint: Str) -> Allowed? {
+  places: decimal.Places = match hint.cut_last(',').1 {
+    some(" in whole numbers.") => 0
+    some(" to a tenth.") => 1
+    some(" to a hundredth.") => 2
+    else => return none
+  }
+
+  ["Takes", least, "to", most, ..] = hint.words().list() else return none
+  Allowed { least: try decimal.read(least, places), most: try decimal.read(most, places), places }
+}
+
+// Whether the form can be saved with this text in the field. Undo then takes that back.
+fn is_taken(tab: BrowserTab, opener: Str, label: Str, text: Str) -> Bool {
+  tab.click(opener)
+  tab.type(css("dialog input[maxlength]"), "Changed")
+  tab.type(label, text)
+  tab.click(css("dialog button.primary"))
+  is_saved = tab.count(css("dialog")) == 0
+  tab.click(if is_saved { "Undo" } else { "Cancel" })
+  is_saved
+}
+
+test "every number field says what it takes, and takes just that" {
+  set_time_limit(3m)
+  swamp_lane = in_row("Old Mill to Cedar Swamp", css("button"))
+  forms: List<(List<Text>, Text)> = [
+    (["Junctions"], "Edit Quarry"),
+    (["Trucks"], "Edit Truck 3"),
+    (["Routes", css(".route-card strong", text: "Highway")], "Edit route"),
+    (["Roads", swamp_lane], "Edit segment"),
+    (["Roads", swamp_lane], "Split…"),
+  ]
+  (clicks, opener) = each(forms)
+  tab = open_tab("/")
+  for target in clicks { tab.click(target) }
+  tab.click(opener)
+
+  // Any text field but the name is for a number.
+  labels = tab.texts(css("dialog label:has(input:not([type], [maxlength]))"))
+  hints =
+    labels.map(label => tab.texts(css("#{tab.attribute(label, "aria-describedby") else "none"}")))
+  expect not labels.is_empty()
+  tab.click("Cancel")
+
+  for at, label in labels {
+    expect hints[at].size == 1
+    Allowed { least, most, places } = allowed_by(hints[at][0]) else panic("the hint isn't clear")
+    for count in [least - 1, least, most - 1, most, most + 1] {
+      expect is_taken(tab, opener, label, decimal.text(count, places)) == (least <= count <= most)
+    }
+
+    expect not is_taken(tab, opener, label, decimal.text(least * 10 + 5, places + 1))
+  }
 }

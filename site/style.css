@@ -169,7 +169,13 @@
   background: var(--route);
 }
 
-.pair { display: grid; grid-template-columns: repeat(2, minmax(0, 1fr)); gap: 0.75rem; align-items: end; }
+/* Two fields' boxes line up, though one's label wraps or only one has a hint. */
+.pair { display: grid; grid-template-columns: repeat(2, minmax(0, 1fr)); gap: 0.3rem 0.75rem; }
+.pair > * { grid-row: span 3; display: grid; grid-template-rows: subgrid; }
+.pair > .number-field > label { grid-row: span 2; grid-template-rows: subgrid; }
+.number-field { display: grid; gap: 0.3rem; }
+.number-field small { margin-bottom: 0.3rem; }
+.number-field:has(:user-invalid) small { color: var(--destructive); }
 
 dialog.roomy { width: 36rem; }
 

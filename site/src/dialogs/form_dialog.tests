@@ -25,6 +25,27 @@ test "a bad split isn't made, and the form says what it takes" {
   expect tab.is_disabled("Undo")
 }
 
+test "a number that was turned down can be mended, or dropped, and then saved" {
+  tab = open_segment("Miller Farm to Old Mill")
+  tab.click("Edit segment")
+  tab.type("Bridge limit in tons", "201")
+  tab.click("Save")
+  is_mended = each(true, false)
+  if is_mended { tab.type("Bridge limit in tons", "20.1") } else { tab.click("Delete") }
+  tab.click("Save")
+  expect tab.count(css("dialog")) == 0
+  expect tab.texts(css(".figures dd"))[2] == if is_mended { "20.1 t" } else { "18 t" }
+}
+
+test "the shortest segment isn't said to take any split" {
+  tab = open_segment("Old Mill to Cedar Swamp")
+  tab.click("Edit segment")
+  tab.type("Length in miles", "0.01")
+  tab.click("Save")
+  tab.click("Split…")
+  expect tab.texts(css(".number-field small")) == ["This segment is too short to split."]
+}
+
 // The least and the most that a hint allows, as counts of its last decimal place.
 data Allowed { least: Int, most: Int, places: decimal.Places }
 

@@ -5,8 +5,11 @@ import ../rules/roads { Junction, JunctionId, Place }
 import ../rules/units { Miles }
 import ../store
 import ./form_dialog { DeleteButton, FormDialog, NameField }
+import ./number_field { NumberField }
 
 type Offset = Miles where -1000 <= it <= 1000, "Give from -1,000 to 1,000 miles."
+
+const offset_hint = "Takes -1000 to 1000 miles, to a hundredth."
 
 pub view JunctionForm(id: JunctionId?, initial: Junction) {
   var draft = initial
@@ -43,8 +46,20 @@ pub view JunctionForm(id: JunctionId?, initial: Junction) {
     <NameField name={edit @draft.name}/>
     <label><input type="checkbox" checked={edit @draft.has_salt_shed}/>"Has a salt shed"</label>
     <div class="pair">
-      <label>"Miles east on the map" <input required value={edit @east}/></label>
-      <label>"Miles south on the map" <input required value={edit @south}/></label>
+      <NumberField
+        label="Miles east on the map"
+        name="east"
+        hint={offset_hint}
+        required
+        value={edit @east}
+      />
+      <NumberField
+        label="Miles south on the map"
+        name="south"
+        hint={offset_hint}
+        required
+        value={edit @south}
+      />
     </div>
     <p class="muted">"Moving a junction only changes the drawing, and no segment's length."</p>
   </FormDialog>

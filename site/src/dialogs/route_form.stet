@@ -6,6 +6,7 @@ import ../rules/roads { JunctionId }
 import ../rules/route { Color, Route, RouteId, SaltRate }
 import ../store
 import ./form_dialog { DeleteButton, FormDialog, JunctionField, NameField }
+import ./number_field { NumberField }
 
 // A new route starts at a salt shed if there is one, in the color that's been used least.
 fn blank_route(book: Book) -> Route {
@@ -44,10 +45,14 @@ pub view RouteForm(id: RouteId?) {
     <NameField name={edit @draft.name}/>
     <div class="pair">
       <JunctionField label="Starts at" junction={edit @draft.start}/>
-      <label>
-        "Salt in lb per lane-mile"
-        <input required inputmode="numeric" value={edit @draft.salt_rate}/>
-      </label>
+      <NumberField
+        label="Salt in lb per lane-mile"
+        name="rate"
+        hint="Takes 0 to 2000 pounds, in whole numbers."
+        required
+        inputmode="numeric"
+        value={edit @draft.salt_rate}
+      />
     </div>
     <fieldset>
       <legend>"Color on the map"</legend>

@@ -6,6 +6,7 @@ import ../rules/turning
 import ../rules/units { Length, Miles }
 import ../store
 import ./form_dialog { DeleteButton, FormDialog, JunctionField, NameField }
+import ./number_field { NumberField, weight_hint }
 import ./released
 
 // A new segment starts out as long as it looks on the map.
@@ -61,15 +62,20 @@ pub view SegmentForm(id: SegmentId?, initial: Segment) {
       <JunctionField label="From" junction={edit @draft.from}/>
       <JunctionField label="To" junction={edit @draft.to}/>
       if @is_turned {
-        <LanesField toward={@draft.from} count={edit @draft.forward_lanes}/>
-        <LanesField toward={@draft.to} count={edit @draft.backward_lanes}/>
+        <LanesField name="from" toward={@draft.from} count={edit @draft.forward_lanes}/>
+        <LanesField name="to" toward={@draft.to} count={edit @draft.backward_lanes}/>
       } else {
-        <LanesField toward={@draft.from} count={edit @draft.backward_lanes}/>
-        <LanesField toward={@draft.to} count={edit @draft.forward_lanes}/>
+        <LanesField name="from" toward={@draft.from} count={edit @draft.backward_lanes}/>
+        <LanesField name="to" toward={@draft.to} count={edit @draft.forward_lanes}/>
       }
-      <label>
-        "Length in miles" <input required inputmode="decimal" value={edit @draft.length}/>
-      </label>
+      <NumberField
+        label="Length in miles"
+        name="length"
+        hint="Takes 0.01 to 500 miles, to a hundredth."
+        required
+        inputmode="decimal"
+        value={edit @draft.length}
+      />
       <label>
         "Priority"
         <select value={edit @draft.priority}>
@@ -77,23 +83,28 @@ pub view SegmentForm(id: SegmentId?, initial: Segment) {
         </select>
       </label>
     </div>
-    <label>
-      "Bridge limit in tons"
-      // A tied field would store none for a mistyped number, and here that means no limit.
-      <input
-        inputmode="decimal"
-        placeholder="No limit"
-        value={@draft.bridge_limit}
-        on.change={@draft.bridge_limit = value}
-      />
-    </label>
+    // A tied field would store none for a mistyped number, and here that means no limit.
+    <NumberField
+      label="Bridge limit in tons"
+      name="limit"
+      hint={weight_hint}
+      inputmode="decimal"
+      placeholder="No limit"
+      value={@draft.bridge_limit}
+      on.change={@draft.bridge_limit = value}
+    />
   </FormDialog>
 }
 
-view LanesField(toward: JunctionId, edit count: LaneCount) {
+view LanesField(name: Literal, toward: JunctionId, edit count: LaneCount) {
   junction = store.book.roads.junctions.get(toward) else return
 
-  <label>
-    "Lanes toward {junction.name}" <input required inputmode="numeric" value={edit @count}/>
-  </label>
+  <NumberField
+    label="Lanes toward {junction.name}"
+    name={name}
+    hint="Takes 0 to 8 lanes, in whole numbers."
+    required
+    inputmode="numeric"
+    value={edit @count}
+  />
 }

@@ -7,10 +7,16 @@ import ../rules/units { Length, Miles }
 import ../store
 import ../words
 import ./form_dialog { FormDialog, NameField, not_blank }
+import ./number_field { NumberField }
 
 fn tried_out(take book: Book, id: SegmentId, distance: Length) -> Book? {
   _ = book.split(id, distance, "") catch _ { return none }
   book
+}
+
+fn hint_for(whole: Length) -> Text {
+  if whole == 0.01 { return "This segment is too short to split." }
+  "Takes 0.01 to {whole - 0.01} miles, to a hundredth."
 }
 
 pub view SplitForm(id: SegmentId, segment: Segment) {
@@ -34,10 +40,15 @@ pub view SplitForm(id: SegmentId, segment: Segment) {
   >
     <div class="pair">
       <NameField label="New junction's name" name={edit @name}/>
-      <label>
-        "Miles from {junctions[segment.from].name}"
-        <input required inputmode="decimal" pattern={not_blank} value={edit @distance}/>
-      </label>
+      <NumberField
+        label="Miles from {junctions[segment.from].name}"
+        name="distance"
+        hint={hint_for(segment.length)}
+        required
+        inputmode="decimal"
+        pattern={not_blank}
+        value={edit @distance}
+      />
     </div>
     if @distance is some(near) and tried_out(store.book, id, near) is some(after) {
       <div class="parts">

@@ -6,6 +6,7 @@ import ../rules/units { Weight, pounds_in }
 import ../store
 import ../words
 import ./form_dialog { DeleteButton, FormDialog, NameField, not_blank }
+import ./number_field { NumberField, weight_hint }
 import ./released
 
 pub view TruckForm(id: TruckId?) {
@@ -48,14 +49,24 @@ pub view TruckForm(id: TruckId?) {
     }
     <NameField name={edit @name}/>
     <div class="pair">
-      <label>
-        "Empty weight in tons"
-        <input required inputmode="decimal" pattern={not_blank} value={edit @empty_weight}/>
-      </label>
-      <label>
-        "Salt hopper in tons"
-        <input required inputmode="decimal" pattern={not_blank} value={edit @hopper}/>
-      </label>
+      <NumberField
+        label="Empty weight in tons"
+        name="empty"
+        hint={weight_hint}
+        required
+        inputmode="decimal"
+        pattern={not_blank}
+        value={edit @empty_weight}
+      />
+      <NumberField
+        label="Salt hopper in tons"
+        name="hopper"
+        hint={weight_hint}
+        required
+        inputmode="decimal"
+        pattern={not_blank}
+        value={edit @hopper}
+      />
     </div>
     if entered() is some(truck) {
       <p class="muted">

@@ -26,6 +26,15 @@ test "the map shows where a route breaks, and where salt runs out" {
   expect (flag.1 - (from.1 + to.1) / 2.0).abs() < 1.0
 }
 
+test "in the sample, no flag covers a road's name" {
+  tab = open_tab("/")
+  names = tab.bounding_boxes(css(".road-name"))
+  expect tab.texts(css(".road-name")).count(it => it == "State Road 7") == 3
+  for flag in tab.bounding_boxes(css(".flag rect")) {
+    expect not names.any(it => it.overlaps(flag))
+  }
+}
+
 test "an open route's plowing and driving are drawn differently" {
   tab = open_route("Lakeside")
   expect tab.count(css(".trace .plowed")) == 9 and tab.count(css(".trace .driven")) == 2

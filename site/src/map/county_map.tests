@@ -1,7 +1,10 @@
+import json
 import test_tabs { css, open_tab }
 import ../dispatcher {
   center, junction, lane, line_ends, open_route, share_along, spot, steps, uncovered_count,
 }
+import ../rules/route { Route }
+import ../sample
 
 with test_tabs
 
@@ -32,6 +35,28 @@ test "in the sample, no flag covers a road's name" {
   expect tab.texts(css(".road-name")).count(it => it == "State Road 7") == 3
   for flag in tab.bounding_boxes(css(".flag rect")) {
     expect not names.any(it => it.overlaps(flag))
+  }
+}
+
+test "wherever salt runs out or a route breaks, its flag covers no name or sign" {
+  set_time_limit(3m)
+  tab = open_tab("/")
+  (width, height) = each((1280, 800), (1920, 1080), (1000, 700), (390, 800))
+  tab.resize(width, height)
+  for number in 0..12 {
+    // Each route loses another step each time, and runs out of salt a little sooner.
+    var book = sample.tamarack_county()
+    for id, route in copy book.routes {
+      var revised = Route { ..route, salt_rate: 420 + number * number * 13 }
+      _ = revised.steps.remove(number % revised.steps.size)
+      book.update_route(id, revised)
+    }
+
+    tab.store(:unsent, "route-book", json.encode(book))
+    lettering = tab.bounding_boxes(css(".road-name, .junction text, .bridge-sign"))
+    flags = tab.bounding_boxes(css(".flag rect"))
+    expect flags.size >= 4
+    for flag in flags { expect not lettering.any(it => it.overlaps(flag)) }
   }
 }
 

@@ -6,6 +6,7 @@ import ../route_editor
 import ../store
 import ./camera
 import ./legend { Legend }
+import ./lettering
 import ./pointer
 import ./road_layer { JunctionMark, Road }
 import ./route_layer { Cursor, RouteTrace, Troubles }
@@ -46,7 +47,7 @@ pub view CountyMap() {
     >
       <g
         transform="translate({camera.placement.x} {camera.placement.y}) scale({camera.shrink})"
-        font-size={min(12.5 / camera.shrink.sqrt(), 20.0)}
+        font-size={lettering.junction_font_size}
       >
         <Layers/>
       </g>

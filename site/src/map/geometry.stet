@@ -7,6 +7,8 @@ pub fn point_of(place: Place, scale: F64) -> Point {
   Point { x: F64(place.x) * scale, y: F64(place.y) * scale }
 }
 
+pub fn Point.plus(self, offset: Point) -> Point { Point { x: @x + offset.x, y: @y + offset.y } }
+
 pub data Line { from: Point, to: Point }
 
 pub fn Line.length(self) -> F64 {
@@ -39,3 +41,22 @@ pub fn Line.shifted(self, distance: F64) -> Line {
 }
 
 pub fn Line.reversed(self) -> Line { Line { from: @to, to: @from } }
+
+// An upright rectangle.
+pub data Area { center: Point, width: F64, height: F64 }
+
+// The area that it would take if it were turned about its center.
+pub fn Area.turned(self, degrees: F64) -> Area {
+  (cos, sin) = (degrees.to_radians().cos().abs(), degrees.to_radians().sin().abs())
+  Area { center: @center, width: @width * cos + @height * sin, height: @width * sin + @height * cos }
+}
+
+// How many pixels the two share, rounded up.
+pub fn Area.overlap(self, other: Area) -> Int {
+  across = (@width + other.width) / 2.0 - (@center.x - other.center.x).abs()
+  down = (@height + other.height) / 2.0 - (@center.y - other.center.y).abs()
+  if across <= 0.0 or down <= 0.0 { return 0 }
+
+  shared = min(across, min(@width, other.width)) * min(down, min(@height, other.height))
+  shared.ceil().to_int() else panic("an area is finite")
+}

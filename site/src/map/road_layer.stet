@@ -9,7 +9,7 @@ import ../store
 import ../words
 import ./camera
 import ./geometry { Line, Point }
-import ./layout { lane_width }
+import ./lettering
 import ./pointer
 import ./tools
 
@@ -18,9 +18,7 @@ pub view Stroke(along: Line, ...line) {
 }
 
 pub view Road(id: SegmentId, segment: Segment) {
-  center = camera.drawing.center_line(id, :forward)
-  middle = center.shifted(F64(segment.forward_lanes - segment.backward_lanes) * lane_width / 2.0)
-  width = F64(segment.forward_lanes + segment.backward_lanes) * lane_width + 2.0
+  (middle, width) = lettering.surface(id, segment)
 
   <g class="road">
     if navigation.detail == :segment(id) {
@@ -35,24 +33,18 @@ pub view Road(id: SegmentId, segment: Segment) {
   </g>
 }
 
-// The sign stands below the road, since the name is above it.
 view BridgeSign(limit: Tons, along: Line, width: F64) {
-  side = if along.to.x < along.from.x { -1.0 } else { 1.0 }
-  sign = along.shifted(side * (width / 2.0 + 26.0)).at(0.5)
+  sign = lettering.sign_point(along, width)
 
-  <Stroke
-    along={Line { from: along.shifted(side * width / 2.0).at(0.5), to: sign }}
-    class="sign-post"
-  />
+  <Stroke along={Line { from: lettering.below(along, width / 2.0), to: sign }} class="sign-post"/>
   <g class="bridge-sign" transform="translate({sign.x} {sign.y})">
     <rect x="-19" y="-9" width="38" height="18" rx="3"/>
     <text y="4">{words.tons(limit)}</text>
   </g>
 }
 
-// A name is left out if its segment is too short to hold it.
 view RoadName(name: Str, along: Line, width: F64) {
-  if camera.shows_road_names and along.length() > F64(name.char_count()) * 6.0 + 60.0 {
+  if lettering.shows_name(name, along) {
     middle = along.at(0.5)
     <text
       class="road-name"
@@ -94,7 +86,7 @@ view LaneStripe(lane: Lane) {
 
 pub view JunctionMark(id: JunctionId, junction: Junction) {
   hub = camera.drawing.hubs[id]
-  radius = if junction.has_salt_shed { max(hub.radius, 15.0) + 2.0 } else { hub.radius }
+  radius = lettering.radius_of(hub, junction)
 
   <g
     class="junction"
@@ -117,9 +109,11 @@ pub view JunctionMark(id: JunctionId, junction: Junction) {
 }
 
 view JunctionName(name: Str, side: Point, radius: F64) {
+  anchor = lettering.name_offset(side, radius)
+
   <text
-    x={side.x * (radius + 7.0)}
-    y={side.y * (radius * 1.8 + 6.0) + 4.0}
+    x={anchor.x}
+    y={anchor.y}
     text-anchor={if side.x > 0.1 { "start" } else if side.x < -0.1 { "end" } else { "middle" }}
   >
     {name}

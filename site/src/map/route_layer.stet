@@ -7,6 +7,7 @@ import ../rules/route { Route }
 import ../store
 import ./camera
 import ./geometry { Line, Point }
+import ./lettering
 import ./road_layer { Stroke }
 
 pub view RouteTrace(route: Route) {
@@ -78,12 +79,14 @@ view Gap(across: Line) {
 }
 
 view Flag(point: Point, label: Str) {
-  width = label.size * 5 + 22
+  width = F64(label.size * 5 + 22)
+  center = lettering.flag_offset(point, width, 20.0)
+  stem = Line { from: Point { x: 0.0, y: 0.0 }, to: center }
 
   <g class="flag" transform="translate({point.x} {point.y})">
-    <rect x={-width / 2} y="-29" width={width} height="20" rx="10"/>
-    <path d="M-5 -10 H5 L0 -3 Z"/>
+    <rect x={center.x - width / 2.0} y={center.y - 10.0} width={width} height="20" rx="10"/>
+    <path d="M3 0 L{stem.length()} -7 V7 Z" transform="rotate({stem.degrees()})"/>
     <circle r="4"/>
-    <text y="-15">{label}</text>
+    <text x={center.x} y={center.y + 4.0}>{label}</text>
   </g>
 }

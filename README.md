@@ -6,16 +6,6 @@ A county's book of roads, trucks and plow routes. It finds the lanes that nobody
     stet prove --thorough              # proves the claims
     stet test --thorough --scripts     # the page tests need Chromium
 
-## Questions for the owner
-
-The first should be settled before a release.
-
-1. **May a gap hide a bridge?** Only a route's written steps are weighed. So if the only way across a gap is a weak bridge, a truck that's too heavy for it "can take it", and the lanes beyond count as cleared. The gap is reported in Findings and on the driver's sheet, but not in the list of spares. The book could instead refuse such a truck, or count nothing after a gap, though every route has gaps while it's being revised.
-2. **Should routes follow when a segment's ends are changed?** A step runs from a segment's From to its To, or back. So swapping those turns every step on it around, which changes the lanes that are cleared and leaves gaps to mend. The book could instead keep each step's direction, or refuse the change while a route follows the segment.
-3. **Should a detour look for a way that has enough salt?** Each route offers its first shortest one, so it can be "Short of salt" when another of the same length wouldn't be.
-4. **Should a form outlast another tab's change?** It closes with a notice, and what was typed is lost. It could instead stay open unless its own record changed.
-5. **Will anyone write files by hand?** A file with a blank name opens, and that row has nothing to click. One that's refused isn't told which line is wrong.
-
 ## Using it
 
 The first visit opens a sample county that has a few things wrong with it.
@@ -38,10 +28,23 @@ These three are the brief's.
 2. Splitting a segment preserves every route's length.
 3. A truck is never assigned a route with a bridge that it's too heavy for.
 
-The brief left these open, so they were decided here.
+These are the owner's, on gaps.
+
+- A bridge that the driver can't avoid is on the route. So a truck is also too heavy for a route if there's a way across one of its gaps, obeying one-way roads, and every such way has a bridge too weak for it. The page names one that's on a shortest way across. No truck comes off, or is called too heavy, for any other reason.
+- If the truck can go around, it may have the route. The gap's report then names each bridge that's too weak for it on any shortest way across, as one not to cross.
+- A gap with no way across is an ordinary gap. Gaps add no miles or salt, and the lanes after one still count.
+- An assignment, or a change to a route's steps or start, that would break rule 3 is refused. A change to a truck, or adding, editing or deleting a segment, is kept. The truck comes off, the page says so, and one Undo restores both.
+- A saved book or a file with a truck that's too heavy for a gap opens with that truck taken off, and the same notice.
+
+So are these, on forms.
+
+- When a segment's ends are changed, an end that's still one of its junctions, in either box, keeps its part. A step that left it still leaves it, and one that arrived there still does. Lane counts keep their direction too, and the form saves what it shows. If both ends are new, the new From stands for the old From.
+- So swapping a segment's ends changes no route's length, salt, gaps or truck, nor which lanes are cleared.
+- Every number field says its range, and how many decimals it takes.
+
+The rest were left open, so they were decided here.
 
 - A truck is weighed with a full hopper, and may weigh exactly a bridge's limit. A ton is 2,000 pounds.
-- If a limit is lowered or a truck gets heavier, the change is kept, the truck comes off its route, and the page says so. An assignment or a step that would break rule 3 is refused.
 - A truck has one route at most, and a route with no truck clears nothing.
 - A pass plows and salts one lane. Lane 1 is at the shoulder, and there are up to 8 each way.
 - A truck leaves full, spreads at its route's rate while the blade is down, and refills whenever it sets off from a junction with a salt shed.
@@ -49,35 +52,48 @@ The brief left these open, so they were decided here.
 - A detour comes back to where it left the route. One that leaves at a gap closes the gap, and its extra miles include that.
 - The salt for all routes includes those with no truck. Salt is shown rounded up to a pound, and the share that's cleared is rounded down.
 - Both parts of a split segment keep its weight limit, since the book doesn't know where the bridge is.
+- Opening the browser's saved book doesn't save it. So a notice that a truck came off then comes at each visit, until the next change.
+- A new segment has no direction to keep, so in its form the lane counts stay in their boxes.
+
+## Its limits
+
+- A route offers one shortest detour, even if another would have enough salt.
+- Another tab's change closes an open form.
+- Files are meant to be written by the page, so blank names in one aren't looked for, and a refusal gives no line.
+- A "Gap" or "Out of salt" flag moves aside for the map's names and signs. If there's no clear place nearby, it covers as little as it can.
 
 ## What's proved
 
 The claims are in site/src/rules/, and the proofs stop there. None says what a view draws, or what a form passes to the rules. A claim about a function's answer covers the calls that return. It isn't proved that nothing panics.
 
-- **Bridges.** No change leaves a truck on a route with a bridge that it's too heavy for, a retired truck on a route, or a truck on two routes. That covers the bridges on a route's steps, and not any that a driver would meet in crossing a gap.
-- **Changes.** Adding, editing or deleting a junction, segment, truck or route stores just what it was given, and leaves the rest of the book alone. The exception is that editing a segment or a truck takes off the trucks that are then too heavy, and no others.
-- **Refusals.** A lower limit or a heavier truck is always accepted. The rules refuse a change only if it names something that isn't in the book, deletes something that's in use, gives a segment no lanes or the same junction at both ends, splits one at or past its end, makes a truck its own successor, or gives a route a truck that's retired, busy or too heavy for its steps. The book is then left as it was.
+- **Bridges.** No change leaves a truck on a route with a bridge that it's too heavy for, a retired truck on a route, or a truck on two routes. That covers the bridges on its steps, and any that can't be avoided in a gap. Opening a saved book takes off the trucks that are too heavy for a gap, and changes nothing else.
+- **Changes.** Adding, editing or deleting a junction, segment, truck or route stores just what it was given, and leaves the rest of the book alone. There are two exceptions. Editing a truck, or any of those changes to a segment, takes off the trucks that are then too heavy, and no others. And steps follow a segment's ends, as the rule above says.
+- **Refusals.** A lower limit or a heavier truck is always accepted. The rules refuse a change only if it names something that isn't in the book, deletes something that's in use, gives a segment no lanes or the same junction at both ends, splits one at or past its end, makes a truck its own successor, or gives a route a truck that's retired, busy or too heavy for its steps or its gaps. The book is then left as it was.
 - **Coverage.** A lane is listed as uncovered, once, exactly when no route with a truck plows that lane in that direction. The list runs from emergency roads to local ones. The cause that's given for an uncovered lane is true, and a route that's said to clear a lane does. The lane-miles missed and the percentage cleared follow from that list, and 100% means every lane.
 - **Splitting.** A split at any hundredth of a mile between the ends is accepted. The parts meet at a new junction with no shed, and differ from the whole only in their ends and lengths. Every route follows them in the order that it meets them, with the blade as it was, and keeps its length, its blade-down length and its truck. Each lane of each part is uncovered exactly when that lane of the whole was, and no other lane is affected.
+- **Swapping.** If a segment's ends and its two lane counts are swapped, every route keeps its length, the salt that it has used at each step, its faults and its truck, and the same lanes are uncovered. That the form swaps the counts is only tested.
 - **Continuity.** A route has no faults exactly when each step begins where the truck is, in a lane that exists in its direction. Every fault is listed once, in order, with its true kind and step, and a gap with its two junctions.
 - **Salt.** A route's total is its blade-down miles times its rate, and the book's is the sum of those. A shortage is reported exactly when a stretch between refills takes more than the hopper holds, at the step and the hundredth of a mile where it first does. The hopper that a route is said to need is the smallest that would do.
-- **Spares.** The list has every spare once, best first, and no other truck. One that "can take it" is light enough and has enough salt. One that's short runs out at the mile that's given, and one that's too heavy is over the limit of the bridge that's named, which is on the route. Any that isn't too heavy is accepted, whether it's assigned or takes over from a retiring truck. Retiring a truck changes no other truck's route.
+- **Spares.** The list has every spare once, best first, and no other truck. One that "can take it" is light enough and has enough salt. One that's short runs out at the mile that's given, and one that's too heavy is over the limit of the bridge that's named. That bridge is on a step, or else the truck can't avoid a weak bridge in some gap. That the one that's named is in that gap is only tested. Any that isn't too heavy is accepted, whether it's assigned or takes over from a retiring truck. Retiring a truck changes no other truck's route.
 - **Detours.** One that's offered changes only its route's steps, and plows its lane and all that the route plowed before. Its extra miles and its "Short of salt" are true. Those with enough salt come first, and then the shortest. Finding them is only tested.
 
 ## What's checked as it runs
 
-A saved book or a file is checked each time that it's read, and isn't opened if it breaks a rule under Bridges, names something that's missing or has a number out of range. A file is also refused if it has an unknown field, which could be a misspelled limit, or has used up half of its ids. In the browser's own saved book, an unknown field is skipped.
+A saved book or a file is checked each time that it's read, and isn't opened if it breaks a rule under Bridges other than the one for gaps, names something that's missing or has a number out of range. A file is also refused if it has an unknown field, which could be a misspelled limit, or has used up half of its ids. In the browser's own saved book, an unknown field is skipped.
 
 ## What's only tested
 
 - On books that are generated by every kind of change:
   - against a slow model, that a way or a detour is found whenever there is one and is the shortest, and the rehearsal's step and salt;
+  - against a list of every way across a gap, that the bridge that's named is on a shortest one, and that a gap's report names just the weak bridges on those;
   - that a way is legal, and that a detour is accepted and adds no fault;
   - that a split changes no gap or shortage;
   - that a saved book reads back.
 - By examples worked out by hand: the reason that's given for a refusal, where a split's junction is drawn, and which lane a new step plows.
 - That the page shows the rules' answers. read_back.tests compares the findings, lists, routes, segments, driver's sheets, spares and the map's colors with them, for one awkward county and for generated ones. The generated ones take about three minutes.
 - That the page saves what was entered. saving.tests fills in each form, and compares the whole saved book.
+- That each number field takes just what it says, at the edges of its range. That the browser's own bubble says the same was only checked by eye.
+- That flags cover no name or sign, with gaps and shortages all over the sample, in four sizes of window.
 - That no change is lost without a warning. two_tabs.tests has two tabs add, undo, redo and reload in generated orders, with storage full or not, which takes about two minutes. Two saves within a few milliseconds can still lose one, since a browser has no lock on its storage.
 - The rest of the page, by examples: where things are drawn, the chart, the rehearsal, notices, dragging, Undo, where new steps go, the keyboard's focus, files, an unreadable book, a phone's width and a county of 760 segments.
 

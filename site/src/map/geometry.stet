@@ -48,7 +48,11 @@ pub data Area { center: Point, width: F64, height: F64 }
 // The area that it would take if it were turned about its center.
 pub fn Area.turned(self, degrees: F64) -> Area {
   (cos, sin) = (degrees.to_radians().cos().abs(), degrees.to_radians().sin().abs())
-  Area { center: @center, width: @width * cos + @height * sin, height: @width * sin + @height * cos }
+  Area {
+    center: @center,
+    width: @width * cos + @height * sin,
+    height: @width * sin + @height * cos,
+  }
 }
 
 // How many pixels the two share, rounded up.

@@ -8,7 +8,9 @@ import ./layout { Hub, lane_width }
 
 pub live junction_font_size = min(12.5 / camera.shrink.sqrt(), 20.0)
 
-live taken: List<Area> = store.book.roads.segments.map((id, it) => road_areas(id, it)).flat_map(it => it)
+live taken: List<Area> = store.book.roads.segments
+    .map((id, it) => road_areas(id, it))
+    .flat_map(it => it)
   + store.book.roads.junctions.filter_map((id, it) => junction_area(id, it))
 
 // The line down the middle of a road's asphalt, and its width.
@@ -71,7 +73,11 @@ fn junction_area(id: JunctionId, junction: Junction) -> Area? {
   width = (F64(junction.name.char_count()) * 0.65 + 0.5) * @junction_font_size
 
   // A name starts at its anchor on the east side, and ends there on the west.
-  center = Point { x: anchor.x + side.x.round() * width / 2.0, y: anchor.y - @junction_font_size * 0.35 }
+  center = Point {
+    x: anchor.x + side.x.round() * width / 2.0,
+    y: anchor.y - @junction_font_size * 0.35,
+  }
+
   Area { center, width, height: @junction_font_size * 1.5 }
 }
 

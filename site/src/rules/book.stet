@@ -56,6 +56,7 @@ pub type Book {
     if fails { self == old self }
   }
 
+// Reading one this way gives no word of a truck that came off, so the page reads a SavedBook.
 pub Book is StandIn {
   fn stand_in(self) -> SavedBook { SavedBook.of(self) }
 

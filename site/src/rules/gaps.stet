@@ -17,11 +17,6 @@ fn gaps_in(roads: Roads, route: Route) -> List<Gap> {
 
   var found = List<Gap>()
   for position, step in route.steps {
-    invariant every gap in found { gap_before(roads, route, gap.position) == gap }
-    invariant every at in 0..position {
-      if gap_before(roads, route, at) is some(gap) { found.has(gap) }
-    }
-
     (from, to) = (continuity.junction_after(roads, route, position), step.start(roads))
     if from != to { found.push(Gap { position, from, to }) }
   }
@@ -36,9 +31,7 @@ pub fn unavoidable_bridge(roads: Roads, route: Route, truck: Truck) -> SegmentId
     roads.segments.get(bridge) is some(road) and not is_within_limit(road, truck)
   }
 
-  prove every here: JunctionId { has_way(roads.segments, truck, here, here) } by {
-    reach.stays_put(roads.segments, truck, here)
-  }
+  prove every here: JunctionId { has_way(roads.segments, truck, here, here) }
 
   gaps = gaps_in(roads, route)
   if gaps.is_empty() { return none }

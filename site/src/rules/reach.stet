@@ -127,8 +127,6 @@ proof fn is_a_way(segments: Segments, truck: Truck?, way: Way, from: JunctionId,
 
 pub proof fn stays_put(segments: Segments, truck: Truck?, here: JunctionId) {
   claim has_way(segments, truck, here, here)
-
-  is_a_way(segments, truck, Way { stops: [] }, here, here)
 }
 
 proof fn goes_on(
@@ -224,9 +222,10 @@ proof fn way_survives(
   require only_adds(before, after, truck, middle) and to != middle
   claim if leads(before, truck, stops, from, to) { has_way(after, truck, from, to) }
 
-  stays_put(after, truck, from)
   if stops.last() is some(last) and last != middle {
     way_survives(before, after, truck, middle, stops[..stops.size - 1], from, last)
+
+    // The last segment is either still there, or is now two that meet at the new junction.
     goes_on(after, truck, from, last, to)
     goes_on(after, truck, from, last, middle)
     goes_on(after, truck, from, middle, to)

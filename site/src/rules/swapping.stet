@@ -43,7 +43,6 @@ pub proof fn swap_keeps_route(before: Book, after: Book, id: SegmentId, key: Rou
     }
   }
 
-  prove are_same_trips(before.roads, was.steps, after.roads, now.steps)
   same_totals(before.roads, was.steps, after.roads, now.steps)
   prove every count: Int {
     salt.missing_after(after.roads, now, count) == salt.missing_after(before.roads, was, count)
@@ -52,6 +51,7 @@ pub proof fn swap_keeps_route(before: Book, after: Book, id: SegmentId, key: Rou
   }
 
   if was.truck is some(it) and before.trucks.get(it) is some(truck) {
+    // Whether a gap is barred depends on the ways for this truck, and on those for any.
     swap_joins_the_same(before, after, id, truck)
     swap_joins_the_same(before, after, id, none)
     same_gaps(before.roads, was.steps, after.roads, now.steps, truck, was.start)
@@ -146,9 +146,5 @@ proof fn same_gaps(
   } by {
     reach.same_joins_keep_ways(before.segments, after.segments, truck, from, to)
     reach.same_joins_keep_ways(before.segments, after.segments, none, from, to)
-  }
-
-  prove every at in 0..was.size {
-    arrival(after.segments, start, now[..at]) == arrival(before.segments, start, was[..at])
   }
 }

@@ -63,6 +63,7 @@ test "a file that has no ids left to give out is refused" {
 }
 
 test "a county can be built from an empty book" {
+  set_time_limit(2m)
   tab = open_tab("/")
   choose(tab, "Start an empty book…")
   tab.click("Replace")

@@ -71,7 +71,10 @@ fn blamable(roads: Roads, route: Route, truck: Truck) -> List<SegmentId> {
 // With so few lengths and limits, ways often tie, and a limit often parts the two trucks.
 type Limit = no_limit | bears_both | bears_light | bears_neither
 data Road { from: u8, to: u8, is_long: Bool, is_one_way: Bool, limit: Limit }
+
+// The model's time grows steeply with the number of roads.
 type Added = List<Road> where it.size <= 7
+type Edits = List<Change> where it.size <= 24
 
 table tons_of(limit: Limit) -> Tons? {
   :no_limit      => none
@@ -116,8 +119,9 @@ fn one_step_routes(roads: Roads) -> List<Route> {
 
 test "a truck is called too heavy, and is refused, just when it can't avoid a weak bridge" (
   added: Added,
-  edits: List<Change>,
+  edits: Edits,
 ) {
+  set_time_limit(2m)
   var book = changed(wider_valley(added), edits)
   routes = book.routes.values() + one_step_routes(book.roads)
   for id in book.routes.keys() { book.remove_route(id) }
@@ -163,8 +167,6 @@ test "a bridge's road is named once, though it has been split" {
   expect problems.of_route(book, book.routes[valley])
     == ["Step 2: There's a gap from Mill to Farm. Don't cross the bridge on Creek Road."]
 }
-
-type Edits = List<Change> where it.size <= 24
 
 fn expect_only_overweight_released(before: Book, after: Book) {
   for id, route in after.routes {

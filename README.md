@@ -42,6 +42,22 @@ So are these, on forms.
 - So swapping a segment's ends changes no route's length, salt, gaps or truck, nor which lanes are cleared.
 - Every number field says its range, and how many decimals it takes.
 
+And these, on the clock.
+
+- The book has a target for each priority, of 1 to 1,440 minutes, and a loading time of 0 to 30 minutes a ton. Each route has a plowing and a driving speed, of 5 to 60 mph. All are whole numbers. New books, and older ones, begin with targets of 60, 90, 120 and 180 from emergency to local, 2 minutes a ton, and 25 and 35 mph.
+- Every truck leaves full at minute 0. A step goes at the plowing speed with the blade down, and else at the driving speed.
+- A refill takes the loading time for all the salt that the steps since the last one call for, whatever the hopper holds. Running out doesn't stop the clock.
+- A gap takes as long as driving the shortest way across that the truck may use, with no refill on the way. With no truck, bridges are ignored. With no way across, it takes no time.
+- Times add up exactly, and are rounded up to a minute only to be shown or compared.
+- A lane's minute is the earliest at which a route with a truck finishes a step that plows it, and the first route listed wins a tie. The lane is late if that's past its target. It still counts as cleared, a missed lane is never also late, and nothing is refused for lateness.
+- Splitting a segment or swapping its ends changes no route's time, and makes no on-time stretch of lane late.
+
+And these, on offers.
+
+- For a missed or a late lane, a route considers lowering its blade on any step that drives by, and a shortest detour from each point in the route. For a late lane, only those that bring it on time count, and the old pass stays where it is.
+- A route offers its best, and the routes' offers are ranked the same way: enough salt, then the fewest late lanes left in the book, the fewest extra miles, the lane's earliest minute, and the first route listed.
+- Whatever an offer says is true once it's accepted.
+
 The rest were left open, so they were decided here.
 
 - A truck is weighed with a full hopper, and may weigh exactly a bridge's limit. A ton is 2,000 pounds.
@@ -54,10 +70,13 @@ The rest were left open, so they were decided here.
 - Both parts of a split segment keep its weight limit, since the book doesn't know where the bridge is.
 - Opening the browser's saved book doesn't save it. So a notice that a truck came off then comes at each visit, until the next change.
 - A new segment has no direction to keep, so in its form the lane counts stay in their boxes.
+- Two routes tie for a lane if they finish it in the same whole minute. The map gives a lane the color of the route that clears it first.
+- Every step that plows a late lane is marked, on any route. A pass in a lane that doesn't exist is never late.
+- Of a route's equally good offers, it makes the one that lowers its blade, or else the earliest detour.
 
 ## Its limits
 
-- A route offers one shortest detour, even if another would have enough salt.
+- A detour takes one shortest way out and one back, even if a longer one would pass a shed.
 - Another tab's change closes an open form.
 - Files are meant to be written by the page, so blank names in one aren't looked for, and a refusal gives no line.
 - A "Gap" or "Out of salt" flag moves aside for the map's names and signs. If there's no clear place nearby, it covers as little as it can.

@@ -122,6 +122,8 @@
 .problem { color: var(--destructive); }
 .all-clear { display: flex; align-items: center; gap: 0.5rem; color: var(--success); }
 
+.targets p { flex: 1 1 12rem; }
+
 .note {
   display: flex;
   align-items: center;

@@ -27,6 +27,7 @@ pub type Dialog =
   | split(SegmentId)
   | new_junction(Place)
   | edit_junction(JunctionId)
+  | timing_form
 
 pub var section = Section.findings
 pub var dialog: Dialog? = none

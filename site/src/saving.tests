@@ -9,6 +9,7 @@ import ./rules/coverage { Lane }
 import ./rules/detours
 import ./rules/roads { Junction, Place, Segment }
 import ./rules/route { Route }
+import ./rules/timing { Timing }
 import ./rules/truck { Truck }
 import ./rules/village { drive, plow }
 
@@ -164,6 +165,8 @@ test "the route form saves what was entered, and keeps the truck and the steps" 
     start: junction_named(book, "Quarry"),
     color: :navy,
     salt_rate: 1234,
+    plowing_speed: 17,
+    driving_speed: 43,
   }
 
   if each(true, false) {
@@ -178,8 +181,35 @@ test "the route form saves what was entered, and keeps the truck and the steps" 
   }
 
   tab.click("navy")
-  fill_in(tab, [("Name", " Shore "), ("Starts at", "Quarry"), ("Salt in lb per lane-mile", "1234")])
+  fill_in(tab, [
+    ("Name", " Shore "),
+    ("Starts at", "Quarry"),
+    ("Salt in lb per lane-mile", "1234"),
+    ("Plowing speed in mph", "17"),
+    ("Driving speed in mph", "43"),
+  ])
   expect saved(tab) == book
+}
+
+test "the form for targets saves what was entered, as one step to undo" {
+  var book = rough_county()
+  tab = open_book(book)
+  tab.click("Edit targets")
+  fill_in(tab, [
+    ("Emergency target", "41"), ("Arterial target", "1440"), ("Collector target", "7"),
+    ("Local target", "333"), ("Loading time in minutes a ton", "13"),
+  ])
+  book.set_timing(Timing { emergency: 41, arterial: 1440, collector: 7, local: 333, loading: 13 })
+  expect saved(tab) == book
+  expect tab.texts(css(".targets p")) == [
+    "Targets in minutes: emergency 41, arterial 1440, collector 7, local 333. Loading takes 13 min a ton.",
+  ]
+
+  tab.click("Edit targets")
+  fill_in(tab, [])
+  expect saved(tab) == book
+  tab.click("Undo")
+  expect saved(tab) == rough_county()
 }
 
 test "a form saves the junction that was picked, though another has its name" {

@@ -64,7 +64,8 @@ fn allowed_by(hint: Str) -> Allowed? {
 // Whether the form can be saved with this text in the field. Undo then takes that back.
 fn is_taken(tab: BrowserTab, opener: Str, label: Str, text: Str) -> Bool {
   tab.click(opener)
-  tab.type(css("dialog input[maxlength]"), "Changed")
+  name = css("dialog input[maxlength]")
+  if tab.is_visible(name) { tab.type(name, "Changed") }
   tab.type(label, text)
   tab.click(css("dialog button.primary"))
   is_saved = tab.count(css("dialog")) == 0
@@ -73,9 +74,10 @@ fn is_taken(tab: BrowserTab, opener: Str, label: Str, text: Str) -> Bool {
 }
 
 test "every number field says what it takes, and takes just that" {
-  set_time_limit(3m)
+  set_time_limit(6m)
   swamp_lane = in_row("Old Mill to Cedar Swamp", css("button"))
   forms: List<(List<Text>, Text)> = [
+    ([], "Edit targets"),
     (["Junctions"], "Edit Quarry"),
     (["Trucks"], "Edit Truck 3"),
     (["Routes", css(".route-card strong", text: "Highway")], "Edit route"),
@@ -103,4 +105,14 @@ test "every number field says what it takes, and takes just that" {
 
     expect not is_taken(tab, opener, label, decimal.text(least * 10 + 5, places + 1))
   }
+}
+
+test "a bad target isn't saved, and the form says what it takes" {
+  tab = open_tab("/")
+  tab.click("Edit targets")
+  tab.type("Emergency target", each("0", "60.5", "", " "))
+  tab.click("Save")
+  expect tab.texts(css("#emergency-hint")) == ["Takes 1 to 1440 minutes, in whole numbers."]
+  tab.click("Cancel")
+  expect tab.is_disabled("Undo")
 }

@@ -8,6 +8,7 @@ import ./retirement { Retirement }
 import ./route_form { RouteForm }
 import ./segment_form { SegmentForm, blank_segment }
 import ./split_form { SplitForm }
+import ./timing_form { TimingForm }
 import ./truck_choice { TruckChoice }
 import ./truck_form { TruckForm }
 
@@ -28,5 +29,6 @@ pub view OpenDialog() {
     :new_junction(place) => <JunctionForm id={none} initial={Junction { name: "", place }}/>
     :edit_junction(id) => <JunctionForm id={id} initial={store.book.roads.junctions[id]}/>
     :truck_form(id) => <TruckForm id={id}/>
+    :timing_form => <TimingForm/>
   }
 }

@@ -3,9 +3,9 @@ import ../navigation
 import ../rules/book { Book }
 import ../rules/refusal { Refusal }
 import ../rules/roads { JunctionId }
-import ../rules/route { Color, Route, RouteId, SaltRate }
+import ../rules/route { Color, Route, RouteId, SaltRate, Speed }
 import ../store
-import ./form_dialog { DeleteButton, FormDialog, JunctionField, NameField }
+import ./form_dialog { DeleteButton, FormDialog, JunctionField, NameField, not_blank }
 import ./number_field { NumberField }
 
 // A new route starts at a salt shed if there is one, in the color that's been used least.
@@ -54,6 +54,10 @@ pub view RouteForm(id: RouteId?) {
         value={edit @draft.salt_rate}
       />
     </div>
+    <div class="pair">
+      <SpeedField label="Plowing speed in mph" name="plowing" speed={edit @draft.plowing_speed}/>
+      <SpeedField label="Driving speed in mph" name="driving" speed={edit @draft.driving_speed}/>
+    </div>
     <fieldset>
       <legend>"Color on the map"</legend>
       <div class="row swatches">
@@ -70,4 +74,16 @@ pub view RouteForm(id: RouteId?) {
       </div>
     </fieldset>
   </FormDialog>
+}
+
+view SpeedField(label: Str, name: Literal, edit speed: Speed) {
+  <NumberField
+    label={label}
+    name={name}
+    hint="Takes 5 to 60 mph, in whole numbers."
+    required
+    inputmode="numeric"
+    pattern={not_blank}
+    value={edit @speed}
+  />
 }

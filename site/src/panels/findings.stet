@@ -1,7 +1,9 @@
 // What has to be mended before the first snow: routes with problems, and lanes that nobody clears.
 import icons { Icon }
+import ../navigation
 import ../problems
 import ../rules/coverage
+import ../rules/roads { Priority }
 import ../rules/salt
 import ../store
 import ../words
@@ -46,6 +48,19 @@ pub view Findings() {
       <UncoveredLanes/>
     }
   </section>
+  <section class="stack">
+    <Targets/>
+  </section>
+}
+
+view Targets() {
+  timing = store.book.timing
+  targets = Priority.all.map(it => "{it.name} {timing.target(it)}").join(", ")
+
+  <div class="row targets">
+    <p class="muted">"Targets in minutes: {targets}. Loading takes {timing.loading} min a ton."</p>
+    <button class="small" on.click={navigation.open_dialog(:timing_form)}>"Edit targets"</button>
+  </div>
 }
 
 view Totals() {

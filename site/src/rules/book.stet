@@ -7,6 +7,7 @@ import ./roads { Junction, JunctionId, Roads, Segment, SegmentId }
 import ./route { Route, RouteId, bears, total_length, total_plowed }
 import ./saved_book { SavedBook }
 import ./splitting
+import ./timing { Timing }
 import ./truck { Truck, TruckId }
 import ./turning
 import ./units { Length, Weight }
@@ -16,6 +17,7 @@ pub type Book {
   pub readonly trucks: Map<TruckId, Truck>,
   pub readonly routes: Map<RouteId, Route>,
   pub readonly next_id: Int,
+  pub readonly timing: Timing,
 }
   // A route only names junctions and segments that exist, and a truck that's in service.
   claim every _, route in @routes { @roads.junctions.has(route.start) }
@@ -67,14 +69,21 @@ pub Book is StandIn {
 pub fn Book.from_saved(saved: SavedBook) -> Book {
   claim identical(result.roads, saved.roads) and identical(result.trucks, saved.trucks)
   claim releases_only_overweight(saved.routes, result)
+  claim result.timing == saved.timing
 
   var routes = saved.routes
   release_overweight_trucks(edit routes, saved.roads, saved.trucks)
-  Book { roads: saved.roads, trucks: saved.trucks, routes, next_id: saved.next_id }
+  Book {
+    roads: saved.roads,
+    trucks: saved.trucks,
+    routes,
+    next_id: saved.next_id,
+    timing: saved.timing,
+  }
 }
 
 pub fn Book.new() -> Book {
-  Book { roads: Roads(), trucks: Map(), routes: Map(), next_id: 1 }
+  Book { roads: Roads(), trucks: Map(), routes: Map(), next_id: 1, timing: Timing {} }
 }
 
 pub fn Book.route_of(self, truck: TruckId) -> RouteId? {
@@ -183,7 +192,7 @@ pub fn Book.split(edit self, id: SegmentId, distance: Length, junction_name: Str
     splitting.follow_both_parts(old @routes, @routes, id, result)
   }
 
-  claim identical(@trucks, old @trucks)
+  claim identical(@trucks, old @trucks) and @timing == old @timing
 
   far = splitting.split(edit @roads, edit @routes, id, distance, junction_name)
   prove every key, route in old @routes {
@@ -313,6 +322,15 @@ pub fn Book.remove_route(edit self, id: RouteId) {
   @routes.swap_remove(id)
 }
 
+// Nothing is refused for lateness.
+pub fn Book.set_timing(edit self, timing: Timing) {
+  claim @timing == timing
+  claim identical(@roads, old @roads) and identical(@trucks, old @trucks)
+  claim identical(@routes, old @routes)
+
+  @timing = timing
+}
+
 fn Book.check_route(self, id: RouteId, route: Route) {
   claim succeeds == is_allowed(self, id, route)
 
@@ -365,12 +383,14 @@ spec fn sets_junction(before: Book, after: Book, id: JunctionId, junction: Junct
     and identical(after.roads.segments, before.roads.segments)
     and identical(after.trucks, before.trucks)
     and identical(after.routes, before.routes)
+    and after.timing == before.timing
 }
 
 spec fn sets_route(before: Book, after: Book, id: RouteId, route: Route?) -> Bool {
   sets_only(before.routes, after.routes, id, route)
     and identical(after.roads, before.roads)
     and identical(after.trucks, before.trucks)
+    and after.timing == before.timing
 }
 
 // A change to a segment or a truck may affect routes, so these two leave them to another claim.
@@ -378,10 +398,13 @@ pub spec fn sets_segment(before: Book, after: Book, id: SegmentId, segment: Segm
   sets_only(before.roads.segments, after.roads.segments, id, segment)
     and identical(after.roads.junctions, before.roads.junctions)
     and identical(after.trucks, before.trucks)
+    and after.timing == before.timing
 }
 
 spec fn sets_truck(before: Book, after: Book, id: TruckId, truck: Truck?) -> Bool {
-  sets_only(before.trucks, after.trucks, id, truck) and identical(after.roads, before.roads)
+  sets_only(before.trucks, after.trucks, id, truck)
+    and identical(after.roads, before.roads)
+    and after.timing == before.timing
 }
 
 spec fn is_road(roads: Roads, segment: Segment) -> Bool {

@@ -81,6 +81,10 @@ test "saved text that breaks any of the book's rules doesn't read" {
     (`"forward_lanes":2,"backward_lanes":1`, `"forward_lanes":0,"backward_lanes":0`),
     (`"length":2.00`, `"length":0.00`),
     (`"salt_rate":400`, `"salt_rate":-1`),
+    (`"plowing_speed":25`, `"plowing_speed":0`),
+    (`"driving_speed":35`, `"driving_speed":61`),
+    (`"emergency":60`, `"emergency":0`),
+    (`"loading":2`, `"loading":31`),
     (`"next_id":7`, `"next_id":6`),  // A new segment would replace Hill Road.
     (`"next_id":6`, `"next_id":5`),  // A new route would replace South.
   )

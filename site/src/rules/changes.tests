@@ -2,7 +2,8 @@
 import ./book { Book }
 import ./refusal { Refusal }
 import ./roads { Direction, Junction, Place, Priority, Segment }
-import ./route { Blade, Color, Route, SaltRate, Step }
+import ./route { Blade, Color, Route, SaltRate, Speed, Step }
+import ./timing { LoadingTime, Timing }
 import ./truck { Truck }
 import ./units { Length, Miles, Tons, Weight }
 
@@ -30,6 +31,8 @@ pub type Change =
   | add_steps(route: u8, trips: List<Trip>)
   | remove_step(route: u8, step: u8)
   | remove_route(route: u8)
+  | set_speeds(route: u8, plowing: Speed, driving: Speed)
+  | set_timing(emergency: u8, arterial: u8, collector: u8, local: u8, loading: LoadingTime)
 
 pub data Trip { segment: u8, direction: Direction, lane: u8 }
 
@@ -100,6 +103,15 @@ fn apply(edit book: Book, change: Change, name: Str) {
       if not it.steps.is_empty() { _ = it.steps.remove(Int(step) % it.steps.size) }
     })
     :remove_route(route) => book.remove_route(pick(book.routes, route))
+    :set_speeds(route, plowing_speed, driving_speed) =>
+      revise(edit book, route, it => it = Route { ..it, plowing_speed, driving_speed })
+    :set_timing(emergency, arterial, collector, local, loading) => book.set_timing(Timing {
+      emergency: Int(emergency) + 1,
+      arterial: Int(arterial) + 1,
+      collector: Int(collector) + 1,
+      local: Int(local) + 1,
+      loading,
+    })
   }
 }
 

@@ -18,6 +18,9 @@ pub data Step { segment: SegmentId, direction: Direction, blade: Blade }
 // Pounds of salt for each mile of one lane.
 pub type SaltRate = Int where 0 <= it <= 2000, "Give a rate from 0 to 2,000 pounds."
 
+// In miles an hour.
+pub type Speed = Int where 5 <= it <= 60, "Give a speed from 5 to 60 mph."
+
 pub type Color = blue | green | purple | teal | brown | pink | olive | navy
 
 pub data Route {
@@ -25,6 +28,8 @@ pub data Route {
   start: JunctionId,
   color: Color = :blue,
   salt_rate: SaltRate = 400,
+  plowing_speed: Speed = 25,
+  driving_speed: Speed = 35,
   truck: TruckId? = none,
   steps: List<Step> = [],
 }

@@ -4,6 +4,7 @@ import json { Json }
 import ./book { Book }
 import ./roads { Roads, half_of_ids }
 import ./route { Route, RouteId }
+import ./timing { Timing }
 import ./truck { Truck, TruckId }
 
 pub type SavedBook {
@@ -11,6 +12,7 @@ pub type SavedBook {
   pub readonly trucks: Map<TruckId, Truck>,
   pub readonly routes: Map<RouteId, Route>,
   pub readonly next_id: Int,
+  pub readonly timing: Timing = Timing {},
 }
   claim every _, route in @routes { @roads.junctions.has(route.start) }
   claim every _, route in @routes {
@@ -44,7 +46,13 @@ pub SavedBook is Json
 pub fn SavedBook.of(book: Book) -> SavedBook {
   claim if Book.from_saved(result) returns reopened { reopened == book }
 
-  SavedBook { roads: book.roads, trucks: book.trucks, routes: book.routes, next_id: book.next_id }
+  SavedBook {
+    roads: book.roads,
+    trucks: book.trucks,
+    routes: book.routes,
+    next_id: book.next_id,
+    timing: book.timing,
+  }
 }
 
 pub fn SavedBook.has_ids_to_spare(self) -> Bool {

@@ -7,9 +7,9 @@ import ./truck { Truck }
 import ./ways { Ways }
 
 // `position` is that of the step after the gap.
-data Gap { position: Size, from: JunctionId, to: JunctionId }
+pub data Gap { position: Size, from: JunctionId, to: JunctionId }
 
-fn gaps_in(roads: Roads, route: Route) -> List<Gap> {
+pub fn gaps_in(roads: Roads, route: Route) -> List<Gap> {
   claim every gap in result { gap_before(roads, route, gap.position) == gap }
   claim every at in 0..route.steps.size {
     if gap_before(roads, route, at) is some(gap) { result.has(gap) }

@@ -3,6 +3,7 @@ import json
 import ../sample
 import ./book { Book }
 import ./changes { Change, changed }
+import ./clock
 import ./continuity
 import ./coverage { Lane }
 import ./detours
@@ -112,6 +113,52 @@ fn least_extra(book: Book, route: Route, lane: Lane) -> Miles? {
   extras.min()
 }
 
+// A number of minutes, as a fraction in its lowest terms.
+data Time { above: Int = 0, below: Int = 1 }
+
+fn Time.plus(self, above: Int, below: Int) -> Time {
+  (top, bottom) = (i128(@above) * below + i128(above) * @below, i128(@below) * below)
+  var divisor = top, rest = bottom
+  while rest != 0 { (divisor, rest) = (rest, divisor % rest) }
+  Time { above: Int(top / divisor), below: Int(bottom / divisor) }
+}
+
+fn Time.after_going(self, length: Miles, mph: Int) -> Time { @plus(length.units * 60, 100 * mph) }
+
+fn Time.rounded_up(self) -> Int { (@above + @below - 1) / @below }
+
+// When each step is done, by the ticket's words. `between` is `distances` for the route's truck.
+fn step_times(
+  book: Book,
+  route: Route,
+  between: Map<(JunctionId, JunctionId), Miles>,
+) -> List<Time> {
+  var now = Time {}, here = route.start, called_for = 0, times = List<Time>()
+  for step in route.steps {
+    (start, end) = ends(book, step)
+    now = now.after_going(between.get((here, start)) else 0, route.driving_speed)
+    if book.roads.junctions[start].has_salt_shed {
+      now = now.plus(called_for * book.timing.loading, 2000 * 100)
+      called_for = 0
+    }
+
+    length = book.roads.segments[step.segment].length
+    if step.blade == :up {
+      now = now.after_going(length, route.driving_speed)
+    } else {
+      now = now.after_going(length, route.plowing_speed)
+      called_for += length.units * route.salt_rate
+    }
+
+    here = end
+    times.push(now)
+  }
+
+  times
+}
+
+fn finish(book: Book, route: Route) -> clock.Ticks? { clock.legs(book, route).last()?.done }
+
 fn gaps(book: Book, route: Route) -> List<continuity.Fault> {
   continuity.faults(book.roads, route).map(it => it.1).filter(fault => fault is :gap(_, _))
 }
@@ -130,6 +177,19 @@ test "salt runs out where a truck that drove the route would find" (
       expect salt.first_shortage(book.roads, route, truck)?.mile
         == mile_of_empty_hopper(book, route, truck)
     }
+  }
+}
+
+test "each step is done just when a truck that drove the route would finish it" (
+  origin: Origin,
+  edits: List<Change>,
+) {
+  book = book_from(origin, edits)
+  for _, route in book.routes {
+    expected = step_times(book, route, distances(book, book.truck_on(route)))
+    legs = clock.legs(book, route)
+    expect legs.map(leg => Time {}.plus(leg.done, clock.ticks_per_minute(route))) == expected
+    expect legs.map(leg => leg.minute) == expected.map(time => time.rounded_up())
   }
 }
 
@@ -189,7 +249,7 @@ test "a lane is offered to each route that can reach it, for the fewest miles" (
   expect detours.offers(book, lane).map(it => (it.route, it.extra)).sorted() == expected.sorted()
 }
 
-test "a split changes no gap, no shortage and no lane's coverage" (
+test "a split changes no gap, no shortage, no time and no lane's coverage" (
   origin: Origin,
   edits: List<Change>,
   segment: u8,
@@ -211,6 +271,7 @@ test "a split changes no gap, no shortage and no lane's coverage" (
   for id, was in before.routes {
     now = after.routes[id]
     expect now.truck == was.truck and gaps(after, now) == gaps(before, was)
+    expect finish(after, now) == finish(before, was)
     expect salt.total(after.roads, now) == salt.total(before.roads, was)
     for _, truck in before.trucks {
       expect mile_of_empty_hopper(after, now, truck) == mile_of_empty_hopper(before, was, truck)
@@ -246,6 +307,7 @@ test "swapping a segment's ends changes no route's figures, faults or truck, and
       now = after.routes[key]
       expect now.truck == was.truck and now.length(after.roads) == was.length(before.roads)
       expect continuity.faults(after.roads, now) == continuity.faults(before.roads, was)
+      expect clock.legs(after, now) == clock.legs(before, was)
       expect salt.used_since_refill(after.roads, now) == salt.used_since_refill(before.roads, was)
     }
   }

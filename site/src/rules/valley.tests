@@ -5,6 +5,7 @@
 import ./book { Book }
 import ./roads { Junction, JunctionId, Place, Segment, SegmentId }
 import ./route { Route, RouteId }
+import ./timing { Timing }
 import ./truck { Truck, TruckId }
 import ./village { plow }
 
@@ -15,6 +16,7 @@ pub const orchard = JunctionId(4)
 pub const mill_road = SegmentId(5)
 pub const creek_road = SegmentId(6)
 pub const farm_lane = SegmentId(7)
+pub const long_way = SegmentId(8)
 pub const light = TruckId(1)
 pub const heavy = TruckId(2)
 pub const valley = RouteId(3)
@@ -41,5 +43,14 @@ pub fn valley_book() -> Book {
   _ = book.add_truck(Truck { name: "Heavy", empty_weight: 15.1, hopper: 5 })
   steps = [plow(mill_road, :forward), plow(farm_lane, :forward)]
   _ = book.add_route(Route { name: "Valley", start: yard, truck: light, steps })
+  book
+}
+
+// With a 3-mile way around the bridge, a local target of 8, and speeds of 20 and 30 mph.
+pub fn timed_valley() -> Book {
+  var book = valley_book()
+  _ = book.add_segment(Segment { name: "Long Way", from: mill, to: farm, length: 3 })
+  book.set_timing(Timing { local: 8 })
+  book.update_route(valley, Route { ..copy book.routes[valley], plowing_speed: 20, driving_speed: 30 })
   book
 }

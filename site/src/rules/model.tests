@@ -7,10 +7,11 @@ import ./clock
 import ./continuity
 import ./coverage { Lane }
 import ./detours
+import ./lateness { Pass }
 import ./planning
 import ./progress
 import ./roads { JunctionId, Segment, SegmentId }
-import ./route { Route, Step }
+import ./route { Route, RouteId, Step }
 import ./salt
 import ./truck { Truck }
 import ./units { Miles }
@@ -128,11 +129,7 @@ fn Time.after_going(self, length: Miles, mph: Int) -> Time { @plus(length.units 
 fn Time.rounded_up(self) -> Int { (@above + @below - 1) / @below }
 
 // When each step is done, by the ticket's words. `between` is `distances` for the route's truck.
-fn step_times(
-  book: Book,
-  route: Route,
-  between: Map<(JunctionId, JunctionId), Miles>,
-) -> List<Time> {
+fn step_times(book: Book, route: Route, between: Between) -> List<Time> {
   var now = Time {}, here = route.start, called_for = 0, times = List<Time>()
   for step in route.steps {
     (start, end) = ends(book, step)
@@ -155,6 +152,47 @@ fn step_times(
   }
 
   times
+}
+
+type Between = Map<(JunctionId, JunctionId), Miles>
+
+// The distances for each route that has a truck.
+fn all_distances(book: Book) -> Map<RouteId, Between> {
+  Map.of_pairs(
+    book.routes.filter_map((id, route) => book.truck_on(route).map(it => (id, distances(book, it))))
+  )
+}
+
+// Of every pass that any truck makes in each real lane, the first.
+fn first_passes(book: Book, between: Map<RouteId, Between>) -> Map<Lane, Pass> {
+  var made = List<(Lane, Pass)>()
+  for id in between.keys().sorted() {
+    route = book.routes[id]
+    for at, time in step_times(book, route, between[id]) {
+      Step { segment, direction, blade } = route.steps[at]
+      if blade is :down(number) and number <= book.roads.segments[segment].lane_count(direction) {
+        made.push(
+          (Lane { segment, direction, number }, Pass { route: id, minute: time.rounded_up() })
+        )
+      }
+    }
+  }
+
+  var first = Map<Lane, Pass>()
+  for (lane, pass) in made.sorted_by(it => it.1.minute) { _ = first.get_or_insert(lane, pass) }
+  first
+}
+
+fn urgency(book: Book, lane: Lane) -> Int {
+  ["emergency", "arterial", "collector", "local"].find(
+    book.roads.segments[lane.segment].priority.name
+  ) else panic("a new priority")
+}
+
+fn is_late(book: Book, lane: Lane, pass: Pass) -> Bool {
+  timing = book.timing
+  pass.minute
+    > [timing.emergency, timing.arterial, timing.collector, timing.local][urgency(book, lane)]
 }
 
 fn finish(book: Book, route: Route) -> clock.Ticks? { clock.legs(book, route).last()?.done }
@@ -191,6 +229,20 @@ test "each step is done just when a truck that drove the route would finish it" 
     expect legs.map(leg => Time {}.plus(leg.done, clock.ticks_per_minute(route))) == expected
     expect legs.map(leg => leg.minute) == expected.map(time => time.rounded_up())
   }
+}
+
+test "a lane's minute is its first pass's, and the late ones are listed in order" (
+  origin: Origin,
+  edits: List<Change>,
+) {
+  book = book_from(origin, edits)
+  (found, expected) = (lateness.clearing(book), first_passes(book, all_distances(book)))
+  for lane in coverage.all_lanes(book.roads) { expect found.passes.get(lane) == expected.get(lane) }
+
+  late = expected.keys().filter(lane => is_late(book, lane, expected[lane]))
+  expect Set.of(found.late) == Set.of(late)
+  expect found.late.map(lane => (urgency(book, lane), -expected[lane].minute))
+    == late.map(lane => (urgency(book, lane), -expected[lane].minute)).sorted()
 }
 
 test "a rehearsal has the step and the salt of a truck that drove that far" (
@@ -268,6 +320,11 @@ test "a split changes no gap, no shortage, no time and no lane's coverage" (
   beyond = missed.filter(lane => lane.segment == near).map(lane => Lane { ..lane, segment: far })
   expect Set.of(coverage.uncovered_lanes(after)) == Set.of(missed + beyond)
   expect miles_missed(after) == miles_missed(before)
+  was_late = lateness.clearing(before).late
+  for lane in lateness.clearing(after).late {
+    expect was_late.has(if lane.segment == far { Lane { ..lane, segment: near } } else { lane })
+  }
+
   for id, was in before.routes {
     now = after.routes[id]
     expect now.truck == was.truck and gaps(after, now) == gaps(before, was)
@@ -279,12 +336,17 @@ test "a split changes no gap, no shortage, no time and no lane's coverage" (
   }
 }
 
-// Each lane that's missed, by the junction that it leads to.
+// Each lane, by the junction that it leads to.
+fn by_goal(book: Book, lanes: [Lane]) -> Set<(SegmentId, JunctionId, Int)> {
+  Set.of(lanes.map(it => (it.segment, ends(book, it.driving_step()).1, Int(it.number))))
+}
+
 fn missed_lanes(book: Book) -> Set<(SegmentId, JunctionId, Int)> {
-  Set.of(
-    coverage.uncovered_lanes(book)
-      .map(it => (it.segment, ends(book, it.driving_step()).1, Int(it.number)))
-  )
+  by_goal(book, coverage.uncovered_lanes(book))
+}
+
+fn late_lanes(book: Book) -> Set<(SegmentId, JunctionId, Int)> {
+  by_goal(book, lateness.clearing(book).late)
 }
 
 test "swapping a segment's ends changes no route's figures, faults or truck, and no lane's coverage" (
@@ -303,6 +365,7 @@ test "swapping a segment's ends changes no route's figures, faults or truck, and
     })
 
     expect missed_lanes(after) == missed_lanes(before)
+    expect late_lanes(after) == late_lanes(before)
     for key, was in before.routes {
       now = after.routes[key]
       expect now.truck == was.truck and now.length(after.roads) == was.length(before.roads)

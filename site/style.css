@@ -107,14 +107,13 @@
 .panel-body section :is(h2, h3) { font-size: 1rem; }
 
 .figures {
-  display: grid;
-  grid-auto-flow: column;
-  grid-auto-columns: 1fr;
+  display: flex;
+  flex-wrap: wrap;
   gap: 0.5rem;
   margin: 0;
 }
 
-.figures > div { display: grid; align-content: space-between; padding: 0.6rem 0.7rem; border-radius: var(--radius); background: var(--muted); }
+.figures > div { flex: 1; display: grid; align-content: space-between; padding: 0.6rem; border-radius: var(--radius); background: var(--muted); }
 .figures dt { color: var(--muted-foreground); font-size: 0.75rem; font-weight: 400; }
 .figures dd { margin: 0; font-size: clamp(1rem, 4vw, 1.3rem); font-weight: 700; white-space: nowrap; }
 

@@ -27,11 +27,11 @@ test "a downloaded copy can be opened again" {
   choose(tab, "Download a copy")
   choose(tab, "Start an empty book…")
   tab.click("Replace")
-  expect tab.texts(css(".figures dd")) == ["–", "0.00", "0 lb"]
+  expect tab.texts(css(".figures dd")) == ["–", "0.00", "0.00", "0 lb"]
 
   open_copy(tab, tab.downloads()[0].text())
   tab.click("Replace")
-  expect tab.texts(css(".figures dd")) == ["92%", "12.00", "50,470 lb"]
+  expect tab.texts(css(".figures dd")) == ["92%", "12.00", "10.20", "50,470 lb"]
 }
 
 test "a file that puts a heavy truck on a weak bridge is refused" {
@@ -84,7 +84,7 @@ test "a county can be built from an empty book" {
   tab.click("Choose truck")
   tab.click("Assign Ada")
   tab.click("Findings")
-  expect tab.texts(css(".figures dd")) == ["100%", "0.00", "1,600 lb"]
+  expect tab.texts(css(".figures dd")) == ["100%", "0.00", "0.00", "1,600 lb"]
 }
 
 test "an empty book is ready for its first junction, even if a route was open" {

@@ -50,13 +50,13 @@ test "a county of 760 segments can be opened and revised" with test_tabs {
   set_time_limit(2m)
   tab = open_tab("/")
   tab.store(:unsent, "route-book", json.encode(grid_county()))
-  expect tab.texts(css(".figures dd")) == ["50%", "760.00", "304,000 lb"]
+  expect tab.texts(css(".figures dd")) == ["50%", "760.00", "0.00", "304,000 lb"]
   expect tab.count(css(".junction text")) == 0
 
   tab.click(css("tbody tr:first-child button"))
   tab.click(css(".lane-card:first-of-type .offer:first-of-type button"))
   tab.click("Back")
-  expect tab.texts(css(".figures dd")) == ["50%", "759.00", "304,400 lb"]
+  expect tab.texts(css(".figures dd")) == ["50%", "759.00", "0.00", "304,400 lb"]
 
   tab.click("Zoom in")
   expect tab.count(css(".junction text")) == 400

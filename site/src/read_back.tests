@@ -7,6 +7,7 @@ import ./rules/changes { Change, changed }
 import ./rules/continuity
 import ./rules/coverage
 import ./rules/detours
+import ./rules/lateness
 import ./rules/roads { Direction, SegmentId }
 import ./rules/route { Route }
 import ./rules/salt
@@ -17,11 +18,12 @@ import ./wording { oldest_first, pounds, tons, way }
 with test_tabs
 
 // The rows of all of the table's pages.
-fn rows(tab: BrowserTab) -> List<Text> {
-  var found = tab.texts(css("tbody tr:has(button)"))
-  while tab.is_visible("Next page") and tab.is_enabled("Next page") {
-    tab.click("Next page")
-    found += tab.texts(css("tbody tr"))
+fn rows(tab: BrowserTab, within: Str = ".panel-body") -> List<Text> {
+  var found = tab.texts(css("{within} tbody tr:has(button)"))
+  next_page = css("{within} [aria-label='Next page']")
+  while tab.is_visible(next_page) and tab.is_enabled(next_page) {
+    tab.click(next_page)
+    found += tab.texts(css("{within} tbody tr"))
   }
 
   found
@@ -29,19 +31,36 @@ fn rows(tab: BrowserTab) -> List<Text> {
 
 fn expect_findings(tab: BrowserTab, book: Book) {
   uncovered = coverage.uncovered_lanes(book)
-  count = uncovered.size + book.routes.values().sum(route => wording.problems(book, route).size)
+  lateness.Clearing { passes, late } = lateness.clearing(book)
+  count = uncovered.size
+    + late.size
+    + book.routes.values().sum(route => wording.problems(book, route).size)
   expect tab.texts(role(:tab))[0] == if count == 0 { "Findings" } else { "Findings {count}" }
   expect tab.texts(css(".figures dd")) == [
     coverage.percent_cleared(book).map(it => "{it}%") else "–",
     "{coverage.lane_miles(book.roads, uncovered)}",
+    "{coverage.lane_miles(book.roads, late)}",
     pounds(salt.for_all_routes(book)),
   ]
 
   troubled = oldest_first(book).filter(route => not wording.problems(book, route).is_empty())
   expect tab.texts(css(".route-card")) == troubled.map(route => wording.card(book, route))
-  expect rows(tab) == uncovered.map(lane => {
+  expect rows(tab, within: ".missed-lanes") == uncovered.map(lane => {
     (along, road) = (way(book, lane.segment, lane.direction), book.roads.segments[lane.segment])
     "{road.name}, {along.lane(lane.number)} {along.ends()} {wording.cause(book, lane)} {road.priority.label} {road.length}"
+  })
+
+  expect tab.texts(css(".late-lanes h2")) == [
+    match late.size {
+      0 => "No late lanes"
+      1 => "1 late lane"
+      else => "{late.size} late lanes"
+    },
+  ]
+  expect rows(tab, within: ".late-lanes") == late.map(lane => {
+    (along, road) = (way(book, lane.segment, lane.direction), book.roads.segments[lane.segment])
+    (pass, target) = (passes[lane], book.timing.target(road.priority))
+    "{road.name}, {along.lane(lane.number)} {along.ends()} Cleared by {book.routes[pass.route].name} {pass.minute} {target} {road.priority.label}"
   })
 }
 
@@ -290,6 +309,14 @@ test "no row is lost from a table that has several pages" {
   expect tab.is_enabled("Next page")
   expect_findings(tab, book)
   expect_lists(tab, book)
+}
+
+test "no late lane is lost from a list that has several pages" {
+  book = changed(rough_county(), [Change.set_timing(0, 1, 2, 3, 2)])
+  tab = open_book(book)
+  expect tab.is_enabled(css(".late-lanes [aria-label='Next page']"))
+  expect_findings(tab, book)
+  expect_map(tab, book)
 }
 
 test "each route's panel, driver's sheet and spares have the rules' answers" {

@@ -9,6 +9,7 @@ import ./problems
 import ./route_editor
 import ./rules/coverage
 import ./rules/book { Book }
+import ./rules/lateness
 import ./rules/refusal { Refusal }
 import ./rules/route { Route, RouteId }
 import ./rules/saved_book { SavedBook }
@@ -42,7 +43,11 @@ pub live is_unsaved = @saved.has_failed
 pub live can_undo = @history.can_undo()
 pub live can_redo = @history.can_redo()
 
+live clearing = lateness.clearing(@book)
+
 pub live cleared = coverage.cleared_lanes(@book)
+pub live passes = @clearing.passes
+pub live late = @clearing.late
 pub live uncovered = coverage.uncovered_lanes(@book)
 pub live route_ids = @book.routes.keys().sorted()
 pub live problem_count = @book.routes.values().sum(route => problems.of_route(@book, route).size)

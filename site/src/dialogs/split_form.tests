@@ -18,8 +18,8 @@ test "a split updates every route, and changes none of the book's figures" {
   go_to_route(tab, "West Farms")
   expect steps(tab)[..2] == ["County Yard to Grange", "Grange to Old Mill"]
   expect steps(tab)[10..] == ["Old Mill to Grange", "Grange to County Yard"]
-  tab.click("Findings 6")
-  expect tab.texts(css(".figures dd")) == ["92%", "12.00", "50,470 lb"]
+  tab.click("Findings 9")
+  expect tab.texts(css(".figures dd")) == ["92%", "12.00", "10.20", "50,470 lb"]
 }
 
 test "a split at the segment's very end is refused" {

@@ -43,7 +43,7 @@ test "dragging a junction is one step to undo, and changes no length" {
   begin_dragging(tab, "Quarry")
   tab.pointer_up()
   expect center(tab, junction("Quarry")) != before
-  expect tab.texts(css(".figures dd")) == ["92%", "12.00", "50,470 lb"]
+  expect tab.texts(css(".figures dd")) == ["92%", "12.00", "10.20", "50,470 lb"]
   tab.click("Undo")
   expect center(tab, junction("Quarry")) == before and tab.is_disabled("Undo")
 }

@@ -1,4 +1,4 @@
-// What has to be mended before the first snow: routes with problems, and lanes that nobody clears.
+// What has to be mended before the first snow: routes with problems, and missed or late lanes.
 import icons { Icon }
 import ../navigation
 import ../problems
@@ -7,6 +7,7 @@ import ../rules/roads { Priority }
 import ../rules/salt
 import ../store
 import ../words
+import ./late { LateLanes }
 import ./routes { RouteCard }
 import ./uncovered { UncoveredLanes }
 
@@ -34,7 +35,7 @@ pub view Findings() {
       }
     }
   </section>
-  <section class="stack">
+  <section class="stack missed-lanes">
     <h2>"Lanes nobody clears"</h2>
     if store.book.roads.segments.is_empty() {
       <p class="muted">
@@ -48,8 +49,16 @@ pub view Findings() {
       <UncoveredLanes/>
     }
   </section>
-  <section class="stack">
+  <section class="stack late-lanes">
+    <h2>
+      if store.late.is_empty() {
+        "No late lanes"
+      } else {
+        {store.late.size.with_noun("late lane", "late lanes")}
+      }
+    </h2>
     <Targets/>
+    if not store.late.is_empty() { <LateLanes/> }
   </section>
 }
 
@@ -77,6 +86,12 @@ view Totals() {
       <dt>"Lane-miles missed"</dt>
       <dd class.danger={not store.uncovered.is_empty()}>
         "{coverage.lane_miles(book.roads, store.uncovered)}"
+      </dd>
+    </div>
+    <div>
+      <dt>"Lane-miles late"</dt>
+      <dd class.warning={not store.late.is_empty()}>
+        "{coverage.lane_miles(book.roads, store.late)}"
       </dd>
     </div>
     <div><dt>"Salt for all routes"</dt><dd>{words.pounds(salt.for_all_routes(book))}</dd></div>

@@ -11,7 +11,7 @@ import ./segments { Segments }
 import ./trucks { Trucks }
 
 pub view SidePanel() {
-  live finding_count = store.problem_count + store.uncovered.size
+  live finding_count = store.problem_count + store.uncovered.size + store.late.size
 
   <div class="side-panel">
     <tabs.Tabs

@@ -51,6 +51,11 @@ pub fn timed_valley() -> Book {
   var book = valley_book()
   _ = book.add_segment(Segment { name: "Long Way", from: mill, to: farm, length: 3 })
   book.set_timing(Timing { local: 8 })
-  book.update_route(valley, Route { ..copy book.routes[valley], plowing_speed: 20, driving_speed: 30 })
+  book.update_route(valley, Route {
+    ..copy book.routes[valley],
+    plowing_speed: 20,
+    driving_speed: 30,
+  })
+
   book
 }

@@ -1,4 +1,4 @@
-// The owner's cases for targets and late lanes. A, B and C are the outer lanes of Highway 12 that
+// The owner's cases for targets and late lanes. A, B and C are the inner lanes of Highway 12 that
 // the sample clears late.
 import json
 import test_tabs { BrowserTab, css, in_row, open_tab, role }
@@ -106,4 +106,17 @@ test "each part of a split segment has its own minute, whichever way its ends ar
   expect late_minutes(tab) == "111 108 97 90 84" and late_miles(tab) == "10.20"
   set_timing(tab, "Emergency target", "84")
   expect late_minutes(tab) == "111 108 97 90" and late_miles(tab) == "9.20"
+}
+
+test "the map marks late lanes, even under an open route or a plow's tracks" {
+  tab = open_tab("/")
+  expect tab.texts(css(".legend li"))[..3]
+    == ["On time, in its route's color", "Late", "Not cleared"]
+  expect tab.count(css(".lane .late-mark")) == 3 and tab.count(css(".uncovered .late-mark")) == 0
+
+  tab.click("Let it snow")
+  tab.type("Minutes since the trucks left", "98")
+  expect tab.count(css(".tracks .late-mark")) == 2
+  go_to_route(tab, "Highway")
+  expect tab.count(css(".trace .late-mark")) == 3
 }

@@ -65,15 +65,16 @@ fn expect_findings(tab: BrowserTab, book: Book) {
 }
 
 fn expect_map(tab: BrowserTab, book: Book) {
-  cleared = coverage.cleared_lanes(book)
+  lateness.Clearing { passes, late } = lateness.clearing(book)
   stripes = coverage.all_lanes(book.roads).map(lane => {
     along = way(book, lane.segment, lane.direction)
-    look: Text = match cleared.get(lane) {
-      some(id) => ":not(.uncovered)[data-color={book.routes[id].color.name}]"
+    look: Text = match passes.get(lane) {
+      some(pass) => ":not(.uncovered)[data-color={book.routes[pass.route].color.name}]"
       none => ".uncovered:not([data-color])"
     }
 
-    ".lane{look}[aria-label='{along.road}, {along.ends()}, {along.lane(lane.number)}']"
+    mark = if late.has(lane) { ":has(.late-mark)" } else { ":not(:has(.late-mark))" }
+    ".lane{look}{mark}[aria-label='{along.road}, {along.ends()}, {along.lane(lane.number)}']"
   })
 
   expect tab.count(css(stripes.join(","))) == stripes.size
@@ -267,8 +268,11 @@ fn expect_segment(tab: BrowserTab, book: Book, id: SegmentId) {
 fn lane_card(book: Book, lane: coverage.Lane) -> Text {
   name = way(book, lane.segment, lane.direction).lane(lane.number)
   title = name[..1].upper_ascii() + name[1..]
-  if coverage.cleared_lanes(book).get(lane) is some(id) {
-    return "{title} Cleared by {book.routes[id].name}"
+  lateness.Clearing { passes, late } = lateness.clearing(book)
+  if passes.get(lane) is some(pass) {
+    cleared = "{title} Cleared by {book.routes[pass.route].name} at minute {pass.minute}"
+    if not late.has(lane) { return cleared }
+    return "{cleared} Late. Its target is {book.timing.target(book.roads.segments[lane.segment].priority)} min."
   }
 
   var offers = detours.offers(book, lane).map(offer => {

@@ -11,7 +11,7 @@ import ./rules/coverage
 import ./rules/book { Book }
 import ./rules/lateness
 import ./rules/refusal { Refusal }
-import ./rules/route { Route, RouteId }
+import ./rules/route { Route, RouteId, Step }
 import ./rules/saved_book { SavedBook }
 import ./sample
 
@@ -45,12 +45,16 @@ pub live can_redo = @history.can_redo()
 
 live clearing = lateness.clearing(@book)
 
-pub live cleared = coverage.cleared_lanes(@book)
 pub live passes = @clearing.passes
 pub live late = @clearing.late
+live late_set = Set.of(@late)
 pub live uncovered = coverage.uncovered_lanes(@book)
 pub live route_ids = @book.routes.keys().sorted()
 pub live problem_count = @book.routes.values().sum(route => problems.of_route(@book, route).size)
+
+pub fn plows_late_lane(step: Step) -> Bool {
+  coverage.plowed_lane(step) is some(lane) and @late_set.has(lane)
+}
 
 task guard_unsaved_changes {
   run while @is_unsaved

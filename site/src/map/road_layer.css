@@ -10,6 +10,10 @@
 .uncovered .arrow { display: none; }
 .drifts { stroke: white; stroke-width: 6px; stroke-dasharray: 7 7; }
 
+/* A late lane keeps its route's color, under a row of amber lamps. */
+.late-mark { stroke: var(--beacon); stroke-width: 5.5px; stroke-dasharray: 0 11; stroke-linecap: round; }
+.late-mark .rim { stroke: var(--navy); stroke-width: 8px; }
+
 .road-name { fill: var(--muted-foreground); font-size: 10.5px; letter-spacing: 0.02em; }
 
 .sign-post { stroke: var(--muted-foreground); stroke-width: 2px; }
@@ -41,4 +45,5 @@
 
 /* In a rehearsal every lane is white until a plow has been along it. */
 :global(.snowing) .lane .stripe { stroke: white; }
+:global(.snowing) .lane .late-mark { display: none; }
 :global(.snowing) .asphalt { stroke: light-dark(#64748b, #04070c); }

@@ -4,6 +4,7 @@ import icons { Icon }
 import ../navigation
 import ../rules/coverage { Lane }
 import ../rules/roads { Junction, JunctionId, Segment, SegmentId }
+import ../rules/route { Step }
 import ../rules/units { Tons }
 import ../store
 import ../words
@@ -60,7 +61,7 @@ view LaneStripe(lane: Lane) {
   roads = store.book.roads
   line = camera.drawing.lane_line(lane)
   arrow = line.at(0.5)
-  color = store.cleared.get(lane).map(id => store.book.routes[id].color)
+  color = store.passes.get(lane).map(pass => store.book.routes[pass.route].color)
   label =
     "{words.segment(roads, lane.segment, direction: lane.direction)}, {words.lane(roads, lane)}"
 
@@ -76,12 +77,25 @@ view LaneStripe(lane: Lane) {
     <title>{label}</title>
     <Stroke along={line} class="stripe"/>
     if color is none { <Stroke along={line} class="drifts"/> }
+    <LateMark step={lane.plowing_step()}/>
     <path
       class="arrow"
       d="M-3 -2.5 L2 0 L-3 2.5"
       transform="translate({arrow.x} {arrow.y}) rotate({line.degrees()})"
     />
   </g>
+}
+
+// Dots along the lane that the step plows, if that's late. Whatever paints a lane draws these on
+// it.
+pub view LateMark(step: Step) {
+  if store.plows_late_lane(step) {
+    Line { from, to } = camera.drawing.step_line(step)
+    <g class="late-mark">
+      <path class="rim" d="M{from.x} {from.y} L{to.x} {to.y}"/>
+      <path d="M{from.x} {from.y} L{to.x} {to.y}"/>
+    </g>
+  }
 }
 
 pub view JunctionMark(id: JunctionId, junction: Junction) {

@@ -8,7 +8,7 @@ import ../store
 import ./camera
 import ./geometry { Line, Point }
 import ./lettering
-import ./road_layer { Stroke }
+import ./road_layer { LateMark, Stroke }
 
 pub view RouteTrace(route: Route) {
   <g class="trace" data-color={route.color}>
@@ -17,6 +17,7 @@ pub view RouteTrace(route: Route) {
         along={camera.drawing.step_line(step)}
         class={if step.blade is :up { "driven" } else { "plowed" }}
       />
+      <LateMark step={step}/>
     }
     for position, step in route.steps key position {
       // The numbers of several trips the same way along a segment stand in a row.

@@ -7,7 +7,7 @@ import ../store
 import ../words
 import ./camera
 import ./geometry { Line }
-import ./road_layer { Stroke }
+import ./road_layer { LateMark, Stroke }
 import ./route_layer { TruckMark }
 import ./storm
 
@@ -23,6 +23,7 @@ pub view Tracks(route: Route) {
     for position, step in route.steps key position {
       if position < @steps_done and step.blade is not :up {
         <Stroke along={camera.drawing.step_line(step)}/>
+        <LateMark step={step}/>
       }
     }
     if @reached is some(now) and route.steps[now.position].blade is not :up {

@@ -2,6 +2,7 @@
 import icons { Icon }
 import ../navigation
 import ../rules/coverage { Lane }
+import ../rules/lateness
 import ../rules/roads { SegmentId }
 import ../store
 import ../words
@@ -43,16 +44,23 @@ pub view SegmentDetail(id: SegmentId) {
 }
 
 view LaneCard(lane: Lane) {
-  <div class="lane-card stack">
+  is_late = store.late.has(lane)
+
+  <div class="lane-card stack" class.late={is_late}>
     <p>
       <strong>{words.capitalized(words.lane(store.book.roads, lane))}</strong>
-      if store.cleared.get(lane) is some(id) {
-        route = store.book.routes[id]
-        <span class="dotted" data-color={route.color}>"Cleared by {route.name}"</span>
+      if store.passes.get(lane) is some(pass) {
+        route = store.book.routes[pass.route]
+        <span class="dotted" data-color={route.color}>
+          "Cleared by {route.name} at minute {pass.minute}"
+        </span>
       } else {
         <span class="problem">{words.cause(store.book, lane)}</span>
       }
     </p>
-    if not store.cleared.has(lane) { <Offers lane={lane}/> }
+    if is_late {
+      <p class="warning">"Late. Its target is {lateness.target_of(store.book, lane)} min."</p>
+    }
+    if not store.passes.has(lane) { <Offers lane={lane}/> }
   </div>
 }

@@ -17,9 +17,10 @@ test "a click on a road shows who clears each of its lanes" {
   tab = open_tab("/")
   tab.click(lane("Highway 12, Hospital to Courthouse, westbound lane 2"))
   expect tab.texts(css(".lane-card > p")) == [
-    "Eastbound lane 1 Cleared by Highway",
-    "Eastbound lane 2 Cleared by Highway",
-    "Westbound lane 1 Cleared by Highway",
+    "Eastbound lane 1 Cleared by Highway at minute 16",
+    "Eastbound lane 2 Cleared by Highway at minute 97",
+    "Late. Its target is 60 min.",
+    "Westbound lane 1 Cleared by Highway at minute 46",
     "Westbound lane 2 Highway drives by, blade up",
   ]
 }

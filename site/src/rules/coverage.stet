@@ -64,36 +64,31 @@ pub fn all_lanes(roads: Roads) -> List<Lane> {
   lanes
 }
 
-// Each lane that gets cleared, with a route that clears it. A route with no truck clears nothing.
-pub fn cleared_lanes(book: Book) -> Map<Lane, RouteId> {
+// A route with no truck clears nothing.
+fn cleared_lanes(book: Book) -> Set<Lane> {
   claim every lane: Lane { result.has(lane) == is_cleared(book, lane) }
-  claim every lane, id in result { is_cleared_by(book, lane, id) }
 
-  var cleared = Map<Lane, RouteId>()
-  for id, route in book.routes {
+  var cleared = Set<Lane>()
+  for _, route in book.routes {
     invariant every lane: Lane {
       cleared.has(lane) == any key, done in book.routes {
         not _rest.has(key) and done.truck is not none and plows(done.steps, lane)
       }
     }
 
-    if route.truck is not none { mark_plowed(edit cleared, route.steps, id) }
+    if route.truck is not none { mark_plowed(edit cleared, route.steps) }
   }
 
   cleared
 }
 
-fn mark_plowed(edit cleared: Map<Lane, RouteId>, steps: [Step], route: RouteId) {
+fn mark_plowed(edit cleared: Set<Lane>, steps: [Step]) {
   claim every lane: Lane {
     cleared.has(lane) == ((old cleared).has(lane) or plows(steps, lane))
   }
 
-  claim every lane, id in cleared {
-    (old cleared).get(lane) == id or (id == route and plows(steps, lane))
-  }
-
   for step in steps {
-    if plowed_lane(step) is some(lane) { cleared[lane] = route }
+    if plowed_lane(step) is some(lane) { cleared.add(lane) }
   }
 }
 
@@ -175,10 +170,6 @@ pub spec fn plows(steps: [Step], lane: Lane) -> Bool {
       and step.direction == lane.direction
       and step.blade == :down(lane.number)
   }
-}
-
-spec fn is_cleared_by(book: Book, lane: Lane, id: RouteId) -> Bool {
-  book.routes.get(id) is some(route) and route.truck is not none and plows(route.steps, lane)
 }
 
 spec fn drives_by(steps: [Step], lane: Lane) -> Bool {

@@ -2,7 +2,8 @@
 // the sample clears late.
 import json
 import test_tabs { BrowserTab, css, in_row, open_tab, role }
-import ./dispatcher { go_to_route, open_segment }
+import ./dispatcher { go_to_route, open_book, open_route, open_segment }
+import ./rules/valley { timed_valley }
 
 with test_tabs
 
@@ -28,6 +29,24 @@ fn late_minutes(tab: BrowserTab) -> Text {
 fn late_miles(tab: BrowserTab) -> Text {
   go_to_findings(tab)
   tab.texts(css(".figures dd"))[2]
+}
+
+fn time_of(tab: BrowserTab, route: Str) -> Text {
+  go_to_route(tab, route)
+  tab.texts(css(".figures dd"))[3]
+}
+
+fn set_speed(tab: BrowserTab, label: Str, mph: Str) {
+  go_to_route(tab, "Highway")
+  tab.click("Edit route")
+  tab.type(label, mph)
+  tab.click("Save")
+}
+
+fn expect_sample_times(tab: BrowserTab) {
+  tab.click("Routes")
+  expect tab.texts(css(".route-card small")).map(it => it.split_text(" · ").list()[2])
+    == ["111 min", "96 min", "90 min", "99 min"]
 }
 
 fn set_timing(tab: BrowserTab, label: Str, minutes: Str) {
@@ -62,6 +81,74 @@ test "the sample has three late lanes, even as an older page saved it" {
     == ["{lane_a} 111 60 Emergency", "{lane_b} 97 60 Emergency", "{lane_c} 90 60 Emergency"]
   expect tab.is_visible("Findings 9") and tab.is_visible("3 late lanes")
   expect tab.texts(css(".figures dd")) == ["92%", "12.00", "10.20", "50,470 lb"]
+  expect_sample_times(tab)
+}
+
+test "a route and its sheet give each step's minute, and mark the late ones" {
+  tab = open_route("Highway")
+  minutes = [9, 16, 25, 39, 46, 55, 68, 78, 90, 97, 102, 111]
+  expect tab.texts(css(".step .done > :first-child")) == minutes.map(it => "Done at {it} min")
+  expect tab.texts(css(".line:has(.badge) .marker")) == ["9", "10", "12"]
+
+  tab.click("Driver's sheet")
+  expect tab.texts(css("dialog td:nth-child(5)")) == minutes.map(it => "{it}")
+  expect tab.texts(css("dialog tbody tr"))
+      .filter(it => it.contains("Late."))
+      .map(it => it.cut(' ').0)
+    == ["9", "10", "12"]
+}
+
+test "speeds and the loading time change a route's time, and losing its truck doesn't" {
+  set_time_limit(2m)
+  tab = open_tab("/")
+  set_speed(tab, "Plowing speed in mph", "45")
+  expect time_of(tab, "Highway") == "69 min" and late_rows(tab) == ["{lane_a} 69 60 Emergency"]
+
+  tab.click("Undo")
+  set_speed(tab, "Driving speed in mph", "25")
+  set_timing(tab, "Loading time in minutes a ton", "0")
+  expect time_of(tab, "Highway") == "101 min"
+
+  for _ in 0..2 { tab.click("Undo") }
+  tab.click("Trucks")
+  tab.click("Retire Truck 11")
+  tab.click("Retire with no replacement")
+  expect late_rows(tab).is_empty() and tab.is_visible("No late lanes")
+  expect tab.texts(css(".figures dd"))[1..3] == ["51.00", "0.00"]
+  expect time_of(tab, "Highway") == "111 min"
+}
+
+fn expect_valley(tab: BrowserTab, time: Str, is_late: Bool) {
+  expect time_of(tab, "Valley") == "{time} min" and tab.texts(css(".figures dd"))[0] == "2.00 mi"
+  late = "Farm Lane, eastbound Farm to Orchard Cleared by Valley {time} 8 Local"
+  expect late_rows(tab) == if is_late { [late] } else { [] }
+}
+
+test "a gap's time depends on the bridges that the truck may cross" {
+  tab = open_book(timed_valley())
+  expect_valley(tab, "8", false)
+  for (choice, time, is_late) in [
+    ("Assign Heavy", "12", true), ("Make Heavy a spare", "8", false),
+  ] {
+    go_to_route(tab, "Valley")
+    tab.click("Choose truck")
+    tab.click(choice)
+    expect_valley(tab, time, is_late)
+  }
+}
+
+test "part of a minute's loading can make a lane late, and a gap with no way takes no time" {
+  set_time_limit(2m)
+  tab = open_book(timed_valley())
+  for target in ["Junctions", "Edit Farm", "Has a salt shed", "Save"] { tab.click(target) }
+  expect_valley(tab, "9", true)
+
+  tab.click("Undo")
+  for road in ["Long Way", "Creek Road"] {
+    for target in ["Roads", road, "Edit segment", "Delete"] { tab.click(target) }
+  }
+
+  expect_valley(tab, "6", false)
 }
 
 test "a lane is late once it's past its own priority's target" {
@@ -103,6 +190,7 @@ test "each part of a split segment has its own minute, whichever way its ends ar
     expect tab.is_visible("{to} to {from}")
   }
 
+  expect_sample_times(tab)
   expect late_minutes(tab) == "111 108 97 90 84" and late_miles(tab) == "10.20"
   set_timing(tab, "Emergency target", "84")
   expect late_minutes(tab) == "111 108 97 90" and late_miles(tab) == "9.20"

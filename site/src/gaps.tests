@@ -62,13 +62,13 @@ fn finding(tab: BrowserTab) -> List<Text> {
   tab.texts(css(".route-card :is(small, .problem)"))
 }
 
-fn expect_truck(tab: BrowserTab, name: Str) {
-  expect finding(tab)[0] == "{name} · 2.00 mi · 800 lb of salt"
+fn expect_truck(tab: BrowserTab, name: Str, minutes: Int = 7) {
+  expect finding(tab)[0] == "{name} · 2.00 mi · {minutes} min · 800 lb of salt"
 }
 
 test "a spare that's too heavy for the only way across a gap can't take over" {
   tab = open_book(valley_book())
-  expect finding(tab) == ["Light · 2.00 mi · 800 lb of salt", plain_gap]
+  expect finding(tab) == ["Light · 2.00 mi · 7 min · 800 lb of salt", plain_gap]
   tab.click("Trucks")
   tab.click("Retire Light")
   expect tab.texts(css(".spares .status")) == ["Too heavy for the bridge on Creek Road"]
@@ -101,9 +101,13 @@ test "a truck that can go around is warned off a weak bridge on any shortest way
   assign_heavy(tab)
 
   warning = "{plain_gap} Don't cross the bridge on Creek Road."
-  for (miles, report) in [("3.00", warning), ("1.00", warning), ("0.99", "{plain_gap}")] {
+  for (miles, minutes, report) in [
+    ("3.00", 10, warning),
+    ("1.00", 7, warning),
+    ("0.99", 7, "{plain_gap}"),
+  ] {
     edit_road(tab, "Long Way", "Length in miles", miles)
-    expect finding(tab) == ["Heavy · 2.00 mi · 800 lb of salt", report]
+    expect finding(tab) == ["Heavy · 2.00 mi · {minutes} min · 800 lb of salt", report]
     go_to_route(tab, "Valley")
     expect tab.texts(css(".step .problem span")) == [report.replace("Step 2: ", "")]
     tab.click("Driver's sheet")
@@ -124,7 +128,7 @@ test "a truck comes off when its way around is closed or deleted, and Undo resto
   expect_truck(tab, "No truck")
   tab.click("Undo")
   expect saved(tab) == before
-  expect_truck(tab, "Heavy")
+  expect_truck(tab, "Heavy", minutes: 10)
 
   wait(20s)
   expect not tab.is_visible(heavy_came_off)
@@ -139,7 +143,7 @@ test "a gap with no way across is an ordinary one, until a weak bridge is built"
   tab = open_book(valley_book())
   delete_road(tab, "Creek Road")
   assign_heavy(tab)
-  expect finding(tab) == ["Heavy · 2.00 mi · 800 lb of salt", plain_gap]
+  expect finding(tab) == ["Heavy · 2.00 mi · 5 min · 800 lb of salt", plain_gap]
 
   add_road(tab, "Creek Road", "1", limit: "20")
   expect tab.is_visible(heavy_came_off)

@@ -4,12 +4,13 @@ import ./dispatcher { go_to_route, open_book }
 import ./rough_county { rough_county }
 import ./rules/book { Book }
 import ./rules/changes { Change, changed }
+import ./rules/clock
 import ./rules/continuity
 import ./rules/coverage
 import ./rules/detours
 import ./rules/lateness
 import ./rules/roads { Direction, SegmentId }
-import ./rules/route { Route }
+import ./rules/route { Route, Step }
 import ./rules/salt
 import ./rules/spares
 import ./rules/units { pounds_in }
@@ -139,7 +140,9 @@ fn expect_route(tab: BrowserTab, book: Book, route: Route) {
     "Length {route.length(roads)} mi",
     "Blade down {route.plowed_length(roads)} mi",
     "Salt {pounds(salt.total(roads, route))}",
+    "Time {wording.time(book, route)}",
   ]
+  expect tab.texts(css(".speeds")) == [wording.speeds(route)]
 
   expect_truck_card(tab, book, route)
   expect_steps(tab, book, route)
@@ -167,11 +170,16 @@ fn expect_truck_card(tab: BrowserTab, book: Book, route: Route) {
   expect shown == ["{truck.name}", wording.load(truck)] + chart + wording.salt_warning(book, route)
 }
 
+fn late_steps(book: Book) -> List<Step> {
+  lateness.clearing(book).late.map(it => it.plowing_step())
+}
+
 fn expect_steps(tab: BrowserTab, book: Book, route: Route) {
   faults = continuity.faults(book.roads, route)
   expect tab.texts(css("div.problem button")).first()
     == faults.first().map(it => "Show step {it.0 + 1}")
 
+  (legs, late) = (clock.legs(book, route), late_steps(book))
   var lines = List<Text>()
   for at, step in route.steps {
     along = way(book, step.segment, step.direction)
@@ -184,7 +192,8 @@ fn expect_steps(tab: BrowserTab, book: Book, route: Route) {
       :down(lane) => "Plow lane {lane}"
     }
 
-    lines.push("{at + 1} {along.road} {along.ends()} {blade}")
+    done = "Done at {legs[at].minute} min" + if late.has(step) { " Late" } else { "" }
+    lines.push("{at + 1} {along.road} {along.ends()} {done} {blade}")
     if wording.shortage(book, route)?.position == at {
       lines.push("The salt runs out on this step.")
     }
@@ -207,17 +216,20 @@ fn expect_driver_sheet(tab: BrowserTab, book: Book, route: Route) {
   expect tab.texts(css("dialog :is(h2, p)"))
     == [
       "{route.name} · {wording.truck_name(book, route)}",
-      "{route.length(book.roads)} mi, with {pounds(salt.total(book.roads, route))} of salt at {route.salt_rate} lb a lane-mile. Lane 1 is at the shoulder.",
+      "{route.length(book.roads)} mi, with {pounds(salt.total(book.roads, route))} of salt at {route.salt_rate} lb a lane-mile. Lane 1 is at the shoulder."
+        + " The route takes {wording.time(book, route)}. {wording.speeds(route)}",
     ] + wording.problems(book, route)
 
+  (legs, late) = (clock.legs(book, route), late_steps(book))
   directions = List.filled_by(route.steps.size, at => {
     step = route.steps[at]
     along = way(book, step.segment, step.direction)
     blade: Text = if step.blade is :down(lane) { "Plow lane {lane}" } else { "Drive only" }
+    mark = if late.has(step) { " Late." } else { "" }
     refill = if at > 0 and along.from.has_salt_shed { " Refill first." } else { "" }
     bridge =
       book.roads.segments[step.segment].bridge_limit.map(it => " Bridge, {tons(it)}.") else ""
-    "{at + 1} {route.miles_before(book.roads, at)} {along.road}, {along.heading} {along.ends()} {blade}{refill}{bridge}"
+    "{at + 1} {route.miles_before(book.roads, at)} {along.road}, {along.heading} {along.ends()} {blade} {legs[at].minute}{mark}{refill}{bridge}"
   })
 
   expect tab.texts(css("dialog tbody tr:has(small)")) == directions

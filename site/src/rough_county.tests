@@ -59,6 +59,8 @@ pub fn rough_county() -> Book {
     start: junction_named(book, "Cedar Swamp"),
     color: :pink,
     salt_rate: 333,
+    plowing_speed: 13,
+    driving_speed: 41,
     truck: pickup,
     steps: [plow(swamp, :backward), drive(school, :forward)],
   })

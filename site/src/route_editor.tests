@@ -15,7 +15,7 @@ test "lowering the blade clears that one lane, and raising it uncovers the lane"
   expect uncovered_count(tab) == 3
   tab.type("Blade on step 1", "Drive only")
   expect uncovered_count(tab) == 4
-  expect tab.texts(css(".figures dd")) == ["42.00 mi", "38.40 mi", "15,360 lb"]
+  expect tab.texts(css(".figures dd")) == ["42.00 mi", "38.40 mi", "15,360 lb", "109 min"]
 }
 
 test "a gap is closed by the shortest way, which is plowed only if the switch is on" {

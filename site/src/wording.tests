@@ -1,6 +1,7 @@
 // What the page should say of the rules' answers. It's written apart from words.stet and
 // problems.stet, so that a slip in those shows up as a difference.
 import ./rules/book { Book }
+import ./rules/clock
 import ./rules/continuity { Fault }
 import ./rules/coverage { Lane }
 import ./rules/gaps
@@ -103,8 +104,16 @@ pub fn truck_name(book: Book, route: Route) -> Text {
   if route.truck is some(id) { book.trucks[id].name } else { "No truck" }
 }
 
+pub fn time(book: Book, route: Route) -> Text {
+  "{clock.legs(book, route).map(leg => leg.minute).max() else 0} min"
+}
+
+pub fn speeds(route: Route) -> Text {
+  "It plows at {route.plowing_speed} mph, and drives at {route.driving_speed} mph."
+}
+
 pub fn card(book: Book, route: Route) -> Text {
-  figures = "{route.length(book.roads)} mi · {pounds(salt.total(book.roads, route))} of salt"
+  figures = "{route.length(book.roads)} mi · {time(book, route)} · {pounds(salt.total(book.roads, route))} of salt"
   (["{route.name} {truck_name(book, route)} · {figures}"] + problems(book, route)).join(" ")
 }
 

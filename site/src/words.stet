@@ -1,7 +1,9 @@
 // How the page writes the book's figures, and names its roads and lanes.
 import ./rules/book { Book }
+import ./rules/clock
 import ./rules/coverage { Lane }
 import ./rules/roads { Direction, Roads, SegmentId }
+import ./rules/route { Route }
 import ./rules/truck { Truck }
 import ./rules/units { Miles, Pounds, Tons, pounds_in }
 
@@ -12,6 +14,12 @@ pub fn pounds(salt: Pounds) -> Text { "{salt.units.ceil_div(100).with_commas()} 
 
 pub fn tons(weight: Tons) -> Text {
   if weight.units % 10 == 0 { "{weight.units / 10} t" } else { "{weight} t" }
+}
+
+pub fn time(book: Book, route: Route) -> Text { "{clock.minutes_in(clock.legs(book, route))} min" }
+
+pub fn speeds(route: Route) -> Text {
+  "It plows at {route.plowing_speed} mph, and drives at {route.driving_speed} mph."
 }
 
 pub fn capitalized(word: Str) -> Text { word[..1].upper_ascii() + word[1..] }

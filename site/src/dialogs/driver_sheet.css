@@ -1,8 +1,9 @@
 @media screen {
-  .driver-sheet { width: 48rem; }
+  .driver-sheet { width: 58rem; }
   .directions { max-height: 55vh; }
 }
 
 @media print {
   footer { display: none; }
+  .directions :global(:is(th, td)) { padding-inline: 0.4rem; }
 }

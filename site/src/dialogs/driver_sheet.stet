@@ -5,6 +5,7 @@ import extra/data_table
 import widgets/dialog
 import ../navigation
 import ../problems
+import ../rules/clock { Leg }
 import ../rules/roads { Roads }
 import ../rules/route { Route }
 import ../rules/salt
@@ -18,14 +19,16 @@ pub data Row is fields.Fields {
   road: Text,
   ends: Text,
   blade: Text,
+  minute: Int,
   notes: Text,
 }
 
-fn row_of(roads: Roads, route: Route, position: Size) -> Row {
+fn row_of(roads: Roads, route: Route, position: Size, leg: Leg) -> Row {
   step = route.steps[position]
   segment = roads.segments[step.segment]
 
   var notes = List<Text>()
+  if store.plows_late_lane(step) { notes.push("Late.") }
   if position > 0 and salt.refills_before(roads, step) { notes.push("Refill first.") }
   if segment.bridge_limit is some(limit) { notes.push("Bridge, {words.tons(limit)}.") }
 
@@ -35,6 +38,7 @@ fn row_of(roads: Roads, route: Route, position: Size) -> Row {
     road: "{segment.name}, {words.heading(roads, step.segment, step.direction)}",
     ends: words.ends(roads, step.segment, direction: step.direction),
     blade: if step.blade is :down(lane) { "Plow lane {lane}" } else { "Drive only" },
+    minute: leg.minute,
     notes: notes.join(" "),
   }
 }
@@ -51,6 +55,7 @@ pub view DriverSheet(route: Route) {
     <h2>"{route.name} · {truck}"</h2>
     <p>
       "{words.miles(route.length(roads))}, with {words.pounds(salt.total(roads, route))} of salt at {route.salt_rate} lb a lane-mile. Lane 1 is at the shoulder."
+      " The route takes {words.time(store.book, route)}. {words.speeds(route)}"
     </p>
     for at, problem in problems.of_route(store.book, route) key at {
       <p class="alert danger">{problem}</p>
@@ -66,13 +71,14 @@ pub view DriverSheet(route: Route) {
 }
 
 view Directions(route: Route) {
-  live rows =
-    List.filled_by(route.steps.size, position => row_of(store.book.roads, route, position))
+  live legs = clock.legs(store.book, route)
+  live rows = List.filled_by(@legs.size, at => row_of(store.book.roads, route, at, @legs[at]))
   live columns = [
     data_table.column("number", "Step", sortable: false, width: 64),
     data_table.column("mile", "At mile", sortable: false, width: 84),
-    data_table.column("road", "Road", sortable: false, width: 200, cell_class: "wrap"),
+    data_table.column("road", "Road", sortable: false, width: 300, cell_class: "wrap"),
     data_table.column("blade", "Blade", sortable: false, width: 112),
+    data_table.column("minute", "Done at minute", sortable: false, width: 120),
     data_table.column("notes", "Notes", sortable: false, width: 150, cell_class: "wrap"),
   ]
   live table = data_table.table(@rows, row => "{row.number}", @columns, is_paged: false)

@@ -9,11 +9,11 @@ test "the driver's sheet has each step's mile, bridges and refills, and owns up 
   expect tab.texts(css("dialog .alert"))
     == ["Step 8: There's a gap from Courthouse to High School."]
   expect tab.texts(css("dialog tbody tr"))[..5] == [
-    "1 0.00 Mill Road, southbound County Yard to Old Mill Drive only",
-    "2 3.80 School Road, eastbound Old Mill to High School Plow lane 1",
-    "3 7.40 Lake Road, eastbound High School to Loon Lake Plow lane 1",
-    "4 10.90 Lake Road, northbound Loon Lake to Eastport Plow lane 1 Bridge, 24 t.",
-    "5 15.00 Lake Road, southbound Eastport to Loon Lake Plow lane 1 Refill first. Bridge, 24 t.",
+    "1 0.00 Mill Road, southbound County Yard to Old Mill Drive only 7",
+    "2 3.80 School Road, eastbound Old Mill to High School Plow lane 1 16",
+    "3 7.40 Lake Road, eastbound High School to Loon Lake Plow lane 1 24",
+    "4 10.90 Lake Road, northbound Loon Lake to Eastport Plow lane 1 34 Bridge, 24 t.",
+    "5 15.00 Lake Road, southbound Eastport to Loon Lake Plow lane 1 47 Refill first. Bridge, 24 t.",
   ]
 }
 
@@ -21,4 +21,17 @@ test "a bridge's limit isn't cut off when it follows a refill" {
   tab = open_route("Lakeside")
   tab.click("Driver's sheet")
   expect not tab.overflows_horizontally(css("dialog td", text: "Refill first. Bridge, 24 t."))
+}
+
+test "a road's name and its ends take a line each, on a desk or on paper" {
+  tab = open_route(each("Highway", "West Farms"))
+  tab.click("Driver's sheet")
+  if each(false, true) {
+    tab.resize(720, 1000)
+    tab.set_printing(true)
+  }
+
+  expect tab.bounding_boxes(css("dialog td small")).all(box => box.height < 24.0)
+  expect tab.bounding_boxes(css("dialog tbody tr")).all(box => box.height < 64.0)
+  expect not tab.overflows_horizontally(css("dialog .directions"))
 }

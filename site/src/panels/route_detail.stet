@@ -43,11 +43,13 @@ view RouteBody(id: RouteId, route: Route) {
     <div><dt>"Length"</dt><dd>{words.miles(route.length(roads))}</dd></div>
     <div><dt>"Blade down"</dt><dd>{words.miles(route.plowed_length(roads))}</dd></div>
     <div><dt>"Salt"</dt><dd>{words.pounds(salt.total(roads, route))}</dd></div>
+    <div><dt>"Time"</dt><dd>{words.time(store.book, route)}</dd></div>
   </dl>
   <FaultAlert route={route}/>
   <TruckCard id={id} route={route}/>
   <section class="stack" data-color={route.color}>
     <h3>"Steps"</h3>
+    <p class="muted speeds">{words.speeds(route)}</p>
     if route.steps.is_empty() {
       <p class="muted">"There are no steps yet."</p>
     } else {

@@ -38,7 +38,7 @@ pub view RouteCard(id: RouteId) {
   <button class="plain route-card" data-color={route.color} on.click={navigation.open(:route(id))}>
     <strong>{route.name}</strong>
     <small class="detail">
-      "{truck} · {words.miles(route.length(roads))} · {words.pounds(salt.total(roads, route))} of salt"
+      "{truck} · {words.miles(route.length(roads))} · {words.time(store.book, route)} · {words.pounds(salt.total(roads, route))} of salt"
     </small>
     for at, problem in problems.of_route(store.book, route) key at {
       <span class="problem">{problem}</span>

@@ -3,19 +3,20 @@ import ../dispatcher { open_route, uncovered_count }
 
 with test_tabs
 
-test "each route is listed with its truck, its length and its salt" {
+test "each route is listed with its truck, its length, its time and its salt" {
   tab = open_tab("/")
   tab.click("Routes")
   expect tab.texts(css(".route-card small")) == [
-    "Truck 11 · 42.00 mi · 15,600 lb of salt",
-    "Truck 14 · 39.80 mi · 15,920 lb of salt",
-    "Truck 7 · 37.40 mi · 9,350 lb of salt",
-    "Truck 16 · 39.60 mi · 9,600 lb of salt",
+    "Truck 11 · 42.00 mi · 111 min · 15,600 lb of salt",
+    "Truck 14 · 39.80 mi · 96 min · 15,920 lb of salt",
+    "Truck 7 · 37.40 mi · 90 min · 9,350 lb of salt",
+    "Truck 16 · 39.60 mi · 99 min · 9,600 lb of salt",
   ]
 }
 
 test "a route's figures tell plowing from driving" {
-  expect open_route("Highway").texts(css(".figures dd")) == ["42.00 mi", "39.00 mi", "15,600 lb"]
+  expect open_route("Highway").texts(css(".figures dd"))
+    == ["42.00 mi", "39.00 mi", "15,600 lb", "111 min"]
 }
 
 test "a bigger truck or a lighter spread mends a shortage" {

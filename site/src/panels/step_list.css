@@ -1,6 +1,7 @@
 .step { display: grid; flex: 1; gap: 0.3rem; min-width: 0; scroll-margin-block: 1rem; }
 .line { display: flex; align-items: center; gap: 0.5rem; }
 .where { flex: 1; min-width: 0; line-height: 1.3; overflow-wrap: anywhere; }
+.done { display: flex; flex-wrap: wrap; align-items: center; column-gap: 0.4rem; color: var(--muted-foreground); font-size: 0.78rem; }
 .driven strong { color: var(--muted-foreground); font-weight: 500; }
 select { flex: none; width: 7.6rem; }
 

@@ -3,6 +3,7 @@ import icons { Icon }
 import extra/sortable { Sortable }
 import ../problems
 import ../route_editor
+import ../rules/clock { Leg }
 import ../rules/continuity
 import ../rules/roads { Direction, SegmentId }
 import ../rules/route { Blade, LaneNumber, Route, Step }
@@ -13,21 +14,26 @@ import ./parts { IconButton }
 
 // A step has no id of its own, so a row is known by its road and by how many such trips come first.
 // That stays the same when the row is moved or its blade is changed, so it keeps the focus.
-data Row { id: (SegmentId, Direction, Int), position: Size, step: Step }
+data Row { id: (SegmentId, Direction, Int), position: Size, step: Step, minute: Int }
 
-fn rows_of(steps: [Step]) -> List<Row> {
+fn rows_of(steps: [Step], legs: [Leg]) -> List<Row> {
   var trips = Map<(SegmentId, Direction), Int>(), rows = List<Row>()
   for position, step in steps {
     earlier = trips.get((step.segment, step.direction)) else 0
     trips[(step.segment, step.direction)] = earlier + 1
-    rows.push(Row { id: (step.segment, step.direction, earlier), position, step })
+    rows.push(Row {
+      id: (step.segment, step.direction, earlier),
+      position,
+      step,
+      minute: legs[position].minute,
+    })
   }
 
   rows
 }
 
 pub view StepList(route: Route) {
-  live rows = rows_of(route.steps)
+  live rows = rows_of(route.steps, clock.legs(store.book, route))
   live bridges = problems.bridges_to_avoid(store.book, route)
   live dry_position = problems.shortage(store.book, route)?.position
 
@@ -47,7 +53,7 @@ pub view StepList(route: Route) {
           position={item.position}
           weak_bridges={@bridges.get(item.position) else []}
         />
-        <StepLine position={item.position} step={item.step}/>
+        <StepLine position={item.position} step={item.step} minute={item.minute}/>
         if @dry_position == item.position {
           <p class="note problem">"The salt runs out on this step."</p>
         }
@@ -77,7 +83,7 @@ view Notes(route: Route, position: Size, weak_bridges: [SegmentId]) {
   }
 }
 
-view StepLine(position: Size, step: Step) {
+view StepLine(position: Size, step: Step, minute: Int) {
   number = position + 1
   segment = store.book.roads.segments.get(step.segment) else return
 
@@ -96,6 +102,10 @@ view StepLine(position: Size, step: Step) {
       <small class="detail">
         {words.ends(store.book.roads, step.segment, direction: step.direction)}
       </small>
+      <span class="done">
+        <span>"Done at {minute} min"</span>
+        if store.plows_late_lane(step) { <span class="badge warning">"Late"</span> }
+      </span>
     </div>
     <BladeField
       position={position}

@@ -1,30 +1,26 @@
 // The clock of a rehearsal, in which snow covers every lane and all the trucks go out at once.
 import ../navigation
-import ../rules/units { Miles }
+import ../rules/clock
 import ../store
 import ./tools
-
-pub const miles_per_hour = 25
 
 // How long the longest route takes on the screen.
 const playing_ms = 16_000.0
 
 pub var is_on = false
 var is_paused = false
-var elapsed_minutes = 0.0
+pub var elapsed_minutes = 0.0
 
-live longest: Miles = store.book.routes.values()
+pub live last_minute = store.book.routes.values()
     .filter(route => route.truck is not none)
-    .map(route => route.length(store.book.roads))
+    .map(route => clock.minutes_in(clock.legs(store.book, route)))
     .max()
   else 0
 
-pub live last_minute = (@longest.units * 60).ceil_div(miles_per_hour * 100)
 pub live minute = @elapsed_minutes.to_int_clamped(0, @last_minute)
 pub live is_over = @minute == @last_minute
 pub live is_snowing = @is_on and not @is_over
 pub live is_playing = @is_snowing and not @is_paused
-pub live driven = Miles.from_float(@elapsed_minutes * F64(miles_per_hour) / 60.0, :half_up) else 0
 
 task play {
   run while @is_playing

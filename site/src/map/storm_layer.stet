@@ -1,7 +1,7 @@
 // What a rehearsal draws: the lanes that are cleared so far, the trucks, and its controls.
 import icons
 import ../panels/parts { IconButton }
-import ../rules/progress { Progress }
+import ../rules/progress
 import ../rules/route { Route }
 import ../store
 import ../words
@@ -11,35 +11,36 @@ import ./road_layer { LateMark, Stroke }
 import ./route_layer { TruckMark }
 import ./storm
 
-fn progress_of(route: Route) -> Progress? {
-  progress.after(store.book.roads, route, try store.book.truck_on(route), storm.driven)
-}
-
 pub view Tracks(route: Route) {
-  live reached = progress_of(route)
-  live steps_done: Size = @reached?.position else 0
+  live moves = progress.moves(store.book, route)
+  live reached = progress.after(route, @moves, storm.elapsed_minutes)
+  live moves_done: Size = @reached?.position else 0
 
   <g class="tracks" data-color={route.color}>
-    for position, step in route.steps key position {
-      if position < @steps_done and step.blade is not :up {
-        <Stroke along={camera.drawing.step_line(step)}/>
-        <LateMark step={step}/>
+    for position, move in @moves key position {
+      if position < @moves_done and move.step.blade is not :up {
+        <Stroke along={camera.drawing.step_line(move.step)}/>
+        <LateMark step={move.step}/>
       }
     }
-    if @reached is some(now) and route.steps[now.position].blade is not :up {
-      line = camera.drawing.step_line(route.steps[now.position])
+    if @reached is some(now) and @moves[now.position].step.blade is not :up {
+      step = @moves[now.position].step
+      line = camera.drawing.step_line(step)
       <Stroke along={Line { from: line.from, to: line.at(now.share) }}/>
+      if now.share == 1.0 { <LateMark step={step}/> }
     }
   </g>
 }
 
 pub view Plow(route: Route) {
-  now = progress_of(route) else return
-  point = camera.drawing.step_line(route.steps[now.position]).at(now.share)
+  live moves = progress.moves(store.book, route)
+
+  now = progress.after(route, @moves, storm.elapsed_minutes) else return
+  point = camera.drawing.step_line(@moves[now.position].step).at(now.share)
 
   <g class="plow" data-color={route.color}>
     <TruckMark point={point}/>
-    if 0 < storm.driven < route.length(store.book.roads) {
+    if now.activity != :waiting {
       <g
         class="gauge"
         class.dry={now.salt_left == 0}
@@ -47,7 +48,13 @@ pub view Plow(route: Route) {
       >
         <rect x="-31" y="-9" width="62" height="18" rx="9"/>
         <text y="4">
-          if now.salt_left == 0 { "No salt" } else { {words.pounds(now.salt_left)} }
+          if now.activity == :loading {
+            "Loading"
+          } else if now.salt_left == 0 {
+            "No salt"
+          } else {
+            {words.pounds(now.salt_left)}
+          }
         </text>
       </g>
     }
@@ -72,6 +79,6 @@ pub view StormControls() {
     value={storm.minute}
     on.input={storm.skip_to(value)}
   />
-  <span class="clock">"{storm.minute} min at {storm.miles_per_hour} mph"</span>
+  <span class="clock">"{storm.minute} of {storm.last_minute} min"</span>
   <button on.click={storm.stop()}>"Done"</button>
 }

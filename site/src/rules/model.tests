@@ -245,7 +245,7 @@ test "a lane's minute is its first pass's, and the late ones are listed in order
     == late.map(lane => (urgency(book, lane), -expected[lane].minute)).sorted()
 }
 
-test "a rehearsal has the step and the salt of a truck that drove that far" (
+test "a rehearsal has the step and the salt of a truck that drove that long" (
   origin: Origin,
   edits: List<Change>,
   hundredths: u16,
@@ -257,9 +257,34 @@ test "a rehearsal has the step and the salt of a truck that drove that far" (
     if driven.is_empty() { continue }
 
     at = Int(hundredths) % driven.size
-    now = progress.after(book.roads, route, truck, Miles.units(at + 1))
-    expect now?.position == driven[at].position
-    expect now?.salt_left.units == max(driven[at].left, 0)
+    position = driven[at].position
+    step = route.steps[position]
+    ahead = Miles.units(driven[at + 1..].count(it => it.position == position))
+    mph = if step.blade == :up { route.driving_speed } else { route.plowing_speed }
+    time = step_times(book, route, distances(book, truck))[position]
+
+    moves = progress.moves(book, route)
+    minutes = F64(time.above) / F64(time.below) - F64(ahead) * 60.0 / F64(mph)
+    now = progress.after(route, moves, minutes) else panic("the route has steps")
+    expect moves[now.position].step == step
+    expect moves[now.position].done == clock.legs(book, route)[position].done
+    expect (now.share - 1.0 + F64(ahead) / F64(step.length(book.roads))).abs() < 0.000001
+    expect now.salt_left.units == max(driven[at].left, 0)
+  }
+}
+
+test "a rehearsal's way across a gap takes just the time that the clock allows" (
+  origin: Origin,
+  edits: List<Change>,
+) {
+  book = book_from(origin, edits)
+  for _, route in book.routes {
+    if route.truck is none { continue }
+
+    moves = progress.moves(book, route)
+    for leg in clock.legs(book, route) {
+      expect (moves.last_where(move => move.done < leg.done)?.done else 0) == leg.arrives
+    }
   }
 }
 

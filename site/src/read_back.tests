@@ -281,24 +281,32 @@ fn lane_card(book: Book, lane: coverage.Lane) -> Text {
   name = way(book, lane.segment, lane.direction).lane(lane.number)
   title = name[..1].upper_ascii() + name[1..]
   lateness.Clearing { passes, late } = lateness.clearing(book)
+  var status = wording.cause(book, lane)
+  var no_offer = "No route has a truck that can get here and back."
   if passes.get(lane) is some(pass) {
-    cleared = "{title} Cleared by {book.routes[pass.route].name} at minute {pass.minute}"
-    if not late.has(lane) { return cleared }
-    return "{cleared} Late. Its target is {book.timing.target(book.roads.segments[lane.segment].priority)} min."
+    status = "Cleared by {book.routes[pass.route].name} at minute {pass.minute}"
+    if not late.has(lane) { return "{title} {status}" }
+
+    status += " Late. Its target is {book.timing.target(book.roads.segments[lane.segment].priority)} min."
+    no_offer = "No route has a detour that would clear it on time."
   }
 
   var offers = detours.offers(book, lane).map(offer => {
     extra: Text = if offer.extra == 0 { "No extra miles" } else { "{offer.extra} mi more" }
     warning = if offer.is_short_of_salt { " Short of salt" } else { "" }
-    "Add to {book.routes[offer.route].name} {extra}{warning}"
+    verdict = if offer.is_late { "late" } else { "on time" }
+    harm: Text = match offer.made_late {
+      0 => "no on-time lane"
+      1 => "1 on-time lane"
+      else => "{offer.made_late} on-time lanes"
+    }
+
+    "Add to {book.routes[offer.route].name} {extra}{warning} Clears it at minute {offer.minute}, {verdict}. Makes {harm} late."
   })
 
   offers.truncate(3)
-  if offers.is_empty() {
-    offers.push("No route has a truck that can get here and back.")
-  }
-
-  "{title} {wording.cause(book, lane)} {offers.join(" ")}"
+  if offers.is_empty() { offers.push(no_offer) }
+  "{title} {status} {offers.join(" ")}"
 }
 
 test "the map, the findings and the lists have the rules' answers" {

@@ -1,33 +1,92 @@
-import test_tabs { css, open_tab }
-import ../dispatcher { go_to_route }
+import test_tabs { BrowserTab, css, in_row, open_tab }
+import ../dispatcher { go_to_route, open_route, steps }
 
 with test_tabs
 
-test "an uncovered lane is offered to the routes that it costs least" {
-  tab = open_tab("/")
-  tab.click(css(".missed-lanes button", text: "Highway 12, westbound lane 2"))
+fn open_lane(tab: BrowserTab, ends: Str) {
+  tab.click(css("[role=tab]:first-child"))
+  tab.click(in_row(ends, css("button")))
+}
 
-  // Lakeside leaves from Courthouse, and rejoins across its gap. North Ridge is short of salt.
-  expect tab.texts(css(".offer")) == [
-    "Add to Highway No extra miles",
-    "Add to Lakeside 9.20 mi more",
-    "Add to West Farms 13.20 mi more",
+// Each late lane's ends, route and minute.
+fn late_lanes(tab: BrowserTab) -> List<Text> {
+  tab.click(css("[role=tab]:first-child"))
+  tab.texts(css(".late-lanes tbody :is(small, td:nth-child(2))")).chunks(3).map(it => it.join(", "))
+}
+
+const lane_b = "Courthouse to Hospital, Cleared by Highway, 97"
+const lane_c = "County Yard to Courthouse, Cleared by Highway, 90"
+
+test "a missed lane is offered first to the routes that leave the fewest lanes late" {
+  tab = open_tab("/")
+  open_lane(tab, "Hospital to Courthouse")
+
+  // Lakeside's shortest detour, across its gap, would be late. North Ridge is short of salt.
+  expect tab.texts(css(".lane-card:not(.late) .offer")) == [
+    "Add to Lakeside 12.40 mi more Clears it at minute 33, on time. Makes no on-time lane late.",
+    "Add to West Farms 13.20 mi more Clears it at minute 19, on time. Makes no on-time lane late.",
+    "Add to Highway No extra miles Clears it at minute 104, late. Makes no on-time lane late.",
+  ]
+
+  tab.click(css(".lane-card:not(.late) .offer:nth-of-type(3) button"))
+  expect late_lanes(tab) == [
+    "Courthouse to County Yard, Cleared by Highway, 113",
+    "Hospital to Courthouse, Cleared by Highway, 104",
+    lane_b,
+    lane_c,
+  ]
+  go_to_route(tab, "Highway")
+  expect tab.texts(css(".figures dd"))[3] == "113 min"
+}
+
+test "a late lane only gets offers that bring it on time, and its old pass stays" {
+  set_time_limit(2m)
+  tab = open_route("Highway")
+  highway = steps(tab)
+  open_lane(tab, "Courthouse to County Yard")
+  expect tab.texts(css(".lane-card:last-child .offer")) == [
+    "Add to West Farms 7.20 mi more Clears it at minute 15, on time. Makes no on-time lane late.",
+    "Add to Lakeside 7.20 mi more Clears it at minute 15, on time. Makes no on-time lane late.",
+    "Add to Highway 7.20 mi more Clears it at minute 55, on time. Makes 2 on-time lanes late.",
+  ]
+
+  tab.click(css(".lane-card:last-child .offer:first-of-type button"))
+  expect tab.texts(css(".lane-card:last-child"))
+    == ["Westbound lane 2 Cleared by West Farms at minute 15"]
+  expect late_lanes(tab) == [lane_b, lane_c]
+  go_to_route(tab, "West Farms")
+  expect tab.texts(css(".figures dd")) == ["44.60 mi", "41.00 mi", "10,250 lb", "106 min"]
+  go_to_route(tab, "Highway")
+  expect steps(tab) == highway and tab.texts(css(".line:has(.badge) .marker")) == ["9", "10"]
+
+  for target in ["Undo", "Findings 9", "Edit targets"] { tab.click(target) }
+  tab.type("Emergency target", "8")
+  tab.click("Save")
+  tab.click(css(".late-lanes tbody tr:first-child button"))
+  expect tab.texts(css(".lane-card:last-child")) == [
+    "Westbound lane 2 Cleared by Highway at minute 111 Late. Its target is 8 min."
+      + " No route has a detour that would clear it on time.",
   ]
 }
 
 test "everything in the sample can be mended from its findings" {
+  set_time_limit(2m)
   tab = open_tab("/")
-  for _ in 0..4 {
-    tab.click(css(".missed-lanes tbody tr:first-child button"))
+
+  // There are four missed lanes and three late ones, and mending the last makes another late.
+  for _ in 0..8 {
+    tab.click(css("section:nth-child(1 of :has(tbody)) tbody tr:first-child button"))
     tab.click(css(".lane-card:nth-child(1 of :has(.offer)) .offer:first-of-type button"))
     tab.click("Back")
   }
 
+  go_to_route(tab, "Lakeside")
+  tab.click("Close the gap")
   go_to_route(tab, "North Ridge")
   tab.click("Choose truck")
   tab.click("Assign Truck 21")
-  tab.click("Findings 4")
-  expect tab.texts(css(".figures dd"))[..2] == ["100%", "0.00"]
+  tab.click("Findings")
+  expect tab.texts(css(".figures dd"))[..3] == ["100%", "0.00", "0.00"]
   expect tab.is_visible("Every route is unbroken, and has a truck with enough salt.")
   expect tab.is_visible("Every lane gets plowed. Let it snow.")
 }

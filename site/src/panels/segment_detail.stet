@@ -61,6 +61,6 @@ view LaneCard(lane: Lane) {
     if is_late {
       <p class="warning">"Late. Its target is {lateness.target_of(store.book, lane)} min."</p>
     }
-    if not store.passes.has(lane) { <Offers lane={lane}/> }
+    if is_late or not store.passes.has(lane) { <Offers lane={lane} is_late={is_late}/> }
   </div>
 }

@@ -1,105 +1,102 @@
-// Suggests how each route could take on a lane that nobody clears.
+// Suggests how each route could take on a lane that's missed or late.
 import ./book { Book }
+import ./clock
 import ./continuity
-import ./coverage { Lane, plows }
-import ./roads { JunctionId, Roads }
-import ./route { Route, RouteId, Step, total_length }
+import ./coverage { Lane }
+import ./lateness { target_of }
+import ./roads { Roads }
+import ./route { Route, RouteId, Step }
 import ./salt
+import ./stakes { Standing }
 import ./truck { Truck }
 import ./units { Miles }
 import ./ways { Ways }
 
-pub data Offer { key route: RouteId, revised: Route, extra: Miles, is_short_of_salt: Bool }
+// `minute` and `is_late` are the lane's. `made_late` counts the on-time lanes that would be late,
+// and `late_left` all that would be.
+pub data Offer {
+  key route: RouteId,
+  revised: Route,
+  extra: Miles,
+  is_short_of_salt: Bool,
+  minute: Int,
+  is_late: Bool,
+  made_late: Int,
+  late_left: Int,
+}
 
-// Those that have enough salt come first, and then those that add the least.
+// Routes are listed in the order of their ids.
+fn rank(it: Offer) -> (Bool, Int, Miles, Int, RouteId) {
+  (it.is_short_of_salt, it.late_left, it.extra, it.minute, it.route)
+}
+
+// Each route's best offer, with the best first. A lane that's on time gets none.
 pub fn offers(book: Book, lane: Lane) -> List<Offer> {
-  claim every it in result { is_true_offer(book, lane, it) }
-  claim every i in 1..result.size { is_no_worse(result[i - 1], result[i]) }
+  standing = Standing(book)
+  if standing.is_on_time(lane) { return [] }
 
-  found = book.routes.filter_map((id, route) => offer(book, id, route, lane))
-  found.sorted_by(it => (it.is_short_of_salt, it.extra))
+  found = book.routes.filter_map((id, route) => best_offer(book, standing, id, route, lane))
+  found.sorted_by(rank)
 }
 
-fn offer(book: Book, id: RouteId, route: Route, lane: Lane) -> Offer? {
-  claim if result is some(it) and book.routes.get(id) == route { is_true_offer(book, lane, it) }
-
+fn best_offer(book: Book, standing: Standing, id: RouteId, route: Route, lane: Lane) -> Offer? {
   truck = try book.truck_on(route)
-  revised = Route { ..route, steps: try steps_plowing(book.roads, route, truck, lane) }
-  Offer {
-    route: id,
-    extra: revised.length(book.roads) - route.length(book.roads),
-    is_short_of_salt: salt.first_shortage(book.roads, revised, truck) is not none,
-    revised,
+  stakes = standing.stakes(id, lane)
+  gap_lengths = clock.gap_lengths(book, route)
+  length = route.length(book.roads)
+
+  var best: Offer? = none
+  for revision in revisions(book.roads, route, truck, lane) {
+    revised = Route { ..route, steps: revision.applied_to(route.steps) }
+    minutes = lateness.plowing_minutes(revised.steps, clock.legs_across(book, revised, gap_lengths))
+    is_late = minutes[lane] > target_of(book, lane)
+    if is_late and standing.is_cleared(lane) { continue }
+
+    (made_late, late_left) = stakes.outcome(book, minutes)
+    found = Offer {
+      route: id,
+      extra: revised.length(book.roads) - length,
+      is_short_of_salt: salt.first_shortage(book.roads, revised, truck) is not none,
+      minute: minutes[lane],
+      is_late,
+      made_late,
+      late_left,
+      revised,
+    }
+
+    if best is some(it) and rank(it) <= rank(found) { continue }
+    best = found
   }
+
+  best
 }
 
-// A truck that drives by already only has to lower its blade.
-fn steps_plowing(roads: Roads, route: Route, truck: Truck, lane: Lane) -> List<Step>? {
-  claim if result is some(steps) { also_plows(route.steps, steps, lane) }
+// `steps` take the place of the route's from `from` up to `to`.
+data Revision { from: Size, to: Size, steps: List<Step> }
 
-  if not truck.can_cross(roads.segments[lane.segment]) { return none }
+fn Revision.applied_to(self, steps: [Step]) -> List<Step> { steps[..@from] + @steps + steps[@to..] }
 
-  step = lane.plowing_step()
-  at = route.steps.find(lane.driving_step()) else return with_detour(roads, route, truck, step)
-  route.steps[..at] + [step] + route.steps[at + 1..]
-}
+// Lowering the blade on each step that drives by, and then a detour from each point in the route.
+fn revisions(roads: Roads, route: Route, truck: Truck, lane: Lane) -> List<Revision> {
+  if not truck.can_cross(roads.segments[lane.segment]) { return [] }
 
-// Leaves the route wherever the trip out to `step` and back is shortest.
-fn with_detour(roads: Roads, route: Route, truck: Truck, step: Step) -> List<Step>? {
-  claim if result is some(steps) {
-    steps.has(step) and every kept in route.steps { steps.has(kept) }
+  pass = lane.plowing_step()
+  var found = List<Revision>()
+  for at, step in route.steps {
+    if step == lane.driving_step() { found.push(Revision { from: at, to: at + 1, steps: [pass] }) }
   }
 
+  // A detour rejoins the route where it left, except that one at a gap closes the gap.
+  arrivals = List.filled_by(route.steps.size + 1, at => continuity.junction_after(roads, route, at))
+  departures = route.steps.map(step => step.start(roads)) + [continuity.last_junction(roads, route)]
   open_ways = Ways(roads, truck)
-  outward = open_ways.distances_to(step.start(roads))
-  homeward = open_ways.distances_from(step.end(roads))
-
-  var costs = List<(Miles, Size)>()
-  for position in 0..=route.steps.size {
-    (leaves, rejoins) = seam(roads, route, position)
-    costs.push(
-      ((outward.get(leaves) else continue) + (homeward.get(rejoins) else continue), position)
-    )
+  ways_out = open_ways.closing_in(arrivals, pass.start(roads))
+  ways_back = open_ways.fanning_out(pass.end(roads), departures)
+  for at in 0..=route.steps.size {
+    if ways_out[at] is some(way_out) and ways_back[at] is some(way_back) {
+      found.push(Revision { from: at, to: at, steps: way_out + [pass] + way_back })
+    }
   }
 
-  (_, best) = try costs.min()
-  (from, to) = seam(roads, route, best)
-  way_out = try open_ways.between(from, step.start(roads))
-  way_back = try open_ways.between(step.end(roads), to)
-  spec plowed_at = best + way_out.size
-  revised = route.steps[..best] + way_out + [step] + way_back + route.steps[best..]
-  prove revised[plowed_at] == step
-  revised
-}
-
-// Where a detour before this step would leave the route, and rejoin it. They differ at a gap.
-fn seam(roads: Roads, route: Route, position: Size) -> (JunctionId, JunctionId) {
-  arrival = continuity.junction_after(roads, route, position)
-  (arrival, route.steps.get(position)?.start(roads) else arrival)
-}
-
-// Only the route's steps change, and the offer's miles and its warning are true of the new ones.
-spec fn is_true_offer(book: Book, lane: Lane, it: Offer) -> Bool {
-  route = book.routes.get(it.route) else return false
-  truck_id = route.truck else return false
-  truck = book.trucks.get(truck_id) else return false
-  steps = it.revised.steps
-
-  it.revised == Route { ..route, steps }
-    and also_plows(route.steps, steps, lane)
-    and it.extra.units == total_length(book.roads, steps) - total_length(book.roads, route.steps)
-    and it.is_short_of_salt == not salt.lasts(book.roads, it.revised, truck)
-}
-
-// Mending one lane never uncovers another.
-spec fn also_plows(was: [Step], now: [Step], lane: Lane) -> Bool {
-  plows(now, lane) and every step in was { step.blade is :up or now.has(step) }
-}
-
-spec fn is_no_worse(first: Offer, second: Offer) -> Bool {
-  if first.is_short_of_salt == second.is_short_of_salt {
-    first.extra <= second.extra
-  } else {
-    second.is_short_of_salt
-  }
+  found
 }

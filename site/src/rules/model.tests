@@ -6,12 +6,12 @@ import ./changes { Change, changed }
 import ./clock
 import ./continuity
 import ./coverage { Lane }
-import ./detours
+import ./detours { Offer }
 import ./lateness { Pass }
 import ./planning
 import ./progress
-import ./roads { JunctionId, Segment, SegmentId }
-import ./route { Route, RouteId, Step }
+import ./roads { Direction, JunctionId, Segment, SegmentId }
+import ./route { Route, RouteId, Speed, Step }
 import ./salt
 import ./truck { Truck }
 import ./units { Miles }
@@ -92,26 +92,91 @@ fn shorten(
   best[pair] = min(length, best.get(pair) else length)
 }
 
-// The fewest miles that the route would have to add to plow the lane, if it can at all.
-fn least_extra(book: Book, route: Route, lane: Lane) -> Miles? {
-  (truck, road) = (book.trucks[try route.truck], book.roads.segments[lane.segment])
-  if is_too_heavy(truck, road) { return none }
+// Every shortest legal drive from one junction to another.
+fn shortest_ways(
+  book: Book,
+  truck: Truck,
+  between: Between,
+  from: JunctionId,
+  to: JunctionId,
+) -> List<List<Step>> {
+  if from == to { return [[]] }
 
-  passing = Step { segment: lane.segment, direction: lane.direction, blade: :up }
-  if route.steps.has(passing) { return 0 }
-
-  between = distances(book, truck)
-  (entry, exit) = ends(book, passing)
-  arrivals = [route.start] + route.steps.map(step => ends(book, step).1)
-  var extras = List<Miles>()
-  for at, arrival in arrivals {
-    departure = if at < route.steps.size { ends(book, route.steps[at]).0 } else { arrival }
-    way_out = between.get((arrival, entry)) else continue
-    way_back = between.get((exit, departure)) else continue
-    extras.push(way_out + road.length + way_back)
+  whole = between.get((from, to)) else return []
+  var found = List<List<Step>>()
+  for segment, road in book.roads.segments {
+    for direction in Direction.all {
+      step = Step { segment, direction, blade: :up }
+      (start, end) = ends(book, step)
+      if start != from or road.lane_count(direction) == 0 or is_too_heavy(truck, road) { continue }
+      if between.get((end, to)) != whole - road.length { continue }
+      found += shortest_ways(book, truck, between, end, to).map(rest => [step] + rest)
+    }
   }
 
-  extras.min()
+  found
+}
+
+// The steps that a route could have in order to plow the lane. Those in one group differ only in
+// which of several equally short ways they take.
+fn choices(book: Book, route: Route, between: Between, lane: Lane) -> List<List<List<Step>>> {
+  truck = book.truck_on(route) else return []
+  if is_too_heavy(truck, book.roads.segments[lane.segment]) { return [] }
+
+  passing = Step { segment: lane.segment, direction: lane.direction, blade: :up }
+  plowing = Step { ..passing, blade: :down(lane.number) }
+  (entry, exit) = ends(book, passing)
+  var groups = List<List<List<Step>>>()
+  for at, arrival in [route.start] + route.steps.map(step => ends(book, step).1) {
+    (done, rest) = (route.steps[..at], route.steps[at..])
+    if rest.first() == passing { groups.push([done + [plowing] + rest[1..]]) }
+
+    departure = if rest.first() is some(next) { ends(book, next).0 } else { arrival }
+    ways_back = shortest_ways(book, truck, between, exit, departure)
+    group = shortest_ways(book, truck, between, arrival, entry)
+      .flat_map(way_out => ways_back.map(way_back => done + way_out + [plowing] + way_back + rest))
+    if not group.is_empty() { groups.push(group) }
+  }
+
+  groups
+}
+
+// Gives the route these steps, and sees what's true then. It's none if a late lane is still late.
+fn tried_out(
+  book: Book,
+  between: Map<RouteId, Between>,
+  id: RouteId,
+  steps: [Step],
+  lane: Lane,
+) -> Offer? {
+  revised = Route { ..book.routes[id], steps }
+  var after = copy book
+  after.update_route(id, revised)
+  (was, now) = (first_passes(book, between), first_passes(after, between))
+  late = now.keys().filter(it => is_late(after, it, now[it]))
+  if was.has(lane) and late.has(lane) { return none }
+
+  truck = book.truck_on(revised) else panic("only a route with a truck has choices")
+  Offer {
+    route: id,
+    extra: revised.length(book.roads) - book.routes[id].length(book.roads),
+    is_short_of_salt: salt.first_shortage(book.roads, revised, truck) is not none,
+    minute: now[lane].minute,
+    is_late: late.has(lane),
+    made_late: late.count(it => was.get(it) is some(pass) and not is_late(book, it, pass)),
+    late_left: late.size,
+    revised,
+  }
+}
+
+fn merit(it: Offer) -> List<Int> {
+  [if it.is_short_of_salt { 1 } else { 0 }, it.late_left, it.extra.units, it.minute, Int(it.route)]
+}
+
+// A missed or a late lane, if there is one.
+fn lane_to_mend(book: Book, number: u8) -> Lane? {
+  lanes = coverage.uncovered_lanes(book) + lateness.clearing(book).late
+  if lanes.is_empty() { none } else { lanes[Int(number) % lanes.size] }
 }
 
 // A number of minutes, as a fraction in its lowest terms.
@@ -311,19 +376,45 @@ test "a way is found just when there is one, and is legal and the shortest" (
   }
 }
 
-test "a lane is offered to each route that can reach it, for the fewest miles" (
+fn expect_best_offers(book: Book, lane: Lane) {
+  (between, found) = (all_distances(book), detours.offers(book, lane))
+  expect found.map(merit) == found.map(merit).sorted()
+  expect Set.of(found.map(it => it.route)).size == found.size
+  expect found.all(it => between.has(it.route))
+  for id, lengths in between {
+    groups = choices(book, book.routes[id], lengths, lane)
+      .map(group => group.map(steps => tried_out(book, between, id, steps, lane)))
+    offer = found.first_where(it => it.route == id)
+    if offer is some(it) { expect groups.any(group => group.has(it)) }
+
+    // Any of a group's ways will do, so the offer only has to be as good as one of them.
+    for group in groups {
+      expect group.any(
+        choice => choice is not some(other) or (offer is some(it) and merit(it) <= merit(other))
+      )
+    }
+  }
+}
+
+test "each route offers its best choice, and says what's true once it's accepted" (
   origin: Origin,
   edits: List<Change>,
   number: u8,
 ) {
+  set_time_limit(2m)
   book = book_from(origin, edits)
-  uncovered = coverage.uncovered_lanes(book)
-  if uncovered.is_empty() { return }
+  expect_best_offers(book, lane_to_mend(book, number) else return)
+}
 
-  lane = uncovered[Int(number) % uncovered.size]
-  expected =
-    book.routes.filter_map((id, route) => least_extra(book, route, lane).map(it => (id, it)))
-  expect detours.offers(book, lane).map(it => (it.route, it.extra)).sorted() == expected.sorted()
+test "the same holds all over the sample, though plowing be quicker than driving" {
+  set_time_limit(2m)
+  (plowing, driving) = each<(Speed, Speed)>((25, 35), (60, 5))
+  var edits = List.filled_by(4, route => Change.set_speeds(u8(route), plowing, driving))
+  edits.push(each(Change.set_timing(59, 89, 119, 179, 2), :set_timing(39, 49, 69, 79, 9)))
+  book = book_from(:county, edits)
+  for lane in coverage.uncovered_lanes(book) + lateness.clearing(book).late {
+    expect_best_offers(book, lane)
+  }
 }
 
 test "a split changes no gap, no shortage, no time and no lane's coverage" (
@@ -409,9 +500,8 @@ test "an offer is allowed, clears just its lane, and adds no fault" (
   book = book_from(origin, edits)
   uncovered = coverage.uncovered_lanes(book)
   expect Set.of(uncovered).size == uncovered.size
-  if uncovered.is_empty() { return }
 
-  lane = uncovered[Int(number) % uncovered.size]
+  lane = lane_to_mend(book, number) else return
   for offer in detours.offers(book, lane) {
     var mended = copy book
     mended.update_route(offer.route, offer.revised)

@@ -3,7 +3,6 @@ import graph
 import ./roads { Direction, JunctionId, Roads }
 import ./route { Step }
 import ./truck { Truck }
-import ./units { Miles }
 
 // The network has an edge for each of `steps`, in the same order.
 pub type Ways {
@@ -55,18 +54,16 @@ pub fn Ways.along_shortest(self, from: JunctionId, to: JunctionId) -> List<Step>
   found.reversed()
 }
 
-// How far it is to each junction that can be reached from this one.
-pub fn Ways.distances_from(self, from: JunctionId) -> Map<JunctionId, Miles> {
-  @by_junction(@network.shortest_paths([@nodes[from]], @lengths))
+// A shortest way to each of the goals that has one, from a single search.
+pub fn Ways.fanning_out(self, from: JunctionId, goals: [JunctionId]) -> List<List<Step>?> {
+  paths = @network.shortest_paths([@nodes[from]], @lengths)
+  goals.map(goal => paths.path(@nodes[goal]).map(path => path.edges.map(edge => @steps[edge])))
 }
 
-pub fn Ways.distances_to(self, to: JunctionId) -> Map<JunctionId, Miles> {
-  @by_junction(@network.reversed().shortest_paths([@nodes[to]], @lengths))
-}
-
-fn Ways.by_junction(self, paths: graph.ShortestPaths) -> Map<JunctionId, Miles> {
-  Map.of_pairs(
-    @nodes.filter_map((id, node) => paths.cost(node).map(cost => (id, Miles.units(cost))))
+pub fn Ways.closing_in(self, starts: [JunctionId], to: JunctionId) -> List<List<Step>?> {
+  paths = @network.reversed().shortest_paths([@nodes[to]], @lengths)
+  starts.map(
+    start => paths.path(@nodes[start]).map(path => path.edges.reversed().map(edge => @steps[edge]))
   )
 }
 

@@ -1,0 +1,2 @@
+.offer { row-gap: 0.1rem; }
+.outcome { flex-basis: 100%; }

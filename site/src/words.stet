@@ -16,7 +16,7 @@ pub fn tons(weight: Tons) -> Text {
   if weight.units % 10 == 0 { "{weight.units / 10} t" } else { "{weight} t" }
 }
 
-pub fn time(book: Book, route: Route) -> Text { "{clock.minutes_in(clock.legs(book, route))} min" }
+pub fn time(book: Book, route: Route) -> Text { "{clock.minutes_for(book, route)} min" }
 
 pub fn speeds(route: Route) -> Text {
   "It plows at {route.plowing_speed} mph, and drives at {route.driving_speed} mph."

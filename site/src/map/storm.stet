@@ -13,7 +13,7 @@ pub var elapsed_minutes = 0.0
 
 pub live last_minute = store.book.routes.values()
     .filter(route => route.truck is not none)
-    .map(route => clock.minutes_in(clock.legs(store.book, route)))
+    .map(route => clock.minutes_for(store.book, route))
     .max()
   else 0
 

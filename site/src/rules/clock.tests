@@ -4,11 +4,9 @@ import ./timing { Timing }
 import ./valley { creek_road, farm, heavy, light, long_way, timed_valley, valley }
 import ./village { drive, hill_road, main_street, plow, village_with }
 
-fn time_of(book: Book, route: Route) -> Int { minutes_in(legs(book, route)) }
-
 test "the sample's routes and Highway's steps take the minutes that were worked out by hand" {
   book = sample.tamarack_county()
-  expect book.routes.map((_, route) => time_of(book, route)) == [111, 96, 90, 99]
+  expect book.routes.map((_, route) => minutes_for(book, route)) == [111, 96, 90, 99]
   expect legs(book, book.routes.values()[0]).map(leg => leg.minute)
     == [9, 16, 25, 39, 46, 55, 68, 78, 90, 97, 102, 111]
 }
@@ -16,16 +14,16 @@ test "the sample's routes and Highway's steps take the minutes that were worked 
 test "a gap takes as long as the shortest way that the truck may use" {
   book = timed_valley()
   route = book.routes[valley]
-  expect time_of(book, Route { ..route, truck: light }) == 8
-  expect time_of(book, Route { ..route, truck: heavy }) == 12
-  expect time_of(book, Route { ..route, truck: none }) == 8
+  expect minutes_for(book, Route { ..route, truck: light }) == 8
+  expect minutes_for(book, Route { ..route, truck: heavy }) == 12
+  expect minutes_for(book, Route { ..route, truck: none }) == 8
 }
 
 test "a gap with no way across takes no time" {
   var book = timed_valley()
   book.remove_segment(long_way)
   book.remove_segment(creek_road)
-  expect time_of(book, book.routes[valley]) == 6
+  expect minutes_for(book, book.routes[valley]) == 6
 }
 
 test "a truck loads after a gap, for the salt that it has spread" {
@@ -42,7 +40,7 @@ test "a refill takes as long as all the salt that was called for, though the hop
   book.set_timing(Timing { loading: 30 })
 
   // Plowing takes 33.6 minutes, loading 2.8 tons into a 1-ton hopper 84, and driving 3.43.
-  expect time_of(book, book.routes[north]) == 122
+  expect minutes_for(book, book.routes[north]) == 122
 }
 
 test "thirds of a minute add up exactly" {
@@ -56,6 +54,6 @@ test "thirds of a minute add up exactly" {
     steps,
   })
 
-  expect time_of(book, book.routes[north]) == 300
-  expect time_of(book, Route { ..book.routes[north], steps: [] }) == 0
+  expect minutes_for(book, book.routes[north]) == 300
+  expect minutes_for(book, Route { ..book.routes[north], steps: [] }) == 0
 }

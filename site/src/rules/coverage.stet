@@ -192,7 +192,7 @@ spec fn is_true_cause(book: Book, lane: Lane, cause: Cause) -> Bool {
 }
 
 // This doesn't rely on the order of Priority's rows, as the code does.
-spec fn rank(roads: Roads, lane: Lane) -> Int {
+pub spec fn rank(roads: Roads, lane: Lane) -> Int {
   segment = roads.segments.get(lane.segment) else return 0
   match segment.priority {
     :emergency => 0

@@ -48,7 +48,7 @@ fn best_offer(book: Book, standing: Standing, id: RouteId, route: Route, lane: L
   var best: Offer? = none
   for revision in revisions(book.roads, route, truck, lane) {
     revised = Route { ..route, steps: revision.applied_to(route.steps) }
-    minutes = lateness.plowing_minutes(revised.steps, clock.legs_across(book, revised, gap_lengths))
+    minutes = lateness.plowing_minutes(book, revised, gap_lengths)
     is_late = minutes[lane] > target_of(book, lane)
     if is_late and standing.is_cleared(lane) { continue }
 

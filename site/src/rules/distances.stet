@@ -1,6 +1,6 @@
 // How far it is from one junction to another, obeying one-way roads and bridge limits. The clock
 // relies on this, so it has a search of its own and doesn't use ways.stet's.
-import ./reach { Segments }
+import ./reach { Segments, carries }
 import ./roads { JunctionId }
 import ./truck { Truck }
 import ./units { Length, Miles }
@@ -8,12 +8,31 @@ import ./units { Length, Miles }
 data Exit { to: JunctionId, length: Length }
 
 // For each junction, the segments by which the truck can leave it.
-pub type Distances { exits: Map<JunctionId, List<Exit>> }
+pub type Distances {
+  exits: Map<JunctionId, List<Exit>>,
+  pub readonly segments: ProofOnly<Segments>,
+  pub readonly truck: ProofOnly<Truck?>,
+}
+  claim every from: JunctionId {
+    every exit: Exit {
+      lists(@exits, from, exit) == links(@segments, @truck, from, exit.to, exit.length)
+    }
+  }
 
 // With no truck, every bridge is open.
 pub fn Distances.new(segments: Segments, truck: Truck?) -> Distances {
+  claim identical(result.segments, segments) and result.truck == truck
+
   var exits = Map<JunctionId, List<Exit>>()
   for _, road in segments {
+    invariant every from: JunctionId {
+      every exit: Exit {
+        lists(exits, from, exit) == any id, done in segments {
+          not _rest.has(id) and carries(done, truck, from, exit.to) and done.length == exit.length
+        }
+      }
+    }
+
     if truck is some(it) and not it.can_cross(road) { continue }
     if road.forward_lanes > 0 {
       exits.get_or_insert(road.from, []).push(Exit { to: road.to, length: road.length })
@@ -24,7 +43,7 @@ pub fn Distances.new(segments: Segments, truck: Truck?) -> Distances {
     }
   }
 
-  Distances { exits }
+  Distances { exits, segments: proof_only(segments), truck: proof_only(truck) }
 }
 
 // The search has got to `junction` in `hundredths` of a mile.
@@ -32,21 +51,197 @@ data Visit { hundredths: Int, junction: JunctionId }
 
 fn is_nearer(first: Visit, second: Visit) -> Bool { first.hundredths < second.hundredths }
 
-// By Dijkstra's method, so a short gap is quick even in a large county.
-pub fn Distances.shortest(self, from: JunctionId, to: JunctionId) -> Miles? {
+// By Dijkstra's method, so a short gap is quick even in a large county. It's 0 if there's no way.
+pub fn Distances.across(self, from: JunctionId, to: JunctionId) -> Miles {
+  claim result.units == shortest(@segments, @truck, from, to)
+
   var best = Map<JunctionId, Int>(), queue = Heap<Visit>()
   best[from] = 0
   queue.push(Visit { hundredths: 0, junction: from }, is_nearer)
   while queue.pop(is_nearer) is some(here) {
-    if here.junction == to { return Miles.units(here.hundredths) }
+    invariant is_heap(queue.items(), is_nearer)
+    invariant best.get(from) == 0
+    invariant every it in queue.items() {
+      is_within(@segments, @truck, from, it.junction, it.hundredths)
+    }
 
-    for exit in @exits.get(here.junction) else continue {
+    invariant every junction, hundredths in best {
+      queue.items().has(Visit { hundredths, junction })
+        or (junction != to and is_settled(@segments, @truck, best, junction, hundredths))
+    }
+
+    if here.junction == to {
+      prove every limit in 0..here.hundredths {
+        not is_within(@segments, @truck, from, to, limit)
+      } by {
+        nothing_is_missed(@segments, @truck, best, queue.items() + [here], from, to, limit)
+      }
+
+      return Miles.units(here.hundredths)
+    }
+
+    ahead = @exits.get(here.junction) else continue
+    for at, exit in ahead {
+      invariant is_heap(queue.items(), is_nearer)
+      invariant best.get(from) == 0
+      invariant every it in queue.items() {
+        is_within(@segments, @truck, from, it.junction, it.hundredths)
+      }
+
+      invariant every junction, hundredths in best {
+        Visit { hundredths, junction } == here
+          or queue.items().has(Visit { hundredths, junction })
+          or (junction != to and is_settled(@segments, @truck, best, junction, hundredths))
+      }
+
+      invariant every done in ahead[..at] {
+        best.get(done.to) is some(known) and known <= here.hundredths + done.length.units
+      }
+
       hundredths = here.hundredths + exit.length.units
       if best.get(exit.to) is some(known) and known <= hundredths { continue }
+      proof goes_on(@segments, @truck, from, here.junction, exit.to, here.hundredths, exit.length)
       best[exit.to] = hundredths
       queue.push(Visit { hundredths, junction: exit.to }, is_nearer)
     }
   }
 
-  none
+  prove every limit: Int { not is_within(@segments, @truck, from, to, limit) } by {
+    nothing_is_missed(@segments, @truck, best, queue.items(), from, to, limit)
+  }
+
+  0
+}
+
+// The length of the shortest way in hundredths of a mile, or 0 if there's no way.
+pub spec fn shortest(segments: Segments, truck: Truck?, from: JunctionId, to: JunctionId) -> Int {
+  opaque
+
+  claim result >= 0 and (from != to or result == 0)
+
+  least_limit(segments, truck, from, to, 0)
+}
+
+// Tries each length in turn, for as far as code can count.
+spec fn least_limit(
+  segments: Segments,
+  truck: Truck?,
+  from: JunctionId,
+  to: JunctionId,
+  least: Int,
+) -> Int {
+  decreases Int.max_value() + 1 - least
+  claim (least <= result <= Int.max_value()
+      and is_within(segments, truck, from, to, result)
+      and every limit in least..result { not is_within(segments, truck, from, to, limit) })
+    or (result == 0 and every limit in least..=Int.max_value() {
+      not is_within(segments, truck, from, to, limit)
+    })
+
+  if least > Int.max_value() { return 0 }
+  if is_within(segments, truck, from, to, least) {
+    least
+  } else {
+    least_limit(segments, truck, from, to, least + 1)
+  }
+}
+
+// There's a way that's no longer than `limit` hundredths of a mile.
+pub spec fn is_within(
+  segments: Segments,
+  truck: Truck?,
+  from: JunctionId,
+  to: JunctionId,
+  limit: Int,
+) -> Bool {
+  decreases limit
+
+  limit >= 0
+    and (from == to or any via: JunctionId {
+      any length: Length {
+        links(segments, truck, via, to, length)
+          and is_within(segments, truck, from, via, limit - length.units)
+      }
+    })
+}
+
+pub spec fn links(
+  segments: Segments,
+  truck: Truck?,
+  from: JunctionId,
+  to: JunctionId,
+  length: Length,
+) -> Bool {
+  any _, road in segments { carries(road, truck, from, to) and road.length == length }
+}
+
+spec fn lists(exits: Map<JunctionId, List<Exit>>, from: JunctionId, exit: Exit) -> Bool {
+  exits.get(from) is some(ahead) and ahead.has(exit)
+}
+
+// No segment from this junction would be a shorter way to anywhere than the best that's known.
+spec fn is_settled(
+  segments: Segments,
+  truck: Truck?,
+  best: Map<JunctionId, Int>,
+  here: JunctionId,
+  hundredths: Int,
+) -> Bool {
+  every next: JunctionId {
+    every length: Length {
+      if links(segments, truck, here, next, length) {
+        best.get(next) is some(known) and known <= hundredths + length.units
+      }
+    }
+  }
+}
+
+pub proof fn goes_on(
+  segments: Segments,
+  truck: Truck?,
+  from: JunctionId,
+  via: JunctionId,
+  to: JunctionId,
+  limit: Int,
+  length: Length,
+) {
+  claim if is_within(segments, truck, from, via, limit)
+      and links(segments, truck, via, to, length) {
+    is_within(segments, truck, from, to, limit + length.units)
+  }
+}
+
+// Any way either passes a junction that's waiting in the queue, or has been matched already.
+proof fn nothing_is_missed(
+  segments: Segments,
+  truck: Truck?,
+  best: Map<JunctionId, Int>,
+  waiting: [Visit],
+  from: JunctionId,
+  to: JunctionId,
+  limit: Int,
+) {
+  require best.get(from) == 0
+  require every junction, hundredths in best {
+    waiting.has(Visit { hundredths, junction })
+      or is_settled(segments, truck, best, junction, hundredths)
+  }
+
+  require every it in waiting { it.hundredths > limit }
+  decreases limit
+  claim if is_within(segments, truck, from, to, limit) {
+    best.get(to) is some(known) and known <= limit
+  }
+
+  if limit >= 0 {
+    prove every via: JunctionId {
+      every length: Length {
+        if is_within(segments, truck, from, via, limit - length.units) {
+          best.get(via) is some(known) and known <= limit - length.units
+        }
+      }
+    } by {
+      nothing_is_missed(segments, truck, best, waiting, from, via, limit - length.units)
+    }
+  }
 }

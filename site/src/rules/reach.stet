@@ -111,7 +111,7 @@ pub spec fn joins(segments: Segments, truck: Truck?, from: JunctionId, to: Junct
 }
 
 // The road has a lane that way, and bears the loaded truck.
-spec fn carries(road: Segment, truck: Truck?, from: JunctionId, to: JunctionId) -> Bool {
+pub spec fn carries(road: Segment, truck: Truck?, from: JunctionId, to: JunctionId) -> Bool {
   is_within_limit(road, truck)
     and ((road.from == from and road.to == to and road.forward_lanes > 0)
       or (road.to == from and road.from == to and road.backward_lanes > 0))

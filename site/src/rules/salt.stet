@@ -111,7 +111,7 @@ spec fn spread(roads: Roads, route: Route, step: Step) -> Int {
   if step.blade is :down(_) { segment.length.units * route.salt_rate } else { 0 }
 }
 
-spec fn leaves_shed(roads: Roads, step: Step) -> Bool {
+pub spec fn leaves_shed(roads: Roads, step: Step) -> Bool {
   segment = roads.segments.get(step.segment) else return false
   junction = roads.junctions.get(if step.direction == :forward { segment.from } else { segment.to })
     else return false

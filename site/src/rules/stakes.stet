@@ -17,7 +17,7 @@ pub fn Standing.new(book: Book) -> Standing {
   for id, route in book.routes {
     if route.truck is none { continue }
 
-    for lane, minute in lateness.plowing_minutes(route.steps, clock.legs(book, route)) {
+    for lane, minute in lateness.plowing_minutes(book, route, clock.gap_lengths(book, route)) {
       clearers.get_or_insert(lane, []).push(id)
       if minute <= target_of(book, lane) { in_time.get_or_insert(lane, []).push(id) }
     }

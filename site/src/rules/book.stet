@@ -386,7 +386,7 @@ spec fn sets_junction(before: Book, after: Book, id: JunctionId, junction: Junct
     and after.timing == before.timing
 }
 
-spec fn sets_route(before: Book, after: Book, id: RouteId, route: Route?) -> Bool {
+pub spec fn sets_route(before: Book, after: Book, id: RouteId, route: Route?) -> Bool {
   sets_only(before.routes, after.routes, id, route)
     and identical(after.roads, before.roads)
     and identical(after.trucks, before.trucks)

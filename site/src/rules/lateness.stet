@@ -182,7 +182,7 @@ pub spec fn are_earliest(book: Book, route: Route, minutes: Map<Lane, Int>) -> B
 }
 
 // Each pass is made, and no route with a truck makes an earlier one, or ties and is listed first.
-spec fn are_first(book: Book, passes: Map<Lane, Pass>) -> Bool {
+pub spec fn are_first(book: Book, passes: Map<Lane, Pass>) -> Bool {
   (every lane, pass in passes { is_made(book, lane, pass) }) and every id, route in book.routes {
     if route.truck is not none { is_counted(book, passes, id, route) }
   }

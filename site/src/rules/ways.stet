@@ -11,6 +11,7 @@ pub type Ways {
   steps: List<Step>,
   lengths: List<u32>,
 }
+  claim every step in @steps { step.blade is :up }
 
 // With no truck, every bridge is open.
 pub fn Ways.new(roads: Roads, truck: Truck?) -> Ways {
@@ -56,11 +57,15 @@ pub fn Ways.along_shortest(self, from: JunctionId, to: JunctionId) -> List<Step>
 
 // A shortest way to each of the goals that has one, from a single search.
 pub fn Ways.fanning_out(self, from: JunctionId, goals: [JunctionId]) -> List<List<Step>?> {
+  claim are_driven(result)
+
   paths = @network.shortest_paths([@nodes[from]], @lengths)
   goals.map(goal => paths.path(@nodes[goal]).map(path => path.edges.map(edge => @steps[edge])))
 }
 
 pub fn Ways.closing_in(self, starts: [JunctionId], to: JunctionId) -> List<List<Step>?> {
+  claim are_driven(result)
+
   paths = @network.reversed().shortest_paths([@nodes[to]], @lengths)
   starts.map(
     start => paths.path(@nodes[start]).map(path => path.edges.reversed().map(edge => @steps[edge]))
@@ -69,6 +74,8 @@ pub fn Ways.closing_in(self, starts: [JunctionId], to: JunctionId) -> List<List<
 
 // A drive along each segment, in each direction that has a lane.
 pub fn legal_steps(roads: Roads) -> List<Step> {
+  claim every step in result { step.blade is :up }
+
   var steps = List<Step>()
   for id, segment in roads.segments {
     for direction in Direction.all {
@@ -83,4 +90,12 @@ pub fn legal_steps(roads: Roads) -> List<Step> {
 
 pub fn is_open(roads: Roads, step: Step, truck: Truck?) -> Bool {
   truck?.can_cross(roads.segments[step.segment]) else true
+}
+
+pub spec fn are_driven(ways: [List<Step>?]) -> Bool {
+  every way in ways {
+    if way is some(steps) {
+      every step in steps { step.blade is :up }
+    }
+  }
 }

@@ -245,3 +245,51 @@ proof fn nothing_is_missed(
     }
   }
 }
+
+pub proof fn same_limits_keep_shortest(
+  before: Segments,
+  after: Segments,
+  truck: Truck?,
+  from: JunctionId,
+  to: JunctionId,
+) {
+  require every limit: Int {
+    is_within(after, truck, from, to, limit) == is_within(before, truck, from, to, limit)
+  }
+
+  claim shortest(after, truck, from, to) == shortest(before, truck, from, to)
+}
+
+pub spec fn link_the_same(before: Segments, after: Segments, truck: Truck?) -> Bool {
+  every from: JunctionId {
+    every to: JunctionId {
+      every length: Length {
+        links(after, truck, from, to, length) == links(before, truck, from, to, length)
+      }
+    }
+  }
+}
+
+pub proof fn same_links_keep_limits(
+  before: Segments,
+  after: Segments,
+  truck: Truck?,
+  from: JunctionId,
+  to: JunctionId,
+  limit: Int,
+) {
+  require link_the_same(before, after, truck)
+  decreases limit
+  claim is_within(after, truck, from, to, limit) == is_within(before, truck, from, to, limit)
+
+  if limit >= 0 {
+    prove every via: JunctionId {
+      every length: Length {
+        is_within(after, truck, from, via, limit - length.units)
+          == is_within(before, truck, from, via, limit - length.units)
+      }
+    } by {
+      same_links_keep_limits(before, after, truck, from, via, limit - length.units)
+    }
+  }
+}

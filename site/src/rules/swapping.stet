@@ -1,8 +1,11 @@
 // The proof that a segment is the same road when its ends are swapped.
 import ./book { Book, follow_edit, sets_segment }
+import ./clock
 import ./continuity
 import ./coverage { Lane }
+import ./distances { is_within, shortest }
 import ./gaps { are_passable, arrival }
+import ./lateness { finishes }
 import ./reach
 import ./roads { JunctionId, Roads, Segment, SegmentId }
 import ./route { Route, RouteId, Step, bears, total_length, total_plowed }
@@ -84,6 +87,146 @@ pub proof fn swap_keeps_coverage(
 
   prove coverage.is_cleared(after, renamed) == coverage.is_cleared(before, lane)
   prove coverage.is_real(after.roads, renamed) == coverage.is_real(before.roads, lane)
+}
+
+// Nor does it change when any step is done.
+pub proof fn swap_keeps_times(before: Book, after: Book, id: SegmentId, key: RouteId, count: Int) {
+  require is_swap(before, after, id) and before.routes.has(key)
+
+  spec was = before.routes[key]
+  spec now = after.routes[key]
+  claim clock.ticks_after(after, now, count) == clock.ticks_after(before, was, count)
+  claim clock.minute_after(after, now, count) == clock.minute_after(before, was, count)
+
+  spec truck = clock.truck_of(before, was.truck)
+  swap_keeps_route(before, after, id, key)
+  prove every from: JunctionId {
+    every to: JunctionId {
+      shortest(after.roads.segments, truck, from, to)
+        == shortest(before.roads.segments, truck, from, to)
+    }
+  } by {
+    swap_keeps_shortest(before, after, id, truck, from, to)
+  }
+
+  same_time(before.roads, was, after.roads, now, before.timing.loading, truck, count)
+}
+
+// So the same lanes are late.
+pub proof fn swap_keeps_lateness(
+  before: Book,
+  after: Book,
+  id: SegmentId,
+  lane: Lane,
+  renamed: Lane,
+) {
+  require is_swap(before, after, id)
+  require renamed == Lane { ..lane, direction: renamed.direction }
+  require (renamed.direction != lane.direction) == (lane.segment == id)
+  claim if lateness.clearing(before) returns was and lateness.clearing(after) returns now {
+    now.late.has(renamed) == was.late.has(lane)
+  }
+
+  spec target = lateness.promised(before, lane)
+  prove every key, route in before.routes {
+    after.routes[key].truck == route.truck
+      and coverage.plows(after.routes[key].steps, renamed) == coverage.plows(route.steps, lane)
+      and finishes(after, after.routes[key], renamed, target)
+        == finishes(before, route, lane, target)
+  } by {
+    swap_keeps_passes(before, after, id, key, lane, renamed, target)
+  }
+
+  prove lateness.promised(after, renamed) == target
+  prove coverage.is_cleared(after, renamed) == coverage.is_cleared(before, lane)
+  prove lateness.is_on_time(after, renamed) == lateness.is_on_time(before, lane)
+  prove coverage.is_real(after.roads, renamed) == coverage.is_real(before.roads, lane)
+}
+
+proof fn swap_keeps_passes(
+  before: Book,
+  after: Book,
+  id: SegmentId,
+  key: RouteId,
+  lane: Lane,
+  renamed: Lane,
+  minute: Int,
+) {
+  require is_swap(before, after, id) and before.routes.has(key)
+  require renamed == Lane { ..lane, direction: renamed.direction }
+  require (renamed.direction != lane.direction) == (lane.segment == id)
+
+  spec was = before.routes[key]
+  spec now = after.routes[key]
+  claim now.truck == was.truck
+  claim coverage.plows(now.steps, renamed) == coverage.plows(was.steps, lane)
+  claim finishes(after, now, renamed, minute) == finishes(before, was, lane, minute)
+
+  swap_keeps_route(before, after, id, key)
+  prove now.steps.size == was.steps.size
+  prove every at in 0..was.steps.size {
+    lateness.is_pass(now.steps[at], renamed) == lateness.is_pass(was.steps[at], lane)
+  }
+
+  prove every at in 0..was.steps.size {
+    clock.minute_after(after, now, at + 1) == clock.minute_after(before, was, at + 1)
+  } by {
+    swap_keeps_times(before, after, id, key, at + 1)
+  }
+}
+
+proof fn swap_keeps_shortest(
+  before: Book,
+  after: Book,
+  id: SegmentId,
+  truck: Truck?,
+  from: JunctionId,
+  to: JunctionId,
+) {
+  require is_swap(before, after, id)
+
+  spec was = before.roads.segments
+  spec now = after.roads.segments
+  claim shortest(now, truck, from, to) == shortest(was, truck, from, to)
+
+  prove distances.link_the_same(was, now, truck)
+  prove every limit: Int {
+    is_within(now, truck, from, to, limit) == is_within(was, truck, from, to, limit)
+  } by {
+    distances.same_links_keep_limits(was, now, truck, from, to, limit)
+  }
+
+  distances.same_limits_keep_shortest(was, now, truck, from, to)
+}
+
+proof fn same_time(
+  before: Roads,
+  was: Route,
+  after: Roads,
+  now: Route,
+  loading: Int,
+  truck: Truck?,
+  count: Int,
+) {
+  require are_same_trips(before, was.steps, after, now.steps)
+  require now == Route { ..was, steps: now.steps } and identical(after.junctions, before.junctions)
+  require every from: JunctionId {
+    every to: JunctionId {
+      shortest(after.segments, truck, from, to) == shortest(before.segments, truck, from, to)
+    }
+  }
+
+  claim clock.elapsed(after, loading, truck, now, count)
+    == clock.elapsed(before, loading, truck, was, count)
+
+  if 0 < count <= was.steps.size {
+    same_time(before, was, after, now, loading, truck, count - 1)
+    same_salt(before, was, after, now, count - 1)
+    prove arrival(after.segments, now.start, now.steps[..count - 1])
+      == arrival(before.segments, was.start, was.steps[..count - 1])
+    prove clock.step_time(after, loading, truck, now, count - 1)
+      == clock.step_time(before, loading, truck, was, count - 1)
+  }
 }
 
 spec fn are_same_trips(before: Roads, was: [Step], after: Roads, now: [Step]) -> Bool {

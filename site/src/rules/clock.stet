@@ -158,3 +158,13 @@ pub spec fn wait(route: Route, minutes_a_ton: Int, hundredths_of_pounds: Int) ->
 
   hundredths_of_pounds * minutes_a_ton * route.plowing_speed * route.driving_speed
 }
+
+// No step is done sooner than the one before it.
+pub proof fn never_runs_back(book: Book, route: Route, count: Int) {
+  require 0 <= count < route.steps.size
+  claim minute_after(book, route, count) <= minute_after(book, route, count + 1)
+
+  prove salt.missing_after(book.roads, route, count) >= 0
+  prove step_time(book.roads, book.timing.loading, truck_of(book, route.truck), route, count) >= 0
+  prove ticks_after(book, route, count) <= ticks_after(book, route, count + 1)
+}

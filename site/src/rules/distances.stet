@@ -293,3 +293,30 @@ pub proof fn same_links_keep_limits(
     }
   }
 }
+
+pub proof fn has_room(
+  segments: Segments,
+  truck: Truck?,
+  from: JunctionId,
+  to: JunctionId,
+  limit: Int,
+  more: Int,
+) {
+  require limit <= more
+  decreases limit
+  claim if is_within(segments, truck, from, to, limit) {
+    is_within(segments, truck, from, to, more)
+  }
+
+  if limit >= 0 {
+    prove every via: JunctionId {
+      every length: Length {
+        if is_within(segments, truck, from, via, limit - length.units) {
+          is_within(segments, truck, from, via, more - length.units)
+        }
+      }
+    } by {
+      has_room(segments, truck, from, via, limit - length.units, more - length.units)
+    }
+  }
+}

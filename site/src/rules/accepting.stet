@@ -31,10 +31,8 @@ pub proof fn offers_come_true(before: Book, after: Book, lane: Lane, it: Offer) 
       and listed.has(it)
       and coverage.all_lanes(before.roads) returns lanes
       and lateness.clearing(after) returns now {
-    prove detours.is_true_offer(before, lanes, lane, it)
     counts_as_foreseen(before, after, lanes, it.route, it.revised)
     comes_first(before, after, lanes, lane, it, now.passes)
-    late_as_foreseen(before, after, it.route, it.revised, lane)
   }
 }
 

@@ -165,6 +165,4 @@ pub proof fn never_runs_back(book: Book, route: Route, count: Int) {
   claim minute_after(book, route, count) <= minute_after(book, route, count + 1)
 
   prove salt.missing_after(book.roads, route, count) >= 0
-  prove step_time(book.roads, book.timing.loading, truck_of(book, route.truck), route, count) >= 0
-  prove ticks_after(book, route, count) <= ticks_after(book, route, count + 1)
 }

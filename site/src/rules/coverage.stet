@@ -70,12 +70,6 @@ fn cleared_lanes(book: Book) -> Set<Lane> {
 
   var cleared = Set<Lane>()
   for _, route in book.routes {
-    invariant every lane: Lane {
-      cleared.has(lane) == any key, done in book.routes {
-        not _rest.has(key) and done.truck is not none and plows(done.steps, lane)
-      }
-    }
-
     if route.truck is not none { mark_plowed(edit cleared, route.steps) }
   }
 

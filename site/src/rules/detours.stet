@@ -67,10 +67,6 @@ fn best_offer(book: Book, standing: Standing, lanes: [Lane], id: RouteId, lane: 
 
   var best: Offer? = none
   for revision in revisions(book.roads, route, truck, lane) {
-    invariant if best is some(it) {
-      is_true_offer(book, lanes, lane, it) and not (it.is_late and is_cleared(book, lane))
-    }
-
     steps = revision.applied_to(route.steps, lane)
     found = offer(book, id, steps, lane, at_stake, gap_lengths, proof_only(lanes))
     if found.is_late and standing.is_cleared(lane) { continue }
@@ -130,14 +126,7 @@ fn Revision.applied_to(self, steps: [Step], lane: Lane) -> List<Step> {
     :detour(at, way_out, way_back) => (at, at, way_out + [lane.plowing_step()] + way_back)
   }
 
-  prove added.has(lane.plowing_step())
-  prove every step in added { step.blade is :up or step == lane.plowing_step() }
-  spec middle = added
-  revised = steps[..at] + added + steps[resumes..]
-  prove every step in middle { revised.has(step) }
-  prove every step in steps { step.blade is :up or revised.has(step) }
-  prove every step in revised { middle.has(step) or steps.has(step) }
-  revised
+  steps[..at] + added + steps[resumes..]
 }
 
 // Lowering the blade on each step that drives by, and then a detour from each point in the route.

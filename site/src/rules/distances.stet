@@ -246,20 +246,6 @@ proof fn nothing_is_missed(
   }
 }
 
-pub proof fn same_limits_keep_shortest(
-  before: Segments,
-  after: Segments,
-  truck: Truck?,
-  from: JunctionId,
-  to: JunctionId,
-) {
-  require every limit: Int {
-    is_within(after, truck, from, to, limit) == is_within(before, truck, from, to, limit)
-  }
-
-  claim shortest(after, truck, from, to) == shortest(before, truck, from, to)
-}
-
 pub spec fn link_the_same(before: Segments, after: Segments, truck: Truck?) -> Bool {
   every from: JunctionId {
     every to: JunctionId {

@@ -38,7 +38,6 @@ pub proof fn split_keeps_time(before: Book, after: Book, cut: Cut, key: RouteId)
   claim clock.minute_after(after, now, now.steps.size)
     == clock.minute_after(before, was, was.steps.size)
 
-  prove was.steps[..was.steps.size] == was.steps
   same_time(
     before.roads,
     after.roads,
@@ -58,7 +57,6 @@ pub proof fn split_makes_nothing_late(before: Book, after: Book, cut: Cut, lane:
 
   spec whole = whole_of(lane, cut)
   spec target = lateness.promised(before, whole)
-  prove lateness.promised(after, lane) == target
   prove every key, route in before.routes {
     if finishes(before, route, whole, target) { finishes(after, after.routes[key], lane, target) }
   } by {
@@ -105,7 +103,6 @@ proof fn part_is_no_later(
     // It's the part that the truck meets first.
     prove is_pass(now.steps[first], lane) and end == first + 2
     clock.never_runs_back(after, now, first + 1)
-    prove clock.minute_after(after, now, first + 1) <= minute
   }
 }
 
@@ -139,13 +136,7 @@ proof fn parts_in_place(was: Route, now: Route, cut: Cut, at: Int) {
     end == first + 2 and now.steps[first] == far_step and now.steps[first + 1] == step
   }
 
-  spec done = over_both_parts(was.steps[..at], cut.near, cut.far)
-  spec parts = over_both_parts([step], cut.near, cut.far)
-  spec rest = over_both_parts(was.steps[at + 1..], cut.near, cut.far)
-  prove was.steps[..at + 1] == was.steps[..at] + [step]
   prove was.steps == was.steps[..at + 1] + was.steps[at + 1..]
-  prove over_both_parts(was.steps[..at + 1], cut.near, cut.far) == done + parts
-  prove now.steps == done + parts + rest
 }
 
 // After a step, or its last part, the truck is at the same place and time, with the same salt.
@@ -236,8 +227,6 @@ proof fn split_keeps_shortest(
     way_survives(before.segments, after.segments, truck, middle, from, to, limit)
     way_was_there(before.segments, after.segments, truck, middle, from, to, limit)
   }
-
-  distances.same_limits_keep_shortest(before.segments, after.segments, truck, from, to)
 }
 
 // Each link is still there, or is now two that meet at `middle` and are as long together.
@@ -312,6 +301,8 @@ proof fn way_survives(
       }
     } by {
       way_survives(before, after, truck, middle, from, via, limit - length.units)
+
+      // The last link may now be two.
       prove every first: Length {
         every second: Length {
           if links(after, truck, via, middle, first)
@@ -320,9 +311,6 @@ proof fn way_survives(
             is_within(after, truck, from, to, limit)
           }
         }
-      } by {
-        distances.goes_on(after, truck, from, via, middle, limit - length.units, first)
-        distances.goes_on(after, truck, from, middle, to, limit - second.units, second)
       }
     }
   }

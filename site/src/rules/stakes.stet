@@ -76,7 +76,6 @@ fn enter(
 pub fn Standing.is_cleared(self, lane: Lane) -> Bool {
   claim result == coverage.is_cleared(@book, lane)
 
-  prove every id, _ in @book.routes { lists(@clearers, lane, id) == clears(@book, id, lane) }
   first = @clearers.get(lane)?.first() else return false
   prove lists(@clearers, lane, first)
   true
@@ -85,7 +84,6 @@ pub fn Standing.is_cleared(self, lane: Lane) -> Bool {
 pub fn Standing.is_on_time(self, lane: Lane) -> Bool {
   claim result == lateness.is_on_time(@book, lane)
 
-  prove every id, _ in @book.routes { lists(@in_time, lane, id) == is_in_time(@book, id, lane) }
   first = @in_time.get(lane)?.first() else return false
   prove lists(@in_time, lane, first)
   true
@@ -121,9 +119,7 @@ pub fn Standing.stakes(self, lanes: [Lane], id: RouteId, added: Lane) -> Stakes 
   claim are_stakes(@book, lanes, id, added, result)
 
   var found = Stakes { to_keep: [], to_win: [], lost: 0 }
-  for at, lane in lanes {
-    invariant are_stakes(@book, lanes[..at], id, added, found)
-
+  for lane in lanes {
     match @stake(id, added, lane) {
       :safe => {}
       :lost => found.lost += 1
@@ -140,9 +136,7 @@ pub fn count_late(book: Book, lanes: [Lane], minutes: Map<Lane, Int>) -> Int {
   claim result == lanes.count(lane => not meets(book, minutes, lane))
 
   var count = 0
-  for at, lane in lanes {
-    invariant count == lanes[..at].count(it => not meets(book, minutes, it))
-
+  for lane in lanes {
     if minutes[lane] > target_of(book, lane) { count += 1 }
   }
 
@@ -243,7 +237,6 @@ pub proof fn stakes_add_up(
   if lanes.last() is some(last) {
     stakes_add_up(book, lanes[..lanes.size - 1], id, revised, added, minutes)
     stake_decides(book, id, revised, added, minutes, last)
-    prove lanes == lanes[..lanes.size - 1] + [last]
   }
 }
 

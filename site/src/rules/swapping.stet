@@ -189,14 +189,11 @@ proof fn swap_keeps_shortest(
   spec now = after.roads.segments
   claim shortest(now, truck, from, to) == shortest(was, truck, from, to)
 
-  prove distances.link_the_same(was, now, truck)
   prove every limit: Int {
     is_within(now, truck, from, to, limit) == is_within(was, truck, from, to, limit)
   } by {
     distances.same_links_keep_limits(was, now, truck, from, to, limit)
   }
-
-  distances.same_limits_keep_shortest(was, now, truck, from, to)
 }
 
 proof fn same_time(
@@ -224,8 +221,6 @@ proof fn same_time(
     same_salt(before, was, after, now, count - 1)
     prove arrival(after.segments, now.start, now.steps[..count - 1])
       == arrival(before.segments, was.start, was.steps[..count - 1])
-    prove clock.step_time(after, loading, truck, now, count - 1)
-      == clock.step_time(before, loading, truck, was, count - 1)
   }
 }
 

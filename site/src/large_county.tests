@@ -4,6 +4,7 @@ import ./dispatcher { go_to_route, open_book }
 import ./rules/book { Book }
 import ./rules/roads { Junction, JunctionId, Place, Segment }
 import ./rules/route { Color, Route }
+import ./rules/timing { Timing }
 import ./rules/truck { Truck }
 import ./rules/village { plow }
 
@@ -88,4 +89,43 @@ test "a large county can be revised though nearly every step follows a gap" with
   expect tab.count("Close the gap") == 37
   expect tab.texts(css(".step .problem span")).filter(it => it.contains("bridge"))
     == ["There's a gap from Corner 360 to Corner 381. Don't cross the bridge on Avenue 0."]
+}
+
+test "the clock is exact with the longest roads, the most salt and the slowest loading"
+    with test_tabs {
+  set_time_limit(2m)
+  var book = Book()
+  [from, to] = [0, 900].map(x => book.add_junction(Junction {
+    name: "Shed {x}",
+    place: Place { x, y: 0 },
+    has_salt_shed: true,
+  })) else panic("there are two")
+
+  road = book.add_segment(Segment { name: "Long Haul", from, to, length: 500, forward_lanes: 2 })
+  truck = book.add_truck(Truck { name: "Giant", empty_weight: 200, hopper: 200 })
+  steps = List.filled_by(1000, at => plow(road, if at % 2 == 0 { :forward } else { :backward }))
+  _ = book.add_route(Route {
+    name: "Shuttle",
+    start: from,
+    salt_rate: 2000,
+    plowing_speed: 60,
+    driving_speed: 60,
+    truck,
+    steps,
+  })
+
+  book.set_timing(Timing { local: 1440, loading: 30 })
+
+  // Each step takes 500 minutes, and each but the first has 500 tons to load.
+  tab = open_book(book)
+  expect tab.has_text(css(".route-card small"), "15485000 min")
+  tab.click("Let it snow")
+  tab.type("Minutes since the trucks left", "15484499")
+  expect tab.texts(css(".gauge")) == ["Loading"]
+
+  // Every detour leaves two lanes late, so the earliest is offered, though it delays lane 1.
+  tab.click(css(".missed-lanes button"))
+  expect tab.texts(css(".lane-card:nth-child(3) .offer")) == [
+    "Add to Shuttle 1000.00 mi more Short of salt Clears it at minute 500, on time. Makes 1 on-time lane late.",
+  ]
 }

@@ -35,9 +35,9 @@ fn minute_at(route: Route, time: Ticks) -> Int {
   time.ceil_div(ticks_per_minute(route))
 }
 
-// One step's times. The truck `arrives` at its start once it has crossed any gap, and `leaves` once
-// it has loaded any salt. `minute` is `done`, rounded up.
-pub data Leg { arrives: Ticks, leaves: Ticks, done: Ticks, minute: Int }
+// One step's times. The truck `leaves` its start once it has crossed any gap and loaded any salt.
+// `minute` is `done`, rounded up.
+pub data Leg { leaves: Ticks, done: Ticks, minute: Int }
 
 // How far the route's truck has to drive across each gap, by the gap's two junctions.
 pub type GapLengths = Map<(JunctionId, JunctionId), Miles>
@@ -75,10 +75,9 @@ pub fn legs_across(book: Book, route: Route, lengths: GapLengths) -> List<Leg> {
     gap: Miles = if from == to { 0 } else { lengths[(from, to)] }
     refill: Pounds = if at > 0 and salt.refills_before(roads, step) { used[at - 1] } else { 0 }
 
-    arrives = done + ticks_to_cover(route, gap, :up)
-    leaves = arrives + ticks_to_load(book, route, refill)
+    leaves = done + ticks_to_cover(route, gap, :up) + ticks_to_load(book, route, refill)
     done = leaves + ticks_to_cover(route, step.length(roads), step.blade)
-    found.push(Leg { arrives, leaves, done, minute: minute_at(route, done) })
+    found.push(Leg { leaves, done, minute: minute_at(route, done) })
   }
 
   found

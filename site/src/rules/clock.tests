@@ -31,7 +31,7 @@ test "a truck loads after a gap, for the salt that it has spread" {
   book.update_junction(farm, Junction { ..book.roads.junctions[farm], has_salt_shed: true })
   tenth = ticks_per_minute(book.routes[valley]) / 10
   expect legs(book, book.routes[valley])[1]
-    == Leg { arrives: 50 * tenth, leaves: 54 * tenth, done: 84 * tenth, minute: 9 }
+    == Leg { leaves: 54 * tenth, done: 84 * tenth, minute: 9 }
 }
 
 test "a refill takes as long as all the salt that was called for, though the hopper ran out" {

@@ -13,6 +13,7 @@ import ./progress
 import ./roads { Direction, JunctionId, Segment, SegmentId }
 import ./route { Route, RouteId, Speed, Step }
 import ./salt
+import ./timing { Timing }
 import ./truck { Truck }
 import ./units { Miles }
 import ./village { heavy, light, village_with, yard }
@@ -342,13 +343,15 @@ test "a rehearsal's way across a gap takes just the time that the clock allows" 
   origin: Origin,
   edits: List<Change>,
 ) {
-  book = book_from(origin, edits)
+  // With no loading, a truck leaves as soon as it's across.
+  var book = book_from(origin, edits)
+  book.set_timing(Timing { loading: 0 })
   for _, route in book.routes {
     if route.truck is none { continue }
 
     moves = progress.moves(book, route)
     for leg in clock.legs(book, route) {
-      expect (moves.last_where(move => move.done < leg.done)?.done else 0) == leg.arrives
+      expect (moves.last_where(move => move.done < leg.done)?.done else 0) == leg.leaves
     }
   }
 }

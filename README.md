@@ -1,6 +1,6 @@
 # Snowplow Route Book
 
-A county's book of roads, trucks and plow routes. It finds the lanes that nobody clears and the routes that run out of salt, and helps a dispatcher mend them. It runs in the browser with no server, and is written in Stet, whose pages are experimental. It has only been tried in Chromium.
+A county's book of roads, trucks and plow routes. It finds the lanes that nobody clears, those that are cleared late and the routes that run out of salt, and helps a dispatcher mend them. It runs in the browser with no server, and is written in Stet, whose pages are experimental. It has only been tried in Chromium.
 
     stet run --watch                   # serves the page
     stet prove --thorough              # proves the claims
@@ -10,11 +10,11 @@ A county's book of roads, trucks and plow routes. It finds the lanes that nobody
 
 The first visit opens a sample county that has a few things wrong with it.
 
-- **Findings** lists the routes with problems, and the uncovered lanes by priority. Open a lane to see which routes could take it on, and for how many extra miles.
-- **Routes** has each route's steps, a chart of its salt and a driver's sheet to print. While one is open, click a junction on the map to send it there, or a lane to plow it. Click a step's number to add steps after that one, and drag its handle to move it.
+- **Findings** lists the routes with problems, and the uncovered and late lanes by priority. Open a lane to see which routes could take it on, for how many extra miles and by when. **Edit targets** sets the targets and the loading time.
+- **Routes** has each route's time, its steps with their minutes, a chart of its salt and a driver's sheet to print. While one is open, click a junction on the map to send it there, or a lane to plow it. Click a step's number to add steps after that one, and drag its handle to move it. Its speeds are under **Edit route**.
 - **Roads** and **Junctions** can be edited from their tables or on the map. Open a segment to split it.
 - **Trucks** has the fleet. Retire one to see which spares can take its route.
-- **Let it snow** sends every truck out on the map, at a steady 25 mph.
+- **Let it snow** sends every truck out on the map, by the book's clock. A truck drives across a gap by a shortest way, and waits while it loads.
 
 Every change is saved in the browser, and can be undone (Ctrl+Z) until the page is closed or another tab changes the book. The **Book** menu downloads a copy, opens one, or starts an empty county.
 
@@ -76,7 +76,9 @@ The rest were left open, so they were decided here.
 
 ## Its limits
 
-- A detour takes one shortest way out and one back, even if a longer one would pass a shed.
+- A detour takes one shortest way out and one back, even if a longer one would pass a shed. So a lane with no offer may still be mended by hand.
+- Finding offers takes time by the square of a route's steps. In a county of 760 segments, a segment with two missed lanes opens in about 0.2 s if each route has 38 steps, and in about 1.2 s if one route has 760.
+- An older version of the page refuses a file from this one. If it saves over the browser's book, the targets and speeds go back to their first values.
 - Another tab's change closes an open form.
 - Files are meant to be written by the page, so blank names in one aren't looked for, and a refusal gives no line.
 - A "Gap" or "Out of salt" flag moves aside for the map's names and signs. If there's no clear place nearby, it covers as little as it can.
@@ -86,15 +88,17 @@ The rest were left open, so they were decided here.
 The claims are in site/src/rules/, and the proofs stop there. None says what a view draws, or what a form passes to the rules. A claim about a function's answer covers the calls that return. It isn't proved that nothing panics.
 
 - **Bridges.** No change leaves a truck on a route with a bridge that it's too heavy for, a retired truck on a route, or a truck on two routes. That covers the bridges on its steps, and any that can't be avoided in a gap. Opening a saved book takes off the trucks that are too heavy for a gap, and changes nothing else.
-- **Changes.** Adding, editing or deleting a junction, segment, truck or route stores just what it was given, and leaves the rest of the book alone. There are two exceptions. Editing a truck, or any of those changes to a segment, takes off the trucks that are then too heavy, and no others. And steps follow a segment's ends, as the rule above says.
+- **Changes.** Setting the targets and the loading time, or adding, editing or deleting a junction, segment, truck or route, stores just what it was given, and leaves the rest of the book alone. There are two exceptions. Editing a truck, or any of those changes to a segment, takes off the trucks that are then too heavy, and no others. And steps follow a segment's ends, as the rule above says.
 - **Refusals.** A lower limit or a heavier truck is always accepted. The rules refuse a change only if it names something that isn't in the book, deletes something that's in use, gives a segment no lanes or the same junction at both ends, splits one at or past its end, makes a truck its own successor, or gives a route a truck that's retired, busy or too heavy for its steps or its gaps. The book is then left as it was.
-- **Coverage.** A lane is listed as uncovered, once, exactly when no route with a truck plows that lane in that direction. The list runs from emergency roads to local ones. The cause that's given for an uncovered lane is true, and a route that's said to clear a lane does. The lane-miles missed and the percentage cleared follow from that list, and 100% means every lane.
-- **Splitting.** A split at any hundredth of a mile between the ends is accepted. The parts meet at a new junction with no shed, and differ from the whole only in their ends and lengths. Every route follows them in the order that it meets them, with the blade as it was, and keeps its length, its blade-down length and its truck. Each lane of each part is uncovered exactly when that lane of the whole was, and no other lane is affected.
-- **Swapping.** If a segment's ends and its two lane counts are swapped, every route keeps its length, the salt that it has used at each step, its faults and its truck, and the same lanes are uncovered. That the form swaps the counts is only tested.
+- **Coverage.** A lane is listed as uncovered, once, exactly when no route with a truck plows that lane in that direction. The list runs from emergency roads to local ones. The cause that's given for an uncovered lane is true. The lane-miles missed and the percentage cleared follow from that list, and 100% means every lane.
+- **Splitting.** A split at any hundredth of a mile between the ends is accepted. The parts meet at a new junction with no shed, and differ from the whole only in their ends and lengths. Every route follows them in the order that it meets them, with the blade as it was, and keeps its length, its blade-down length and its truck. Each lane of each part is uncovered exactly when that lane of the whole was, and no other lane is affected. Every route keeps its exact time, and each part of a lane that was on time still is, as is every other on-time lane.
+- **Swapping.** If a segment's ends and its two lane counts are swapped, every route keeps its length, the salt that it has used and the time at each step, its faults and its truck, and the same lanes are uncovered, and the same are late. That the form swaps the counts is only tested.
 - **Continuity.** A route has no faults exactly when each step begins where the truck is, in a lane that exists in its direction. Every fault is listed once, in order, with its true kind and step, and a gap with its two junctions.
 - **Salt.** A route's total is its blade-down miles times its rate, and the book's is the sum of those. A shortage is reported exactly when a stretch between refills takes more than the hopper holds, at the step and the hundredth of a mile where it first does. The hopper that a route is said to need is the smallest that would do.
+- **The clock.** The minute when each step is done, and each route's time, follow the rules above, with nothing rounded until the end. The way across a gap is the shortest that the truck may use, and is found whenever there is one.
+- **Late lanes.** A lane is listed as late, once, exactly when it's cleared but no route with a truck finishes plowing that lane, in that direction, by its target. So each lane is on time, late or missed, and never two of those. The list runs from emergency roads to local ones, and then latest first. A lane's minute is the earliest, the route that's named does clear it then, and of routes that tie it's the oldest. That routes are listed oldest first is only tested.
 - **Spares.** The list has every spare once, best first, and no other truck. One that "can take it" is light enough and has enough salt. One that's short runs out at the mile that's given, and one that's too heavy is over the limit of the bridge that's named. That bridge is on a step, or else the truck can't avoid a weak bridge in some gap. That the one that's named is in that gap is only tested. Any that isn't too heavy is accepted, whether it's assigned or takes over from a retiring truck. Retiring a truck changes no other truck's route.
-- **Detours.** One that's offered changes only its route's steps, and plows its lane and all that the route plowed before. Its extra miles and its "Short of salt" are true. Those with enough salt come first, and then the shortest. Finding them is only tested.
+- **Offers.** An offer changes only its route's steps, and plows just its lane and all that the route plowed before. Once it's accepted, its extra miles, its "Short of salt", the lane's minute, whether that's late and how many on-time lanes it makes late are all true. A late lane only gets offers that bring it on time, and an on-time lane gets none. The routes' offers are in the order of the ranking. Finding them, that each is its route's best, and that the book accepts it, are only tested.
 
 ## What's checked as it runs
 
@@ -103,22 +107,24 @@ A saved book or a file is checked each time that it's read, and isn't opened if 
 ## What's only tested
 
 - On books that are generated by every kind of change:
-  - against a slow model, that a way or a detour is found whenever there is one and is the shortest, and the rehearsal's step and salt;
+  - against a slow model, that a way is found whenever there is one and is the shortest, and the rehearsal's step, place and salt at any moment;
+  - against a model that tries out every choice on a copy of the book, that a route makes an offer whenever it has one, and makes its best;
+  - that the rehearsal's way across a gap takes the time that the clock allows;
   - against a list of every way across a gap, that the bridge that's named is on a shortest one, and that a gap's report names just the weak bridges on those;
   - that a way is legal, and that a detour is accepted and adds no fault;
   - that a split changes no gap or shortage;
   - that a saved book reads back.
 - By examples worked out by hand: the reason that's given for a refusal, where a split's junction is drawn, and which lane a new step plows.
-- That the page shows the rules' answers. read_back.tests compares the findings, lists, routes, segments, driver's sheets, spares and the map's colors with them, for one awkward county and for generated ones. The generated ones take about three minutes.
+- That the page shows the rules' answers. read_back.tests compares the findings, lists, routes, segments, offers, driver's sheets, spares and the map's colors and late marks with them, for one awkward county and for generated ones. The generated ones take about three minutes.
 - That the page saves what was entered. saving.tests fills in each form, and compares the whole saved book.
 - That each number field takes just what it says, at the edges of its range. That the browser's own bubble says the same was only checked by eye.
 - That flags cover no name or sign, with gaps and shortages all over the sample, in four sizes of window.
 - That no change is lost without a warning. two_tabs.tests has two tabs add, undo, redo and reload in generated orders, with storage full or not, which takes about two minutes. Two saves within a few milliseconds can still lose one, since a browser has no lock on its storage.
-- The rest of the page, by examples: where things are drawn, the chart, the rehearsal, notices, dragging, Undo, where new steps go, the keyboard's focus, files, an unreadable book, a phone's width and a county of 760 segments.
+- The rest of the page, by examples: where things are drawn, the chart, the rehearsal, notices, dragging, Undo, where new steps go, the keyboard's focus, files, an unreadable book, a book from before the clock, a phone's width and a county of 760 segments.
 
 ## The code
 
-site/src/rules/ has no vars or views, and book.stet is the place to start. store.stet holds the open book, and map/, panels/ and dialogs/ draw it.
+site/src/rules/ has no vars or views, and book.stet is the place to start. The times are in clock.stet, lateness.stet and detours.stet. store.stet holds the open book, and map/, panels/ and dialogs/ draw it.
 
 The page uses Stet's look, data_table, sortable, panes, gestures, undo, uploads, icons, dialog, toasts, tabs, menus, tooltips and shortcuts. It leaves two parts that might have fit.
 

@@ -90,9 +90,16 @@ view Directions(route: Route) {
     cards={false}
     class="directions"
   >
-    view cell(row, field) {
-      "{@table.cell_text(row, field)}"
-      if field == "road" { <small class="detail">{row.ends}</small> }
+    // A long table would only draw the rows that are in view, and paper needs them all.
+    view body() {
+      for index, row in @table.page key row.id {
+        <data_table.TableRow table={@table} index={index} row={row}>
+          view cell(record, field) {
+            "{@table.cell_text(record, field)}"
+            if field == "road" { <small class="detail">{record.ends}</small> }
+          }
+        </data_table.TableRow>
+      }
     }
   </data_table.Table>
 }

@@ -1,5 +1,6 @@
 import test_tabs { css }
-import ../dispatcher { open_route }
+import ../dispatcher { go_to_route, open_book, open_route }
+import ../rules/village { main_street, medium, plow, village_with }
 
 with test_tabs
 
@@ -34,4 +35,20 @@ test "a road's name and its ends take a line each, on a desk or on paper" {
   expect tab.bounding_boxes(css("dialog td small")).all(box => box.height < 24.0)
   expect tab.bounding_boxes(css("dialog tbody tr")).all(box => box.height < 64.0)
   expect not tab.overflows_horizontally(css("dialog .directions"))
+}
+
+test "a sheet has all of 101 steps, on the screen and on paper, or says that there are none" {
+  set_time_limit(2m)
+  count = each(101, 0)
+  steps =
+    List.filled_by(count, at => plow(main_street, if at % 2 == 0 { :forward } else { :backward }))
+  tab = open_book(village_with(steps, medium).0)
+  go_to_route(tab, "North")
+  tab.click("Driver's sheet")
+  for is_printing in [false, true] {
+    tab.set_printing(is_printing)
+    expect tab.texts(css("dialog tr:has(small) td:first-child"))
+      == List.filled_by(count, at => "{at + 1}")
+    expect tab.is_visible("This route has no steps.") == (count == 0)
+  }
 }

@@ -115,7 +115,7 @@ A saved book or a file is checked each time that it's read, and isn't opened if 
   - that a split changes no gap or shortage;
   - that a saved book reads back.
 - By examples worked out by hand: the reason that's given for a refusal, where a split's junction is drawn, and which lane a new step plows.
-- That the page shows the rules' answers. read_back.tests compares the findings, lists, routes, segments, offers, driver's sheets, spares and the map's colors and late marks with them, for one awkward county and for generated ones. The generated ones take about three minutes.
+- That the page shows the rules' answers. read_back.tests compares the findings, lists, routes, segments, offers, driver's sheets, spares and the map's colors and late marks with them, for one awkward county and for generated ones. The generated ones take up to ten minutes.
 - That the page saves what was entered. saving.tests fills in each form, and compares the whole saved book.
 - That each number field takes just what it says, at the edges of its range. That the browser's own bubble says the same was only checked by eye.
 - That flags cover no name or sign, with gaps and shortages all over the sample, in four sizes of window.

@@ -3,7 +3,7 @@ import test_tabs { BrowserTab, css, role }
 import ./dispatcher { go_to_route, open_book }
 import ./rough_county { rough_county }
 import ./rules/book { Book }
-import ./rules/changes { Change, changed }
+import ./rules/changes { Change, Trip, changed }
 import ./rules/clock
 import ./rules/continuity
 import ./rules/coverage
@@ -357,9 +357,17 @@ test "each segment's lanes and detours have the rules' answers" {
   for id, _ in book.roads.segments { expect_segment(tab, book, id) }
 }
 
+test "a route of 101 steps, most of which follow a gap, has the rules' answers" {
+  set_time_limit(2m)
+  trips = List.filled(90, Trip { segment: 10, direction: :backward, lane: 8 })
+  book = changed(rough_county(), [Change.add_steps(3, trips)])
+  expect_route(open_book(book), book, book.routes.values()[3])
+}
+
 type Screen = findings | lists | route(u8) | segment(u8)
 
 test "any screen of a generated book has the rules' answers" (screen: Screen, edits: List<Change>) {
+  set_time_limit(2m)
   book = changed(rough_county(), edits)
   tab = open_book(book)
   (routes, segments) = (book.routes.values(), book.roads.segments.keys())

@@ -77,7 +77,7 @@ The rest were left open, so they were decided here.
 ## Its limits
 
 - A detour takes one shortest way out and one back, even if a longer one would pass a shed. So a lane with no offer may still be mended by hand.
-- Finding offers takes time by the square of a route's steps. In a county of 760 segments, a segment with two missed lanes opens in about 0.2 s if each route has 38 steps, and in about 1.2 s if one route has 760.
+- Finding offers takes time by the square of a route's steps. In a county of 760 segments, a segment with two missed lanes opens in about 0.2 s if each route has 38 steps, and in about 1.3 s if one route has 760.
 - An older version of the page refuses a file from this one. If it saves over the browser's book, the targets and speeds go back to their first values.
 - Another tab's change closes an open form.
 - Files are meant to be written by the page, so blank names in one aren't looked for, and a refusal gives no line.

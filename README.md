@@ -58,11 +58,27 @@ And these, on offers.
 - A route offers its best, and the routes' offers are ranked the same way: enough salt, then the fewest late lanes left in the book, the fewest extra miles, the lane's earliest minute, and the first route listed.
 - Whatever an offer says is true once it's accepted.
 
+And these, on heaps.
+
+- Each route has a heap of 0 to 3 tons, in tenths, which its truck takes on above a full hopper whenever it leaves or refills. New routes, and those in older books, have 0. With no heap, every answer is as it was before there were heaps.
+- A route is short of salt exactly when a stretch between refills takes more than its truck's hopper and its heap together. The chart, Let it snow, offers and each spare's salt go by that too.
+- The heap stays with the route when it changes trucks or has none, and changes no truck's own hopper.
+- The hopper that a route is said to need is smaller by its heap. If the heap alone is enough, any hopper will do.
+- The open route and its driver's sheet give the heap, if there is one.
+- A route's total salt is still what it spreads, and the heap adds nothing to a refill's time.
+
+**A question for the owner: does a heap count on a bridge?** The ticket for heaps doesn't say. The truck does carry it, so by rule 3 it counts here.
+
+- On its route, a truck weighs its empty weight, a full hopper and the heap, wherever a bridge is judged: for steps, gaps, spares, offers and the ways that the page finds. So a heap can send a truck the long way across a gap, which takes longer.
+- A heap that would make the route's truck too heavy is refused, as a change to its steps would be. In the sample, West Farms can have 1.5 t at most with its own truck, and Lakeside 2 t.
+- The fleet's table gives each truck's own weight and hopper, with no heap.
+
 The rest were left open, so they were decided here.
 
-- A truck is weighed with a full hopper, and may weigh exactly a bridge's limit. A ton is 2,000 pounds.
+- A truck is weighed fully loaded, and may weigh exactly a bridge's limit. A ton is 2,000 pounds.
 - A truck has one route at most, and a route with no truck clears nothing.
 - A pass plows and salts one lane. Lane 1 is at the shoulder, and there are up to 8 each way.
+- A route that has no heap and spreads no salt is still said to need a hopper of 0 lb.
 - A truck leaves full, spreads at its route's rate while the blade is down, and refills whenever it sets off from a junction with a salt shed.
 - A gap, a wrong-way step, a missing lane or a shortage of salt is reported, but not refused. Such a route still covers the lanes that it plows. A route needn't end where it starts.
 - A detour comes back to where it left the route. One that leaves at a gap closes the gap, and its extra miles include that.

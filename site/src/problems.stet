@@ -47,7 +47,7 @@ pub fn describe(roads: Roads, step: Step, fault: Fault, weak_bridges: [SegmentId
 
 // The bridges that the route's own truck mustn't cross in the gap before each step.
 pub fn bridges_to_avoid(book: Book, route: Route) -> Map<Size, List<SegmentId>> {
-  gaps.bridges_to_avoid(book.roads, route, book.truck_on(route) else return Map())
+  gaps.bridges_to_avoid(book.roads, route, book.loaded_truck_on(route) else return Map())
 }
 
 // Both parts of a split segment have its name and its limit, and one warning does for them.

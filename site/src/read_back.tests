@@ -167,7 +167,8 @@ fn expect_truck_card(tab: BrowserTab, book: Book, route: Route) {
   }
 
   chart: List<Text> = if route.steps.is_empty() { [] } else { [caption] }
-  expect shown == ["{truck.name}", wording.load(truck)] + chart + wording.salt_warning(book, route)
+  expect shown
+    == ["{truck.name}", wording.load(route, truck)] + chart + wording.salt_warning(book, route)
 }
 
 fn late_steps(book: Book) -> List<Step> {
@@ -251,7 +252,7 @@ fn expect_spares(tab: BrowserTab, book: Book, route: Route) {
       :too_heavy(bridge) => "Too heavy for the bridge on {book.roads.segments[bridge].name}"
     }
 
-    "{truck.name} {wording.load(truck)} {verdict}"
+    "{truck.name} {wording.load(route, truck)} {verdict}"
   })
 
   tab.click("Cancel")

@@ -15,8 +15,8 @@ pub fn pounds(amount: Pounds) -> Text { "{((amount.units + 99) / 100).with_comma
 
 pub fn tons(weight: Tons) -> Text { "{weight} t".replace(".0 ", " ") }
 
-pub fn load(truck: Truck) -> Text {
-  "{tons(truck.empty_weight + truck.hopper)} loaded, with {(truck.hopper.units * 200).with_commas()} lb of salt"
+pub fn load(route: Route, truck: Truck) -> Text {
+  "{tons(truck.empty_weight + truck.hopper + route.heap)} loaded, with {(truck.hopper.units * 200).with_commas()} lb of salt"
 }
 
 // One direction of a segment.
@@ -67,7 +67,7 @@ pub fn fault(book: Book, route: Route, at: Size, kind: Fault) -> Text {
       var report =
         "There's a gap from {book.roads.junctions[from].name} to {book.roads.junctions[to].name}."
       truck = book.trucks[route.truck else return report]
-      for id in gaps.bridges_to_avoid(book.roads, route, truck).get(at) else [] {
+      for id in gaps.bridges_to_avoid(book.roads, route, truck.loaded(route.heap)).get(at) else [] {
         warning = " Don't cross the bridge on {book.roads.segments[id].name}."
         if not report.contains(warning) { report += warning }
       }

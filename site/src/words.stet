@@ -4,7 +4,7 @@ import ./rules/clock
 import ./rules/coverage { Lane }
 import ./rules/roads { Direction, Roads, SegmentId }
 import ./rules/route { Route }
-import ./rules/truck { Truck }
+import ./rules/truck { LoadedTruck }
 import ./rules/units { Miles, Pounds, Tons, pounds_in }
 
 pub fn miles(length: Miles) -> Text { "{length} mi" }
@@ -24,8 +24,8 @@ pub fn speeds(route: Route) -> Text {
 
 pub fn capitalized(word: Str) -> Text { word[..1].upper_ascii() + word[1..] }
 
-pub fn load(truck: Truck) -> Text {
-  "{tons(truck.loaded_weight())} loaded, with {pounds(pounds_in(truck.hopper))} of salt"
+pub fn load(truck: LoadedTruck) -> Text {
+  "{tons(truck.weight())} loaded, with {pounds(pounds_in(truck.hopper))} of salt"
 }
 
 pub fn ends(roads: Roads, id: SegmentId, direction: Direction = :forward) -> Text {

@@ -23,7 +23,7 @@ pub view SpareList(route: Route, verb: Str, on.pick: TruckId) {
       <li>
         <div>
           <strong>{truck.name}</strong>
-          <small>{words.load(truck)}</small>
+          <small>{words.load(truck.loaded(route.heap))}</small>
           <span class="status {tone_of(candidate.fit)}">{verdict(store.book, candidate.fit)}</span>
         </div>
         if candidate.fit is not :too_heavy(_) {

@@ -70,7 +70,7 @@ pub view TruckForm(id: TruckId?) {
     </div>
     if entered() is some(truck) {
       <p class="muted">
-        "With {words.pounds(pounds_in(truck.hopper))} of salt, it weighs {words.tons(truck.loaded_weight())}."
+        "With {words.pounds(pounds_in(truck.hopper))} of salt, it weighs {words.tons(truck.loaded(0).weight())}."
       </p>
     }
   </FormDialog>

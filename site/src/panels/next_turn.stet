@@ -22,7 +22,7 @@ pub view NextTurn(route: Route) {
         >
           <Icon
             name={
-              if ways.is_open(roads, step, store.book.truck_on(route)) {
+              if ways.is_open(roads, step, store.book.loaded_truck_on(route)) {
                 icons.plus
               } else {
                 icons.ban

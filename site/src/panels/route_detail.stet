@@ -78,7 +78,7 @@ view TruckCard(id: RouteId, route: Route) {
       <div>
         if store.book.truck_on(route) is some(truck) {
           <strong>{truck.name}</strong>
-          <small class="detail">{words.load(truck)}</small>
+          <small class="detail">{words.load(truck.loaded(route.heap))}</small>
         } else {
           <span class="problem">{problems.no_truck}</span>
         }

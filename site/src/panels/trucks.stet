@@ -26,7 +26,7 @@ fn row_of(book: Book, id: TruckId, truck: Truck) -> Row {
   Row {
     id,
     name: truck.name,
-    loaded: truck.loaded_weight(),
+    loaded: truck.loaded(0).weight(),
     hopper: truck.hopper,
     duty: route?.name else if truck.is_retired { "Retired" } else { "Spare" },
     color: route?.color,
@@ -44,7 +44,10 @@ pub view Trucks() {
   ]
   live table = data_table.table(@rows, row => "{row.id}", @columns, default_sort: "name")
 
-  <Heading title="Fleet" subtitle="Bridges judge a truck by its loaded weight.">
+  <Heading
+    title="Fleet"
+    subtitle="Bridges judge a truck by its loaded weight, plus any heap on its route."
+  >
     <button class="primary" on.click={navigation.open_dialog(:truck_form(none))}>
       <Icon name={icons.plus}/>"New truck"
     </button>

@@ -1,6 +1,5 @@
 // The proof that whatever an offer says is true once it's accepted.
 import ./book { Book, sets_route }
-import ./clock
 import ./coverage { Lane, is_real }
 import ./detours { Offer }
 import ./lateness { Pass, finishes, is_late, is_on_time }
@@ -23,7 +22,8 @@ pub proof fn offers_come_true(before: Book, after: Book, lane: Lane, it: Offer) 
       and lanes.count(other => is_on_time(before, other) and is_late(after, other)) == it.made_late
       and total_length(after.roads, after.routes[it.route].steps)
         == total_length(before.roads, before.routes[it.route].steps) + it.extra.units
-      and clock.truck_of(after, after.routes[it.route].truck) is some(truck)
+      and after.routes[it.route].truck is some(id)
+      and after.trucks.get(id) is some(truck)
       and salt.lasts(after.roads, after.routes[it.route], truck) == not it.is_short_of_salt
   }
 

@@ -8,7 +8,7 @@ import ./route { Route, RouteId, bears, total_length, total_plowed }
 import ./saved_book { SavedBook }
 import ./splitting
 import ./timing { Timing }
-import ./truck { Truck, TruckId }
+import ./truck { LoadedTruck, Truck, TruckId }
 import ./turning
 import ./units { Length, Weight }
 
@@ -27,13 +27,13 @@ pub type Book {
   claim every _, route in @routes {
     if route.truck is some(id) { @trucks.get(id) is some(truck) and not truck.is_retired }
   }
-  // A truck is never assigned a route with a bridge that it's too heavy for.
+  // A truck is never assigned a route with a bridge that it's too heavy for, heap and all.
   claim every _, route in @routes {
     if route.truck is some(id) and @trucks.get(id) is some(truck) {
       every step in route.steps {
         if @roads.segments.get(step.segment) is some(segment)
             and segment.bridge_limit is some(limit) {
-          truck.empty_weight + truck.hopper <= limit
+          truck.empty_weight + truck.hopper + route.heap <= limit
         }
       }
     }
@@ -41,7 +41,7 @@ pub type Book {
   // That includes one that its driver couldn't avoid in crossing a gap.
   claim every _, route in @routes {
     if route.truck is some(id) and @trucks.get(id) is some(truck) {
-      gaps.are_passable(@roads.segments, truck, route.start, route.steps)
+      gaps.are_passable(@roads.segments, truck.loaded(route.heap), route.start, route.steps)
     }
   }
   // All the routes go out at once, so no truck has two.
@@ -102,6 +102,10 @@ pub fn Book.truck_on(self, route: Route) -> Truck? {
   claim result == if route.truck is some(id) { @trucks.get(id) } else { none }
 
   @trucks[try route.truck]
+}
+
+pub fn Book.loaded_truck_on(self, route: Route) -> LoadedTruck? {
+  @truck_on(route)?.loaded(route.heap)
 }
 
 pub fn Book.add_junction(edit self, take junction: Junction) -> JunctionId {
@@ -197,7 +201,12 @@ pub fn Book.split(edit self, id: SegmentId, distance: Length, junction_name: Str
   far = splitting.split(edit @roads, edit @routes, id, distance, junction_name)
   prove every key, route in old @routes {
     if route.truck is some(truck) {
-      gaps.are_passable(@roads.segments, @trucks[truck], route.start, @routes[key].steps)
+      gaps.are_passable(
+        @roads.segments,
+        @trucks[truck].loaded(route.heap),
+        route.start,
+        @routes[key].steps,
+      )
     }
   } by {
     if route.truck is some(it) and @trucks.get(it) is some(truck) {
@@ -208,7 +217,7 @@ pub fn Book.split(edit self, id: SegmentId, distance: Length, junction_name: Str
         far,
         distance,
         junction_name,
-        truck,
+        truck.loaded(route.heap),
         route.start,
         route.steps,
       )
@@ -344,7 +353,9 @@ fn Book.check_route(self, id: RouteId, route: Route) {
   }
 
   if route.weak_bridge(@roads, truck) is some(bridge) {
-    fail Refusal.too_heavy(truck.name, @roads.segments[bridge].name)
+    road = @roads.segments[bridge].name
+    if route.heap > 0 { fail Refusal.too_heavy_with_heap(truck.name, road) }
+    fail Refusal.too_heavy(truck.name, road)
   }
 }
 

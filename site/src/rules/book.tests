@@ -48,6 +48,20 @@ test "a bigger hopper can cost a truck its route" {
   expect book.routes[north].truck is none and book.trucks[medium].hopper == 3.1
 }
 
+test "a heap counts on a bridge, whoever has the route, and stays with the route" {
+  var (book, north) = village_with([drive(river_road, :forward)], medium)
+  heaped = Route { ..book.routes[north], heap: 0.1 }
+  too_heavy = Refusal.too_heavy_with_heap("Medium", "River Road")
+  expect book.update_route(north, heaped) fails too_heavy
+
+  book.update_route(north, Route { ..heaped, truck: light })
+  expect book.retire(light, medium) fails too_heavy
+  book.update_truck(light, "Light", 18.9, 1)
+  expect book.routes[north].truck == light
+  book.update_truck(light, "Light", 19, 1)
+  expect book.routes[north] == Route { ..heaped, truck: none }
+}
+
 test "a retired truck's route only goes to a truck that can cross its bridges" {
   var (book, north) = village_with([drive(river_road, :forward)], medium)
   expect book.retire(medium, heavy) fails Refusal.too_heavy("Heavy", "River Road")
@@ -70,6 +84,8 @@ test "saved text that breaks any of the book's rules doesn't read" {
   (good, bad) = each(
     (`"bridge_limit":20.0`, `"bridge_limit":19.9`),
     (`"hopper":3.0`, `"hopper":3.1`),
+    (`"heap":0.0`, `"heap":0.1`),  // North's truck is already at the bridge's limit.
+    (`"heap":0.0`, `"heap":-0.1`),
     (`"truck":2`, `"truck":1`),  // North gets the heavy truck.
     (`"truck":2`, `"truck":3`),  // North gets South's truck.
     (`"truck":2`, `"truck":9`),

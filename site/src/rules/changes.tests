@@ -5,7 +5,7 @@ import ./roads { Direction, Junction, Place, Priority, Segment }
 import ./route { Blade, Color, Route, SaltRate, Speed, Step }
 import ./timing { LoadingTime, Timing }
 import ./truck { Truck }
-import ./units { Length, Miles, Tons, Weight }
+import ./units { HeapWeight, Length, Miles, Tons, Weight }
 
 // A u8 that's named for a route, segment, junction, truck or step picks one of the book's.
 pub type Change =
@@ -32,6 +32,7 @@ pub type Change =
   | remove_step(route: u8, step: u8)
   | remove_route(route: u8)
   | set_speeds(route: u8, plowing: Speed, driving: Speed)
+  | set_heap(route: u8, heap: HeapWeight)
   | set_timing(emergency: u8, arterial: u8, collector: u8, local: u8, loading: LoadingTime)
 
 pub data Trip { segment: u8, direction: Direction, lane: u8 }
@@ -105,6 +106,7 @@ fn apply(edit book: Book, change: Change, name: Str) {
     :remove_route(route) => book.remove_route(pick(book.routes, route))
     :set_speeds(route, plowing_speed, driving_speed) =>
       revise(edit book, route, it => it = Route { ..it, plowing_speed, driving_speed })
+    :set_heap(route, heap) => revise(edit book, route, it => it.heap = heap)
     :set_timing(emergency, arterial, collector, local, loading) => book.set_timing(Timing {
       emergency: Int(emergency) + 1,
       arterial: Int(arterial) + 1,

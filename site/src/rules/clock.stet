@@ -6,7 +6,7 @@ import ./gaps
 import ./roads { JunctionId, Roads }
 import ./route { Blade, Route }
 import ./salt
-import ./truck { Truck, TruckId }
+import ./truck { LoadedTruck }
 import ./units { Miles, Pounds }
 
 // Each route's time is counted in ticks of its own. They're so small that a hundredth of a mile at
@@ -43,13 +43,13 @@ pub data Leg { leaves: Ticks, done: Ticks, minute: Int }
 pub type GapLengths = Map<(JunctionId, JunctionId), Miles>
 
 pub fn gap_lengths(book: Book, route: Route) -> GapLengths {
-  claim are_true(book, route.truck, result)
+  claim are_true(book, route, result)
 
   found = gaps.gaps_in(book.roads, route)
   if found.is_empty() { return Map() }
 
   // A gap with no way across takes no time.
-  open_roads = Distances(book.roads.segments, book.truck_on(route))
+  open_roads = Distances(book.roads.segments, book.loaded_truck_on(route))
   Map.of(found, gap => ((gap.from, gap.to), open_roads.across(gap.from, gap.to)))
 }
 
@@ -61,7 +61,7 @@ pub fn legs(book: Book, route: Route) -> List<Leg> {
 
 // The same, if the gaps have been measured already.
 pub fn legs_across(book: Book, route: Route, lengths: GapLengths) -> List<Leg> {
-  proved require are_true(book, route.truck, lengths)
+  proved require are_true(book, route, lengths)
   claim are_timed(book, route, result)
 
   roads = book.roads
@@ -99,31 +99,45 @@ spec fn is_timed(book: Book, route: Route, at: Int, leg: Leg) -> Bool {
   leg.done == ticks_after(book, route, at + 1) and leg.minute == minute_after(book, route, at + 1)
 }
 
-pub spec fn are_true(book: Book, truck: TruckId?, lengths: GapLengths) -> Bool {
+pub spec fn are_true(book: Book, route: Route, lengths: GapLengths) -> Bool {
   every ends, length in lengths {
-    length.units == shortest(book.roads.segments, truck_of(book, truck), ends.0, ends.1)
+    length.units == shortest(book.roads.segments, truck_of(book, route), ends.0, ends.1)
   }
 }
 
-pub spec fn truck_of(book: Book, id: TruckId?) -> Truck? { book.trucks.get(try id) }
+pub spec fn truck_of(book: Book, route: Route) -> LoadedTruck? {
+  book.trucks.get(try route.truck)?.loaded(route.heap)
+}
 
 pub spec fn minute_after(book: Book, route: Route, count: Int) -> Int {
   rounded_up(route, ticks_after(book, route, count))
 }
 
 pub spec fn ticks_after(book: Book, route: Route, count: Int) -> Int {
-  elapsed(book.roads, book.timing.loading, truck_of(book, route.truck), route, count)
+  elapsed(book.roads, book.timing.loading, truck_of(book, route), route, count)
 }
 
 // Before each step the truck crosses any gap, and then at a shed it loads all that's missing.
-pub spec fn elapsed(roads: Roads, loading: Int, truck: Truck?, route: Route, count: Int) -> Int {
+pub spec fn elapsed(
+  roads: Roads,
+  loading: Int,
+  truck: LoadedTruck?,
+  route: Route,
+  count: Int,
+) -> Int {
   if count <= 0 or count > route.steps.size { return 0 }
 
   elapsed(roads, loading, truck, route, count - 1)
     + step_time(roads, loading, truck, route, count - 1)
 }
 
-pub spec fn step_time(roads: Roads, loading: Int, truck: Truck?, route: Route, at: Int) -> Int {
+pub spec fn step_time(
+  roads: Roads,
+  loading: Int,
+  truck: LoadedTruck?,
+  route: Route,
+  at: Int,
+) -> Int {
   step = route.steps.get(at) else return 0
   road = roads.segments.get(step.segment) else return 0
   here = gaps.arrival(roads.segments, route.start, route.steps[..at])

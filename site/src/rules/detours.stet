@@ -8,7 +8,7 @@ import ./roads { Roads }
 import ./route { Route, RouteId, Step, total_length }
 import ./salt
 import ./stakes { Stakes, Standing }
-import ./truck { Truck }
+import ./truck { LoadedTruck }
 import ./units { Miles }
 import ./ways { Ways }
 
@@ -62,7 +62,7 @@ fn best_offer(book: Book, standing: Standing, lanes: [Lane], id: RouteId, lane: 
   }
 
   route = book.routes[id]
-  truck = try book.truck_on(route)
+  truck = try book.loaded_truck_on(route)
   (at_stake, gap_lengths) = (standing.stakes(lanes, id, lane), clock.gap_lengths(book, route))
 
   var best: Offer? = none
@@ -89,7 +89,7 @@ fn offer(
 ) -> Offer {
   proved require book.routes.get(id) is some(it)
     and also_plows(it.steps, steps, lane)
-    and clock.are_true(book, it.truck, gap_lengths)
+    and clock.are_true(book, it, gap_lengths)
   proved require stakes.are_stakes(book, lanes, id, lane, at_stake)
   claim is_true_offer(book, lanes, lane, result)
 
@@ -130,7 +130,7 @@ fn Revision.applied_to(self, steps: [Step], lane: Lane) -> List<Step> {
 }
 
 // Lowering the blade on each step that drives by, and then a detour from each point in the route.
-fn revisions(roads: Roads, route: Route, truck: Truck, lane: Lane) -> List<Revision> {
+fn revisions(roads: Roads, route: Route, truck: LoadedTruck, lane: Lane) -> List<Revision> {
   claim every it in result { plows_nothing(it, route.steps) }
 
   if not truck.can_cross(roads.segments[lane.segment]) { return [] }

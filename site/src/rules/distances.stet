@@ -2,7 +2,7 @@
 // relies on this, so it has a search of its own and doesn't use ways.stet's.
 import ./reach { Segments, carries }
 import ./roads { JunctionId }
-import ./truck { Truck }
+import ./truck { LoadedTruck }
 import ./units { Length, Miles }
 
 data Exit { to: JunctionId, length: Length }
@@ -11,7 +11,7 @@ data Exit { to: JunctionId, length: Length }
 pub type Distances {
   exits: Map<JunctionId, List<Exit>>,
   pub readonly segments: ProofOnly<Segments>,
-  pub readonly truck: ProofOnly<Truck?>,
+  pub readonly truck: ProofOnly<LoadedTruck?>,
 }
   claim every from: JunctionId {
     every exit: Exit {
@@ -20,7 +20,7 @@ pub type Distances {
   }
 
 // With no truck, every bridge is open.
-pub fn Distances.new(segments: Segments, truck: Truck?) -> Distances {
+pub fn Distances.new(segments: Segments, truck: LoadedTruck?) -> Distances {
   claim identical(result.segments, segments) and result.truck == truck
 
   var exits = Map<JunctionId, List<Exit>>()
@@ -114,7 +114,12 @@ pub fn Distances.across(self, from: JunctionId, to: JunctionId) -> Miles {
 }
 
 // The length of the shortest way in hundredths of a mile, or 0 if there's no way.
-pub spec fn shortest(segments: Segments, truck: Truck?, from: JunctionId, to: JunctionId) -> Int {
+pub spec fn shortest(
+  segments: Segments,
+  truck: LoadedTruck?,
+  from: JunctionId,
+  to: JunctionId,
+) -> Int {
   opaque
 
   claim result >= 0 and (from != to or result == 0)
@@ -125,7 +130,7 @@ pub spec fn shortest(segments: Segments, truck: Truck?, from: JunctionId, to: Ju
 // Tries each length in turn, for as far as code can count.
 spec fn least_limit(
   segments: Segments,
-  truck: Truck?,
+  truck: LoadedTruck?,
   from: JunctionId,
   to: JunctionId,
   least: Int,
@@ -149,7 +154,7 @@ spec fn least_limit(
 // There's a way that's no longer than `limit` hundredths of a mile.
 pub spec fn is_within(
   segments: Segments,
-  truck: Truck?,
+  truck: LoadedTruck?,
   from: JunctionId,
   to: JunctionId,
   limit: Int,
@@ -167,7 +172,7 @@ pub spec fn is_within(
 
 pub spec fn links(
   segments: Segments,
-  truck: Truck?,
+  truck: LoadedTruck?,
   from: JunctionId,
   to: JunctionId,
   length: Length,
@@ -182,7 +187,7 @@ spec fn lists(exits: Map<JunctionId, List<Exit>>, from: JunctionId, exit: Exit) 
 // No segment from this junction would be a shorter way to anywhere than the best that's known.
 spec fn is_settled(
   segments: Segments,
-  truck: Truck?,
+  truck: LoadedTruck?,
   best: Map<JunctionId, Int>,
   here: JunctionId,
   hundredths: Int,
@@ -198,7 +203,7 @@ spec fn is_settled(
 
 pub proof fn goes_on(
   segments: Segments,
-  truck: Truck?,
+  truck: LoadedTruck?,
   from: JunctionId,
   via: JunctionId,
   to: JunctionId,
@@ -214,7 +219,7 @@ pub proof fn goes_on(
 // Any way either passes a junction that's waiting in the queue, or has been matched already.
 proof fn nothing_is_missed(
   segments: Segments,
-  truck: Truck?,
+  truck: LoadedTruck?,
   best: Map<JunctionId, Int>,
   waiting: [Visit],
   from: JunctionId,
@@ -246,7 +251,7 @@ proof fn nothing_is_missed(
   }
 }
 
-pub spec fn link_the_same(before: Segments, after: Segments, truck: Truck?) -> Bool {
+pub spec fn link_the_same(before: Segments, after: Segments, truck: LoadedTruck?) -> Bool {
   every from: JunctionId {
     every to: JunctionId {
       every length: Length {
@@ -259,7 +264,7 @@ pub spec fn link_the_same(before: Segments, after: Segments, truck: Truck?) -> B
 pub proof fn same_links_keep_limits(
   before: Segments,
   after: Segments,
-  truck: Truck?,
+  truck: LoadedTruck?,
   from: JunctionId,
   to: JunctionId,
   limit: Int,
@@ -282,7 +287,7 @@ pub proof fn same_links_keep_limits(
 
 pub proof fn has_room(
   segments: Segments,
-  truck: Truck?,
+  truck: LoadedTruck?,
   from: JunctionId,
   to: JunctionId,
   limit: Int,

@@ -3,7 +3,7 @@ import ./continuity
 import ./reach { Reach, Segments, has_way, is_within_limit }
 import ./roads { JunctionId, Roads, SegmentId }
 import ./route { Route, Step }
-import ./truck { Truck }
+import ./truck { LoadedTruck }
 import ./ways { Ways }
 
 // `position` is that of the step after the gap.
@@ -25,7 +25,7 @@ pub fn gaps_in(roads: Roads, route: Route) -> List<Gap> {
 }
 
 // A bridge that's too weak for the truck, in the first gap where it can't avoid one.
-pub fn unavoidable_bridge(roads: Roads, route: Route, truck: Truck) -> SegmentId? {
+pub fn unavoidable_bridge(roads: Roads, route: Route, truck: LoadedTruck) -> SegmentId? {
   claim (result is none) == are_passable(roads.segments, truck, route.start, route.steps)
   claim if result is some(bridge) {
     roads.segments.get(bridge) is some(road) and not is_within_limit(road, truck)
@@ -46,7 +46,11 @@ pub fn unavoidable_bridge(roads: Roads, route: Route, truck: Truck) -> SegmentId
 }
 
 // The bridges that the truck mustn't cross in each gap, by the position of the step after it.
-pub fn bridges_to_avoid(roads: Roads, route: Route, truck: Truck) -> Map<Size, List<SegmentId>> {
+pub fn bridges_to_avoid(
+  roads: Roads,
+  route: Route,
+  truck: LoadedTruck,
+) -> Map<Size, List<SegmentId>> {
   gaps = gaps_in(roads, route)
   if gaps.is_empty() or roads.segments.all((_, road) => truck.can_cross(road)) { return Map() }
 
@@ -55,7 +59,7 @@ pub fn bridges_to_avoid(roads: Roads, route: Route, truck: Truck) -> Map<Size, L
 }
 
 // Each bridge that's too weak for the truck and is on any shortest way across, nearest first.
-fn weak_bridges(roads: Roads, all_ways: Ways, truck: Truck, gap: Gap) -> List<SegmentId> {
+fn weak_bridges(roads: Roads, all_ways: Ways, truck: LoadedTruck, gap: Gap) -> List<SegmentId> {
   claim every id in result {
     roads.segments.get(id) is some(road) and not is_within_limit(road, truck)
   }
@@ -74,7 +78,7 @@ spec fn gap_before(roads: Roads, route: Route, at: Size) -> Gap? {
 // No gap between `start` and the last step is barred to the truck.
 pub spec fn are_passable(
   segments: Segments,
-  truck: Truck,
+  truck: LoadedTruck,
   start: JunctionId,
   steps: [Step],
 ) -> Bool {
@@ -98,14 +102,19 @@ pub spec fn arrival(segments: Segments, start: JunctionId, steps: [Step]) -> Jun
 }
 
 // There's a way across, and every such way has a bridge that's too weak for the truck.
-pub spec fn is_barred(segments: Segments, truck: Truck, from: JunctionId, to: JunctionId) -> Bool {
+pub spec fn is_barred(
+  segments: Segments,
+  truck: LoadedTruck,
+  from: JunctionId,
+  to: JunctionId,
+) -> Bool {
   has_way(segments, none, from, to) and not has_way(segments, truck, from, to)
 }
 
 // One more step adds at most one more gap.
 pub proof fn with_step(
   segments: Segments,
-  truck: Truck,
+  truck: LoadedTruck,
   start: JunctionId,
   steps: [Step],
   step: Step,

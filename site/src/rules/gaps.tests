@@ -2,10 +2,12 @@
 import ../problems
 import ./book { Book }
 import ./changes { Change, changed }
+import ./refusal { Refusal }
 import ./roads { Direction, Junction, Place, Roads, Segment }
 import ./route { Route }
 import ./spares
-import ./units { Miles, Tons }
+import ./truck { Truck }
+import ./units { HeapWeight, Miles, Tons }
 import ./valley { creek_road, heavy, light, valley, valley_book }
 import ./village { drive }
 
@@ -43,25 +45,26 @@ fn ways_before(roads: Roads, route: Route, at: Size) -> List<List<SegmentId>> {
   ways_across(roads, stops[2 * at], stops[2 * at + 1], [])
 }
 
-fn weak_among(roads: Roads, truck: Truck, way: [SegmentId]) -> List<SegmentId> {
-  way.filter(id => {
-    roads.segments[id].bridge_limit is some(limit) and truck.empty_weight + truck.hopper > limit
-  })
+fn weight_on(route: Route, truck: Truck) -> Tons { truck.empty_weight + truck.hopper + route.heap }
+
+fn weak_among(roads: Roads, weight: Tons, way: [SegmentId]) -> List<SegmentId> {
+  way.filter(id => roads.segments[id].bridge_limit is some(limit) and weight > limit)
 }
 
-fn weak_on_shortest(roads: Roads, truck: Truck, ways: [List<SegmentId>]) -> List<SegmentId> {
+fn weak_on_shortest(roads: Roads, weight: Tons, ways: [List<SegmentId>]) -> List<SegmentId> {
   least = ways.map(way => way.sum(id => roads.segments[id].length.units)).min()
   shortest = ways.filter(way => way.sum(id => roads.segments[id].length.units) == least)
-  shortest.flat_map(way => weak_among(roads, truck, way))
+  shortest.flat_map(way => weak_among(roads, weight, way))
 }
 
 // The bridges that the truck could rightly be called too heavy for.
 fn blamable(roads: Roads, route: Route, truck: Truck) -> List<SegmentId> {
-  var found = weak_among(roads, truck, route.steps.map(step => step.segment))
+  weight = weight_on(route, truck)
+  var found = weak_among(roads, weight, route.steps.map(step => step.segment))
   for at in 0..route.steps.size {
     ways = ways_before(roads, route, at)
-    if ways.all(way => not weak_among(roads, truck, way).is_empty()) {
-      found += weak_on_shortest(roads, truck, ways)
+    if ways.all(way => not weak_among(roads, weight, way).is_empty()) {
+      found += weak_on_shortest(roads, weight, ways)
     }
   }
 
@@ -105,25 +108,41 @@ fn wider_valley(added: Added) -> Book {
   book
 }
 
-// A route with no truck, which has a gap before its one step unless that begins at its start.
-fn one_step_routes(roads: Roads) -> List<Route> {
+// A route with no truck, which has a gap before its one step unless that begins at its start. Its
+// heap makes the light truck weigh what the heavy one does.
+fn one_step_routes(roads: Roads, is_heaped: Bool) -> List<Route> {
+  heap: HeapWeight = if is_heaped { 0.1 } else { 0 }
   var routes = List<Route>()
   for start, _ in roads.junctions {
     for id, _ in roads.segments {
-      routes.extend(Direction.all.map(it => Route { name: "", start, steps: [drive(id, it)] }))
+      routes.extend(Direction.all.map(it => Route {
+        name: "",
+        start,
+        heap,
+        steps: [drive(id, it)],
+      }))
     }
   }
 
   routes
 }
 
+fn too_heavy(route: Route, truck: Truck, road: Str) -> Refusal {
+  if route.heap == 0 {
+    :too_heavy(truck.name, road)
+  } else {
+    :too_heavy_with_heap(truck.name, road)
+  }
+}
+
 test "a truck is called too heavy, and is refused, just when it can't avoid a weak bridge" (
   added: Added,
   edits: Edits,
+  is_heaped: Bool,
 ) {
   set_time_limit(2m)
   var book = changed(wider_valley(added), edits)
-  routes = book.routes.values() + one_step_routes(book.roads)
+  routes = book.routes.values() + one_step_routes(book.roads, is_heaped)
   for id in book.routes.keys() { book.remove_route(id) }
 
   for route in routes {
@@ -137,7 +156,7 @@ test "a truck is called too heavy, and is refused, just when it can't avoid a we
       if truck.is_retired { continue }
       var trial = copy book
       _ = trial.add_route(Route { ..route, truck: id }) catch refusal {
-        expect bridges.any(it => refusal == :too_heavy(truck.name, book.roads.segments[it].name))
+        expect bridges.any(it => refusal == too_heavy(route, truck, book.roads.segments[it].name))
         continue
       }
 
@@ -146,14 +165,19 @@ test "a truck is called too heavy, and is refused, just when it can't avoid a we
   }
 }
 
-test "a gap's report names just the weak bridges on its shortest ways, once each" (added: Added) {
+test "a gap's report names just the weak bridges on its shortest ways, once each" (
+  added: Added,
+  is_heaped: Bool,
+) {
   book = wider_valley(added)
-  for route in one_step_routes(book.roads) {
+  for route in one_step_routes(book.roads, is_heaped) {
     expect not problems.of_route(book, route).any(it => it.contains("bridge"))
     for id, truck in book.trucks {
       report = problems.of_route(book, Route { ..route, truck: id }).join(" ")
       named = report.split_text("Don't cross the bridge on ").list()[1..].map(it => it.cut('.').0)
-      weak = Set.of(weak_on_shortest(book.roads, truck, ways_before(book.roads, route, 0)))
+      weak = Set.of(
+        weak_on_shortest(book.roads, weight_on(route, truck), ways_before(book.roads, route, 0))
+      )
       expect named.sorted() == weak.keys().map(it => book.roads.segments[it].name[..]).sorted()
     }
   }

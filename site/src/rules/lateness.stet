@@ -96,7 +96,7 @@ spec fn is_no_later(pass: Pass, id: RouteId, minute: Int) -> Bool {
 
 // The minute when the route first finishes each lane that it plows.
 pub fn plowing_minutes(book: Book, route: Route, gap_lengths: GapLengths) -> Map<Lane, Int> {
-  proved require clock.are_true(book, route.truck, gap_lengths)
+  proved require clock.are_true(book, route, gap_lengths)
   claim are_earliest(book, route, result)
 
   legs = clock.legs_across(book, route, gap_lengths)

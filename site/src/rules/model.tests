@@ -15,7 +15,7 @@ import ./route { Route, RouteId, Speed, Step }
 import ./salt
 import ./timing { Timing }
 import ./truck { Truck }
-import ./units { Miles }
+import ./units { Miles, Tons }
 import ./village { heavy, light, village_with, yard }
 
 // In the village, changes often meet at one road or truck. The county has long routes.
@@ -56,18 +56,24 @@ fn mile_of_empty_hopper(book: Book, route: Route, truck: Truck) -> Miles? {
   Miles.units(try readings(book, route, truck).find_where(it => it.left < 0))
 }
 
-fn is_too_heavy(truck: Truck?, road: Segment) -> Bool {
-  truck is some(it) and road.bridge_limit is some(limit) and it.empty_weight + it.hopper > limit
+// What the scales would read as the route's truck left.
+fn weight_on(book: Book, route: Route) -> Tons? {
+  truck = book.trucks[try route.truck]
+  truck.empty_weight + truck.hopper + route.heap
+}
+
+fn is_too_heavy(weight: Tons?, road: Segment) -> Bool {
+  weight is some(it) and road.bridge_limit is some(limit) and it > limit
 }
 
 // The shortest legal drive between each two junctions that have one, by Floyd and Warshall's
 // method.
-fn distances(book: Book, truck: Truck?) -> Map<(JunctionId, JunctionId), Miles> {
+fn distances(book: Book, weight: Tons?) -> Map<(JunctionId, JunctionId), Miles> {
   var best = Map<(JunctionId, JunctionId), Miles>()
   junctions = book.roads.junctions.keys()
   for id in junctions { best[(id, id)] = 0 }
   for _, road in book.roads.segments {
-    if is_too_heavy(truck, road) { continue }
+    if is_too_heavy(weight, road) { continue }
     if road.forward_lanes > 0 { shorten(edit best, (road.from, road.to), road.length) }
     if road.backward_lanes > 0 { shorten(edit best, (road.to, road.from), road.length) }
   }
@@ -96,7 +102,7 @@ fn shorten(
 // Every shortest legal drive from one junction to another.
 fn shortest_ways(
   book: Book,
-  truck: Truck,
+  weight: Tons,
   between: Between,
   from: JunctionId,
   to: JunctionId,
@@ -109,9 +115,9 @@ fn shortest_ways(
     for direction in Direction.all {
       step = Step { segment, direction, blade: :up }
       (start, end) = ends(book, step)
-      if start != from or road.lane_count(direction) == 0 or is_too_heavy(truck, road) { continue }
+      if start != from or road.lane_count(direction) == 0 or is_too_heavy(weight, road) { continue }
       if between.get((end, to)) != whole - road.length { continue }
-      found += shortest_ways(book, truck, between, end, to).map(rest => [step] + rest)
+      found += shortest_ways(book, weight, between, end, to).map(rest => [step] + rest)
     }
   }
 
@@ -121,8 +127,8 @@ fn shortest_ways(
 // The steps that a route could have in order to plow the lane. Those in one group differ only in
 // which of several equally short ways they take.
 fn choices(book: Book, route: Route, between: Between, lane: Lane) -> List<List<List<Step>>> {
-  truck = book.truck_on(route) else return []
-  if is_too_heavy(truck, book.roads.segments[lane.segment]) { return [] }
+  weight = weight_on(book, route) else return []
+  if is_too_heavy(weight, book.roads.segments[lane.segment]) { return [] }
 
   passing = Step { segment: lane.segment, direction: lane.direction, blade: :up }
   plowing = Step { ..passing, blade: :down(lane.number) }
@@ -133,8 +139,8 @@ fn choices(book: Book, route: Route, between: Between, lane: Lane) -> List<List<
     if rest.first() == passing { groups.push([done + [plowing] + rest[1..]]) }
 
     departure = if rest.first() is some(next) { ends(book, next).0 } else { arrival }
-    ways_back = shortest_ways(book, truck, between, exit, departure)
-    group = shortest_ways(book, truck, between, arrival, entry)
+    ways_back = shortest_ways(book, weight, between, exit, departure)
+    group = shortest_ways(book, weight, between, arrival, entry)
       .flat_map(way_out => ways_back.map(way_back => done + way_out + [plowing] + way_back + rest))
     if not group.is_empty() { groups.push(group) }
   }
@@ -225,7 +231,9 @@ type Between = Map<(JunctionId, JunctionId), Miles>
 // The distances for each route that has a truck.
 fn all_distances(book: Book) -> Map<RouteId, Between> {
   Map.of_pairs(
-    book.routes.filter_map((id, route) => book.truck_on(route).map(it => (id, distances(book, it))))
+    book.routes.filter_map(
+      (id, route) => weight_on(book, route).map(it => (id, distances(book, it)))
+    )
   )
 }
 
@@ -290,7 +298,7 @@ test "each step is done just when a truck that drove the route would finish it" 
 ) {
   book = book_from(origin, edits)
   for _, route in book.routes {
-    expected = step_times(book, route, distances(book, book.truck_on(route)))
+    expected = step_times(book, route, distances(book, weight_on(book, route)))
     legs = clock.legs(book, route)
     expect legs.map(leg => Time {}.plus(leg.done, clock.ticks_per_minute(route))) == expected
     expect legs.map(leg => leg.minute) == expected.map(time => time.rounded_up())
@@ -327,7 +335,7 @@ test "a rehearsal has the step and the salt of a truck that drove that long" (
     step = route.steps[position]
     ahead = Miles.units(driven[at + 1..].count(it => it.position == position))
     mph = if step.blade == :up { route.driving_speed } else { route.plowing_speed }
-    time = step_times(book, route, distances(book, truck))[position]
+    time = step_times(book, route, distances(book, weight_on(book, route)))[position]
 
     moves = progress.moves(book, route)
     minutes = F64(time.above) / F64(time.below) - F64(ahead) * 60.0 / F64(mph)
@@ -362,8 +370,8 @@ test "a way is found just when there is one, and is legal and the shortest" (
 ) {
   book = book_from(origin, edits)
   for _, route in book.routes {
-    truck = book.truck_on(route)
-    between = distances(book, truck)
+    weight = weight_on(book, route)
+    between = distances(book, weight)
     for goal, _ in book.roads.junctions {
       steps = planning.way_to(book, route, 0, goal) catch _ {
         expect not between.has((route.start, goal))
@@ -374,7 +382,7 @@ test "a way is found just when there is one, and is legal and the shortest" (
       expect between.get((route.start, goal)) == way.length(book.roads)
       expect continuity.faults(book.roads, way).is_empty()
       expect continuity.last_junction(book.roads, way) == goal
-      expect not steps.any(step => is_too_heavy(truck, book.roads.segments[step.segment]))
+      expect not steps.any(step => is_too_heavy(weight, book.roads.segments[step.segment]))
     }
   }
 }

@@ -10,7 +10,7 @@ import ./ways { Ways }
 // The shortest drive to `goal`, from where the truck is after `position` steps.
 pub fn way_to(book: Book, route: Route, position: Size, goal: JunctionId) -> List<Step> {
   from = continuity.junction_after(book.roads, route, position)
-  Ways(book.roads, book.truck_on(route)).between(from, goal) else fail Refusal.no_way
+  Ways(book.roads, book.loaded_truck_on(route)).between(from, goal) else fail Refusal.no_way
 }
 
 // Lowers the blade on each step that passes a lane that no route plows yet. It takes the innermost

@@ -13,7 +13,7 @@ pub data Move { step: Step, leaves: Ticks, done: Ticks, salt_left: Pounds }
 
 // A route with no truck makes none.
 pub fn moves(book: Book, route: Route) -> List<Move> {
-  truck = book.truck_on(route) else return []
+  truck = book.loaded_truck_on(route) else return []
   (roads, full) = (book.roads, pounds_in(truck.hopper))
   open_ways = Ways(roads, truck)
   crossings = Map.of(

@@ -29,3 +29,10 @@ test "a truck drives across a gap by a way that bears it, and then waits to load
     Progress { position: 2, share: 0.5, salt_left: 9800, activity: :moving },
   ]
 }
+
+test "a heap can send a truck the long way across a gap" {
+  book = timed_valley()
+  route = Route { ..book.routes[valley], heap: 0.1 }
+  expect moves(book, route)[1].step == drive(long_way, :forward)
+  expect (clock.minutes_for(book, book.routes[valley]), clock.minutes_for(book, route)) == (8, 12)
+}

@@ -1,7 +1,7 @@
 // Whether a truck can get from one junction to another at all, obeying one-way roads and bridge
 // limits. Its answers are proved, and ways.stet's aren't.
 import ./roads { JunctionId, Segment, SegmentId }
-import ./truck { Truck }
+import ./truck { LoadedTruck }
 
 pub type Segments = Map<SegmentId, Segment>
 
@@ -9,7 +9,7 @@ pub type Segments = Map<SegmentId, Segment>
 pub type Reach {
   exits: Map<JunctionId, List<JunctionId>>,
   pub readonly segments: ProofOnly<Segments>,
-  pub readonly truck: ProofOnly<Truck?>,
+  pub readonly truck: ProofOnly<LoadedTruck?>,
 }
   claim every from: JunctionId {
     every to: JunctionId {
@@ -18,7 +18,7 @@ pub type Reach {
   }
 
 // With no truck, every bridge is open.
-pub fn Reach.new(segments: Segments, truck: Truck?) -> Reach {
+pub fn Reach.new(segments: Segments, truck: LoadedTruck?) -> Reach {
   claim identical(result.segments, segments) and result.truck == truck
 
   var exits = Map<JunctionId, List<JunctionId>>()
@@ -91,13 +91,18 @@ spec fn lists(exits: Map<JunctionId, List<JunctionId>>, from: JunctionId, to: Ju
 // The junctions that a way sets off from, in order.
 spec data Way { stops: List<JunctionId> }
 
-pub spec fn has_way(segments: Segments, truck: Truck?, from: JunctionId, to: JunctionId) -> Bool {
+pub spec fn has_way(
+  segments: Segments,
+  truck: LoadedTruck?,
+  from: JunctionId,
+  to: JunctionId,
+) -> Bool {
   any way: Way { leads(segments, truck, way.stops, from, to) }
 }
 
 spec fn leads(
   segments: Segments,
-  truck: Truck?,
+  truck: LoadedTruck?,
   stops: [JunctionId],
   from: JunctionId,
   to: JunctionId,
@@ -106,32 +111,45 @@ spec fn leads(
   joins(segments, truck, last, to) and leads(segments, truck, stops[..stops.size - 1], from, last)
 }
 
-pub spec fn joins(segments: Segments, truck: Truck?, from: JunctionId, to: JunctionId) -> Bool {
+pub spec fn joins(
+  segments: Segments,
+  truck: LoadedTruck?,
+  from: JunctionId,
+  to: JunctionId,
+) -> Bool {
   any _, road in segments { carries(road, truck, from, to) }
 }
 
 // The road has a lane that way, and bears the loaded truck.
-pub spec fn carries(road: Segment, truck: Truck?, from: JunctionId, to: JunctionId) -> Bool {
+pub spec fn carries(road: Segment, truck: LoadedTruck?, from: JunctionId, to: JunctionId) -> Bool {
   is_within_limit(road, truck)
     and ((road.from == from and road.to == to and road.forward_lanes > 0)
       or (road.to == from and road.from == to and road.backward_lanes > 0))
 }
 
-pub spec fn is_within_limit(road: Segment, truck: Truck?) -> Bool {
-  if truck is some(it) and road.bridge_limit is some(limit) { it.empty_weight + it.hopper <= limit }
+pub spec fn is_within_limit(road: Segment, truck: LoadedTruck?) -> Bool {
+  if truck is some(it) and road.bridge_limit is some(limit) {
+    it.empty_weight + it.hopper + it.heap <= limit
+  }
 }
 
-proof fn is_a_way(segments: Segments, truck: Truck?, way: Way, from: JunctionId, to: JunctionId) {
+proof fn is_a_way(
+  segments: Segments,
+  truck: LoadedTruck?,
+  way: Way,
+  from: JunctionId,
+  to: JunctionId,
+) {
   claim if leads(segments, truck, way.stops, from, to) { has_way(segments, truck, from, to) }
 }
 
-pub proof fn stays_put(segments: Segments, truck: Truck?, here: JunctionId) {
+pub proof fn stays_put(segments: Segments, truck: LoadedTruck?, here: JunctionId) {
   claim has_way(segments, truck, here, here)
 }
 
 proof fn goes_on(
   segments: Segments,
-  truck: Truck?,
+  truck: LoadedTruck?,
   from: JunctionId,
   via: JunctionId,
   to: JunctionId,
@@ -152,7 +170,7 @@ proof fn goes_on(
 // If no segment leads out of some junctions, then no way does.
 proof fn never_leaves(
   segments: Segments,
-  truck: Truck?,
+  truck: LoadedTruck?,
   inside: Set<JunctionId>,
   stops: [JunctionId],
   from: JunctionId,
@@ -176,7 +194,7 @@ proof fn never_leaves(
 pub spec fn only_adds(
   before: Segments,
   after: Segments,
-  truck: Truck?,
+  truck: LoadedTruck?,
   middle: JunctionId,
 ) -> Bool {
   not joins(after, truck, middle, middle) and every from: JunctionId {
@@ -193,7 +211,7 @@ pub spec fn only_adds(
 pub proof fn new_junction_keeps_ways(
   before: Segments,
   after: Segments,
-  truck: Truck?,
+  truck: LoadedTruck?,
   middle: JunctionId,
   from: JunctionId,
   to: JunctionId,
@@ -213,7 +231,7 @@ pub proof fn new_junction_keeps_ways(
 proof fn way_survives(
   before: Segments,
   after: Segments,
-  truck: Truck?,
+  truck: LoadedTruck?,
   middle: JunctionId,
   stops: [JunctionId],
   from: JunctionId,
@@ -235,7 +253,7 @@ proof fn way_survives(
 proof fn way_was_there(
   before: Segments,
   after: Segments,
-  truck: Truck?,
+  truck: LoadedTruck?,
   middle: JunctionId,
   stops: [JunctionId],
   from: JunctionId,
@@ -256,7 +274,7 @@ proof fn way_was_there(
 pub proof fn same_joins_keep_ways(
   before: Segments,
   after: Segments,
-  truck: Truck?,
+  truck: LoadedTruck?,
   from: JunctionId,
   to: JunctionId,
 ) {
@@ -270,7 +288,7 @@ pub proof fn same_joins_keep_ways(
   }
 }
 
-pub spec fn join_the_same(before: Segments, after: Segments, truck: Truck?) -> Bool {
+pub spec fn join_the_same(before: Segments, after: Segments, truck: LoadedTruck?) -> Bool {
   every from: JunctionId {
     every to: JunctionId {
       joins(after, truck, from, to) == joins(before, truck, from, to)
@@ -281,7 +299,7 @@ pub spec fn join_the_same(before: Segments, after: Segments, truck: Truck?) -> B
 proof fn lead_the_same(
   before: Segments,
   after: Segments,
-  truck: Truck?,
+  truck: LoadedTruck?,
   stops: [JunctionId],
   from: JunctionId,
   to: JunctionId,

@@ -14,6 +14,7 @@ pub type Refusal =
   | retired(truck: Text)
   | busy(truck: Text, route: Text)
   | too_heavy(truck: Text, road: Text)
+  | too_heavy_with_heap(truck: Text, road: Text)
 
 pub fn Refusal.explain(self) -> Text {
   match self {
@@ -31,5 +32,7 @@ pub fn Refusal.explain(self) -> Text {
     :retired(truck) => "{truck} is retired."
     :busy(truck, route) => "{truck} is assigned to {route}."
     :too_heavy(truck, road) => "{truck} is too heavy for the bridge on {road}."
+    :too_heavy_with_heap(truck, road) =>
+      "With the heap, {truck} is too heavy for the bridge on {road}."
   }
 }

@@ -2,7 +2,7 @@
 import ./gaps
 import ./roads { Direction, JunctionId, Roads, SegmentId }
 import ./truck { Truck, TruckId }
-import ./units { Miles }
+import ./units { HeapWeight, Miles }
 
 pub type RouteId = distinct Int
 
@@ -28,6 +28,7 @@ pub data Route {
   start: JunctionId,
   color: Color = :blue,
   salt_rate: SaltRate = 400,
+  heap: HeapWeight = 0,
   plowing_speed: Speed = 25,
   driving_speed: Speed = 35,
   truck: TruckId? = none,
@@ -72,23 +73,27 @@ pub fn Route.weak_bridge(self, roads: Roads, truck: Truck) -> SegmentId? {
   claim (result is none) == bears(roads, self, truck)
   claim if result is some(bridge) { is_too_weak(roads, self, truck, bridge) }
 
+  loaded = truck.loaded(@heap)
   for step in @steps {
-    if not truck.can_cross(roads.segments[step.segment]) { return step.segment }
+    if not loaded.can_cross(roads.segments[step.segment]) { return step.segment }
   }
 
-  gaps.unavoidable_bridge(roads, self, truck)
+  gaps.unavoidable_bridge(roads, self, loaded)
 }
 
-// Whether the truck can get through the route, gaps and all, with a full load of salt.
+// Whether the truck can get through the route, gaps and all, with a full hopper and the heap.
 pub spec fn bears(roads: Roads, route: Route, truck: Truck) -> Bool {
-  steps_bear(roads, route, truck)
-    and gaps.are_passable(roads.segments, truck, route.start, route.steps)
+  steps_bear(roads, route, truck) and gaps_bear(roads, route, truck)
+}
+
+spec fn gaps_bear(roads: Roads, route: Route, truck: Truck) -> Bool {
+  gaps.are_passable(roads.segments, truck.loaded(route.heap), route.start, route.steps)
 }
 
 spec fn steps_bear(roads: Roads, route: Route, truck: Truck) -> Bool {
   every step in route.steps {
     if roads.segments.get(step.segment) is some(segment) and segment.bridge_limit is some(limit) {
-      truck.empty_weight + truck.hopper <= limit
+      truck.empty_weight + truck.hopper + route.heap <= limit
     }
   }
 }
@@ -97,8 +102,8 @@ spec fn steps_bear(roads: Roads, route: Route, truck: Truck) -> Bool {
 pub spec fn is_too_weak(roads: Roads, route: Route, truck: Truck, bridge: SegmentId) -> Bool {
   limit = roads.segments.get(bridge)?.bridge_limit else return false
   is_on_step = any step in route.steps { step.segment == bridge }
-  truck.empty_weight + truck.hopper > limit
-    and (is_on_step or not gaps.are_passable(roads.segments, truck, route.start, route.steps))
+  truck.empty_weight + truck.hopper + route.heap > limit
+    and (is_on_step or not gaps_bear(roads, route, truck))
 }
 
 // These two are in hundredths of a mile.

@@ -26,7 +26,7 @@ pub type SavedBook {
       every step in route.steps {
         if @roads.segments.get(step.segment) is some(segment)
             and segment.bridge_limit is some(limit) {
-          truck.empty_weight + truck.hopper <= limit
+          truck.empty_weight + truck.hopper + route.heap <= limit
         }
       }
     }

@@ -10,7 +10,7 @@ import ./roads { JunctionId, Roads, SegmentId }
 import ./route { Blade, Route, RouteId, Step }
 import ./salt { missing_after }
 import ./splitting { over_both_parts }
-import ./truck { Truck }
+import ./truck { LoadedTruck }
 import ./units { Length }
 
 // What Book.split was given, and the far part that it returned.
@@ -43,7 +43,7 @@ pub proof fn split_keeps_time(before: Book, after: Book, cut: Cut, key: RouteId)
     after.roads,
     cut,
     before.timing.loading,
-    clock.truck_of(before, was.truck),
+    clock.truck_of(before, was),
     was,
     now,
     was.steps.size,
@@ -93,7 +93,7 @@ proof fn part_is_no_later(
 
   claim finishes(after, now, lane, minute)
 
-  spec truck = clock.truck_of(before, was.truck)
+  spec truck = clock.truck_of(before, was)
   spec first = parts_before(was, cut, at)
   spec end = parts_before(was, cut, at + 1)
   parts_in_place(was, now, cut, at)
@@ -145,7 +145,7 @@ proof fn same_time(
   after: Roads,
   cut: Cut,
   loading: Int,
-  truck: Truck?,
+  truck: LoadedTruck?,
   was: Route,
   now: Route,
   count: Int,
@@ -211,7 +211,7 @@ proof fn split_keeps_shortest(
   before: Roads,
   after: Roads,
   cut: Cut,
-  truck: Truck?,
+  truck: LoadedTruck?,
   from: JunctionId,
   to: JunctionId,
 ) {
@@ -230,7 +230,12 @@ proof fn split_keeps_shortest(
 }
 
 // Each link is still there, or is now two that meet at `middle` and are as long together.
-spec fn keeps_links(before: Segments, after: Segments, truck: Truck?, middle: JunctionId) -> Bool {
+spec fn keeps_links(
+  before: Segments,
+  after: Segments,
+  truck: LoadedTruck?,
+  middle: JunctionId,
+) -> Bool {
   every from: JunctionId {
     every to: JunctionId {
       every length: Length {
@@ -250,7 +255,12 @@ spec fn keeps_links(before: Segments, after: Segments, truck: Truck?, middle: Ju
 }
 
 // No link is new, and going by way of `middle` either follows an old one or turns back.
-spec fn adds_no_link(before: Segments, after: Segments, truck: Truck?, middle: JunctionId) -> Bool {
+spec fn adds_no_link(
+  before: Segments,
+  after: Segments,
+  truck: LoadedTruck?,
+  middle: JunctionId,
+) -> Bool {
   every from: JunctionId {
     every to: JunctionId {
       every first: Length {
@@ -270,7 +280,7 @@ spec fn adds_no_link(before: Segments, after: Segments, truck: Truck?, middle: J
   }
 }
 
-proof fn split_adds_a_stop(before: Roads, after: Roads, cut: Cut, truck: Truck?) {
+proof fn split_adds_a_stop(before: Roads, after: Roads, cut: Cut, truck: LoadedTruck?) {
   require is_cut(before, after, cut)
 
   spec middle = after.segments[cut.far].from
@@ -281,7 +291,7 @@ proof fn split_adds_a_stop(before: Roads, after: Roads, cut: Cut, truck: Truck?)
 proof fn way_survives(
   before: Segments,
   after: Segments,
-  truck: Truck?,
+  truck: LoadedTruck?,
   middle: JunctionId,
   from: JunctionId,
   to: JunctionId,
@@ -319,7 +329,7 @@ proof fn way_survives(
 proof fn way_was_there(
   before: Segments,
   after: Segments,
-  truck: Truck?,
+  truck: LoadedTruck?,
   middle: JunctionId,
   from: JunctionId,
   to: JunctionId,

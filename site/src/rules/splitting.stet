@@ -3,7 +3,7 @@ import ./gaps { are_passable, arrival }
 import ./reach
 import ./roads { JunctionId, Roads, Segment, SegmentId }
 import ./route { Route, RouteId, Step, total_length, total_plowed }
-import ./truck { Truck }
+import ./truck { LoadedTruck }
 import ./units { Length }
 
 pub fn split(
@@ -168,7 +168,7 @@ pub proof fn split_bars_no_gap(
   far: SegmentId,
   distance: Length,
   name: Str,
-  truck: Truck,
+  truck: LoadedTruck,
   start: JunctionId,
   steps: [Step],
 ) {
@@ -213,7 +213,7 @@ proof fn split_only_adds(
   far: SegmentId,
   distance: Length,
   name: Str,
-  truck: Truck?,
+  truck: LoadedTruck?,
 ) {
   require is_cut(before, after, near, far, distance, name)
   claim reach.only_adds(before.segments, after.segments, truck, after.segments[far].from)

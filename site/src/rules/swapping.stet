@@ -10,7 +10,7 @@ import ./reach
 import ./roads { JunctionId, Roads, Segment, SegmentId }
 import ./route { Route, RouteId, Step, bears, total_length, total_plowed }
 import ./salt
-import ./truck { Truck }
+import ./truck { LoadedTruck }
 
 // What Book.update_segment claims, when it's given the same segment the other way around.
 spec fn is_swap(before: Book, after: Book, id: SegmentId) -> Bool {
@@ -54,10 +54,12 @@ pub proof fn swap_keeps_route(before: Book, after: Book, id: SegmentId, key: Rou
   }
 
   if was.truck is some(it) and before.trucks.get(it) is some(truck) {
+    spec loaded = truck.loaded(was.heap)
+
     // Whether a gap is barred depends on the ways for this truck, and on those for any.
-    swap_joins_the_same(before, after, id, truck)
+    swap_joins_the_same(before, after, id, loaded)
     swap_joins_the_same(before, after, id, none)
-    same_gaps(before.roads, was.steps, after.roads, now.steps, truck, was.start)
+    same_gaps(before.roads, was.steps, after.roads, now.steps, loaded, was.start)
     prove bears(after.roads, Route { ..was, steps: now.steps }, truck)
   }
 }
@@ -98,7 +100,7 @@ pub proof fn swap_keeps_times(before: Book, after: Book, id: SegmentId, key: Rou
   claim clock.ticks_after(after, now, count) == clock.ticks_after(before, was, count)
   claim clock.minute_after(after, now, count) == clock.minute_after(before, was, count)
 
-  spec truck = clock.truck_of(before, was.truck)
+  spec truck = clock.truck_of(before, was)
   swap_keeps_route(before, after, id, key)
   prove every from: JunctionId {
     every to: JunctionId {
@@ -179,7 +181,7 @@ proof fn swap_keeps_shortest(
   before: Book,
   after: Book,
   id: SegmentId,
-  truck: Truck?,
+  truck: LoadedTruck?,
   from: JunctionId,
   to: JunctionId,
 ) {
@@ -202,7 +204,7 @@ proof fn same_time(
   after: Roads,
   now: Route,
   loading: Int,
-  truck: Truck?,
+  truck: LoadedTruck?,
   count: Int,
 ) {
   require are_same_trips(before, was.steps, after, now.steps)
@@ -257,7 +259,7 @@ proof fn same_salt(before: Roads, was: Route, after: Roads, now: Route, count: I
   if count > 0 { same_salt(before, was, after, now, count - 1) }
 }
 
-proof fn swap_joins_the_same(before: Book, after: Book, id: SegmentId, truck: Truck?) {
+proof fn swap_joins_the_same(before: Book, after: Book, id: SegmentId, truck: LoadedTruck?) {
   require is_swap(before, after, id)
   claim reach.join_the_same(before.roads.segments, after.roads.segments, truck)
 }
@@ -267,7 +269,7 @@ proof fn same_gaps(
   was: [Step],
   after: Roads,
   now: [Step],
-  truck: Truck,
+  truck: LoadedTruck,
   start: JunctionId,
 ) {
   require are_same_trips(before, was, after, now)

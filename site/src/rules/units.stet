@@ -9,9 +9,12 @@ pub type Pounds = Decimal(2)
 pub type Length = Miles where 0 < it <= 500, "Give a length from 0.01 to 500 miles."
 pub type Weight = Tons where 0 < it <= 200, "Give a weight from 0.1 to 200 tons."
 
+// Salt that's piled on above a full hopper.
+pub type HeapWeight = Tons where 0 <= it <= 3, "Give a heap from 0 to 3 tons."
+
 const pounds_per_tenth_ton = 200
 
-pub fn pounds_in(weight: Weight) -> Pounds {
+pub fn pounds_in(weight: Tons) -> Pounds {
   claim result.units == weight.units * 20_000
 
   Pounds(weight.units * pounds_per_tenth_ton)

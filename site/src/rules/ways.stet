@@ -2,7 +2,7 @@
 import graph
 import ./roads { Direction, JunctionId, Roads }
 import ./route { Step }
-import ./truck { Truck }
+import ./truck { LoadedTruck }
 
 // The network has an edge for each of `steps`, in the same order.
 pub type Ways {
@@ -14,7 +14,7 @@ pub type Ways {
   claim every step in @steps { step.blade is :up }
 
 // With no truck, every bridge is open.
-pub fn Ways.new(roads: Roads, truck: Truck?) -> Ways {
+pub fn Ways.new(roads: Roads, truck: LoadedTruck?) -> Ways {
   var nodes = Map<JunctionId, Size>()
   for position, id in roads.junctions.keys() { nodes[id] = position }
 
@@ -88,7 +88,7 @@ pub fn legal_steps(roads: Roads) -> List<Step> {
   steps
 }
 
-pub fn is_open(roads: Roads, step: Step, truck: Truck?) -> Bool {
+pub fn is_open(roads: Roads, step: Step, truck: LoadedTruck?) -> Bool {
   truck?.can_cross(roads.segments[step.segment]) else true
 }
 

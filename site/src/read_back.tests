@@ -159,7 +159,7 @@ fn expect_truck_card(tab: BrowserTab, book: Book, route: Route) {
     return
   }
 
-  left = pounds_in(truck.hopper) - salt.hopper_needed(book.roads, route)
+  left = pounds_in(truck.hopper + route.heap) - salt.load_needed(book.roads, route)
   caption = if left < 0 {
     "The hopper falls {pounds(-left)} short"
   } else {
@@ -240,8 +240,13 @@ fn expect_driver_sheet(tab: BrowserTab, book: Book, route: Route) {
 fn expect_spares(tab: BrowserTab, book: Book, route: Route) {
   tab.click("Choose truck")
   candidates = spares.candidates(book, route)
+  needed = salt.load_needed(book.roads, route) - pounds_in(route.heap)
   expect tab.is_visible(
-    "{route.name} needs a hopper that holds {pounds(salt.hopper_needed(book.roads, route))}."
+    if route.heap > 0 and needed <= 0 {
+      "The heap alone is enough for {route.name}, so any hopper will do."
+    } else {
+      "{route.name} needs a hopper that holds {pounds(needed)}."
+    }
   )
   expect tab.is_visible(css("dialog .alert")) == not candidates.any(it => it.fit is :fits)
   expect tab.texts(css(".spares li")) == candidates.map(candidate => {

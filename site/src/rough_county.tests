@@ -49,6 +49,8 @@ pub fn rough_county() -> Book {
 
   book.retire(truck_named(book, "Truck 7"), none)
   book.update_truck(truck_named(book, "Truck 11"), "Truck 11", 19, 2.1)
+  north_ridge = route_named(book, "North Ridge")
+  book.update_route(north_ridge, Route { ..copy book.routes[north_ridge], heap: 0.7 })
   pickup = book.add_truck(Truck { name: "Pickup", empty_weight: 3.3, hopper: 0.4 })
   (swamp, school) = (
     segment_between(book, "Old Mill", "Cedar Swamp"),

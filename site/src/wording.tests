@@ -16,7 +16,9 @@ pub fn pounds(amount: Pounds) -> Text { "{((amount.units + 99) / 100).with_comma
 pub fn tons(weight: Tons) -> Text { "{weight} t".replace(".0 ", " ") }
 
 pub fn load(route: Route, truck: Truck) -> Text {
-  "{tons(truck.empty_weight + truck.hopper + route.heap)} loaded, with {(truck.hopper.units * 200).with_commas()} lb of salt"
+  carried = truck.hopper + route.heap
+  parts: Text = if route.heap > 0 { " (hopper {tons(truck.hopper)}, heap {tons(route.heap)})" } else { "" }
+  "{tons(truck.empty_weight + carried)} loaded, with {(carried.units * 200).with_commas()} lb of salt{parts}"
 }
 
 // One direction of a segment.

@@ -5,7 +5,7 @@ import ./rules/coverage { Lane }
 import ./rules/roads { Direction, Roads, SegmentId }
 import ./rules/route { Route }
 import ./rules/truck { LoadedTruck }
-import ./rules/units { Miles, Pounds, Tons, pounds_in }
+import ./rules/units { Miles, Pounds, Tons }
 
 pub fn miles(length: Miles) -> Text { "{length} mi" }
 
@@ -25,7 +25,8 @@ pub fn speeds(route: Route) -> Text {
 pub fn capitalized(word: Str) -> Text { word[..1].upper_ascii() + word[1..] }
 
 pub fn load(truck: LoadedTruck) -> Text {
-  "{tons(truck.weight())} loaded, with {pounds(pounds_in(truck.hopper))} of salt"
+  whole = "{tons(truck.weight())} loaded, with {pounds(truck.salt())} of salt"
+  if truck.heap == 0 { whole } else { "{whole} (hopper {tons(truck.hopper)}, heap {tons(truck.heap)})" }
 }
 
 pub fn ends(roads: Roads, id: SegmentId, direction: Direction = :forward) -> Text {

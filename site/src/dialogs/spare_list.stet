@@ -11,7 +11,11 @@ pub view SpareList(route: Route, verb: Str, on.pick: TruckId) {
   live candidates = spares.candidates(store.book, route)
   live needed = salt.hopper_needed(store.book.roads, route)
 
-  <p>"{route.name} needs a hopper that holds {words.pounds(@needed)}."</p>
+  if route.heap > 0 and @needed == 0 {
+    <p>"The heap alone is enough for {route.name}, so any hopper will do."</p>
+  } else {
+    <p>"{route.name} needs a hopper that holds {words.pounds(@needed)}."</p>
+  }
   if @candidates.is_empty() {
     <p class="alert warning">"There are no spare trucks."</p>
   } else if not @candidates.any(it => it.fit is :fits) {

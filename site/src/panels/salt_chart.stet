@@ -3,7 +3,7 @@ import ../rules/roads { Roads }
 import ../rules/route { Route }
 import ../rules/salt
 import ../rules/truck { Truck }
-import ../rules/units { Miles, Pounds, pounds_in }
+import ../rules/units { Miles, Pounds }
 import ../store
 import ../words
 
@@ -43,7 +43,7 @@ pub view SaltChart(route: Route, truck: Truck) {
   if route.steps.is_empty() { return }
 
   roads = store.book.roads
-  (capacity, needed) = (pounds_in(truck.hopper), salt.hopper_needed(roads, route))
+  (capacity, needed) = (truck.loaded(route.heap).salt(), salt.load_needed(roads, route))
   depth = max(capacity, needed)
   points = outline(readings(roads, route, capacity), route.length(roads), capacity, depth)
   empty_y = F64(capacity) / F64(depth) * height

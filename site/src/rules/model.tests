@@ -39,7 +39,7 @@ data Reading { position: Size, left: Int }
 
 // Drives the route, and reads the hopper after each hundredth of a mile.
 fn readings(book: Book, route: Route, truck: Truck) -> List<Reading> {
-  full = truck.hopper.units * 200 * 100
+  full = (truck.hopper.units + route.heap.units) * 200 * 100
   var left = full, found = List<Reading>()
   for position, step in route.steps {
     if book.roads.junctions[ends(book, step).0].has_salt_shed { left = full }

@@ -4,7 +4,7 @@ import ./clock { Ticks }
 import ./gaps
 import ./route { Route, Step }
 import ./salt
-import ./units { Pounds, pounds_in }
+import ./units { Pounds }
 import ./ways { Ways }
 
 // One of the route's steps, or a part of the way across a gap. The truck waits at its start until
@@ -14,7 +14,7 @@ pub data Move { step: Step, leaves: Ticks, done: Ticks, salt_left: Pounds }
 // A route with no truck makes none.
 pub fn moves(book: Book, route: Route) -> List<Move> {
   truck = book.loaded_truck_on(route) else return []
-  (roads, full) = (book.roads, pounds_in(truck.hopper))
+  (roads, full) = (book.roads, truck.salt())
   open_ways = Ways(roads, truck)
   crossings = Map.of(
     gaps.gaps_in(roads, route),

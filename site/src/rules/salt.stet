@@ -1,5 +1,6 @@
 // How much salt a route takes, and where a hopper runs out. A truck leaves full, spreads salt only
 // while its blade is down, and fills up whenever it sets off from a junction with a salt shed.
+// Each time, it takes on the route's heap too.
 import ./book { Book }
 import ./roads { Roads }
 import ./route { Route, Step, total_length, total_plowed }
@@ -49,12 +50,20 @@ pub fn used_since_refill(roads: Roads, route: Route) -> List<Pounds> {
   amounts
 }
 
-// The least that a hopper has to hold to finish the route.
-pub fn hopper_needed(roads: Roads, route: Route) -> Pounds {
+// The least that a hopper and the heap have to come to, to finish the route.
+pub fn load_needed(roads: Roads, route: Route) -> Pounds {
   claim is_enough(roads, route, result.units)
   claim result == 0 or not is_enough(roads, route, result.units - 1)
 
   used_since_refill(roads, route).max() else 0
+}
+
+// The least that a hopper has to hold. It's 0 if the heap alone is enough.
+pub fn hopper_needed(roads: Roads, route: Route) -> Pounds {
+  claim result >= 0 and is_enough(roads, route, result.units + heaped(route))
+  claim result == 0 or not is_enough(roads, route, result.units + heaped(route) - 1)
+
+  max(load_needed(roads, route) - pounds_in(route.heap), 0)
 }
 
 // The hopper is empty partway through the step at `position`, and `mile` miles into the route.
@@ -65,7 +74,7 @@ pub fn first_shortage(roads: Roads, route: Route, truck: Truck) -> Shortage? {
   claim (result is none) == lasts(roads, route, truck)
   claim if result is some(shortage) { runs_out_at(roads, route, truck, shortage) }
 
-  capacity = pounds_in(truck.hopper)
+  capacity = truck.loaded(route.heap).salt()
   used = used_since_refill(roads, route)
   position = try used.find_where(amount => amount > capacity)
 
@@ -74,7 +83,7 @@ pub fn first_shortage(roads: Roads, route: Route, truck: Truck) -> Shortage? {
 }
 
 pub spec fn lasts(roads: Roads, route: Route, truck: Truck) -> Bool {
-  is_enough(roads, route, full_load(truck))
+  is_enough(roads, route, full_load(route, truck))
 }
 
 // The salt lasts up to that step and that mile, and not for another hundredth of a mile.
@@ -82,11 +91,13 @@ pub spec fn runs_out_at(roads: Roads, route: Route, truck: Truck, shortage: Shor
   position = shortage.position
   if position >= route.steps.size { return false }
 
-  lacking = missing_after(roads, route, position + 1) - full_load(truck)
+  lacking = missing_after(roads, route, position + 1) - full_load(route, truck)
   unsalted = total_length(roads, route.steps[..position + 1]) - shortage.mile.units
   lacking > 0
     and (unsalted - 1) * route.salt_rate < lacking <= unsalted * route.salt_rate
-    and every at in 0..position { missing_after(roads, route, at + 1) <= full_load(truck) }
+    and every at in 0..position {
+      missing_after(roads, route, at + 1) <= full_load(route, truck)
+    }
 }
 
 // No stretch between refills takes more than `load`.
@@ -95,7 +106,9 @@ spec fn is_enough(roads: Roads, route: Route, load: Int) -> Bool {
 }
 
 // A tenth of a ton is 20,000 hundredths of a pound.
-spec fn full_load(truck: Truck) -> Int { truck.hopper.units * 20_000 }
+spec fn full_load(route: Route, truck: Truck) -> Int { truck.hopper.units * 20_000 + heaped(route) }
+
+spec fn heaped(route: Route) -> Int { route.heap.units * 20_000 }
 
 // What a bottomless hopper would be missing after `count` steps, in hundredths of a pound.
 pub spec fn missing_after(roads: Roads, route: Route, count: Int) -> Int {

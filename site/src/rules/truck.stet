@@ -1,6 +1,6 @@
 // A plow truck, and which bridges will bear it.
 import ./roads { Segment }
-import ./units { HeapWeight, Tons, Weight }
+import ./units { HeapWeight, Pounds, Tons, Weight, pounds_in }
 
 pub type TruckId = distinct Int
 
@@ -16,6 +16,8 @@ pub fn Truck.loaded(self, heap: HeapWeight) -> LoadedTruck {
 
   LoadedTruck { empty_weight: @empty_weight, hopper: @hopper, heap }
 }
+
+pub fn LoadedTruck.salt(self) -> Pounds { pounds_in(@hopper + @heap) }
 
 pub fn LoadedTruck.weight(self) -> Tons { @empty_weight + @hopper + @heap }
 

@@ -191,6 +191,31 @@ test "a step can't be removed or moved if that leaves a weak bridge in a gap" {
   expect steps(tab) == ["Yard to Mill", "Mill to Farm", "Farm to Orchard"]
 }
 
+fn set_heap(tab: BrowserTab, tons: Str) {
+  go_to_route(tab, "Valley")
+  tab.click("Edit route")
+  tab.type("Heap in tons", tons)
+  tab.click("Save")
+}
+
+test "a heap counts on a bridge in a gap" {
+  set_time_limit(2m)
+  tab = open_book(valley_book())
+  set_heap(tab, "0.1")
+  expect tab.is_visible("With the heap, Light is too heavy for the bridge on Creek Road.")
+  tab.click("Cancel")
+
+  add_road(tab, "Long Way", "3")
+  set_heap(tab, "0.1")
+  expect finding(tab) == [
+    "Light · 2.00 mi · 10 min · 800 lb of salt",
+    "{plain_gap} Don't cross the bridge on Creek Road.",
+  ]
+
+  delete_road(tab, "Long Way")
+  expect tab.is_visible("Light came off Valley. It's now too heavy for the bridge on Creek Road.")
+}
+
 // The valley with Heavy on the route, as the page saved it before it weighed gaps.
 const older_book = `{"roads":{"junctions":[[1,{"name":"Yard","place":{"x":0,"y":0},"has_salt_shed":true}],[2,{"name":"Mill","place":{"x":100,"y":0},"has_salt_shed":false}],[3,{"name":"Farm","place":{"x":200,"y":0},"has_salt_shed":false}],[4,{"name":"Orchard","place":{"x":300,"y":0},"has_salt_shed":false}]],"segments":[[5,{"name":"Mill Road","from":1,"to":2,"length":1.00,"forward_lanes":1,"backward_lanes":1,"priority":"local"}],[6,{"name":"Creek Road","from":2,"to":3,"length":1.00,"forward_lanes":1,"backward_lanes":1,"priority":"local","bridge_limit":20.0}],[7,{"name":"Farm Lane","from":3,"to":4,"length":1.00,"forward_lanes":1,"backward_lanes":1,"priority":"local"}]],"next_id":8},"trucks":[[1,{"name":"Light","empty_weight":15.0,"hopper":5.0,"is_retired":false}],[2,{"name":"Heavy","empty_weight":15.1,"hopper":5.0,"is_retired":false}]],"routes":[[3,{"name":"Valley","start":1,"color":"blue","salt_rate":400,"truck":2,"steps":[{"segment":5,"direction":"forward","blade":{"down":1}},{"segment":7,"direction":"forward","blade":{"down":1}}]}]],"next_id":4}`
 

@@ -143,6 +143,7 @@ fn expect_route(tab: BrowserTab, book: Book, route: Route) {
     "Time {wording.time(book, route)}",
   ]
   expect tab.texts(css(".speeds")) == [wording.speeds(route)]
+  expect tab.texts(css(".heap")) == wording.heap(route)
 
   expect_truck_card(tab, book, route)
   expect_steps(tab, book, route)
@@ -219,7 +220,7 @@ fn expect_driver_sheet(tab: BrowserTab, book: Book, route: Route) {
       "{route.name} · {wording.truck_name(book, route)}",
       "{route.length(book.roads)} mi, with {pounds(salt.total(book.roads, route))} of salt at {route.salt_rate} lb a lane-mile. Lane 1 is at the shoulder."
         + " The route takes {wording.time(book, route)}. {wording.speeds(route)}",
-    ] + wording.problems(book, route)
+    ] + wording.heap(route) + wording.problems(book, route)
 
   (legs, late) = (clock.legs(book, route), late_steps(book))
   directions = List.filled_by(route.steps.size, at => {

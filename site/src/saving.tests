@@ -165,6 +165,7 @@ test "the route form saves what was entered, and keeps the truck and the steps" 
     start: junction_named(book, "Quarry"),
     color: :navy,
     salt_rate: 1234,
+    heap: 0.3,
     plowing_speed: 17,
     driving_speed: 43,
   }
@@ -185,6 +186,7 @@ test "the route form saves what was entered, and keeps the truck and the steps" 
     ("Name", " Shore "),
     ("Starts at", "Quarry"),
     ("Salt in lb per lane-mile", "1234"),
+    ("Heap in tons", "0.3"),
     ("Plowing speed in mph", "17"),
     ("Driving speed in mph", "43"),
   ])

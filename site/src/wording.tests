@@ -114,6 +114,12 @@ pub fn speeds(route: Route) -> Text {
   "It plows at {route.plowing_speed} mph, and drives at {route.driving_speed} mph."
 }
 
+// It's empty if the route has no heap.
+pub fn heap(route: Route) -> List<Text> {
+  if route.heap == 0 { return [] }
+  ["Take on a heap of {tons(route.heap)} above a full hopper, at the start and at each refill."]
+}
+
 pub fn card(book: Book, route: Route) -> Text {
   figures = "{route.length(book.roads)} mi · {time(book, route)} · {pounds(salt.total(book.roads, route))} of salt"
   (["{route.name} {truck_name(book, route)} · {figures}"] + problems(book, route)).join(" ")

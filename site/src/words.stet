@@ -22,6 +22,10 @@ pub fn speeds(route: Route) -> Text {
   "It plows at {route.plowing_speed} mph, and drives at {route.driving_speed} mph."
 }
 
+pub fn heap(route: Route) -> Text {
+  "Take on a heap of {tons(route.heap)} above a full hopper, at the start and at each refill."
+}
+
 pub fn capitalized(word: Str) -> Text { word[..1].upper_ascii() + word[1..] }
 
 pub fn load(truck: LoadedTruck) -> Text {

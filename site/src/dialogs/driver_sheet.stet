@@ -57,6 +57,7 @@ pub view DriverSheet(route: Route) {
       "{words.miles(route.length(roads))}, with {words.pounds(salt.total(roads, route))} of salt at {route.salt_rate} lb a lane-mile. Lane 1 is at the shoulder."
       " The route takes {words.time(store.book, route)}. {words.speeds(route)}"
     </p>
+    if route.heap > 0 { <p class="heap">{words.heap(route)}</p> }
     for at, problem in problems.of_route(store.book, route) key at {
       <p class="alert danger">{problem}</p>
     }

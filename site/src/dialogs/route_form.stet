@@ -54,6 +54,15 @@ pub view RouteForm(id: RouteId?) {
         value={edit @draft.salt_rate}
       />
     </div>
+    <NumberField
+      label="Heap in tons"
+      name="heap"
+      hint="Takes 0 to 3 tons, to a tenth."
+      required
+      inputmode="decimal"
+      pattern={not_blank}
+      value={edit @draft.heap}
+    />
     <div class="pair">
       <SpeedField label="Plowing speed in mph" name="plowing" speed={edit @draft.plowing_speed}/>
       <SpeedField label="Driving speed in mph" name="driving" speed={edit @draft.driving_speed}/>

@@ -85,6 +85,7 @@ view TruckCard(id: RouteId, route: Route) {
       </div>
       <button on.click={navigation.open_dialog(:truck_choice(id))}>"Choose truck"</button>
     </div>
+    if route.heap > 0 { <p class="heap">{words.heap(route)}</p> }
     if store.book.truck_on(route) is some(truck) { <SaltChart route={route} truck={truck}/> }
     if problems.salt_warning(store.book, route) is some(warning) {
       <p class="problem">{warning}</p>

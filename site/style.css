@@ -117,6 +117,11 @@
 .figures dt { color: var(--muted-foreground); font-size: 0.75rem; font-weight: 400; }
 .figures dd { margin: 0; font-size: clamp(1rem, 4vw, 1.3rem); font-weight: 700; white-space: nowrap; }
 
+/* A route's four figures are sized by the panel, with room to spare for a scroll bar and a wide font. */
+.route-body .figures { container-type: inline-size; gap: 0.4rem; }
+.route-body .figures > div { padding-inline: 0.5rem; }
+.route-body .figures dd { font-size: clamp(0.9rem, 3.9cqi, 1.3rem); }
+
 .detail { display: block; color: var(--muted-foreground); font-weight: 400; }
 .problem { color: var(--destructive); }
 .all-clear { display: flex; align-items: center; gap: 0.5rem; color: var(--success); }

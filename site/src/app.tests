@@ -1,5 +1,5 @@
 import test_tabs { css, open_tab }
-import ./dispatcher { go_to_route, open_book }
+import ./dispatcher { go_to_route, open_book, open_route }
 import ./rough_county { rough_county }
 
 with test_tabs
@@ -19,6 +19,19 @@ test "every section fits a phone" {
 
   go_to_route(tab, "Lakeside")
   expect not tab.overflows_horizontally(css(".panel-body"))
+}
+
+test "a route's four figures are on one row, even in the narrowest panel" {
+  tab = open_route("Highway")
+  (width, height, is_narrowed) = each((1400, 900, false), (1400, 900, true), (390, 800, false))
+  tab.resize(width, height)
+  if is_narrowed {
+    tab.press_in(css("[role=separator]"), "home")
+    expect tab.bounding_box(css(".side-panel")).width <= 401.0
+  }
+
+  tops = tab.bounding_boxes(css(".figures > div")).map(box => box.y)
+  expect tops == List.filled(4, tops[0]) and not tab.overflows_horizontally(css(".figures > div"))
 }
 
 test "no table cuts off a cell, on a desk or a phone, or on paper" {

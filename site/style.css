@@ -220,6 +220,7 @@ td .link:hover { text-decoration: underline; }
 .map-bar p { flex: 1 1 9rem; margin: 0 0.5rem; color: var(--muted-foreground); line-height: 1.25; }
 td.wrap { min-width: 6rem; overflow-wrap: anywhere; }
 
+.legend-popup { --popover-width: 16rem; }
 .book-menu { --popover-width: 17rem; gap: 0; padding: 0.3rem; }
 .book-menu button { justify-content: start; width: 100%; margin: 0; }
 

@@ -1,4 +1,4 @@
-import test_tabs { css, open_tab }
+import test_tabs { css, open_blank_tab, open_tab, role }
 import ./dispatcher { go_to_route, open_book, open_route }
 import ./rough_county { rough_county }
 
@@ -32,6 +32,31 @@ test "a route's four figures are on one row, even in the narrowest panel" {
 
   tops = tab.bounding_boxes(css(".figures > div")).map(box => box.y)
   expect tops == List.filled(4, tops[0]) and not tab.overflows_horizontally(css(".figures > div"))
+}
+
+test "the whole legend is on a desk's map, and one tap away on a phone" {
+  marks: List<Text> = [
+    "On time, in its route's color",
+    "Late",
+    "Not cleared",
+    "Bridge limit",
+    "Salt shed",
+  ]
+  tab = open_blank_tab()
+  tab.add_touch_screen()
+  tab.resize(1400, 900)
+  tab.visit("/")
+  expect tab.texts(css(".legend li")) == marks and not tab.is_visible(role(:button, "Legend"))
+
+  tab.resize(390, 800)
+  if each(true, false) { go_to_route(tab, "Highway") }
+  tab.tap(role(:button, "Legend"))
+  expect tab.texts(css(".legend li")) == marks
+  boxes = tab.bounding_boxes(css(".legend-popup li"))
+  expect boxes.size == marks.size
+  for box in boxes {
+    expect 0.0 <= box.x <= 390.0 - box.width and 0.0 <= box.y <= 800.0 - box.height
+  }
 }
 
 test "no table cuts off a cell, on a desk or a phone, or on paper" {

@@ -1,6 +1,7 @@
+.spread { position: absolute; inset: auto 9rem 0.9rem 1rem; pointer-events: none; }
+.folded { position: absolute; inset: auto auto 0.5rem 0.5rem; display: none; }
+
 .legend {
-  position: absolute;
-  inset: auto 9rem 0.9rem 1rem;
   display: flex;
   flex-wrap: wrap;
   gap: 0.2rem 1rem;
@@ -8,8 +9,9 @@
   padding: 0;
   color: var(--muted-foreground);
   font-size: 0.78rem;
-  pointer-events: none;
 }
+
+.folded .legend { display: grid; gap: 0.5rem; color: inherit; font-size: inherit; }
 
 li { display: flex; align-items: center; gap: 0.4rem; margin: 0; }
 span { width: 1.5rem; height: 0.5rem; border: 1px solid var(--asphalt); }
@@ -19,5 +21,6 @@ span { width: 1.5rem; height: 0.5rem; border: 1px solid var(--asphalt); }
 .bridge { width: 1.2rem; height: 0.75rem; border-radius: 2px; background: #ffd43b; }
 
 @media (max-width: 859px) {
-  .legend { display: none; }
+  .spread { display: none; }
+  .folded { display: block; }
 }

@@ -3,7 +3,7 @@
 // Each time, it takes on the route's heap too.
 import ./book { Book }
 import ./roads { Roads }
-import ./route { Route, Step, total_length, total_plowed }
+import ./route { Route, RouteId, Step, total_length, total_plowed }
 import ./truck { Truck }
 import ./units { Miles, Pounds, pounds_in }
 
@@ -129,4 +129,18 @@ pub spec fn leaves_shed(roads: Roads, step: Step) -> Bool {
   junction = roads.junctions.get(if step.direction == :forward { segment.from } else { segment.to })
     else return false
   junction.has_salt_shed
+}
+
+// The harm: a route is never said to have enough salt on the strength of a load that one of its
+// bridges wouldn't bear.
+pub proof fn enough_salt_breaks_no_bridge(book: Book, id: RouteId, step: Step, truck: Truck) {
+  require book.routes.get(id) is some(it) and it.steps.has(step) and book.truck_on(it) == truck
+
+  spec route = book.routes[id]
+  claim if first_shortage(book.roads, route, truck) returns shortage
+      and shortage is none
+      and load_needed(book.roads, route) returns load
+      and book.roads.segments[step.segment].bridge_limit is some(limit) {
+    truck.empty_weight.units * 20_000 + load.units <= limit.units * 20_000
+  }
 }

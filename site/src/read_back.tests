@@ -220,7 +220,9 @@ fn expect_driver_sheet(tab: BrowserTab, book: Book, route: Route) {
       "{route.name} · {wording.truck_name(book, route)}",
       "{route.length(book.roads)} mi, with {pounds(salt.total(book.roads, route))} of salt at {route.salt_rate} lb a lane-mile. Lane 1 is at the shoulder."
         + " The route takes {wording.time(book, route)}. {wording.speeds(route)}",
-    ] + wording.heap(route) + wording.problems(book, route)
+    ]
+      + wording.heap(route)
+      + wording.problems(book, route)
 
   (legs, late) = (clock.legs(book, route), late_steps(book))
   directions = List.filled_by(route.steps.size, at => {

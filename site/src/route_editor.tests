@@ -3,6 +3,8 @@ import test_tabs { BrowserTab, css, role }
 import ./dispatcher { go_to_route, junction, lane, open_book, open_route, steps, uncovered_count }
 import ./rules/book { Book }
 import ./rules/roads { Junction }
+import ./rules/route { Route }
+import ./rules/village { drive, main_street, medium, village_with }
 import ./sample
 
 with test_tabs
@@ -69,6 +71,20 @@ test "a turn onto a bridge that's too weak is refused" {
   tab.click("To Miller Farm")
   expect tab.is_visible("Truck 11 is too heavy for the bridge on Creek Road.")
   expect steps(tab).size == 13
+}
+
+test "a turn is banned if only the heap makes the truck too heavy for its bridge" {
+  var (book, north) = village_with([drive(main_street, :forward)], medium)
+  is_heaped = each(true, false)
+  if is_heaped {
+    book.update_route(north, Route { ..copy book.routes[north], heap: 0.1 })
+  }
+
+  tab = open_book(book)
+  go_to_route(tab, "North")
+  expect tab.texts(css(".next-turn button:has(path[d*=a])")).has("To Farm") == is_heaped
+  tab.click("To Farm")
+  expect steps(tab).size == if is_heaped { 1 } else { 2 }
 }
 
 test "a step is refused, with the reason, if another tab has deleted its route" {

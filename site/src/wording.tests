@@ -17,7 +17,12 @@ pub fn tons(weight: Tons) -> Text { "{weight} t".replace(".0 ", " ") }
 
 pub fn load(route: Route, truck: Truck) -> Text {
   carried = truck.hopper + route.heap
-  parts: Text = if route.heap > 0 { " (hopper {tons(truck.hopper)}, heap {tons(route.heap)})" } else { "" }
+  parts: Text = if route.heap > 0 {
+    " (hopper {tons(truck.hopper)}, heap {tons(route.heap)})"
+  } else {
+    ""
+  }
+
   "{tons(truck.empty_weight + carried)} loaded, with {(carried.units * 200).with_commas()} lb of salt{parts}"
 }
 

@@ -30,7 +30,11 @@ pub fn capitalized(word: Str) -> Text { word[..1].upper_ascii() + word[1..] }
 
 pub fn load(truck: LoadedTruck) -> Text {
   whole = "{tons(truck.weight())} loaded, with {pounds(truck.salt())} of salt"
-  if truck.heap == 0 { whole } else { "{whole} (hopper {tons(truck.hopper)}, heap {tons(truck.heap)})" }
+  if truck.heap == 0 {
+    whole
+  } else {
+    "{whole} (hopper {tons(truck.hopper)}, heap {tons(truck.heap)})"
+  }
 }
 
 pub fn ends(roads: Roads, id: SegmentId, direction: Direction = :forward) -> Text {

@@ -6,10 +6,7 @@ import widgets/menus
 pub view Legend() {
   <div class="spread"><Marks/></div>
   <div class="folded">
-    <menus.Popover
-      popup_label="What the map's marks mean"
-      popup_class="legend-popup"
-    >
+    <menus.Popover popup_label="What the map's marks mean" popup_class="legend-popup">
       view label() { "Legend" }
       <Marks/>
     </menus.Popover>

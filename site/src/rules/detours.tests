@@ -24,6 +24,17 @@ test "no lane is offered to a truck that's too heavy for it, or to a route with 
   expect offers(village_with(out_and_back, none).0, river_north).is_empty()
 }
 
+test "no offer takes a truck over a bridge that it could only cross without the heap" {
+  var (book, north) = village_with(out_and_back, medium)
+  book.update_route(north, Route { ..copy book.routes[north], heap: 0.1 })
+  expect offers(book, river_north).is_empty()
+
+  // River Road would be the short way to Farm.
+  [found] = offers(book, Lane { segment: hill_road, direction: :backward, number: 1 })
+    else panic("there should be one offer")
+  expect found.extra == 14 and not found.revised.follows(river_road)
+}
+
 test "a longer detour is offered if only it has enough salt" {
   // Light holds 2,000 pounds, and Main Street takes 800 a pass. It only refills at Yard.
   steps = [plow(main_street, :forward), plow(river_road, :forward)]

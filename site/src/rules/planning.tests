@@ -8,6 +8,7 @@ test "a heavy truck goes the long way around a weak bridge" {
   route = book.routes[north]
   expect way_to(book, route, 0, farm) == [drive(main_street, :forward), drive(river_road, :forward)]
   expect way_to(book, Route { ..route, truck: heavy }, 0, farm) == [drive(hill_road, :forward)]
+  expect way_to(book, Route { ..route, heap: 0.1 }, 0, farm) == [drive(hill_road, :forward)]
 }
 
 test "no way goes against a one-way road" {

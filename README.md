@@ -11,10 +11,11 @@ A county's book of roads, trucks and plow routes. It finds the lanes that nobody
 The first visit opens a sample county that has a few things wrong with it.
 
 - **Findings** lists the routes with problems, and the uncovered and late lanes by priority. Open a lane to see which routes could take it on, for how many extra miles and by when. **Edit targets** sets the targets and the loading time.
-- **Routes** has each route's time, its steps with their minutes, a chart of its salt and a driver's sheet to print. While one is open, click a junction on the map to send it there, or a lane to plow it. Click a step's number to add steps after that one, and drag its handle to move it. Its speeds are under **Edit route**.
+- **Routes** has each route's time, its steps with their minutes, a chart of its salt and a driver's sheet to print. While one is open, click a junction on the map to send it there, or a lane to plow it. Click a step's number to add steps after that one, and drag its handle to move it. Its speeds and its heap are under **Edit route**.
 - **Roads** and **Junctions** can be edited from their tables or on the map. Open a segment to split it.
 - **Trucks** has the fleet. Retire one to see which spares can take its route.
 - **Let it snow** sends every truck out on the map, by the book's clock. A truck drives across a gap by a shortest way, and waits while it loads.
+- On a phone, the **Legend** button explains the map's marks.
 
 Every change is saved in the browser, and can be undone (Ctrl+Z) until the page is closed or another tab changes the book. The **Book** menu downloads a copy, opens one, or starts an empty county.
 
@@ -94,7 +95,7 @@ The rest were left open, so they were decided here.
 
 - A detour takes one shortest way out and one back, even if a longer one would pass a shed. So a lane with no offer may still be mended by hand.
 - Finding offers takes time by the square of a route's steps. In a county of 760 segments, a segment with two missed lanes opens in about 0.2 s if each route has 38 steps, and in about 1.3 s if one route has 760.
-- An older version of the page refuses a file from this one. If it saves over the browser's book, the targets and speeds go back to their first values.
+- An older version of the page refuses a file from this one. If it saves over the browser's book, the heaps are lost, and with one from before the clock, so are the targets and speeds.
 - Another tab's change closes an open form.
 - Files are meant to be written by the page, so blank names in one aren't looked for, and a refusal gives no line.
 - A "Gap" or "Out of salt" flag moves aside for the map's names and signs. If there's no clear place nearby, it covers as little as it can.
@@ -103,14 +104,14 @@ The rest were left open, so they were decided here.
 
 The claims are in site/src/rules/, and the proofs stop there. None says what a view draws, or what a form passes to the rules. A claim about a function's answer covers the calls that return. It isn't proved that nothing panics.
 
-- **Bridges.** No change leaves a truck on a route with a bridge that it's too heavy for, a retired truck on a route, or a truck on two routes. That covers the bridges on its steps, and any that can't be avoided in a gap. Opening a saved book takes off the trucks that are too heavy for a gap, and changes nothing else.
+- **Bridges.** No change leaves a truck on a route with a bridge that it's too heavy for, a retired truck on a route, or a truck on two routes. A truck is weighed with its route's heap. That covers the bridges on its steps, and any that can't be avoided in a gap. Opening a saved book takes off the trucks that are too heavy for a gap, and changes nothing else.
 - **Changes.** Setting the targets and the loading time, or adding, editing or deleting a junction, segment, truck or route, stores just what it was given, and leaves the rest of the book alone. There are two exceptions. Editing a truck, or any of those changes to a segment, takes off the trucks that are then too heavy, and no others. And steps follow a segment's ends, as the rule above says.
 - **Refusals.** A lower limit or a heavier truck is always accepted. The rules refuse a change only if it names something that isn't in the book, deletes something that's in use, gives a segment no lanes or the same junction at both ends, splits one at or past its end, makes a truck its own successor, or gives a route a truck that's retired, busy or too heavy for its steps or its gaps. The book is then left as it was.
 - **Coverage.** A lane is listed as uncovered, once, exactly when no route with a truck plows that lane in that direction. The list runs from emergency roads to local ones. The cause that's given for an uncovered lane is true. The lane-miles missed and the percentage cleared follow from that list, and 100% means every lane.
 - **Splitting.** A split at any hundredth of a mile between the ends is accepted. The parts meet at a new junction with no shed, and differ from the whole only in their ends and lengths. Every route follows them in the order that it meets them, with the blade as it was, and keeps its length, its blade-down length and its truck. Each lane of each part is uncovered exactly when that lane of the whole was, and no other lane is affected. Every route keeps its exact time, and each part of a lane that was on time still is, as is every other on-time lane.
 - **Swapping.** If a segment's ends and its two lane counts are swapped, every route keeps its length, the salt that it has used and the time at each step, its faults and its truck, and the same lanes are uncovered, and the same are late. That the form swaps the counts is only tested.
 - **Continuity.** A route has no faults exactly when each step begins where the truck is, in a lane that exists in its direction. Every fault is listed once, in order, with its true kind and step, and a gap with its two junctions.
-- **Salt.** A route's total is its blade-down miles times its rate, and the book's is the sum of those. A shortage is reported exactly when a stretch between refills takes more than the hopper holds, at the step and the hundredth of a mile where it first does. The hopper that a route is said to need is the smallest that would do.
+- **Salt.** A route's total is its blade-down miles times its rate, and the book's is the sum of those. A shortage is reported exactly when a stretch between refills takes more than the hopper and the heap together, at the step and the hundredth of a mile where it first does. The hopper that a route is said to need is the smallest that would do with its heap. If a route has enough salt, no bridge on its steps is too weak for its truck with the salt that any stretch takes.
 - **The clock.** The minute when each step is done, and each route's time, follow the rules above, with nothing rounded until the end. The way across a gap is the shortest that the truck may use, and is found whenever there is one.
 - **Late lanes.** A lane is listed as late, once, exactly when it's cleared but no route with a truck finishes plowing that lane, in that direction, by its target. So each lane is on time, late or missed, and never two of those. The list runs from emergency roads to local ones, and then latest first. A lane's minute is the earliest, the route that's named does clear it then, and of routes that tie it's the oldest. That routes are listed oldest first is only tested.
 - **Spares.** The list has every spare once, best first, and no other truck. One that "can take it" is light enough and has enough salt. One that's short runs out at the mile that's given, and one that's too heavy is over the limit of the bridge that's named. That bridge is on a step, or else the truck can't avoid a weak bridge in some gap. That the one that's named is in that gap is only tested. Any that isn't too heavy is accepted, whether it's assigned or takes over from a retiring truck. Retiring a truck changes no other truck's route.
@@ -130,13 +131,14 @@ A saved book or a file is checked each time that it's read, and isn't opened if 
   - that a way is legal, and that a detour is accepted and adds no fault;
   - that a split changes no gap or shortage;
   - that a saved book reads back.
-- By examples worked out by hand: the reason that's given for a refusal, where a split's junction is drawn, and which lane a new step plows.
+- By examples worked out by hand: the reason that's given for a refusal, that a way or an offer keeps off a bridge that only the heap overloads, where a split's junction is drawn, and which lane a new step plows.
 - That the page shows the rules' answers. read_back.tests compares the findings, lists, routes, segments, offers, driver's sheets, spares and the map's colors and late marks with them, for one awkward county and for generated ones. The generated ones take up to ten minutes.
+- That with no heap every answer is as before. The older tests still expect the same answers.
 - That the page saves what was entered. saving.tests fills in each form, and compares the whole saved book.
 - That each number field takes just what it says, at the edges of its range. That the browser's own bubble says the same was only checked by eye.
 - That flags cover no name or sign, with gaps and shortages all over the sample, in four sizes of window.
 - That no change is lost without a warning. two_tabs.tests has two tabs add, undo, redo and reload in generated orders, with storage full or not, which takes about two minutes. Two saves within a few milliseconds can still lose one, since a browser has no lock on its storage.
-- The rest of the page, by examples: where things are drawn, the chart, the rehearsal, notices, dragging, Undo, where new steps go, the keyboard's focus, files, an unreadable book, a book from before the clock, a phone's width and a county of 760 segments.
+- The rest of the page, by examples: where things are drawn, the chart, the rehearsal, notices, dragging, Undo, where new steps go, the keyboard's focus, files, an unreadable book, books from before the clock and before heaps, a route's figures on one row, the legend, a phone's width and a county of 760 segments.
 
 ## The code
 

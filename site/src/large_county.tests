@@ -85,6 +85,7 @@ test "a large county can be revised though nearly every step follows a gap" with
   go_to_route(tab, "Route 19")
   tab.click("Edit route")
   tab.type("Starts at", "Corner 360")
+  tab.type("Heap in tons", "3")
   tab.click("Save")
   expect tab.count("Close the gap") == 37
   expect tab.texts(css(".step .problem span")).filter(it => it.contains("bridge"))
@@ -108,6 +109,7 @@ test "the clock is exact with the longest roads, the most salt and the slowest l
     name: "Shuttle",
     start: from,
     salt_rate: 2000,
+    heap: 3,
     plowing_speed: 60,
     driving_speed: 60,
     truck,

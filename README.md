@@ -102,20 +102,31 @@ The rest were left open, so they were decided here.
 
 ## What's proved
 
-The claims are in site/src/rules/, and the proofs stop there. None says what a view draws, or what a form passes to the rules. A claim about a function's answer covers the calls that return. It isn't proved that nothing panics.
+The claims are in site/src/rules/, and the proofs stop there. These gaps apply to all that follows.
 
-- **Bridges.** No change leaves a truck on a route with a bridge that it's too heavy for, a retired truck on a route, or a truck on two routes. A truck is weighed with its route's heap. That covers the bridges on its steps, and any that can't be avoided in a gap. Opening a saved book takes off the trucks that are too heavy for a gap, and changes nothing else.
-- **Changes.** Setting the targets and the loading time, or adding, editing or deleting a junction, segment, truck or route, stores just what it was given, and leaves the rest of the book alone. There are two exceptions. Editing a truck, or any of those changes to a segment, takes off the trucks that are then too heavy, and no others. And steps follow a segment's ends, as the rule above says.
-- **Refusals.** A lower limit or a heavier truck is always accepted. The rules refuse a change only if it names something that isn't in the book, deletes something that's in use, gives a segment no lanes or the same junction at both ends, splits one at or past its end, makes a truck its own successor, or gives a route a truck that's retired, busy or too heavy for its steps or its gaps. The book is then left as it was.
+- What the page passes to the rules, what it shows of their answers, saving and Undo are only tested.
+- Choosing which roads to take is only tested. That goes for Close the gap, a click on the map, an offer's detour, the way across a gap in Let it snow, and which of a gap's weak bridges the page names.
+- The proofs say that an answer is right if one is given. It isn't proved that nothing panics.
+
+These are proved.
+
+- **Bridges.** No change leaves a truck on a route that it's too heavy for, a retired truck on a route, or a truck on two routes. A truck is weighed with a full hopper and its route's heap. It can cross every bridge on its steps, and if a gap has any way across, it has one that bears the truck. The way home after the last step isn't covered. Opening a saved book takes off the trucks that are too heavy for a gap, and changes nothing else.
+- **Changes.** Setting the targets and the loading time, or adding, editing or deleting a junction, segment, truck or route, stores just what it was given, and leaves the rest of the book alone. There are two exceptions. Editing a truck, or any of those changes to a segment, takes off the trucks that are then too heavy, and no others. And steps follow a segment's ends, as the rule on forms says.
+- **Refusals.** A lower bridge limit, or a truck's new weight or hopper, is never refused. A change that's refused leaves the book as it was. The rules refuse one only if it:
+  - names something that isn't in the book, or deletes something that's in use;
+  - gives a segment no lanes or the same junction at both ends, or splits one at or past its end;
+  - hands a retiring truck's route to that same truck;
+  - gives a route a truck that's retired, busy or too heavy;
+  - changes a route's heap, steps or start so that its own truck is too heavy.
 - **Coverage.** A lane is listed as uncovered, once, exactly when no route with a truck plows that lane in that direction. The list runs from emergency roads to local ones. The cause that's given for an uncovered lane is true. The lane-miles missed and the percentage cleared follow from that list, and 100% means every lane.
-- **Splitting.** A split at any hundredth of a mile between the ends is accepted. The parts meet at a new junction with no shed, and differ from the whole only in their ends and lengths. Every route follows them in the order that it meets them, with the blade as it was, and keeps its length, its blade-down length and its truck. Each lane of each part is uncovered exactly when that lane of the whole was, and no other lane is affected. Every route keeps its exact time, and each part of a lane that was on time still is, as is every other on-time lane.
-- **Swapping.** If a segment's ends and its two lane counts are swapped, every route keeps its length, the salt that it has used and the time at each step, its faults and its truck, and the same lanes are uncovered, and the same are late. That the form swaps the counts is only tested.
+- **Splitting.** A split at any hundredth of a mile between the ends is accepted. The parts meet at a new junction with no shed, and differ from the whole only in their ends and lengths. Every route follows them in order, with the blade as it was, and keeps its length, its blade-down length, its exact time and its truck. A lane of either part is uncovered exactly when it was before the split, and so is every other lane. No stretch of lane that was on time becomes late.
+- **Swapping.** Swapping a segment's ends and its two lane counts changes no route's length, faults or truck, nor its salt or its time at any step. The same lanes are uncovered, and the same are late. That the form swaps the counts is only tested.
 - **Continuity.** A route has no faults exactly when each step begins where the truck is, in a lane that exists in its direction. Every fault is listed once, in order, with its true kind and step, and a gap with its two junctions.
-- **Salt.** A route's total is its blade-down miles times its rate, and the book's is the sum of those. A shortage is reported exactly when a stretch between refills takes more than the hopper and the heap together, at the step and the hundredth of a mile where it first does. The hopper that a route is said to need is the smallest that would do with its heap. If a route has enough salt, no bridge on its steps is too weak for its truck with the salt that any stretch takes.
-- **The clock.** The minute when each step is done, and each route's time, follow the rules above, with nothing rounded until the end. The way across a gap is the shortest that the truck may use, and is found whenever there is one.
-- **Late lanes.** A lane is listed as late, once, exactly when it's cleared but no route with a truck finishes plowing that lane, in that direction, by its target. So each lane is on time, late or missed, and never two of those. The list runs from emergency roads to local ones, and then latest first. A lane's minute is the earliest, the route that's named does clear it then, and of routes that tie it's the oldest. That routes are listed oldest first is only tested.
-- **Spares.** The list has every spare once, best first, and no other truck. One that "can take it" is light enough and has enough salt. One that's short runs out at the mile that's given, and one that's too heavy is over the limit of the bridge that's named. That bridge is on a step, or else the truck can't avoid a weak bridge in some gap. That the one that's named is in that gap is only tested. Any that isn't too heavy is accepted, whether it's assigned or takes over from a retiring truck. Retiring a truck changes no other truck's route.
-- **Offers.** An offer changes only its route's steps, and plows just its lane and all that the route plowed before. Once it's accepted, its extra miles, its "Short of salt", the lane's minute, whether that's late and how many on-time lanes it makes late are all true. A late lane only gets offers that bring it on time, and an on-time lane gets none. The routes' offers are in the order of the ranking. Finding them, that each is its route's best, and that the book accepts it, are only tested.
+- **Salt.** A route's total is its blade-down miles times its rate, and the book's is the sum of those. A shortage is reported exactly when a stretch between refills takes more than the hopper and the heap together. Its step and its mile are where the salt first runs out. The hopper that a route is said to need is the smallest that would do with its heap. A route never has enough salt only by overloading a bridge on its steps.
+- **The clock.** The minute when each step is done, and each route's time, follow the rules on the clock, with nothing rounded until the end. A gap takes the time of the shortest way across that the truck may use, or none if there's no way.
+- **Late lanes.** A lane is listed as late, once, exactly when it's cleared but no route with a truck finishes plowing that lane, in that direction, by its target. So each lane is on time, late or missed, and never two of those. The list runs from emergency roads to local ones, and then latest first. A lane's minute is the earliest at which it's cleared, and the route that's named does clear it then. The oldest route wins a tie. That routes are listed oldest first is only tested.
+- **Spares.** The list has every spare once, and no other truck. First come those that "can take it", which are light enough and have enough salt. Next are those that are short, and each runs out at the mile that's given. Last are those that are too heavy for the route, and each is over the limit of the bridge that's named. Any that isn't too heavy is accepted, whether it's assigned or takes over from a retiring truck. Retiring a truck changes no other truck's route.
+- **Offers.** An offer changes only its route's steps. The route then plows the offered lane, all that it plowed before, and nothing else. Once an offer is accepted, what it said is true: the extra miles, "Short of salt", the lane's minute, whether that's late, and how many on-time lanes it makes late. A late lane only gets offers that bring it on time, and an on-time lane gets none. The offers are in the order of the ranking. It's only tested that a route makes an offer when it has one, that it's the route's best, that its detour can be driven, and that the book accepts it.
 
 ## What's checked as it runs
 

@@ -225,18 +225,21 @@ fn expect_driver_sheet(tab: BrowserTab, book: Book, route: Route) {
       + wording.problems(book, route)
 
   (legs, late) = (clock.legs(book, route), late_steps(book))
-  directions = List.filled_by(route.steps.size, at => {
-    step = route.steps[at]
+  var directions = List<Text>()
+  for at, step in route.steps {
+    directions += wording.crossing(book, route, at)
     along = way(book, step.segment, step.direction)
     blade: Text = if step.blade is :down(lane) { "Plow lane {lane}" } else { "Drive only" }
     mark = if late.has(step) { " Late." } else { "" }
     refill = if at > 0 and along.from.has_salt_shed { " Refill first." } else { "" }
     bridge =
       book.roads.segments[step.segment].bridge_limit.map(it => " Bridge, {tons(it)}.") else ""
-    "{at + 1} {route.miles_before(book.roads, at)} {along.road}, {along.heading} {along.ends()} {blade} {legs[at].minute}{mark}{refill}{bridge}"
-  })
+    directions.push(
+      "{at + 1} {route.miles_before(book.roads, at)} {along.road}, {along.heading} {along.ends()} {blade} {legs[at].minute}{mark}{refill}{bridge}"
+    )
+  }
 
-  expect tab.texts(css("dialog tbody tr:has(small)")) == directions
+  expect tab.texts(css("dialog tbody tr:is(.crossing, :has(small))")) == directions
   tab.click("Close")
 }
 

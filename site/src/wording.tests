@@ -5,6 +5,7 @@ import ./rules/clock
 import ./rules/continuity { Fault }
 import ./rules/coverage { Lane }
 import ./rules/gaps
+import ./rules/planning
 import ./rules/roads { Direction, Junction, SegmentId }
 import ./rules/route { Route, Step }
 import ./rules/salt
@@ -84,6 +85,21 @@ pub fn fault(book: Book, route: Route, at: Size, kind: Fault) -> Text {
     :wrong_way => "{along.road} is one-way, and can't be driven {along.heading}."
     :no_such_lane => "{along.road} has no such lane {along.heading}."
   }
+}
+
+// The way that Close the gap would take to the step at `at`. It's empty if there's no gap there.
+pub fn crossing(book: Book, route: Route, at: Size) -> List<Text> {
+  from = continuity.junction_after(book.roads, route, at)
+  to = route.steps[at].start(book.roads)
+  if from == to { return [] }
+
+  steps = planning.way_to(book, route, at, to) catch _ {
+    ends = "{book.roads.junctions[from].name} to {book.roads.junctions[to].name}"
+    return ["Before step {at + 1}, there's no way across the gap from {ends}."]
+  }
+
+  turns = steps.map(it => way(book, it.segment, it.direction)).map(it => "{it.road} to {it.to.name}")
+  ["Before step {at + 1}, drive across the gap: {turns.join(", then ")}."]
 }
 
 pub fn shortage(book: Book, route: Route) -> salt.Shortage? {

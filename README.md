@@ -33,6 +33,7 @@ These are the owner's, on gaps.
 
 - A bridge that the driver can't avoid is on the route. So a truck is also too heavy for a route if there's a way across one of its gaps, obeying one-way roads, and every such way has a bridge too weak for it. The page names one that's on a shortest way across. No truck comes off, or is called too heavy, for any other reason.
 - If the truck can go around, it may have the route. The gap's report then names each bridge that's too weak for it on any shortest way across, as one not to cross.
+- The driver's sheet gives the way across each gap, just before the next step: each road and the junction that it leads to, in order. It's the shortest way that the truck may use with its heap, and the one that Close the gap takes. With no truck, bridges are ignored. If there's no way across, the sheet says so.
 - A gap with no way across is an ordinary gap. Gaps add no miles or salt, and the lanes after one still count.
 - An assignment, or a change to a route's steps or start, that would break rule 3 is refused. A change to a truck, or adding, editing or deleting a segment, is kept. The truck comes off, the page says so, and one Undo restores both.
 - A saved book or a file with a truck that's too heavy for a gap opens with that truck taken off, and the same notice.
@@ -83,6 +84,7 @@ The rest were left open, so they were decided here.
 - A truck leaves full, spreads at its route's rate while the blade is down, and refills whenever it sets off from a junction with a salt shed.
 - A gap, a wrong-way step, a missing lane or a shortage of salt is reported, but not refused. Such a route still covers the lanes that it plows. A route needn't end where it starts.
 - A detour comes back to where it left the route. One that leaves at a gap closes the gap, and its extra miles include that.
+- If two roads of one name lead from a junction to the same name, a way across a gap also gives the length and the bridge limit of the one to take.
 - The salt for all routes includes those with no truck. Salt is shown rounded up to a pound, and the share that's cleared is rounded down.
 - Both parts of a split segment keep its weight limit, since the book doesn't know where the bridge is.
 - Opening the browser's saved book doesn't save it. So a notice that a truck came off then comes at each visit, until the next change.
@@ -105,12 +107,13 @@ The rest were left open, so they were decided here.
 The claims are in site/src/rules/, and the proofs stop there. These gaps apply to all that follows.
 
 - What the page passes to the rules, what it shows of their answers, saving and Undo are only tested.
-- Choosing which roads to take is only tested. That goes for Close the gap, a click on the map, an offer's detour, the way across a gap in Let it snow, and which of a gap's weak bridges the page names.
+- Choosing which roads to take is only tested. That goes for Close the gap, a click on the map, an offer's detour, the way across a gap on a sheet or in Let it snow, and which of a gap's weak bridges the page names.
 - The proofs say that an answer is right if one is given. It isn't proved that nothing panics.
 
 These are proved.
 
 - **Bridges.** No change leaves a truck on a route that it's too heavy for, a retired truck on a route, or a truck on two routes. A truck is weighed with a full hopper and its route's heap. It can cross every bridge on its steps, and if a gap has any way across, it has one that bears the truck. The way home after the last step isn't covered. Opening a saved book takes off the trucks that are too heavy for a gap, and changes nothing else.
+- **The way across a gap.** Every gap is looked at for the driver's sheet, and each road of the way that's found has a lane in that direction and bears the truck with its heap. That a way is found if there is one, that its roads join up from one side to the other, and that it's the shortest are only tested.
 - **Changes.** Setting the targets and the loading time, or adding, editing or deleting a junction, segment, truck or route, stores just what it was given, and leaves the rest of the book alone. There are two exceptions. Editing a truck, or any of those changes to a segment, takes off the trucks that are then too heavy, and no others. And steps follow a segment's ends, as the rule on forms says.
 - **Refusals.** A lower bridge limit, or a truck's new weight or hopper, is never refused. A change that's refused leaves the book as it was. The rules refuse one only if it:
   - names something that isn't in the book, or deletes something that's in use;
@@ -138,7 +141,7 @@ A saved book or a file is checked each time that it's read, and isn't opened if 
   - against a slow model, that a way is found whenever there is one and is the shortest, and the rehearsal's step, place and salt at any moment;
   - against a model that tries out every choice on a copy of the book, that a route makes an offer whenever it has one, and makes its best;
   - that the rehearsal's way across a gap takes the time that the clock allows;
-  - against a list of every way across a gap, that the bridge that's named is on a shortest one, and that a gap's report names just the weak bridges on those;
+  - against a list of every way across a gap, that the sheet's way is a shortest of those that the truck may use, that the bridge that's named is on a shortest one, and that a gap's report names just the weak bridges on those;
   - that a way is legal, and that a detour is accepted and adds no fault;
   - that a split changes no gap or shortage;
   - that a saved book reads back.

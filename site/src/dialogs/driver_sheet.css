@@ -1,3 +1,5 @@
+.crossing td { font-weight: 600; white-space: normal; }
+
 @media screen {
   .driver-sheet { width: 58rem; }
   .directions { max-height: 55vh; }

@@ -6,8 +6,9 @@ import widgets/dialog
 import ../navigation
 import ../problems
 import ../rules/clock { Leg }
-import ../rules/roads { Roads }
-import ../rules/route { Route }
+import ../rules/gaps { Crossing }
+import ../rules/roads { Direction, Roads }
+import ../rules/route { Route, Step }
 import ../rules/salt
 import ../rules/units { Miles }
 import ../store
@@ -43,6 +44,39 @@ fn row_of(roads: Roads, route: Route, position: Size, leg: Leg) -> Row {
   }
 }
 
+fn way_across(roads: Roads, crossing: Crossing) -> Text {
+  gap = crossing.gap
+  way = crossing.way else {
+    ends = "{roads.junctions[gap.from].name} to {roads.junctions[gap.to].name}"
+    return "Before step {gap.position + 1}, there's no way across the gap from {ends}."
+  }
+
+  turns = way.map(step => turn(roads, step))
+  "Before step {gap.position + 1}, drive across the gap: {turns.join(", then ")}."
+}
+
+fn turn(roads: Roads, step: Step) -> Text {
+  road = roads.segments[step.segment]
+  named = "{road.name} to {roads.junctions[step.end(roads)].name}"
+  if not has_namesake(roads, step) { return named }
+
+  bridge = road.bridge_limit.map(it => "a bridge of {words.tons(it)}") else "no bridge limit"
+  "{named} (the one of {words.miles(road.length)}, with {bridge})"
+}
+
+// Whether a driver who went by the names alone could take another road, which may be a weaker one.
+fn has_namesake(roads: Roads, step: Step) -> Bool {
+  (name, start) = (roads.segments[step.segment].name[..], step.start(roads))
+  roads.segments.any((id, other) => {
+    direction: Direction = if other.from == start { :forward } else { :backward }
+    other.meets(start)
+      and id != step.segment
+      and other.lane_count(direction) > 0
+      and other.name == name
+      and roads.junctions[other.end(direction)].name == roads.junctions[step.end(roads)].name
+  })
+}
+
 pub view DriverSheet(route: Route) {
   roads = store.book.roads
   truck: Text = store.book.truck_on(route)?.name else "No truck"
@@ -74,6 +108,7 @@ pub view DriverSheet(route: Route) {
 view Directions(route: Route) {
   live legs = clock.legs(store.book, route)
   live rows = List.filled_by(@legs.size, at => row_of(store.book.roads, route, at, @legs[at]))
+  live crossings = gaps.crossings(store.book.roads, route, store.book.loaded_truck_on(route))
   live columns = [
     data_table.column("number", "Step", sortable: false, width: 64),
     data_table.column("mile", "At mile", sortable: false, width: 84),
@@ -94,6 +129,11 @@ view Directions(route: Route) {
     // A long table would only draw the rows that are in view, and paper needs them all.
     view body() {
       for index, row in @table.page key row.id {
+        if @crossings.get(index) is some(crossing) {
+          <tr class="crossing">
+            <td colspan={@columns.size}>{way_across(store.book.roads, crossing)}</td>
+          </tr>
+        }
         <data_table.TableRow table={@table} index={index} row={row}>
           view cell(record, field) {
             "{@table.cell_text(record, field)}"

@@ -1,10 +1,10 @@
-// The bridges that a driver would meet in crossing a route's gaps.
+// How a driver gets across a route's gaps, and the bridges that are in the way.
 import ./continuity
 import ./reach { Reach, Segments, has_way, is_within_limit }
 import ./roads { JunctionId, Roads, SegmentId }
 import ./route { Route, Step }
 import ./truck { LoadedTruck }
-import ./ways { Ways }
+import ./ways { Ways, may_drive }
 
 // `position` is that of the step after the gap.
 pub data Gap { position: Size, from: JunctionId, to: JunctionId }
@@ -22,6 +22,26 @@ pub fn gaps_in(roads: Roads, route: Route) -> List<Gap> {
   }
 
   found
+}
+
+// `way` is none if there's no way across.
+pub data Crossing { gap: Gap, way: List<Step>? }
+
+// The shortest way across each gap that the truck may use, by the position of the step after it.
+// With no truck, every bridge is open.
+pub fn crossings(roads: Roads, route: Route, truck: LoadedTruck?) -> Map<Size, Crossing> {
+  claim every at in 0..route.steps.size { result.get(at)?.gap == gap_before(roads, route, at) }
+  claim every _, crossing in result {
+    if crossing.way is some(steps) {
+      every step in steps { may_drive(roads, truck, step) }
+    }
+  }
+
+  gaps = gaps_in(roads, route)
+  if gaps.is_empty() { return Map() }
+
+  open_ways = Ways(roads, truck)
+  Map.of(gaps, gap => (gap.position, Crossing { gap, way: open_ways.between(gap.from, gap.to) }))
 }
 
 // A bridge that's too weak for the truck, in the first gap where it can't avoid one.

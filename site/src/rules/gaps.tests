@@ -183,6 +183,35 @@ test "a gap's report names just the weak bridges on its shortest ways, once each
   }
 }
 
+test "the way across a gap is a shortest of those that the truck may use, if there's any" (
+  added: Added,
+  is_heaped: Bool,
+) {
+  book = wider_valley(added)
+  roads = book.roads
+  for route in one_step_routes(roads, is_heaped) {
+    for truck in [none, some(book.trucks[light]), some(book.trucks[heavy])] {
+      open = ways_before(roads, route, 0).filter(
+        way => truck is not some(it) or weak_among(roads, weight_on(route, it), way).is_empty()
+      )
+      crossing = crossings(roads, route, truck?.loaded(route.heap)).get(0) else {
+        expect open == [[]]
+        continue
+      }
+
+      steps = crossing.way else {
+        expect open.is_empty()
+        continue
+      }
+
+      closed = Route { ..route, steps: steps + route.steps }
+      expect gaps_in(roads, closed).is_empty() and open.has(steps.map(step => step.segment))
+      expect steps.sum(step => step.length(roads).units)
+        == open.map(way => way.sum(id => roads.segments[id].length.units)).min()
+    }
+  }
+}
+
 test "a bridge's road is named once, though it has been split" {
   var book =
     wider_valley([Road { from: 1, to: 2, is_long: true, is_one_way: false, limit: :no_limit }])

@@ -5,7 +5,6 @@ import ./gaps
 import ./route { Route, Step }
 import ./salt
 import ./units { Pounds }
-import ./ways { Ways }
 
 // One of the route's steps, or a part of the way across a gap. The truck waits at its start until
 // it `leaves`. `salt_left` is for its end, and is below zero if the hopper has run out.
@@ -15,16 +14,12 @@ pub data Move { step: Step, leaves: Ticks, done: Ticks, salt_left: Pounds }
 pub fn moves(book: Book, route: Route) -> List<Move> {
   truck = book.loaded_truck_on(route) else return []
   (roads, full) = (book.roads, truck.salt())
-  open_ways = Ways(roads, truck)
-  crossings = Map.of(
-    gaps.gaps_in(roads, route),
-    gap => (gap.position, open_ways.between(gap.from, gap.to) else []),
-  )
+  crossings = gaps.crossings(roads, route, truck)
   used = salt.used_since_refill(roads, route)
 
   var found = List<Move>(), now: Ticks = 0, salt_left = full
   for at, leg in clock.legs(book, route) {
-    for step in crossings.get(at) else [] {
+    for step in crossings.get(at)?.way else [] {
       done = now + clock.ticks_to_cover(route, step.length(roads), :up)
       found.push(Move { step, leaves: now, done, salt_left })
       now = done

@@ -1,5 +1,6 @@
 // The shortest ways between junctions for one truck, which obey one-way roads and bridge limits.
 import graph
+import ./reach { is_within_limit }
 import ./roads { Direction, JunctionId, Roads }
 import ./route { Step }
 import ./truck { LoadedTruck }
@@ -8,13 +9,15 @@ import ./truck { LoadedTruck }
 pub type Ways {
   nodes: Map<JunctionId, Size>,
   network: graph.Network,
-  steps: List<Step>,
+  pub readonly steps: List<Step>,
   lengths: List<u32>,
 }
   claim every step in @steps { step.blade is :up }
 
 // With no truck, every bridge is open.
 pub fn Ways.new(roads: Roads, truck: LoadedTruck?) -> Ways {
+  claim every step in result.steps { may_drive(roads, truck, step) }
+
   var nodes = Map<JunctionId, Size>()
   for position, id in roads.junctions.keys() { nodes[id] = position }
 
@@ -26,6 +29,8 @@ pub fn Ways.new(roads: Roads, truck: LoadedTruck?) -> Ways {
 
 // The steps have the blade up. It's none if the truck can't get there.
 pub fn Ways.between(self, from: JunctionId, to: JunctionId) -> List<Step>? {
+  claim if result is some(way) { every step in way { @steps.has(step) } }
+
   path = try @network.shortest_path(try @nodes.get(from), try @nodes.get(to), @lengths)
   path.edges.map(edge => @steps[edge])
 }
@@ -74,7 +79,7 @@ pub fn Ways.closing_in(self, starts: [JunctionId], to: JunctionId) -> List<List<
 
 // A drive along each segment, in each direction that has a lane.
 pub fn legal_steps(roads: Roads) -> List<Step> {
-  claim every step in result { step.blade is :up }
+  claim every step in result { step.blade is :up and may_drive(roads, none, step) }
 
   var steps = List<Step>()
   for id, segment in roads.segments {
@@ -90,6 +95,13 @@ pub fn legal_steps(roads: Roads) -> List<Step> {
 
 pub fn is_open(roads: Roads, step: Step, truck: LoadedTruck?) -> Bool {
   truck?.can_cross(roads.segments[step.segment]) else true
+}
+
+// The road has a lane that way, and bears the loaded truck.
+pub spec fn may_drive(roads: Roads, truck: LoadedTruck?, step: Step) -> Bool {
+  road = roads.segments.get(step.segment) else return false
+  lanes = if step.direction == :forward { road.forward_lanes } else { road.backward_lanes }
+  lanes > 0 and is_within_limit(road, truck)
 }
 
 pub spec fn are_driven(ways: [List<Step>?]) -> Bool {

@@ -1,0 +1,42 @@
+// Undo and Redo reach through every change, however many there have been.
+import json
+import test_tabs { BrowserTab, open_tab, role }
+import ./dispatcher { go_to_route }
+import ./rough_county { route_named }
+import ./rules/book { Book }
+import ./sample
+
+with test_tabs
+
+fn saved(tab: BrowserTab) -> Text {
+  tab.stored(:unsent, "route-book") else panic("nothing was saved")
+}
+
+fn north_ridge_heap(tab: BrowserTab) -> Text {
+  book = json.decode<Book>(saved(tab))
+  "{book.routes[route_named(book, "North Ridge")].heap}"
+}
+
+test "a book that was replaced comes back after 1,000 more changes" {
+  set_time_limit(10m)
+  tab = open_tab("/")
+  go_to_route(tab, "North Ridge")
+  tab.click("Edit route")
+  tab.type("Heap in tons", "2")
+  for target in ["Save", role(:button, "Book"), "Open the sample county…", "Replace"] {
+    tab.click(target)
+  }
+
+  go_to_route(tab, "Highway")
+  for count in 0..1000 {
+    tab.type("Blade on step 1", if count % 2 == 0 { "Drive only" } else { "Plow lane 1" })
+  }
+
+  for _ in 0..1001 { tab.click("Undo") }
+  expect north_ridge_heap(tab) == "2.0"
+  tab.click("Undo")
+  expect north_ridge_heap(tab) == "0.0" and tab.is_disabled("Undo")
+
+  for _ in 0..1002 { tab.click("Redo") }
+  expect saved(tab) == json.encode(sample.tamarack_county()) and tab.is_disabled("Redo")
+}

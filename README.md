@@ -17,7 +17,7 @@ The first visit opens a sample county that has a few things wrong with it.
 - **Let it snow** sends every truck out on the map, by the book's clock. A truck drives across a gap by a shortest way, and waits while it loads.
 - On a phone, the **Legend** button explains the map's marks.
 
-Every change is saved in the browser, and can be undone (Ctrl+Z) until the page is closed or another tab changes the book. The **Book** menu downloads a copy, opens one, or starts an empty county.
+Every change is saved in the browser, and can be undone (Ctrl+Z) until the page is closed or another tab changes the book. Undo and Redo reach through every change, however many. The **Book** menu downloads a copy, opens one, or starts an empty county.
 
 If the browser can't save, a warning stays up until a later change is saved, and the page asks before it's left. If another tab saves meanwhile, this one takes no more changes, so download its book and reload. A saved book that can't be read is kept, and the Book menu downloads it.
 
@@ -98,6 +98,7 @@ The rest were left open, so they were decided here.
 - A detour takes one shortest way out and one back, even if a longer one would pass a shed. So a lane with no offer may still be mended by hand.
 - Finding offers takes time by the square of a route's steps. In a county of 760 segments, a segment with two missed lanes opens in about 0.2 s if each route has 38 steps, and in about 1.3 s if one route has 760.
 - An older version of the page refuses a file from this one. If it saves over the browser's book, the heaps are lost, and with one from before the clock, so are the targets and speeds.
+- Undo is limited only by the browser's memory. A change keeps about 1 KB in the sample, and from 6 to 60 KB in a county of 1,740 segments.
 - Another tab's change closes an open form.
 - Files are meant to be written by the page, so blank names in one aren't looked for, and a refusal gives no line.
 - A "Gap" or "Out of salt" flag moves aside for the map's names and signs. If there's no clear place nearby, it covers as little as it can.
@@ -152,7 +153,7 @@ A saved book or a file is checked each time that it's read, and isn't opened if 
 - That each number field takes just what it says, at the edges of its range. That the browser's own bubble says the same was only checked by eye.
 - That flags cover no name or sign, with gaps and shortages all over the sample, in four sizes of window.
 - That no change is lost without a warning. two_tabs.tests has two tabs add, undo, redo and reload in generated orders, with storage full or not, which takes about two minutes. Two saves within a few milliseconds can still lose one, since a browser has no lock on its storage.
-- The rest of the page, by examples: where things are drawn, the chart, the rehearsal, notices, dragging, Undo, where new steps go, the keyboard's focus, files, an unreadable book, books from before the clock and before heaps, a route's figures on one row, the legend, a phone's width and a county of 760 segments.
+- The rest of the page, by examples: where things are drawn, the chart, the rehearsal, notices, dragging, Undo and Redo through 1,002 changes, where new steps go, the keyboard's focus, files, an unreadable book, books from before the clock and before heaps, a route's figures on one row, the legend, a phone's width and a county of 760 segments.
 
 ## The code
 

@@ -33,7 +33,8 @@ var has_set_aside = not set_aside_texts().is_empty()
 // What Undo and Redo bring back.
 data Version { book: Book, mark: route_editor.Mark? }
 
-var history = History<Version>.new(max_steps: 200)
+// No step is ever forgotten. Versions share the parts of the book that a change left alone.
+var history = History<Version>.new(max_steps: Size.largest())
 
 pub live book = Book.from_saved(@saved.value)
 pub live is_first_visit = @saved.found is none

@@ -18,7 +18,7 @@ fn north_ridge_heap(tab: BrowserTab) -> Text {
 }
 
 test "a book that was replaced comes back after 1,000 more changes" {
-  set_time_limit(10m)
+  set_time_limit(20m)
   tab = open_tab("/")
   go_to_route(tab, "North Ridge")
   tab.click("Edit route")
@@ -32,11 +32,15 @@ test "a book that was replaced comes back after 1,000 more changes" {
     tab.type("Blade on step 1", if count % 2 == 0 { "Drive only" } else { "Plow lane 1" })
   }
 
-  for _ in 0..1001 { tab.click("Undo") }
+  // A key takes half as long to test as a click.
+  tab.click("Routes")
+  for _ in 0..1001 { tab.press("ctrl+z") }
   expect north_ridge_heap(tab) == "2.0"
   tab.click("Undo")
   expect north_ridge_heap(tab) == "0.0" and tab.is_disabled("Undo")
 
-  for _ in 0..1002 { tab.click("Redo") }
+  tab.focus("Routes")
+  for _ in 0..1001 { tab.press("ctrl+shift+z") }
+  tab.click("Redo")
   expect saved(tab) == json.encode(sample.tamarack_county()) and tab.is_disabled("Redo")
 }

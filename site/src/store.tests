@@ -1,5 +1,7 @@
 import json
 import test_tabs { BrowserTab, css, open_tab, role }
+import ./dispatcher { go_to_route }
+import ./rough_county { route_named }
 
 with test_tabs
 
@@ -23,6 +25,7 @@ test "a change can be undone and redone, and outlasts a reload" {
 }
 
 test "one tab can't undo or save over another's work" {
+  set_time_limit(2m)
   (first, second) = (open_tab("/"), open_tab("/"))
   rename_truck(first, "Truck 3", "Rusty")
   first.click("Edit Truck 5")
@@ -78,6 +81,7 @@ test "while changes can't be saved, the page says so, and asks before it's left"
 }
 
 test "a tab whose save failed doesn't later save over another's work, or lose its own" {
+  set_time_limit(2m)
   (first, second) = (open_tab("/"), open_tab("/"))
   first.set_storage_full(true)
   rename_truck(first, "Truck 3", "Rusty")
@@ -85,6 +89,115 @@ test "a tab whose save failed doesn't later save over another's work, or lose it
   rename_truck(second, "Truck 5", "Dusty")
   if each(true, false) { rename_truck(first, "Truck 7", "Musty") } else { first.click("Undo") }
   expect second.is_visible("Edit Dusty") and first.is_visible("Edit Rusty")
+}
+
+const cleared = "This book isn't saved, because the browser's site data was cleared. Download a copy from the Book menu to keep it."
+
+fn clear_site_data(tab: BrowserTab, is_heard: Bool = true) {
+  for key in tab.stored_keys(:unsent) { tab.store(:unsent, key, none, is_heard: is_heard) }
+}
+
+fn warnings(tab: BrowserTab) -> List<Text> { tab.texts(css(".app > .alert")) }
+
+fn set_heap(tab: BrowserTab, route: Str, tons: Str) {
+  go_to_route(tab, route)
+  tab.click("Edit route")
+  tab.type("Heap in tons", tons)
+  tab.click("Save")
+}
+
+fn shows_heap(tab: BrowserTab, route: Str, tons: Str) -> Bool {
+  go_to_route(tab, route)
+  tab.has_text(css(".truck-card .heap"), "a heap of {tons} t")
+}
+
+test "a tab keeps its book when the site's data is cleared, and saves it all at the next change" {
+  set_time_limit(2m)
+  tab = open_tab("/")
+  set_heap(tab, "North Ridge", "2")
+  clear_site_data(tab)
+  expect shows_heap(tab, "North Ridge", "2") and warnings(tab) == [cleared]
+
+  for target in [role(:button, "Book"), "Download a copy"] { tab.click(target) }
+  downloaded = json.decode<Book>(tab.downloads()[0].text())
+  expect downloaded.routes[route_named(downloaded, "North Ridge")].heap == 2
+  expect tab.is_enabled("Undo") and tab.stored_keys(:unsent).is_empty()
+
+  set_heap(tab, "Highway", "1")
+  expect warnings(tab).is_empty()
+  tab.reload()
+  expect tab.browser_messages().is_empty()
+  expect shows_heap(tab, "North Ridge", "2") and shows_heap(tab, "Highway", "1")
+}
+
+test "a tab that has only read the book keeps it too, and asks before it's left" {
+  set_time_limit(2m)
+  tab = open_tab("/")
+  rename_truck(tab, "Truck 3", "Rusty")
+  tab.reload()
+  clear_site_data(tab)
+  expect warnings(tab) == [cleared] and tab.count(css(".welcome")) == 0
+  tab.click("Trucks")
+  expect tab.is_visible("Edit Rusty")
+  tab.reload()
+  expect tab.browser_messages() == ["Leave site?"]
+}
+
+test "after the site's data is cleared, heard or not, an open form and Undo still work" {
+  set_time_limit(2m)
+  tab = open_tab("/")
+  rename_truck(tab, "Truck 3", "Rusty")
+  tab.click("Edit Truck 5")
+  tab.type("Name", "Dusty")
+  is_heard = each(true, false)
+  clear_site_data(tab, is_heard: is_heard)
+  tab.click("Save")
+  expect tab.is_visible("Edit Rusty") and tab.is_visible("Edit Dusty")
+
+  for _ in 0..2 {
+    clear_site_data(tab, is_heard: is_heard)
+    tab.click("Undo")
+  }
+
+  expect tab.stored(:unsent, "route-book") == json.encode(sample.tamarack_county())
+  expect warnings(tab).is_empty()
+}
+
+test "a tab whose save failed can save again once the site's data is cleared" {
+  set_time_limit(2m)
+  tab = open_tab("/")
+  rename_truck(tab, "Truck 3", "Rusty")
+  tab.set_storage_full(true)
+  rename_truck(tab, "Truck 5", "Dusty")
+  clear_site_data(tab)
+  tab.set_storage_full(false)
+  rename_truck(tab, "Truck 7", "Musty")
+  expect warnings(tab).is_empty()
+  tab.reload()
+  tab.click("Trucks")
+  expect ["Rusty", "Dusty", "Musty"].all(name => tab.is_visible("Edit {name}"))
+}
+
+test "the last copy of a book isn't lost when a new tab saves the sample" {
+  set_time_limit(2m)
+  first = open_tab("/")
+  rename_truck(first, "Truck 3", "Rusty")
+  clear_site_data(first)
+  second = open_tab("/")
+  rename_truck(second, "Truck 5", "Dusty")
+  first.click("Undo")
+  expect first.is_visible("Edit Rusty") and warnings(first) == [cleared]
+  expect second.is_visible("Edit Dusty") and warnings(second).is_empty()
+}
+
+test "a tab that has never had a saved book gives no warning when the site's data is cleared" {
+  set_time_limit(2m)
+  tab = open_tab("/")
+  if each(true, false) { tab.store(:unsent, "route-book", "last year's") }
+  tab.store(:unsent, "route-book", none)
+  expect warnings(tab).is_empty() and tab.count(css(".welcome")) == 1
+  tab.reload()
+  expect tab.browser_messages().is_empty()
 }
 
 fn download_unreadable(tab: BrowserTab) -> List<Text> {

@@ -1,4 +1,5 @@
-// Two tabs work on one book, in any order, while the browser's storage fills up and empties.
+// Two tabs work on one book, in any order, while the browser's storage fills up, empties and is
+// cleared.
 import json
 import test_tabs { BrowserTab, css, open_tab }
 import ./dispatcher { open_book }
@@ -6,18 +7,23 @@ import ./rules/book { Book }
 
 with test_tabs
 
-type Deed = add | undo | redo | reload
+type Deed = add | undo | redo | reload | clear_site_data
 data Turn { is_first_tab: Bool, deed: Deed, is_storage_full: Bool }
 type Turns = List<Turn> where it.size <= 8
 
-fn saved(tab: BrowserTab) -> List<Text> {
-  book = json.decode<Book>(tab.stored(:unsent, "route-book") else panic("nothing was saved"))
+fn saved(tab: BrowserTab) -> List<Text>? {
+  book = json.decode<Book>(try tab.stored(:unsent, "route-book"))
   book.roads.junctions.map((_, junction) => junction.name)
 }
 
 fn shown(tab: BrowserTab) -> List<Text> { tab.texts(css(".junction")) }
 
-fn warns(tab: BrowserTab) -> Bool { tab.count(css(".alert"), showing: "aren't saved") > 0 }
+// All that a tab would lose with its book.
+fn work_in(tab: BrowserTab) -> (List<Text>, Bool, Bool) {
+  (shown(tab), tab.is_enabled("Undo"), tab.is_enabled("Redo"))
+}
+
+fn warns(tab: BrowserTab) -> Bool { tab.count(css(".app > .alert"), showing: "n't saved") > 0 }
 
 fn carry_out(tab: BrowserTab, deed: Deed, name: Str) {
   match deed {
@@ -35,32 +41,51 @@ fn carry_out(tab: BrowserTab, deed: Deed, name: Str) {
       tab.reload()
       expect tab.browser_messages().size == questions
     }
+    :clear_site_data => {
+      before = work_in(tab)
+      tab.store(:unsent, "route-book", none)
+      expect work_in(tab) == before
+    }
   }
 }
 
 test "no work is lost without a warning, or saved over by a tab that hasn't seen it" (
   turns: Turns,
 ) {
+  set_time_limit(2m)
   tabs = [open_book(Book()), open_tab("/")]
 
-  // The saved book that each tab last had on its screen.
-  var last_seen = [List<Text>(), List<Text>()]
+  // The saved book that each tab last had on its screen. A tab has no work to lose if it was opened
+  // with nothing saved, and still shows the sample.
+  var last_seen = [some(List<Text>()), some(List<Text>())], has_work = [true, true]
   for number, turn in turns {
     (actor, other) = if turn.is_first_tab { (0, 1) } else { (1, 0) }
-    (before, others_before) = (saved(tabs[actor]), shown(tabs[other]))
+    (before, others_work) = (saved(tabs[actor]), work_in(tabs[other]))
     tabs[actor].set_storage_full(turn.is_storage_full)
     carry_out(tabs[actor], turn.deed, "{number}")
     after = saved(tabs[actor])
 
-    if last_seen[actor] != before {
+    if turn.deed == :clear_site_data {
+      expect after is none
+    } else if before is not none and last_seen[actor] != before {
       expect after == before
     } else if turn.deed == :add and not turn.is_storage_full {
-      expect after.has("{number}") and not warns(tabs[actor])
+      expect after?.has("{number}") == true and not warns(tabs[actor])
     }
 
-    if others_before != before { expect shown(tabs[other]) == others_before }
+    // The other tab may only lose its book and its Undo to a new save, and if its own was saved.
+    if after is none or after == before or (has_work[other] and others_work.0 != before) {
+      expect work_in(tabs[other]) == others_work
+    }
+
+    if turn.deed == :add { has_work[actor] = true }
+    if turn.deed == :reload { (last_seen[actor], has_work[actor]) = (none, false) }
     for at, tab in tabs {
-      if shown(tab) == after { last_seen[at] = after } else { expect warns(tab) }
+      if shown(tab) == after {
+        (last_seen[at], has_work[at]) = (after, true)
+      } else {
+        expect warns(tab) == has_work[at]
+      }
     }
   }
 }

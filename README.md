@@ -19,7 +19,7 @@ The first visit opens a sample county that has a few things wrong with it.
 
 Every change is saved in the browser, and can be undone (Ctrl+Z) until the page is closed or another tab changes the book. Undo and Redo reach through every change, however many. The **Book** menu downloads a copy, opens one, or starts an empty county.
 
-If the browser can't save, a warning stays up until a later change is saved, and the page asks before it's left. If another tab saves meanwhile, this one takes no more changes, so download its book and reload. A saved book that can't be read is kept, and the Book menu downloads it.
+If the browser can't save, a warning stays up until a later change is saved, and the page asks before it's left. If another tab saves meanwhile, this one takes no more changes, so download its book and reload. The same goes for a tab that's open when the site's data is cleared. It keeps its book and its Undo, and saves nothing until its next change, which saves the whole book. A tab that has never had a saved book gives no warning. A saved book that can't be read is kept, and the Book menu downloads it.
 
 ## Its rules
 
@@ -152,7 +152,7 @@ A saved book or a file is checked each time that it's read, and isn't opened if 
 - That the page saves what was entered. saving.tests fills in each form, and compares the whole saved book.
 - That each number field takes just what it says, at the edges of its range. That the browser's own bubble says the same was only checked by eye.
 - That flags cover no name or sign, with gaps and shortages all over the sample, in four sizes of window.
-- That no change is lost without a warning. two_tabs.tests has two tabs add, undo, redo and reload in generated orders, with storage full or not, which takes about two minutes. Two saves within a few milliseconds can still lose one, since a browser has no lock on its storage.
+- That no change is lost without a warning. two_tabs.tests has two tabs add, undo, redo, reload and clear the site's data in generated orders, with storage full or not, which takes about two minutes. Two saves within a few milliseconds can still lose one, since a browser has no lock on its storage.
 - The rest of the page, by examples: where things are drawn, the chart, the rehearsal, notices, dragging, Undo and Redo through 1,002 changes, where new steps go, the keyboard's focus, files, an unreadable book, books from before the clock and before heaps, a route's figures on one row, the legend, a phone's width and a county of 760 segments.
 
 ## The code

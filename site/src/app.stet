@@ -54,7 +54,11 @@ view Page() {
         "The book that's saved in this browser can't be read, so this isn't it. The Book menu can download it."
       </p>
     }
-    if store.is_unsaved {
+    if store.is_cleared {
+      <p class="alert danger" role="alert">
+        "This book isn't saved, because the browser's site data was cleared. Download a copy from the Book menu to keep it."
+      </p>
+    } else if store.is_unsaved {
       <p class="alert danger" role="alert">
         "Your latest changes aren't saved in this browser. Download a copy from the Book menu to keep them."
       </p>

@@ -17,16 +17,24 @@ import ./sample
 
 const storage_key = "route-book"
 
+live stand_in = SavedBook.of(sample.tamarack_county())
+
 live saved = storage.slot(
   storage_key,
-  SavedBook.of(sample.tamarack_county()),
+  @stand_in,
   area: :unsent,
   shows_notice: false,
   on.outside_change: catch_up(),
 )
 
-// Once a save has failed, the slot stops hearing of other tabs. This is what was saved at the time.
-var text_at_failure: Text? = none
+// This tab's own copy, which outlasts the browser's. It's none while the sample only stands in.
+var own: SavedBook? = @saved.found
+
+// The last text that this tab saved, or took its book from. Any other is work that it hasn't seen.
+var known_text: Text? = saved_text()
+
+// Whether the browser has lost this tab's book, with the rest of the site's data.
+pub var is_cleared = false
 
 var has_set_aside = not set_aside_texts().is_empty()
 
@@ -36,11 +44,13 @@ data Version { book: Book, mark: route_editor.Mark? }
 // No step is ever forgotten. Versions share the parts of the book that a change left alone.
 var history = History<Version>.new(max_steps: Size.largest())
 
-pub live book = Book.from_saved(@saved.value)
-pub live is_first_visit = @saved.found is none
+live opened: SavedBook = @own else @stand_in
+
+pub live book = Book.from_saved(@opened)
+pub live is_first_visit = @own is none
 pub live is_unreadable = @saved.is_unreadable
 pub live has_unreadable_text = @is_unreadable or @has_set_aside
-pub live is_unsaved = @saved.has_failed
+pub live is_unsaved = @saved.has_failed or @is_cleared
 pub live can_undo = @history.can_undo()
 pub live can_redo = @history.can_redo()
 
@@ -65,9 +75,9 @@ task guard_unsaved_changes {
 
 // An older page may have saved a truck that now has to come off. It stays saved until a change.
 task announce_released {
-  restart on @saved.value
+  restart on @opened
 
-  released.announce(@saved.value.routes, @book)
+  released.announce(@opened.routes, @book)
 }
 
 // Makes a change as one step that can be undone. If any part of it is refused, none is kept.
@@ -134,29 +144,44 @@ fn set_aside_texts() -> List<Text> {
   keys.filter_map(key => Storage.get(:unsent, key))
 }
 
-// A change is asked for with this book on the screen, and may be wrong for a newer one.
+// A change is asked for with this book on the screen, and may be wrong for a newer one. Once a
+// save has failed, the slot stops hearing of other tabs, so the text has to be compared.
 fn check_up_to_date() {
   on_screen = copy @book
   @saved.read_again()
   if on_screen != @book { fail Refusal.changed_elsewhere }
-  if @is_unsaved and saved_text() != @text_at_failure { fail Refusal.changed_in_both_tabs }
+  if @is_unsaved and saved_text() is some(text) and text != @known_text {
+    fail Refusal.changed_in_both_tabs
+  }
 }
 
 fn save(next: Book) {
-  @saved.set(SavedBook.of(next))
+  @own = SavedBook.of(next)
+  @saved.set(@opened)
   @has_set_aside = not set_aside_texts().is_empty()
-  if @is_unsaved { @text_at_failure = saved_text() }
+  if not @saved.has_failed { (@known_text, @is_cleared) = (saved_text(), false) }
 }
 
 fn saved_text() -> Text? { Storage.get(:unsent, storage_key) }
 
 fn warn_of(refusal: Refusal) { toasts.show(refusal.explain(), kind: :warning) }
 
-// Another tab has changed the book. Undoing, or saving a form that was filled from the older book,
-// would erase that tab's work.
+// What the browser holds has changed. A book that's only in this tab is never given up for that.
 fn catch_up() {
-  @history.clear()
   @has_set_aside = not set_aside_texts().is_empty()
+  if @saved.found == @own {
+    (@known_text, @is_cleared) = (saved_text(), false)
+  } else if saved_text() is none {
+    @is_cleared = true
+  } else if not @is_unsaved {
+    follow_other_tab()
+  }
+}
+
+// Undoing, or saving a form that was filled from the older book, would erase the other tab's work.
+fn follow_other_tab() {
+  (@own, @known_text) = (@saved.found, saved_text())
+  @history.clear()
   if navigation.dialog is not none {
     navigation.close_dialog()
     toasts.show("The dialog was closed, because the book changed in another tab.", duration: 0s)

@@ -52,7 +52,7 @@ fn carry_out(tab: BrowserTab, deed: Deed, name: Str) {
 test "no work is lost without a warning, or saved over by a tab that hasn't seen it" (
   turns: Turns,
 ) {
-  set_time_limit(2m)
+  set_time_limit(1m)
   tabs = [open_book(Book()), open_tab("/")]
 
   // The saved book that each tab last had on its screen. A tab has no work to lose if it was opened

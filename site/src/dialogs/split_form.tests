@@ -1,5 +1,5 @@
-import test_tabs { css }
-import ../dispatcher { go_to_route, open_segment, steps }
+import test_tabs { BrowserTab, css }
+import ../dispatcher { go_to_route, lane, open_segment, steps }
 
 with test_tabs
 
@@ -47,4 +47,49 @@ test "a distance of only spaces is marked as missing" {
   tab.type("New junction's name", "Grange")
   tab.type("Miles from County Yard", " ")
   expect tab.count(css("input:invalid")) == 1
+}
+
+fn split_at(ends: Str, from: Str, miles: Str) -> BrowserTab {
+  tab = open_segment(ends)
+  tab.click("Split…")
+  tab.type("New junction's name", "Bridge End")
+  tab.type("Miles from {from}", miles)
+  tab.click("Split")
+  tab
+}
+
+fn lane_names(tab: BrowserTab) -> List<Text> { tab.texts(css(".lane-card > p > strong")) }
+
+test "a road that's split next to a junction still runs north and south for its driver" {
+  set_time_limit(2m)
+  tab = split_at("Pine Hollow to County Yard", "Pine Hollow", "0.01")
+  expect lane_names(tab) == ["Southbound", "Northbound"]
+  go_to_route(tab, "North Ridge")
+  tab.click("Driver's sheet")
+  roads = tab.texts(css("dialog td:has(small)"))
+  expect roads[..2] + roads[10..] == [
+    "Hollow Road, northbound County Yard to Bridge End",
+    "Hollow Road, northbound Bridge End to Pine Hollow",
+    "Hollow Road, southbound Pine Hollow to Bridge End",
+    "Hollow Road, southbound Bridge End to County Yard",
+  ]
+}
+
+test "Findings gives both parts of a split road the directions that the whole had" {
+  set_time_limit(2m)
+  tab = split_at("Old Mill to Cedar Swamp", "Old Mill", "0.01")
+  tab.click(css("[role=tab]:first-child"))
+  expect tab.texts(css(".missed-lanes tbody button"))[2..] == [
+    "Swamp Lane, southbound", "Swamp Lane, northbound",
+    "Swamp Lane, southbound", "Swamp Lane, northbound",
+  ]
+}
+
+test "a road that's nearly diagonal keeps its direction in both parts, also after a reload" {
+  set_time_limit(2m)
+  tab = split_at("Loon Lake to Eastport", "Loon Lake", each("0.02", "4.09"))
+  tab.reload()
+  for ends in ["Loon Lake to Bridge End", "Bridge End to Eastport"] {
+    expect tab.count(lane("Lake Road, {ends}, northbound")) == 1
+  }
 }

@@ -1,5 +1,5 @@
 import test_tabs { css, open_tab }
-import ../dispatcher { go_to_route, junction }
+import ../dispatcher { go_to_route, junction, lane }
 
 with test_tabs
 
@@ -30,4 +30,15 @@ test "a junction can be added and deleted, unless a road meets it" {
   expect tab.is_visible("Swamp Lane still meets this junction.")
   tab.click("Cancel")
   expect tab.count(css("tbody tr")) == 15
+}
+
+test "a junction's form says that moving it can change a driver's directions" {
+  tab = open_tab("/")
+  tab.click(junction("Eastport"))
+  expect tab.is_visible(
+    "Moving a junction changes the drawing, and can change its roads' compass directions too, as on a driver's sheet. It changes no segment's length."
+  )
+  tab.type("Miles east on the map", "14")
+  tab.click("Save")
+  expect tab.count(lane("Lake Road, Loon Lake to Eastport, eastbound")) == 1
 }

@@ -98,7 +98,8 @@ pub fn crossing(book: Book, route: Route, at: Size) -> List<Text> {
     return ["Before step {at + 1}, there's no way across the gap from {ends}."]
   }
 
-  turns = steps.map(it => way(book, it.segment, it.direction)).map(it => "{it.road} to {it.to.name}")
+  turns =
+    steps.map(it => way(book, it.segment, it.direction)).map(it => "{it.road} to {it.to.name}")
   ["Before step {at + 1}, drive across the gap: {turns.join(", then ")}."]
 }
 

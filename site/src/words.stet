@@ -48,20 +48,7 @@ pub fn segment(roads: Roads, id: SegmentId, direction: Direction = :forward) -> 
 }
 
 pub fn heading(roads: Roads, id: SegmentId, direction: Direction) -> Text {
-  from = roads.junctions[roads.segments[id].start(direction)].place
-  to = roads.junctions[roads.segments[id].end(direction)].place
-
-  // Two junctions may be drawn at one place, and the two directions still need different names.
-  if from == to {
-    return if direction == :forward { "eastbound" } else { "westbound" }
-  }
-
-  (east, south) = (to.x - from.x, to.y - from.y)
-  if east.abs() >= south.abs() {
-    if east >= 0 { "eastbound" } else { "westbound" }
-  } else {
-    if south >= 0 { "southbound" } else { "northbound" }
-  }
+  roads.heading(id, direction).name
 }
 
 // A lane's number is only given if there are others beside it.

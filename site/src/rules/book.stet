@@ -3,7 +3,7 @@
 import json { Json }
 import ./gaps
 import ./refusal { Refusal }
-import ./roads { Junction, JunctionId, Roads, Segment, SegmentId }
+import ./roads { Junction, JunctionId, Roads, Segment, SegmentId, keeps_headings }
 import ./route { Route, RouteId, bears, total_length, total_plowed }
 import ./saved_book { SavedBook }
 import ./splitting
@@ -196,6 +196,7 @@ pub fn Book.split(edit self, id: SegmentId, distance: Length, junction_name: Str
     splitting.follow_both_parts(old @routes, @routes, id, result)
   }
 
+  claim if succeeds { keeps_headings(old @roads, @roads, id, result) }
   claim identical(@trucks, old @trucks) and @timing == old @timing
 
   far = splitting.split(edit @roads, edit @routes, id, distance, junction_name)

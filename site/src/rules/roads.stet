@@ -10,14 +10,33 @@ const map_edge = 100_000
 
 pub type Coordinate = Int where -map_edge <= it <= map_edge
 
-// A place on the map, in hundredths of a mile to the east and to the south. It only decides how
-// things are drawn, since a segment has a length of its own.
+// A place on the map, in hundredths of a mile to the east and to the south. It decides how things
+// are drawn and a road's compass directions, but a segment has a length of its own.
 pub data Place { x: Coordinate, y: Coordinate }
 
 pub fn Place.nearest(x: F64, y: F64) -> Place {
   Place {
     x: x.round().to_int_clamped(-map_edge, map_edge),
     y: y.round().to_int_clamped(-map_edge, map_edge),
+  }
+}
+
+pub type Heading = northbound | eastbound | southbound | westbound
+
+table opposite(heading: Heading) -> Heading {
+  :northbound => :southbound
+  :eastbound  => :westbound
+  :southbound => :northbound
+  :westbound  => :eastbound
+}
+
+// An exact diagonal counts as east or west, and a place is east of itself.
+fn Place.heading_to(self, other: Place) -> Heading {
+  (east, south) = (other.x - @x, other.y - @y)
+  if east.abs() >= south.abs() {
+    if east >= 0 { :eastbound } else { :westbound }
+  } else {
+    if south >= 0 { :southbound } else { :northbound }
   }
 }
 
@@ -89,6 +108,12 @@ pub const half_of_ids = Int.max_value() / 2
 
 pub fn Roads.has_ids_to_spare(self) -> Bool { @next_id <= half_of_ids }
 
+pub fn Roads.heading(self, id: SegmentId, direction: Direction) -> Heading {
+  segment = @segments[id]
+  forward = @junctions[segment.from].place.heading_to(@junctions[segment.to].place)
+  if direction == :forward { forward } else { opposite(forward) }
+}
+
 pub fn Roads.add_junction(edit self, take junction: Junction) -> JunctionId {
   id = JunctionId(@next_id)
   @next_id += 1
@@ -134,6 +159,8 @@ pub fn Roads.remove_segment(edit self, id: SegmentId) { @segments.swap_remove(id
 // Cuts a segment at a new junction that's `distance` from its start. The near part keeps the id,
 // and the result is the far part's. Nothing says where a bridge is, so both parts keep its limit.
 pub fn Roads.split(edit self, id: SegmentId, distance: Length, name: Str) -> SegmentId {
+  claim if succeeds { keeps_headings(old self, self, id, result) }
+
   whole = copy (@segments.get(id) else fail Refusal.missing)
   if distance >= whole.length { fail Refusal.outside_segment }
 
@@ -142,4 +169,16 @@ pub fn Roads.split(edit self, id: SegmentId, distance: Length, name: Str) -> Seg
   middle = @add_junction(Junction { name, place })
   @segments[id] = Segment { ..whole, to: middle, length: distance }
   @add_segment(Segment { ..whole, from: middle, length: whole.length - distance })
+}
+
+// Both parts of a split segment have the directions that the whole had. The drawing can't settle
+// that if the ends are within a hundredth of a mile each way, or a hundredth steeper than diagonal.
+pub spec fn keeps_headings(before: Roads, after: Roads, near: SegmentId, far: SegmentId) -> Bool {
+  whole = before.segments.get(near) else return false
+  (from, to) = (before.junctions[whole.from].place, before.junctions[whole.to].place)
+  (wide, tall) = ((to.x - from.x).abs(), (to.y - from.y).abs())
+  max(wide, tall) <= 1 or tall == wide + 1 or every direction: Direction {
+    after.heading(near, direction) == before.heading(near, direction)
+      and after.heading(far, direction) == before.heading(near, direction)
+  }
 }

@@ -1,7 +1,7 @@
 // How routes follow a segment that's split in two, and the proof that they keep their lengths.
 import ./gaps { are_passable, arrival }
 import ./reach
-import ./roads { JunctionId, Roads, Segment, SegmentId }
+import ./roads { JunctionId, Roads, Segment, SegmentId, keeps_headings }
 import ./route { Route, RouteId, Step, total_length, total_plowed }
 import ./truck { LoadedTruck }
 import ./units { Length }
@@ -24,6 +24,7 @@ pub fn split(
   }
 
   claim if succeeds { follow_both_parts(old routes, routes, near, result) }
+  claim if succeeds { keeps_headings(old roads, roads, near, result) }
   claim every id, _ in (old roads).junctions { roads.junctions.has(id) }
   claim every id, _ in routes { (old routes).has(id) }
   claim every id, was in old routes {

@@ -29,7 +29,9 @@ pub fn Ways.new(roads: Roads, truck: LoadedTruck?) -> Ways {
 
 // The steps have the blade up. It's none if the truck can't get there.
 pub fn Ways.between(self, from: JunctionId, to: JunctionId) -> List<Step>? {
-  claim if result is some(way) { every step in way { @steps.has(step) } }
+  claim if result is some(way) {
+    every step in way { @steps.has(step) }
+  }
 
   path = try @network.shortest_path(try @nodes.get(from), try @nodes.get(to), @lengths)
   path.edges.map(edge => @steps[edge])

@@ -44,6 +44,11 @@ So are these, on forms.
 - So swapping a segment's ends changes no route's length, salt, gaps or truck, nor which lanes are cleared.
 - Every number field says its range, and how many decimals it takes.
 
+And these, on compass directions.
+
+- Both parts of a split segment keep the directions that the whole had, wherever they're named. The limits below give two exceptions.
+- Directions follow the drawing, so moving a junction can change them, and its form says so.
+
 And these, on the clock.
 
 - The book has a target for each priority, of 1 to 1,440 minutes, and a loading time of 0 to 30 minutes a ton. Each route has a plowing and a driving speed, of 5 to 60 mph. All are whole numbers. New books, and older ones, begin with targets of 60, 90, 120 and 180 from emergency to local, 2 minutes a ton, and 25 and 35 mph.
@@ -86,6 +91,7 @@ The rest were left open, so they were decided here.
 - A detour comes back to where it left the route. One that leaves at a gap closes the gap, and its extra miles include that.
 - If two roads of one name lead from a junction to the same name, a way across a gap also gives the length and the bridge limit of the one to take.
 - The salt for all routes includes those with no truck. Salt is shown rounded up to a pound, and the share that's cleared is rounded down.
+- A segment runs north and south if it's drawn steeper than a diagonal, and else east and west. If its ends are at one place, From to To is eastbound. A split's junction is drawn up to 0.01 mi aside, each way, if that keeps the parts' directions.
 - Both parts of a split segment keep its weight limit, since the book doesn't know where the bridge is.
 - Opening the browser's saved book doesn't save it. So a notice that a truck came off then comes at each visit, until the next change.
 - A new segment has no direction to keep, so in its form the lane counts stay in their boxes.
@@ -97,6 +103,7 @@ The rest were left open, so they were decided here.
 
 - A detour takes one shortest way out and one back, even if a longer one would pass a shed. So a lane with no offer may still be mended by hand.
 - Finding offers takes time by the square of a route's steps. In a county of 760 segments, a segment with two missed lanes opens in about 0.2 s if each route has 38 steps, and in about 1.3 s if one route has 760.
+- The drawing is in hundredths of a mile. So a split may not keep a segment's directions if its ends are drawn no more than 0.01 mi apart both across and down, or if it's drawn exactly 0.01 mi farther down or up than across. Each part is then named by its own drawing, like any segment, so one that's a dot or an exact diagonal runs east and west. A split that an older version of the page made keeps its directions until its junction is moved.
 - An older version of the page refuses a file from this one. If it saves over the browser's book, the heaps are lost, and with one from before the clock, so are the targets and speeds.
 - Undo is limited only by the browser's memory. A change keeps about 1 KB in the sample, and from 6 to 60 KB in a county of 1,740 segments.
 - Another tab's change closes an open form.
@@ -123,7 +130,7 @@ These are proved.
   - gives a route a truck that's retired, busy or too heavy;
   - changes a route's heap, steps or start so that its own truck is too heavy.
 - **Coverage.** A lane is listed as uncovered, once, exactly when no route with a truck plows that lane in that direction. The list runs from emergency roads to local ones. The cause that's given for an uncovered lane is true. The lane-miles missed and the percentage cleared follow from that list, and 100% means every lane.
-- **Splitting.** A split at any hundredth of a mile between the ends is accepted. The parts meet at a new junction with no shed, and differ from the whole only in their ends and lengths. Every route follows them in order, with the blade as it was, and keeps its length, its blade-down length, its exact time and its truck. A lane of either part is uncovered exactly when it was before the split, and so is every other lane. No stretch of lane that was on time becomes late.
+- **Splitting.** A split at any hundredth of a mile between the ends is accepted. The parts meet at a new junction with no shed, and differ from the whole only in their ends and lengths. Every route follows them in order, with the blade as it was, and keeps its length, its blade-down length, its exact time and its truck. A lane of either part is uncovered exactly when it was before the split, and so is every other lane. No stretch of lane that was on time becomes late. Both parts have the compass directions that the whole had, but for the two exceptions under Its limits. That a direction is the right one for the drawing is only tested.
 - **Swapping.** Swapping a segment's ends and its two lane counts changes no route's length, faults or truck, nor its salt or its time at any step. The same lanes are uncovered, and the same are late. That the form swaps the counts is only tested.
 - **Continuity.** A route has no faults exactly when each step begins where the truck is, in a lane that exists in its direction. Every fault is listed once, in order, with its true kind and step, and a gap with its two junctions.
 - **Salt.** A route's total is its blade-down miles times its rate, and the book's is the sum of those. A shortage is reported exactly when a stretch between refills takes more than the hopper and the heap together. Its step and its mile are where the salt first runs out. The hopper that a route is said to need is the smallest that would do with its heap. A route never has enough salt only by overloading a bridge on its steps.

@@ -61,6 +61,8 @@ pub view JunctionForm(id: JunctionId?, initial: Junction) {
         value={edit @south}
       />
     </div>
-    <p class="muted">"Moving a junction only changes the drawing, and no segment's length."</p>
+    <p class="muted">
+      "Moving a junction changes the drawing, and can change its roads' compass directions too, as on a driver's sheet. It changes no segment's length."
+    </p>
   </FormDialog>
 }

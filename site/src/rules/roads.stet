@@ -40,9 +40,24 @@ fn Place.heading_to(self, other: Place) -> Heading {
   }
 }
 
-// The place that's `part` out of `whole` of the way to `other`.
+// The place that's `part` out of `whole` of the way to `other`. Rounding can leave a short part
+// with no length, or tip it over the diagonal, so the place gives a hundredth where that would
+// change the part's heading.
 fn Place.toward(self, other: Place, part: Int, whole: Int) -> Place {
-  Place { x: @x + (other.x - @x) * part / whole, y: @y + (other.y - @y) * part / whole }
+  (wide, tall) = ((other.x - @x).abs(), (other.y - @y).abs())
+  var x = wide * part / whole, y = tall * part / whole
+  if wide >= max(tall, 2) {
+    x = x.clamp(1, wide - 1)
+    y = y.clamp(tall - (wide - x), x)
+  } else if tall >= wide + 2 {
+    y = y.clamp(1, tall - 1)
+    x = x.clamp(wide - (tall - y) + 1, y - 1)
+  }
+
+  Place {
+    x: if other.x < @x { @x - x } else { @x + x },
+    y: if other.y < @y { @y - y } else { @y + y },
+  }
 }
 
 pub data Junction { name: Text, place: Place, has_salt_shed: Bool = false }

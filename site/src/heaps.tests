@@ -226,6 +226,15 @@ test "a heap that would overload a bridge on the route is refused" {
   expect tab.is_visible("18 t loaded, with 14,000 lb of salt (hopper 5.5 t, heap 1.5 t)")
 }
 
+// Truck 11 weighs 29 t with a full hopper.
+test "a heap isn't blamed for a bridge that the truck couldn't cross without it" {
+  set_time_limit(2m)
+  tab = open_tab("/")
+  set_heap(tab, "Highway", "0.1")
+  for target in ["To Old Mill", "To Miller Farm"] { tab.click(target) }
+  expect tab.is_visible("Truck 11 is too heavy for the bridge on Creek Road.")
+}
+
 // Truck 21 weighs 27 t with a full hopper, and Quarry Road's bridge bears 28.
 test "a spare is weighed with the heap" {
   tab = open_tab("/")

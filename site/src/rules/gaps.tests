@@ -127,11 +127,12 @@ fn one_step_routes(roads: Roads, is_heaped: Bool) -> List<Route> {
   routes
 }
 
-fn too_heavy(route: Route, truck: Truck, road: Str) -> Refusal {
-  if route.heap == 0 {
-    :too_heavy(truck.name, road)
+// The heap is only to blame if the truck could cross the bridge without it.
+fn too_heavy(roads: Roads, truck: Truck, bridge: SegmentId) -> Refusal {
+  if weak_among(roads, truck.empty_weight + truck.hopper, [bridge]).is_empty() {
+    :too_heavy_with_heap(truck.name, roads.segments[bridge].name)
   } else {
-    :too_heavy_with_heap(truck.name, road)
+    :too_heavy(truck.name, roads.segments[bridge].name)
   }
 }
 
@@ -156,7 +157,7 @@ test "a truck is called too heavy, and is refused, just when it can't avoid a we
       if truck.is_retired { continue }
       var trial = copy book
       _ = trial.add_route(Route { ..route, truck: id }) catch refusal {
-        expect bridges.any(it => refusal == too_heavy(route, truck, book.roads.segments[it].name))
+        expect bridges.any(it => refusal == too_heavy(book.roads, truck, it))
         continue
       }
 

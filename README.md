@@ -78,6 +78,7 @@ And these, on heaps.
 
 - On its route, a truck weighs its empty weight, a full hopper and the heap, wherever a bridge is judged: for steps, gaps, spares, offers and the ways that the page finds. So a heap can send a truck the long way across a gap, which takes longer.
 - A heap that would make the route's truck too heavy is refused, as a change to its steps would be. In the sample, West Farms can have 1.5 t at most with its own truck, and Lakeside 2 t.
+- A refusal blames the heap only if the truck could cross the named bridge without it.
 - The fleet's table gives each truck's own weight and hopper, with no heap.
 
 The rest were left open, so they were decided here.
@@ -150,6 +151,7 @@ A saved book or a file is checked each time that it's read, and isn't opened if 
   - against a model that tries out every choice on a copy of the book, that a route makes an offer whenever it has one, and makes its best;
   - that the rehearsal's way across a gap takes the time that the clock allows;
   - against a list of every way across a gap, that the sheet's way is a shortest of those that the truck may use, that the bridge that's named is on a shortest one, and that a gap's report names just the weak bridges on those;
+  - that a refusal blames the heap just when the truck could cross without it;
   - that a way is legal, and that a detour is accepted and adds no fault;
   - that a split changes no gap or shortage;
   - that a saved book reads back.

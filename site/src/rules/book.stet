@@ -354,9 +354,9 @@ fn Book.check_route(self, id: RouteId, route: Route) {
   }
 
   if route.weak_bridge(@roads, truck) is some(bridge) {
-    road = @roads.segments[bridge].name
-    if route.heap > 0 { fail Refusal.too_heavy_with_heap(truck.name, road) }
-    fail Refusal.too_heavy(truck.name, road)
+    road = @roads.segments[bridge]
+    if truck.loaded(0).can_cross(road) { fail Refusal.too_heavy_with_heap(truck.name, road.name) }
+    fail Refusal.too_heavy(truck.name, road.name)
   }
 }
 

@@ -35,6 +35,7 @@ These are the owner's, on gaps.
 - If the truck can go around, it may have the route. The gap's report then names each bridge that's too weak for it on any shortest way across, as one not to cross.
 - The driver's sheet gives the way across each gap, just before the next step: each road and the junction that it leads to, in order. It's the shortest way that the truck may use with its heap, and the one that Close the gap takes. With no truck, bridges are ignored. If there's no way across, the sheet says so.
 - A gap with no way across is an ordinary gap. Gaps add no miles or salt, and the lanes after one still count.
+- A truck refills only where a step begins at a salt shed, and not where a gap does. So removing a step can make a route short of salt.
 - An assignment, or a change to a route's steps or start, that would break rule 3 is refused. A change to a truck, or adding, editing or deleting a segment, is kept. The truck comes off, the page says so, and one Undo restores both.
 - A saved book or a file with a truck that's too heavy for a gap opens with that truck taken off, and the same notice.
 
@@ -70,13 +71,10 @@ And these, on heaps.
 - Each route has a heap of 0 to 3 tons, in tenths, which its truck takes on above a full hopper whenever it leaves or refills. New routes, and those in older books, have 0. With no heap, every answer is as it was before there were heaps.
 - A route is short of salt exactly when a stretch between refills takes more than its truck's hopper and its heap together. The chart, Let it snow, offers and each spare's salt go by that too.
 - The heap stays with the route when it changes trucks or has none, and changes no truck's own hopper.
-- The hopper that a route is said to need is smaller by its heap. If the heap alone is enough, any hopper will do.
+- The hopper that a route is said to need is smaller by its heap. If the heap alone is enough, any hopper will do. That's only said of a route with a heap, so one that has none and spreads no salt needs a hopper of 0 lb.
 - The open route and its driver's sheet give the heap, if there is one.
 - A route's total salt is still what it spreads, and the heap adds nothing to a refill's time.
-
-**A question for the owner: does a heap count on a bridge?** The ticket for heaps doesn't say. The truck does carry it, so by rule 3 it counts here.
-
-- On its route, a truck weighs its empty weight, a full hopper and the heap, wherever a bridge is judged: for steps, gaps, spares, offers and the ways that the page finds. So a heap can send a truck the long way across a gap, which takes longer.
+- A heap counts on a bridge. On its route, a truck weighs its empty weight, a full hopper and the heap, wherever a bridge is judged: for steps, gaps, spares, offers and the ways that the page finds. So a heap can send a truck the long way across a gap, which takes longer.
 - A heap that would make the route's truck too heavy is refused, as a change to its steps would be. In the sample, West Farms can have 1.5 t at most with its own truck, and Lakeside 2 t.
 - A refusal blames the heap only if the truck could cross the named bridge without it.
 - The fleet's table gives each truck's own weight and hopper, with no heap.
@@ -86,8 +84,7 @@ The rest were left open, so they were decided here.
 - A truck is weighed fully loaded, and may weigh exactly a bridge's limit. A ton is 2,000 pounds.
 - A truck has one route at most, and a route with no truck clears nothing.
 - A pass plows and salts one lane. Lane 1 is at the shoulder, and there are up to 8 each way.
-- A route that has no heap and spreads no salt is still said to need a hopper of 0 lb.
-- A truck leaves full, spreads at its route's rate while the blade is down, and refills whenever it sets off from a junction with a salt shed.
+- A truck leaves full, and spreads at its route's rate while the blade is down.
 - A gap, a wrong-way step, a missing lane or a shortage of salt is reported, but not refused. Such a route still covers the lanes that it plows. A route needn't end where it starts.
 - A detour comes back to where it left the route. One that leaves at a gap closes the gap, and its extra miles include that.
 - If two roads of one name lead from a junction to the same name, a way across a gap also gives the length and the bridge limit of the one to take.
@@ -102,14 +99,19 @@ The rest were left open, so they were decided here.
 
 ## Its limits
 
+- The way home after a route's last step isn't checked, so a route may end where every road out has a bridge that's too weak for its truck.
+- If a gap has no way across, it's reported, but the lanes after it count as cleared, and at minutes that allow no time for it.
 - A detour takes one shortest way out and one back, even if a longer one would pass a shed. So a lane with no offer may still be mended by hand.
-- Finding offers takes time by the square of a route's steps. In a county of 760 segments, a segment with two missed lanes opens in about 0.2 s if each route has 38 steps, and in about 1.3 s if one route has 760.
+- Finding offers takes time by the square of a route's steps. In a county of 760 segments, a segment with two missed lanes opens in about 0.2 s if each route has 38 steps, and in about 1.3 s if one route has 760. It also grows with the missed lanes. In a county of 1,740 segments and 60 routes of 116 steps, a segment with two opens in about 3 s, and one with 14 in about 18 s. Accepting an offer there, or splitting it, takes about as long again.
 - The drawing is in hundredths of a mile. So a split may not keep a segment's directions if its ends are drawn no more than 0.01 mi apart both across and down, or if it's drawn exactly 0.01 mi farther down or up than across. Each part is then named by its own drawing, like any segment, so one that's a dot or an exact diagonal runs east and west. A split that an older version of the page made keeps its directions until its junction is moved.
 - An older version of the page refuses a file from this one. If it saves over the browser's book, the heaps are lost, and with one from before the clock, so are the targets and speeds.
 - Undo is limited only by the browser's memory. A change keeps about 1 KB in the sample, and from 6 to 60 KB in a county of 1,740 segments.
 - Another tab's change closes an open form.
+- If two tabs save within a few milliseconds, one change can be lost with no warning, since a browser has no lock on its storage.
+- A tab can only warn that the site's data was cleared once the browser tells it. One that's frozen until another tab has saved a new book takes that for an ordinary change.
 - Files are meant to be written by the page, so blank names in one aren't looked for, and a refusal gives no line.
-- A "Gap" or "Out of salt" flag moves aside for the map's names and signs. If there's no clear place nearby, it covers as little as it can.
+- If the browser's own saved book is edited by hand, a misspelled bridge limit in it is read as no limit, with no warning.
+- A "Gap" or "Out of salt" flag moves aside for the map's names and signs. If there's no clear place nearby, it covers as little as it can. A truck's mark can still cover a flag, but the route's panel gives the same finding.
 
 ## What's proved
 
@@ -161,7 +163,7 @@ A saved book or a file is checked each time that it's read, and isn't opened if 
 - That the page saves what was entered. saving.tests fills in each form, and compares the whole saved book.
 - That each number field takes just what it says, at the edges of its range. That the browser's own bubble says the same was only checked by eye.
 - That flags cover no name or sign, with gaps and shortages all over the sample, in four sizes of window.
-- That no change is lost without a warning. two_tabs.tests has two tabs add, undo, redo, reload and clear the site's data in generated orders, with storage full or not, which takes about two minutes. Two saves within a few milliseconds can still lose one, since a browser has no lock on its storage.
+- That no change is lost without a warning. two_tabs.tests has two tabs add, undo, redo, reload and clear the site's data in generated orders, with storage full or not, which takes about two minutes.
 - The rest of the page, by examples: where things are drawn, the chart, the rehearsal, notices, dragging, Undo and Redo through 1,002 changes, where new steps go, the keyboard's focus, files, an unreadable book, books from before the clock and before heaps, a route's figures on one row, the legend, a phone's width and a county of 760 segments.
 
 ## The code

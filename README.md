@@ -87,7 +87,7 @@ The rest were left open, so they were decided here.
 - A truck leaves full, and spreads at its route's rate while the blade is down.
 - A gap, a wrong-way step, a missing lane or a shortage of salt is reported, but not refused. Such a route still covers the lanes that it plows. A route needn't end where it starts.
 - A detour comes back to where it left the route. One that leaves at a gap closes the gap, and its extra miles include that.
-- If two roads of one name lead from a junction to the same name, a way across a gap also gives the length and the bridge limit of the one to take.
+- If the names in a way across a gap could mean either of two roads, the sheet adds the length and the bridge limit of the one to take.
 - The salt for all routes includes those with no truck. Salt is shown rounded up to a pound, and the share that's cleared is rounded down.
 - A segment runs north and south if it's drawn steeper than a diagonal, and else east and west. If its ends are at one place, From to To is eastbound. A split's junction is drawn up to 0.01 mi aside, each way, if that keeps the parts' directions.
 - Both parts of a split segment keep its weight limit, since the book doesn't know where the bridge is.
@@ -124,7 +124,7 @@ The claims are in site/src/rules/, and the proofs stop there. These gaps apply t
 These are proved.
 
 - **Bridges.** No change leaves a truck on a route that it's too heavy for, a retired truck on a route, or a truck on two routes. A truck is weighed with a full hopper and its route's heap. It can cross every bridge on its steps, and if a gap has any way across, it has one that bears the truck. The way home after the last step isn't covered. Opening a saved book takes off the trucks that are too heavy for a gap, and changes nothing else.
-- **The way across a gap.** Every gap is looked at for the driver's sheet, and each road of the way that's found has a lane in that direction and bears the truck with its heap. That a way is found if there is one, that its roads join up from one side to the other, and that it's the shortest are only tested.
+- **The way across a gap.** Each road of a way that's found for the driver's sheet has a lane in that direction, and bears the truck with its heap. No gap is left out. That a way is found if there is one, that its roads join up from one side to the other, and that it's the shortest are only tested.
 - **Changes.** Setting the targets and the loading time, or adding, editing or deleting a junction, segment, truck or route, stores just what it was given, and leaves the rest of the book alone. There are two exceptions. Editing a truck, or any of those changes to a segment, takes off the trucks that are then too heavy, and no others. And steps follow a segment's ends, as the rule on forms says.
 - **Refusals.** A lower bridge limit, or a truck's new weight or hopper, is never refused. A change that's refused leaves the book as it was. The rules refuse one only if it:
   - names something that isn't in the book, or deletes something that's in use;

@@ -90,6 +90,12 @@ test "a large county can be revised though nearly every step follows a gap" with
   expect tab.count("Close the gap") == 37
   expect tab.texts(css(".step .problem span")).filter(it => it.contains("bridge"))
     == ["There's a gap from Corner 360 to Corner 381. Don't cross the bridge on Avenue 0."]
+
+  tab.click("Driver's sheet")
+  ways = tab.texts(css("dialog .crossing"))
+  expect ways.size == 37
+  expect ways[0]
+    == "Before step 1, drive across the gap: Road 18 to Corner 361, then Avenue 1 to Corner 381."
 }
 
 test "the clock is exact with the longest roads, the most salt and the slowest loading"

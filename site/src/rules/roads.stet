@@ -190,6 +190,8 @@ pub fn Roads.split(edit self, id: SegmentId, distance: Length, name: Str) -> Seg
 // that if the ends are within a hundredth of a mile each way, or a hundredth steeper than diagonal.
 pub spec fn keeps_headings(before: Roads, after: Roads, near: SegmentId, far: SegmentId) -> Bool {
   whole = before.segments.get(near) else return false
+  if not (after.segments.has(near) and after.segments.has(far)) { return false }
+
   (from, to) = (before.junctions[whole.from].place, before.junctions[whole.to].place)
   (wide, tall) = ((to.x - from.x).abs(), (to.y - from.y).abs())
   max(wide, tall) <= 1 or tall == wide + 1 or every direction: Direction {

@@ -163,8 +163,8 @@ A saved book or a file is checked each time that it's read, and isn't opened if 
 - That the page saves what was entered. saving.tests fills in each form, and compares the whole saved book.
 - That each number field takes just what it says, at the edges of its range. That the browser's own bubble says the same was only checked by eye.
 - That flags cover no name or sign, with gaps and shortages all over the sample, in four sizes of window.
-- That no change is lost without a warning. two_tabs.tests has two tabs add, undo, redo, reload and clear the site's data in generated orders, with storage full or not, which takes about two minutes.
-- The rest of the page, by examples: where things are drawn, the chart, the rehearsal, notices, dragging, Undo and Redo through 1,002 changes, where new steps go, the keyboard's focus, files, an unreadable book, books from before the clock and before heaps, a route's figures on one row, the legend, a phone's width and a county of 760 segments.
+- That no change is lost without a warning. two_tabs.tests has two tabs add, undo, redo, reload and clear the site's data in generated orders, with storage full or not, which takes up to a quarter of an hour.
+- The rest of the page, by examples: where things are drawn, the chart, the rehearsal, notices, dragging, Undo and Redo through 1,002 changes (which takes several minutes), where new steps go, the keyboard's focus, files, an unreadable book, books from before the clock and before heaps, a route's figures on one row, the legend, a phone's width and a county of 760 segments.
 
 ## The code
 

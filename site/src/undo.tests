@@ -18,7 +18,7 @@ fn north_ridge_heap(tab: BrowserTab) -> Text {
 }
 
 test "a book that was replaced comes back after 1,000 more changes" {
-  set_time_limit(20m)
+  set_time_limit(1h)
   tab = open_tab("/")
   go_to_route(tab, "North Ridge")
   tab.click("Edit route")

@@ -1,5 +1,5 @@
 import test_tabs { BrowserTab, css, open_tab, role }
-import ./dispatcher { junction, open_route }
+import ./dispatcher { junction, open_route, save_elsewhere }
 import ./rough_county { rough_county }
 
 with test_tabs
@@ -97,7 +97,7 @@ test "an empty book is ready for its first junction, even if a route was open" {
 test "a replacement that's refused leaves the page as it was" {
   tab = open_route("Highway")
   choose(tab, "Start an empty book…")
-  tab.store(:unsent, "route-book", json.encode(rough_county()), is_heard: false)
+  save_elsewhere(tab, json.encode(rough_county()), is_heard: false)
   tab.click("Replace")
   expect tab.is_visible("The book just changed in another tab. Check it, and try again.")
   expect tab.is_visible("Edit route")

@@ -2,7 +2,7 @@
 // the sample clears late.
 import json
 import test_tabs { BrowserTab, css, in_row, open_tab, role }
-import ./dispatcher { go_to_route, open_book, open_route, open_segment }
+import ./dispatcher { go_to_route, open_book, open_route, open_segment, reload_with }
 import ./rules/valley { timed_valley }
 
 with test_tabs
@@ -65,10 +65,7 @@ test "the sample has three late lanes, even as an older page saved it" {
   if source != :first_visit { set_timing(tab, "Emergency target", "200") }
   match source {
     :first_visit => {}
-    :saved_book => {
-      tab.store(:unsent, "route-book", older_sample, is_heard: false)
-      tab.reload()
-    }
+    :saved_book => reload_with(tab, older_sample)
     :file => {
       tab.add_file("book.json", "application/json", json.pretty(older_sample).bytes)
       tab.click(role(:button, "Book"))

@@ -3,9 +3,32 @@ import json
 import test_tabs { BrowserTab, css, in_row, open_tab }
 import ./rules/book { Book }
 
+// This isn't taken from the page's code, since a new key there would lose every saved book.
+const storage_key = "route-book"
+
+pub fn stored_text(tab: BrowserTab) -> Text? { tab.stored(:unsent, storage_key) }
+
+pub fn stored_book(tab: BrowserTab) -> Book {
+  json.decode<Book>(stored_text(tab) else panic("nothing was saved"))
+}
+
+// Replaces or removes what's saved, as another tab would. This tab may not have heard of that yet.
+pub fn save_elsewhere(tab: BrowserTab, text: Str?, is_heard: Bool = true) {
+  tab.store(:unsent, storage_key, text, is_heard: is_heard)
+}
+
+pub fn reload_with(tab: BrowserTab, text: Str) {
+  save_elsewhere(tab, text, is_heard: false)
+  tab.reload()
+}
+
+pub fn clear_site_data(tab: BrowserTab, is_heard: Bool = true) {
+  for key in tab.stored_keys(:unsent) { tab.store(:unsent, key, none, is_heard: is_heard) }
+}
+
 pub fn open_book(book: Book) -> BrowserTab {
   tab = open_tab("/")
-  tab.store(:unsent, "route-book", json.encode(book))
+  save_elsewhere(tab, json.encode(book))
   tab
 }
 

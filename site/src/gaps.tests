@@ -1,7 +1,7 @@
 // A bridge that a driver can't avoid in crossing a gap is on the route.
 import json
 import test_tabs { BrowserTab, css, in_row, open_tab, role, wait }
-import ./dispatcher { go_to_route, open_book, steps }
+import ./dispatcher { go_to_route, open_book, reload_with, save_elsewhere, steps, stored_text }
 import ./rules/roads { Segment }
 import ./rules/route { Route }
 import ./rules/valley { creek_road, farm, farm_lane, heavy, mill, mill_road, valley, valley_book }
@@ -12,8 +12,6 @@ with test_tabs
 const heavy_came_off = "Heavy came off Valley. It's now too heavy for the bridge on Creek Road."
 const heavy_refused = "Heavy is too heavy for the bridge on Creek Road."
 const plain_gap = "Step 2: There's a gap from Mill to Farm."
-
-fn saved(tab: BrowserTab) -> Text? { tab.stored(:unsent, "route-book") }
 
 fn add_road(tab: BrowserTab, name: Str, miles: Str, limit: Str = "") {
   tab.click("Roads")
@@ -121,13 +119,13 @@ test "a truck comes off when its way around is closed or deleted, and Undo resto
   tab = open_book(valley_book())
   add_road(tab, "Long Way", "3")
   assign_heavy(tab)
-  before = saved(tab)
+  before = stored_text(tab)
 
   edit_road(tab, "Long Way", "Lanes toward Farm", "0")
   expect tab.count(css(".toast", showing: heavy_came_off)) == 1
   expect_truck(tab, "No truck")
   tab.click("Undo")
-  expect saved(tab) == before
+  expect stored_text(tab) == before
   expect_truck(tab, "Heavy", minutes: 10)
 
   wait(20s)
@@ -136,7 +134,7 @@ test "a truck comes off when its way around is closed or deleted, and Undo resto
   expect tab.is_visible(heavy_came_off)
   expect_truck(tab, "No truck")
   tab.click("Undo")
-  expect saved(tab) == before
+  expect stored_text(tab) == before
 }
 
 test "a gap with no way across is an ordinary one, until a weak bridge is built" {
@@ -161,11 +159,11 @@ fn open_short_valley() -> BrowserTab {
 
 test "a route can't start beyond a bridge that its truck is too heavy for" {
   tab = open_short_valley()
-  before = saved(tab)
+  before = stored_text(tab)
   tab.click("Edit route")
   tab.type("Starts at", "Farm")
   tab.click("Save")
-  expect tab.is_visible(heavy_refused) and saved(tab) == before
+  expect tab.is_visible(heavy_refused) and stored_text(tab) == before
 }
 
 test "a step can't be removed or moved if that leaves a weak bridge in a gap" {
@@ -187,7 +185,7 @@ test "a step can't be removed or moved if that leaves a weak bridge in a gap" {
     tab.press("space")
   }
 
-  expect tab.is_visible(heavy_refused) and saved(tab) == json.encode(book)
+  expect tab.is_visible(heavy_refused) and stored_text(tab) == json.encode(book)
   expect steps(tab) == ["Yard to Mill", "Mill to Farm", "Farm to Orchard"]
 }
 
@@ -232,11 +230,8 @@ type Source = on_loading | another_tab | file
 test "an older book with a weak bridge in a gap opens, without that truck" {
   tab = open_tab("/")
   match each(Source.all) {
-    :on_loading => {
-      tab.store(:unsent, "route-book", older_book, is_heard: false)
-      tab.reload()
-    }
-    :another_tab => tab.store(:unsent, "route-book", older_book)
+    :on_loading => reload_with(tab, older_book)
+    :another_tab => save_elsewhere(tab, older_book)
     :file => {
       tab.add_file("book.json", "application/json", older_book.bytes)
       tab.click(role(:button, "Book"))

@@ -1,7 +1,7 @@
 // The owner's cases for heaps.
 import json
 import test_tabs { BrowserTab, css, in_row, open_tab, role }
-import ./dispatcher { go_to_route }
+import ./dispatcher { go_to_route, reload_with }
 
 with test_tabs
 
@@ -102,10 +102,7 @@ test "a book from before heaps opens with none" {
   tab = open_tab("/")
   set_heap(tab, "North Ridge", "2.0")
   match each(Source.all) {
-    :saved_book => {
-      tab.store(:unsent, "route-book", sample_before_heaps, is_heard: false)
-      tab.reload()
-    }
+    :saved_book => reload_with(tab, sample_before_heaps)
     :file => {
       open_copy(tab, json.pretty(sample_before_heaps))
       tab.click("Replace")

@@ -1,5 +1,4 @@
-import json
-import test_tabs { css, open_tab }
+import test_tabs { css }
 import ./dispatcher { go_to_route, open_book }
 import ./rules/book { Book }
 import ./rules/roads { Junction, JunctionId, Place, Segment }
@@ -49,8 +48,7 @@ fn grid_county() -> Book {
 
 test "a county of 760 segments can be opened and revised" with test_tabs {
   set_time_limit(2m)
-  tab = open_tab("/")
-  tab.store(:unsent, "route-book", json.encode(grid_county()))
+  tab = open_book(grid_county())
   expect tab.texts(css(".figures dd")) == ["50%", "760.00", "0.00", "304,000 lb"]
   expect tab.count(css(".junction text")) == 0
 

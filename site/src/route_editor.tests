@@ -1,6 +1,8 @@
 import json
 import test_tabs { BrowserTab, css, role }
-import ./dispatcher { go_to_route, junction, lane, open_book, open_route, steps, uncovered_count }
+import ./dispatcher {
+  go_to_route, junction, lane, open_book, open_route, save_elsewhere, steps, uncovered_count,
+}
 import ./rules/book { Book }
 import ./rules/roads { Junction }
 import ./rules/route { Route }
@@ -90,7 +92,7 @@ test "a turn is banned if only the heap makes the truck too heavy for its bridge
 test "a step is refused, with the reason, if another tab has deleted its route" {
   tab = open_route("West Farms")
   tab.click("Add steps after step 1")
-  tab.store(:unsent, "route-book", json.encode(Book()), is_heard: false)
+  save_elsewhere(tab, json.encode(Book()), is_heard: false)
   tab.click("To Cedar Swamp")
   expect tab.is_visible("The book just changed in another tab. Check it, and try again.")
 }

@@ -2,7 +2,7 @@
 // book. Every field gets a value of its own, so one that's dropped or swapped shows.
 import json
 import test_tabs { BrowserTab, css, in_row, role }
-import ./dispatcher { go_to_route, junction, lane, open_book }
+import ./dispatcher { go_to_route, junction, lane, open_book, stored_book }
 import ./rough_county { junction_named, rough_county, route_named, segment_between, truck_named }
 import ./rules/book { Book }
 import ./rules/coverage { Lane }
@@ -14,10 +14,6 @@ import ./rules/truck { Truck }
 import ./rules/village { drive, plow }
 
 with test_tabs
-
-fn saved(tab: BrowserTab) -> Book {
-  json.decode<Book>(tab.stored(:unsent, "route-book") else panic("nothing was saved"))
-}
 
 fn click_each(tab: BrowserTab, targets: [Str]) {
   for target in targets { tab.click(target) }
@@ -44,7 +40,7 @@ test "the junction form saves what was entered" {
     has_salt_shed: true,
   })
 
-  expect saved(tab) == book
+  expect stored_book(tab) == book
 
   click_each(tab, ["Edit Eastport", "Has a salt shed"])
   fill_in(tab, [("Name", "Port"), ("Miles south on the map", "-2")])
@@ -53,7 +49,7 @@ test "the junction form saves what was entered" {
     place: Place { x: 1370, y: -200 },
   })
 
-  expect saved(tab) == book
+  expect stored_book(tab) == book
 }
 
 test "the segment form saves what was entered" {
@@ -84,7 +80,7 @@ test "the segment form saves what was entered" {
     ("Lanes toward Westfield", "3"), ("Lanes toward Quarry", "2"),
     ("Length in miles", "12.34"), ("Priority", "Collector"), ("Bridge limit in tons", "31.5"),
   ])
-  expect saved(tab) == book
+  expect stored_book(tab) == book
 }
 
 test "whichever ends are picked, lanes keep their direction, and the form saves what it shows" {
@@ -120,7 +116,7 @@ test "whichever ends are picked, lanes keep their direction, and the form saves 
       backward_lanes: toward_from,
     })
 
-    expect saved(tab) == expected
+    expect stored_book(tab) == expected
     tab.click("Undo")
   }
 }
@@ -136,7 +132,7 @@ test "the split form measures from the junction that it names" {
     accept: "Split",
   )
   _ = book.split(segment_between(book, "Loon Lake", "Eastport"), 0.61, "Marina")
-  expect saved(tab) == book
+  expect stored_book(tab) == book
 }
 
 test "the truck form saves what was entered, and leaves a retired truck retired" {
@@ -149,12 +145,12 @@ test "the truck form saves what was entered, and leaves a retired truck retired"
     ("Salt hopper in tons", "4.5"),
   ])
   _ = book.add_truck(Truck { name: "Ada", empty_weight: 12.3, hopper: 4.5 })
-  expect saved(tab) == book
+  expect stored_book(tab) == book
 
   tab.click("Edit Truck 7")
   fill_in(tab, [("Name", "Rusty"), ("Empty weight in tons", "6.7"), ("Salt hopper in tons", "8.9")])
   book.update_truck(truck_named(book, "Truck 7"), "Rusty", 6.7, 8.9)
-  expect saved(tab) == book and tab.is_visible("Restore Rusty")
+  expect stored_book(tab) == book and tab.is_visible("Restore Rusty")
 }
 
 test "the route form saves what was entered, and keeps the truck and the steps" {
@@ -190,7 +186,7 @@ test "the route form saves what was entered, and keeps the truck and the steps" 
     ("Plowing speed in mph", "17"),
     ("Driving speed in mph", "43"),
   ])
-  expect saved(tab) == book
+  expect stored_book(tab) == book
 }
 
 test "the form for targets saves what was entered, as one step to undo" {
@@ -202,16 +198,16 @@ test "the form for targets saves what was entered, as one step to undo" {
     ("Local target", "333"), ("Loading time in minutes a ton", "13"),
   ])
   book.set_timing(Timing { emergency: 41, arterial: 1440, collector: 7, local: 333, loading: 13 })
-  expect saved(tab) == book
+  expect stored_book(tab) == book
   expect tab.texts(css(".targets p")) == [
     "Targets in minutes: emergency 41, arterial 1440, collector 7, local 333. Loading takes 13 min a ton.",
   ]
 
   tab.click("Edit targets")
   fill_in(tab, [])
-  expect saved(tab) == book
+  expect stored_book(tab) == book
   tab.click("Undo")
-  expect saved(tab) == rough_county()
+  expect stored_book(tab) == rough_county()
 }
 
 test "a form saves the junction that was picked, though another has its name" {
@@ -221,7 +217,7 @@ test "a form saves the junction that was picked, though another has its name" {
   click_each(tab, ["Routes", "New route"])
   tab.press_in("Starts at", "end")
   fill_in(tab, [("Name", "Outskirts")])
-  expect saved(tab).routes.values().last()?.start == twin
+  expect stored_book(tab).routes.values().last()?.start == twin
 }
 
 test "a form changes nothing if it's saved as it opened, or is canceled" {
@@ -239,7 +235,7 @@ test "a form changes nothing if it's saved as it opened, or is canceled" {
     tab.type(css("dialog input[maxlength]"), "Mistake")
     click_each(tab, ["Cancel", clicks[clicks.size - 1]])
     fill_in(tab, [])
-    expect saved(tab) == book and tab.is_disabled("Undo")
+    expect stored_book(tab) == book and tab.is_disabled("Undo")
   }
 }
 
@@ -248,7 +244,7 @@ test "a spare's or a detour's button makes the change that's beside it" {
   tab = open_book(book)
   click_each(tab, ["Trucks", "Retire Truck 14", "Hand over to Truck 3"])
   book.retire(truck_named(book, "Truck 14"), truck_named(book, "Truck 3"))
-  expect saved(tab) == book
+  expect stored_book(tab) == book
 
   tab.click(lane("Swamp Lane, Old Mill to Cedar Swamp, southbound"))
   tab.click(css(".offer:nth-of-type(2) button"))
@@ -260,7 +256,7 @@ test "a spare's or a detour's button makes the change that's beside it" {
 
   second = copy detours.offers(book, swamp)[1]
   book.update_route(second.route, second.revised)
-  expect saved(tab) == book
+  expect stored_book(tab) == book
 }
 
 test "the route editor saves the lane, the direction and the place that were chosen" {
@@ -283,7 +279,7 @@ test "the route editor saves the lane, the direction and the place that were cho
   ]
   id = route_named(book, "Bog Run")
   book.update_route(id, Route { ..copy book.routes[id], steps })
-  expect saved(tab) == book
+  expect stored_book(tab) == book
 }
 
 test "dragging a junction changes only its place" {
@@ -292,10 +288,10 @@ test "dragging a junction changes only its place" {
   tab.drag(junction("Eastport"), junction("South Fork"))
 
   id = junction_named(book, "Eastport")
-  place = saved(tab).roads.junctions[id].place
+  place = stored_book(tab).roads.junctions[id].place
   expect (place.x - 720).abs() <= 3 and (place.y - 1070).abs() <= 3  // A pixel is 0.03 miles.
   book.update_junction(id, Junction { name: "Eastport", place, has_salt_shed: true })
-  expect saved(tab) == book
+  expect stored_book(tab) == book
 }
 
 test "Undo, Redo and a download each have the whole book" {
@@ -308,15 +304,15 @@ test "Undo, Redo and a download each have the whole book" {
   click_each(tab, ["Trucks", "Edit Truck 16"])
   fill_in(tab, [("Salt hopper in tons", "9")])
   tab.click("Undo")
-  expect saved(tab) == before
+  expect stored_book(tab) == before
   click_each(tab, ["Redo", role(:button, "Book"), "Download a copy"])
-  expect saved(tab) == after and json.decode<Book>(tab.downloads()[0].text()) == after
+  expect stored_book(tab) == after and json.decode<Book>(tab.downloads()[0].text()) == after
 }
 
 test "the book isn't replaced unless the dispatcher agrees" {
   tab = open_book(rough_county())
   for command in ["Start an empty book…", "Open the sample county…"] {
     click_each(tab, [role(:button, "Book"), command, "Cancel"])
-    expect saved(tab) == rough_county()
+    expect stored_book(tab) == rough_county()
   }
 }

@@ -1,6 +1,6 @@
 import json
 import test_tabs { BrowserTab, css, open_tab, role }
-import ./dispatcher { go_to_route }
+import ./dispatcher { clear_site_data, go_to_route, save_elsewhere, stored_text }
 import ./rough_county { route_named }
 
 with test_tabs
@@ -37,8 +37,8 @@ test "one tab can't undo or save over another's work" {
 test "a saved book that puts a heavy truck on a weak bridge isn't opened" {
   tab = open_tab("/")
   rename_truck(tab, "Truck 3", "Rusty")
-  text = tab.stored(:unsent, "route-book") else panic("nothing was saved")
-  tab.store(:unsent, "route-book", text.replace(`"bridge_limit":18`, `"bridge_limit":8`))
+  text = stored_text(tab) else panic("nothing was saved")
+  save_elsewhere(tab, text.replace(`"bridge_limit":18`, `"bridge_limit":8`))
   expect tab.is_visible(
     "The book that's saved in this browser can't be read, so this isn't it. The Book menu can download it."
   )
@@ -51,7 +51,7 @@ test "a form isn't saved over a change that this tab hadn't heard of yet" {
   }
 
   tab = open_tab("/")
-  tab.store(:unsent, "route-book", json.encode(newer), is_heard: false)
+  save_elsewhere(tab, json.encode(newer), is_heard: false)
   rename_truck(tab, "Truck 3", "Rusty")
   expect tab.is_visible("Edit Dusty")
   expect tab.is_visible("The dialog was closed, because the book changed in another tab.")
@@ -64,9 +64,9 @@ test "neither Undo nor Redo erases a change that this tab hadn't heard of yet" {
   if command == "Redo" { tab.click("Undo") }
 
   newer = json.encode(Book())
-  tab.store(:unsent, "route-book", newer, is_heard: false)
+  save_elsewhere(tab, newer, is_heard: false)
   tab.click(command)
-  expect tab.stored(:unsent, "route-book") == newer
+  expect stored_text(tab) == newer
 }
 
 const not_saved = "Your latest changes aren't saved in this browser. Download a copy from the Book menu to keep them."
@@ -92,10 +92,6 @@ test "a tab whose save failed doesn't later save over another's work, or lose it
 }
 
 const cleared = "This book isn't saved, because the browser's site data was cleared. Download a copy from the Book menu to keep it."
-
-fn clear_site_data(tab: BrowserTab, is_heard: Bool = true) {
-  for key in tab.stored_keys(:unsent) { tab.store(:unsent, key, none, is_heard: is_heard) }
-}
 
 fn warnings(tab: BrowserTab) -> List<Text> { tab.texts(css(".app > .alert")) }
 
@@ -159,7 +155,7 @@ test "after the site's data is cleared, heard or not, an open form and Undo stil
     tab.click("Undo")
   }
 
-  expect tab.stored(:unsent, "route-book") == json.encode(sample.tamarack_county())
+  expect stored_text(tab) == json.encode(sample.tamarack_county())
   expect warnings(tab).is_empty()
 }
 
@@ -193,8 +189,8 @@ test "the last copy of a book isn't lost when a new tab saves the sample" {
 test "a tab that has never had a saved book gives no warning when the site's data is cleared" {
   set_time_limit(2m)
   tab = open_tab("/")
-  if each(true, false) { tab.store(:unsent, "route-book", "last year's") }
-  tab.store(:unsent, "route-book", none)
+  if each(true, false) { save_elsewhere(tab, "last year's") }
+  save_elsewhere(tab, none)
   expect warnings(tab).is_empty() and tab.count(css(".welcome")) == 1
   tab.reload()
   expect tab.browser_messages().is_empty()
@@ -209,7 +205,7 @@ fn download_unreadable(tab: BrowserTab) -> List<Text> {
 test "a saved book that can't be read isn't lost by a change to the sample" {
   tab = open_tab("/")
   county = json.encode(sample.tamarack_county()).replace(`"bridge_limit":18`, `"bridge_limit":8`)
-  tab.store(:unsent, "route-book", county)
+  save_elsewhere(tab, county)
   tab.reload()
   rename_truck(tab, "Truck 3", "Rusty")
   expect download_unreadable(tab) == [county]
@@ -222,7 +218,7 @@ test "every unreadable book can be downloaded, however it was found and whatever
   set_time_limit(2m)
   (discovery, sequel) = (each(Discovery.all), each(Sequel.all))
   tab = open_tab("/")
-  tab.store(:unsent, "route-book", "last year's", is_heard: discovery == :heard)
+  save_elsewhere(tab, "last year's", is_heard: discovery == :heard)
   if discovery == :on_loading { tab.reload() }
 
   match sequel {
@@ -236,7 +232,7 @@ test "every unreadable book can be downloaded, however it was found and whatever
   if sequel == :change_and_reload { tab.reload() }
   expect download_unreadable(tab) == ["last year's"]
 
-  tab.store(:unsent, "route-book", "this year's")
+  save_elsewhere(tab, "this year's")
   expect download_unreadable(tab)[1..] == ["last year's", "this year's"]
 }
 

@@ -1,8 +1,7 @@
 // Two tabs work on one book, in any order, while the browser's storage fills up, empties and is
 // cleared.
-import json
 import test_tabs { BrowserTab, css, open_tab }
-import ./dispatcher { open_book }
+import ./dispatcher { open_book, save_elsewhere, stored_book, stored_text }
 import ./rules/book { Book }
 
 with test_tabs
@@ -11,16 +10,17 @@ type Deed = add | undo | redo | reload | clear_site_data
 data Turn { is_first_tab: Bool, deed: Deed, is_storage_full: Bool }
 type Turns = List<Turn> where it.size <= 8
 
-fn saved(tab: BrowserTab) -> List<Text>? {
-  book = json.decode<Book>(try tab.stored(:unsent, "route-book"))
-  book.roads.junctions.map((_, junction) => junction.name)
+// A book is known by its junctions' names, since each change here adds a junction.
+fn saved_junctions(tab: BrowserTab) -> List<Text>? {
+  if stored_text(tab) is none { return none }
+  stored_book(tab).roads.junctions.map((_, junction) => junction.name)
 }
 
-fn shown(tab: BrowserTab) -> List<Text> { tab.texts(css(".junction")) }
+fn shown_junctions(tab: BrowserTab) -> List<Text> { tab.texts(css(".junction")) }
 
 // All that a tab would lose with its book.
 fn work_in(tab: BrowserTab) -> (List<Text>, Bool, Bool) {
-  (shown(tab), tab.is_enabled("Undo"), tab.is_enabled("Redo"))
+  (shown_junctions(tab), tab.is_enabled("Undo"), tab.is_enabled("Redo"))
 }
 
 fn warns(tab: BrowserTab) -> Bool { tab.count(css(".app > .alert"), showing: "n't saved") > 0 }
@@ -43,7 +43,7 @@ fn carry_out(tab: BrowserTab, deed: Deed, name: Str) {
     }
     :clear_site_data => {
       before = work_in(tab)
-      tab.store(:unsent, "route-book", none)
+      save_elsewhere(tab, none)
       expect work_in(tab) == before
     }
   }
@@ -60,10 +60,10 @@ test "no work is lost without a warning, or saved over by a tab that hasn't seen
   var last_seen = [some(List<Text>()), some(List<Text>())], has_work = [true, true]
   for number, turn in turns {
     (actor, other) = if turn.is_first_tab { (0, 1) } else { (1, 0) }
-    (before, others_work) = (saved(tabs[actor]), work_in(tabs[other]))
+    (before, others_work) = (saved_junctions(tabs[actor]), work_in(tabs[other]))
     tabs[actor].set_storage_full(turn.is_storage_full)
     carry_out(tabs[actor], turn.deed, "{number}")
-    after = saved(tabs[actor])
+    after = saved_junctions(tabs[actor])
 
     if turn.deed == :clear_site_data {
       expect after is none
@@ -81,7 +81,7 @@ test "no work is lost without a warning, or saved over by a tab that hasn't seen
     if turn.deed == :add { has_work[actor] = true }
     if turn.deed == :reload { (last_seen[actor], has_work[actor]) = (none, false) }
     for at, tab in tabs {
-      if shown(tab) == after {
+      if shown_junctions(tab) == after {
         (last_seen[at], has_work[at]) = (after, true)
       } else {
         expect warns(tab) == has_work[at]

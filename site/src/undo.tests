@@ -1,19 +1,14 @@
 // Undo and Redo reach through every change, however many there have been.
 import json
 import test_tabs { BrowserTab, open_tab, role }
-import ./dispatcher { go_to_route }
+import ./dispatcher { go_to_route, stored_book, stored_text }
 import ./rough_county { route_named }
-import ./rules/book { Book }
 import ./sample
 
 with test_tabs
 
-fn saved(tab: BrowserTab) -> Text {
-  tab.stored(:unsent, "route-book") else panic("nothing was saved")
-}
-
 fn north_ridge_heap(tab: BrowserTab) -> Text {
-  book = json.decode<Book>(saved(tab))
+  book = stored_book(tab)
   "{book.routes[route_named(book, "North Ridge")].heap}"
 }
 
@@ -42,5 +37,5 @@ test "a book that was replaced comes back after 1,000 more changes" {
   tab.focus("Routes")
   for _ in 0..1001 { tab.press("ctrl+shift+z") }
   tab.click("Redo")
-  expect saved(tab) == json.encode(sample.tamarack_county()) and tab.is_disabled("Redo")
+  expect stored_text(tab) == json.encode(sample.tamarack_county()) and tab.is_disabled("Redo")
 }

@@ -1,7 +1,8 @@
 import json
 import test_tabs { css, open_tab }
 import ../dispatcher {
-  center, junction, lane, line_ends, open_route, share_along, spot, steps, uncovered_count,
+  center, junction, lane, line_ends, open_route, save_elsewhere, share_along, spot, steps,
+  uncovered_count,
 }
 import ../rules/route { Route }
 import ../sample
@@ -52,7 +53,7 @@ test "wherever salt runs out or a route breaks, its flag covers no name or sign"
       book.update_route(id, revised)
     }
 
-    tab.store(:unsent, "route-book", json.encode(book))
+    save_elsewhere(tab, json.encode(book))
     lettering = tab.bounding_boxes(css(".road-name, .junction text, .bridge-sign"))
     flags = tab.bounding_boxes(css(".flag rect"))
     expect flags.size >= 4

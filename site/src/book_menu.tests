@@ -1,35 +1,20 @@
-import test_tabs { BrowserTab, css, open_tab, role }
-import ./dispatcher { junction, open_route, save_elsewhere }
+import test_tabs { css, open_tab }
+import ./dispatcher {
+  choose_from_menu, click_each, download_copy, fill_in, junction, open_copy, open_route,
+  save_elsewhere,
+}
 import ./rough_county { rough_county }
 
 with test_tabs
 
-fn choose(tab: BrowserTab, command: Str) {
-  tab.click(role(:button, "Book"))
-  tab.click(command)
-}
-
-fn open_copy(tab: BrowserTab, text: Str) {
-  tab.add_file("book.json", "application/json", text.bytes)
-  tab.click(role(:button, "Book"))
-  tab.type("Open a copy…", "book.json")
-}
-
-fn fill_in(tab: BrowserTab, section: Str, button: Str, entries: [(Str, Str)]) {
-  tab.click(section)
-  tab.click(button)
-  for (label, text) in entries { tab.type(label, text) }
-  tab.click("Save")
-}
-
 test "a downloaded copy can be opened again" {
   tab = open_tab("/")
-  choose(tab, "Download a copy")
-  choose(tab, "Start an empty book…")
+  downloaded = download_copy(tab)
+  choose_from_menu(tab, "Start an empty book…")
   tab.click("Replace")
   expect tab.texts(css(".figures dd")) == ["–", "0.00", "0.00", "0 lb"]
 
-  open_copy(tab, tab.downloads()[0].text())
+  open_copy(tab, downloaded)
   tab.click("Replace")
   expect tab.texts(css(".figures dd")) == ["92%", "12.00", "10.20", "50,470 lb"]
 }
@@ -65,20 +50,21 @@ test "a file that has no ids left to give out is refused" {
 test "a county can be built from an empty book" {
   set_time_limit(2m)
   tab = open_tab("/")
-  choose(tab, "Start an empty book…")
+  choose_from_menu(tab, "Start an empty book…")
   tab.click("Replace")
   tab.click("Routes")
   expect tab.is_disabled("New route")
 
-  fill_in(tab, "Junctions", "New junction", [("Name", "Depot")])
-  fill_in(tab, "Junctions", "New junction", [("Name", "Church")])
-  fill_in(tab, "Roads", "New segment", [("Road name", "High Street")])
-  fill_in(tab, "Trucks", "New truck", [
-    ("Name", "Ada"),
-    ("Empty weight in tons", "9"),
-    ("Salt hopper in tons", "1"),
-  ])
-  fill_in(tab, "Routes", "New route", [("Name", "Town")])
+  click_each(tab, ["Junctions", "New junction"])
+  fill_in(tab, [("Name", "Depot")])
+  click_each(tab, ["Junctions", "New junction"])
+  fill_in(tab, [("Name", "Church")])
+  click_each(tab, ["Roads", "New segment"])
+  fill_in(tab, [("Road name", "High Street")])
+  click_each(tab, ["Trucks", "New truck"])
+  fill_in(tab, [("Name", "Ada"), ("Empty weight in tons", "9"), ("Salt hopper in tons", "1")])
+  click_each(tab, ["Routes", "New route"])
+  fill_in(tab, [("Name", "Town")])
   tab.click(junction("Church"))
   tab.click("To Depot")
   tab.click("Choose truck")
@@ -89,14 +75,14 @@ test "a county can be built from an empty book" {
 
 test "an empty book is ready for its first junction, even if a route was open" {
   tab = open_route("Highway")
-  choose(tab, "Start an empty book…")
+  choose_from_menu(tab, "Start an empty book…")
   tab.click("Replace")
   expect tab.attribute("Add junction", "aria-pressed") == "true"
 }
 
 test "a replacement that's refused leaves the page as it was" {
   tab = open_route("Highway")
-  choose(tab, "Start an empty book…")
+  choose_from_menu(tab, "Start an empty book…")
   save_elsewhere(tab, json.encode(rough_county()), is_heard: false)
   tab.click("Replace")
   expect tab.is_visible("The book just changed in another tab. Check it, and try again.")

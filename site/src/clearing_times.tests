@@ -1,8 +1,11 @@
 // The owner's cases for targets and late lanes. A, B and C are the inner lanes of Highway 12 that
 // the sample clears late.
 import json
-import test_tabs { BrowserTab, css, in_row, open_tab, role }
-import ./dispatcher { go_to_route, open_book, open_route, open_segment, reload_with }
+import test_tabs { BrowserTab, css, open_tab }
+import ./dispatcher {
+  click_each, edit_route, fill_in, go_to_findings, go_to_route, go_to_segment, open_book, open_copy,
+  open_route, open_segment, reload_with,
+}
 import ./rules/valley { timed_valley }
 
 with test_tabs
@@ -13,8 +16,6 @@ const lane_c = "Highway 12, eastbound lane 2 County Yard to Courthouse Cleared b
 
 // The sample, as the page saved it before it had a clock.
 const older_sample: Str = embed "older_sample.json"
-
-fn go_to_findings(tab: BrowserTab) { tab.click(css("[role=tab]:first-child")) }
 
 fn late_rows(tab: BrowserTab) -> List<Text> {
   go_to_findings(tab)
@@ -36,13 +37,6 @@ fn time_of(tab: BrowserTab, route: Str) -> Text {
   tab.texts(css(".figures dd"))[3]
 }
 
-fn set_speed(tab: BrowserTab, label: Str, mph: Str) {
-  go_to_route(tab, "Highway")
-  tab.click("Edit route")
-  tab.type(label, mph)
-  tab.click("Save")
-}
-
 fn expect_sample_times(tab: BrowserTab) {
   tab.click("Routes")
   expect tab.texts(css(".route-card small")).map(it => it.split_text(" · ").list()[2])
@@ -52,8 +46,7 @@ fn expect_sample_times(tab: BrowserTab) {
 fn set_timing(tab: BrowserTab, label: Str, minutes: Str) {
   go_to_findings(tab)
   tab.click("Edit targets")
-  tab.type(label, minutes)
-  tab.click("Save")
+  fill_in(tab, [(label, minutes)])
 }
 
 type Source = first_visit | saved_book | file
@@ -67,9 +60,7 @@ test "the sample has three late lanes, even as an older page saved it" {
     :first_visit => {}
     :saved_book => reload_with(tab, older_sample)
     :file => {
-      tab.add_file("book.json", "application/json", json.pretty(older_sample).bytes)
-      tab.click(role(:button, "Book"))
-      tab.type("Open a copy…", "book.json")
+      open_copy(tab, json.pretty(older_sample))
       tab.click("Replace")
     }
   }
@@ -98,11 +89,11 @@ test "a route and its sheet give each step's minute, and mark the late ones" {
 test "speeds and the loading time change a route's time, and losing its truck doesn't" {
   set_time_limit(2m)
   tab = open_tab("/")
-  set_speed(tab, "Plowing speed in mph", "45")
+  edit_route(tab, "Highway", [("Plowing speed in mph", "45")])
   expect time_of(tab, "Highway") == "69 min" and late_rows(tab) == ["{lane_a} 69 60 Emergency"]
 
   tab.click("Undo")
-  set_speed(tab, "Driving speed in mph", "25")
+  edit_route(tab, "Highway", [("Driving speed in mph", "25")])
   set_timing(tab, "Loading time in minutes a ton", "0")
   expect time_of(tab, "Highway") == "101 min"
 
@@ -137,12 +128,12 @@ test "a gap's time depends on the bridges that the truck may cross" {
 test "part of a minute's loading can make a lane late, and a gap with no way takes no time" {
   set_time_limit(2m)
   tab = open_book(timed_valley())
-  for target in ["Junctions", "Edit Farm", "Has a salt shed", "Save"] { tab.click(target) }
+  click_each(tab, ["Junctions", "Edit Farm", "Has a salt shed", "Save"])
   expect_valley(tab, "9", true)
 
   tab.click("Undo")
   for road in ["Long Way", "Creek Road"] {
-    for target in ["Roads", road, "Edit segment", "Delete"] { tab.click(target) }
+    click_each(tab, ["Roads", road, "Edit segment", "Delete"])
   }
 
   expect_valley(tab, "6", false)
@@ -178,8 +169,7 @@ test "each part of a split segment has its own minute, whichever way its ends ar
 
   swapped = each<(Str, Str)?>(none, ("County Yard", "Grange"), ("Grange", "Courthouse"))
   if swapped is some((from, to)) {
-    tab.click("Roads")
-    tab.click(in_row("{from} to {to}", css("button")))
+    go_to_segment(tab, "{from} to {to}")
     tab.click("Edit segment")
     tab.type("From", to)
     tab.type("To", from)

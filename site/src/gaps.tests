@@ -1,7 +1,10 @@
 // A bridge that a driver can't avoid in crossing a gap is on the route.
 import json
-import test_tabs { BrowserTab, css, in_row, open_tab, role, wait }
-import ./dispatcher { go_to_route, open_book, reload_with, save_elsewhere, steps, stored_text }
+import test_tabs { BrowserTab, css, open_tab, wait }
+import ./dispatcher {
+  fill_in, go_to_findings, go_to_route, go_to_segment, open_book, open_copy, reload_with,
+  save_elsewhere, set_heap, steps, stored_text,
+}
 import ./rules/roads { Segment }
 import ./rules/route { Route }
 import ./rules/valley { creek_road, farm, farm_lane, heavy, mill, mill_road, valley, valley_book }
@@ -16,29 +19,23 @@ const plain_gap = "Step 2: There's a gap from Mill to Farm."
 fn add_road(tab: BrowserTab, name: Str, miles: Str, limit: Str = "") {
   tab.click("Roads")
   tab.click("New segment")
-  for (label, text) in [
+  fill_in(tab, [
     ("Road name", name),
     ("From", "Mill"),
     ("To", "Farm"),
     ("Length in miles", miles),
     ("Bridge limit in tons", limit),
-  ] {
-    tab.type(label, text)
-  }
-
-  tab.click("Save")
+  ])
 }
 
 fn open_road_form(tab: BrowserTab, name: Str) {
-  tab.click("Roads")
-  tab.click(in_row(name, css("button")))
+  go_to_segment(tab, name)
   tab.click("Edit segment")
 }
 
 fn edit_road(tab: BrowserTab, name: Str, label: Str, text: Str) {
   open_road_form(tab, name)
-  tab.type(label, text)
-  tab.click("Save")
+  fill_in(tab, [(label, text)])
 }
 
 fn delete_road(tab: BrowserTab, name: Str) {
@@ -51,8 +48,6 @@ fn assign_heavy(tab: BrowserTab) {
   tab.click("Choose truck")
   tab.click("Assign Heavy")
 }
-
-fn go_to_findings(tab: BrowserTab) { tab.click(css("[role=tab]:first-child")) }
 
 // Valley's truck and figures, and then its problems.
 fn finding(tab: BrowserTab) -> List<Text> {
@@ -189,22 +184,15 @@ test "a step can't be removed or moved if that leaves a weak bridge in a gap" {
   expect steps(tab) == ["Yard to Mill", "Mill to Farm", "Farm to Orchard"]
 }
 
-fn set_heap(tab: BrowserTab, tons: Str) {
-  go_to_route(tab, "Valley")
-  tab.click("Edit route")
-  tab.type("Heap in tons", tons)
-  tab.click("Save")
-}
-
 test "a heap counts on a bridge in a gap" {
   set_time_limit(2m)
   tab = open_book(valley_book())
-  set_heap(tab, "0.1")
+  set_heap(tab, "Valley", "0.1")
   expect tab.is_visible("With the heap, Light is too heavy for the bridge on Creek Road.")
   tab.click("Cancel")
 
   add_road(tab, "Long Way", "3")
-  set_heap(tab, "0.1")
+  set_heap(tab, "Valley", "0.1")
   expect finding(tab) == [
     "Light · 2.00 mi · 10 min · 800 lb of salt",
     "{plain_gap} Don't cross the bridge on Creek Road.",
@@ -233,9 +221,7 @@ test "an older book with a weak bridge in a gap opens, without that truck" {
     :on_loading => reload_with(tab, older_book)
     :another_tab => save_elsewhere(tab, older_book)
     :file => {
-      tab.add_file("book.json", "application/json", older_book.bytes)
-      tab.click(role(:button, "Book"))
-      tab.type("Open a copy…", "book.json")
+      open_copy(tab, older_book)
       expect not tab.is_visible(heavy_came_off)
       tab.click("Replace")
     }

@@ -1,23 +1,14 @@
 // The owner's cases for heaps.
 import json
-import test_tabs { BrowserTab, css, in_row, open_tab, role }
-import ./dispatcher { go_to_route, reload_with }
+import test_tabs { BrowserTab, css, open_tab }
+import ./dispatcher {
+  click_each, download_copy, edit_route, go_to_lane, go_to_route, open_copy, reload_with, set_heap,
+}
 
 with test_tabs
 
 // The sample, as the page saved it before routes had heaps.
 const sample_before_heaps: Str = embed "sample_before_heaps.json"
-
-fn edit_route(tab: BrowserTab, route: Str, entries: [(Str, Str)]) {
-  go_to_route(tab, route)
-  tab.click("Edit route")
-  for (label, text) in entries { tab.type(label, text) }
-  tab.click("Save")
-}
-
-fn set_heap(tab: BrowserTab, route: Str, tons: Str) {
-  edit_route(tab, route, [("Heap in tons", tons)])
-}
 
 fn heap_in_form(tab: BrowserTab, route: Str) -> Text {
   go_to_route(tab, route)
@@ -28,17 +19,6 @@ fn heap_in_form(tab: BrowserTab, route: Str) -> Text {
 }
 
 fn mentions_heap(tab: BrowserTab) -> Bool { tab.screen().lower_ascii().contains("heap") }
-
-fn open_copy(tab: BrowserTab, text: Str) {
-  tab.add_file("book.json", "application/json", text.bytes)
-  tab.click(role(:button, "Book"))
-  tab.type("Open a copy…", "book.json")
-}
-
-fn open_missed_lane(tab: BrowserTab, ends: Str) {
-  tab.click(css("[role=tab]:first-child"))
-  tab.click(in_row(ends, css("button")))
-}
 
 test "a heap of 2 t gets North Ridge home, and changes none of its figures" {
   set_time_limit(2m)
@@ -59,9 +39,7 @@ test "a route and its sheet give its heap, even with no truck, and else mention 
   set_time_limit(2m)
   tab = open_tab("/")
   set_heap(tab, "North Ridge", "2.0")
-  if each(true, false) {
-    for target in ["Choose truck", "Make Truck 14 a spare"] { tab.click(target) }
-  }
+  if each(true, false) { click_each(tab, ["Choose truck", "Make Truck 14 a spare"]) }
 
   given: List<Text> = [
     "Take on a heap of 2 t above a full hopper, at the start and at each refill.",
@@ -87,10 +65,9 @@ test "a heap is undone, redone, saved and downloaded like any change" {
   tab.reload()
   expect heap_in_form(tab, "North Ridge") == "2.0"
 
-  tab.click(role(:button, "Book"))
-  tab.click("Download a copy")
+  downloaded = download_copy(tab)
   set_heap(tab, "North Ridge", "0.5")
-  open_copy(tab, tab.downloads()[0].text())
+  open_copy(tab, downloaded)
   tab.click("Replace")
   expect heap_in_form(tab, "North Ridge") == "2.0"
 }
@@ -155,7 +132,7 @@ test "in a rehearsal, a truck has the heap as it leaves and after a refill" {
   expect tab.is_visible("The hopper's lowest is 17,840 lb")
   expect tab.texts(css(".figures dd"))[3] == "111 min"
 
-  for target in ["Back", "Let it snow"] { tab.click(target) }
+  click_each(tab, ["Back", "Let it snow"])
   tab.type("Minutes since the trucks left", "30")
   expect tab.texts(css(".gauge"))[..2] == ["21,854 lb", "11,000 lb"]
   for minute in 0..=111 {
@@ -195,12 +172,12 @@ test "a route's offer comes first once its heap gives it enough salt" {
   set_time_limit(2m)
   tab = open_tab("/")
   set_heap(tab, "North Ridge", "2.5")
-  open_missed_lane(tab, "Hospital to Courthouse")
+  go_to_lane(tab, "Hospital to Courthouse")
   expect tab.texts(css(".lane-card:not(.late) .offer button"))
     == ["Add to Lakeside", "Add to West Farms", "Add to Highway"]
 
   set_heap(tab, "North Ridge", "2.6")
-  open_missed_lane(tab, "Hospital to Courthouse")
+  go_to_lane(tab, "Hospital to Courthouse")
   expect tab.texts(css(".lane-card:not(.late) .offer"))[0]
     == "Add to North Ridge 6.00 mi more Clears it at minute 46, on time. Makes no on-time lane late."
 
@@ -228,7 +205,7 @@ test "a heap isn't blamed for a bridge that the truck couldn't cross without it"
   set_time_limit(2m)
   tab = open_tab("/")
   set_heap(tab, "Highway", "0.1")
-  for target in ["To Old Mill", "To Miller Farm"] { tab.click(target) }
+  click_each(tab, ["To Old Mill", "To Miller Farm"])
   expect tab.is_visible("Truck 11 is too heavy for the bridge on Creek Road.")
 }
 

@@ -1,5 +1,5 @@
 import test_tabs { css }
-import ./dispatcher { go_to_route, open_book }
+import ./dispatcher { edit_route, go_to_route, open_book }
 import ./rules/book { Book }
 import ./rules/roads { Junction, JunctionId, Place, Segment }
 import ./rules/route { Color, Route }
@@ -80,11 +80,7 @@ test "a large county can be revised though nearly every step follows a gap" with
   (id, road) = (book.roads.segments.key_at(0), copy book.roads.segments.values()[0])
   book.update_segment(id, Segment { ..road, bridge_limit: 10 })
   tab = open_book(book)
-  go_to_route(tab, "Route 19")
-  tab.click("Edit route")
-  tab.type("Starts at", "Corner 360")
-  tab.type("Heap in tons", "3")
-  tab.click("Save")
+  edit_route(tab, "Route 19", [("Starts at", "Corner 360"), ("Heap in tons", "3")])
   expect tab.count("Close the gap") == 37
   expect tab.texts(css(".step .problem span")).filter(it => it.contains("bridge"))
     == ["There's a gap from Corner 360 to Corner 381. Don't cross the bridge on Avenue 0."]

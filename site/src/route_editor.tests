@@ -1,7 +1,8 @@
 import json
 import test_tabs { BrowserTab, css, role }
 import ./dispatcher {
-  go_to_route, junction, lane, open_book, open_route, save_elsewhere, steps, uncovered_count,
+  click_each, go_to_route, junction, lane, open_book, open_route, save_elsewhere, steps,
+  uncovered_count,
 }
 import ./rules/book { Book }
 import ./rules/roads { Junction }
@@ -185,9 +186,7 @@ test "new steps go at the end once another tab has revised that route, but not a
 
 test "undoing something other than a step leaves the chosen step chosen" {
   tab = open_route("Lakeside")
-  for target in ["Choose truck", "Assign Truck 5", "Add steps after step 8", "Undo"] {
-    tab.click(target)
-  }
+  click_each(tab, ["Choose truck", "Assign Truck 5", "Add steps after step 8", "Undo"])
 
   expect chosen_step(tab) == ["High School to South Fork"]
 }

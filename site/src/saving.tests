@@ -1,8 +1,11 @@
 // Each test makes a change on the page and the same one by the rules, and compares the whole saved
 // book. Every field gets a value of its own, so one that's dropped or swapped shows.
 import json
-import test_tabs { BrowserTab, css, in_row, role }
-import ./dispatcher { go_to_route, junction, lane, open_book, stored_book }
+import test_tabs { css, in_row }
+import ./dispatcher {
+  choose_from_menu, click_each, download_copy, fill_in, go_to_route, go_to_segment, junction, lane,
+  open_book, stored_book,
+}
 import ./rough_county { junction_named, rough_county, route_named, segment_between, truck_named }
 import ./rules/book { Book }
 import ./rules/coverage { Lane }
@@ -14,16 +17,6 @@ import ./rules/truck { Truck }
 import ./rules/village { drive, plow }
 
 with test_tabs
-
-fn click_each(tab: BrowserTab, targets: [Str]) {
-  for target in targets { tab.click(target) }
-}
-
-fn fill_in(tab: BrowserTab, entries: [(Str, Str)], accept: Str = "Save") {
-  for (label, text) in entries { tab.type(label, text) }
-  tab.click(accept)
-  expect tab.count(css("dialog")) == 0
-}
 
 test "the junction form saves what was entered" {
   var book = rough_county()
@@ -88,7 +81,7 @@ test "whichever ends are picked, lanes keep their direction, and the form saves 
   book = rough_county()
   id = segment_between(book, "County Yard", "Courthouse")
   tab = open_book(book)
-  click_each(tab, ["Roads", in_row("County Yard to Courthouse", css("button"))])
+  go_to_segment(tab, "County Yard to Courthouse")
 
   // The road has 3 lanes toward Courthouse, and 1 toward County Yard until 2 are typed.
   is_from_first = each(true, false)
@@ -231,7 +224,7 @@ test "a form changes nothing if it's saved as it opened, or is canceled" {
     ["Routes", css(".route-card strong", text: "Bog Run"), "Edit route"],
   ]
   for clicks in forms {
-    for target in clicks { tab.click(target) }
+    click_each(tab, clicks)
     tab.type(css("dialog input[maxlength]"), "Mistake")
     click_each(tab, ["Cancel", clicks[clicks.size - 1]])
     fill_in(tab, [])
@@ -305,14 +298,15 @@ test "Undo, Redo and a download each have the whole book" {
   fill_in(tab, [("Salt hopper in tons", "9")])
   tab.click("Undo")
   expect stored_book(tab) == before
-  click_each(tab, ["Redo", role(:button, "Book"), "Download a copy"])
-  expect stored_book(tab) == after and json.decode<Book>(tab.downloads()[0].text()) == after
+  tab.click("Redo")
+  expect stored_book(tab) == after and json.decode<Book>(download_copy(tab)) == after
 }
 
 test "the book isn't replaced unless the dispatcher agrees" {
   tab = open_book(rough_county())
   for command in ["Start an empty book…", "Open the sample county…"] {
-    click_each(tab, [role(:button, "Book"), command, "Cancel"])
+    choose_from_menu(tab, command)
+    tab.click("Cancel")
     expect stored_book(tab) == rough_county()
   }
 }

@@ -1,6 +1,9 @@
 import json
 import test_tabs { BrowserTab, css, open_tab, role }
-import ./dispatcher { clear_site_data, go_to_route, save_elsewhere, stored_text }
+import ./dispatcher {
+  choose_from_menu, clear_site_data, download_copy, go_to_route, save_elsewhere, set_heap,
+  stored_text,
+}
 import ./rough_county { route_named }
 
 with test_tabs
@@ -95,13 +98,6 @@ const cleared = "This book isn't saved, because the browser's site data was clea
 
 fn warnings(tab: BrowserTab) -> List<Text> { tab.texts(css(".app > .alert")) }
 
-fn set_heap(tab: BrowserTab, route: Str, tons: Str) {
-  go_to_route(tab, route)
-  tab.click("Edit route")
-  tab.type("Heap in tons", tons)
-  tab.click("Save")
-}
-
 fn shows_heap(tab: BrowserTab, route: Str, tons: Str) -> Bool {
   go_to_route(tab, route)
   tab.has_text(css(".truck-card .heap"), "a heap of {tons} t")
@@ -114,8 +110,7 @@ test "a tab keeps its book when the site's data is cleared, and saves it all at 
   clear_site_data(tab)
   expect shows_heap(tab, "North Ridge", "2") and warnings(tab) == [cleared]
 
-  for target in [role(:button, "Book"), "Download a copy"] { tab.click(target) }
-  downloaded = json.decode<Book>(tab.downloads()[0].text())
+  downloaded = json.decode<Book>(download_copy(tab))
   expect downloaded.routes[route_named(downloaded, "North Ridge")].heap == 2
   expect tab.is_enabled("Undo") and tab.stored_keys(:unsent).is_empty()
 
@@ -197,8 +192,7 @@ test "a tab that has never had a saved book gives no warning when the site's dat
 }
 
 fn download_unreadable(tab: BrowserTab) -> List<Text> {
-  tab.click(role(:button, "Book"))
-  tab.click("Download the unreadable book")
+  choose_from_menu(tab, "Download the unreadable book")
   tab.downloads().map(file => file.text())
 }
 
@@ -224,8 +218,9 @@ test "every unreadable book can be downloaded, however it was found and whatever
   match sequel {
     :change | :change_and_reload => rename_truck(tab, "Truck 3", "Rusty")
     :change_in_another_tab => rename_truck(open_tab("/"), "Truck 3", "Rusty")
-    :replace_book => for target in [role(:button, "Book"), "Start an empty book…", "Replace"] {
-      tab.click(target)
+    :replace_book => {
+      choose_from_menu(tab, "Start an empty book…")
+      tab.click("Replace")
     }
   }
 

@@ -1,7 +1,7 @@
 // Undo and Redo reach through every change, however many there have been.
 import json
-import test_tabs { BrowserTab, open_tab, role }
-import ./dispatcher { go_to_route, stored_book, stored_text }
+import test_tabs { BrowserTab, open_tab }
+import ./dispatcher { choose_from_menu, go_to_route, set_heap, stored_book, stored_text }
 import ./rough_county { route_named }
 import ./sample
 
@@ -15,12 +15,9 @@ fn north_ridge_heap(tab: BrowserTab) -> Text {
 test "a book that was replaced comes back after 1,000 more changes" {
   set_time_limit(1h)
   tab = open_tab("/")
-  go_to_route(tab, "North Ridge")
-  tab.click("Edit route")
-  tab.type("Heap in tons", "2")
-  for target in ["Save", role(:button, "Book"), "Open the sample county…", "Replace"] {
-    tab.click(target)
-  }
+  set_heap(tab, "North Ridge", "2")
+  choose_from_menu(tab, "Open the sample county…")
+  tab.click("Replace")
 
   go_to_route(tab, "Highway")
   for count in 0..1000 {

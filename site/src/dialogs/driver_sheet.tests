@@ -1,5 +1,5 @@
 import test_tabs { BrowserTab, css }
-import ../dispatcher { go_to_route, open_book, open_route }
+import ../dispatcher { click_each, go_to_route, open_book, open_route, set_heap }
 import ../rules/book { Book }
 import ../rules/roads { Junction, JunctionId, Place, Segment }
 import ../rules/route { Route }
@@ -139,9 +139,9 @@ test "a heap can send the driver the long way across, on the screen and on paper
   set_time_limit(2m)
   is_too_heavy = each(false, true)
   tab = open_route("West Farms")
-  for target in ["Remove step 9", "Remove step 2", "Edit route"] { tab.click(target) }
-  tab.type("Heap in tons", if is_too_heavy { "1.6" } else { "1.5" })
-  for target in ["Save", "Driver's sheet"] { tab.click(target) }
+  click_each(tab, ["Remove step 9", "Remove step 2"])
+  set_heap(tab, "West Farms", if is_too_heavy { "1.6" } else { "1.5" })
+  tab.click("Driver's sheet")
 
   expect tab.has_text(css("dialog p"), "30.60 mi, with")
   expect tab.has_text(css("dialog p"), "takes {if is_too_heavy { 114 } else { 86 }} min.")

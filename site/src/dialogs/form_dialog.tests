@@ -1,6 +1,6 @@
 import decimal
 import test_tabs { BrowserTab, css, in_row, open_tab }
-import ../dispatcher { open_segment }
+import ../dispatcher { click_each, open_segment }
 
 with test_tabs
 
@@ -86,7 +86,7 @@ test "every number field says what it takes, and takes just that" {
   ]
   (clicks, opener) = each(forms)
   tab = open_tab("/")
-  for target in clicks { tab.click(target) }
+  click_each(tab, clicks)
   tab.click(opener)
 
   // Any text field but the name is for a number.

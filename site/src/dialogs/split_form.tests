@@ -1,5 +1,5 @@
 import test_tabs { BrowserTab, css }
-import ../dispatcher { go_to_route, lane, open_segment, steps }
+import ../dispatcher { go_to_findings, go_to_route, lane, open_segment, steps }
 
 with test_tabs
 
@@ -78,7 +78,7 @@ test "a road that's split next to a junction still runs north and south for its 
 test "Findings gives both parts of a split road the directions that the whole had" {
   set_time_limit(2m)
   tab = split_at("Old Mill to Cedar Swamp", "Old Mill", "0.01")
-  tab.click(css("[role=tab]:first-child"))
+  go_to_findings(tab)
   expect tab.texts(css(".missed-lanes tbody button"))[2..] == [
     "Swamp Lane, southbound", "Swamp Lane, northbound",
     "Swamp Lane, southbound", "Swamp Lane, northbound",

@@ -1,16 +1,11 @@
-import test_tabs { BrowserTab, css, in_row, open_tab }
-import ../dispatcher { go_to_route, open_route, steps }
+import test_tabs { BrowserTab, css, open_tab }
+import ../dispatcher { click_each, go_to_findings, go_to_lane, go_to_route, open_route, steps }
 
 with test_tabs
 
-fn open_lane(tab: BrowserTab, ends: Str) {
-  tab.click(css("[role=tab]:first-child"))
-  tab.click(in_row(ends, css("button")))
-}
-
 // Each late lane's ends, route and minute.
 fn late_lanes(tab: BrowserTab) -> List<Text> {
-  tab.click(css("[role=tab]:first-child"))
+  go_to_findings(tab)
   tab.texts(css(".late-lanes tbody :is(small, td:nth-child(2))")).chunks(3).map(it => it.join(", "))
 }
 
@@ -19,7 +14,7 @@ const lane_c = "County Yard to Courthouse, Cleared by Highway, 90"
 
 test "a missed lane is offered first to the routes that leave the fewest lanes late" {
   tab = open_tab("/")
-  open_lane(tab, "Hospital to Courthouse")
+  go_to_lane(tab, "Hospital to Courthouse")
 
   // Lakeside's shortest detour, across its gap, would be late. North Ridge is short of salt.
   expect tab.texts(css(".lane-card:not(.late) .offer")) == [
@@ -43,7 +38,7 @@ test "a late lane only gets offers that bring it on time, and its old pass stays
   set_time_limit(2m)
   tab = open_route("Highway")
   highway = steps(tab)
-  open_lane(tab, "Courthouse to County Yard")
+  go_to_lane(tab, "Courthouse to County Yard")
   expect tab.texts(css(".lane-card:last-child .offer")) == [
     "Add to West Farms 7.20 mi more Clears it at minute 15, on time. Makes no on-time lane late.",
     "Add to Lakeside 7.20 mi more Clears it at minute 15, on time. Makes no on-time lane late.",
@@ -59,7 +54,7 @@ test "a late lane only gets offers that bring it on time, and its old pass stays
   go_to_route(tab, "Highway")
   expect steps(tab) == highway and tab.texts(css(".line:has(.badge) .marker")) == ["9", "10"]
 
-  for target in ["Undo", "Findings 9", "Edit targets"] { tab.click(target) }
+  click_each(tab, ["Undo", "Findings 9", "Edit targets"])
   tab.type("Emergency target", "8")
   tab.click("Save")
   tab.click(css(".late-lanes tbody tr:first-child button"))

@@ -1,5 +1,5 @@
 import test_tabs { BrowserTab, css, open_tab }
-import ../dispatcher { go_to_route, lane, open_segment, steps, uncovered_count }
+import ../dispatcher { go_to_findings, go_to_route, lane, open_segment, steps, uncovered_count }
 
 with test_tabs
 
@@ -114,7 +114,7 @@ test "a segment can be added and deleted, unless a route follows it" {
 
 // What Findings says of Lakeside and of School Road, and the lane-miles that are missed.
 fn school_findings(tab: BrowserTab) -> (List<Text>, List<Text>, Text) {
-  tab.click(css("[role=tab]:first-child"))
+  go_to_findings(tab)
   (
     tab.texts(css(".route-card[data-color=teal] .problem")),
     tab.texts(css("tbody button")).filter(it => it.starts_with("School Road")),

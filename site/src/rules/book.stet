@@ -1,6 +1,5 @@
 // The route book, and every way to change it. Other files can read a Book but can't write its
 // fields, so the claims below hold for every book that the page ever has.
-import json { Json }
 import ./gaps
 import ./refusal { Refusal }
 import ./roads { Junction, JunctionId, Roads, Segment, SegmentId, keeps_headings }

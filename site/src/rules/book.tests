@@ -1,3 +1,4 @@
+import json
 import ./village {
   drive, heavy, hill_road, light, main_street, medium, plow, river_road, village_with, yard,
 }

@@ -1,5 +1,5 @@
-// The owner's cases for targets and late lanes. A, B and C are the inner lanes of Highway 12 that
-// the sample clears late.
+// Targets, each step's minute and late lanes, as the page shows them. A, B and C are the inner
+// lanes of Highway 12 that the sample clears late.
 import json
 import test_tabs { BrowserTab, css, open_tab }
 import ./dispatcher {
@@ -15,7 +15,7 @@ const lane_b = "Highway 12, eastbound lane 2 Courthouse to Hospital Cleared by H
 const lane_c = "Highway 12, eastbound lane 2 County Yard to Courthouse Cleared by Highway"
 
 // The sample, as the page saved it before it had a clock.
-const older_sample: Str = embed "older_sample.json"
+const sample_before_clock: Str = embed "sample_before_clock.json"
 
 fn late_rows(tab: BrowserTab) -> List<Text> {
   go_to_findings(tab)
@@ -51,16 +51,16 @@ fn set_timing(tab: BrowserTab, label: Str, minutes: Str) {
 
 type Source = first_visit | saved_book | file
 
-test "the sample has three late lanes, even as an older page saved it" {
+test "the sample has three late lanes, even as it was saved before there was a clock" {
   set_time_limit(2m)
   tab = open_tab("/")
   source = each(Source.all)
   if source != :first_visit { set_timing(tab, "Emergency target", "200") }
   match source {
     :first_visit => {}
-    :saved_book => reload_with(tab, older_sample)
+    :saved_book => reload_with(tab, sample_before_clock)
     :file => {
-      open_copy(tab, json.pretty(older_sample))
+      open_copy(tab, json.pretty(sample_before_clock))
       tab.click("Replace")
     }
   }

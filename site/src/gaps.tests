@@ -202,26 +202,27 @@ test "a heap counts on a bridge in a gap" {
   expect tab.is_visible("Light came off Valley. It's now too heavy for the bridge on Creek Road.")
 }
 
-// The valley with Heavy on the route, as the page saved it before it weighed gaps.
-const older_book = `{"roads":{"junctions":[[1,{"name":"Yard","place":{"x":0,"y":0},"has_salt_shed":true}],[2,{"name":"Mill","place":{"x":100,"y":0},"has_salt_shed":false}],[3,{"name":"Farm","place":{"x":200,"y":0},"has_salt_shed":false}],[4,{"name":"Orchard","place":{"x":300,"y":0},"has_salt_shed":false}]],"segments":[[5,{"name":"Mill Road","from":1,"to":2,"length":1.00,"forward_lanes":1,"backward_lanes":1,"priority":"local"}],[6,{"name":"Creek Road","from":2,"to":3,"length":1.00,"forward_lanes":1,"backward_lanes":1,"priority":"local","bridge_limit":20.0}],[7,{"name":"Farm Lane","from":3,"to":4,"length":1.00,"forward_lanes":1,"backward_lanes":1,"priority":"local"}]],"next_id":8},"trucks":[[1,{"name":"Light","empty_weight":15.0,"hopper":5.0,"is_retired":false}],[2,{"name":"Heavy","empty_weight":15.1,"hopper":5.0,"is_retired":false}]],"routes":[[3,{"name":"Valley","start":1,"color":"blue","salt_rate":400,"truck":2,"steps":[{"segment":5,"direction":"forward","blade":{"down":1}},{"segment":7,"direction":"forward","blade":{"down":1}}]}]],"next_id":4}`
+// The valley with Heavy on the route, as the page saved it before a bridge in a gap counted.
+// That was also before the clock and heaps.
+const valley_before_gap_rule = `{"roads":{"junctions":[[1,{"name":"Yard","place":{"x":0,"y":0},"has_salt_shed":true}],[2,{"name":"Mill","place":{"x":100,"y":0},"has_salt_shed":false}],[3,{"name":"Farm","place":{"x":200,"y":0},"has_salt_shed":false}],[4,{"name":"Orchard","place":{"x":300,"y":0},"has_salt_shed":false}]],"segments":[[5,{"name":"Mill Road","from":1,"to":2,"length":1.00,"forward_lanes":1,"backward_lanes":1,"priority":"local"}],[6,{"name":"Creek Road","from":2,"to":3,"length":1.00,"forward_lanes":1,"backward_lanes":1,"priority":"local","bridge_limit":20.0}],[7,{"name":"Farm Lane","from":3,"to":4,"length":1.00,"forward_lanes":1,"backward_lanes":1,"priority":"local"}]],"next_id":8},"trucks":[[1,{"name":"Light","empty_weight":15.0,"hopper":5.0,"is_retired":false}],[2,{"name":"Heavy","empty_weight":15.1,"hopper":5.0,"is_retired":false}]],"routes":[[3,{"name":"Valley","start":1,"color":"blue","salt_rate":400,"truck":2,"steps":[{"segment":5,"direction":"forward","blade":{"down":1}},{"segment":7,"direction":"forward","blade":{"down":1}}]}]],"next_id":4}`
 
 test "a book is saved as older versions of the page did, with its heaps, speeds and timing added" {
   timing = `"timing":{"emergency":60,"arterial":90,"collector":120,"local":180,"loading":2}`
   expect json.encode(valley_book())
-    == older_book
+    == valley_before_gap_rule
       .replace(`"truck":2`, `"heap":0.0,"plowing_speed":25,"driving_speed":35,"truck":1`)
       .replace(`"next_id":4`, `"next_id":4,` + timing)
 }
 
 type Source = on_loading | another_tab | file
 
-test "an older book with a weak bridge in a gap opens, without that truck" {
+test "a book that was saved with a weak bridge in a gap opens, without that truck" {
   tab = open_tab("/")
   match each(Source.all) {
-    :on_loading => reload_with(tab, older_book)
-    :another_tab => save_elsewhere(tab, older_book)
+    :on_loading => reload_with(tab, valley_before_gap_rule)
+    :another_tab => save_elsewhere(tab, valley_before_gap_rule)
     :file => {
-      open_copy(tab, older_book)
+      open_copy(tab, valley_before_gap_rule)
       expect not tab.is_visible(heavy_came_off)
       tab.click("Replace")
     }

@@ -1,4 +1,4 @@
-// The owner's cases for heaps.
+// What a route's heap does to its salt, its spares, its offers and its bridges, and how it's saved.
 import json
 import test_tabs { BrowserTab, css, open_tab }
 import ./dispatcher {

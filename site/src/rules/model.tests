@@ -200,7 +200,7 @@ fn Time.after_going(self, length: Miles, mph: Int) -> Time { @plus(length.units 
 
 fn Time.rounded_up(self) -> Int { (@above + @below - 1) / @below }
 
-// When each step is done, by the ticket's words. `between` is `distances` for the route's truck.
+// When each step is done, by README's rules. `between` is `distances` for the route's truck.
 fn step_times(book: Book, route: Route, between: Between) -> List<Time> {
   var now = Time {}, here = route.start, called_for = 0, times = List<Time>()
   for step in route.steps {

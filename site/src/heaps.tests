@@ -218,3 +218,17 @@ test "a spare is weighed with the heap" {
   expect tab.texts(css(".spares li")).any(it => it.starts_with("Truck 21") and it.contains(verdict))
   expect tab.is_visible("Assign Truck 21") == (heap == "1")
 }
+
+test "any hopper is only said to do if the route has a heap, though it spreads no salt" {
+  set_time_limit(2m)
+  tab = open_tab("/")
+  edit_route(tab, "Highway", [("Salt in lb per lane-mile", "0")])
+  tab.click("Choose truck")
+  expect tab.texts(css("dialog p")) == ["Highway needs a hopper that holds 0 lb."]
+
+  tab.click("Cancel")
+  set_heap(tab, "Highway", "0.1")
+  tab.click("Choose truck")
+  expect tab.texts(css("dialog p"))
+    == ["The heap alone is enough for Highway, so any hopper will do."]
+}

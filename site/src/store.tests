@@ -1,8 +1,8 @@
 import json
 import test_tabs { BrowserTab, css, open_tab, role }
 import ./dispatcher {
-  choose_from_menu, clear_site_data, download_copy, go_to_route, save_elsewhere, set_heap,
-  stored_text,
+  choose_from_menu, clear_site_data, click_each, download_copy, go_to_route, save_elsewhere,
+  set_heap, stored_text,
 }
 import ./rough_county { route_named }
 
@@ -179,6 +179,26 @@ test "the last copy of a book isn't lost when a new tab saves the sample" {
   first.click("Undo")
   expect first.is_visible("Edit Rusty") and warnings(first) == [cleared]
   expect second.is_visible("Edit Dusty") and warnings(second).is_empty()
+}
+
+const lacks_changes =
+  "Another tab has saved changes that this one lacks. Download a copy of this book, and reload."
+
+test "a tab whose book was cleared says why it takes no change once another has saved" {
+  set_time_limit(2m)
+  first = open_tab("/")
+  set_heap(first, "North Ridge", "2")
+  clear_site_data(first)
+  set_heap(open_tab("/"), "Highway", "1")
+
+  set_heap(first, "North Ridge", "3")
+  expect first.texts(css("dialog .alert")) == [lacks_changes] and first.count(css(".toast")) == 0
+  click_each(first, ["Cancel", "Undo"])
+  expect first.count(css(".toast", showing: lacks_changes)) == 1
+
+  downloaded = json.decode<Book>(download_copy(first))
+  expect downloaded.routes[route_named(downloaded, "North Ridge")].heap == 2
+  expect downloaded.routes[route_named(downloaded, "Highway")].heap == 0
 }
 
 test "a tab that has never had a saved book gives no warning when the site's data is cleared" {

@@ -1,6 +1,6 @@
 import decimal
 import test_tabs { BrowserTab, css, in_row, open_tab }
-import ../dispatcher { click_each, open_segment }
+import ../dispatcher { click_each, open_segment, stored_text, try_saving }
 
 with test_tabs
 
@@ -115,4 +115,25 @@ test "a bad target isn't saved, and the form says what it takes" {
   expect tab.texts(css("#emergency-hint")) == ["Takes 1 to 1440 minutes, in whole numbers."]
   tab.click("Cancel")
   expect tab.is_disabled("Undo")
+}
+
+test "a number field that holds only a space keeps its form open, and changes nothing" {
+  set_time_limit(2m)
+  creek_road = in_row("Creek Road", css("button"))
+  fields: List<(List<Text>, Text)> = [
+    (
+      ["Routes", css(".route-card strong", text: "Highway"), "Edit route"],
+      "Salt in lb per lane-mile",
+    ),
+    (["Roads", creek_road, "Edit segment"], "Length in miles"),
+    (["Roads", creek_road, "Edit segment"], "Lanes toward Old Mill"),
+    (["Junctions", "Edit Quarry"], "Miles east on the map"),
+  ]
+  (clicks, label) = each(fields)
+  tab = open_tab("/")
+  click_each(tab, clicks)
+  try_saving(tab, [(label, " ")])
+  expect tab.count(css("dialog")) == 1
+  tab.click("Cancel")
+  expect tab.is_disabled("Undo") and stored_text(tab) is none
 }

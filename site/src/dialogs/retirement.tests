@@ -45,3 +45,17 @@ test "a spare only needs salt for the longest stretch between sheds" {
   expect tab.is_visible("Highway needs a hopper that holds 4,160 lb.")
   expect tab.texts(css(".spares .status")) == ["Can take it", "Can take it", "Can take it"]
 }
+
+test "a spare has no work to hand over, and the page says when there are none left" {
+  set_time_limit(2m)
+  tab = open_tab("/")
+  tab.click("Trucks")
+  for spare in ["Truck 21", "Truck 5", "Truck 3"] {
+    tab.click("Retire {spare}")
+    expect tab.texts(css("dialog p")) == ["It's a spare, so it has no work to hand over."]
+    tab.click("Retire it")
+  }
+
+  tab.click("Retire Truck 11")
+  expect tab.texts(css("dialog .alert")) == ["There are no spare trucks."]
+}

@@ -1,5 +1,5 @@
 import test_tabs { css, open_tab }
-import ../dispatcher { go_to_route, junction, lane }
+import ../dispatcher { click_each, fill_in, go_to_route, junction, lane, steps }
 
 with test_tabs
 
@@ -41,4 +41,22 @@ test "a junction's form says that moving it can change a driver's directions" {
   tab.type("Miles east on the map", "14")
   tab.click("Save")
   expect tab.count(lane("Lake Road, Loon Lake to Eastport, eastbound")) == 1
+}
+
+test "a route can start at a junction with no road, which it can't leave and which then stays" {
+  set_time_limit(2m)
+  tab = open_tab("/")
+  click_each(tab, ["Junctions", "New junction"])
+  fill_in(tab, [("Name", "Airfield")])
+  click_each(tab, ["Routes", "New route"])
+  fill_in(tab, [("Name", "Runway"), ("Starts at", "Airfield")])
+  expect tab.is_visible("No road leaves this junction.")
+
+  tab.click(junction("County Yard"))
+  expect steps(tab).is_empty()
+  expect tab.count(css(".toast", showing: "No roads that this route's truck may use lead there."))
+    == 1
+
+  click_each(tab, ["Junctions", "Edit Airfield", "Delete"])
+  expect tab.texts(css("dialog .alert")) == ["Runway still starts at this junction."]
 }

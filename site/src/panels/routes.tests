@@ -1,5 +1,5 @@
 import test_tabs { css, open_tab }
-import ../dispatcher { open_route, uncovered_count }
+import ../dispatcher { click_each, open_route, uncovered_count }
 
 with test_tabs
 
@@ -65,4 +65,21 @@ test "moving a route's start leaves a gap before its first step" {
   tab.type("Starts at", "Eastport")
   tab.click("Save")
   expect tab.is_visible("There's a gap from Eastport to County Yard.")
+}
+
+test "a truck doesn't refill where a gap begins, so removing a step can call for a bigger hopper" {
+  set_time_limit(2m)
+  tab = open_route("Highway")
+  expect tab.is_visible("Refill at Eastport")
+  tab.click("Choose truck")
+  expect tab.is_visible("Highway needs a hopper that holds 4,160 lb.")
+
+  click_each(tab, ["Cancel", "Remove step 4"])
+  expect not tab.is_visible("Refill at Eastport")
+  figures = tab.texts(css(".figures dd"))
+  expect figures[0] == "38.20 mi" and figures[3] == "107 min"
+  tab.click("Choose truck")
+  expect tab.is_visible("Highway needs a hopper that holds 6,800 lb.")
+  expect tab.texts(css(".spares li:last-child :is(strong, .status)"))
+    == ["Truck 3", "Runs out of salt at mile 15.00"]
 }

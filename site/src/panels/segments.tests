@@ -1,5 +1,7 @@
 import test_tabs { BrowserTab, css, open_tab }
-import ../dispatcher { go_to_findings, go_to_route, lane, open_segment, steps, uncovered_count }
+import ../dispatcher {
+  go_to_findings, go_to_route, lane, open_segment, steps, try_saving, uncovered_count,
+}
 
 with test_tabs
 
@@ -159,4 +161,13 @@ test "an end that moves to the other box keeps its part in each step" {
   go_to_route(tab, "Lakeside")
   expect steps(tab)[1] == "Cedar Swamp to High School"
   expect steps(tab)[9] == "High School to Cedar Swamp"
+}
+
+test "a segment with no lanes is refused in its form" {
+  tab = open_segment("Old Mill to Cedar Swamp")
+  tab.click("Edit segment")
+  try_saving(tab, [("Lanes toward Old Mill", "0"), ("Lanes toward Cedar Swamp", "0")])
+  expect tab.texts(css("dialog .alert")) == ["A segment needs at least one lane."]
+  tab.click("Cancel")
+  expect tab.is_disabled("Undo")
 }

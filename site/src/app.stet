@@ -6,6 +6,7 @@ import widgets/shortcuts { Command }
 import widgets/toasts
 import widgets/tooltips
 import ./dialogs/open_dialog { OpenDialog }
+import ./history
 import ./map/county_map { CountyMap }
 import ./panels/side_panel { SidePanel }
 import ./store
@@ -36,8 +37,8 @@ const commands = [
 
 fn run(shortcut: Shortcut) {
   match shortcut {
-    :undo => store.step_back()
-    :redo => store.step_forward()
+    :undo => history.step_back()
+    :redo => history.step_forward()
   }
 }
 

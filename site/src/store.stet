@@ -1,17 +1,13 @@
 // The book that's open, which is saved in the browser after every change.
 import router
 import storage
-import extra/undo { History }
 import widgets/toasts
 import ./dialogs/released
+import ./history
 import ./navigation
-import ./problems
-import ./route_editor
-import ./rules/coverage
 import ./rules/book { Book }
-import ./rules/lateness
 import ./rules/refusal { Refusal }
-import ./rules/route { Route, RouteId, Step }
+import ./rules/route { Route, RouteId }
 import ./rules/saved_book { SavedBook }
 import ./sample
 
@@ -38,12 +34,6 @@ pub var is_cleared = false
 
 var has_set_aside = not set_aside_texts().is_empty()
 
-// What Undo and Redo bring back.
-data Version { book: Book, mark: route_editor.Mark? }
-
-// No step is ever forgotten. Versions share the parts of the book that a change left alone.
-var history = History<Version>.new(max_steps: Size.largest())
-
 live opened: SavedBook = @own else @stand_in
 
 pub live book = Book.from_saved(@opened)
@@ -51,21 +41,7 @@ pub live is_first_visit = @own is none
 pub live is_unreadable = @saved.is_unreadable
 pub live has_unreadable_text = @is_unreadable or @has_set_aside
 pub live is_unsaved = @saved.has_failed or @is_cleared
-pub live can_undo = @history.can_undo()
-pub live can_redo = @history.can_redo()
-
-live clearing = lateness.clearing(@book)
-
-pub live passes = @clearing.passes
-pub live late = @clearing.late
-live late_set = Set.of(@late)
-pub live uncovered = coverage.uncovered_lanes(@book)
 pub live route_ids = @book.routes.keys().sorted()
-pub live problem_count = @book.routes.values().sum(route => problems.of_route(@book, route).size)
-
-pub fn plows_late_lane(step: Step) -> Bool {
-  coverage.plowed_lane(step) is some(lane) and @late_set.has(lane)
-}
 
 task guard_unsaved_changes {
   run while @is_unsaved
@@ -87,7 +63,7 @@ pub fn change<R: Owned>(make: fn(edit Book) -> R fails Refusal) -> R fails Refus
   var changed = copy @book
   outcome = make(edit changed)
   if changed != @book {
-    @history.record(this_version())
+    history.record()
     save(changed)
   }
 
@@ -112,25 +88,6 @@ pub fn revise(id: RouteId, make: fn(edit Route) fails Refusal) -> Bool {
   })
 }
 
-pub fn step_back() {
-  check_up_to_date() catch refusal { return warn_of(refusal) }
-  var restored = this_version()
-  if @history.undo(edit restored) { restore(restored) }
-}
-
-pub fn step_forward() {
-  check_up_to_date() catch refusal { return warn_of(refusal) }
-  var restored = this_version()
-  if @history.redo(edit restored) { restore(restored) }
-}
-
-fn this_version() -> Version { Version { book: @book, mark: route_editor.mark } }
-
-fn restore(version: Version) {
-  save(version.book)
-  route_editor.restore_mark(version.mark)
-}
-
 // Each saved book that couldn't be read, as it was saved.
 pub fn unreadable_texts() -> List<Text> {
   var texts = set_aside_texts()
@@ -146,7 +103,7 @@ fn set_aside_texts() -> List<Text> {
 
 // A change is asked for with this book on the screen, and may be wrong for a newer one. Once a
 // save has failed, the slot stops hearing of other tabs, so the text has to be compared.
-fn check_up_to_date() {
+pub fn check_up_to_date() {
   on_screen = copy @book
   @saved.read_again()
   if on_screen != @book { fail Refusal.changed_elsewhere }
@@ -155,7 +112,7 @@ fn check_up_to_date() {
   }
 }
 
-fn save(next: Book) {
+pub fn save(next: Book) {
   @own = SavedBook.of(next)
   @saved.set(@opened)
   @has_set_aside = not set_aside_texts().is_empty()
@@ -164,7 +121,7 @@ fn save(next: Book) {
 
 fn saved_text() -> Text? { Storage.get(:unsent, storage_key) }
 
-fn warn_of(refusal: Refusal) { toasts.show(refusal.explain(), kind: :warning) }
+pub fn warn_of(refusal: Refusal) { toasts.show(refusal.explain(), kind: :warning) }
 
 // What the browser holds has changed. A book that's only in this tab is never given up for that.
 fn catch_up() {
@@ -181,7 +138,7 @@ fn catch_up() {
 // Undoing, or saving a form that was filled from the older book, would erase the other tab's work.
 fn follow_other_tab() {
   (@own, @known_text) = (@saved.found, saved_text())
-  @history.clear()
+  history.clear()
   if navigation.dialog is not none {
     navigation.close_dialog()
     toasts.show("The dialog was closed, because the book changed in another tab.", duration: 0s)

@@ -1,8 +1,8 @@
 // The page's title, and the commands that act on the whole book.
 import icons { Icon }
 import ./book_menu { BookMenu }
+import ./history
 import ./panels/parts { IconButton }
-import ./store
 
 pub view TopBar() {
   <header class="top-bar">
@@ -10,14 +10,14 @@ pub view TopBar() {
     <IconButton
       label="Undo"
       icon={icons.undo_2}
-      disabled={not store.can_undo}
-      on.click={store.step_back()}
+      disabled={not history.can_undo}
+      on.click={history.step_back()}
     />
     <IconButton
       label="Redo"
       icon={icons.redo_2}
-      disabled={not store.can_redo}
-      on.click={store.step_forward()}
+      disabled={not history.can_redo}
+      on.click={history.step_forward()}
     />
     <BookMenu/>
   </header>

@@ -3,6 +3,7 @@ import fields
 import icons { Icon }
 import extra/data_table
 import widgets/dialog
+import ../book_findings
 import ../navigation
 import ../problems
 import ../rules/clock { Leg }
@@ -29,7 +30,7 @@ fn row_of(roads: Roads, route: Route, position: Size, leg: Leg) -> Row {
   segment = roads.segments[step.segment]
 
   var notes = List<Text>()
-  if store.plows_late_lane(step) { notes.push("Late.") }
+  if book_findings.plows_late_lane(step) { notes.push("Late.") }
   if position > 0 and salt.refills_before(roads, step) { notes.push("Refill first.") }
   if segment.bridge_limit is some(limit) { notes.push("Bridge, {words.tons(limit)}.") }
 

@@ -1,6 +1,7 @@
 // The roads, with a stripe for each lane, and the junctions between them. The empty
 // `on.pointermove` handlers make a drag follow the pointer even outside the map.
 import icons { Icon }
+import ../book_findings
 import ../navigation
 import ../rules/coverage { Lane }
 import ../rules/roads { Junction, JunctionId, Segment, SegmentId }
@@ -61,7 +62,7 @@ view LaneStripe(lane: Lane) {
   roads = store.book.roads
   line = camera.drawing.lane_line(lane)
   arrow = line.at(0.5)
-  color = store.passes.get(lane).map(pass => store.book.routes[pass.route].color)
+  color = book_findings.passes.get(lane).map(pass => store.book.routes[pass.route].color)
   label =
     "{words.segment(roads, lane.segment, direction: lane.direction)}, {words.lane(roads, lane)}"
 
@@ -89,7 +90,7 @@ view LaneStripe(lane: Lane) {
 // Dots along the lane that the step plows, if that's late. Whatever paints a lane draws these on
 // it.
 pub view LateMark(step: Step) {
-  if store.plows_late_lane(step) {
+  if book_findings.plows_late_lane(step) {
     Line { from, to } = camera.drawing.step_line(step)
     <g class="late-mark">
       <path class="rim" d="M{from.x} {from.y} L{to.x} {to.y}"/>

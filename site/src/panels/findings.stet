@@ -1,5 +1,6 @@
 // What has to be mended before the first snow: routes with problems, and missed or late lanes.
 import icons { Icon }
+import ../book_findings
 import ../navigation
 import ../problems
 import ../rules/coverage
@@ -22,7 +23,7 @@ pub view Findings() {
     <h2>"Routes to mend"</h2>
     if store.book.routes.is_empty() {
       <p class="muted">"There are no routes yet."</p>
-    } else if store.problem_count == 0 {
+    } else if book_findings.problem_count == 0 {
       <p class="all-clear">
         <Icon name={icons.circle_check}/>
         "Every route is unbroken, and has a truck with enough salt."
@@ -41,7 +42,7 @@ pub view Findings() {
       <p class="muted">
         "There are no roads yet. Add two junctions on the map, and then a road between them."
       </p>
-    } else if store.uncovered.is_empty() {
+    } else if book_findings.uncovered.is_empty() {
       <p class="all-clear">
         <Icon name={icons.circle_check}/>"Every lane gets plowed. Let it snow."
       </p>
@@ -51,14 +52,14 @@ pub view Findings() {
   </section>
   <section class="stack late-lanes">
     <h2>
-      if store.late.is_empty() {
+      if book_findings.late.is_empty() {
         "No late lanes"
       } else {
-        {store.late.size.with_noun("late lane", "late lanes")}
+        {book_findings.late.size.with_noun("late lane", "late lanes")}
       }
     </h2>
     <Targets/>
-    if not store.late.is_empty() { <LateLanes/> }
+    if not book_findings.late.is_empty() { <LateLanes/> }
   </section>
 }
 
@@ -84,14 +85,14 @@ view Totals() {
     </div>
     <div>
       <dt>"Lane-miles missed"</dt>
-      <dd class.danger={not store.uncovered.is_empty()}>
-        "{coverage.lane_miles(book.roads, store.uncovered)}"
+      <dd class.danger={not book_findings.uncovered.is_empty()}>
+        "{coverage.lane_miles(book.roads, book_findings.uncovered)}"
       </dd>
     </div>
     <div>
       <dt>"Lane-miles late"</dt>
-      <dd class.warning={not store.late.is_empty()}>
-        "{coverage.lane_miles(book.roads, store.late)}"
+      <dd class.warning={not book_findings.late.is_empty()}>
+        "{coverage.lane_miles(book.roads, book_findings.late)}"
       </dd>
     </div>
     <div><dt>"Salt for all routes"</dt><dd>{words.pounds(salt.for_all_routes(book))}</dd></div>

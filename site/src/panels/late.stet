@@ -1,6 +1,7 @@
 // The table of lanes that are cleared after their targets, by priority and then latest first.
 import fields
 import extra/data_table
+import ../book_findings
 import ../navigation
 import ../rules/book { Book }
 import ../rules/coverage { Lane }
@@ -36,7 +37,7 @@ fn row_of(book: Book, lane: Lane, pass: Pass) -> Row {
 }
 
 pub view LateLanes() {
-  live rows = store.late.map(lane => row_of(store.book, lane, store.passes[lane]))
+  live rows = book_findings.late.map(lane => row_of(store.book, lane, book_findings.passes[lane]))
   live columns = [
     data_table.column("road", "Lane", sortable: false, cell_class: "wrap"),
     data_table.column("minute", "Minute", sortable: false),

@@ -1,5 +1,6 @@
 // One road segment: its figures, and who clears each of its lanes.
 import icons { Icon }
+import ../book_findings
 import ../navigation
 import ../rules/coverage { Lane }
 import ../rules/lateness
@@ -44,12 +45,12 @@ pub view SegmentDetail(id: SegmentId) {
 }
 
 view LaneCard(lane: Lane) {
-  is_late = store.late.has(lane)
+  is_late = book_findings.late.has(lane)
 
   <div class="lane-card stack" class.late={is_late}>
     <p>
       <strong>{words.capitalized(words.lane(store.book.roads, lane))}</strong>
-      if store.passes.get(lane) is some(pass) {
+      if book_findings.passes.get(lane) is some(pass) {
         route = store.book.routes[pass.route]
         <span class="dotted" data-color={route.color}>
           "Cleared by {route.name} at minute {pass.minute}"
@@ -61,6 +62,6 @@ view LaneCard(lane: Lane) {
     if is_late {
       <p class="warning">"Late. Its target is {lateness.target_of(store.book, lane)} min."</p>
     }
-    if is_late or not store.passes.has(lane) { <Offers lane={lane} is_late={is_late}/> }
+    if is_late or not book_findings.passes.has(lane) { <Offers lane={lane} is_late={is_late}/> }
   </div>
 }

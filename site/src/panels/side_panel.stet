@@ -1,7 +1,7 @@
 // The book's sections, as tabs.
 import widgets/tabs
+import ../book_findings
 import ../navigation { Section }
-import ../store
 import ./findings { Findings }
 import ./junctions { Junctions }
 import ./route_detail { RouteDetail }
@@ -11,7 +11,8 @@ import ./segments { Segments }
 import ./trucks { Trucks }
 
 pub view SidePanel() {
-  live finding_count = store.problem_count + store.uncovered.size + store.late.size
+  live finding_count =
+    book_findings.problem_count + book_findings.uncovered.size + book_findings.late.size
 
   <div class="side-panel">
     <tabs.Tabs

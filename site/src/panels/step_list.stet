@@ -1,6 +1,7 @@
 // The steps of the route that's open, which can be changed, removed and put in order.
 import icons { Icon }
 import extra/sortable { Sortable }
+import ../book_findings
 import ../problems
 import ../route_editor
 import ../rules/clock { Leg }
@@ -104,7 +105,7 @@ view StepLine(position: Size, step: Step, minute: Int) {
       </small>
       <span class="done">
         <span>"Done at {minute} min"</span>
-        if store.plows_late_lane(step) { <span class="badge warning">"Late"</span> }
+        if book_findings.plows_late_lane(step) { <span class="badge warning">"Late"</span> }
       </span>
     </div>
     <BladeField

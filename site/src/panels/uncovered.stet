@@ -1,6 +1,7 @@
 // The table of lanes that nobody clears, with the most urgent first.
 import fields
 import extra/data_table
+import ../book_findings
 import ../navigation
 import ../rules/book { Book }
 import ../rules/coverage { Lane }
@@ -34,7 +35,7 @@ fn row_of(book: Book, lane: Lane) -> Row {
 }
 
 pub view UncoveredLanes() {
-  live rows = store.uncovered.map(lane => row_of(store.book, lane))
+  live rows = book_findings.uncovered.map(lane => row_of(store.book, lane))
   live columns = [
     data_table.column("road", "Lane", sortable: false, cell_class: "wrap"),
     data_table.column("priority", "Priority", sortable: false),

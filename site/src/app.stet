@@ -9,7 +9,7 @@ import ./dialogs/open_dialog { OpenDialog }
 import ./history
 import ./map/county_map { CountyMap }
 import ./panels/side_panel { SidePanel }
-import ./store
+import ./persistence
 import ./top_bar { TopBar }
 
 const side_by_side = [
@@ -50,16 +50,16 @@ view Page() {
     on.keydown={if @listener.press(event, commands) is some(shortcut) { run(shortcut) }}
   >
     <TopBar/>
-    if store.is_unreadable {
+    if persistence.is_unreadable {
       <p class="alert warning" role="alert">
         "The book that's saved in this browser can't be read, so this isn't it. The Book menu can download it."
       </p>
     }
-    if store.is_cleared {
+    if persistence.status == :cleared {
       <p class="alert danger" role="alert">
         "This book isn't saved, because the browser's site data was cleared. Download a copy from the Book menu to keep it."
       </p>
-    } else if store.is_unsaved {
+    } else if persistence.status == :save_failed {
       <p class="alert danger" role="alert">
         "Your latest changes aren't saved in this browser. Download a copy from the Book menu to keep them."
       </p>

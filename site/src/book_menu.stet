@@ -16,6 +16,7 @@ import ./rules/book_file
 import ./rules/saved_book { SavedBook }
 import ./sample
 import ./store
+import ./unreadable_books
 
 fn download() {
   Files.download(File([json.pretty(json.encode(store.book))], "route-book.json"))
@@ -23,7 +24,7 @@ fn download() {
 }
 
 fn download_unreadable() {
-  for text in store.unreadable_texts() {
+  for text in unreadable_books.texts() {
     Files.download(File([text], "unreadable-route-book.json"))
   }
 
@@ -73,7 +74,7 @@ pub view BookMenu() {
     <button class="ghost" on.click={download()}>
       <Icon name={icons.download}/>"Download a copy"
     </button>
-    if store.has_unreadable_text {
+    if unreadable_books.exist {
       <button class="ghost" on.click={download_unreadable()}>
         <Icon name={icons.download}/>"Download the unreadable book"
       </button>

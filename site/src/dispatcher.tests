@@ -65,6 +65,11 @@ pub fn set_heap(tab: BrowserTab, route: Str, tons: Str) {
   edit_route(tab, route, [("Heap in tons", tons)])
 }
 
+pub fn rename_truck(tab: BrowserTab, from: Str, to: Str) {
+  click_each(tab, ["Trucks", "Edit {from}"])
+  try_saving(tab, [("Name", to)])
+}
+
 pub fn choose_from_menu(tab: BrowserTab, command: Str) {
   click_each(tab, [role(:button, "Book"), command])
 }

@@ -2,8 +2,8 @@
 import json
 import test_tabs { BrowserTab, css, open_tab, wait }
 import ./dispatcher {
-  fill_in, go_to_findings, go_to_route, go_to_segment, open_book, open_copy, reload_with,
-  save_elsewhere, set_heap, steps, stored_text,
+  clear_site_data, fill_in, go_to_findings, go_to_route, go_to_segment, open_book, open_copy,
+  reload_with, save_elsewhere, set_heap, steps, stored_text,
 }
 import ./rules/roads { Segment }
 import ./rules/route { Route }
@@ -232,4 +232,13 @@ test "a book that was saved with a weak bridge in a gap opens, without that truc
   expect_truck(tab, "No truck")
   go_to_route(tab, "Valley")
   expect steps(tab) == ["Yard to Mill", "Farm to Orchard"]
+}
+
+test "clearing the site's data doesn't repeat the notice that a truck came off" {
+  tab = open_tab("/")
+  reload_with(tab, valley_before_gap_rule)
+  expect tab.is_visible(heavy_came_off)
+  wait(20s)
+  clear_site_data(tab)
+  expect tab.count(css(".app > .alert")) == 1 and not tab.is_visible(heavy_came_off)
 }

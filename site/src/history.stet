@@ -1,5 +1,6 @@
 // Undo and Redo, which reach through every change that this tab has made.
 import extra/undo { History }
+import ./persistence
 import ./route_editor
 import ./rules/book { Book }
 import ./store
@@ -19,13 +20,13 @@ pub fn record() { @versions.record(this_version()) }
 pub fn clear() { @versions.clear() }
 
 pub fn step_back() {
-  store.check_up_to_date() catch refusal { return store.warn_of(refusal) }
+  persistence.check_up_to_date() catch refusal { return store.warn_of(refusal) }
   var restored = this_version()
   if @versions.undo(edit restored) { restore(restored) }
 }
 
 pub fn step_forward() {
-  store.check_up_to_date() catch refusal { return store.warn_of(refusal) }
+  persistence.check_up_to_date() catch refusal { return store.warn_of(refusal) }
   var restored = this_version()
   if @versions.redo(edit restored) { restore(restored) }
 }
@@ -33,6 +34,6 @@ pub fn step_forward() {
 fn this_version() -> Version { Version { book: store.book, mark: route_editor.mark } }
 
 fn restore(version: Version) {
-  store.save(version.book)
+  persistence.save(version.book)
   route_editor.restore_mark(version.mark)
 }

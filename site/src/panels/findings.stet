@@ -2,6 +2,7 @@
 import icons { Icon }
 import ../book_findings
 import ../navigation
+import ../persistence
 import ../problems
 import ../rules/coverage
 import ../rules/roads { Priority }
@@ -13,7 +14,7 @@ import ./routes { RouteCard }
 import ./uncovered { UncoveredLanes }
 
 pub view Findings() {
-  if store.is_first_visit {
+  if persistence.status == :stand_in {
     <p class="welcome">
       "This sample county isn't ready for winter. Open a finding to mend it, or start your own county from the Book menu."
     </p>

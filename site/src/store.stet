@@ -19,17 +19,15 @@ task announce_released {
 }
 
 // Makes a change as one step that can be undone. If any part of it is refused, none is kept.
-pub fn change<R: Owned>(make: fn(edit Book) -> R fails Refusal) -> R fails Refusal {
+pub fn change(make: fn(edit Book) fails Refusal) {
   persistence.check_up_to_date()
 
   var changed = copy @book
-  outcome = make(edit changed)
+  make(edit changed)
   if changed != @book {
     history.record()
     persistence.save(changed)
   }
-
-  outcome
 }
 
 // The same, for a change that has no form in which to explain a refusal.

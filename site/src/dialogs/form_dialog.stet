@@ -1,19 +1,39 @@
 // What all the forms have in common.
 import widgets/dialog
 import ../navigation
+import ../rules/book { Book }
 import ../rules/refusal { Refusal }
 import ../rules/roads { JunctionId }
 import ../store
+import ./released
 
 // `required` alone would take a field that holds only spaces.
 pub const not_blank = `.*\S.*`
 
-// `refusal` is why the book turned down the last try, if it did. A click outside doesn't close the
-// dialog, so a slip of the mouse loses no typing.
+// How a form changes the book. Each form has one of these, and gives it to its FormDialog.
+pub helper submitter() {
+  // Why the book turned down the last try, if it did.
+  pub var refusal: Refusal? = none
+
+  // Makes the change, names any truck that it took off a route, and closes the form. If the change
+  // is refused, the form stays open to say why.
+  pub fn submit(make: fn(edit Book) fails Refusal) {
+    before = copy store.book.routes
+    store.change(make) catch reason {
+      @refusal = reason
+      return
+    }
+
+    released.announce(before, store.book)
+    navigation.close_dialog()
+  }
+}
+
+// A click outside doesn't close the dialog, so a slip of the mouse loses no typing.
 pub view FormDialog(
   title: Str,
   accept: Str = "Save",
-  refusal: Refusal?,
+  form: submitter,
   children: view(),
   on.save,
   other_buttons: view(),
@@ -22,7 +42,7 @@ pub view FormDialog(
     <form on.submit={on.save()}>
       <h2>{title}</h2>
       children()
-      if refusal is some(reason) {
+      if form.refusal is some(reason) {
         <p class="alert danger" role="alert">{reason.explain()}</p>
       }
       <footer>

@@ -1,9 +1,6 @@
 // Adds, changes or deletes a junction.
-import ../navigation
-import ../rules/refusal { Refusal }
 import ../rules/roads { Junction, JunctionId, Place }
 import ../rules/units { Miles }
-import ../store
 import ./form_dialog { DeleteButton, FormDialog, NameField }
 import ./number_field { NumberField }
 
@@ -15,32 +12,25 @@ pub view JunctionForm(id: JunctionId?, initial: Junction) {
   var draft = initial
   var east: Offset = Miles.units(initial.place.x)
   var south: Offset = Miles.units(initial.place.y)
-  var refusal: Refusal? = none
+  live form = form_dialog.submitter()
 
   fn save() {
     place = Place { x: @east.units, y: @south.units }
     junction = Junction { ..@draft, name: @draft.name.trim(), place }
-    store.change(book => match id {
+    @form.submit(book => match id {
       some(known) => book.update_junction(known, junction)
       none => _ = book.add_junction(junction)
     })
-
-    navigation.close_dialog()
-  }
-
-  fn delete(known: JunctionId) {
-    store.change(book => book.remove_junction(known))
-    navigation.close_dialog()
   }
 
   <FormDialog
     title={if id is none { "Add a junction" } else { "Junction details" }}
-    refusal={@refusal}
-    on.save={save() catch reason { @refusal = reason }}
+    form={@form}
+    on.save={save()}
   >
     view other_buttons() {
       if id is some(known) {
-        <DeleteButton on.click={delete(known) catch reason { @refusal = reason }}/>
+        <DeleteButton on.click={@form.submit(book => book.remove_junction(known))}/>
       }
     }
     <NameField name={edit @draft.name}/>

@@ -1,7 +1,6 @@
 // Adds, changes or deletes a route. Its steps and its truck are changed in its panel.
 import ../navigation
 import ../rules/book { Book }
-import ../rules/refusal { Refusal }
 import ../rules/roads { JunctionId }
 import ../rules/route { Color, Route, RouteId, SaltRate, Speed }
 import ../store
@@ -18,26 +17,25 @@ fn blank_route(book: Book) -> Route {
 
 pub view RouteForm(id: RouteId?) {
   var draft = if id is some(known) { store.book.routes[known] } else { blank_route(store.book) }
-  var refusal: Refusal? = none
+  live form = form_dialog.submitter()
 
   fn save() {
     route = Route { ..@draft, name: @draft.name.trim() }
-    match id {
-      some(known) => store.change(book => book.update_route(known, route))
-      none => navigation.open(:route(store.change(book => book.add_route(route))))
-    }
-
-    navigation.close_dialog()
+    @form.submit(book => match id {
+      some(known) => book.update_route(known, route)
+      none => navigation.open(:route(book.add_route(route)))
+    })
   }
 
+  // Unlike the other forms, this one gives the reason for a refused Delete as a notice.
   fn delete(known: RouteId) {
     if store.attempt(book => book.remove_route(known)) { navigation.close_dialog() }
   }
 
   <FormDialog
     title={if id is none { "Add a route" } else { "Route details" }}
-    refusal={@refusal}
-    on.save={save() catch reason { @refusal = reason }}
+    form={@form}
+    on.save={save()}
   >
     view other_buttons() {
       if id is some(known) { <DeleteButton on.click={delete(known)}/> }

@@ -1,13 +1,11 @@
 // Adds, changes or deletes a road segment.
 import ../navigation
-import ../rules/refusal { Refusal }
 import ../rules/roads { JunctionId, LaneCount, Priority, Roads, Segment, SegmentId }
 import ../rules/turning
 import ../rules/units { Length, Miles }
 import ../store
 import ./form_dialog { DeleteButton, FormDialog, JunctionField, NameField }
 import ./number_field { NumberField, weight_hint }
-import ./released
 
 // A new segment starts out as long as it looks on the map.
 pub fn blank_segment(roads: Roads, from: JunctionId, to: JunctionId) -> Segment {
@@ -18,7 +16,7 @@ pub fn blank_segment(roads: Roads, from: JunctionId, to: JunctionId) -> Segment 
 
 pub view SegmentForm(id: SegmentId?, initial: Segment) {
   var draft = initial
-  var refusal: Refusal? = none
+  live form = form_dialog.submitter()
 
   // Lanes keep their direction as steps do, so the draft counts them the way that `initial` runs.
   live is_turned = id is not none and turning.is_turned(initial, @draft)
@@ -30,31 +28,20 @@ pub view SegmentForm(id: SegmentId?, initial: Segment) {
         (@draft.backward_lanes, @draft.forward_lanes)
     }
 
-    before = copy store.book.routes
-    match id {
-      some(known) => store.change(book => book.update_segment(known, segment))
-      none => navigation.open(:segment(store.change(book => book.add_segment(segment))))
-    }
-
-    released.announce(before, store.book)
-    navigation.close_dialog()
-  }
-
-  fn delete(known: SegmentId) {
-    before = copy store.book.routes
-    store.change(book => book.remove_segment(known))
-    released.announce(before, store.book)
-    navigation.close_dialog()
+    @form.submit(book => match id {
+      some(known) => book.update_segment(known, segment)
+      none => navigation.open(:segment(book.add_segment(segment)))
+    })
   }
 
   <FormDialog
     title={if id is none { "Add a segment" } else { "Segment details" }}
-    refusal={@refusal}
-    on.save={save() catch reason { @refusal = reason }}
+    form={@form}
+    on.save={save()}
   >
     view other_buttons() {
       if id is some(known) {
-        <DeleteButton on.click={delete(known) catch reason { @refusal = reason }}/>
+        <DeleteButton on.click={@form.submit(book => book.remove_segment(known))}/>
       }
     }
     <NameField label="Road name" name={edit @draft.name}/>

@@ -1,7 +1,5 @@
 // Splits a segment at a new junction, and first shows what that will do to each route.
-import ../navigation
 import ../rules/book { Book }
-import ../rules/refusal { Refusal }
 import ../rules/roads { Segment, SegmentId }
 import ../rules/units { Length, Miles }
 import ../store
@@ -22,22 +20,16 @@ fn hint_for(whole: Length) -> Text {
 pub view SplitForm(id: SegmentId, segment: Segment) {
   var name = ""
   var distance: Length? = Length.of(Miles.units(segment.length.units / 2))
-  var refusal: Refusal? = none
+  live form = form_dialog.submitter()
 
   fn save() {
     at = @distance else return
-    _ = store.change(book => book.split(id, at, @name.trim()))
-    navigation.close_dialog()
+    @form.submit(book => _ = book.split(id, at, @name.trim()))
   }
 
   junctions = store.book.roads.junctions
 
-  <FormDialog
-    title="Split {segment.name}"
-    accept="Split"
-    refusal={@refusal}
-    on.save={save() catch reason { @refusal = reason }}
-  >
+  <FormDialog title="Split {segment.name}" accept="Split" form={@form} on.save={save()}>
     <div class="pair">
       <NameField label="New junction's name" name={edit @name}/>
       <NumberField

@@ -1,6 +1,4 @@
 // Changes the book's targets and its loading time.
-import ../navigation
-import ../rules/refusal { Refusal }
 import ../rules/timing { Target }
 import ../store
 import ./form_dialog { FormDialog, not_blank }
@@ -8,17 +6,12 @@ import ./number_field { NumberField }
 
 pub view TimingForm() {
   var draft = store.book.timing
-  var refusal: Refusal? = none
-
-  fn save() {
-    store.change(book => book.set_timing(@draft))
-    navigation.close_dialog()
-  }
+  live form = form_dialog.submitter()
 
   <FormDialog
     title="Targets and loading time"
-    refusal={@refusal}
-    on.save={save() catch reason { @refusal = reason }}
+    form={@form}
+    on.save={@form.submit(book => book.set_timing(@draft))}
   >
     view other_buttons() {}
     <p class="muted">

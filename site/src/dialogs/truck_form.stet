@@ -1,20 +1,17 @@
 // Adds, changes or deletes a truck.
-import ../navigation
-import ../rules/refusal { Refusal }
 import ../rules/truck { Truck, TruckId }
 import ../rules/units { Weight, pounds_in }
 import ../store
 import ../words
 import ./form_dialog { DeleteButton, FormDialog, NameField, not_blank }
 import ./number_field { NumberField, weight_hint }
-import ./released
 
 pub view TruckForm(id: TruckId?) {
   live original = if id is some(known) { store.book.trucks.get(known) } else { none }
   var name: Text = @original?.name else ""
   var empty_weight: Weight? = @original?.empty_weight
   var hopper: Weight? = @original?.hopper
-  var refusal: Refusal? = none
+  live form = form_dialog.submitter()
 
   fn entered() -> Truck? {
     Truck { name: @name.trim(), empty_weight: try @empty_weight, hopper: try @hopper }
@@ -22,29 +19,20 @@ pub view TruckForm(id: TruckId?) {
 
   fn save() {
     truck = entered() else return
-    before = copy store.book.routes
-    store.change(book => match id {
+    @form.submit(book => match id {
       some(known) => book.update_truck(known, truck.name, truck.empty_weight, truck.hopper)
       none => _ = book.add_truck(truck)
     })
-
-    released.announce(before, store.book)
-    navigation.close_dialog()
-  }
-
-  fn delete(known: TruckId) {
-    store.change(book => book.remove_truck(known))
-    navigation.close_dialog()
   }
 
   <FormDialog
     title={if id is none { "Add a truck" } else { "Truck details" }}
-    refusal={@refusal}
-    on.save={save() catch reason { @refusal = reason }}
+    form={@form}
+    on.save={save()}
   >
     view other_buttons() {
       if id is some(known) {
-        <DeleteButton on.click={delete(known) catch reason { @refusal = reason }}/>
+        <DeleteButton on.click={@form.submit(book => book.remove_truck(known))}/>
       }
     }
     <NameField name={edit @name}/>

@@ -36,18 +36,11 @@ pub view JunctionForm(id: JunctionId?, initial: Junction) {
     <NameField name={edit @draft.name}/>
     <label><input type="checkbox" checked={edit @draft.has_salt_shed}/>"Has a salt shed"</label>
     <div class="pair">
-      <NumberField
-        label="Miles east on the map"
-        name="east"
-        hint={offset_hint}
-        required
-        value={edit @east}
-      />
+      <NumberField label="Miles east on the map" name="east" hint={offset_hint} value={edit @east}/>
       <NumberField
         label="Miles south on the map"
         name="south"
         hint={offset_hint}
-        required
         value={edit @south}
       />
     </div>

@@ -4,7 +4,7 @@ import ../rules/book { Book }
 import ../rules/roads { JunctionId }
 import ../rules/route { Color, Route, RouteId, SaltRate, Speed }
 import ../store
-import ./form_dialog { DeleteButton, FormDialog, JunctionField, NameField, not_blank }
+import ./form_dialog { DeleteButton, FormDialog, JunctionField, NameField }
 import ./number_field { NumberField }
 
 // A new route starts at a salt shed if there is one, in the color that's been used least.
@@ -47,7 +47,6 @@ pub view RouteForm(id: RouteId?) {
         label="Salt in lb per lane-mile"
         name="rate"
         hint="Takes 0 to 2000 pounds, in whole numbers."
-        required
         inputmode="numeric"
         value={edit @draft.salt_rate}
       />
@@ -56,9 +55,7 @@ pub view RouteForm(id: RouteId?) {
       label="Heap in tons"
       name="heap"
       hint="Takes 0 to 3 tons, to a tenth."
-      required
       inputmode="decimal"
-      pattern={not_blank}
       value={edit @draft.heap}
     />
     <div class="pair">
@@ -88,9 +85,7 @@ view SpeedField(label: Str, name: Literal, edit speed: Speed) {
     label={label}
     name={name}
     hint="Takes 5 to 60 mph, in whole numbers."
-    required
     inputmode="numeric"
-    pattern={not_blank}
     value={edit @speed}
   />
 }

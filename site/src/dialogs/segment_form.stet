@@ -59,7 +59,6 @@ pub view SegmentForm(id: SegmentId?, initial: Segment) {
         label="Length in miles"
         name="length"
         hint="Takes 0.01 to 500 miles, to a hundredth."
-        required
         inputmode="decimal"
         value={edit @draft.length}
       />
@@ -75,6 +74,7 @@ pub view SegmentForm(id: SegmentId?, initial: Segment) {
       label="Bridge limit in tons"
       name="limit"
       hint={weight_hint}
+      is_optional={true}
       inputmode="decimal"
       placeholder="No limit"
       value={@draft.bridge_limit}
@@ -90,7 +90,6 @@ view LanesField(name: Literal, toward: JunctionId, edit count: LaneCount) {
     label="Lanes toward {junction.name}"
     name={name}
     hint="Takes 0 to 8 lanes, in whole numbers."
-    required
     inputmode="numeric"
     value={edit @count}
   />

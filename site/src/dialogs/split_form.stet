@@ -4,7 +4,7 @@ import ../rules/roads { Segment, SegmentId }
 import ../rules/units { Length, Miles }
 import ../store
 import ../words
-import ./form_dialog { FormDialog, NameField, not_blank }
+import ./form_dialog { FormDialog, NameField }
 import ./number_field { NumberField }
 
 fn tried_out(take book: Book, id: SegmentId, distance: Length) -> Book? {
@@ -36,9 +36,7 @@ pub view SplitForm(id: SegmentId, segment: Segment) {
         label="Miles from {junctions[segment.from].name}"
         name="distance"
         hint={hint_for(segment.length)}
-        required
         inputmode="decimal"
-        pattern={not_blank}
         value={edit @distance}
       />
     </div>

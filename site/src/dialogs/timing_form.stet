@@ -1,7 +1,7 @@
 // Changes the book's targets and its loading time.
 import ../rules/timing { Target }
 import ../store
-import ./form_dialog { FormDialog, not_blank }
+import ./form_dialog { FormDialog }
 import ./number_field { NumberField }
 
 pub view TimingForm() {
@@ -27,9 +27,7 @@ pub view TimingForm() {
       label="Loading time in minutes a ton"
       name="loading"
       hint="Takes 0 to 30 minutes, in whole numbers."
-      required
       inputmode="numeric"
-      pattern={not_blank}
       value={edit @draft.loading}
     />
   </FormDialog>
@@ -40,9 +38,7 @@ view TargetField(label: Str, name: Literal, edit target: Target) {
     label={label}
     name={name}
     hint="Takes 1 to 1440 minutes, in whole numbers."
-    required
     inputmode="numeric"
-    pattern={not_blank}
     value={edit @target}
   />
 }

@@ -3,7 +3,7 @@ import ../rules/truck { Truck, TruckId }
 import ../rules/units { Weight, pounds_in }
 import ../store
 import ../words
-import ./form_dialog { DeleteButton, FormDialog, NameField, not_blank }
+import ./form_dialog { DeleteButton, FormDialog, NameField }
 import ./number_field { NumberField, weight_hint }
 
 pub view TruckForm(id: TruckId?) {
@@ -41,18 +41,14 @@ pub view TruckForm(id: TruckId?) {
         label="Empty weight in tons"
         name="empty"
         hint={weight_hint}
-        required
         inputmode="decimal"
-        pattern={not_blank}
         value={edit @empty_weight}
       />
       <NumberField
         label="Salt hopper in tons"
         name="hopper"
         hint={weight_hint}
-        required
         inputmode="decimal"
-        pattern={not_blank}
         value={edit @hopper}
       />
     </div>

@@ -44,13 +44,25 @@ fn Place.heading_to(self, other: Place) -> Heading {
 // with no length, or tip it over the diagonal, so the place gives a hundredth where that would
 // change the part's heading.
 fn Place.toward(self, other: Place, part: Int, whole: Int) -> Place {
+  // The near part goes x across and y up or down, and the far part goes the rest.
   (wide, tall) = ((other.x - @x).abs(), (other.y - @y).abs())
   var x = wide * part / whole, y = tall * part / whole
+
+  // A road that meets neither condition is too small or too nearly diagonal for any place to suit
+  // both parts, so its place stays as it was rounded. keeps_headings has the same two exceptions.
   if wide >= max(tall, 2) {
+    // The road runs east and west, and is wide enough for each part to go a hundredth across.
     x = x.clamp(1, wide - 1)
+
+    // Neither part may be taller than it's wide. The far one sets the least y, and the near one
+    // the most.
     y = y.clamp(tall - (wide - x), x)
   } else if tall >= wide + 2 {
+    // The road runs north and south, so each part has to be a hundredth taller than it's wide, and
+    // the whole has to be two. That takes at least a hundredth of height for each.
     y = y.clamp(1, tall - 1)
+
+    // The far part sets the least x that leaves it that steep, and the near part the most.
     x = x.clamp(wide - (tall - y) + 1, y - 1)
   }
 

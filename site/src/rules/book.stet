@@ -5,7 +5,7 @@ import ./refusal { Refusal }
 import ./roads { Junction, JunctionId, Roads, Segment, SegmentId, keeps_headings }
 import ./route { Route, RouteId, bears, total_length, total_plowed }
 import ./saved_book { SavedBook }
-import ./splitting
+import ./splitting { Cut }
 import ./timing { Timing }
 import ./truck { LoadedTruck, Truck, TruckId }
 import ./turning
@@ -187,14 +187,10 @@ pub fn Book.split(edit self, id: SegmentId, distance: Length, junction_name: Str
   }
 
   claim succeeds == ((old @roads).segments.get(id) is some(whole) and distance < whole.length)
-  claim if succeeds {
-    splitting.is_cut(old @roads, @roads, id, result, distance, junction_name)
-  }
 
-  claim if succeeds {
-    splitting.follow_both_parts(old @routes, @routes, id, result)
-  }
-
+  spec made = Cut { near: id, far: result, distance, name: junction_name }
+  claim if succeeds { splitting.is_cut(old @roads, @roads, made) }
+  claim if succeeds { splitting.follow_both_parts(old @routes, @routes, made) }
   claim if succeeds { keeps_headings(old @roads, @roads, id, result) }
   claim identical(@trucks, old @trucks) and @timing == old @timing
 
@@ -213,10 +209,7 @@ pub fn Book.split(edit self, id: SegmentId, distance: Length, junction_name: Str
       splitting.split_bars_no_gap(
         old @roads,
         @roads,
-        id,
-        far,
-        distance,
-        junction_name,
+        Cut { near: id, far, distance, name: junction_name },
         truck.loaded(route.heap),
         route.start,
         route.steps,

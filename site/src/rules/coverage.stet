@@ -2,8 +2,8 @@
 import ./book { Book }
 import ./roads { Direction, LaneCount, Roads, Segment, SegmentId }
 import ./route { LaneNumber, RouteId, Step }
-import ./splitting
-import ./units { Length, Miles }
+import ./splitting { Cut }
+import ./units { Miles }
 
 pub data Lane { segment: SegmentId, direction: Direction, number: LaneNumber }
 
@@ -222,41 +222,34 @@ pub proof fn driving_never_counts(book: Book, lane: Lane) {
 
 // A split neither hides an uncovered lane nor makes one. Each lane of each part is listed just if
 // that lane of the whole was. The two conditions are what Book.split claims.
-pub proof fn split_keeps_coverage(
-  before: Book,
-  after: Book,
-  near: SegmentId,
-  far: SegmentId,
-  distance: Length,
-  name: Str,
-  lane: Lane,
-) {
-  require splitting.is_cut(before.roads, after.roads, near, far, distance, name)
-  require splitting.follow_both_parts(before.routes, after.routes, near, far)
+pub proof fn split_keeps_coverage(before: Book, after: Book, cut: Cut, lane: Lane) {
+  require splitting.is_cut(before.roads, after.roads, cut)
+  require splitting.follow_both_parts(before.routes, after.routes, cut)
 
-  spec original = if lane.segment == far { Lane { ..lane, segment: near } } else { lane }
+  spec whole = whole_of(lane, cut)
   claim if uncovered_lanes(before) returns was and uncovered_lanes(after) returns now {
-    now.has(lane) == was.has(original)
+    now.has(lane) == was.has(whole)
   }
 
   prove every id, route in before.routes {
-    plows(after.routes[id].steps, lane) == plows(route.steps, original)
+    plows(after.routes[id].steps, lane) == plows(route.steps, whole)
   } by {
-    parts_plow_the_same(route.steps, near, far, lane)
+    parts_plow_the_same(route.steps, cut, lane)
   }
 
-  prove is_cleared(after, lane) == is_cleared(before, original)
+  prove is_cleared(after, lane) == is_cleared(before, whole)
 }
 
-proof fn parts_plow_the_same(steps: [Step], near: SegmentId, far: SegmentId, lane: Lane) {
-  require every step in steps { step.segment != far }
+// The lane that this one was before the split. Only those of the far part have changed.
+pub spec fn whole_of(lane: Lane, cut: Cut) -> Lane {
+  if lane.segment == cut.far { Lane { ..lane, segment: cut.near } } else { lane }
+}
 
-  spec original = if lane.segment == far { Lane { ..lane, segment: near } } else { lane }
-  claim plows(splitting.over_both_parts(steps, near, far), lane) == plows(steps, original)
+proof fn parts_plow_the_same(steps: [Step], cut: Cut, lane: Lane) {
+  require every step in steps { step.segment != cut.far }
+  claim plows(splitting.over_both_parts(steps, cut), lane) == plows(steps, whole_of(lane, cut))
 
-  if steps.size > 0 {
-    parts_plow_the_same(steps[..steps.size - 1], near, far, lane)
-  }
+  if steps.size > 0 { parts_plow_the_same(steps[..steps.size - 1], cut, lane) }
 }
 
 proof fn side_by_side(roads: Roads, lanes: [Lane], id: SegmentId) {

@@ -1,31 +1,24 @@
 // The proof that splitting a segment changes no route's time, and makes no on-time lane late.
 import ./book { Book }
 import ./clock { elapsed }
-import ./coverage { Lane }
+import ./coverage { Lane, whole_of }
 import ./distances { is_within, links, shortest }
 import ./gaps { arrival }
 import ./lateness { finishes, is_on_time, is_pass }
 import ./reach { Segments }
-import ./roads { JunctionId, Roads, SegmentId }
+import ./roads { JunctionId, Roads }
 import ./route { Blade, Route, RouteId, Step }
 import ./salt { missing_after }
-import ./splitting { over_both_parts }
+import ./splitting { Cut, is_cut, over_both_parts }
 import ./truck { LoadedTruck }
 import ./units { Length }
-
-// What Book.split was given, and the far part that it returned.
-pub data Cut { near: SegmentId, far: SegmentId, distance: Length, name: Text }
 
 // What Book.split claims.
 spec fn is_split(before: Book, after: Book, cut: Cut) -> Bool {
   is_cut(before.roads, after.roads, cut)
-    and splitting.follow_both_parts(before.routes, after.routes, cut.near, cut.far)
+    and splitting.follow_both_parts(before.routes, after.routes, cut)
     and identical(after.trucks, before.trucks)
     and after.timing == before.timing
-}
-
-spec fn is_cut(before: Roads, after: Roads, cut: Cut) -> Bool {
-  splitting.is_cut(before, after, cut.near, cut.far, cut.distance, cut.name)
 }
 
 pub proof fn split_keeps_time(before: Book, after: Book, cut: Cut, key: RouteId) {
@@ -70,10 +63,6 @@ pub proof fn split_makes_nothing_late(before: Book, after: Book, cut: Cut, lane:
   }
 }
 
-spec fn whole_of(lane: Lane, cut: Cut) -> Lane {
-  if lane.segment == cut.far { Lane { ..lane, segment: cut.near } } else { lane }
-}
-
 proof fn part_is_no_later(
   before: Book,
   after: Book,
@@ -108,16 +97,11 @@ proof fn part_is_no_later(
 
 // How many steps the first `count` have become.
 spec fn parts_before(was: Route, cut: Cut, count: Int) -> Int {
-  if 0 <= count <= was.steps.size {
-    over_both_parts(was.steps[..count], cut.near, cut.far).size
-  } else {
-    0
-  }
+  if 0 <= count <= was.steps.size { over_both_parts(was.steps[..count], cut).size } else { 0 }
 }
 
 spec fn follows(was: Route, now: Route, cut: Cut) -> Bool {
-  now == Route { ..was, steps: now.steps }
-    and now.steps == over_both_parts(was.steps, cut.near, cut.far)
+  now == Route { ..was, steps: now.steps } and now.steps == over_both_parts(was.steps, cut)
 }
 
 proof fn parts_in_place(was: Route, now: Route, cut: Cut, at: Int) {

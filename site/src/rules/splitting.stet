@@ -6,6 +6,10 @@ import ./route { Route, RouteId, Step, total_length, total_plowed }
 import ./truck { LoadedTruck }
 import ./units { Length }
 
+// One split, as the claims and proofs describe it. The segment `near` was cut `distance` from its
+// start, at a new junction called `name`. Its near part keeps that id, and `far` is the other's.
+pub data Cut { near: SegmentId, far: SegmentId, distance: Length, name: Text }
+
 pub fn split(
   edit roads: Roads,
   edit routes: Map<RouteId, Route>,
@@ -19,11 +23,9 @@ pub fn split(
     identical(roads, old roads) and identical(routes, old routes)
   }
 
-  claim if succeeds {
-    is_cut(old roads, roads, near, result, distance, junction_name)
-  }
-
-  claim if succeeds { follow_both_parts(old routes, routes, near, result) }
+  spec made = Cut { near, far: result, distance, name: junction_name }
+  claim if succeeds { is_cut(old roads, roads, made) }
+  claim if succeeds { follow_both_parts(old routes, routes, made) }
   claim if succeeds { keeps_headings(old roads, roads, near, result) }
   claim every id, _ in (old roads).junctions { roads.junctions.has(id) }
   claim every id, _ in routes { (old routes).has(id) }
@@ -34,7 +36,8 @@ pub fn split(
   }
 
   far = roads.split(near, distance, junction_name)
-  prove is_split(old roads, roads, near, far)
+  spec cut = Cut { near, far, distance, name: junction_name }
+  prove is_cut(old roads, roads, cut)
   for _, edit route in routes {
     invariant every id, was in old routes {
       routes.get(id) is some(now)
@@ -43,11 +46,11 @@ pub fn split(
           now == was
         } else {
           is_same_trip(old roads, was.steps, roads, now.steps)
-            and now.steps == over_both_parts(was.steps, near, far)
+            and now.steps == over_both_parts(was.steps, cut)
         }
     }
 
-    proof split_keeps_trip(old roads, roads, route.steps, near, far)
+    proof split_keeps_trip(old roads, roads, route.steps, cut)
     route.steps = route.steps.flat_map(step => parts_of(step, near, far))
   }
 
@@ -63,14 +66,8 @@ fn parts_of(step: Step, near: SegmentId, far: SegmentId) -> List<Step> {
 
 // The two parts meet at a new junction that has no salt shed. They differ from the whole only in
 // their ends and lengths, and no other segment or junction has changed.
-pub spec fn is_cut(
-  before: Roads,
-  after: Roads,
-  near: SegmentId,
-  far: SegmentId,
-  distance: Length,
-  name: Str,
-) -> Bool {
+pub spec fn is_cut(before: Roads, after: Roads, cut: Cut) -> Bool {
+  Cut { near, far, distance, name } = cut
   whole = before.segments.get(near) else return false
   far_part = after.segments.get(far) else return false
   middle = far_part.from
@@ -95,38 +92,26 @@ pub spec fn is_cut(
 pub spec fn follow_both_parts(
   before: Map<RouteId, Route>,
   after: Map<RouteId, Route>,
-  near: SegmentId,
-  far: SegmentId,
+  cut: Cut,
 ) -> Bool {
   (every id, _ in after { before.has(id) }) and every id, was in before {
     after.get(id) is some(now)
       and now == Route { ..was, steps: now.steps }
-      and now.steps == over_both_parts(was.steps, near, far)
+      and now.steps == over_both_parts(was.steps, cut)
   }
 }
 
 // A truck meets the parts in the order that it's going, with its blade as it was on the whole.
-pub spec fn over_both_parts(steps: [Step], near: SegmentId, far: SegmentId) -> [Step] {
-  steps.flat_map(step => match (step.segment == near, step.direction) {
+pub spec fn over_both_parts(steps: [Step], cut: Cut) -> [Step] {
+  steps.flat_map(step => match (step.segment == cut.near, step.direction) {
     (false, _) => [step]
-    (true, :forward) => [step, Step { segment: far, direction: :forward, blade: step.blade }]
-    (true, :backward) => [Step { segment: far, direction: :backward, blade: step.blade }, step]
+    (true, :forward) => [step, Step { segment: cut.far, direction: :forward, blade: step.blade }]
+    (true, :backward) => [Step { segment: cut.far, direction: :backward, blade: step.blade }, step]
   })
 }
 
 spec fn are_on(roads: Roads, steps: [Step]) -> Bool {
   every step in steps { roads.segments.has(step.segment) }
-}
-
-// The two parts are as long as the whole was and have its limit, and nothing else has changed.
-spec fn is_split(before: Roads, after: Roads, near: SegmentId, far: SegmentId) -> Bool {
-  whole = before.segments.get(near) else return false
-  near_part = after.segments.get(near) else return false
-  far_part = after.segments.get(far) else return false
-  near_part.length + far_part.length == whole.length
-    and near_part.bridge_limit == whole.bridge_limit
-    and far_part.bridge_limit == whole.bridge_limit
-    and every id, segment in before.segments { id == near or after.segments.get(id) == segment }
 }
 
 // The new steps go as far as the old ones, plow as much, and meet no new weight limit.
@@ -142,22 +127,21 @@ spec fn is_same_trip(before: Roads, was: [Step], after: Roads, now: [Step]) -> B
     }
 }
 
-proof fn split_keeps_trip(
-  before: Roads,
-  after: Roads,
-  steps: [Step],
-  near: SegmentId,
-  far: SegmentId,
-) {
-  require is_split(before, after, near, far) and are_on(before, steps)
-  claim is_same_trip(before, steps, after, steps.flat_map(step => parts_of(step, near, far)))
+proof fn split_keeps_trip(before: Roads, after: Roads, steps: [Step], cut: Cut) {
+  require is_cut(before, after, cut) and are_on(before, steps)
+  claim is_same_trip(
+    before,
+    steps,
+    after,
+    steps.flat_map(step => parts_of(step, cut.near, cut.far)),
+  )
 
   // By induction, it holds for all but the last step, whose own parts add up to it.
   if steps.size > 0 {
     (earlier, last) = (steps[..steps.size - 1], steps[steps.size - 1])
-    split_keeps_trip(before, after, earlier, near, far)
-    prove total_length(after, parts_of(last, near, far)) == total_length(before, [last])
-    prove total_plowed(after, parts_of(last, near, far)) == total_plowed(before, [last])
+    split_keeps_trip(before, after, earlier, cut)
+    prove total_length(after, parts_of(last, cut.near, cut.far)) == total_length(before, [last])
+    prove total_plowed(after, parts_of(last, cut.near, cut.far)) == total_plowed(before, [last])
   }
 }
 
@@ -165,18 +149,15 @@ proof fn split_keeps_trip(
 pub proof fn split_bars_no_gap(
   before: Roads,
   after: Roads,
-  near: SegmentId,
-  far: SegmentId,
-  distance: Length,
-  name: Str,
+  cut: Cut,
   truck: LoadedTruck,
   start: JunctionId,
   steps: [Step],
 ) {
-  require is_cut(before, after, near, far, distance, name)
+  require is_cut(before, after, cut)
   require before.junctions.has(start) and are_on(before, steps)
 
-  spec now = over_both_parts(steps, near, far)
+  spec now = over_both_parts(steps, cut)
   claim arrival(after.segments, start, now) == arrival(before.segments, start, steps)
   claim if are_passable(before.segments, truck, start, steps) {
     are_passable(after.segments, truck, start, now)
@@ -184,20 +165,20 @@ pub proof fn split_bars_no_gap(
 
   if steps.last() is some(last) {
     spec earlier = steps[..steps.size - 1]
-    spec done = over_both_parts(earlier, near, far)
-    spec parts = over_both_parts([last], near, far)
-    spec middle = after.segments[far].from
+    spec done = over_both_parts(earlier, cut)
+    spec parts = over_both_parts([last], cut)
+    spec middle = after.segments[cut.far].from
     spec (from, to) = (arrival(before.segments, start, earlier), last.start(before))
-    split_bars_no_gap(before, after, near, far, distance, name, truck, start, earlier)
+    split_bars_no_gap(before, after, cut, truck, start, earlier)
     prove steps == earlier + [last] and now == done + parts
 
-    split_only_adds(before, after, near, far, distance, name, truck)
-    split_only_adds(before, after, near, far, distance, name, none)
+    split_only_adds(before, after, cut, truck)
+    split_only_adds(before, after, cut, none)
     reach.new_junction_keeps_ways(before.segments, after.segments, truck, middle, from, to)
     reach.new_junction_keeps_ways(before.segments, after.segments, none, middle, from, to)
     gaps.with_step(before.segments, truck, start, earlier, last)
     gaps.with_step(after.segments, truck, start, done, parts[0])
-    if last.segment == near {
+    if last.segment == cut.near {
       reach.stays_put(after.segments, truck, middle)
       gaps.with_step(after.segments, truck, start, done + [parts[0]], parts[1])
       prove now == done + [parts[0]] + [parts[1]]
@@ -207,15 +188,7 @@ pub proof fn split_bars_no_gap(
   }
 }
 
-proof fn split_only_adds(
-  before: Roads,
-  after: Roads,
-  near: SegmentId,
-  far: SegmentId,
-  distance: Length,
-  name: Str,
-  truck: LoadedTruck?,
-) {
-  require is_cut(before, after, near, far, distance, name)
-  claim reach.only_adds(before.segments, after.segments, truck, after.segments[far].from)
+proof fn split_only_adds(before: Roads, after: Roads, cut: Cut, truck: LoadedTruck?) {
+  require is_cut(before, after, cut)
+  claim reach.only_adds(before.segments, after.segments, truck, after.segments[cut.far].from)
 }

@@ -1,7 +1,8 @@
 // When a truck finishes each step of its route. It leaves full at minute 0.
 import ./book { Book }
 import ./continuity
-import ./distances { Distances, shortest }
+import ./distances { shortest }
+import ./exits { Exits }
 import ./gaps
 import ./roads { JunctionId, Roads }
 import ./route { Blade, Route }
@@ -49,8 +50,8 @@ pub fn gap_lengths(book: Book, route: Route) -> GapLengths {
   if found.is_empty() { return Map() }
 
   // A gap with no way across takes no time.
-  open_roads = Distances(book.roads.segments, book.loaded_truck_on(route))
-  Map.of(found, gap => ((gap.from, gap.to), open_roads.across(gap.from, gap.to)))
+  open_roads = Exits(book.roads.segments, book.loaded_truck_on(route))
+  Map.of(found, gap => ((gap.from, gap.to), distances.across(open_roads, gap.from, gap.to)))
 }
 
 pub fn legs(book: Book, route: Route) -> List<Leg> {

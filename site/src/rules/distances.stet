@@ -1,50 +1,9 @@
-// How far it is from one junction to another, obeying one-way roads and bridge limits. The clock
-// relies on this, so it has a search of its own and doesn't use ways.stet's.
-import ./reach { Segments, carries }
+// How far it is from one junction to another by the shortest way. exits.stet says how this search
+// differs from the other two.
+import ./exits { Exits, Segments, links }
 import ./roads { JunctionId }
 import ./truck { LoadedTruck }
 import ./units { Length, Miles }
-
-data Exit { to: JunctionId, length: Length }
-
-// For each junction, the segments by which the truck can leave it.
-pub type Distances {
-  exits: Map<JunctionId, List<Exit>>,
-  pub readonly segments: ProofOnly<Segments>,
-  pub readonly truck: ProofOnly<LoadedTruck?>,
-}
-  claim every from: JunctionId {
-    every exit: Exit {
-      lists(@exits, from, exit) == links(@segments, @truck, from, exit.to, exit.length)
-    }
-  }
-
-// With no truck, every bridge is open.
-pub fn Distances.new(segments: Segments, truck: LoadedTruck?) -> Distances {
-  claim identical(result.segments, segments) and result.truck == truck
-
-  var exits = Map<JunctionId, List<Exit>>()
-  for _, road in segments {
-    invariant every from: JunctionId {
-      every exit: Exit {
-        lists(exits, from, exit) == any id, done in segments {
-          not _rest.has(id) and carries(done, truck, from, exit.to) and done.length == exit.length
-        }
-      }
-    }
-
-    if truck is some(it) and not it.can_cross(road) { continue }
-    if road.forward_lanes > 0 {
-      exits.get_or_insert(road.from, []).push(Exit { to: road.to, length: road.length })
-    }
-
-    if road.backward_lanes > 0 {
-      exits.get_or_insert(road.to, []).push(Exit { to: road.from, length: road.length })
-    }
-  }
-
-  Distances { exits, segments: proof_only(segments), truck: proof_only(truck) }
-}
 
 // The search has got to `junction` in `hundredths` of a mile.
 data Visit { hundredths: Int, junction: JunctionId }
@@ -52,8 +11,8 @@ data Visit { hundredths: Int, junction: JunctionId }
 fn is_nearer(first: Visit, second: Visit) -> Bool { first.hundredths < second.hundredths }
 
 // By Dijkstra's method, so a short gap is quick even in a large county. It's 0 if there's no way.
-pub fn Distances.across(self, from: JunctionId, to: JunctionId) -> Miles {
-  claim result.units == shortest(@segments, @truck, from, to)
+pub fn across(open: Exits, from: JunctionId, to: JunctionId) -> Miles {
+  claim result.units == shortest(open.segments, open.truck, from, to)
 
   var best = Map<JunctionId, Int>(), queue = Heap<Visit>()
   best[from] = 0
@@ -62,36 +21,36 @@ pub fn Distances.across(self, from: JunctionId, to: JunctionId) -> Miles {
     invariant is_heap(queue.items(), is_nearer)
     invariant best.get(from) == 0
     invariant every it in queue.items() {
-      is_within(@segments, @truck, from, it.junction, it.hundredths)
+      is_within(open.segments, open.truck, from, it.junction, it.hundredths)
     }
 
     invariant every junction, hundredths in best {
       queue.items().has(Visit { hundredths, junction })
-        or (junction != to and is_settled(@segments, @truck, best, junction, hundredths))
+        or (junction != to and is_settled(open.segments, open.truck, best, junction, hundredths))
     }
 
     if here.junction == to {
       prove every limit in 0..here.hundredths {
-        not is_within(@segments, @truck, from, to, limit)
+        not is_within(open.segments, open.truck, from, to, limit)
       } by {
-        nothing_is_missed(@segments, @truck, best, queue.items() + [here], from, to, limit)
+        nothing_is_missed(open.segments, open.truck, best, queue.items() + [here], from, to, limit)
       }
 
       return Miles.units(here.hundredths)
     }
 
-    ahead = @exits.get(here.junction) else continue
+    ahead = open.by_junction.get(here.junction) else continue
     for at, exit in ahead {
       invariant is_heap(queue.items(), is_nearer)
       invariant best.get(from) == 0
       invariant every it in queue.items() {
-        is_within(@segments, @truck, from, it.junction, it.hundredths)
+        is_within(open.segments, open.truck, from, it.junction, it.hundredths)
       }
 
       invariant every junction, hundredths in best {
         Visit { hundredths, junction } == here
           or queue.items().has(Visit { hundredths, junction })
-          or (junction != to and is_settled(@segments, @truck, best, junction, hundredths))
+          or (junction != to and is_settled(open.segments, open.truck, best, junction, hundredths))
       }
 
       invariant every done in ahead[..at] {
@@ -100,14 +59,16 @@ pub fn Distances.across(self, from: JunctionId, to: JunctionId) -> Miles {
 
       hundredths = here.hundredths + exit.length.units
       if best.get(exit.to) is some(known) and known <= hundredths { continue }
-      proof goes_on(@segments, @truck, from, here.junction, exit.to, here.hundredths, exit.length)
+      proof goes_on(
+        open.segments, open.truck, from, here.junction, exit.to, here.hundredths, exit.length,
+      )
       best[exit.to] = hundredths
       queue.push(Visit { hundredths, junction: exit.to }, is_nearer)
     }
   }
 
-  prove every limit: Int { not is_within(@segments, @truck, from, to, limit) } by {
-    nothing_is_missed(@segments, @truck, best, queue.items(), from, to, limit)
+  prove every limit: Int { not is_within(open.segments, open.truck, from, to, limit) } by {
+    nothing_is_missed(open.segments, open.truck, best, queue.items(), from, to, limit)
   }
 
   0
@@ -168,20 +129,6 @@ pub spec fn is_within(
           and is_within(segments, truck, from, via, limit - length.units)
       }
     })
-}
-
-pub spec fn links(
-  segments: Segments,
-  truck: LoadedTruck?,
-  from: JunctionId,
-  to: JunctionId,
-  length: Length,
-) -> Bool {
-  any _, road in segments { carries(road, truck, from, to) and road.length == length }
-}
-
-spec fn lists(exits: Map<JunctionId, List<Exit>>, from: JunctionId, exit: Exit) -> Bool {
-  exits.get(from) is some(ahead) and ahead.has(exit)
 }
 
 // No segment from this junction would be a shorter way to anywhere than the best that's known.

@@ -1,6 +1,7 @@
 // How a driver gets across a route's gaps, and the bridges that are in the way.
 import ./continuity
-import ./reach { Reach, Segments, has_way, is_within_limit }
+import ./exits { Exits, Segments, is_within_limit }
+import ./reach { connects, has_way }
 import ./roads { JunctionId, Roads, SegmentId }
 import ./route { Route, Step }
 import ./truck { LoadedTruck }
@@ -56,9 +57,9 @@ pub fn unavoidable_bridge(roads: Roads, route: Route, truck: LoadedTruck) -> Seg
   gaps = gaps_in(roads, route)
   if gaps.is_empty() { return none }
 
-  own = Reach(roads.segments, truck)
+  own = Exits(roads.segments, truck)
   barred = try gaps.first_where(gap => {
-    not own.connects(gap.from, gap.to) and Reach(roads.segments, none).connects(gap.from, gap.to)
+    not connects(own, gap.from, gap.to) and connects(Exits(roads.segments, none), gap.from, gap.to)
   })
 
   weak_bridges(roads, Ways(roads, none), truck, barred).first()

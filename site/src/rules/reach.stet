@@ -1,75 +1,39 @@
-// Whether a truck can get from one junction to another at all, obeying one-way roads and bridge
-// limits. Its answers are proved, and ways.stet's aren't.
-import ./roads { JunctionId, Segment, SegmentId }
+// Whether a truck can get from one junction to another at all. exits.stet says how this search
+// differs from the other two.
+import ./exits { Exit, Exits, Segments, carries, lists }
+import ./roads { JunctionId }
 import ./truck { LoadedTruck }
 
-pub type Segments = Map<SegmentId, Segment>
-
-// For each junction, those that the truck can drive to by one segment.
-pub type Reach {
-  exits: Map<JunctionId, List<JunctionId>>,
-  pub readonly segments: ProofOnly<Segments>,
-  pub readonly truck: ProofOnly<LoadedTruck?>,
-}
-  claim every from: JunctionId {
-    every to: JunctionId {
-      lists(@exits, from, to) == joins(@segments, @truck, from, to)
-    }
-  }
-
-// With no truck, every bridge is open.
-pub fn Reach.new(segments: Segments, truck: LoadedTruck?) -> Reach {
-  claim identical(result.segments, segments) and result.truck == truck
-
-  var exits = Map<JunctionId, List<JunctionId>>()
-  for _, road in segments {
-    invariant every from: JunctionId {
-      every to: JunctionId {
-        lists(exits, from, to)
-          == any id, done in segments { not _rest.has(id) and carries(done, truck, from, to) }
-      }
-    }
-
-    if truck is some(it) and not it.can_cross(road) { continue }
-    if road.forward_lanes > 0 { exits.get_or_insert(road.from, []).push(road.to) }
-    if road.backward_lanes > 0 { exits.get_or_insert(road.to, []).push(road.from) }
-  }
-
-  Reach { exits, segments: proof_only(segments), truck: proof_only(truck) }
-}
-
 // The search goes outward, so a short gap is quick even in a large county.
-pub fn Reach.connects(self, from: JunctionId, to: JunctionId) -> Bool {
-  claim result == has_way(@segments, @truck, from, to)
+pub fn connects(open: Exits, from: JunctionId, to: JunctionId) -> Bool {
+  claim result == has_way(open.segments, open.truck, from, to)
 
-  proof stays_put(@segments, @truck, from)
+  proof stays_put(open.segments, open.truck, from)
   var seen = Set.of([from]), queue: List<JunctionId> = [from], done: Size = 0
   while queue.get(done) is some(here) {
     invariant done <= queue.size and seen.has(from)
     invariant every it: JunctionId { seen.has(it) == queue.has(it) }
-    invariant every it in queue { has_way(@segments, @truck, from, it) }
+    invariant every it in queue { has_way(open.segments, open.truck, from, it) }
     invariant every it in queue[..done] {
-      it != to and every next: JunctionId {
-        if lists(@exits, it, next) { seen.has(next) }
+      it != to and every exit: Exit {
+        if lists(open.by_junction, it, exit) { seen.has(exit.to) }
       }
     }
 
     if here == to { return true }
 
-    if @exits.get(here) is some(ahead) {
+    if open.by_junction.get(here) is some(ahead) {
       spec (was_seen, was_queued) = (seen, queue)
-      for at, next in ahead {
-        invariant every it: JunctionId {
-          if was_seen.has(it) or ahead[..at].has(it) { seen.has(it) }
-        }
-
-        invariant every it in queue { has_way(@segments, @truck, from, it) }
+      for at, exit in ahead {
+        invariant every it in was_seen { seen.has(it) }
+        invariant every it in ahead[..at] { seen.has(it.to) }
+        invariant every it in queue { has_way(open.segments, open.truck, from, it) }
         invariant queue.size >= was_queued.size and queue[..was_queued.size] == was_queued
 
-        proof goes_on(@segments, @truck, from, here, next)
-        if not seen.has(next) {
-          seen.add(next)
-          queue.push(next)
+        proof goes_on(open.segments, open.truck, from, here, exit.to)
+        if not seen.has(exit.to) {
+          seen.add(exit.to)
+          queue.push(exit.to)
         }
       }
     }
@@ -77,15 +41,22 @@ pub fn Reach.connects(self, from: JunctionId, to: JunctionId) -> Bool {
     done += 1
   }
 
-  prove every way: Way { not leads(@segments, @truck, way.stops, from, to) } by {
-    never_leaves(@segments, @truck, seen, way.stops, from, to)
+  // Each road that the truck may take from a junction that was seen is one of its exits.
+  prove every here in seen {
+    every _, road in open.segments {
+      every next: JunctionId {
+        if carries(road, open.truck, here, next) {
+          lists(open.by_junction, here, Exit { to: next, length: road.length })
+        }
+      }
+    }
+  }
+
+  prove every way: Way { not leads(open.segments, open.truck, way.stops, from, to) } by {
+    never_leaves(open.segments, open.truck, seen, way.stops, from, to)
   }
 
   false
-}
-
-spec fn lists(exits: Map<JunctionId, List<JunctionId>>, from: JunctionId, to: JunctionId) -> Bool {
-  exits.get(from) is some(ahead) and ahead.has(to)
 }
 
 // The junctions that a way sets off from, in order.
@@ -118,19 +89,6 @@ pub spec fn joins(
   to: JunctionId,
 ) -> Bool {
   any _, road in segments { carries(road, truck, from, to) }
-}
-
-// The road has a lane that way, and bears the loaded truck.
-pub spec fn carries(road: Segment, truck: LoadedTruck?, from: JunctionId, to: JunctionId) -> Bool {
-  is_within_limit(road, truck)
-    and ((road.from == from and road.to == to and road.forward_lanes > 0)
-      or (road.to == from and road.from == to and road.backward_lanes > 0))
-}
-
-pub spec fn is_within_limit(road: Segment, truck: LoadedTruck?) -> Bool {
-  if truck is some(it) and road.bridge_limit is some(limit) {
-    it.empty_weight + it.hopper + it.heap <= limit
-  }
 }
 
 proof fn is_a_way(

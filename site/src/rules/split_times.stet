@@ -2,10 +2,10 @@
 import ./book { Book }
 import ./clock { elapsed }
 import ./coverage { Lane, whole_of }
-import ./distances { is_within, links, shortest }
+import ./distances { is_within, shortest }
+import ./exits { Segments, links }
 import ./gaps { arrival }
 import ./lateness { finishes, is_on_time, is_pass }
-import ./reach { Segments }
 import ./roads { JunctionId, Roads }
 import ./route { Blade, Route, RouteId, Step }
 import ./salt { missing_after }

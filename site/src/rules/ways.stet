@@ -1,6 +1,7 @@
 // The shortest ways between junctions for one truck, which obey one-way roads and bridge limits.
+// exits.stet says how this search differs from the other two.
 import graph
-import ./reach { is_within_limit }
+import ./exits { is_within_limit }
 import ./roads { Direction, JunctionId, Roads }
 import ./route { Step }
 import ./truck { LoadedTruck }

@@ -2,7 +2,7 @@
 import ./book { Book }
 import ./continuity
 import ./distances { shortest }
-import ./exits { Exits }
+import ./exits { Exits, Segments }
 import ./gaps
 import ./roads { JunctionId, Roads }
 import ./route { Blade, Route }
@@ -51,7 +51,7 @@ pub fn gap_lengths(book: Book, route: Route) -> GapLengths {
 
   // A gap with no way across takes no time.
   open_roads = Exits(book.roads.segments, book.loaded_truck_on(route))
-  Map.of(found, gap => ((gap.from, gap.to), distances.across(open_roads, gap.from, gap.to)))
+  Map.of(found, gap => ((gap.from, gap.to), distances.across(open_roads, gap.from, gap.to) else 0))
 }
 
 pub fn legs(book: Book, route: Route) -> List<Leg> {
@@ -102,8 +102,18 @@ spec fn is_timed(book: Book, route: Route, at: Int, leg: Leg) -> Bool {
 
 pub spec fn are_true(book: Book, route: Route, lengths: GapLengths) -> Bool {
   every ends, length in lengths {
-    length.units == shortest(book.roads.segments, truck_of(book, route), ends.0, ends.1)
+    length.units == gap_length(book.roads.segments, truck_of(book, route), ends.0, ends.1)
   }
+}
+
+// In hundredths of a mile. A gap with no way across takes no time.
+pub spec fn gap_length(
+  segments: Segments,
+  truck: LoadedTruck?,
+  from: JunctionId,
+  to: JunctionId,
+) -> Int {
+  shortest(segments, truck, from, to) else 0
 }
 
 pub spec fn truck_of(book: Book, route: Route) -> LoadedTruck? {
@@ -142,7 +152,7 @@ pub spec fn step_time(
   step = route.steps.get(at) else return 0
   road = roads.segments.get(step.segment) else return 0
   here = gaps.arrival(roads.segments, route.start, route.steps[..at])
-  gap = shortest(roads.segments, truck, here, road.start(step.direction))
+  gap = gap_length(roads.segments, truck, here, road.start(step.direction))
   refill = if salt.leaves_shed(roads, step) { salt.missing_after(roads, route, at) } else { 0 }
   travel(route, gap, :up)
     + wait(route, loading, refill)

@@ -10,9 +10,10 @@ data Visit { hundredths: Int, junction: JunctionId }
 
 fn is_nearer(first: Visit, second: Visit) -> Bool { first.hundredths < second.hundredths }
 
-// By Dijkstra's method, so a short gap is quick even in a large county. It's 0 if there's no way.
-pub fn across(open: Exits, from: JunctionId, to: JunctionId) -> Miles {
-  claim result.units == shortest(open.segments, open.truck, from, to)
+// By Dijkstra's method, so a short gap is quick even in a large county. It's none if there's no
+// way.
+pub fn across(open: Exits, from: JunctionId, to: JunctionId) -> Miles? {
+  claim result?.units == shortest(open.segments, open.truck, from, to)
 
   var best = Map<JunctionId, Int>(), queue = Heap<Visit>()
   best[from] = 0
@@ -71,19 +72,19 @@ pub fn across(open: Exits, from: JunctionId, to: JunctionId) -> Miles {
     nothing_is_missed(open.segments, open.truck, best, queue.items(), from, to, limit)
   }
 
-  0
+  none
 }
 
-// The length of the shortest way in hundredths of a mile, or 0 if there's no way.
+// The length of the shortest way in hundredths of a mile, or none if there's no way.
 pub spec fn shortest(
   segments: Segments,
   truck: LoadedTruck?,
   from: JunctionId,
   to: JunctionId,
-) -> Int {
+) -> Int? {
   opaque
 
-  claim result >= 0 and (from != to or result == 0)
+  claim (if result is some(length) { length >= 0 }) and (from != to or result == 0)
 
   least_limit(segments, truck, from, to, 0)
 }
@@ -95,16 +96,18 @@ spec fn least_limit(
   from: JunctionId,
   to: JunctionId,
   least: Int,
-) -> Int {
+) -> Int? {
   decreases Int.max_value() + 1 - least
-  claim (least <= result <= Int.max_value()
-      and is_within(segments, truck, from, to, result)
-      and every limit in least..result { not is_within(segments, truck, from, to, limit) })
-    or (result == 0 and every limit in least..=Int.max_value() {
+  claim match result {
+    some(length) => least <= length <= Int.max_value()
+      and is_within(segments, truck, from, to, length)
+      and every limit in least..length { not is_within(segments, truck, from, to, limit) }
+    none => every limit in least..=Int.max_value() {
       not is_within(segments, truck, from, to, limit)
-    })
+    }
+  }
 
-  if least > Int.max_value() { return 0 }
+  if least > Int.max_value() { return none }
   if is_within(segments, truck, from, to, least) {
     least
   } else {

@@ -162,7 +162,7 @@ proof fn same_time(
       prove not salt.leaves_shed(after, now.steps[first + 1])
       spec near = after.segments[cut.near].length.units
       spec far = after.segments[cut.far].length.units
-      spec gap = shortest(before.segments, truck, here, step.start(before))
+      spec gap = clock.gap_length(before.segments, truck, here, step.start(before))
       spec refill = if salt.leaves_shed(before, step) { missing_after(before, was, at) } else { 0 }
       spec delay = clock.travel(was, gap, :up) + clock.wait(was, loading, refill)
       parts_take_as_long(was, near, far, step.blade)

@@ -72,8 +72,7 @@ pub fn legs_across(book: Book, route: Route, lengths: GapLengths) -> List<Leg> {
     invariant found.size == at and done == ticks_after(book, route, at)
     invariant every it in 0..at { is_timed(book, route, it, found[it]) }
 
-    (from, to) = (continuity.junction_after(roads, route, at), step.start(roads))
-    gap: Miles = if from == to { 0 } else { lengths[(from, to)] }
+    gap: Miles = continuity.gap_at(roads, route, at).map(it => lengths[(it.from, it.to)]) else 0
     refill: Pounds = if at > 0 and salt.refills_before(roads, step) { used[at - 1] } else { 0 }
 
     leaves = done + ticks_to_cover(route, gap, :up) + ticks_to_load(book, route, refill)

@@ -14,6 +14,15 @@ pub fn last_junction(roads: Roads, route: Route) -> JunctionId {
   junction_after(roads, route, route.steps.size)
 }
 
+// `position` is that of the step after the gap.
+pub data Gap { position: Size, from: JunctionId, to: JunctionId }
+
+// The gap before the step at this position, if that step doesn't begin where the truck is.
+pub fn gap_at(roads: Roads, route: Route, position: Size) -> Gap? {
+  (from, to) = (junction_after(roads, route, position), route.steps[position].start(roads))
+  if from == to { none } else { Gap { position, from, to } }
+}
+
 // What's wrong with the step at this position.
 pub fn faults_at(roads: Roads, route: Route, at: Size) -> List<Fault> {
   claim result.is_empty() == is_drivable(roads, route, at)
@@ -21,11 +30,10 @@ pub fn faults_at(roads: Roads, route: Route, at: Size) -> List<Fault> {
   claim result.all_distinct(fault => fault)
 
   step = route.steps[at]
-  (arrival, departure) = (junction_after(roads, route, at), step.start(roads))
   lane_count = roads.segments[step.segment].lane_count(step.direction)
 
   var found = List<Fault>()
-  if arrival != departure { found.push(:gap(arrival, departure)) }
+  if gap_at(roads, route, at) is some(gap) { found.push(:gap(gap.from, gap.to)) }
   if lane_count == 0 {
     found.push(:wrong_way)
   } else if step.blade is :down(lane) and lane > lane_count {

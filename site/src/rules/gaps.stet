@@ -1,14 +1,11 @@
 // How a driver gets across a route's gaps, and the bridges that are in the way.
-import ./continuity
+import ./continuity { Gap }
 import ./exits { Exits, Segments, is_within_limit }
 import ./reach { connects, has_way }
 import ./roads { JunctionId, Roads, SegmentId }
 import ./route { Route, Step }
 import ./truck { LoadedTruck }
 import ./ways { Ways, may_drive }
-
-// `position` is that of the step after the gap.
-pub data Gap { position: Size, from: JunctionId, to: JunctionId }
 
 pub fn gaps_in(roads: Roads, route: Route) -> List<Gap> {
   claim every gap in result { gap_before(roads, route, gap.position) == gap }
@@ -17,9 +14,8 @@ pub fn gaps_in(roads: Roads, route: Route) -> List<Gap> {
   }
 
   var found = List<Gap>()
-  for position, step in route.steps {
-    (from, to) = (continuity.junction_after(roads, route, position), step.start(roads))
-    if from != to { found.push(Gap { position, from, to }) }
+  for at in 0..route.steps.size {
+    if continuity.gap_at(roads, route, at) is some(gap) { found.push(gap) }
   }
 
   found

@@ -1,101 +1,109 @@
 # Snowplow Route Book
 
-A county's book of roads, trucks and plow routes. It finds the lanes that nobody clears, those that are cleared late and the routes that run out of salt, and helps a dispatcher mend them. It runs in the browser with no server, and is written in Stet, whose pages are experimental. It has only been tried in Chromium.
+This is a county's book of roads, trucks and plow routes, for the dispatchers who revise those routes each fall. It finds the lanes that nobody clears, those that are cleared late and the routes that run out of salt, and it helps to mend them. It runs in the browser with no server, and is written in Stet, whose pages are experimental. It has only been tried in Chromium.
 
-    stet run --watch                   # serves the page
-    stet prove --thorough              # proves the claims
-    stet test --thorough --scripts     # the page tests need Chromium
+## Mend your first finding
 
-## Using it
+Run this in the project's folder, and open http://127.0.0.1:8080 once the page is built.
 
-The first visit opens a sample county that has a few things wrong with it.
+    stet run --watch
 
-- **Findings** lists the routes with problems, and the uncovered and late lanes by priority. Open a lane to see which routes could take it on, for how many extra miles and by when. **Edit targets** sets the targets and the loading time.
-- **Routes** has each route's time, its steps with their minutes, a chart of its salt and a driver's sheet to print. While one is open, click a junction on the map to send it there, or a lane to plow it. Click a step's number to add steps after that one, and drag its handle to move it. Its speeds and its heap are under **Edit route**.
+The first visit opens a sample county that has nine things wrong with it. One is that nobody plows State Road 7 south from the Courthouse.
+
+1. In **Findings**, under "Lanes nobody clears", click **State Road 7, southbound**. Three routes offer to take the lane on. The best is Lakeside, which would go 3.20 mi more and clear it at minute 71, on time.
+2. Click **Add to Lakeside**.
+3. Click the **Back** arrow beside the road's name.
+
+| | Before | After |
+|-|-|-|
+| Findings | 9 | 7 |
+| Lane-miles cleared | 92% | 94% |
+| Lane-miles missed | 12.00 | 8.80 |
+| Lane-miles late | 10.20 | 10.20 |
+| Salt for all routes | 50,470 lb | 51,430 lb |
+
+Two findings went, because Lakeside also had a *gap* there: one of its steps didn't begin where the one before had ended. The change is already saved in your browser, and **Undo** (Ctrl+Z) takes it back.
+
+## The rest of the page
+
+- **Findings** lists the routes with problems, and the missed and late lanes by priority. **Edit targets** sets how soon each priority has to be clear, and the loading time.
+- **Routes** has each route's steps with their minutes, a chart of its salt and a driver's sheet to print. While one is open, click a junction on the map to send it there, or a lane to plow it. Click a step's number to add steps after that one, and drag its handle to move it. **Edit route** sets its speeds and its *heap*, which is salt piled on above a full hopper.
 - **Roads** and **Junctions** can be edited from their tables or on the map. Open a segment to split it.
 - **Trucks** has the fleet. Retire one to see which spares can take its route.
 - **Let it snow** sends every truck out on the map, by the book's clock. A truck drives across a gap by a shortest way, and waits while it loads.
+- The **Book** menu downloads a copy, opens one, or starts an empty county.
 - On a phone, the **Legend** button explains the map's marks.
-
-Every change is saved in the browser, and can be undone (Ctrl+Z) until the page is closed or another tab changes the book. Undo and Redo reach through every change, however many. The **Book** menu downloads a copy, opens one, or starts an empty county.
-
-If the browser can't save, a warning stays up until a later change is saved, and the page asks before it's left. If another tab saves meanwhile, this one takes no more changes, so download its book and reload. The same goes for a tab that's open when the site's data is cleared. It keeps its book and its Undo, and saves nothing until its next change, which saves the whole book. A tab that has never had a saved book gives no warning. A saved book that can't be read is kept, and the Book menu downloads it.
 
 ## Its rules
 
-These three are the brief's.
+### What must always hold
 
 1. Coverage is counted for each lane and direction, and driving with the blade up never counts.
 2. Splitting a segment preserves every route's length.
 3. A truck is never assigned a route with a bridge that it's too heavy for.
 
-These are the owner's, on gaps.
+### Trucks and bridges
 
-- A bridge that the driver can't avoid is on the route. So a truck is also too heavy for a route if there's a way across one of its gaps, obeying one-way roads, and every such way has a bridge too weak for it. The page names one that's on a shortest way across. No truck comes off, or is called too heavy, for any other reason.
+- A truck has one route at most.
+- Wherever a bridge is judged, a truck weighs its empty weight, a full hopper and its route's heap. It may weigh exactly the limit. The fleet's table gives a truck's own weight and hopper, with no heap.
+- A bridge that the driver can't avoid is on the route. So a truck is also too heavy if a gap has a way across, obeying one-way roads, and every such way has a bridge too weak for it. The page then names one that's on a shortest way. No truck comes off, or is called too heavy, for any other reason.
 - If the truck can go around, it may have the route. The gap's report then names each bridge that's too weak for it on any shortest way across, as one not to cross.
-- The driver's sheet gives the way across each gap, just before the next step: each road and the junction that it leads to, in order. It's the shortest way that the truck may use with its heap, and the one that Close the gap takes. With no truck, bridges are ignored. If there's no way across, the sheet says so.
-- A gap with no way across is an ordinary gap. Gaps add no miles or salt, and the lanes after one still count.
-- A truck refills only where a step begins at a salt shed, and not where a gap does. So removing a step can make a route short of salt.
-- An assignment, or a change to a route's steps or start, that would break rule 3 is refused. A change to a truck, or adding, editing or deleting a segment, is kept. The truck comes off, the page says so, and one Undo restores both.
-- A saved book or a file with a truck that's too heavy for a gap opens with that truck taken off, and the same notice.
+- An assignment, or a change to a route's steps, start or heap, is refused if the truck would be too heavy. The refusal blames the heap only if the truck could cross the named bridge without it.
+- A change to a truck, or adding, editing or deleting a segment, is kept even if a truck is then too heavy. The truck comes off, the page says so, and one Undo restores both.
+- A saved book or a file with a truck that's too heavy for a gap opens with that truck taken off, and the same notice. Opening the browser's book doesn't save it, so that notice comes at each visit until the next change.
 
-So are these, on forms.
+### Routes, lanes and gaps
 
-- When a segment's ends are changed, an end that's still one of its junctions, in either box, keeps its part. A step that left it still leaves it, and one that arrived there still does. Lane counts keep their direction too, and the form saves what it shows. If both ends are new, the new From stands for the old From.
-- So swapping a segment's ends changes no route's length, salt, gaps or truck, nor which lanes are cleared.
-- Every number field says its range, and how many decimals it takes.
+- A pass plows and salts one lane. Lane 1 is at the shoulder, and there are up to 8 each way.
+- A route with no truck clears nothing. The share of lane-miles that's cleared is rounded down.
+- A gap, a wrong-way step, a missing lane or a shortage of salt is reported, but not refused, and the route still covers the lanes that it plows. A route needn't end where it starts.
+- A gap adds no miles or salt, and one with no way across is an ordinary gap.
+- The way across a gap is the shortest that the truck may use, and with no truck it ignores bridges. The clock, **Close the gap** and the driver's sheet all go by it.
+- The sheet gives that way just before the next step, as each road and the junction that it leads to, or says that there is none. If the names could mean either of two roads, it adds the length and the bridge limit of the one to take.
 
-And these, on compass directions.
+### Salt and heaps
 
-- Both parts of a split segment keep the directions that the whole had, wherever they're named. The limits below give two exceptions.
-- Directions follow the drawing, so moving a junction can change them, and its form says so.
+- A truck leaves with a full hopper and its route's heap, and spreads at the route's rate while the blade is down. It refills both wherever a step begins at a salt shed, but not where a gap begins at one or passes one. So removing a step can make a route short of salt.
+- A heap is from 0 to 3 tons, in tenths, and is 0 for a new route or one that was saved without it. It stays with the route when that changes trucks or has none. The open route and its sheet give the heap, if there is one.
+- A route is short of salt exactly when a stretch between refills takes more than the hopper and the heap together. The chart, Let it snow, offers and each spare's salt go by that too.
+- The hopper that a route is said to need is smaller by its heap. If it has a heap and that alone is enough, any hopper will do. A route that has none and spreads no salt needs a hopper of 0 lb.
+- A route's total salt is what it spreads, and the total for all routes includes those with no truck. Salt is shown rounded up to a pound, and a ton is 2,000 pounds.
 
-And these, on the clock.
+### The clock and late lanes
 
-- The book has a target for each priority, of 1 to 1,440 minutes, and a loading time of 0 to 30 minutes a ton. Each route has a plowing and a driving speed, of 5 to 60 mph. All are whole numbers. New books, and older ones, begin with targets of 60, 90, 120 and 180 from emergency to local, 2 minutes a ton, and 25 and 35 mph.
-- Every truck leaves full at minute 0. A step goes at the plowing speed with the blade down, and else at the driving speed.
-- A refill takes the loading time for all the salt that the steps since the last one call for, whatever the hopper holds. Running out doesn't stop the clock.
-- A gap takes as long as driving the shortest way across that the truck may use, with no refill on the way. With no truck, bridges are ignored. With no way across, it takes no time.
+- The book has a target for each priority, of 1 to 1,440 minutes, and a loading time of 0 to 30 minutes a ton. Each route has a plowing and a driving speed, of 5 to 60 mph. All are whole numbers. Until they're set, the targets are 60, 90, 120 and 180 from emergency to local, loading takes 2 minutes a ton, and the speeds are 25 and 35 mph.
+- Every truck leaves at minute 0. A step goes at the plowing speed with the blade down, and else at the driving speed.
+- A refill takes the loading time for all the salt that the steps since the last one call for, whatever the hopper and the heap hold. Running out doesn't stop the clock.
+- A gap takes as long as driving the way across it, or no time if there is none. So a heap that sends a truck around a bridge can make its route take longer.
 - Times add up exactly, and are rounded up to a minute only to be shown or compared.
-- A lane's minute is the earliest at which a route with a truck finishes a step that plows it, and the first route listed wins a tie. The lane is late if that's past its target. It still counts as cleared, a missed lane is never also late, and nothing is refused for lateness.
-- Splitting a segment or swapping its ends changes no route's time, and makes no on-time stretch of lane late.
+- A lane's minute is the earliest at which a route with a truck finishes a step that plows it. Routes that finish it in the same whole minute tie, and the first one listed wins. The map gives the lane that route's color.
+- A lane is late if its minute is past its target. It still counts as cleared, and nothing is refused for lateness. A missed lane is never also late.
+- Every step that plows a late lane is marked, on any route. A pass in a lane that doesn't exist is never late.
 
-And these, on offers.
+### Offers
 
 - For a missed or a late lane, a route considers lowering its blade on any step that drives by, and a shortest detour from each point in the route. For a late lane, only those that bring it on time count, and the old pass stays where it is.
-- A route offers its best, and the routes' offers are ranked the same way: enough salt, then the fewest late lanes left in the book, the fewest extra miles, the lane's earliest minute, and the first route listed.
+- A detour comes back to where it left the route. One that leaves at a gap closes the gap, and its extra miles include that.
+- A route offers its best, and the routes' offers are ranked the same way: by enough salt, then the fewest late lanes left in the book, the fewest extra miles, the lane's earliest minute, and the first route listed. Of a route's equally good offers, it makes the one that lowers its blade, or else the earliest detour.
 - Whatever an offer says is true once it's accepted.
 
-And these, on heaps.
+### Roads and forms
 
-- Each route has a heap of 0 to 3 tons, in tenths, which its truck takes on above a full hopper whenever it leaves or refills. New routes, and those in older books, have 0. With no heap, every answer is as it was before there were heaps.
-- A route is short of salt exactly when a stretch between refills takes more than its truck's hopper and its heap together. The chart, Let it snow, offers and each spare's salt go by that too.
-- The heap stays with the route when it changes trucks or has none, and changes no truck's own hopper.
-- The hopper that a route is said to need is smaller by its heap. If the heap alone is enough, any hopper will do. That's only said of a route with a heap, so one that has none and spreads no salt needs a hopper of 0 lb.
-- The open route and its driver's sheet give the heap, if there is one.
-- A route's total salt is still what it spreads, and the heap adds nothing to a refill's time.
-- A heap counts on a bridge. On its route, a truck weighs its empty weight, a full hopper and the heap, wherever a bridge is judged: for steps, gaps, spares, offers and the ways that the page finds. So a heap can send a truck the long way across a gap, which takes longer.
-- A heap that would make the route's truck too heavy is refused, as a change to its steps would be. In the sample, West Farms can have 1.5 t at most with its own truck, and Lakeside 2 t.
-- A refusal blames the heap only if the truck could cross the named bridge without it.
-- The fleet's table gives each truck's own weight and hopper, with no heap.
+- A segment runs north and south if it's drawn steeper than a diagonal, and else east and west. If its ends are at one place, From to To is eastbound. So moving a junction can change directions, and its form says so.
+- Both parts of a split segment keep its weight limit, since the book doesn't know where the bridge is. They keep its directions too, with two exceptions under Its limits. The new junction is drawn up to 0.01 mi aside, each way, where that's needed.
+- When a segment's ends are changed, an end that's still one of its junctions, in either box, keeps its part. A step that left it still leaves it, and one that arrived there still does. If both ends are new, the new From stands for the old From.
+- Lane counts keep their direction too, and the form saves what it shows. A new segment has no direction to keep, so its counts stay in their boxes.
+- Splitting a segment or swapping its ends changes no route's time, and makes no on-time stretch of lane late. A swap also changes no route's length, salt, gaps or truck, nor which lanes are cleared.
+- Every number field says its range, and how many decimals it takes.
 
-The rest were left open, so they were decided here.
+### Saving and Undo
 
-- A truck is weighed fully loaded, and may weigh exactly a bridge's limit. A ton is 2,000 pounds.
-- A truck has one route at most, and a route with no truck clears nothing.
-- A pass plows and salts one lane. Lane 1 is at the shoulder, and there are up to 8 each way.
-- A truck leaves full, and spreads at its route's rate while the blade is down.
-- A gap, a wrong-way step, a missing lane or a shortage of salt is reported, but not refused. Such a route still covers the lanes that it plows. A route needn't end where it starts.
-- A detour comes back to where it left the route. One that leaves at a gap closes the gap, and its extra miles include that.
-- If the names in a way across a gap could mean either of two roads, the sheet adds the length and the bridge limit of the one to take.
-- The salt for all routes includes those with no truck. Salt is shown rounded up to a pound, and the share that's cleared is rounded down.
-- A segment runs north and south if it's drawn steeper than a diagonal, and else east and west. If its ends are at one place, From to To is eastbound. A split's junction is drawn up to 0.01 mi aside, each way, if that keeps the parts' directions.
-- Both parts of a split segment keep its weight limit, since the book doesn't know where the bridge is.
-- Opening the browser's saved book doesn't save it. So a notice that a truck came off then comes at each visit, until the next change.
-- A new segment has no direction to keep, so in its form the lane counts stay in their boxes.
-- Two routes tie for a lane if they finish it in the same whole minute. The map gives a lane the color of the route that clears it first.
-- Every step that plows a late lane is marked, on any route. A pass in a lane that doesn't exist is never late.
-- Of a route's equally good offers, it makes the one that lowers its blade, or else the earliest detour.
+- Every change is saved in the browser. Undo and Redo reach through every change, however many, until the page is closed or another tab changes the book.
+- If the browser can't save, a warning stays up until a later change is saved, and the page asks before it's left.
+- The same goes for a tab that's open when the site's data is cleared, unless it has never had a saved book. It keeps its book and its Undo, and saves nothing until its next change, which saves the whole book.
+- If another tab saves while either warning is up, this one takes no more changes, so download its book and reload.
+- A saved book that can't be read is kept, and the Book menu downloads it.
+- A saved book or a file is checked each time that it's read. It isn't opened if it names something that's missing, has a number out of range, gives a route a retired truck or another route's, or has a truck that's too heavy for one of its steps. A file is also refused if it has used up half of its ids, or has an unknown field, which could be a misspelled limit. In the browser's own book, an unknown field is skipped.
 
 ## Its limits
 
@@ -115,17 +123,11 @@ The rest were left open, so they were decided here.
 
 ## What's proved
 
-The claims are in site/src/rules/, and the proofs stop there. These gaps apply to all that follows.
-
-- What the page passes to the rules, what it shows of their answers, saving and Undo are only tested.
-- Choosing which roads to take is only tested. That goes for Close the gap, a click on the map, an offer's detour, the way across a gap on a sheet or in Let it snow, and which of a gap's weak bridges the page names.
-- The proofs say that an answer is right if one is given. It isn't proved that nothing panics.
-
-These are proved.
+`stet prove --thorough` proves the claims in site/src/rules/, for every book. The proofs stop at that folder, and say that an answer is right if one is given. It isn't proved that nothing panics.
 
 - **Bridges.** No change leaves a truck on a route that it's too heavy for, a retired truck on a route, or a truck on two routes. A truck is weighed with a full hopper and its route's heap. It can cross every bridge on its steps, and if a gap has any way across, it has one that bears the truck. The way home after the last step isn't covered. Opening a saved book takes off the trucks that are too heavy for a gap, and changes nothing else.
 - **The way across a gap.** Each road of a way that's found for the driver's sheet has a lane in that direction, and bears the truck with its heap. No gap is left out. That a way is found if there is one, that its roads join up from one side to the other, and that it's the shortest are only tested.
-- **Changes.** Setting the targets and the loading time, or adding, editing or deleting a junction, segment, truck or route, stores just what it was given, and leaves the rest of the book alone. There are two exceptions. Editing a truck, or any of those changes to a segment, takes off the trucks that are then too heavy, and no others. And steps follow a segment's ends, as the rule on forms says.
+- **Changes.** Setting the targets and the loading time, or adding, editing or deleting a junction, segment, truck or route, stores just what it was given, and leaves the rest of the book alone. There are two exceptions. Editing a truck, or any of those changes to a segment, takes off the trucks that are then too heavy, and no others. And steps follow a segment's ends, as the rules on roads say.
 - **Refusals.** A lower bridge limit, or a truck's new weight or hopper, is never refused. A change that's refused leaves the book as it was. The rules refuse one only if it:
   - names something that isn't in the book, or deletes something that's in use;
   - gives a segment no lanes or the same junction at both ends, or splits one at or past its end;
@@ -141,34 +143,29 @@ These are proved.
 - **Late lanes.** A lane is listed as late, once, exactly when it's cleared but no route with a truck finishes plowing that lane, in that direction, by its target. So each lane is on time, late or missed, and never two of those. The list runs from emergency roads to local ones, and then latest first. A lane's minute is the earliest at which it's cleared, and the route that's named does clear it then. The oldest route wins a tie. That routes are listed oldest first is only tested.
 - **Spares.** The list has every spare once, and no other truck. First come those that "can take it", which are light enough and have enough salt. Next are those that are short, and each runs out at the mile that's given. Last are those that are too heavy for the route, and each is over the limit of the bridge that's named. Any that isn't too heavy is accepted, whether it's assigned or takes over from a retiring truck. Retiring a truck changes no other truck's route.
 - **Offers.** An offer changes only its route's steps. The route then plows the offered lane, all that it plowed before, and nothing else. Once an offer is accepted, what it said is true: the extra miles, "Short of salt", the lane's minute, whether that's late, and how many on-time lanes it makes late. A late lane only gets offers that bring it on time, and an on-time lane gets none. The offers are in the order of the ranking. It's only tested that a route makes an offer when it has one, that it's the route's best, that its detour can be driven, and that the book accepts it.
-
-## What's checked as it runs
-
-A saved book or a file is checked each time that it's read, and isn't opened if it breaks a rule under Bridges other than the one for gaps, names something that's missing or has a number out of range. A file is also refused if it has an unknown field, which could be a misspelled limit, or has used up half of its ids. In the browser's own saved book, an unknown field is skipped.
+- **Unsaved work.** A tab keeps a change that the browser wouldn't save. If its book is unsaved, or the browser's is gone, then news of what the browser holds never takes its book away. It counts as unsaved unless the browser has that same book. Noticing those events, warning of them and not saving over another tab's work are only tested.
 
 ## What's only tested
 
-- On books that are generated by every kind of change:
-  - against a slow model, that a way is found whenever there is one and is the shortest, and the rehearsal's step, place and salt at any moment;
-  - against a model that tries out every choice on a copy of the book, that a route makes an offer whenever it has one, and makes its best;
-  - that the rehearsal's way across a gap takes the time that the clock allows;
-  - against a list of every way across a gap, that the sheet's way is a shortest of those that the truck may use, that the bridge that's named is on a shortest one, and that a gap's report names just the weak bridges on those;
-  - that a refusal blames the heap just when the truck could cross without it;
-  - that a way is legal, and that a detour is accepted and adds no fault;
-  - that a split changes no gap or shortage;
-  - that a saved book reads back.
-- By examples worked out by hand: the reason that's given for a refusal, that a way or an offer keeps off a bridge that only the heap overloads, where a split's junction is drawn, and which lane a new step plows.
-- That the page shows the rules' answers. read_back.tests compares the findings, lists, routes, segments, offers, driver's sheets, spares and the map's colors and late marks with them, for one awkward county and for generated ones. The generated ones take up to ten minutes.
-- That with no heap every answer is as before. The older tests still expect the same answers.
-- That the page saves what was entered. saving.tests fills in each form, and compares the whole saved book.
-- That each number field takes just what it says, at the edges of its range. That the browser's own bubble says the same was only checked by eye.
-- That flags cover no name or sign, with gaps and shortages all over the sample, in four sizes of window.
-- That no change is lost without a warning. two_tabs.tests has two tabs add, undo, redo, reload and clear the site's data in generated orders, with storage full or not, which takes up to a quarter of an hour.
-- The rest of the page, by examples: where things are drawn, the chart, the rehearsal, notices, dragging, Undo and Redo through 1,002 changes (which takes several minutes), where new steps go, the keyboard's focus, files, an unreadable book, books from before the clock and before heaps, a route's figures on one row, the legend, a phone's width and a county of 760 segments.
+`stet test --thorough --scripts` runs the tests. The page tests need Chromium, and can take half an hour. Most of that goes on two_tabs.tests, read_back.tests and history.tests.
+
+- **What the page passes to the rules, and shows of their answers.** read_back.tests compares the findings, lists, routes, segments, offers, driver's sheets, spares and the map's colors and late marks with the rules' answers, for one awkward county and for generated ones.
+- **Which roads are taken.** That goes for Close the gap, a click on the map, a detour, and the way across a gap on a sheet or in Let it snow. On books that are generated by every kind of change, slow models check that a way is found whenever there is one, that it's legal and the shortest, and that the page names just the weak bridges on the shortest ways.
+- **Offers.** A model tries out every choice on a copy of the book, to check that a route makes an offer whenever it has one, and makes its best. A detour is also checked to be accepted, and to add no fault.
+- **Let it snow.** A model gives each truck's step, place and salt at any moment, and its way across a gap has to take the time that the clock allows.
+- **Refusals and splits.** Generated books check that a refusal blames the heap just when the truck could cross without it, and that a split changes no gap or shortage. Examples check the other reasons for a refusal, and where a split's junction is drawn.
+- **Forms.** saving.tests fills in each form, and compares the whole saved book. Each number field is tried at the edges of its range. That the browser's own bubble says the same was only checked by eye.
+- **Saving and Undo.** Generated books are saved and read back. To check that no change is lost without a warning, two tabs add, undo, redo, reload and clear the site's data in generated orders, with storage full or not. Examples cover Undo and Redo through 1,002 changes, files, an unreadable book, and books from before the clock and before heaps.
+- **The rest of the page.** Flags are checked to cover no name or sign, in four sizes of window. Examples cover the walk-through above, where things are drawn, the chart, notices, dragging, where new steps go and which lane they plow, keeping off a bridge that only the heap overloads, the keyboard's focus, the legend, a phone's width and a county of 760 segments.
 
 ## The code
 
-site/src/rules/ has no vars or views, and book.stet is the place to start. The times are in clock.stet, lateness.stet and detours.stet. store.stet holds the open book, and map/, panels/ and dialogs/ draw it.
+Everything is in site/src/.
+
+- rules/ has no vars or views, and book.stet is the place to start. The times are in clock.stet, lateness.stet and detours.stet. The head of exits.stet is a guide to the three searches of the roads, and tab_copy.stet has the states that a tab's book can be in.
+- store.stet holds the open book and makes each change. persistence.stet saves it, history.stet has Undo, and book_findings.stet works out what's wrong with it.
+- map/, panels/ and dialogs/ draw it.
+- The page tests share the helpers in dispatcher.tests. The spec functions, wording.tests and the models in rules/model.tests and rules/gaps.tests look like copies of the code that they check. Keep them apart from it, so that one slip can't change both.
 
 The page uses Stet's look, data_table, sortable, panes, gestures, undo, uploads, icons, dialog, toasts, tabs, menus, tooltips and shortcuts. It leaves two parts that might have fit.
 

@@ -85,3 +85,18 @@ test "everything in the sample can be mended from its findings" {
   expect tab.is_visible("Every route is unbroken, and has a truck with enough salt.")
   expect tab.is_visible("Every lane gets plowed. Let it snow.")
 }
+
+test "README's first example goes as it says" {
+  tab = open_tab("/")
+  expect tab.is_visible("Findings 9")
+  expect tab.texts(css(".figures dd")) == ["92%", "12.00", "10.20", "50,470 lb"]
+
+  tab.click("State Road 7, southbound")
+  offers = tab.texts(css(".offer"))
+  expect offers.size == 3
+  expect offers[0].starts_with("Add to Lakeside 3.20 mi more Clears it at minute 71, on time.")
+
+  click_each(tab, ["Add to Lakeside", "Back"])
+  expect tab.is_visible("Findings 7") and tab.texts(css(".route-card strong")) == ["North Ridge"]
+  expect tab.texts(css(".figures dd")) == ["94%", "8.80", "10.20", "51,430 lb"]
+}

@@ -67,21 +67,20 @@ fn parts_of(step: Step, near: SegmentId, far: SegmentId) -> List<Step> {
 // The two parts meet at a new junction that has no salt shed. They differ from the whole only in
 // their ends and lengths, and no other segment or junction has changed.
 pub spec fn is_cut(before: Roads, after: Roads, cut: Cut) -> Bool {
-  Cut { near, far, distance, name } = cut
-  whole = before.segments.get(near) else return false
-  far_part = after.segments.get(far) else return false
+  whole = before.segments.get(cut.near) else return false
+  far_part = after.segments.get(cut.far) else return false
   middle = far_part.from
   junction = after.junctions.get(middle) else return false
 
-  after.segments.get(near) == Segment { ..whole, to: middle, length: distance }
+  after.segments.get(cut.near) == Segment { ..whole, to: middle, length: cut.distance }
     and far_part == Segment { ..whole, from: middle, length: far_part.length }
-    and distance + far_part.length == whole.length
-    and junction.name == name
+    and cut.distance + far_part.length == whole.length
+    and junction.name == cut.name
     and not junction.has_salt_shed
-    and not before.segments.has(far)
+    and not before.segments.has(cut.far)
     and not before.junctions.has(middle)
     and (every id: SegmentId {
-      id == near or id == far or after.segments.get(id) == before.segments.get(id)
+      id == cut.near or id == cut.far or after.segments.get(id) == before.segments.get(id)
     })
     and every id: JunctionId {
       id == middle or after.junctions.get(id) == before.junctions.get(id)

@@ -125,38 +125,34 @@ Two findings went, because Lakeside also had a *gap* there: one of its steps did
 
 `stet prove --thorough` proves the claims in site/src/rules/, for every book. The proofs stop at that folder, and say that an answer is right if one is given. It isn't proved that nothing panics.
 
-- **Bridges.** No change leaves a truck on a route that it's too heavy for, a retired truck on a route, or a truck on two routes. A truck is weighed with a full hopper and its route's heap. It can cross every bridge on its steps, and if a gap has any way across, it has one that bears the truck. The way home after the last step isn't covered. Opening a saved book takes off the trucks that are too heavy for a gap, and changes nothing else.
-- **The way across a gap.** Each road of a way that's found for the driver's sheet has a lane in that direction, and bears the truck with its heap. No gap is left out. That a way is found if there is one, that its roads join up from one side to the other, and that it's the shortest are only tested.
-- **Changes.** Setting the targets and the loading time, or adding, editing or deleting a junction, segment, truck or route, stores just what it was given, and leaves the rest of the book alone. There are two exceptions. Editing a truck, or any of those changes to a segment, takes off the trucks that are then too heavy, and no others. And steps follow a segment's ends, as the rules on roads say.
-- **Refusals.** A lower bridge limit, or a truck's new weight or hopper, is never refused. A change that's refused leaves the book as it was. The rules refuse one only if it:
+- **Bridges.** No change leaves a truck on a route that it's too heavy for, on its steps or in its gaps, nor a retired truck on a route, nor a truck on two. Opening a saved book takes off the trucks that are too heavy for a gap, and changes nothing else.
+- **The way across a gap.** The sheet leaves out no gap, and each road of a way that it gives has a lane in that direction and bears the truck.
+- **Changes.** Each change to the targets, the loading time, a junction, a segment, a truck or a route stores just what it was given. The rest of the book is left alone, except that overweight trucks come off and steps follow a segment's ends, as the rules say.
+- **Refusals.** A refused change leaves the book as it was. The rules refuse one only if it:
   - names something that isn't in the book, or deletes something that's in use;
   - gives a segment no lanes or the same junction at both ends, or splits one at or past its end;
-  - hands a retiring truck's route to that same truck;
-  - gives a route a truck that's retired, busy or too heavy;
+  - gives a route a truck that's retired, retiring, busy or too heavy;
   - changes a route's heap, steps or start so that its own truck is too heavy.
-- **Coverage.** A lane is listed as uncovered, once, exactly when no route with a truck plows that lane in that direction. The list runs from emergency roads to local ones. The cause that's given for an uncovered lane is true. The lane-miles missed and the percentage cleared follow from that list, and 100% means every lane.
-- **Splitting.** A split at any hundredth of a mile between the ends is accepted. The parts meet at a new junction with no shed, and differ from the whole only in their ends and lengths. Every route follows them in order, with the blade as it was, and keeps its length, its blade-down length, its exact time and its truck. A lane of either part is uncovered exactly when it was before the split, and so is every other lane. No stretch of lane that was on time becomes late. Both parts have the compass directions that the whole had, but for the two exceptions under Its limits. That a direction is the right one for the drawing is only tested.
-- **Swapping.** Swapping a segment's ends and its two lane counts changes no route's length, faults or truck, nor its salt or its time at any step. The same lanes are uncovered, and the same are late. That the form swaps the counts is only tested.
+- **Coverage.** A lane is listed as missed, once, exactly when no route with a truck plows that lane in that direction. The list runs from emergency roads to local ones, and gives true causes. The lane-miles missed and the percentage cleared follow from it, and 100% means every lane.
+- **Splitting.** The parts meet at a new junction with no shed, and differ from the whole only in their ends and lengths. Every route follows them in order, with the blade as it was, and keeps its length, its blade-down length, its exact time and its truck. The same stretches of lane are missed, and none that was on time becomes late. Both parts keep the whole's compass directions, but for the two exceptions under Its limits.
+- **Swapping.** Swapping a segment's ends and its two lane counts changes no route's length, faults or truck, nor its salt or its time at any step. The same lanes are missed, and the same are late.
 - **Continuity.** A route has no faults exactly when each step begins where the truck is, in a lane that exists in its direction. Every fault is listed once, in order, with its true kind and step, and a gap with its two junctions.
-- **Salt.** A route's total is its blade-down miles times its rate, and the book's is the sum of those. A shortage is reported exactly when a stretch between refills takes more than the hopper and the heap together. Its step and its mile are where the salt first runs out. The hopper that a route is said to need is the smallest that would do with its heap. A route never has enough salt only by overloading a bridge on its steps.
-- **The clock.** The minute when each step is done, and each route's time, follow the rules on the clock, with nothing rounded until the end. A gap takes the time of the shortest way across that the truck may use, or none if there's no way.
-- **Late lanes.** A lane is listed as late, once, exactly when it's cleared but no route with a truck finishes plowing that lane, in that direction, by its target. So each lane is on time, late or missed, and never two of those. The list runs from emergency roads to local ones, and then latest first. A lane's minute is the earliest at which it's cleared, and the route that's named does clear it then. The oldest route wins a tie. That routes are listed oldest first is only tested.
-- **Spares.** The list has every spare once, and no other truck. First come those that "can take it", which are light enough and have enough salt. Next are those that are short, and each runs out at the mile that's given. Last are those that are too heavy for the route, and each is over the limit of the bridge that's named. Any that isn't too heavy is accepted, whether it's assigned or takes over from a retiring truck. Retiring a truck changes no other truck's route.
-- **Offers.** An offer changes only its route's steps. The route then plows the offered lane, all that it plowed before, and nothing else. Once an offer is accepted, what it said is true: the extra miles, "Short of salt", the lane's minute, whether that's late, and how many on-time lanes it makes late. A late lane only gets offers that bring it on time, and an on-time lane gets none. The offers are in the order of the ranking. It's only tested that a route makes an offer when it has one, that it's the route's best, that its detour can be driven, and that the book accepts it.
-- **Unsaved work.** A tab keeps a change that the browser wouldn't save. If its book is unsaved, or the browser's is gone, then news of what the browser holds never takes its book away. It counts as unsaved unless the browser has that same book. Noticing those events, warning of them and not saving over another tab's work are only tested.
+- **Salt.** The totals and shortages follow the rules on salt, and a shortage's step and mile are where the salt first runs out. The hopper that a route is said to need is the smallest that would do. A route never has enough salt only by overloading a bridge on its steps.
+- **The clock.** Each step's minute and each route's time follow the rules on the clock, including the length of the shortest way across each gap.
+- **Late lanes.** A lane is listed as late, once, exactly when it's cleared but not by its target. The list runs from emergency roads to local ones, and then latest first. A lane's minute is the earliest at which it's cleared, and the route that's named does clear it then. The oldest route wins a tie.
+- **Spares.** The list has every spare once, and no other truck: first those that can take the route, then those that are short of salt, and last those that are too heavy. Each runs out at the mile, or is over the limit of the bridge, that's given. Any that isn't too heavy is accepted, and retiring a truck changes no other truck's route.
+- **Offers.** An offer changes only its route's steps, which then plow the offered lane, all that they plowed before, and nothing else. All that it said is true once it's accepted. A late lane only gets offers that bring it on time, an on-time lane gets none, and the offers are in the order of the ranking.
+- **Unsaved work.** A tab keeps a change that the browser wouldn't save. If its book is unsaved, or the browser's is gone, no news from the browser takes that book away, and it only counts as saved if the browser has the same one.
 
 ## What's only tested
 
-`stet test --thorough --scripts` runs the tests. The page tests need Chromium, and can take half an hour. Most of that goes on two_tabs.tests, read_back.tests and history.tests.
+`stet test --thorough --scripts` runs the tests. The page tests need Chromium, and can take half an hour.
 
-- **What the page passes to the rules, and shows of their answers.** read_back.tests compares the findings, lists, routes, segments, offers, driver's sheets, spares and the map's colors and late marks with the rules' answers, for one awkward county and for generated ones.
-- **Which roads are taken.** That goes for Close the gap, a click on the map, a detour, and the way across a gap on a sheet or in Let it snow. On books that are generated by every kind of change, slow models check that a way is found whenever there is one, that it's legal and the shortest, and that the page names just the weak bridges on the shortest ways.
-- **Offers.** A model tries out every choice on a copy of the book, to check that a route makes an offer whenever it has one, and makes its best. A detour is also checked to be accepted, and to add no fault.
-- **Let it snow.** A model gives each truck's step, place and salt at any moment, and its way across a gap has to take the time that the clock allows.
-- **Refusals and splits.** Generated books check that a refusal blames the heap just when the truck could cross without it, and that a split changes no gap or shortage. Examples check the other reasons for a refusal, and where a split's junction is drawn.
-- **Forms.** saving.tests fills in each form, and compares the whole saved book. Each number field is tried at the edges of its range. That the browser's own bubble says the same was only checked by eye.
-- **Saving and Undo.** Generated books are saved and read back. To check that no change is lost without a warning, two tabs add, undo, redo, reload and clear the site's data in generated orders, with storage full or not. Examples cover Undo and Redo through 1,002 changes, files, an unreadable book, and books from before the clock and before heaps.
-- **The rest of the page.** Flags are checked to cover no name or sign, in four sizes of window. Examples cover the walk-through above, where things are drawn, the chart, notices, dragging, where new steps go and which lane they plow, keeping off a bridge that only the heap overloads, the keyboard's focus, the legend, a phone's width and a county of 760 segments.
+- **The page.** The tests compare what it shows with the rules' answers, on generated books too, and what each form saves with what was entered. Examples cover the walk-through above, the drawing, the keyboard, a phone's width and a county of 760 segments. That the browser's own bubble gives a number's range was only checked by eye.
+- **Which roads are taken,** by Close the gap, a click on the map, a detour, the sheet or Let it snow. Slow models check that a way is found if there is one, that it joins up, is legal and is the shortest, which of a gap's weak bridges are named, and where each truck is at any moment.
+- **Offers.** A model tries every choice, to check that a route makes an offer when it has one, and makes its best. The tests also check that a detour can be driven, and that the book accepts it.
+- **Saving and Undo.** Books are saved and read back, and so are some from before the clock and heaps. Two tabs add, undo, redo, reload and clear the site's data in generated orders, with storage full or not, to check that no change is lost without a warning. Undo is tried through 1,002 changes.
+- **Smaller rules.** These are the reason that's given for a refusal, that a split changes no gap or shortage, where its junction is drawn, that a compass direction suits the drawing, which lane a new step plows, and that routes are listed oldest first.
 
 ## The code
 
